@@ -1,0 +1,94 @@
+// Transposes a recording, which has one bit of each wire in each sample, into a stream per wire.
+//
+// A sample is two bytes, low byte first. Wire 0 is its lowest bit.
+import masks
+import ./stream { Stream, block_size }
+
+pub const wire_count = 16
+const sample_bytes = 2
+const block_bytes = block_size * sample_bytes
+
+pub type Wire = Int where 0 <= it < wire_count
+
+pub data Capture {
+  size: Size,  // in samples
+  streams: List<Stream>,
+  ends_in_half_sample: Bool,
+} where streams.size == wire_count
+
+// Takes a recording in pieces, which may be cut anywhere.
+pub type Transposer {
+  blocks: [List<u64>; wire_count],
+  pending: List<u8>,  // the start of a block whose end hasn't come yet
+}
+
+// The expected size only saves the streams from being moved as they grow.
+pub fn Transposer.new(expected_bytes: Size = 0) -> Transposer {
+  var blocks = [List<u64>(); wire_count]
+  for edit list in blocks { list.reserve(expected_bytes.ceil_div(block_bytes)) }
+  Transposer { blocks, pending: [] }
+}
+
+pub fn Transposer.add(edit self, piece: [u8]) {
+  var rest = piece
+  if not @pending.is_empty() {
+    taken = min(block_bytes - @pending.size, rest.size)
+    @pending.extend(rest[..taken])
+    if @pending.size < block_bytes { return }
+    push_blocks(@pending, edit @blocks)
+    @pending.clear()
+    rest = rest[taken..]
+  }
+
+  whole = rest.size.round_down(block_bytes)
+  push_blocks(rest[..whole], edit @blocks)
+  @pending.extend(rest[whole..])
+}
+
+pub fn Transposer.finish(take self) -> Capture {
+  size = @blocks[0].size * block_size + @pending.size / sample_bytes
+  ends_in_half_sample = @pending.size % sample_bytes != 0
+  if @pending.size >= sample_bytes {
+    @pending.grow_to(block_bytes, 0)
+    push_blocks(@pending, edit @blocks)
+  }
+
+  var streams = List<Stream>()
+  for edit list in @blocks {
+    streams.push(Stream { blocks: replace(edit list, []), size })
+  }
+
+  Capture { size, streams, ends_in_half_sample }
+}
+
+simd fn push_blocks(bytes: [u8], edit blocks: [List<u64>; wire_count]) {
+  require bytes.size % block_bytes == 0
+
+  for index in 0..bytes.size / block_bytes {
+    start = index * block_bytes
+    transposed = transpose(bytes[start..start + block_bytes])
+    for wire in 0..wire_count { blocks[wire].push(transposed[wire]) }
+  }
+}
+
+// Turns 64 samples of 16 bits into 16 blocks of 64 bits.
+//
+// The samples' low and high bytes go in a vector each. One instruction collects the top bit of
+// every byte, which is one wire's block, and doubling the bytes brings up the next wire.
+inline fn transpose(samples: [u8]) -> [u64; wire_count] {
+  require samples.size == block_bytes
+
+  var low = [u8(0); block_size], high = [u8(0); block_size]
+  for k in 0..block_size { low[k] = u8.wrap(samples.load_le16(sample_bytes * k)) }
+  for k in 0..block_size { high[k] = u8(samples.load_le16(sample_bytes * k) >> 8) }
+
+  var blocks = [u64(0); wire_count]
+  for bit in reverse 0..8 {
+    blocks[bit] = masks.bitmask_x64(k => low[k] >= 0x80)
+    blocks[bit + 8] = masks.bitmask_x64(k => high[k] >= 0x80)
+    for k in 0..block_size { low[k] = low[k] +% low[k] }
+    for k in 0..block_size { high[k] = high[k] +% high[k] }
+  }
+
+  blocks
+}
