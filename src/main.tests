@@ -1,5 +1,6 @@
 // These tests run the real main on a simulated machine.
 import server/scenarios { CommandResult, run_command, start_command, write_file }
+import ./helpers { recording }
 
 // Runs a test's commands on a machine where the file "in" holds the recording.
 fn with_recording(recording: [u8], scene: fn()) {
@@ -40,5 +41,25 @@ test "a reader that goes away ends the tool with 141" with scenarios {
     process = start_command("in")
     process.close_output()
     expect process.wait_for_exit(1m) == 141
+  })
+}
+
+test "an empty recording has nothing to report" with scenarios {
+  with_recording("", () => {
+    expect run_command("in") == CommandResult { stdout: "0 samples\n" }
+  })
+}
+
+test "the summary counts each wire's changes, and names the wires that have none" with scenarios {
+  with_recording(recording(["__--__", "------", "---___"]), () => {
+    expect run_command("in").stdout.starts_with("""
+      6 samples
+
+      wire  changes
+         0        2
+         2        1
+      Always low: wires 3, 4, 5, 6, 7, 8, 9, 10, 11, 12, 13, 14, 15
+      Always high: wire 1
+      """)
   })
 }

@@ -1,4 +1,5 @@
 // One wire's levels over a whole recording.
+import masks
 
 pub const block_size = 64
 
@@ -9,4 +10,58 @@ pub fn Stream.is_high(self, at: Size) -> Bool {
   require at < @size
 
   (@blocks[at / block_size] >> (at % block_size)) & 1 == 1
+}
+
+// A change belongs to the first sample that has the new level. This returns a mask of a block's
+// changes. The first is found against the last sample of the block before.
+pub inline fn Stream.changes_in_block(self, index: Size) -> u64 {
+  require index < @blocks.size
+
+  block = @blocks[index]
+  carry = if index == 0 { block & 1 } else { @blocks[index - 1] >> 63 }
+  changes = block ^ ((block <<% 1) | carry)
+  samples_left = @size - index * block_size
+  if samples_left < block_size { changes & bits_below(samples_left) } else { changes }
+}
+
+inline fn bits_below(count: masks.Lane64) -> u64 { (u64(1) << count) - 1 }
+
+// Counts the changes at the samples in from..to.
+pub simd fn Stream.count_changes(self, from: Size, to: Size) -> Int {
+  require from <= to <= @size
+
+  var count = 0
+  for index in from / block_size..to / block_size { count += @changes_in_block(index).count_ones() }
+
+  count + @changes_before_in_block(to) - @changes_before_in_block(from)
+}
+
+inline fn Stream.changes_before_in_block(self, at: Size) -> Int {
+  require at <= @size
+
+  if at % block_size == 0 { return 0 }
+  (@changes_in_block(at / block_size) & bits_below(at % block_size)).count_ones()
+}
+
+// Goes through the samples at which a wire changes, in order.
+pub type Changes {
+  stream: read Stream,
+  next_block: Size = 0,
+  unvisited: u64 = 0,  // the changes that are left in the block before next_block
+}
+
+pub fn Stream.changes(self) -> Changes { Changes { stream: self } }
+
+pub Changes is Iterator {
+  inline fn next(edit self) -> Size? {
+    while @unvisited == 0 {
+      if @next_block >= @stream.blocks.size { return none }
+      @unvisited = @stream.changes_in_block(@next_block)
+      @next_block += 1
+    }
+
+    at = (@next_block - 1) * block_size + masks.first_set_bit(@unvisited)
+    @unvisited = masks.clear_first_set_bit(@unvisited)
+    at
+  }
 }

@@ -1,0 +1,40 @@
+// Builds recordings for the tests. A drawing has a `_` for each low sample and a `-` for each high.
+import ./stream { Stream }
+
+// Sets the bits past the last sample at will, since nothing may depend on them.
+pub fn stream_of(levels: [Bool], padding: u64 = 0x5555_5555_5555_5555) -> Stream {
+  var blocks = List.filled(levels.size.ceil_div(64), padding)
+  for at, is_high in levels {
+    bit = u64(1) << (at % 64)
+    if is_high { blocks[at / 64] |= bit } else { blocks[at / 64] &= ~bit }
+  }
+
+  Stream { blocks, size: levels.size }
+}
+
+pub fn levels_of(drawing: Str) -> List<Bool> { drawing.bytes.map(mark => mark == '-') }
+
+pub fn drawn(drawing: Str) -> Stream { stream_of(levels_of(drawing)) }
+
+// Most runs are a few samples long, and some are longer than a block.
+pub fn levels_of_runs(starts_high: Bool, runs: [u8]) -> List<Bool> {
+  var levels = List<Bool>()
+  for index, run in runs {
+    levels.grow_by(if run < 224 { 1 + run % 8 } else { run - 170 }, starts_high == (index % 2 == 0))
+  }
+
+  levels
+}
+
+// Returns a recording's bytes. Each wire that has no drawing stays low.
+pub fn recording(drawings: [Str]) -> List<u8> {
+  expect drawings.all(drawing => drawing.size == drawings[0].size)
+  var bytes = List.filled(2 * drawings[0].size, u8(0))
+  for wire, drawing in drawings {
+    for at, mark in drawing.bytes {
+      if mark == '-' { bytes[2 * at + wire / 8] |= u8(1) << (wire % 8) }
+    }
+  }
+
+  bytes
+}
