@@ -3,10 +3,12 @@ import cli
 import io
 import ./capture { Capture, Transposer }
 import ./report
+import ./survey
 
 // Finds the clock, the words and the faults in a recording of sixteen wires.
 data Options {
   file: cli.FileOrDash?,  // the recording: two bytes a sample, low byte first
+  glitch: Size = 1,       // count pulses of up to N samples as glitches
 }
 
 Options is cli.Cli { file as "FILE" }
@@ -25,7 +27,8 @@ fn read_capture(path: Path?) -> Capture {
 fn main() -> u8 {
   options = cli.read<Options>("wires") catch e { return cli.report(e) }
   capture = read_capture(options.file?.path()) catch e { return io.report(2, "wires: {e}") }
-  io.with_stdout(add => report.write(capture, add)) catch e {
+  surveys = survey.of_each_wire(capture, options.glitch)
+  io.with_stdout(add => report.write(capture, surveys, add)) catch e {
     return io.report(3, "wires: the report is incomplete: {e}")
   }
 

@@ -55,11 +55,19 @@ test "the summary counts each wire's changes, and names the wires that have none
     expect run_command("in").stdout.starts_with("""
       6 samples
 
-      wire  changes
-         0        2
-         2        1
+      wire  changes  glitches
+         0        2         0
+         2        1         0
       Always low: wires 3, 4, 5, 6, 7, 8, 9, 10, 11, 12, 13, 14, 15
       Always high: wire 1
       """)
+  })
+}
+
+test "--glitch sets how long a glitch can be" with scenarios {
+  with_recording(recording(["____-____--____"]), () => {
+    expect run_command("in --glitch 0").stdout.contains("   0        4         0")
+    expect run_command("in --glitch 1").stdout.contains("   0        4         1")
+    expect run_command("in --glitch 2").stdout.contains("   0        4         2")
   })
 }

@@ -1,22 +1,22 @@
 // Puts what was found in a recording into words.
 import unicode
 import ./capture { Capture }
+import ./survey { Survey }
 
-pub fn write<E>(capture: Capture, add: fn([u8]) fails E) {
+pub fn write<E>(capture: Capture, surveys: [Survey], add: fn([u8]) fails E) {
   add("{capture.size.with_noun("sample", "samples")}\n")
   if capture.size == 0 { return }
-  add(wire_summary(capture))
+  add(wire_summary(capture, surveys))
 }
 
 // Lists the wires that change in a table, and then those that don't.
-fn wire_summary(capture: Capture) -> Text {
-  var rows: List<List<Text>> = [["wire", "changes"]]
+fn wire_summary(capture: Capture, surveys: [Survey]) -> Text {
+  var rows: List<List<Text>> = [["wire", "changes", "glitches"]]
   var always_low = List<Int>(), always_high = List<Int>()
-  for wire, stream in capture.streams {
-    changes = stream.count_changes(0, stream.size)
-    if changes > 0 {
-      rows.push(["{wire}", "{changes}"])
-    } else if stream.is_high(0) {
+  for wire, survey in surveys {
+    if survey.changes > 0 {
+      rows.push(["{wire}", "{survey.changes}", "{survey.glitches}"])
+    } else if capture.streams[wire].is_high(0) {
       always_high.push(wire)
     } else {
       always_low.push(wire)
