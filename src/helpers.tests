@@ -1,4 +1,5 @@
 // Builds recordings for the tests. A drawing has a `_` for each low sample and a `-` for each high.
+import ./capture { Capture, Transposer }
 import ./stream { Stream }
 
 // Sets the bits past the last sample at will, since nothing may depend on them.
@@ -37,4 +38,10 @@ pub fn recording(drawings: [Str]) -> List<u8> {
   }
 
   bytes
+}
+
+pub fn capture_of(drawings: [Str]) -> Capture {
+  var transposer = Transposer()
+  transposer.add(recording(drawings))
+  transposer.finish()
 }

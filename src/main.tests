@@ -55,9 +55,9 @@ test "the summary counts each wire's changes, and names the wires that have none
     expect run_command("in").stdout.starts_with("""
       6 samples
 
-      wire  changes  glitches
-         0        2         0
-         2        1         0
+      wire  changes  glitches  cycle  steady
+         0        2         0      -       -
+         2        1         0      -       -
       Always low: wires 3, 4, 5, 6, 7, 8, 9, 10, 11, 12, 13, 14, 15
       Always high: wire 1
       """)
@@ -69,5 +69,23 @@ test "--glitch sets how long a glitch can be" with scenarios {
     expect run_command("in --glitch 0").stdout.contains("   0        4         0")
     expect run_command("in --glitch 1").stdout.contains("   0        4         1")
     expect run_command("in --glitch 2").stdout.contains("   0        4         2")
+  })
+}
+
+test "the report says how the clock was chosen" with scenarios {
+  with_recording(recording(["________________", "__--__--__--__--"]), () => {
+    expect run_command("in").stdout.contains("   1        7         0      4    100%\n")
+    expect run_command("in").stdout.contains("wire 1 (suggested)")
+    expect run_command("in --clock 0").stdout.contains("wire 0 (though wire 1 looks more like one)")
+    expect run_command("in --ignore 1").stdout.contains("no wire looks like one")
+    expect run_command("in --ignore 1 --clock 0").stdout.contains("it doesn't look like one")
+  })
+}
+
+test "options that make no sense are refused" with scenarios {
+  arguments = each("--clock 16", "--ignore=-1", "--glitch=-1", "--clock 1 --ignore 1")
+  with_recording("ab", () => {
+    outcome = run_command("in {arguments}")
+    expect outcome.exit_code == 2 and outcome.stdout == ""
   })
 }

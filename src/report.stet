@@ -1,21 +1,23 @@
 // Puts what was found in a recording into words.
 import unicode
-import ./capture { Capture }
+import ./analysis { Analysis }
+import ./capture { Capture, Wire }
 import ./survey { Survey }
 
-pub fn write<E>(capture: Capture, surveys: [Survey], add: fn([u8]) fails E) {
-  add("{capture.size.with_noun("sample", "samples")}\n")
+pub fn write<E>(capture: Capture, analysis: Analysis, add: fn([u8]) fails E) {
+  add("{samples(capture.size)}\n")
   if capture.size == 0 { return }
-  add(wire_summary(capture, surveys))
+  add("\n{wire_summary(capture, analysis)}")
+  add("\n{settings(analysis)}")
 }
 
 // Lists the wires that change in a table, and then those that don't.
-fn wire_summary(capture: Capture, surveys: [Survey]) -> Text {
-  var rows: List<List<Text>> = [["wire", "changes", "glitches"]]
-  var always_low = List<Int>(), always_high = List<Int>()
-  for wire, survey in surveys {
+fn wire_summary(capture: Capture, analysis: Analysis) -> Text {
+  var rows: List<List<Text>> = [["wire", "changes", "glitches", "cycle", "steady"]]
+  var always_low = List<Wire>(), always_high = List<Wire>()
+  for wire, survey in analysis.surveys {
     if survey.changes > 0 {
-      rows.push(["{wire}", "{survey.changes}", "{survey.glitches}"])
+      rows.push(wire_row(wire, survey))
     } else if capture.streams[wire].is_high(0) {
       always_high.push(wire)
     } else {
@@ -23,7 +25,7 @@ fn wire_summary(capture: Capture, surveys: [Survey]) -> Text {
     }
   }
 
-  var text = "\n"
+  var text = ""
   if rows.size > 1 {
     text.add(unicode.format_table(rows, rows[0].map(_ => unicode.Align.right)))
   }
@@ -33,7 +35,40 @@ fn wire_summary(capture: Capture, surveys: [Survey]) -> Text {
   text
 }
 
-fn wire_list(wires: [Int]) -> Text {
+fn wire_row(wire: Wire, survey: Survey) -> List<Text> {
+  cycle = if survey.usual_cycle is some(length) { "{length}" } else { "-" }
+  steady = if survey.compared_cycles > 0 {
+    "{100 * survey.steady_cycles / survey.compared_cycles}%"
+  } else {
+    "-"
+  }
+
+  ["{wire}", "{survey.changes}", "{survey.glitches}", cycle, steady]
+}
+
+fn settings(analysis: Analysis) -> Text {
+  var text = "Clock:   {clock_setting(analysis)}\n"
+  if analysis.glitch_limit == 0 {
+    text.add("Glitch:  not looked for\n")
+  } else {
+    text.add("Glitch:  a pulse of up to {samples(analysis.glitch_limit)}\n")
+  }
+
+  text
+}
+
+fn clock_setting(analysis: Analysis) -> Text {
+  wire = analysis.clock else return "no wire looks like one. To read words, name it with --clock"
+  match analysis.suggested_clock {
+    some(suggested) if suggested == wire => "wire {wire} (suggested)"
+    some(suggested) => "wire {wire} (though wire {suggested} looks more like one)"
+    none => "wire {wire} (though it doesn't look like one)"
+  }
+}
+
+fn samples(count: Int) -> Text { count.with_noun("sample", "samples") }
+
+fn wire_list(wires: [Wire]) -> Text {
   numbers = wires.map(wire => "{wire}").join(", ")
   if wires.size == 1 { "wire {numbers}" } else { "wires {numbers}" }
 }

@@ -1,0 +1,24 @@
+import ./helpers { capture_of }
+
+fn square_wave(low: Size, high: Size) -> Text { ("_".repeat(low) + "-".repeat(high)).repeat(5) }
+
+test "a glitch is up to a quarter of the clock's shorter pulse, or one sample if that's more" {
+  expect of(capture_of([square_wave(2, 2)]), Choices {}).glitch_limit == 1
+  expect of(capture_of([square_wave(40, 7)]), Choices {}).glitch_limit == 1
+  expect of(capture_of([square_wave(8, 40)]), Choices {}).glitch_limit == 2
+  expect of(capture_of([square_wave(40, 40)]), Choices {}).glitch_limit == 10
+  expect of(capture_of(["____"]), Choices {}).glitch_limit == 1
+}
+
+test "a clock that changes at every sample needs a glitch limit of 0" {
+  capture = capture_of([square_wave(1, 1)])
+  expect of(capture, Choices {}).clock == none
+  expect of(capture, Choices { glitch_limit: 0 }).clock == 0
+}
+
+test "the user can name the clock, or rule a wire out" {
+  capture = capture_of([square_wave(2, 2).repeat(2), square_wave(4, 4)])
+  named = of(capture, Choices { clock: 1 })
+  expect named.clock == 1 and named.suggested_clock == 0
+  expect of(capture, Choices { ignored: [0] }).clock == 1
+}

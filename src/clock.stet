@@ -1,0 +1,32 @@
+// Suggests which wire is the clock.
+import ./capture { Wire, wire_count }
+import ./survey { Survey }
+
+// A clock that pauses after every four bits has half of its cycles steady. Random data and noise
+// have about a third at most.
+pub fn looks_like_clock(survey: Survey) -> Bool {
+  survey.changes > 0
+    and survey.steady_cycles > 0
+    and 5 * survey.steady_cycles >= 2 * survey.compared_cycles
+}
+
+// A select wire, or data that alternates, can be as steady as the clock but has fewer cycles. So
+// this takes the candidate with the most steady cycles, and the first of any that tie.
+pub fn suggest(surveys: [Survey], candidates: [Wire]) -> Wire? {
+  require surveys.size == wire_count
+
+  // A wire that never changes is never suggested.
+  claim if result is some(wire) { surveys[wire].changes > 0 and candidates.has(wire) }
+  claim (result is none) == candidates.all(wire => not looks_like_clock(surveys[wire]))
+  claim if result is some(best) {
+    looks_like_clock(surveys[best]) and every wire in candidates {
+      if looks_like_clock(surveys[wire]) {
+        surveys[wire].steady_cycles <= surveys[best].steady_cycles
+      }
+    }
+  }
+
+  candidates
+    .filter(wire => looks_like_clock(surveys[wire]))
+    .max_by(wire => surveys[wire].steady_cycles)
+}
