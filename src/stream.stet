@@ -6,11 +6,13 @@ pub const block_size = 64
 // Sample n is bit n % 64 of block n / 64. Any bits past the last sample mean nothing.
 pub data Stream { blocks: List<u64>, size: Size } where blocks.size == (size + 63) / 64
 
-pub fn Stream.is_high(self, at: Size) -> Bool {
+pub inline fn Stream.bit(self, at: Size) -> u64 {
   require at < @size
 
-  (@blocks[at / block_size] >> (at % block_size)) & 1 == 1
+  (@blocks[at / block_size] >> (at % block_size)) & 1
 }
+
+pub fn Stream.is_high(self, at: Size) -> Bool { @bit(at) == 1 }
 
 // A change belongs to the first sample that has the new level. This returns a mask of a block's
 // changes. The first is found against the last sample of the block before.
