@@ -2,17 +2,30 @@
 import ./capture { Capture, Wire, wire_count }
 import ./clock
 import ./survey { Survey }
+import ./words { BitOrder, Edge, Framing, WordSize }
 
 // What the user said.
-pub data Choices { clock: Wire? = none, ignored: List<Wire> = [], glitch_limit: Size? = none }
+pub data Choices {
+  clock: Wire? = none,
+  data: List<Wire> = [],
+  ignored: List<Wire> = [],
+  edge: Edge? = none,
+  word_size: WordSize = 8,
+  order: BitOrder = :msb_first,
+  longest_gap: Size? = none,
+  glitch_limit: Size? = none,
+}
 
 pub data Analysis {
   glitch_limit: Size,
   surveys: List<Survey>,
   watched: List<Wire>,  // the wires that aren't ignored
   suggested_clock: Wire?,
-  clock: Wire?,
+  bus: Bus?,  // none if there's no clock
 }
+
+// How to read the words.
+pub data Bus { clock: Wire, data: List<Wire>, framing: Framing, order: BitOrder }
 
 // What counts as brief depends on the clock, and finding the clock means looking past glitches. So
 // a first look takes only single samples for glitches, and a slow clock earns a second look.
@@ -20,19 +33,54 @@ pub fn of(capture: Capture, choices: Choices) -> Analysis {
   if choices.glitch_limit is some(limit) { return with_glitch_limit(capture, choices, limit) }
 
   first_look = with_glitch_limit(capture, choices, 1)
-  wire = first_look.clock else return first_look
+  wire = first_look.bus?.clock else return first_look
   pulse = first_look.surveys[wire].usual_pulse else return first_look
   if pulse / 4 > 1 { with_glitch_limit(capture, choices, pulse / 4) } else { first_look }
 }
 
 fn with_glitch_limit(capture: Capture, choices: Choices, glitch_limit: Size) -> Analysis {
   surveys = survey.of_each_wire(capture, glitch_limit)
-  var watched = List<Wire>()
-  for wire in 0..wire_count {
-    if not choices.ignored.has(wire) { watched.push(wire) }
+  watched = wires_where(wire => not choices.ignored.has(wire))
+  suggested_clock = clock.suggest(surveys, watched.filter(wire => not choices.data.has(wire)))
+  clock_wire = choices.clock else suggested_clock
+  bus = clock_wire.map(wire => bus_for(capture, choices, surveys, wire, glitch_limit))
+  Analysis { glitch_limit, surveys, watched, suggested_clock, bus }
+}
+
+fn bus_for(
+  capture: Capture,
+  choices: Choices,
+  surveys: [Survey],
+  clock_wire: Wire,
+  glitch_limit: Size,
+) -> Bus {
+  data = if choices.data.is_empty() {
+    wires_where(wire => {
+      wire != clock_wire and surveys[wire].changes > 0 and not choices.ignored.has(wire)
+    })
+  } else {
+    wires_where(wire => choices.data.has(wire))
   }
 
-  suggested_clock = clock.suggest(surveys, watched)
-  clock_wire = choices.clock else suggested_clock
-  Analysis { glitch_limit, surveys, watched, suggested_clock, clock: clock_wire }
+  // At a cycle and a half, even one missing clock pulse is a pause. A clock with no whole cycle
+  // gives nothing to measure a pause by.
+  usual_gap = if surveys[clock_wire].usual_cycle is some(cycle) {
+    cycle + cycle / 2
+  } else {
+    capture.size
+  }
+
+  longest_gap = choices.longest_gap else usual_gap
+  edge = choices.edge else :rising
+  framing = Framing { edge, word_size: choices.word_size, longest_gap, glitch_limit }
+  Bus { clock: clock_wire, data, framing, order: choices.order }
+}
+
+fn wires_where(is_wanted: fn(Wire) -> Bool) -> List<Wire> {
+  var wires = List<Wire>()
+  for wire in 0..wire_count {
+    if is_wanted(wire) { wires.push(wire) }
+  }
+
+  wires
 }

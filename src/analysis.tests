@@ -12,13 +12,28 @@ test "a glitch is up to a quarter of the clock's shorter pulse, or one sample if
 
 test "a clock that changes at every sample needs a glitch limit of 0" {
   capture = capture_of([square_wave(1, 1)])
-  expect of(capture, Choices {}).clock == none
-  expect of(capture, Choices { glitch_limit: 0 }).clock == 0
+  expect of(capture, Choices {}).bus?.clock == none
+  expect of(capture, Choices { glitch_limit: 0 }).bus?.clock == 0
 }
 
 test "the user can name the clock, or rule a wire out" {
   capture = capture_of([square_wave(2, 2).repeat(2), square_wave(4, 4)])
   named = of(capture, Choices { clock: 1 })
-  expect named.clock == 1 and named.suggested_clock == 0
-  expect of(capture, Choices { ignored: [0] }).clock == 1
+  expect named.bus?.clock == 1 and named.suggested_clock == 0
+  expect of(capture, Choices { ignored: [0] }).bus?.clock == 1
+}
+
+test "the data wires are the others that change, unless the user names them" {
+  slow = square_wave(4, 4)
+  capture = capture_of([slow, "-".repeat(40), square_wave(2, 2).repeat(2), slow])
+  expect of(capture, Choices {}).bus?.data == [0, 3]
+  expect of(capture, Choices { ignored: [0] }).bus?.data == [3]
+  expect of(capture, Choices { data: [3, 1, 3] }).bus?.data == [1, 3]
+  expect of(capture, Choices { data: [2] }).bus?.clock == 0
+}
+
+test "a pause is more than a cycle and a half, unless the user says otherwise" {
+  capture = capture_of([square_wave(5, 5)])
+  expect of(capture, Choices {}).bus?.framing.longest_gap == 15
+  expect of(capture, Choices { longest_gap: 99 }).bus?.framing.longest_gap == 99
 }

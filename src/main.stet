@@ -4,24 +4,45 @@ import io
 import ./analysis { Choices }
 import ./capture { Capture, Transposer, Wire }
 import ./report
+import ./words { Edge, WordSize }
 
 // Finds the clock, the words and the faults in a recording of sixteen wires.
 data Options {
   file: cli.FileOrDash?,  // the recording: two bytes a sample, low byte first
   clock: Wire?,           // the clock's wire, in place of the suggested one
-  ignore: List<Wire>,     // a wire to leave out, such as one that isn't connected
+  data: List<Wire>,       // a data wire (default: the others that change)
+  ignore: List<Wire>,     // a wire to leave out, such as a loose one
+  edge: Edge?,            // the clock's edge at which to read the data
+  bits: WordSize = 8,     // the size of a word
+  lsb_first: Bool,        // a word's first bit is its lowest
+  pause: Size?,           // a longer gap between edges is a pause (default: 1.5 cycles)
   glitch: Size?,          // the longest pulse that is a glitch (default: from the clock)
-} where not ignore.any(wire => clock == wire), "the clock can't be ignored"
+}
+  where not (data + ignore).any(wire => clock == wire) and not data.any(wire => ignore.has(wire)),
+    "a wire can have only one of --clock, --data and --ignore"
 
 Options is cli.Cli {
   file as "FILE",
   clock as "-c --clock WIRE",
+  data as "-d --data WIRE",
   ignore as "-i --ignore WIRE",
+  edge as "-e --edge",
+  bits as "-b --bits",
+  pause as "-p --pause SAMPLES",
   glitch as "-g --glitch SAMPLES"
 }
 
 fn Options.choices(self) -> Choices {
-  Choices { clock: @clock, ignored: @ignore, glitch_limit: @glitch }
+  Choices {
+    clock: @clock,
+    data: @data,
+    ignored: @ignore,
+    edge: @edge,
+    word_size: @bits,
+    order: if @lsb_first { :lsb_first } else { :msb_first },
+    longest_gap: @pause,
+    glitch_limit: @glitch,
+  }
 }
 
 fn read_capture(path: Path?) -> Capture {

@@ -83,9 +83,51 @@ test "the report says how the clock was chosen" with scenarios {
 }
 
 test "options that make no sense are refused" with scenarios {
-  arguments = each("--clock 16", "--ignore=-1", "--glitch=-1", "--clock 1 --ignore 1")
+  arguments = each(
+    "--clock 16",
+    "--ignore=-1",
+    "--glitch=-1",
+    "--bits 0",
+    "--bits 65",
+    "--edge up",
+    "-c 1 -i 1",
+    "-c 1 -d 1",
+    "-d 1 -i 1",
+  )
   with_recording("ab", () => {
     outcome = run_command("in {arguments}")
     expect outcome.exit_code == 2 and outcome.stdout == ""
+  })
+}
+
+// Two nibbles, each with a pause after it, and between them one that stops after two bits.
+const clock_drawing = "________--__--__--__--________--__--________--__--__--__--________"
+const data_drawing = "______----____--------______----__________________----____________"
+
+test "the words are listed, and an incomplete one has no value" with scenarios {
+  with_recording(recording([clock_drawing, data_drawing]), () => {
+    expect run_command("in --bits 4").stdout.contains("""
+      Clock:   wire 0 (suggested)
+      Data:    wire 1
+      Word:    4 bits at rising edges, highest first, shown in hex
+      Pause:   more than 6 samples between those edges
+      Glitch:  a pulse of up to 1 sample
+
+      WORDS
+      sample   wire 1
+           8        b
+          30  incomplete: 2 of 4 bits, 10 on wire 1
+          44        2
+      2 whole, 1 incomplete
+      """)
+  })
+}
+
+test "the options change how words are read" with scenarios {
+  with_recording(recording([clock_drawing, data_drawing]), () => {
+    expect run_command("in -b 4 --lsb-first").stdout.contains("\n     8        d\n")
+    expect run_command("in -b 4 --edge falling").stdout.contains("\n    10        6\n")
+    expect run_command("in -b 10 --pause 10").stdout.contains("\n     8      2e2\n")
+    expect run_command("in -b 4 -d 1 -d 15").stdout.contains("\n     8        b        0\n")
   })
 }

@@ -1,14 +1,19 @@
 // Puts what was found in a recording into words.
 import unicode
-import ./analysis { Analysis }
+import ./analysis { Analysis, Bus }
 import ./capture { Capture, Wire }
 import ./survey { Survey }
+import ./word_table
 
 pub fn write<E>(capture: Capture, analysis: Analysis, add: fn([u8]) fails E) {
   add("{samples(capture.size)}\n")
   if capture.size == 0 { return }
   add("\n{wire_summary(capture, analysis)}")
   add("\n{settings(analysis)}")
+  if analysis.bus is some(bus) {
+    add("\nWORDS\n")
+    word_table.write(capture, bus, add)
+  }
 }
 
 // Lists the wires that change in a table, and then those that don't.
@@ -48,6 +53,7 @@ fn wire_row(wire: Wire, survey: Survey) -> List<Text> {
 
 fn settings(analysis: Analysis) -> Text {
   var text = "Clock:   {clock_setting(analysis)}\n"
+  if analysis.bus is some(bus) { text.add(bus_settings(bus)) }
   if analysis.glitch_limit == 0 {
     text.add("Glitch:  not looked for\n")
   } else {
@@ -58,12 +64,28 @@ fn settings(analysis: Analysis) -> Text {
 }
 
 fn clock_setting(analysis: Analysis) -> Text {
-  wire = analysis.clock else return "no wire looks like one. To read words, name it with --clock"
+  wire =
+    analysis.bus?.clock else return "no wire looks like one. To read words, name it with --clock"
   match analysis.suggested_clock {
     some(suggested) if suggested == wire => "wire {wire} (suggested)"
     some(suggested) => "wire {wire} (though wire {suggested} looks more like one)"
     none => "wire {wire} (though it doesn't look like one)"
   }
+}
+
+fn bus_settings(bus: Bus) -> Text {
+  data = if bus.data.is_empty() { "no other wire changes" } else { wire_list(bus.data) }
+  first_bit = match bus.order {
+    :msb_first => "highest"
+    :lsb_first => "lowest"
+  }
+
+  """
+    Data:    {data}
+    Word:    {bus.framing.word_size.with_noun("bit", "bits")} at {bus.framing.edge} edges, {first_bit} first, shown in hex
+    Pause:   more than {samples(bus.framing.longest_gap)} between those edges
+
+    """
 }
 
 fn samples(count: Int) -> Text { count.with_noun("sample", "samples") }
