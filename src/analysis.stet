@@ -1,6 +1,7 @@
 // Works out whatever the user didn't say about a recording.
 import ./capture { Capture, Wire, wire_count }
 import ./clock
+import ./reading_edge
 import ./survey { Survey }
 import ./words { BitOrder, Edge, Framing, WordSize }
 
@@ -62,16 +63,12 @@ fn bus_for(
     wires_where(wire => choices.data.has(wire))
   }
 
-  // At a cycle and a half, even one missing clock pulse is a pause. A clock with no whole cycle
-  // gives nothing to measure a pause by.
-  usual_gap = if surveys[clock_wire].usual_cycle is some(cycle) {
-    cycle + cycle / 2
-  } else {
-    capture.size
-  }
+  // If the clock never completes a cycle, no gap in the recording counts as a pause.
+  cycle = surveys[clock_wire].usual_cycle else capture.size
 
-  longest_gap = choices.longest_gap else usual_gap
-  edge = choices.edge else :rising
+  // At a cycle and a half, even one missing clock pulse is a pause.
+  longest_gap = choices.longest_gap else (cycle + cycle / 2)
+  edge = choices.edge else reading_edge.suggest(capture, clock_wire, data, cycle, glitch_limit)
   framing = Framing { edge, word_size: choices.word_size, longest_gap, glitch_limit }
   Bus { clock: clock_wire, data, framing, order: choices.order }
 }

@@ -37,3 +37,9 @@ test "a pause is more than a cycle and a half, unless the user says otherwise" {
   expect of(capture, Choices {}).bus?.framing.longest_gap == 15
   expect of(capture, Choices { longest_gap: 99 }).bus?.framing.longest_gap == 99
 }
+
+test "the edge is suggested, unless the user names it" {
+  capture = capture_of(["__--__--__--__--__--", "__----____--------__"])
+  expect of(capture, Choices {}).bus?.framing.edge == :falling
+  expect of(capture, Choices { edge: :rising }).bus?.framing.edge == :rising
+}

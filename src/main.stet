@@ -12,7 +12,7 @@ data Options {
   clock: Wire?,           // the clock's wire, in place of the suggested one
   data: List<Wire>,       // a data wire (default: the others that change)
   ignore: List<Wire>,     // a wire to leave out, such as a loose one
-  edge: Edge?,            // the clock's edge at which to read the data
+  edge: Edge?,            // when to read the data (default: suggested)
   bits: WordSize = 8,     // the size of a word
   lsb_first: Bool,        // a word's first bit is its lowest
   pause: Size?,           // a longer gap between edges is a pause (default: 1.5 cycles)
