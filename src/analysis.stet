@@ -26,7 +26,7 @@ pub data Analysis {
 }
 
 // How to read the words.
-pub data Bus { clock: Wire, data: List<Wire>, framing: Framing, order: BitOrder }
+pub data Bus { clock: Wire, cycle: Size, data: List<Wire>, framing: Framing, order: BitOrder }
 
 // What counts as brief depends on the clock, and finding the clock means looking past glitches. So
 // a first look takes only single samples for glitches, and a slow clock earns a second look.
@@ -70,7 +70,7 @@ fn bus_for(
   longest_gap = choices.longest_gap else (cycle + cycle / 2)
   edge = choices.edge else reading_edge.suggest(capture, clock_wire, data, cycle, glitch_limit)
   framing = Framing { edge, word_size: choices.word_size, longest_gap, glitch_limit }
-  Bus { clock: clock_wire, data, framing, order: choices.order }
+  Bus { clock: clock_wire, cycle, data, framing, order: choices.order }
 }
 
 fn wires_where(is_wanted: fn(Wire) -> Bool) -> List<Wire> {

@@ -131,3 +131,37 @@ test "the options change how words are read" with scenarios {
     expect run_command("in -b 4 -d 1 -d 15").stdout.contains("\n     8        b        0\n")
   })
 }
+
+test "each fault has a waveform" with scenarios {
+  spike = "-".repeat(60) + "_-----"
+  with_recording(recording([clock_drawing, data_drawing, spike]), () => {
+    (_, faults) = run_command("in --bits 4 --data 1").stdout.cut_text("FAULTS\n")
+    expect (try faults).lines() == [
+      `In a waveform: _ low, - high, / rises, \ falls, # changes more than once, ^ the fault`,
+      "",
+      `1. Incomplete word at sample 30: 2 bits, and then a pause`,
+      `  samples 1 to 64, 1 to a column`,
+      `  clock 0   _______/-\_/-\_/-\_/-\_______/-\_/-\_______/-\_/-\_/-\_/-\______`,
+      `  data 1    _____/---\___/-------\_____/---\_________________/---\__________`,
+      `  wire 2    -----------------------------------------------------------\/---`,
+      `                                         ^^^^^`,
+      "",
+      `2. Glitch on wire 2 at sample 60: a pulse of 1 sample`,
+      `  samples 2 to 65, 1 to a column`,
+      `  clock 0   ______/-\_/-\_/-\_/-\_______/-\_/-\_______/-\_/-\_/-\_/-\_______`,
+      `  data 1    ____/---\___/-------\_____/---\_________________/---\___________`,
+      `  wire 2    ----------------------------------------------------------\/----`,
+      `                                                                      ^^`,
+    ]
+  })
+}
+
+test "bits left over at a pause cast doubt on the words before them" with scenarios {
+  with_recording(recording([clock_drawing, data_drawing]), () => {
+    expect run_command("in --bits 3").stdout.contains("""
+      1. Incomplete word at sample 20: 1 bit, and then a pause
+        It follows 1 whole word in the same burst, which may be out of step.
+      """)
+    expect run_command("in --bits 2").stdout.ends_with("FAULTS\nNone\n")
+  })
+}

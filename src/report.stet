@@ -2,6 +2,7 @@
 import unicode
 import ./analysis { Analysis, Bus }
 import ./capture { Capture, Wire }
+import ./fault_list
 import ./survey { Survey }
 import ./word_table
 
@@ -14,6 +15,9 @@ pub fn write<E>(capture: Capture, analysis: Analysis, add: fn([u8]) fails E) {
     add("\nWORDS\n")
     word_table.write(capture, bus, add)
   }
+
+  add("\nFAULTS\n")
+  fault_list.write(capture, analysis, add)
 }
 
 // Lists the wires that change in a table, and then those that don't.

@@ -1,0 +1,66 @@
+// Finds a recording's faults, in the order that they began.
+import ./analysis { Analysis }
+import ./capture { Capture, Wire }
+import ./transitions { Transition, Transitions }
+import ./words { Cut, Word }
+
+pub type Fault =
+  | glitch(Wire, Transition)
+  // `whole_before` counts the whole words between the last pause and this one.
+  | incomplete(Word, cut_by: Cut, whole_before: Int)
+
+// The glitches that are still to come on one wire. A loose wire can have more of them than would
+// fit in memory, so they're found again as they're needed.
+pub type WireGlitches { pub readonly wire: Wire, transitions: Transitions, upcoming: Transition? }
+
+// Leaves out the wires that have no glitches.
+pub fn glitches_on(wires: [Wire], capture: Capture, analysis: Analysis) -> List<WireGlitches> {
+  from capture
+
+  var found = List<WireGlitches>()
+  for wire in wires {
+    if analysis.surveys[wire].glitches == 0 { continue }
+    all = transitions.of(capture.streams[wire], analysis.glitch_limit)
+    var glitches = WireGlitches { wire, transitions: all, upcoming: none }
+    glitches.advance()
+    found.push(glitches)
+  }
+
+  found
+}
+
+fn WireGlitches.advance(edit self) {
+  loop {
+    @upcoming = @transitions.next()
+    if @upcoming is not some(transition) or transition.is_glitch() { return }
+  }
+}
+
+pub fn each_fault<E>(capture: Capture, analysis: Analysis, visit: fn(Fault) fails E) {
+  var glitches = glitches_on(analysis.watched, capture, analysis)
+  if analysis.bus is some(bus) {
+    var whole_before = 0, previous_edge: Size = 0
+    words.each_word(capture.streams[bus.clock], bus.framing, word => {
+      if bus.framing.is_pause(previous_edge, word.first()) { whole_before = 0 }
+      previous_edge = word.last()
+      if word.cut_by is some(cut_by) {
+        visit_glitches_before(word.first(), edit glitches, visit)
+        visit(:incomplete(word, cut_by, whole_before))
+      } else {
+        whole_before += 1
+      }
+    })
+  }
+
+  visit_glitches_before(capture.size, edit glitches, visit)
+}
+
+fn visit_glitches_before<E>(end: Size, edit wires: [WireGlitches], visit: fn(Fault) fails E) {
+  loop {
+    index = wires.find_min_by(glitches => glitches.upcoming?.first else end) else return
+    glitch = wires[index].upcoming else return
+    if glitch.first >= end { return }
+    visit(:glitch(wires[index].wire, glitch))
+    wires[index].advance()
+  }
+}

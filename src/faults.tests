@@ -1,0 +1,39 @@
+import ./analysis { Choices }
+import ./helpers { capture_of }
+
+fn faults_in(drawings: [Str], choices: Choices) -> List<Text> {
+  capture = capture_of(drawings)
+  var found = List<Text>()
+  each_fault(capture, analysis.of(capture, choices), fault => {
+    found.push(match fault {
+      :glitch(wire, glitch) => "glitch on {wire} at {glitch.first}"
+      :incomplete(word, cut_by, whole_before) => "{cut_by} at {word.first()} after {whole_before}"
+    })
+  })
+
+  found
+}
+
+test "faults of both kinds come in order, from every wire that isn't ignored" {
+  drawings: List<Str> = [
+    "__--__--______--__--__--__--__--______--__",
+    "____-_____________________________-_______",
+    "--_-_---------------------------------_---",
+  ]
+
+  expect faults_in(drawings, Choices { word_size: 2 }) == [
+    "glitch on 2 at 2",
+    "glitch on 1 at 4",
+    "pause at 30 after 2",
+    "glitch on 1 at 34",
+    "end_of_recording at 38 after 0",
+    "glitch on 2 at 38",
+  ]
+
+  expect faults_in(drawings, Choices { word_size: 1, ignored: [1] })
+    == ["glitch on 2 at 2", "glitch on 2 at 38"]
+}
+
+test "glitches are found without a clock" {
+  expect faults_in(["__-__", "--_--"], Choices {}) == ["glitch on 0 at 2", "glitch on 1 at 2"]
+}
