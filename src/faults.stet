@@ -36,6 +36,12 @@ fn WireGlitches.advance(edit self) {
   }
 }
 
+// Whether a glitch touches a word, from its first edge to its last. Ask about words in order.
+pub fn WireGlitches.touch(edit self, word: Word) -> Bool {
+  while @upcoming is some(glitch) and glitch.last < word.first() { @advance() }
+  @upcoming is some(glitch) and glitch.first <= word.last()
+}
+
 pub fn each_fault<E>(capture: Capture, analysis: Analysis, visit: fn(Fault) fails E) {
   var glitches = glitches_on(analysis.watched, capture, analysis)
   if analysis.bus is some(bus) {

@@ -165,3 +165,26 @@ test "bits left over at a pause cast doubt on the words before them" with scenar
     expect run_command("in --bits 2").stdout.ends_with("FAULTS\nNone\n")
   })
 }
+
+test "a word is marked if its clock or its data had a glitch" with scenarios {
+  clock = "__________---___---________---___-_---_______---___---________---___---___"
+  data = "---------------------------------------------_----------_-----------------"
+  other = "________________________________________________________________-_________"
+  with_recording(recording([clock, data, other]), () => {
+    expect run_command("in -c 0 -d 1 -b 2 -e rising --pause 9").stdout.contains("""
+      sample   wire 1
+          10        3
+          27        3  (glitch on wire 0)
+          45        1  (glitch on wire 1)
+          62        3
+      """)
+  })
+}
+
+test "there's a warning if the recording may have begun in mid-word" with scenarios {
+  // A pause is more than 6 samples, and the first edge is at sample 6 or 7.
+  cut = each(1, 2)
+  with_recording(recording([clock_drawing[cut..], data_drawing[cut..]]), () => {
+    expect run_command("in").stdout.contains("may begin in mid-word") == (cut == 2)
+  })
+}

@@ -13,7 +13,7 @@ pub fn write<E>(capture: Capture, analysis: Analysis, add: fn([u8]) fails E) {
   add("\n{settings(analysis)}")
   if analysis.bus is some(bus) {
     add("\nWORDS\n")
-    word_table.write(capture, bus, add)
+    word_table.write(capture, analysis, bus, add)
   }
 
   add("\nFAULTS\n")

@@ -1,12 +1,16 @@
 // Prints the words, with a row for each and a column for each data wire.
-import ./analysis { Bus }
+import ./analysis { Analysis, Bus }
 import ./capture { Capture }
+import ./faults
 import ./words { Word }
 
 const min_time_width = "sample".size
 const min_value_width = "wire 15".size
 
-pub fn write<E>(capture: Capture, bus: Bus, add: fn([u8]) fails E) {
+const mid_burst_warning =
+  "(The recording may begin in mid-word, so words before the first pause may be out of step.)\n"
+
+pub fn write<E>(capture: Capture, analysis: Analysis, bus: Bus, add: fn([u8]) fails E) {
   time_width = max(min_time_width, "{capture.size}".size)
   digits = bus.framing.word_size.ceil_div(4)
   column_width = 2 + max(min_value_width, digits)
@@ -15,8 +19,13 @@ pub fn write<E>(capture: Capture, bus: Bus, add: fn([u8]) fails E) {
   for wire in bus.data { row.add("wire {wire}".pad_start(column_width)) }
   add("{row}\n")
 
+  var glitches = faults.glitches_on(bus.data + [bus.clock], capture, analysis)
   var whole = 0, incomplete = 0
   words.each_word(capture.streams[bus.clock], bus.framing, word => {
+    if whole + incomplete == 0 and not bus.framing.is_pause(0, word.first()) {
+      add(mid_burst_warning)
+    }
+
     row.clear()
     row.add("{word.first()}".pad_start(time_width))
     for wire in bus.data {
@@ -29,6 +38,10 @@ pub fn write<E>(capture: Capture, bus: Bus, add: fn([u8]) fails E) {
     } else {
       incomplete += 1
       row.add("  incomplete: {bits_that_came(capture, bus, word)}")
+    }
+
+    for edit on_wire in glitches {
+      if on_wire.touch(word) { row.add("  (glitch on wire {on_wire.wire})") }
     }
 
     row.push('\n')
