@@ -1,7 +1,8 @@
 // Finds a recording's faults, in the order that they began.
 import ./analysis { Analysis }
 import ./capture { Capture, Wire }
-import ./transitions { Transition, Transitions }
+import ./stream { Stream }
+import ./transitions { Transition }
 import ./words { Cut, Word }
 
 pub type Fault =
@@ -11,29 +12,36 @@ pub type Fault =
 
 // The glitches that are still to come on one wire. A loose wire can have more of them than would
 // fit in memory, so they're found again as they're needed.
-pub type WireGlitches { pub readonly wire: Wire, transitions: Transitions, upcoming: Transition? }
+pub type WireGlitches {
+  pub readonly wire: Wire,
+  stream: read Stream,
+  limit: Size,
+  upcoming: Transition?,
+}
 
 // Leaves out the wires that have no glitches.
 pub fn glitches_on(wires: [Wire], capture: Capture, analysis: Analysis) -> List<WireGlitches> {
   from capture
 
   var found = List<WireGlitches>()
+  limit = analysis.glitch_limit
   for wire in wires {
     if analysis.surveys[wire].glitches == 0 { continue }
-    all = transitions.of(capture.streams[wire], analysis.glitch_limit)
-    var glitches = WireGlitches { wire, transitions: all, upcoming: none }
-    glitches.advance()
-    found.push(glitches)
+    stream = capture.streams[wire]
+    found.push(WireGlitches {
+      wire,
+      stream,
+      limit,
+      upcoming: transitions.next_glitch(stream, limit, 0),
+    })
   }
 
   found
 }
 
 fn WireGlitches.advance(edit self) {
-  loop {
-    @upcoming = @transitions.next()
-    if @upcoming is not some(transition) or transition.is_glitch() { return }
-  }
+  passed = @upcoming else return
+  @upcoming = transitions.next_glitch(@stream, @limit, passed.last + 1)
 }
 
 // Whether a glitch touches a word, from its first edge to its last. Ask about words in order.

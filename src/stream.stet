@@ -45,14 +45,42 @@ inline fn Stream.changes_before_in_block(self, at: Size) -> Int {
   (@changes_in_block(at / block_size) & bits_below(at % block_size)).count_ones()
 }
 
+// Finds the first change, at or after `from`, that has another no more than `longest` samples after
+// it. It tests a block's changes all at once, so a busy wire takes no longer than a quiet one.
+pub simd fn Stream.find_brief_pulse(self, from: Size, longest: Size) -> Size? {
+  var previous: Size? = none, unsearched = ~bits_below(from % block_size)
+  for index in from / block_size..@blocks.size {
+    changes = @changes_in_block(index) & replace(edit unsearched, u64.max_value())
+    if changes == 0 { continue }
+
+    start = index * block_size
+    if previous is some(at) and start + changes.trailing_zeros() - at <= longest { return at }
+
+    var brief = u64(0)
+    for length in 1..=min(longest, block_size - 1) { brief |= changes & (changes >> length) }
+    if brief != 0 { return start + brief.trailing_zeros() }
+    previous = start + changes.bit_width() - 1
+  }
+
+  none
+}
+
 // Goes through the samples at which a wire changes, in order.
 pub type Changes {
   stream: read Stream,
-  next_block: Size = 0,
-  unvisited: u64 = 0,  // the changes that are left in the block before next_block
+  next_block: Size,
+  unvisited: u64,  // the changes that are left in the block before next_block
 }
 
-pub fn Stream.changes(self) -> Changes { Changes { stream: self } }
+pub fn Stream.changes(self, from: Size = 0) -> Changes {
+  if from >= @size {
+    return Changes { stream: self, next_block: @blocks.size, unvisited: 0 }
+  }
+
+  index = from / block_size
+  unvisited = @changes_in_block(index) & ~bits_below(from % block_size)
+  Changes { stream: self, next_block: index + 1, unvisited }
+}
 
 pub Changes is Iterator {
   inline fn next(edit self) -> Size? {

@@ -35,5 +35,6 @@ test "changes agree with a comparison of each sample to the one before" (
 
   to = levels.size - Int(cuts.0) % (levels.size + 1)
   from = Int(cuts.1) % (to + 1)
+  expect stream.changes(from).list() == expected.filter(at => at >= from)
   expect stream.count_changes(from, to) == expected.count(at => from <= at < to)
 }
