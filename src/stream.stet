@@ -14,10 +14,22 @@ pub inline fn Stream.bit(self, at: Size) -> u64 {
 
 pub fn Stream.is_high(self, at: Size) -> Bool { @bit(at) == 1 }
 
-// A change belongs to the first sample that has the new level. This returns a mask of a block's
-// changes. The first is found against the last sample of the block before.
+// A change belongs to the first sample that has the new level.
+pub spec fn Stream.changes_at(self, at: Int) -> Bool {
+  0 < at < @size
+    and has_bit(@blocks[at / 64], at % 64) != has_bit(@blocks[(at - 1) / 64], (at - 1) % 64)
+}
+
+// Counts one sample at a time, knowing nothing of masks or carries.
+pub spec fn Stream.changes_before(self, end: Int) -> Int {
+  if end <= 0 { 0 } else { @changes_before(end - 1) + Int(@changes_at(end - 1)) }
+}
+
+// Returns a mask of a block's changes. The first is found against the end of the block before.
 pub inline fn Stream.changes_in_block(self, index: Size) -> u64 {
   require index < @blocks.size
+
+  claim every k in 0..64 { has_bit(result, k) == @changes_at(64 * index + k) }
 
   block = @blocks[index]
   carry = if index == 0 { block & 1 } else { @blocks[index - 1] >> 63 }
@@ -32,8 +44,16 @@ inline fn bits_below(count: masks.Lane64) -> u64 { (u64(1) << count) - 1 }
 pub simd fn Stream.count_changes(self, from: Size, to: Size) -> Int {
   require from <= to <= @size
 
+  claim result == @changes_before(to) - @changes_before(from)
+
   var count = 0
-  for index in from / block_size..to / block_size { count += @changes_in_block(index).count_ones() }
+  for index in from / block_size..to / block_size {
+    invariant count == @changes_before(64 * index) - @changes_before(64 * (from / 64))
+
+    changes = @changes_in_block(index)
+    proof mask_counts_changes(self, index, changes, 64)
+    count += changes.count_ones()
+  }
 
   count + @changes_before_in_block(to) - @changes_before_in_block(from)
 }
@@ -41,8 +61,34 @@ pub simd fn Stream.count_changes(self, from: Size, to: Size) -> Int {
 inline fn Stream.changes_before_in_block(self, at: Size) -> Int {
   require at <= @size
 
+  claim result == @changes_before(at) - @changes_before(64 * (at / 64))
+
   if at % block_size == 0 { return 0 }
-  (@changes_in_block(at / block_size) & bits_below(at % block_size)).count_ones()
+  changes = @changes_in_block(at / block_size)
+  proof mask_counts_changes(self, at / 64, changes, at % 64)
+  (changes & bits_below(at % block_size)).count_ones()
+}
+
+spec fn ones_below(mask: u64, end: Int) -> Int {
+  if 0 <= end < 64 { (mask & ((u64(1) << end) - 1)).count_ones() } else { mask.count_ones() }
+}
+
+proof fn one_more_bit(mask: u64, k: Int) {
+  require 0 <= k < 64
+  claim ones_below(mask, k + 1) == ones_below(mask, k) + Int(has_bit(mask, k)) by { cases k }
+}
+
+// The ones at the start of a block's mask are the changes at the start of that block.
+proof fn mask_counts_changes(stream: Stream, index: Size, mask: u64, end: Int) {
+  require 0 <= end <= 64
+  require every k in 0..64 { has_bit(mask, k) == stream.changes_at(64 * index + k) }
+  claim ones_below(mask, end)
+    == stream.changes_before(64 * index + end) - stream.changes_before(64 * index)
+
+  if end > 0 {
+    mask_counts_changes(stream, index, mask, end - 1)
+    one_more_bit(mask, end - 1)
+  }
 }
 
 // Finds the first change, at or after `from`, that has another no more than `longest` samples after
