@@ -78,17 +78,55 @@ simd fn push_blocks(bytes: [u8], edit blocks: [List<u64>; wire_count]) {
 inline fn transpose(samples: [u8]) -> [u64; wire_count] {
   require samples.size == block_bytes
 
+  claim every wire in 0..16 {
+    every k in 0..64 {
+      has_bit(result[wire], k) == has_bit(samples[2 * k + wire / 8], wire % 8)
+    }
+  }
+
   var low = [u8(0); block_size], high = [u8(0); block_size]
   for k in 0..block_size { low[k] = u8.wrap(samples.load_le16(sample_bytes * k)) }
   for k in 0..block_size { high[k] = u8(samples.load_le16(sample_bytes * k) >> 8) }
 
   var blocks = [u64(0); wire_count]
   for bit in reverse 0..8 {
+    invariant every k in 0..64 { bit == 0 or low[k] == samples[2 * k] <<% (8 - bit) }
+    invariant every k in 0..64 { bit == 0 or high[k] == samples[2 * k + 1] <<% (8 - bit) }
+    invariant every done in bit..8 {
+      every k in 0..64 { has_bit(blocks[done], k) == has_bit(samples[2 * k], done) }
+    }
+
+    invariant every done in bit + 8..16 {
+      every k in 0..64 {
+        has_bit(blocks[done], k) == has_bit(samples[2 * k + 1], done - 8)
+      }
+    }
+
+    prove every k in 0..64 { (low[k] >= 0x80) == has_bit(samples[2 * k], bit) } by {
+      shifted_byte(samples[2 * k], bit)
+    }
+
+    prove every k in 0..64 { (high[k] >= 0x80) == has_bit(samples[2 * k + 1], bit) } by {
+      shifted_byte(samples[2 * k + 1], bit)
+    }
+
     blocks[bit] = masks.bitmask_x64(k => low[k] >= 0x80)
     blocks[bit + 8] = masks.bitmask_x64(k => high[k] >= 0x80)
-    for k in 0..block_size { low[k] = low[k] +% low[k] }
-    for k in 0..block_size { high[k] = high[k] +% high[k] }
+    double(edit low)
+    double(edit high)
   }
 
   blocks
+}
+
+inline fn double(edit bytes: [u8; block_size]) {
+  claim every k in 0..64 { bytes[k] == (old bytes)[k] +% (old bytes)[k] }
+
+  for k in 0..block_size { bytes[k] = bytes[k] +% bytes[k] }
+}
+
+proof fn shifted_byte(byte: u8, bit: Int) {
+  require 0 <= bit < 8
+  claim (byte <<% (7 - bit) >= 0x80) == has_bit(byte, bit)
+  claim bit == 0 or (byte <<% (7 - bit)) +% (byte <<% (7 - bit)) == byte <<% (8 - bit)
 }
