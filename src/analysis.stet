@@ -31,6 +31,14 @@ pub data Bus { clock: Wire, cycle: Size, data: List<Wire>, framing: Framing, ord
 // What counts as brief depends on the clock, and finding the clock means looking past glitches. So
 // a first look takes only single samples for glitches, and a slow clock earns a second look.
 pub fn of(capture: Capture, choices: Choices) -> Analysis {
+  claim every wire, stream in capture.streams {
+    result.surveys[wire].changes == stream.change_count()
+  }
+
+  // A wire that never changes isn't suggested, and is the clock only if the user named it.
+  claim if result.suggested_clock is some(wire) { capture.streams[wire].change_count() > 0 }
+  claim result.bus?.clock == (choices.clock else result.suggested_clock)
+
   if choices.glitch_limit is some(limit) { return with_glitch_limit(capture, choices, limit) }
 
   first_look = with_glitch_limit(capture, choices, 1)

@@ -25,6 +25,8 @@ pub spec fn Stream.changes_before(self, end: Int) -> Int {
   if end <= 0 { 0 } else { @changes_before(end - 1) + Int(@changes_at(end - 1)) }
 }
 
+pub spec fn Stream.change_count(self) -> Int { @changes_before(@size) }
+
 // Returns a mask of a block's changes. The first is found against the end of the block before.
 pub inline fn Stream.changes_in_block(self, index: Size) -> u64 {
   require index < @blocks.size

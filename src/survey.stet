@@ -16,10 +16,15 @@ pub data Survey {
 }
 
 pub fn of_each_wire(capture: Capture, glitch_limit: Size) -> List<Survey> {
+  claim result.size == capture.streams.size
+  claim every wire, stream in capture.streams { result[wire].changes == stream.change_count() }
+
   parallel.map(capture.streams, stream => of(stream, glitch_limit))
 }
 
 pub fn of(stream: Stream, glitch_limit: Size) -> Survey {
+  claim result.changes == stream.change_count()
+
   var survey = Survey { changes: stream.count_changes(0, stream.size) }
   if survey.changes == 0 { return survey }
 
