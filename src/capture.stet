@@ -102,13 +102,9 @@ inline fn transpose(samples: [u8]) -> [u64; wire_count] {
       }
     }
 
-    prove every k in 0..64 { (low[k] >= 0x80) == has_bit(samples[2 * k], bit) } by {
-      shifted_byte(samples[2 * k], bit)
-    }
-
-    prove every k in 0..64 { (high[k] >= 0x80) == has_bit(samples[2 * k + 1], bit) } by {
-      shifted_byte(samples[2 * k + 1], bit)
-    }
+    // This pass's wire has reached the top of each byte.
+    prove every k in 0..64 { (low[k] >= 0x80) == has_bit(samples[2 * k], bit) }
+    prove every k in 0..64 { (high[k] >= 0x80) == has_bit(samples[2 * k + 1], bit) }
 
     blocks[bit] = masks.bitmask_x64(k => low[k] >= 0x80)
     blocks[bit + 8] = masks.bitmask_x64(k => high[k] >= 0x80)
@@ -123,10 +119,4 @@ inline fn double(edit bytes: [u8; block_size]) {
   claim every k in 0..64 { bytes[k] == (old bytes)[k] +% (old bytes)[k] }
 
   for k in 0..block_size { bytes[k] = bytes[k] +% bytes[k] }
-}
-
-proof fn shifted_byte(byte: u8, bit: Int) {
-  require 0 <= bit < 8
-  claim (byte <<% (7 - bit) >= 0x80) == has_bit(byte, bit)
-  claim bit == 0 or (byte <<% (7 - bit)) +% (byte <<% (7 - bit)) == byte <<% (8 - bit)
 }

@@ -77,7 +77,7 @@ spec fn ones_below(mask: u64, end: Int) -> Int {
 
 proof fn one_more_bit(mask: u64, k: Int) {
   require 0 <= k < 64
-  claim ones_below(mask, k + 1) == ones_below(mask, k) + Int(has_bit(mask, k)) by { cases k }
+  claim ones_below(mask, k + 1) == ones_below(mask, k) + Int(has_bit(mask, k))
 }
 
 // The ones at the start of a block's mask are the changes at the start of that block.
