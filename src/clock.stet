@@ -1,13 +1,14 @@
 // Suggests which wire is the clock.
 import ./capture { Wire, wire_count }
+import ./stream { Stream }
 import ./survey { Survey }
 
 // A clock that pauses after every four bits has half of its cycles steady. Random data and noise
 // have about a third at most.
-pub fn looks_like_clock(survey: Survey) -> Bool {
-  survey.changes > 0
-    and survey.steady_cycles > 0
-    and 5 * survey.steady_cycles >= 2 * survey.compared_cycles
+pub fn looks_like_clock(found: Survey) -> Bool {
+  found.changes > 0
+    and found.steady_cycles > 0
+    and 5 * found.steady_cycles >= 2 * found.compared_cycles
 }
 
 // A select wire, or data that alternates, can be as steady as the clock but has fewer cycles. So
@@ -29,4 +30,10 @@ pub fn suggest(surveys: [Survey], candidates: [Wire]) -> Wire? {
   candidates
     .filter(wire => looks_like_clock(surveys[wire]))
     .max_by(wire => surveys[wire].steady_cycles)
+}
+
+// Whether a wire is mostly glitches, which would look like a clock if they were taken for edges. It
+// may be a clock that was sampled too slowly, or else interference, so the user has to decide.
+pub fn may_hide_in_glitches(stream: Stream, found: Survey) -> Bool {
+  2 * found.edges < found.changes and looks_like_clock(survey.of(stream, glitch_limit: 0))
 }

@@ -1,6 +1,5 @@
 import random
 import ./helpers { capture_of }
-import ./survey
 
 fn suggested(drawings: [Str], glitch_limit: Size = 1) -> Wire? {
   surveys = survey.of_each_wire(capture_of(drawings), glitch_limit)

@@ -188,3 +188,33 @@ test "there's a warning if the recording may have begun in mid-word" with scenar
     expect run_command("in").stdout.contains("may begin in mid-word") == (cut == 2)
   })
 }
+
+test "a clock whose pulses pass for glitches is pointed out" with scenarios {
+  with_recording(recording([each("_-", "__-", "_______-").repeat(17)]), () => {
+    hint = "Wire 0's glitches are steady. If it's the clock, add --glitch 0\n"
+    expect run_command("in").stdout.contains(hint)
+
+    retried = run_command("in --glitch 0").stdout
+    expect retried.contains("wire 0 (suggested)") and not retried.contains(hint)
+  })
+}
+
+test "any recording gets a report, whatever the options" (
+  bytes: List<u8>,
+  stretch: u8,
+  bits: WordSize,
+  limits: (Size?, Size?),
+) with scenarios {
+  var input = List<u8>(), arguments = "in --clock 0 --bits {bits}"
+  for byte in bytes.first_items(40) {
+    for _ in 0..=stretch % 9 { input.put_le16(byte % 8) }
+  }
+
+  if limits.0 is some(pause) { arguments.add(" --pause {pause}") }
+  if limits.1 is some(glitch) { arguments.add(" --glitch {glitch}") }
+  with_recording(input, () => {
+    outcome = run_command(arguments)
+    expect outcome.exit_code == 0 and outcome.stderr == ""
+    expect input.is_empty() or outcome.stdout.contains("\nFAULTS\n")
+  })
+}

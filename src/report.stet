@@ -2,6 +2,7 @@
 import unicode
 import ./analysis { Analysis, Bus }
 import ./capture { Capture, Wire }
+import ./clock
 import ./fault_list
 import ./survey { Survey }
 import ./word_table
@@ -11,6 +12,12 @@ pub fn write<E>(capture: Capture, analysis: Analysis, add: fn([u8]) fails E) {
   if capture.size == 0 { return }
   add("\n{wire_summary(capture, analysis)}")
   add("\n{settings(analysis)}")
+  for wire in analysis.watched {
+    if clock.may_hide_in_glitches(capture.streams[wire], analysis.surveys[wire]) {
+      add("Wire {wire}'s glitches are steady. If it's the clock, add --glitch 0\n")
+    }
+  }
+
   if analysis.bus is some(bus) {
     add("\nWORDS\n")
     word_table.write(capture, analysis, bus, add)

@@ -9,6 +9,7 @@ import ./transitions
 pub data Survey {
   changes: Int,  // including those in glitches
   glitches: Int = 0,
+  edges: Int = 0,
   compared_cycles: Size = 0,  // all but the first
   steady_cycles: Size = 0,    // those about as long as the one before
   usual_cycle: Size? = none,
@@ -35,6 +36,7 @@ pub fn of(stream: Stream, glitch_limit: Size) -> Survey {
     if transition.is_glitch() { survey.glitches += 1 }
     if not transition.is_edge() { continue }
 
+    survey.edges += 1
     at = transition.last
     is_high = not is_high
     if not is_high {

@@ -5,6 +5,7 @@ test "a survey, worked by hand" {
   expect of(drawn("__--____--____--______--______-_______--"), 1) == Survey {
     changes: 11,
     glitches: 1,
+    edges: 9,
     compared_cycles: 3,
     steady_cycles: 2,
     usual_cycle: 6,
@@ -20,5 +21,5 @@ test "cycles are measured between rising edges, on a wire that starts high too" 
 test "a wire with less than a cycle has no usual one" {
   expect of(drawn(""), 1) == Survey { changes: 0 }
   expect of(drawn("----"), 1) == Survey { changes: 0 }
-  expect of(drawn("__--__"), 1) == Survey { changes: 2 }
+  expect of(drawn("__--__"), 1) == Survey { changes: 2, edges: 2 }
 }
