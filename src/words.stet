@@ -27,6 +27,8 @@ pub fn Word.last(self) -> Size { @edges[@edges.size - 1] }
 
 // An incomplete word has no value, only bits.
 pub inline fn Word.value(self, data: Stream, order: BitOrder) -> u64? {
+  require @last() < data.size
+
   claim (result is none) == (@cut_by is not none)
 
   if @cut_by is not none { return none }
@@ -39,7 +41,11 @@ pub inline fn Word.value(self, data: Stream, order: BitOrder) -> u64? {
 }
 
 // Returns the bits in the order that they came, as in "101".
-pub fn Word.bits(self, data: Stream) -> Text { @edges.map(at => "{data.bit(at)}").join("") }
+pub fn Word.bits(self, data: Stream) -> Text {
+  require @last() < data.size
+
+  @edges.map(at => "{data.bit(at)}").join("")
+}
 
 // Visits the words in order. A glitch on the clock isn't an edge, so it clocks nothing in.
 pub fn each_word<E>(clock: Stream, framing: Framing, visit: fn(Word) fails E) {
