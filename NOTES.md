@@ -17,3 +17,24 @@ SPEC.md is a short brief. These are the answers that the program takes for now.
    bits from after the pause.
 5. Every bit that is clocked in appears in exactly one word.
 6. Every fault is shown with a waveform, and the waveform never hides a change.
+
+## Other rules
+- A cycle is steady if the shorter of it and the one before is at least three quarters of the longer.
+  A wire looks like a clock if at least two fifths of its cycles are steady, and at least one is.
+- Of the wires that look like a clock, the one with the most steady cycles is suggested, or the
+  lowest in a tie. A wire given to `--data` or `--ignore` is never suggested.
+- With no clock, the report has no words, but still has the glitches.
+- The suggested edge is the falling one if the data mostly changes while the running clock is high,
+  and otherwise the rising one. It goes by each data wire's first 1,000 edges.
+- Brief pulses that follow one another are one glitch. A short run at either end of the recording
+  isn't a glitch, since its length is unknown.
+- A glitch on the clock clocks nothing in, and an edge that bounces counts once, where it settles.
+- Data is read as it was recorded, glitch or not, at the first sample of the clock's new level. A
+  word is marked if the clock or a data wire has a glitch between its first edge and its last.
+- A word that the end of the recording cuts short is incomplete too. An incomplete word's bits are
+  shown in the order that they came, even with `--lsb-first`.
+- Words are counted from the start of a burst. Whole words are still shown, with a warning, if their
+  burst has bits left over at a pause, or may have begun before the recording did.
+- An ignored wire still appears in the table of wires, with its counts.
+- A waveform shows the clock, the data wires and every other wire that changes and isn't ignored. Of
+  a long incomplete word, it shows the end.
