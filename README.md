@@ -96,8 +96,9 @@ under half a second, and one with all sixteen wires busy takes about 4 seconds.
   Joining the blocks, and the pieces that the input comes in, is only tested.
 - Each wire's count of changes is exactly the number of samples in its stream that differ from the
   one before, including those at block boundaries.
-- A wire that never changes is never suggested as the clock. If any candidate's measurements look
-  like a clock's, one with the most steady cycles is suggested. Measuring cycles is only tested.
+- A wire that never changes is never suggested as the clock. Of the candidates whose measurements
+  look like a clock's, one with the most steady cycles is suggested. Measuring cycles, and judging
+  what looks like a clock, are only tested.
 - Given the clock's edges, no word reaches across a pause, and a word has a value exactly when it has
   all of its bits. Finding the edges, passing each to just one word, and reading the bits are only
   tested.
