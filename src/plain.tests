@@ -1,0 +1,317 @@
+// A plain version of the whole report, to compare the real one with. It goes one sample at a time,
+// and shares nothing with the program but the user's choices.
+import unicode
+import ./analysis { Choices }
+import ./capture { Wire }
+
+type Transition { first: Int, last: Int, changes: Int }
+type Word { edges: List<Int>, is_paused: Bool, whole_before: Int }
+type Bus { clock: Int, cycle: Int, gap: Int, data: List<Int>, rising: Bool, words: List<Word> }
+
+type Survey {
+  changes: Int,
+  glitches: List<Transition>,
+  edges: List<Transition>,
+  cycles: List<Int>,
+  pulses: List<Int>,
+}
+
+fn changes_in(levels: [Bool], from: Int, to: Int) -> Int {
+  var count = 0
+  for at in max(from, 1)..min(to, levels.size) { count += Int(levels[at] != levels[at - 1]) }
+  count
+}
+
+fn survey(levels: [Bool], limit: Int) -> Survey {
+  var transitions = List<Transition>()
+  for at in 1..levels.size {
+    if levels[at] == levels[at - 1] { continue }
+    if edit transitions.last() is some(open) and at - open.last <= limit {
+      open.last = at
+      open.changes += 1
+    } else {
+      transitions.push(Transition { first: at, last: at, changes: 1 })
+    }
+  }
+
+  edges = transitions.filter(it => it.changes % 2 == 1)
+  var cycles = List<Int>(), pulses = List<Int>()
+  for i in 2..edges.size {
+    (rise, fall, next_rise) = (edges[i - 2].last, edges[i - 1].last, edges[i].last)
+    if not levels[rise] { continue }
+    cycles.push(next_rise - rise)
+    pulses.push(min(fall - rise, next_rise - fall))
+  }
+
+  glitches = transitions.filter(it => it.changes > 1)
+  Survey { changes: transitions.sum(it => it.changes), glitches, edges, cycles, pulses }
+}
+
+fn Survey.steady(self) -> Int {
+  var count = 0
+  for i in 1..@cycles.size {
+    count += Int(4 * min(@cycles[i - 1], @cycles[i]) >= 3 * max(@cycles[i - 1], @cycles[i]))
+  }
+
+  count
+}
+
+fn Survey.is_clock(self) -> Bool { @steady() > 0 and 5 * @steady() >= 2 * (@cycles.size - 1) }
+
+fn median(lengths: [Int]) -> Int? { lengths.sorted().get((lengths.size - 1).floor_div(2)) }
+
+fn all_wires() -> List<Int> { List.filled_by(16, wire => wire) }
+fn is_named(wires: [Wire], wire: Int) -> Bool { wires.any(it => it == wire) }
+
+fn suggested_clock(surveys: [Survey], choices: Choices) -> Int? {
+  all_wires()
+    .filter(wire => not is_named(choices.ignored + choices.data, wire) and surveys[wire].is_clock())
+    .max_by(wire => surveys[wire].steady())
+}
+
+fn clock_wire(surveys: [Survey], choices: Choices) -> Int? {
+  if choices.clock is some(wire) { wire } else { suggested_clock(surveys, choices) }
+}
+
+fn glitch_limit(wires: [List<Bool>], choices: Choices) -> Int {
+  if choices.glitch_limit is some(limit) { return limit }
+  surveys = wires.map(levels => survey(levels, 1))
+  clock = clock_wire(surveys, choices) else return 1
+  max((median(surveys[clock].pulses) else 0) / 4, 1)
+}
+
+fn lead_of_high(data: Survey, clock: [Bool], cycle: Int) -> Int {
+  running = data.edges.first_items(1000).map(edge => edge.first).filter(at => {
+    changes_in(clock, at + 1 - cycle, at + 1) > 0 and changes_in(clock, at + 1, at + 1 + cycle) > 0
+  })
+
+  (high, low) = (running.count(at => clock[at]), running.count(at => not clock[at]))
+  if max(high, low) >= 4 * min(high, low) { high - low } else { 0 }
+}
+
+fn find_bus(wires: [List<Bool>], surveys: [Survey], choices: Choices) -> Bus? {
+  clock = try clock_wire(surveys, choices)
+  levels = wires[clock]
+  data = all_wires().filter(wire => {
+    if not choices.data.is_empty() { return is_named(choices.data, wire) }
+    wire != clock and surveys[wire].changes > 0 and not is_named(choices.ignored, wire)
+  })
+
+  cycle = median(surveys[clock].cycles) else levels.size
+  gap: Int = choices.longest_gap else (cycle + cycle / 2)
+  lead = data.sum(wire => lead_of_high(surveys[wire], levels, cycle))
+  rising = if choices.edge is some(edge) { edge == :rising } else { lead <= 0 }
+
+  var bursts = List<List<Int>>(), words = List<Word>(), previous = 0
+  for at in surveys[clock].edges.map(edge => edge.last).filter(at => levels[at] == rising) {
+    if bursts.is_empty() or at - previous > gap { bursts.push([]) }
+    bursts[bursts.size - 1].push(at)
+    previous = at
+  }
+
+  for burst in bursts {
+    is_paused = levels.size - burst[burst.size - 1] > gap
+    for whole_before, edges in burst.chunks(choices.word_size).list() {
+      words.push(Word { edges, is_paused, whole_before })
+    }
+  }
+
+  Bus { clock, cycle, gap, data, rising, words }
+}
+
+fn samples(count: Int) -> Text { count.with_noun("sample", "samples") }
+
+fn wire_list(wires: [Int]) -> Text {
+  "{if wires.size == 1 { "wire" } else { "wires" }} {wires.map(wire => "{wire}").join(", ")}"
+}
+
+fn summary(wires: [List<Bool>], surveys: [Survey]) -> Text {
+  var rows: List<List<Text>> = [["wire", "changes", "glitches", "cycle", "steady"]], text = ""
+  for wire, it in surveys {
+    if it.changes == 0 { continue }
+    cycle = median(it.cycles).map(length => "{length}") else "-"
+    steady = if it.cycles.size > 1 { "{100 * it.steady() / (it.cycles.size - 1)}%" } else { "-" }
+    rows.push(["{wire}", "{it.changes}", "{it.glitches.size}", cycle, steady])
+  }
+
+  if rows.size > 1 {
+    text.add(unicode.format_table(rows, List.filled(5, unicode.Align.right)))
+  }
+
+  for level in [false, true] {
+    still = all_wires().filter(wire => wires[wire].all(it => it == level))
+    if still.is_empty() { continue }
+    text.add("Always {if level { "high" } else { "low" }}: {wire_list(still)}\n")
+  }
+
+  text
+}
+
+fn settings(bus: Bus, suggested: Int?, choices: Choices) -> Text {
+  remark = match suggested {
+    some(wire) if wire == bus.clock => "suggested"
+    some(wire) => "though wire {wire} looks more like one"
+    none => "though it doesn't look like one"
+  }
+
+  edge = if bus.rising { "rising" } else { "falling" }
+  first = if choices.order == :msb_first { "highest" } else { "lowest" }
+  "Clock:   wire {bus.clock} ({remark})\n"
+    + "Data:    {if bus.data.is_empty() { "no other wire changes" } else { wire_list(bus.data) }}\n"
+    + "Word:    {choices.word_size.with_noun("bit", "bits")} at {edge} edges, {first} first, "
+    + "shown in hex\nPause:   more than {samples(bus.gap)} between those edges\n"
+}
+
+fn word_table(wires: [List<Bool>], surveys: [Survey], bus: Bus, choices: Choices) -> Text {
+  digits = choices.word_size.ceil_div(4)
+  (time, column) = (max(6, "{wires[0].size}".size), 2 + max(7, digits))
+  headings = bus.data.map(wire => "wire {wire}".pad_start(column)).join("")
+  var text = "{"sample".pad_start(time)}{headings}\n"
+  if bus.words.first() is some(word) and word.edges[0] <= bus.gap {
+    text.add("(The recording may begin in mid-word, ")
+    text.add("so words before the first pause may be out of step.)\n")
+  }
+
+  for Word { edges, .. } in bus.words {
+    text.add("{edges[0]}".pad_start(time))
+    is_whole = edges.size == choices.word_size
+    if not is_whole {
+      text.add("  incomplete: {edges.size} of {choices.word_size} bits")
+    }
+
+    for wire in bus.data {
+      bits = edges.map(at => "{Int(wires[wire][at])}")
+      ordered = (if choices.order == :msb_first { bits } else { bits.reversed() }).join("")
+      hex = (ordered.parse_digits_u64(2) else panic("it's binary")).hex(digits)
+      text.add(if is_whole { hex.pad_start(column) } else { ", {bits.join("")} on wire {wire}" })
+    }
+
+    for wire in bus.data + [bus.clock] {
+      if surveys[wire].glitches.any(
+        it => it.last >= edges[0] and it.first <= edges[edges.size - 1]
+      ) {
+        text.add("  (glitch on wire {wire})")
+      }
+    }
+
+    text.add("\n")
+  }
+
+  whole = bus.words.count(word => word.edges.size == choices.word_size)
+  text + "{whole} whole, {bus.words.size - whole} incomplete\n"
+}
+
+// `from..to` is what to point at, and `context` is how much more to show on each side.
+type Fault { at: Int, title: Text, from: Int, to: Int, context: Int }
+
+fn glitch_fault(wire: Int, glitch: Transition) -> Fault {
+  (at, length) = (glitch.first, glitch.last - glitch.first)
+  shape = if glitch.changes == 2 { "a pulse of" } else { "{glitch.changes} changes within" }
+  title = "Glitch on wire {wire} at sample {at}: {shape} {samples(length)}"
+  Fault { at, title, from: at, to: glitch.last + 1, context: 2 * length }
+}
+
+fn word_fault(word: Word, cycle: Int) -> Fault {
+  (at, to) = (word.edges[0], word.edges[word.edges.size - 1] + 1)
+  var title =
+    "Incomplete word at sample {at}: {word.edges.size.with_noun("bit", "bits")}, and then "
+  title.add(if word.is_paused { "a pause" } else { "the recording ends" })
+  if word.is_paused and word.whole_before > 0 {
+    title.add("\n  It follows {word.whole_before.with_noun("whole word", "whole words")}")
+    title.add(" in the same burst, which may be out of step.")
+  }
+
+  Fault { at, title, from: max(at, to - 8 * cycle), to, context: 2 * cycle }
+}
+
+fn picture(wires: [List<Bool>], rows: [(Int, Text)], fault: Fault) -> Text {
+  total = wires[0].size
+  wanted_start = max(fault.from - fault.context, 0)
+  wanted = min(fault.to + fault.context, total) - wanted_start
+  step = wanted.ceil_div(64)
+  size = min(64 * step, total)
+  start = (wanted_start - (size - wanted) / 2).clamp(0, total - size)
+  var text = "  samples {start} to {start + size - 1}, {step} to a column\n"
+  for (wire, role) in rows {
+    text.add("  {role} {wire}".pad_end(12))
+    for from in start..start + size by step {
+      to = min(from + step, start + size)
+      marks = [`_-`, `\/`, `##`][min(changes_in(wires[wire], from, to), 2)]
+      text.add(if wires[wire][to - 1] { marks[1..] } else { marks[..1] })
+    }
+
+    text.add("\n")
+  }
+
+  (first, last) = ((fault.from - start) / step, (fault.to - 1 - start) / step)
+  text + " ".repeat(12 + first) + "^".repeat(last - first + 1) + "\n"
+}
+
+fn fault_list(wires: [List<Bool>], surveys: [Survey], found: Bus?, choices: Choices) -> Text {
+  var faults = List<Fault>(), rows = List<(Int, Text)>()
+  if found is some(bus) {
+    for word in bus.words {
+      if word.edges.size < choices.word_size { faults.push(word_fault(word, bus.cycle)) }
+    }
+  }
+
+  for wire in all_wires().filter(wire => not is_named(choices.ignored, wire)) {
+    for glitch in surveys[wire].glitches { faults.push(glitch_fault(wire, glitch)) }
+    if found?.clock == wire {
+      rows.push((wire, "clock"))
+    } else if found is some(bus) and bus.data.has(wire) {
+      rows.push((wire, "data"))
+    } else if surveys[wire].changes > 0 {
+      rows.push((wire, "wire"))
+    }
+  }
+
+  if faults.is_empty() { return "None\n" }
+  var text: Text = `In a waveform: _ low, - high, / rises, \ falls, # changes more than once, `
+  text.add("^ the fault\n")
+  for index, fault in faults.sorted_by(fault => fault.at) {
+    text.add("\n{index + 1}. {fault.title}\n{picture(wires, rows, fault)}")
+  }
+
+  text
+}
+
+pub fn report(bytes: [u8], choices: Choices) -> Text {
+  size = bytes.size / 2
+  var text = "{samples(size)}\n"
+  if size == 0 { return text }
+
+  wires = all_wires().map(wire => {
+    List.filled_by(size, at => (bytes[2 * at + wire / 8] >> (wire % 8)) & 1 == 1)
+  })
+
+  limit = glitch_limit(wires, choices)
+  surveys = wires.map(levels => survey(levels, limit))
+  found = find_bus(wires, surveys, choices)
+  text.add("\n{summary(wires, surveys)}\n")
+  text.add(match found {
+    some(bus) => settings(bus, suggested_clock(surveys, choices), choices)
+    none => "Clock:   no wire looks like one. To read words, name it with --clock\n"
+  })
+
+  text.add(
+    if limit == 0 {
+      "Glitch:  not looked for\n"
+    } else {
+      "Glitch:  a pulse of up to {samples(limit)}\n"
+    }
+  )
+
+  for wire, it in surveys {
+    if is_named(choices.ignored, wire) or 2 * it.edges.size >= it.changes { continue }
+    if survey(wires[wire], 0).is_clock() {
+      text.add("Wire {wire}'s glitches are steady. If it's the clock, add --glitch 0\n")
+    }
+  }
+
+  if found is some(bus) {
+    text.add("\nWORDS\n{word_table(wires, surveys, bus, choices)}")
+  }
+
+  text + "\nFAULTS\n" + fault_list(wires, surveys, found, choices)
+}

@@ -1,0 +1,78 @@
+// These tests compare whole reports with the plain version's.
+import random { Rng }
+import ./analysis { Choices }
+import ./capture { Transposer }
+import ./plain
+
+fn expect_plain_report(bytes: [u8], choices: Choices) {
+  var transposer = Transposer(), text = List<u8>()
+  transposer.add(bytes)
+  capture = transposer.finish()
+  write(capture, analysis.of(capture, choices), piece => text.extend(piece))
+  expect text.utf8_lossy().lines() == plain.report(bytes, choices).lines()
+}
+
+fn any_wire(edit rng: Rng) -> Wire { Wire(rng.below(16)) }
+
+// Bursts of a wavering clock on wire 0, with data on a few wires, and then spikes and noise.
+fn any_cable(edit rng: Rng, size: Size) -> List<u8> {
+  half_cycle = 1 + rng.below([3, 12, 40][rng.below(3)])
+  (jitter, longest_burst) = (rng.below(3), [5, 40, 1000][rng.below(3)])
+  var data_wires = u16(0), samples = List<u16>()
+  for _ in 0..rng.below(5) { data_wires |= u16(1) << any_wire(edit rng) }
+
+  resting = u16(rng.below(1 << 16))
+  while samples.size < size {
+    samples.grow_by(rng.below(8 * half_cycle), resting)
+    for _ in 0..rng.below(longest_burst) {
+      levels = resting ^ (u16(rng.below(1 << 16)) & data_wires & ~1)
+      samples.grow_by(half_cycle + rng.below(jitter + 1), levels)
+      samples.grow_by(half_cycle, levels ^ 1)
+    }
+  }
+
+  samples.truncate(size)
+  for _ in 0..min(rng.below(6), size) {
+    wire = if rng.below(2) == 0 { 0 } else { any_wire(edit rng) }
+    (start, length, period) = (rng.below(size), [1, 2, 5, 90][rng.below(4)], rng.below(4))
+    for at in start..min(start + length, size) {
+      is_hit = if period == 0 { rng.below(2) == 0 } else { at % period == 0 }
+      if is_hit { samples[at] ^= u16(1) << wire }
+    }
+  }
+
+  var bytes = List<u8>()
+  for sample in samples { bytes.put_le16(sample) }
+  bytes
+}
+
+// Leaves most choices to the program.
+fn any_choices(edit rng: Rng) -> Choices {
+  var choices = Choices {}
+  if rng.below(4) == 0 { choices.clock = Wire(rng.below(2)) }
+  if rng.below(6) == 0 {
+    choices.data = [Wire(2 + rng.below(7)), Wire(2 + rng.below(7))]
+  }
+
+  if rng.below(6) == 0 { choices.ignored = [Wire(9 + rng.below(7))] }
+  if rng.below(4) == 0 {
+    choices.edge = if rng.below(2) == 0 { :rising } else { :falling }
+  }
+
+  if rng.below(2) == 0 { choices.word_size = 1 + rng.below([9, 64][rng.below(2)]) }
+  if rng.below(4) == 0 { choices.order = :lsb_first }
+  if rng.below(6) == 0 { choices.longest_gap = rng.below([20, 2000][rng.below(2)]) }
+  if rng.below(4) == 0 { choices.glitch_limit = rng.below([2, 9, 200][rng.below(3)]) }
+  choices
+}
+
+test "a generated cable gets the plain version's report" (seed: u32) {
+  var rng = random.new(seed)
+  bytes = any_cable(edit rng, rng.below([20, 300, 1200][rng.below(3)]))
+  expect_plain_report(bytes, any_choices(edit rng))
+}
+
+test "any bytes get the plain version's report" (bytes: List<u8>, seed: u32) {
+  var rng = random.new(seed)
+  expect_plain_report(bytes.first_items(40), any_choices(edit rng))
+}
