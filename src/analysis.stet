@@ -1,5 +1,6 @@
 // Works out whatever the user didn't say about a recording.
-import ./capture { Capture, Wire, wire_count }
+import ./capture { Capture }
+import ./piece { Wire, wire_count }
 import ./clock
 import ./reading_edge
 import ./survey { Survey }

@@ -2,13 +2,10 @@
 //
 // A sample is two bytes, low byte first. Wire 0 is its lowest bit.
 import masks
+import ./piece { sample_bytes, wire_count }
 import ./stream { Stream, block_size }
 
-pub const wire_count = 16
-const sample_bytes = 2
 const block_bytes = block_size * sample_bytes
-
-pub type Wire = Int where 0 <= it < wire_count
 
 pub data Capture {
   size: Size,  // in samples

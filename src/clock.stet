@@ -1,5 +1,5 @@
 // Suggests which wire is the clock.
-import ./capture { Wire, wire_count }
+import ./piece { Wire, wire_count }
 import ./stream { Stream }
 import ./survey { Survey }
 

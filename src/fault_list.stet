@@ -1,6 +1,7 @@
 // Prints each fault, with a waveform around it.
 import ./analysis { Analysis, Bus }
-import ./capture { Capture, Wire }
+import ./capture { Capture }
+import ./piece { Wire }
 import ./faults { Fault }
 import ./transitions { Transition }
 import ./waveform { Window }

@@ -1,6 +1,7 @@
 // Finds a recording's faults, in the order that they began.
 import ./analysis { Analysis }
-import ./capture { Capture, Wire }
+import ./capture { Capture }
+import ./piece { Wire }
 import ./stream { Stream }
 import ./transitions { Transition }
 import ./words { Cut, Word }

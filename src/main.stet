@@ -2,7 +2,8 @@
 import cli
 import io
 import ./analysis { Choices }
-import ./capture { Capture, Transposer, Wire }
+import ./capture { Capture, Transposer }
+import ./piece { Wire }
 import ./report
 import ./words { Edge, WordSize }
 

@@ -2,7 +2,7 @@
 // and shares nothing with the program but the user's choices.
 import unicode
 import ./analysis { Choices }
-import ./capture { Wire }
+import ./piece { Wire }
 
 type Transition { first: Int, last: Int, changes: Int }
 type Word { edges: List<Int>, is_paused: Bool, whole_before: Int }

@@ -2,7 +2,8 @@
 //
 // A sender changes its data just after one edge, so that it's still at the other. Data that changes
 // while the clock is high is therefore read at falling edges.
-import ./capture { Capture, Wire }
+import ./capture { Capture }
+import ./piece { Wire }
 import ./stream { Stream }
 import ./transitions
 import ./words { Edge }

@@ -1,7 +1,8 @@
 // Puts what was found in a recording into words.
 import unicode
 import ./analysis { Analysis, Bus }
-import ./capture { Capture, Wire }
+import ./capture { Capture }
+import ./piece { Wire }
 import ./clock
 import ./fault_list
 import ./survey { Survey }

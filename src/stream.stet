@@ -1,10 +1,12 @@
-// One wire's levels over a whole recording.
+// One wire's levels over a run of samples.
 import masks
 
 pub const block_size = 64
 
 // Sample n is bit n % 64 of block n / 64. Any bits past the last sample mean nothing.
-pub data Stream { blocks: List<u64>, size: Size } where blocks.size == (size + 63) / 64
+pub data Stream { blocks: List<u64>, size: Size } where size <= 64 * blocks.size
+
+pub inline fn Stream.block_count(self) -> Size { (@size + block_size - 1) / block_size }
 
 pub inline fn Stream.bit(self, at: Size) -> u64 {
   require at < @size
@@ -29,7 +31,7 @@ pub spec fn Stream.change_count(self) -> Int { @changes_before(@size) }
 
 // Returns a mask of a block's changes. The first is found against the end of the block before.
 pub inline fn Stream.changes_in_block(self, index: Size) -> u64 {
-  require index < @blocks.size
+  require index < @block_count()
 
   claim every k in 0..64 { has_bit(result, k) == @changes_at(64 * index + k) }
 
@@ -97,7 +99,7 @@ proof fn mask_counts_changes(stream: Stream, index: Size, mask: u64, end: Int) {
 // it. It tests a block's changes all at once, so a busy wire takes no longer than a quiet one.
 pub simd fn Stream.find_brief_pulse(self, from: Size, longest: Size) -> Size? {
   var previous: Size? = none, unsearched = ~bits_below(from % block_size)
-  for index in from / block_size..@blocks.size {
+  for index in from / block_size..@block_count() {
     changes = @changes_in_block(index) & replace(edit unsearched, u64.max_value())
     if changes == 0 { continue }
 
@@ -122,7 +124,7 @@ pub type Changes {
 
 pub fn Stream.changes(self, from: Size = 0) -> Changes {
   if from >= @size {
-    return Changes { stream: self, next_block: @blocks.size, unvisited: 0 }
+    return Changes { stream: self, next_block: @block_count(), unvisited: 0 }
   }
 
   index = from / block_size
@@ -133,7 +135,7 @@ pub fn Stream.changes(self, from: Size = 0) -> Changes {
 pub Changes is Iterator {
   inline fn next(edit self) -> Size? {
     while @unvisited == 0 {
-      if @next_block >= @stream.blocks.size { return none }
+      if @next_block >= @stream.block_count() { return none }
       @unvisited = @stream.changes_in_block(@next_block)
       @next_block += 1
     }

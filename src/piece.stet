@@ -1,0 +1,142 @@
+// Transposes a run of samples, which have one bit of each wire, into a stream per wire.
+//
+// A sample is two bytes, low byte first. Wire 0 is its lowest bit.
+import masks
+import ./stream { Stream, block_size }
+
+pub const wire_count = 16
+pub const sample_bytes = 2
+
+// A piece and its streams fit in a core's cache, and a position in it fits in a u16.
+pub const largest_piece = 1 << 16
+
+// Samples are transposed eight blocks at a time, as many as the vector registers hold.
+const group_blocks = 8
+const block_bytes = block_size * sample_bytes
+const group_bytes = group_blocks * block_bytes
+
+pub type Wire = Int where 0 <= it < wire_count
+
+// A bit for each wire. A sample is the set of the wires that are high.
+pub type Wires = u16
+
+pub const all_wires: Wires = 0xffff
+
+pub fn set_of(wires: [Wire]) -> Wires {
+  var set: Wires = 0
+  for wire in wires { set |= u16(1) << wire }
+  set
+}
+
+pub inline fn has_wire(set: Wires, wire: Wire) -> Bool { (set >> wire) & 1 == 1 }
+
+// It's filled again and again, so that its memory is allocated only once.
+pub type Piece {
+  pub readonly start: Size = 0,  // where its first sample is in the recording
+  pub readonly size: Size = 0,
+  pub readonly bytes: List<u8> = [],
+  transposed: Wires = 0,
+  streams: [Stream; wire_count] = [Stream { blocks: [], size: 0 }; wire_count],
+}
+
+pub fn Piece.new() -> Piece { Piece {} }
+
+// Has `read` supply the samples, and transposes those of the wanted wires that change in them.
+pub fn Piece.fill<E>(
+  edit self,
+  start: Size,
+  size: Size,
+  wanted: Wires,
+  read: fn(edit [u8]) fails E,
+) {
+  require 1 <= size <= largest_piece
+
+  used = size * sample_bytes
+  padded = used.round_up(group_bytes)
+  @bytes.grow_to(padded, 0)
+  read(edit @bytes[..used])
+  (@start, @size) = (start, size)
+
+  // The padding repeats a sample, so that no wire seems to change because of it.
+  last = @sample(size - 1)
+  for at in size..padded / sample_bytes { @bytes.store_le16(sample_bytes * at, last) }
+
+  @transposed = changing(@bytes[..padded], wanted)
+  for wire, edit stream in @streams {
+    if not has_wire(@transposed, wire) { continue }
+    stream.blocks.grow_to(padded / block_bytes, 0)
+    stream.size = size
+  }
+
+  if @transposed != 0 { transpose(@bytes[..padded], @transposed, edit @streams) }
+}
+
+// Here and in a stream, samples are counted from the start of the piece.
+pub inline fn Piece.sample(self, at: Size) -> Wires { @bytes.load_le16(sample_bytes * at) }
+
+// Returns none for a wire that's still, or that wasn't wanted.
+pub fn Piece.stream(self, wire: Wire) -> read Stream? {
+  if has_wire(@transposed, wire) { @streams[wire] } else { none }
+}
+
+// Returns those of the wanted wires that aren't at the same level in every sample.
+simd fn changing(samples: [u8], wanted: Wires) -> Wires {
+  require samples.size > 0, samples.size % group_bytes == 0
+
+  first = samples.load_le16(0)
+  var found: Wires = 0
+  for stretch in samples.chunks(8 * group_bytes) {
+    var differences = [u16(0); 32]
+    for row in 0..stretch.size / 64 {
+      for k in 0..32 {
+        differences[k] |= stretch.load_le16(64 * row + 2 * k) ^ first
+      }
+    }
+
+    for k in 0..32 { found |= differences[k] }
+    if found & wanted == wanted { break }
+  }
+
+  found & wanted
+}
+
+// The samples' low and high bytes go in vectors of their own. One instruction then tests a bit in
+// each of 64 bytes, which gives one wire's block.
+simd fn transpose(samples: [u8], wires: Wires, edit streams: [Stream; wire_count]) {
+  for index in 0..samples.size / group_bytes {
+    group = samples[index * group_bytes..(index + 1) * group_bytes]
+    first_block = index * group_blocks
+    for half in 0..2 {
+      if (wires >> (8 * half)) & 0xff == 0 { continue }
+      rows = halves(group, half)
+      for bit in 0..8 {
+        wire = 8 * half + bit
+        if not has_wire(wires, wire) { continue }
+        collect(rows, bit, edit streams[wire].blocks[first_block..first_block + group_blocks])
+      }
+    }
+  }
+}
+
+// Returns each sample's low byte if `half` is 0, or its high byte if it's 1.
+inline fn halves(group: [u8], half: Int) -> [[u8; block_size]; group_blocks] {
+  require group.size == group_bytes, 0 <= half < 2
+
+  var rows = [[u8(0); block_size]; group_blocks]
+  for row in 0..group_blocks {
+    for k in 0..block_size {
+      rows[row][k] = u8.wrap(group.load_le16(row * block_bytes + sample_bytes * k) >> (8 * half))
+    }
+  }
+
+  rows
+}
+
+inline fn collect(rows: [[u8; block_size]; group_blocks], bit: Int, edit blocks: [u64]) {
+  require 0 <= bit < 8, blocks.size == group_blocks
+
+  selector = u8(1) << bit
+  for row in 0..group_blocks {
+    blocks[row] = masks.bitmask_x64(k => rows[row][k] & selector != 0)
+  }
+}

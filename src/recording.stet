@@ -1,0 +1,95 @@
+// Gives a recording's samples a piece at a time, in any order.
+import io
+import ./piece { Piece, Wires, largest_piece, sample_bytes }
+
+// A larger file is read again whenever it's needed, instead of being kept in memory.
+const largest_file_kept = 1 << 18
+
+// This tells a failure to read the recording from a failure to write the report.
+pub data Unreadable { error: io.Error }
+
+type Source = memory(List<u8>) | file(io.File, when_opened: io.Stat)
+
+pub type PieceSize = Int where 2 <= it <= largest_piece
+
+pub type Recording {
+  source: Source,
+  pub readonly size: Size,  // in samples
+  pub readonly ends_in_half_sample: Bool,
+  pub readonly piece_size: PieceSize,
+}
+
+// Tests use small pieces, so that a short recording has many.
+pub fn of(take bytes: List<u8>, piece_size: PieceSize = largest_piece) -> Recording {
+  byte_count = bytes.size
+  from_source(:memory(bytes), byte_count, piece_size)
+}
+
+// Reads standard input if there's no path. What's added to a file from now on is left out.
+pub fn open(path: Path?) -> Recording {
+  {
+    opened = if path is some(named) { io.open(named) } else { io.open_stdin() }
+    file = take opened else return of(io.stdin().read_all())
+    stat = file.stat()
+    if stat.kind == :file and stat.size > largest_file_kept {
+      from_source(:file(file, stat), stat.size, largest_piece)
+    } else {
+      of(file.into_reader().read_all())
+    }
+  } catch error {
+    fail Unreadable { error }
+  }
+}
+
+fn from_source(take source: Source, byte_count: Size, piece_size: PieceSize) -> Recording {
+  ends_in_half_sample = byte_count % sample_bytes != 0
+  Recording { source, size: byte_count / sample_bytes, ends_in_half_sample, piece_size }
+}
+
+// Fills `bytes` with the samples from `start` on.
+pub fn Recording.read(self, start: Size, edit bytes: [u8]) {
+  at = start * sample_bytes
+  match @source {
+    :memory(all) => bytes.copy_from(all[at..at + bytes.size])
+    :file(file, _) => {
+      count = file.read_at(at, edit bytes) catch error { fail Unreadable { error } }
+      if count < bytes.size { fail Unreadable { error: file.error(:busy) } }
+    }
+  }
+}
+
+pub fn Recording.load(self, start: Size, end: Size, wanted: Wires, edit piece: Piece) {
+  piece.fill(start, end - start, wanted, (edit bytes) => @read(start, edit bytes))
+}
+
+// Visits pieces that hold the changes at the samples in from..to. Each begins with the sample
+// before its first, so that every change is inside exactly one of them.
+pub fn Recording.each_piece<E>(
+  self,
+  from: Size,
+  to: Size,
+  wanted: Wires,
+  edit piece: Piece,
+  visit: fn(Piece) fails E | Unreadable,
+) {
+  require from < to <= @size
+
+  var start = max(from - 1, 0)
+  loop {
+    end = min(start + @piece_size, to)
+    @load(start, end, wanted, edit piece)
+    visit(piece)
+    if end == to { return }
+    start = end - 1
+  }
+}
+
+// What's read from a file that was written over wouldn't match what was read from it before. A file
+// that has grown is taken to be still recording.
+pub fn Recording.fail_if_rewritten(self) {
+  :file(file, when_opened) = @source else return
+  now = file.stat() catch error { fail Unreadable { error } }
+  if now.size <= when_opened.size and now.modified != when_opened.modified {
+    fail Unreadable { error: file.error(:changed) }
+  }
+}
