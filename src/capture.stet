@@ -3,6 +3,7 @@
 // A sample is two bytes, low byte first. Wire 0 is its lowest bit.
 import masks
 import ./piece { sample_bytes, wire_count }
+import ./recording { Recording }
 import ./stream { Stream, block_size }
 
 const block_bytes = block_size * sample_bytes
@@ -12,6 +13,18 @@ pub data Capture {
   streams: List<Stream>,
   ends_in_half_sample: Bool,
 } where streams.size == wire_count
+
+pub fn of(recording: Recording) -> Capture {
+  var transposer = Transposer(expected_bytes: recording.size * sample_bytes), bytes = List<u8>()
+  for start in 0..recording.size by 1 << 15 {
+    size = min(1 << 15, recording.size - start) * sample_bytes
+    bytes.grow_to(size, 0)
+    recording.read(start, edit bytes[..size])
+    transposer.add(bytes[..size])
+  }
+
+  transposer.finish()
+}
 
 // Takes a recording in pieces, which may be cut anywhere.
 pub type Transposer {

@@ -1,11 +1,13 @@
 // Prints each fault, with a waveform around it.
 import ./analysis { Analysis, Bus }
 import ./capture { Capture }
-import ./piece { Wire }
-import ./faults { Fault }
+import ./faults { Fault, IncompleteWord }
+import ./jobs
+import ./output
+import ./piece { Piece, Wire, all_wires }
+import ./recording { Recording }
 import ./transitions { Transition }
 import ./waveform { Window }
-import ./words { Cut, Word }
 
 // A long word is drawn by its end alone, so that its clock pulses can still be told apart.
 const cycles_of_word_shown = 8
@@ -13,22 +15,68 @@ const cycles_around_word = 2
 
 const label_width = "  clock 15  ".size
 
-pub fn write<E>(capture: Capture, analysis: Analysis, add: fn([u8]) fails E) {
-  rows = rows_to_draw(analysis)
-  var count = 0
-  faults.each_fault(capture, analysis, fault => {
-    if count == 0 { add("In a waveform: {waveform.legend}\n") }
-    count += 1
-    add("\n{count}. {describe(fault)}\n")
+// There can be more faults than would fit in memory, so they're drawn in rounds.
+const faults_per_round = 8192
+const faults_per_job = 64
 
-    (from, to, context) = extent(fault, analysis.bus)
-    window = waveform.window_around(from, to, context, capture.size)
-    add("  {scale(window)}\n")
-    for row in rows { add("{row.label}{window.draw(capture.streams[row.wire])}\n") }
-    add("{" ".repeat(label_width)}{window.point_at(from, to)}\n")
+pub fn write(recording: Recording, capture: Capture, analysis: Analysis) {
+  var round = List<Fault>(), written: Size = 0
+  faults.each_fault(capture, analysis, fault => {
+    round.push(fault)
+    if round.size == faults_per_round {
+      write_round(round, written, recording, analysis)
+      written += round.size
+      round.clear()
+    }
   })
 
-  if count == 0 { add("None\n") }
+  if not round.is_empty() {
+    write_round(round, written, recording, analysis)
+  } else if written == 0 {
+    output.write("None\n")
+  }
+}
+
+fn write_round(round: [Fault], written: Size, recording: Recording, analysis: Analysis) {
+  if written == 0 { output.write("In a waveform: {waveform.legend}\n") }
+  rows = rows_to_draw(analysis)
+  jobs.fold(
+    round.size.ceil_div(faults_per_job),
+    (),
+    job => {
+      var text = List<u8>(), piece = Piece()
+      for index in job * faults_per_job..min((job + 1) * faults_per_job, round.size) {
+        text.extend("\n{written + index + 1}. {describe(round[index])}\n")
+        add_picture(edit text, round[index], analysis.bus, rows, recording, edit piece)
+      }
+
+      recording.fail_if_rewritten()
+      text
+    },
+    (edit _, take text) => output.write(text),
+  )
+}
+
+fn add_picture(
+  edit text: List<u8>,
+  fault: Fault,
+  bus: Bus?,
+  rows: [Row],
+  recording: Recording,
+  edit piece: Piece,
+) {
+  (from, to, context) = extent(fault, bus)
+  window = waveform.window_around(from, to, context, recording.size)
+  traces = window.traces(recording, all_wires, edit piece)
+  text.extend("  {scale(window)}\n")
+  for row in rows {
+    text.extend(row.label)
+    window.draw(traces[row.wire], edit text)
+    text.push('\n')
+  }
+
+  text.grow_by(label_width, ' ')
+  text.extend("{window.point_at(from, to)}\n")
 }
 
 type Row { wire: Wire, label: Text }
@@ -54,10 +102,10 @@ fn rows_to_draw(analysis: Analysis) -> List<Row> {
 fn extent(fault: Fault, bus: Bus?) -> (Size, Size, Size) {
   match fault {
     :glitch(_, glitch) => (glitch.first, glitch.last + 1, 2 * (glitch.last - glitch.first))
-    :incomplete(word, _, _) => {
+    :incomplete(word) => {
       cycle = bus?.cycle else panic("only a bus has words")
-      to = word.last() + 1
-      (max(word.first(), to - cycles_of_word_shown * cycle), to, cycles_around_word * cycle)
+      to = word.last + 1
+      (max(word.first, to - cycles_of_word_shown * cycle), to, cycles_around_word * cycle)
     }
   }
 }
@@ -69,7 +117,7 @@ fn scale(window: Window) -> Text {
 fn describe(fault: Fault) -> Text {
   match fault {
     :glitch(wire, glitch) => describe_glitch(wire, glitch)
-    :incomplete(word, cut_by, whole_before) => describe_incomplete(word, cut_by, whole_before)
+    :incomplete(word) => describe_incomplete(word)
   }
 }
 
@@ -84,18 +132,18 @@ fn describe_glitch(wire: Wire, glitch: Transition) -> Text {
   "Glitch on wire {wire} at sample {glitch.first}: {shape}"
 }
 
-fn describe_incomplete(word: Word, cut_by: Cut, whole_before: Int) -> Text {
-  ending = match cut_by {
+fn describe_incomplete(word: IncompleteWord) -> Text {
+  ending = match word.cut_by {
     :pause => "a pause"
     :end_of_recording => "the recording ends"
   }
 
-  bits = word.edges.size.with_noun("bit", "bits")
-  var text = "Incomplete word at sample {word.first()}: {bits}, and then {ending}"
+  bits = word.bits.with_noun("bit", "bits")
+  var text = "Incomplete word at sample {word.first}: {bits}, and then {ending}"
 
   // Bits that are left over at a pause could have been lost or gained anywhere since the last one.
-  if cut_by == :pause and whole_before > 0 {
-    earlier = whole_before.with_noun("whole word", "whole words")
+  if word.cut_by == :pause and word.whole_before > 0 {
+    earlier = word.whole_before.with_noun("whole word", "whole words")
     text.add("\n  It follows {earlier} in the same burst, which may be out of step.")
   }
 

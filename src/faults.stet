@@ -6,10 +6,15 @@ import ./stream { Stream }
 import ./transitions { Transition }
 import ./words { Cut, Word }
 
-pub type Fault =
-  | glitch(Wire, Transition)
-  // `whole_before` counts the whole words between the last pause and this one.
-  | incomplete(Word, cut_by: Cut, whole_before: Int)
+pub type Fault = glitch(Wire, Transition) | incomplete(IncompleteWord)
+
+pub data IncompleteWord {
+  first: Size,  // the sample of its first edge
+  last: Size,
+  bits: Size,
+  cut_by: Cut,
+  whole_before: Size,  // the whole words between the last pause and this one
+}
 
 // The glitches that are still to come on one wire. A loose wire can have more of them than would
 // fit in memory, so they're found again as they're needed.
@@ -60,7 +65,8 @@ pub fn each_fault<E>(capture: Capture, analysis: Analysis, visit: fn(Fault) fail
       previous_edge = word.last()
       if word.cut_by is some(cut_by) {
         visit_glitches_before(word.first(), edit glitches, visit)
-        visit(:incomplete(word, cut_by, whole_before))
+        (first, last, bits) = (word.first(), word.last(), word.edges.size)
+        visit(:incomplete(IncompleteWord { first, last, bits, cut_by, whole_before }))
       } else {
         whole_before += 1
       }

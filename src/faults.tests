@@ -7,7 +7,7 @@ fn faults_in(drawings: [Str], choices: Choices) -> List<Text> {
   each_fault(capture, analysis.of(capture, choices), fault => {
     found.push(match fault {
       :glitch(wire, glitch) => "glitch on {wire} at {glitch.first}"
-      :incomplete(word, cut_by, whole_before) => "{cut_by} at {word.first()} after {whole_before}"
+      :incomplete(word) => "{word.cut_by} at {word.first} after {word.whole_before}"
     })
   })
 

@@ -1,5 +1,7 @@
 // Builds recordings for the tests. A drawing has a `_` for each low sample and a `-` for each high.
 import ./capture { Capture, Transposer }
+import ./piece { largest_piece }
+import ./recording { PieceSize, Recording }
 import ./stream { Stream }
 
 // Sets the bits past the last sample at will, since nothing may depend on them.
@@ -15,6 +17,10 @@ pub fn stream_of(levels: [Bool], padding: u64 = 0x5555_5555_5555_5555) -> Stream
 
 pub fn levels_of(drawing: Str) -> List<Bool> { drawing.bytes.map(mark => mark == '-') }
 
+pub fn drawing_of(levels: [Bool]) -> Text {
+  levels.map(is_high => if is_high { "-" } else { "_" }).join("")
+}
+
 pub fn drawn(drawing: Str) -> Stream { stream_of(levels_of(drawing)) }
 
 // Most runs are a few samples long, and some are longer than a block.
@@ -28,7 +34,7 @@ pub fn levels_of_runs(starts_high: Bool, runs: [u8]) -> List<Bool> {
 }
 
 // Returns a recording's bytes. Each wire that has no drawing stays low.
-pub fn recording(drawings: [Str]) -> List<u8> {
+pub fn bytes_of(drawings: [Str]) -> List<u8> {
   expect drawings.all(drawing => drawing.size == drawings[0].size)
   var bytes = List.filled(2 * drawings[0].size, u8(0))
   for wire, drawing in drawings {
@@ -40,8 +46,12 @@ pub fn recording(drawings: [Str]) -> List<u8> {
   bytes
 }
 
+pub fn recording_of(drawings: [Str], piece_size: PieceSize = largest_piece) -> Recording {
+  recording.of(bytes_of(drawings), piece_size)
+}
+
 pub fn capture_of(drawings: [Str]) -> Capture {
   var transposer = Transposer()
-  transposer.add(recording(drawings))
+  transposer.add(bytes_of(drawings))
   transposer.finish()
 }

@@ -2,8 +2,9 @@
 import cli
 import io
 import ./analysis { Choices }
-import ./capture { Capture, Transposer }
+import ./capture
 import ./piece { Wire }
+import ./recording { Recording, Unreadable }
 import ./report
 import ./words { Edge, WordSize }
 
@@ -46,26 +47,23 @@ fn Options.choices(self) -> Choices {
   }
 }
 
-fn read_capture(path: Path?) -> Capture {
-  var reader = io.reader_or_stdin(path)
-  var transposer = Transposer(expected_bytes: reader.size() else 0)
-  while reader.fill(1) > 0 {
-    transposer.add(reader.buffered())
-    reader.skip(reader.buffered().size)
-  }
-
-  transposer.finish()
+fn read_and_report(options: Options) -> Recording {
+  found = recording.open(options.file?.path())
+  whole = capture.of(found)
+  report.write(found, whole, analysis.of(whole, options.choices()))
+  found
 }
 
 fn main() -> u8 {
   options = cli.read<Options>("wires") catch e { return cli.report(e) }
-  capture = read_capture(options.file?.path()) catch e { return io.report(2, "wires: {e}") }
-  found = analysis.of(capture, options.choices())
-  io.with_stdout(add => report.write(capture, found, add)) catch e {
-    return io.report(3, "wires: the report is incomplete: {e}")
+  reported = read_and_report(options) catch e {
+    return match e {
+      Unreadable(unreadable) => io.report(2, "wires: {unreadable.error}")
+      io.Error(error) => io.report(3, "wires: the report is incomplete: {error}")
+    }
   }
 
-  if capture.ends_in_half_sample {
+  if reported.ends_in_half_sample {
     return io.report(1, "wires: the recording ends in half a sample, which was left out")
   }
 

@@ -1,6 +1,6 @@
 // These tests run the real main on a simulated machine.
 import server/scenarios { CommandResult, run_command, start_command, write_file }
-import ./helpers { recording }
+import ./helpers { bytes_of }
 
 // Runs a test's commands on a machine where the file "in" holds the recording.
 fn with_recording(recording: [u8], scene: fn()) {
@@ -51,7 +51,7 @@ test "an empty recording has nothing to report" with scenarios {
 }
 
 test "the summary counts each wire's changes, and names the wires that have none" with scenarios {
-  with_recording(recording(["__--__", "------", "---___"]), () => {
+  with_recording(bytes_of(["__--__", "------", "---___"]), () => {
     expect run_command("in").stdout.starts_with("""
       6 samples
 
@@ -65,7 +65,7 @@ test "the summary counts each wire's changes, and names the wires that have none
 }
 
 test "--glitch sets how long a glitch can be" with scenarios {
-  with_recording(recording(["____-____--____"]), () => {
+  with_recording(bytes_of(["____-____--____"]), () => {
     expect run_command("in --glitch 0").stdout.contains("   0        4         0")
     expect run_command("in --glitch 1").stdout.contains("   0        4         1")
     expect run_command("in --glitch 2").stdout.contains("   0        4         2")
@@ -73,7 +73,7 @@ test "--glitch sets how long a glitch can be" with scenarios {
 }
 
 test "the report says how the clock was chosen" with scenarios {
-  with_recording(recording(["________________", "__--__--__--__--"]), () => {
+  with_recording(bytes_of(["________________", "__--__--__--__--"]), () => {
     expect run_command("in").stdout.contains("   1        7         0      4    100%\n")
     expect run_command("in").stdout.contains("wire 1 (suggested)")
     expect run_command("in --clock 0").stdout.contains("wire 0 (though wire 1 looks more like one)")
@@ -105,7 +105,7 @@ const clock_drawing = "________--__--__--__--________--__--________--__--__--__-
 const data_drawing = "______----____--------______----__________________----____________"
 
 test "the words are listed, and an incomplete one has no value" with scenarios {
-  with_recording(recording([clock_drawing, data_drawing]), () => {
+  with_recording(bytes_of([clock_drawing, data_drawing]), () => {
     expect run_command("in --bits 4").stdout.contains("""
       Clock:   wire 0 (suggested)
       Data:    wire 1
@@ -124,7 +124,7 @@ test "the words are listed, and an incomplete one has no value" with scenarios {
 }
 
 test "the options change how words are read" with scenarios {
-  with_recording(recording([clock_drawing, data_drawing]), () => {
+  with_recording(bytes_of([clock_drawing, data_drawing]), () => {
     expect run_command("in -b 4 --lsb-first").stdout.contains("\n     8        d\n")
     expect run_command("in -b 4 --edge falling").stdout.contains("\n    10        6\n")
     expect run_command("in -b 10 --pause 10").stdout.contains("\n     8      2e2\n")
@@ -134,7 +134,7 @@ test "the options change how words are read" with scenarios {
 
 test "each fault has a waveform" with scenarios {
   spike = "-".repeat(60) + "_-----"
-  with_recording(recording([clock_drawing, data_drawing, spike]), () => {
+  with_recording(bytes_of([clock_drawing, data_drawing, spike]), () => {
     (_, faults) = run_command("in --bits 4 --data 1").stdout.cut_text("FAULTS\n")
     expect (try faults).lines() == [
       `In a waveform: _ low, - high, / rises, \ falls, # changes more than once, ^ the fault`,
@@ -157,7 +157,7 @@ test "each fault has a waveform" with scenarios {
 }
 
 test "bits left over at a pause cast doubt on the words before them" with scenarios {
-  with_recording(recording([clock_drawing, data_drawing]), () => {
+  with_recording(bytes_of([clock_drawing, data_drawing]), () => {
     expect run_command("in --bits 3").stdout.contains("""
       1. Incomplete word at sample 20: 1 bit, and then a pause
         It follows 1 whole word in the same burst, which may be out of step.
@@ -170,7 +170,7 @@ test "a word is marked if its clock or its data had a glitch" with scenarios {
   clock = "__________---___---________---___-_---_______---___---________---___---___"
   data = "---------------------------------------------_----------_-----------------"
   other = "________________________________________________________________-_________"
-  with_recording(recording([clock, data, other]), () => {
+  with_recording(bytes_of([clock, data, other]), () => {
     expect run_command("in -c 0 -d 1 -b 2 -e rising --pause 9").stdout.contains("""
       sample   wire 1
           10        3
@@ -184,13 +184,13 @@ test "a word is marked if its clock or its data had a glitch" with scenarios {
 test "there's a warning if the recording may have begun in mid-word" with scenarios {
   // A pause is more than 6 samples, and the first edge is at sample 6 or 7.
   cut = each(1, 2)
-  with_recording(recording([clock_drawing[cut..], data_drawing[cut..]]), () => {
+  with_recording(bytes_of([clock_drawing[cut..], data_drawing[cut..]]), () => {
     expect run_command("in").stdout.contains("may begin in mid-word") == (cut == 2)
   })
 }
 
 test "a clock whose pulses pass for glitches is pointed out" with scenarios {
-  with_recording(recording([each("_-", "__-", "_______-").repeat(17)]), () => {
+  with_recording(bytes_of([each("_-", "__-", "_______-").repeat(17)]), () => {
     hint = "Wire 0's glitches are steady. If it's the clock, add --glitch 0\n"
     expect run_command("in").stdout.contains(hint)
 

@@ -1,31 +1,34 @@
 // Puts what was found in a recording into words.
+import io
 import unicode
 import ./analysis { Analysis, Bus }
 import ./capture { Capture }
 import ./piece { Wire }
 import ./clock
 import ./fault_list
+import ./output
+import ./recording { Recording }
 import ./survey { Survey }
 import ./word_table
 
-pub fn write<E>(capture: Capture, analysis: Analysis, add: fn([u8]) fails E) {
-  add("{samples(capture.size)}\n")
+pub fn write(recording: Recording, capture: Capture, analysis: Analysis) {
+  output.write("{samples(capture.size)}\n")
   if capture.size == 0 { return }
-  add("\n{wire_summary(capture, analysis)}")
-  add("\n{settings(analysis)}")
+  output.write("\n{wire_summary(capture, analysis)}")
+  output.write("\n{settings(analysis)}")
   for wire in analysis.watched {
     if clock.may_hide_in_glitches(capture.streams[wire], analysis.surveys[wire]) {
-      add("Wire {wire}'s glitches are steady. If it's the clock, add --glitch 0\n")
+      output.write("Wire {wire}'s glitches are steady. If it's the clock, add --glitch 0\n")
     }
   }
 
   if analysis.bus is some(bus) {
-    add("\nWORDS\n")
-    word_table.write(capture, analysis, bus, add)
+    output.write("\nWORDS\n")
+    io.with_stdout(add => word_table.write(capture, analysis, bus, add))
   }
 
-  add("\nFAULTS\n")
-  fault_list.write(capture, analysis, add)
+  output.write("\nFAULTS\n")
+  fault_list.write(recording, capture, analysis)
 }
 
 // Lists the wires that change in a table, and then those that don't.

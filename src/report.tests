@@ -1,16 +1,21 @@
 // These tests compare whole reports with the plain version's.
 import random { Rng }
+import system { FakeStdout }
 import ./analysis { Choices }
-import ./capture { Transposer }
+import ./capture
 import ./plain
+import ./recording { PieceSize }
 
-fn expect_plain_report(bytes: [u8], choices: Choices) {
-  var transposer = Transposer(), text = List<u8>()
-  transposer.add(bytes)
-  capture = transposer.finish()
-  write(capture, analysis.of(capture, choices), piece => text.extend(piece))
-  expect text.utf8_lossy().lines() == plain.report(bytes, choices).lines()
+with Stdout, Console = FakeStdout.new()
+
+fn expect_plain_report(bytes: [u8], choices: Choices, piece_size: PieceSize) {
+  loaded = recording.of(copy bytes, piece_size)
+  whole = capture.of(loaded)
+  write(loaded, whole, analysis.of(whole, choices))
+  expect Stdout.out.utf8_lossy().lines() == plain.report(bytes, choices).lines()
 }
+
+fn any_piece_size(edit rng: Rng) -> PieceSize { 2 + rng.below([9, 200, 2000][rng.below(3)]) }
 
 fn any_wire(edit rng: Rng) -> Wire { Wire(rng.below(16)) }
 
@@ -69,10 +74,10 @@ fn any_choices(edit rng: Rng) -> Choices {
 test "a generated cable gets the plain version's report" (seed: u32) {
   var rng = random.new(seed)
   bytes = any_cable(edit rng, rng.below([20, 300, 1200][rng.below(3)]))
-  expect_plain_report(bytes, any_choices(edit rng))
+  expect_plain_report(bytes, any_choices(edit rng), any_piece_size(edit rng))
 }
 
 test "any bytes get the plain version's report" (bytes: List<u8>, seed: u32) {
   var rng = random.new(seed)
-  expect_plain_report(bytes.first_items(40), any_choices(edit rng))
+  expect_plain_report(bytes.first_items(40), any_choices(edit rng), any_piece_size(edit rng))
 }

@@ -1,4 +1,6 @@
 // Draws part of a wire as a line of text, such as `___/---\___`.
+import ./piece { Piece, Wires, has_wire, wire_count }
+import ./recording { Recording }
 import ./stream { Stream }
 
 const columns = 64
@@ -6,7 +8,8 @@ const columns = 64
 pub const legend = `_ low, - high, / rises, \ falls, # changes more than once, ^ the fault`
 
 // The samples in start..end, with `step` of them in each column. The last column may have fewer.
-pub data Window { start: Size, end: Size, step: Size } where start < end and step > 0
+pub data Window { start: Size, end: Size, step: Size }
+  where start < end and step > 0 and end - start <= columns * step
 
 // Returns the closest view of the samples in from..to, with `context` more on each side as far as
 // the recording has them.
@@ -25,15 +28,57 @@ pub fn window_around(from: Size, to: Size, context: Size, recording_size: Size) 
   Window { start, end: start + size, step }
 }
 
-pub fn Window.draw(self, stream: Stream) -> Text {
-  var line = ""
-  for from in @start..@end by @step {
-    to = min(from + @step, @end)
-    line.push(mark(stream.count_changes(from, to), stream.is_high(to - 1)))
+// What a wire does in a window, with a bit for each column.
+pub type Trace { ends_high: u64 = 0, changes: u64 = 0, changes_again: u64 = 0 }
+
+// A window can be as long as the recording, so it's read a piece at a time.
+pub fn Window.traces(
+  self,
+  recording: Recording,
+  wires: Wires,
+  edit piece: Piece,
+) -> [Trace; wire_count] {
+  var traces = [Trace {}; wire_count], is_first = true
+  recording.each_piece(@start, @end, wires, edit piece, loaded => {
+    for wire, edit trace in traces {
+      if is_first and has_wire(loaded.sample(0), wire) { trace.ends_high = u64.max_value() }
+      if loaded.stream(wire) is some(stream) { @add_changes(edit trace, stream, loaded.start) }
+    }
+
+    is_first = false
+  })
+
+  traces
+}
+
+// Skips from one column with a change to the next. The stream begins at the sample `offset`.
+fn Window.add_changes(self, edit trace: Trace, stream: Stream, offset: Size) {
+  var from: Size = 0
+  while stream.changes(from).first() is some(at) {
+    column = (offset + at - @start) / @step
+    from = min(@start + (column + 1) * @step - offset, stream.size)
+    count = stream.count_changes(at, from)
+    bit = u64(1) << column
+    trace.changes_again |= if count > 1 { bit } else { trace.changes & bit }
+    trace.changes |= bit
+    if count % 2 == 1 { trace.ends_high ^= u64.max_value() <<% column }
+  }
+}
+
+pub simd fn Window.draw(self, trace: Trace, edit text: List<u8>) {
+  var line = [u8(0); columns]
+  for k in 0..columns {
+    line[k] = mark(
+      has_column(trace.changes_again, k),
+      has_column(trace.changes, k),
+      has_column(trace.ends_high, k),
+    )
   }
 
-  line
+  text.extend(line[..(@end - @start).ceil_div(@step)])
 }
+
+inline fn has_column(set: u64, column: Int) -> Bool { (set >> column) & 1 == 1 }
 
 // Returns a line that has a ^ under each column with a sample in from..to.
 pub fn Window.point_at(self, from: Size, to: Size) -> Text {
@@ -45,10 +90,8 @@ pub fn Window.point_at(self, from: Size, to: Size) -> Text {
 }
 
 // A column shows how often the wire changed, and not just a level, so a glitch shows at any scale.
-table mark(changes: Int, ends_high: Bool) -> u8 {
-  0 | false => '_'
-  0 | true  => '-'
-  1 | true  => '/'
-  1 | false => '\\'
-  _ | _     => '#'
+inline fn mark(changes_again: Bool, changes: Bool, ends_high: Bool) -> u8 {
+  edge: u8 = if ends_high { '/' } else { '\\' }
+  level: u8 = if ends_high { '-' } else { '_' }
+  if changes_again { '#' } else if changes { edge } else { level }
 }

@@ -1,11 +1,19 @@
-import ./helpers { drawn, levels_of_runs, stream_of }
+import ./helpers { drawing_of, levels_of_runs, recording_of }
+import ./recording { PieceSize }
+
+fn Window.line(self, drawing: Str, piece_size: PieceSize) -> Text {
+  var piece = Piece(), text = List<u8>()
+  @draw(@traces(recording_of([drawing], piece_size), 1, edit piece)[0], edit text)
+  text.utf8_lossy()
+}
 
 test "a wire is drawn with one or more samples in each column" {
-  stream = drawn("___-____-----__")
-  expect Window { start: 0, end: 15, step: 1 }.draw(stream) == `___/\___/----\_`
-  expect Window { start: 0, end: 15, step: 2 }.draw(stream) == `_/\_/-\_`
-  expect Window { start: 0, end: 15, step: 3 }.draw(stream) == `_#/-\`
-  expect Window { start: 3, end: 5, step: 1 }.draw(stream) == `/\`
+  drawing = "___-____-----__"
+  piece_size = each(2, 3, 4, 100)
+  expect Window { start: 0, end: 15, step: 1 }.line(drawing, piece_size) == `___/\___/----\_`
+  expect Window { start: 0, end: 15, step: 2 }.line(drawing, piece_size) == `_/\_/-\_`
+  expect Window { start: 0, end: 15, step: 3 }.line(drawing, piece_size) == `_#/-\`
+  expect Window { start: 3, end: 5, step: 1 }.line(drawing, piece_size) == `/\`
 }
 
 test "a window is centered on its subject, and stays inside the recording" {
@@ -23,12 +31,17 @@ test "the pointer is under the columns of its samples" {
   expect window.point_at(18, 23) == "  ^^"
 }
 
-test "no change is hidden or made up, at any scale" (starts_high: Bool, runs: List<u8>, scale: u8) {
+test "no change is hidden or made up, at any scale" (
+  starts_high: Bool,
+  runs: List<u8>,
+  scale: u8,
+  cut: u8,
+) {
   levels = levels_of_runs(starts_high, runs)
   if levels.is_empty() { return }
 
-  step = 1 + Int(scale) % 80
-  line = Window { start: 0, end: levels.size, step }.draw(stream_of(levels))
+  step = levels.size.ceil_div(columns) + Int(scale) % 80
+  line = Window { start: 0, end: levels.size, step }.line(drawing_of(levels), 2 + Int(cut))
   var has_change = List.filled(levels.size.ceil_div(step), false)
   for at in 1..levels.size {
     if levels[at] != levels[at - 1] { has_change[at / step] = true }
