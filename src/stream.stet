@@ -1,5 +1,6 @@
 // One wire's levels over a run of samples.
 import masks
+import cpu/simd512
 
 pub const block_size = 64
 
@@ -43,6 +44,31 @@ pub inline fn Stream.changes_in_block(self, index: Size) -> u64 {
 }
 
 inline fn bits_below(count: masks.Lane64) -> u64 { (u64(1) << count) - 1 }
+
+// Writes the mask of each block's changes, and returns how many changes there are.
+pub simd fn Stream.mark_changes(self, edit marks: [u64]) -> Int {
+  require marks.size == @block_count()
+
+  tested claim result == @change_count()
+
+  simd512.enable()
+  if marks.is_empty() { return 0 }
+
+  // Only the first and last blocks are special, so the rest go through a vector loop.
+  last = marks.size - 1
+  blocks = @blocks[..marks.size]
+  marks[0] = @changes_in_block(0)
+  var count = marks[0].count_ones()
+  for index in 1..last {
+    changes = blocks[index] ^ ((blocks[index] <<% 1) | (blocks[index - 1] >> 63))
+    marks[index] = changes
+    count += changes.count_ones()
+  }
+
+  if last == 0 { return count }
+  marks[last] = @changes_in_block(last)
+  count + marks[last].count_ones()
+}
 
 // Counts the changes at the samples in from..to.
 pub simd fn Stream.count_changes(self, from: Size, to: Size) -> Int {
