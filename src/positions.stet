@@ -7,7 +7,7 @@ const layer_bytes = per_layer * position_bytes
 const in_each_field: u64 = 0x0001_0001_0001_0001
 
 // Ascending numbers below 65,536. They're kept as bytes, so that one store can write four.
-pub type Positions { pub readonly bytes: [u8] }
+pub data Positions { bytes: [u8] }
 
 pub inline fn Positions.size(self) -> Size { @bytes.size / position_bytes }
 pub inline fn Positions.at(self, index: Size) -> u16 { @bytes.load_le16(position_bytes * index) }
