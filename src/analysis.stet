@@ -3,7 +3,10 @@ import ./capture { Capture }
 import ./piece { Wire, wire_count }
 import ./clock
 import ./reading_edge
+import ./recording { Recording }
+import ./scan { Findings }
 import ./survey { Survey }
+import ./track { Look }
 import ./words { BitOrder, Edge, Framing, WordSize }
 
 // What the user said.
@@ -23,38 +26,66 @@ pub data Analysis {
   surveys: List<Survey>,
   watched: List<Wire>,  // the wires that aren't ignored
   suggested_clock: Wire?,
+  hidden_clocks: List<Wire>,
   bus: Bus?,  // none if there's no clock
 }
 
 // How to read the words.
 pub data Bus { clock: Wire, cycle: Size, data: List<Wire>, framing: Framing, order: BitOrder }
 
-// What counts as brief depends on the clock, and finding the clock means looking past glitches. So
-// a first look takes only single samples for glitches, and a slow clock earns a second look.
-pub fn of(capture: Capture, choices: Choices) -> Analysis {
-  claim every wire, stream in capture.streams {
-    result.surveys[wire].changes == stream.change_count()
+fn Choices.watched(self) -> List<Wire> { wires_where(wire => not @ignored.has(wire)) }
+
+fn Choices.clock_candidates(self) -> List<Wire> { @watched().filter(wire => not @data.has(wire)) }
+
+pub fn of(recording: Recording, capture: Capture, choices: Choices) -> Analysis {
+  // A wire that never changes isn't suggested, and is the clock only if the user named it.
+  claim if succeeds and result.suggested_clock is some(wire) { result.surveys[wire].changes > 0 }
+  claim if succeeds {
+    result.bus?.clock == (choices.clock else result.suggested_clock)
   }
 
-  // A wire that never changes isn't suggested, and is the clock only if the user named it.
-  claim if result.suggested_clock is some(wire) { capture.streams[wire].change_count() > 0 }
-  claim result.bus?.clock == (choices.clock else result.suggested_clock)
+  var findings = Findings()
+  glitch_limit = choices.glitch_limit else suggest_glitch_limit(recording, choices, edit findings)
+  looks = List.filled_by(wire_count, wire => Look { wire, glitch_limit, times_cycles: true })
+  findings.take_looks(recording, looks)
+  surveys = looks.map(look => findings.of(look).survey)
 
-  if choices.glitch_limit is some(limit) { return with_glitch_limit(capture, choices, limit) }
-
-  first_look = with_glitch_limit(capture, choices, 1)
-  wire = first_look.bus?.clock else return first_look
-  pulse = first_look.surveys[wire].usual_pulse else return first_look
-  if pulse / 4 > 1 { with_glitch_limit(capture, choices, pulse / 4) } else { first_look }
-}
-
-fn with_glitch_limit(capture: Capture, choices: Choices, glitch_limit: Size) -> Analysis {
-  surveys = survey.of_each_wire(capture, glitch_limit)
-  watched = wires_where(wire => not choices.ignored.has(wire))
-  suggested_clock = clock.suggest(surveys, watched.filter(wire => not choices.data.has(wire)))
+  watched = choices.watched()
+  suggested_clock = clock.suggest(surveys, choices.clock_candidates())
   clock_wire = choices.clock else suggested_clock
   bus = clock_wire.map(wire => bus_for(capture, choices, surveys, wire, glitch_limit))
-  Analysis { glitch_limit, surveys, watched, suggested_clock, bus }
+  hidden_clocks = find_hidden_clocks(recording, surveys, watched, edit findings)
+  Analysis { glitch_limit, surveys, watched, suggested_clock, hidden_clocks, bus }
+}
+
+// What counts as brief depends on the clock, and finding the clock means looking past glitches. So
+// a first look takes only single samples for glitches, and a slow clock earns a second look.
+fn suggest_glitch_limit(recording: Recording, choices: Choices, edit findings: Findings) -> Size {
+  looks = List.filled_by(wire_count, wire => Look { wire, glitch_limit: 1, times_cycles: true })
+  findings.take_looks(recording, looks)
+  surveys = looks.map(look => findings.of(look).survey)
+  wire = choices.clock else clock.suggest(surveys, choices.clock_candidates()) else return 1
+
+  at_pulses = Look { wire, glitch_limit: 1, times_pulses: true }
+  findings.take_looks(recording, [at_pulses])
+  pulse = findings.of(at_pulses).survey.usual_pulse else return 1
+  max(pulse / 4, 1)
+}
+
+// Finds the wires that are mostly glitches, and would look like a clock if those were taken for
+// edges. One may be a clock that was sampled too slowly, or else interference, so the user has to
+// decide.
+fn find_hidden_clocks(
+  recording: Recording,
+  surveys: [Survey],
+  watched: [Wire],
+  edit findings: Findings,
+) -> List<Wire> {
+  suspects = watched.filter(wire => surveys[wire].is_mostly_glitches())
+  findings.take_looks(recording, suspects.map(wire => Look { wire, glitch_limit: 0 }))
+  suspects.filter(
+    wire => clock.looks_like_clock(findings.of(Look { wire, glitch_limit: 0 }).survey)
+  )
 }
 
 fn bus_for(

@@ -1,6 +1,5 @@
 // Suggests which wire is the clock.
 import ./piece { Wire, wire_count }
-import ./stream { Stream }
 import ./survey { Survey }
 
 // A clock that pauses after every four bits has half of its cycles steady. Random data and noise
@@ -30,10 +29,4 @@ pub fn suggest(surveys: [Survey], candidates: [Wire]) -> Wire? {
   candidates
     .filter(wire => looks_like_clock(surveys[wire]))
     .max_by(wire => surveys[wire].steady_cycles)
-}
-
-// Whether a wire is mostly glitches, which would look like a clock if they were taken for edges. It
-// may be a clock that was sampled too slowly, or else interference, so the user has to decide.
-pub fn may_hide_in_glitches(stream: Stream, found: Survey) -> Bool {
-  2 * found.edges < found.changes and looks_like_clock(survey.of(stream, glitch_limit: 0))
 }

@@ -1,9 +1,13 @@
 import random
-import ./helpers { capture_of }
+import ./helpers { recording_of }
+import ./scan { Findings }
+import ./track { Look }
 
 fn suggested(drawings: [Str], glitch_limit: Size = 1) -> Wire? {
-  surveys = survey.of_each_wire(capture_of(drawings), glitch_limit)
-  suggest(surveys, List.filled_by(wire_count, wire => Wire(wire)))
+  looks = List.filled_by(wire_count, wire => Look { wire, glitch_limit })
+  var findings = Findings()
+  findings.take_looks(recording_of(drawings), looks)
+  suggest(looks.map(look => findings.of(look).survey), looks.map(look => look.wire))
 }
 
 fn noise(size: Size, seed: u8) -> Text {

@@ -4,7 +4,6 @@ import unicode
 import ./analysis { Analysis, Bus }
 import ./capture { Capture }
 import ./piece { Wire }
-import ./clock
 import ./fault_list
 import ./output
 import ./recording { Recording }
@@ -16,10 +15,8 @@ pub fn write(recording: Recording, capture: Capture, analysis: Analysis) {
   if capture.size == 0 { return }
   output.write("\n{wire_summary(capture, analysis)}")
   output.write("\n{settings(analysis)}")
-  for wire in analysis.watched {
-    if clock.may_hide_in_glitches(capture.streams[wire], analysis.surveys[wire]) {
-      output.write("Wire {wire}'s glitches are steady. If it's the clock, add --glitch 0\n")
-    }
+  for wire in analysis.hidden_clocks {
+    output.write("Wire {wire}'s glitches are steady. If it's the clock, add --glitch 0\n")
   }
 
   if analysis.bus is some(bus) {

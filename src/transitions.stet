@@ -17,6 +17,14 @@ pub fn Transition.is_glitch(self) -> Bool { @changes > 1 }
 // Whether the wire settles at the other level from the one that it left.
 pub fn Transition.is_edge(self) -> Bool { @changes % 2 == 1 }
 
+pub fn Transition.shifted(self, offset: Size) -> Transition {
+  Transition { first: offset + @first, last: offset + @last, changes: @changes }
+}
+
+pub fn Transition.followed_by(self, next: Transition) -> Transition {
+  Transition { first: @first, last: next.last, changes: @changes + next.changes }
+}
+
 pub type Transitions {
   changes: Changes,
   upcoming: Size?,  // the first change that no transition has taken yet

@@ -1,0 +1,128 @@
+// Follows one wire through a stretch of a recording, a piece at a time.
+import ./cycles { Cycles }
+import ./edges { Edges }
+import ./piece { Piece, Wire, Wires, has_wire }
+import ./positions { Positions }
+import ./survey { Survey }
+import ./transitions { Transition }
+
+// What to find out about a wire. Its counts always come, and the rest costs time.
+pub data Look {
+  wire: Wire,
+  glitch_limit: Size,
+  times_cycles: Bool = false,
+  times_pulses: Bool = false,
+}
+
+pub fn Look.needs_falls(self) -> Bool { @times_pulses }
+
+// Returns a look that finds all that either does, if they see the same edges.
+pub fn Look.joined(self, other: Look) -> Look? {
+  if @wire != other.wire or @glitch_limit != other.glitch_limit { return none }
+  Look {
+    ..self,
+    times_cycles: @times_cycles or other.times_cycles,
+    times_pulses: @times_pulses or other.times_pulses,
+  }
+}
+
+pub data Finding { look: Look, survey: Survey }
+
+// A transition at the start or end of a piece, which may be only part of one.
+type Border { transition: Transition, settled_sample: Wires }
+
+fn Border.of(transition: Transition, piece: Piece) -> Border {
+  Border {
+    transition: transition.shifted(piece.start),
+    settled_sample: piece.sample(transition.last),
+  }
+}
+
+pub type Track {
+  pub readonly look: Look,
+  pub readonly changes: Int = 0,
+  begins_recording: Bool,
+  head: Border? = none,  // the first transition, left for the track of what came before to record
+  open: Border? = none,  // the latest one, which isn't recorded until it's known to be over
+  glitch_count: Int = 0,
+  edge_count: Int = 0,
+  cycles: Cycles,
+}
+
+pub fn Track.new(look: Look, begins_recording: Bool) -> Track {
+  Track { look, begins_recording, cycles: Cycles(look.times_cycles, look.times_pulses) }
+}
+
+// `found` has the edges of this wire in the piece.
+pub fn Track.add(edit self, piece: Piece, found: Edges, edit scratch: List<u16>) {
+  claim @changes == old @changes + found.changes
+
+  @changes += found.changes
+  @meet(Border.of(found.first else return, piece))
+  last = found.last else return
+
+  @close()
+  @glitch_count += found.inner_glitches.size
+  @edge_count += found.inner_count
+  falls = if @look.times_pulses { found.falls() } else { Positions { bytes: [] } }
+  @cycles.add_edges(piece.start, found.rises(), falls, edit scratch)
+  @open = Border.of(last, piece)
+}
+
+// Adds the track of the stretch that comes next.
+pub fn Track.append(edit self, take later: Track) {
+  claim @changes == old @changes + later.changes
+
+  @changes += later.changes
+  @meet(later.head else later.open else return)
+  if later.head is none { return }
+
+  @close()
+  @glitch_count += later.glitch_count
+  @edge_count += later.edge_count
+  @cycles.append(later.cycles)
+  @open = later.open
+}
+
+// This is for the track of the whole recording.
+pub fn Track.finish(take self) -> Finding {
+  claim result.survey.changes == old @changes
+
+  @close()
+  survey = Survey {
+    changes: @changes,
+    glitches: @glitch_count,
+    edges: @edge_count,
+    compared_cycles: @cycles.compared,
+    steady_cycles: @cycles.steady,
+    usual_cycle: @cycles.lengths?.median(),
+    usual_pulse: @cycles.pulses?.median(),
+  }
+
+  Finding { look: @look, survey }
+}
+
+// The next transition is more of the open one, if the pulse between them is brief.
+fn Track.meet(edit self, next: Border) {
+  if @open is some(open) and next.transition.first - open.transition.last <= @look.glitch_limit {
+    @open = Border { ..next, transition: open.transition.followed_by(next.transition) }
+  } else {
+    @close()
+    @open = next
+  }
+}
+
+fn Track.close(edit self) {
+  closed = @open.take() else return
+  if @head is none and not @begins_recording { @head = closed } else { @record(closed) }
+}
+
+fn Track.record(edit self, border: Border) {
+  transition = border.transition
+  if transition.is_glitch() { @glitch_count += 1 }
+  if not transition.is_edge() { return }
+
+  @edge_count += 1
+  is_rise = has_wire(border.settled_sample, @look.wire)
+  if is_rise { @cycles.add_rise(transition.last) } else { @cycles.add_fall(transition.last) }
+}
