@@ -1,5 +1,6 @@
 // Works out whatever the user didn't say about a recording.
 import ./capture { Capture }
+import ./glitches { Glitches }
 import ./piece { Wire, wire_count }
 import ./clock
 import ./reading_edge
@@ -24,7 +25,8 @@ pub data Choices {
 pub data Analysis {
   glitch_limit: Size,
   surveys: List<Survey>,
-  watched: List<Wire>,  // the wires that aren't ignored
+  glitches: List<Frozen<Glitches>>,  // each wire's, unless it's ignored
+  watched: List<Wire>,               // the wires that aren't ignored
   suggested_clock: Wire?,
   hidden_clocks: List<Wire>,
   bus: Bus?,  // none if there's no clock
@@ -37,6 +39,11 @@ fn Choices.watched(self) -> List<Wire> { wires_where(wire => not @ignored.has(wi
 
 fn Choices.clock_candidates(self) -> List<Wire> { @watched().filter(wire => not @data.has(wire)) }
 
+// What the report needs to know about every wire.
+fn Choices.look_at(self, wire: Wire, glitch_limit: Size) -> Look {
+  Look { wire, glitch_limit, times_cycles: true, locates: not @ignored.has(wire) }
+}
+
 pub fn of(recording: Recording, capture: Capture, choices: Choices) -> Analysis {
   // A wire that never changes isn't suggested, and is the clock only if the user named it.
   claim if succeeds and result.suggested_clock is some(wire) { result.surveys[wire].changes > 0 }
@@ -46,22 +53,23 @@ pub fn of(recording: Recording, capture: Capture, choices: Choices) -> Analysis 
 
   var findings = Findings()
   glitch_limit = choices.glitch_limit else suggest_glitch_limit(recording, choices, edit findings)
-  looks = List.filled_by(wire_count, wire => Look { wire, glitch_limit, times_cycles: true })
+  looks = List.filled_by(wire_count, wire => choices.look_at(wire, glitch_limit))
   findings.take_looks(recording, looks)
   surveys = looks.map(look => findings.of(look).survey)
+  glitches = looks.map(look => findings.of(look).glitches)
 
   watched = choices.watched()
   suggested_clock = clock.suggest(surveys, choices.clock_candidates())
   clock_wire = choices.clock else suggested_clock
   bus = clock_wire.map(wire => bus_for(capture, choices, surveys, wire, glitch_limit))
   hidden_clocks = find_hidden_clocks(recording, surveys, watched, edit findings)
-  Analysis { glitch_limit, surveys, watched, suggested_clock, hidden_clocks, bus }
+  Analysis { glitch_limit, surveys, glitches, watched, suggested_clock, hidden_clocks, bus }
 }
 
 // What counts as brief depends on the clock, and finding the clock means looking past glitches. So
 // a first look takes only single samples for glitches, and a slow clock earns a second look.
 fn suggest_glitch_limit(recording: Recording, choices: Choices, edit findings: Findings) -> Size {
-  looks = List.filled_by(wire_count, wire => Look { wire, glitch_limit: 1, times_cycles: true })
+  looks = List.filled_by(wire_count, wire => choices.look_at(wire, 1))
   findings.take_looks(recording, looks)
   surveys = looks.map(look => findings.of(look).survey)
   wire = choices.clock else clock.suggest(surveys, choices.clock_candidates()) else return 1

@@ -2,7 +2,7 @@
 import ./analysis { Analysis }
 import ./capture { Capture }
 import ./piece { Wire }
-import ./stream { Stream }
+import ./glitches { Cursor }
 import ./transitions { Transition }
 import ./words { Cut, Word }
 
@@ -16,48 +16,30 @@ pub data IncompleteWord {
   whole_before: Size,  // the whole words between the last pause and this one
 }
 
-// The glitches that are still to come on one wire. A loose wire can have more of them than would
-// fit in memory, so they're found again as they're needed.
-pub type WireGlitches {
-  pub readonly wire: Wire,
-  stream: read Stream,
-  limit: Size,
-  upcoming: Transition?,
-}
+// The glitches that are still to come on one wire.
+pub type WireGlitches { pub readonly wire: Wire, cursor: Cursor }
 
 // Leaves out the wires that have no glitches.
-pub fn glitches_on(wires: [Wire], capture: Capture, analysis: Analysis) -> List<WireGlitches> {
-  from capture
+pub fn glitches_on(wires: [Wire], analysis: Analysis) -> List<WireGlitches> {
+  from analysis
 
   var found = List<WireGlitches>()
-  limit = analysis.glitch_limit
   for wire in wires {
-    if analysis.surveys[wire].glitches == 0 { continue }
-    stream = capture.streams[wire]
-    found.push(WireGlitches {
-      wire,
-      stream,
-      limit,
-      upcoming: transitions.next_glitch(stream, limit, 0),
-    })
+    cursor = analysis.glitches[wire].cursor()
+    if cursor.upcoming() is not none { found.push(WireGlitches { wire, cursor }) }
   }
 
   found
 }
 
-fn WireGlitches.advance(edit self) {
-  passed = @upcoming else return
-  @upcoming = transitions.next_glitch(@stream, @limit, passed.last + 1)
-}
-
 // Whether a glitch touches a word, from its first edge to its last. Ask about words in order.
 pub fn WireGlitches.touch(edit self, word: Word) -> Bool {
-  while @upcoming is some(glitch) and glitch.last < word.first() { @advance() }
-  @upcoming is some(glitch) and glitch.first <= word.last()
+  @cursor.skip_to(word.first())
+  @cursor.upcoming() is some(glitch) and glitch.first <= word.last()
 }
 
 pub fn each_fault<E>(capture: Capture, analysis: Analysis, visit: fn(Fault) fails E) {
-  var glitches = glitches_on(analysis.watched, capture, analysis)
+  var glitches = glitches_on(analysis.watched, analysis)
   if analysis.bus is some(bus) {
     var whole_before = 0, previous_edge: Size = 0
     words.each_word(capture.streams[bus.clock], bus.framing, word => {
@@ -78,10 +60,10 @@ pub fn each_fault<E>(capture: Capture, analysis: Analysis, visit: fn(Fault) fail
 
 fn visit_glitches_before<E>(end: Size, edit wires: [WireGlitches], visit: fn(Fault) fails E) {
   loop {
-    index = wires.find_min_by(glitches => glitches.upcoming?.first else end) else return
-    glitch = wires[index].upcoming else return
+    index = wires.find_min_by(glitches => glitches.cursor.upcoming()?.first else end) else return
+    glitch = wires[index].cursor.upcoming() else return
     if glitch.first >= end { return }
     visit(:glitch(wires[index].wire, glitch))
-    wires[index].advance()
+    wires[index].cursor.advance()
   }
 }

@@ -89,7 +89,7 @@ fn scan_section(recording: Recording, looks: [Look], from: Size, to: Size) -> Li
         found_on = wire
       }
 
-      track.add(loaded, found, edit scratch)
+      track.add(loaded, stream, found, edit scratch)
     }
   })
 

@@ -121,26 +121,6 @@ proof fn mask_counts_changes(stream: Stream, index: Size, mask: u64, end: Int) {
   }
 }
 
-// Finds the first change, at or after `from`, that has another no more than `longest` samples after
-// it. It tests a block's changes all at once, so a busy wire takes no longer than a quiet one.
-pub simd fn Stream.find_brief_pulse(self, from: Size, longest: Size) -> Size? {
-  var previous: Size? = none, unsearched = ~bits_below(from % block_size)
-  for index in from / block_size..@block_count() {
-    changes = @changes_in_block(index) & replace(edit unsearched, u64.max_value())
-    if changes == 0 { continue }
-
-    start = index * block_size
-    if previous is some(at) and start + changes.trailing_zeros() - at <= longest { return at }
-
-    var brief = u64(0)
-    for length in 1..=min(longest, block_size - 1) { brief |= changes & (changes >> length) }
-    if brief != 0 { return start + brief.trailing_zeros() }
-    previous = start + changes.bit_width() - 1
-  }
-
-  none
-}
-
 // Goes through the samples at which a wire changes, in order.
 pub type Changes {
   stream: read Stream,

@@ -1,8 +1,10 @@
 // Follows one wire through a stretch of a recording, a piece at a time.
 import ./cycles { Cycles }
 import ./edges { Edges }
+import ./glitches { Glitches }
 import ./piece { Piece, Wire, Wires, has_wire }
 import ./positions { Positions }
+import ./stream { Stream }
 import ./survey { Survey }
 import ./transitions { Transition }
 
@@ -12,6 +14,7 @@ pub data Look {
   glitch_limit: Size,
   times_cycles: Bool = false,
   times_pulses: Bool = false,
+  locates: Bool = false,  // its glitches
 }
 
 pub fn Look.needs_falls(self) -> Bool { @times_pulses }
@@ -23,10 +26,11 @@ pub fn Look.joined(self, other: Look) -> Look? {
     ..self,
     times_cycles: @times_cycles or other.times_cycles,
     times_pulses: @times_pulses or other.times_pulses,
+    locates: @locates or other.locates,
   }
 }
 
-pub data Finding { look: Look, survey: Survey }
+pub data Finding { look: Look, survey: Survey, glitches: Frozen<Glitches> }
 
 // A transition at the start or end of a piece, which may be only part of one.
 type Border { transition: Transition, settled_sample: Wires }
@@ -47,6 +51,7 @@ pub type Track {
   glitch_count: Int = 0,
   edge_count: Int = 0,
   cycles: Cycles,
+  glitches: Glitches = Glitches(),
 }
 
 pub fn Track.new(look: Look, begins_recording: Bool) -> Track {
@@ -54,7 +59,7 @@ pub fn Track.new(look: Look, begins_recording: Bool) -> Track {
 }
 
 // `found` has the edges of this wire in the piece.
-pub fn Track.add(edit self, piece: Piece, found: Edges, edit scratch: List<u16>) {
+pub fn Track.add(edit self, piece: Piece, stream: Stream, found: Edges, edit scratch: List<u16>) {
   claim @changes == old @changes + found.changes
 
   @changes += found.changes
@@ -66,6 +71,10 @@ pub fn Track.add(edit self, piece: Piece, found: Edges, edit scratch: List<u16>)
   @edge_count += found.inner_count
   falls = if @look.times_pulses { found.falls() } else { Positions { bytes: [] } }
   @cycles.add_edges(piece.start, found.rises(), falls, edit scratch)
+  if @look.locates {
+    @glitches.add_run(found.inner_glitches, stream, piece.start, @look.glitch_limit)
+  }
+
   @open = Border.of(last, piece)
 }
 
@@ -81,6 +90,7 @@ pub fn Track.append(edit self, take later: Track) {
   @glitch_count += later.glitch_count
   @edge_count += later.edge_count
   @cycles.append(later.cycles)
+  @glitches.append(take later.glitches)
   @open = later.open
 }
 
@@ -99,7 +109,7 @@ pub fn Track.finish(take self) -> Finding {
     usual_pulse: @cycles.pulses?.median(),
   }
 
-  Finding { look: @look, survey }
+  Finding { look: @look, survey, glitches: Frozen.of(take @glitches) }
 }
 
 // The next transition is more of the open one, if the pulse between them is brief.
@@ -119,7 +129,11 @@ fn Track.close(edit self) {
 
 fn Track.record(edit self, border: Border) {
   transition = border.transition
-  if transition.is_glitch() { @glitch_count += 1 }
+  if transition.is_glitch() {
+    @glitch_count += 1
+    if @look.locates { @glitches.add(transition) }
+  }
+
   if not transition.is_edge() { return }
 
   @edge_count += 1

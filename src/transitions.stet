@@ -37,11 +37,6 @@ pub fn of(stream: Stream, glitch_limit: Size, from: Size = 0) -> Transitions {
   Transitions { changes, upcoming, glitch_limit }
 }
 
-// Returns the first glitch at or after `from`, which mustn't be inside one.
-pub fn next_glitch(stream: Stream, glitch_limit: Size, from: Size) -> Transition? {
-  of(stream, glitch_limit, from: try stream.find_brief_pulse(from, glitch_limit)).first()
-}
-
 pub Transitions is Iterator {
   inline fn next(edit self) -> Transition? {
     first = try @upcoming

@@ -50,29 +50,3 @@ test "glitches cover just the brief pulses, and each change is in one transition
   expect is_covered == is_brief
   expect transitions.sum(it => it.changes) == change_count
 }
-
-fn expect_same_glitches(stream: Stream, glitch_limit: Size) {
-  var skipped_to = List<Transition>(), from = 0
-  while next_glitch(stream, glitch_limit, from) is some(glitch) {
-    skipped_to.push(glitch)
-    from = glitch.last + 1
-  }
-
-  expect skipped_to == of(stream, glitch_limit).filter(it => it.is_glitch())
-}
-
-test "skipping from glitch to glitch finds the same ones" (
-  runs: List<u8>,
-  limit: u8,
-  padding: u64,
-) {
-  glitch_limit = if limit < 200 { limit % 6 } else { limit - 150 }
-  expect_same_glitches(stream_of(levels_of_runs(false, runs), padding), glitch_limit)
-}
-
-test "skipping finds a pulse just at the limit, wherever it lies in the blocks" {
-  length = each(1, 2, 62, 63, 64, 65, 130)
-  stream = drawn("_".repeat(each(1, 63, 64, 65)) + "-".repeat(length) + "_")
-  expect next_glitch(stream, length, 0)?.changes == 2
-  expect next_glitch(stream, length - 1, 0) == none
-}

@@ -25,7 +25,7 @@ pub fn write<E>(capture: Capture, analysis: Analysis, bus: Bus, add: fn([u8]) fa
   for wire in bus.data { add("wire {wire}".pad_start(layout.column)) }
   add("\n")
 
-  var glitches = faults.glitches_on(bus.data + [bus.clock], capture, analysis)
+  var glitches = faults.glitches_on(bus.data + [bus.clock], analysis)
   var row = List<u8>(), whole = 0, incomplete = 0
   words.each_word(capture.streams[bus.clock], bus.framing, word => {
     is_first = whole + incomplete == 0
