@@ -1,5 +1,4 @@
 // Works out whatever the user didn't say about a recording.
-import ./capture { Capture }
 import ./glitches { Glitches }
 import ./piece { Wire, wire_count }
 import ./clock
@@ -44,7 +43,7 @@ fn Choices.look_at(self, wire: Wire, glitch_limit: Size) -> Look {
   Look { wire, glitch_limit, times_cycles: true, locates: not @ignored.has(wire) }
 }
 
-pub fn of(recording: Recording, capture: Capture, choices: Choices) -> Analysis {
+pub fn of(recording: Recording, choices: Choices) -> Analysis {
   // A wire that never changes isn't suggested, and is the clock only if the user named it.
   claim if succeeds and result.suggested_clock is some(wire) { result.surveys[wire].changes > 0 }
   claim if succeeds {
@@ -61,7 +60,7 @@ pub fn of(recording: Recording, capture: Capture, choices: Choices) -> Analysis 
   watched = choices.watched()
   suggested_clock = clock.suggest(surveys, choices.clock_candidates())
   clock_wire = choices.clock else suggested_clock
-  bus = clock_wire.map(wire => bus_for(capture, choices, surveys, wire, glitch_limit))
+  bus = clock_wire.map(wire => bus_for(recording, choices, surveys, wire, glitch_limit, findings))
   hidden_clocks = find_hidden_clocks(recording, surveys, watched, edit findings)
   Analysis { glitch_limit, surveys, glitches, watched, suggested_clock, hidden_clocks, bus }
 }
@@ -97,11 +96,12 @@ fn find_hidden_clocks(
 }
 
 fn bus_for(
-  capture: Capture,
+  recording: Recording,
   choices: Choices,
   surveys: [Survey],
   clock_wire: Wire,
   glitch_limit: Size,
+  findings: Findings,
 ) -> Bus {
   data = if choices.data.is_empty() {
     wires_where(wire => {
@@ -112,11 +112,12 @@ fn bus_for(
   }
 
   // If the clock never completes a cycle, no gap in the recording counts as a pause.
-  cycle = surveys[clock_wire].usual_cycle else capture.size
+  cycle = surveys[clock_wire].usual_cycle else recording.size
 
   // At a cycle and a half, even one missing clock pulse is a pause.
   longest_gap = choices.longest_gap else (cycle + cycle / 2)
-  edge = choices.edge else reading_edge.suggest(capture, clock_wire, data, cycle, glitch_limit)
+  data_edges = data.map(wire => findings.of(choices.look_at(wire, glitch_limit)).first_edges)
+  edge = choices.edge else reading_edge.suggest(recording, clock_wire, data_edges, cycle)
   framing = Framing { edge, word_size: choices.word_size, longest_gap, glitch_limit }
   Bus { clock: clock_wire, cycle, data, framing, order: choices.order }
 }

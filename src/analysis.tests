@@ -1,50 +1,45 @@
 import ./helpers { recording_of }
-import ./capture
-
-fn analyzed(cable: Recording, choices: Choices) -> Analysis {
-  of(cable, capture.of(cable), choices)
-}
 
 fn square_wave(low: Size, high: Size) -> Text { ("_".repeat(low) + "-".repeat(high)).repeat(5) }
 
 test "a glitch is up to a quarter of the clock's shorter pulse, or one sample if that's more" {
-  expect analyzed(recording_of([square_wave(2, 2)]), Choices {}).glitch_limit == 1
-  expect analyzed(recording_of([square_wave(40, 7)]), Choices {}).glitch_limit == 1
-  expect analyzed(recording_of([square_wave(8, 40)]), Choices {}).glitch_limit == 2
-  expect analyzed(recording_of([square_wave(40, 40)]), Choices {}).glitch_limit == 10
-  expect analyzed(recording_of(["____"]), Choices {}).glitch_limit == 1
+  expect of(recording_of([square_wave(2, 2)]), Choices {}).glitch_limit == 1
+  expect of(recording_of([square_wave(40, 7)]), Choices {}).glitch_limit == 1
+  expect of(recording_of([square_wave(8, 40)]), Choices {}).glitch_limit == 2
+  expect of(recording_of([square_wave(40, 40)]), Choices {}).glitch_limit == 10
+  expect of(recording_of(["____"]), Choices {}).glitch_limit == 1
 }
 
 test "a clock that changes at every sample needs a glitch limit of 0" {
   cable = recording_of([square_wave(1, 1)])
-  expect analyzed(cable, Choices {}).bus?.clock == none
-  expect analyzed(cable, Choices { glitch_limit: 0 }).bus?.clock == 0
+  expect of(cable, Choices {}).bus?.clock == none
+  expect of(cable, Choices { glitch_limit: 0 }).bus?.clock == 0
 }
 
 test "the user can name the clock, or rule a wire out" {
   cable = recording_of([square_wave(2, 2).repeat(2), square_wave(4, 4)])
-  named = analyzed(cable, Choices { clock: 1 })
+  named = of(cable, Choices { clock: 1 })
   expect named.bus?.clock == 1 and named.suggested_clock == 0
-  expect analyzed(cable, Choices { ignored: [0] }).bus?.clock == 1
+  expect of(cable, Choices { ignored: [0] }).bus?.clock == 1
 }
 
 test "the data wires are the others that change, unless the user names them" {
   slow = square_wave(4, 4)
   cable = recording_of([slow, "-".repeat(40), square_wave(2, 2).repeat(2), slow])
-  expect analyzed(cable, Choices {}).bus?.data == [0, 3]
-  expect analyzed(cable, Choices { ignored: [0] }).bus?.data == [3]
-  expect analyzed(cable, Choices { data: [3, 1, 3] }).bus?.data == [1, 3]
-  expect analyzed(cable, Choices { data: [2] }).bus?.clock == 0
+  expect of(cable, Choices {}).bus?.data == [0, 3]
+  expect of(cable, Choices { ignored: [0] }).bus?.data == [3]
+  expect of(cable, Choices { data: [3, 1, 3] }).bus?.data == [1, 3]
+  expect of(cable, Choices { data: [2] }).bus?.clock == 0
 }
 
 test "a pause is more than a cycle and a half, unless the user says otherwise" {
   cable = recording_of([square_wave(5, 5)])
-  expect analyzed(cable, Choices {}).bus?.framing.longest_gap == 15
-  expect analyzed(cable, Choices { longest_gap: 99 }).bus?.framing.longest_gap == 99
+  expect of(cable, Choices {}).bus?.framing.longest_gap == 15
+  expect of(cable, Choices { longest_gap: 99 }).bus?.framing.longest_gap == 99
 }
 
 test "the edge is suggested, unless the user names it" {
   cable = recording_of(["__--__--__--__--__--", "__----____--------__"])
-  expect analyzed(cable, Choices {}).bus?.framing.edge == :falling
-  expect analyzed(cable, Choices { edge: :rising }).bus?.framing.edge == :rising
+  expect of(cable, Choices {}).bus?.framing.edge == :falling
+  expect of(cable, Choices { edge: :rising }).bus?.framing.edge == :rising
 }

@@ -4,7 +4,7 @@ import ./helpers { capture_of, recording_of }
 fn faults_in(drawings: [Str], choices: Choices) -> List<Text> {
   capture = capture_of(drawings)
   var found = List<Text>()
-  each_fault(capture, analysis.of(recording_of(drawings), capture, choices), fault => {
+  each_fault(capture, analysis.of(recording_of(drawings), choices), fault => {
     found.push(match fault {
       :glitch(wire, glitch) => "glitch on {wire} at {glitch.first}"
       :incomplete(word) => "{word.cut_by} at {word.first} after {word.whole_before}"

@@ -50,7 +50,7 @@ fn Options.choices(self) -> Choices {
 fn read_and_report(options: Options) -> Recording {
   found = recording.open(options.file?.path())
   whole = capture.of(found)
-  report.write(found, whole, analysis.of(found, whole, options.choices()))
+  report.write(found, whole, analysis.of(found, options.choices()))
   found
 }
 

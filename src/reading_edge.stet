@@ -2,58 +2,65 @@
 //
 // A sender changes its data just after one edge, so that it's still at the other. Data that changes
 // while the clock is high is therefore read at falling edges.
-import ./capture { Capture }
-import ./piece { Wire }
-import ./stream { Stream }
-import ./transitions
+import ./piece { Piece, Wire }
+import ./recording { Recording }
 import ./words { Edge }
 
-const edges_to_look_at = 1000  // on each data wire
+pub const edges_to_look_at = 1000  // on each data wire
 
-pub fn suggest(
-  capture: Capture,
-  clock: Wire,
-  data: [Wire],
-  cycle: Size,
-  glitch_limit: Size,
-) -> Edge {
+const fewest_samples_read = 4096
+
+// `data_edges` has the samples at which each data wire's first edges begin.
+pub fn suggest(recording: Recording, clock: Wire, data_edges: [List<Size>], cycle: Size) -> Edge {
+  var in_order = List<(Size, Size)>()
+  for index, edges in data_edges {
+    for at in edges { in_order.push((at, index)) }
+  }
+
+  in_order.sort_by_int(edge => edge.0)
+
+  // Edges in a pause, such as a select wire's, would only show the level that the clock rests at.
+  // So one counts if the clock changed in the cycle up to it, and changes again in the next.
+  var high = List.filled(data_edges.size, 0), low = List.filled(data_edges.size, 0)
+  var behind = Search { wire: clock }, ahead = Search { wire: clock }
+  for (at, index) in in_order {
+    next = at + 1
+    if behind.level_before_change(recording, next - cycle, next) is none { continue }
+    is_high = ahead.level_before_change(recording, next, next + cycle) else continue
+    if is_high { high[index] += 1 } else { low[index] += 1 }
+  }
+
   var lead_of_high = 0
-  for wire in data {
-    (high, low) =
-      edges_by_clock_level(capture.streams[wire], capture.streams[clock], cycle, glitch_limit)
-
+  for index in 0..data_edges.size {
     // A wire that changes at both levels isn't following this clock, so it has no say.
-    if max(high, low) >= 4 * min(high, low) { lead_of_high += high - low }
+    is_following = max(high[index], low[index]) >= 4 * min(high[index], low[index])
+    if is_following { lead_of_high += high[index] - low[index] }
   }
 
   if lead_of_high > 0 { :falling } else { :rising }
 }
 
-// Counts a data wire's first edges while the clock is high, and while it's low. Those in a pause,
-// such as a select wire's, would only show the level that the clock rests at.
-fn edges_by_clock_level(
-  data: Stream,
-  clock: Stream,
-  cycle: Size,
-  glitch_limit: Size,
-) -> (Int, Int) {
-  var high = 0, low = 0, looked_at = 0
-  for transition in transitions.of(data, glitch_limit) {
-    if not transition.is_edge() { continue }
-    if is_running(clock, transition.first, cycle) {
-      if clock.is_high(transition.first) { high += 1 } else { low += 1 }
+// Looks for a wire's changes further and further on, and never searches a sample twice.
+type Search { wire: Wire, piece: Piece = Piece(), searched: Size = 1 }
+
+// Returns whether the wire is high just before its first change in from..to, if it has one.
+fn Search.level_before_change(edit self, recording: Recording, from: Int, to: Int) -> Bool? {
+  @searched = max(@searched, from)
+  while @searched < min(to, recording.size) {
+    if @searched >= @piece.start + @piece.size {
+      size = min(max(to - from, fewest_samples_read), recording.piece_size)
+      end = min(@searched - 1 + size, recording.size)
+      recording.load(@searched - 1, end, piece.set_of([@wire]), edit @piece)
     }
 
-    looked_at += 1
-    if looked_at == edges_to_look_at { break }
+    if @piece.stream(@wire) is some(stream)
+        and stream.changes(from: @searched - @piece.start).first() is some(at) {
+      @searched = @piece.start + at
+      return if @searched < to { stream.is_high(at - 1) } else { none }
+    }
+
+    @searched = @piece.start + @piece.size
   }
 
-  (high, low)
-}
-
-// Whether the clock changed in the cycle up to this sample, and changes again in the next.
-fn is_running(clock: Stream, at: Size, cycle: Size) -> Bool {
-  next = at + 1
-  clock.count_changes(max(next - cycle, 0), next) > 0
-    and clock.count_changes(next, min(next + cycle, clock.size)) > 0
+  none
 }

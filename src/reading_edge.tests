@@ -1,12 +1,12 @@
-import ./helpers { capture_of }
+import ./helpers { drawn, recording_of }
 
 const rests_low = "________---___---___---___---___________"
 const rests_high = "--------___---___---___---___-----------"
 
 // The first drawing is the clock's.
 fn suggested(drawings: [Str]) -> Edge {
-  data = List.filled_by(drawings.size - 1, i => Wire(i + 1))
-  suggest(capture_of(drawings), 0, data, cycle: 6, glitch_limit: 1)
+  data_edges = drawings[1..].map(drawing => drawn(drawing).changes().list())
+  suggest(recording_of(drawings, each(2, 5, 100)), 0, data_edges, cycle: 6)
 }
 
 test "data is read at the edge that it doesn't change after, in each of SPI's four modes" {

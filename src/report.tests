@@ -11,7 +11,7 @@ with Stdout, Console = FakeStdout.new()
 fn expect_plain_report(bytes: [u8], choices: Choices, piece_size: PieceSize) {
   loaded = recording.of(copy bytes, piece_size)
   whole = capture.of(loaded)
-  write(loaded, whole, analysis.of(loaded, whole, choices))
+  write(loaded, whole, analysis.of(loaded, choices))
   expect Stdout.out.utf8_lossy().lines() == plain.report(bytes, choices).lines()
 }
 

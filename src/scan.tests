@@ -59,3 +59,10 @@ test "looks that are taken together find what they do alone" (runs: List<u8>, cu
     expect findings.of(look).survey == survey_of(drawing, look.glitch_limit, piece.largest_piece)
   }
 }
+
+test "the first edges are kept by where they begin, and the later ones aren't" {
+  look = Look { wire: 0, glitch_limit: 1, locates: true }
+  recording = recording_of(["__-_---_--__".repeat(600)], each(7, 500, 10_000))
+  expected = List.filled_by(1000, index => Size(index / 2 * 12 + [2, 10][index % 2]))
+  expect scan(recording, [look])[0].first_edges == expected
+}

@@ -4,6 +4,7 @@ import ./edges { Edges }
 import ./glitches { Glitches }
 import ./piece { Piece, Wire, Wires, has_wire }
 import ./positions { Positions }
+import ./reading_edge { edges_to_look_at }
 import ./stream { Stream }
 import ./survey { Survey }
 import ./transitions { Transition }
@@ -14,7 +15,7 @@ pub data Look {
   glitch_limit: Size,
   times_cycles: Bool = false,
   times_pulses: Bool = false,
-  locates: Bool = false,  // its glitches
+  locates: Bool = false,  // its glitches and its first edges
 }
 
 pub fn Look.needs_falls(self) -> Bool { @times_pulses }
@@ -30,7 +31,12 @@ pub fn Look.joined(self, other: Look) -> Look? {
   }
 }
 
-pub data Finding { look: Look, survey: Survey, glitches: Frozen<Glitches> }
+pub data Finding {
+  look: Look,
+  survey: Survey,
+  glitches: Frozen<Glitches>,
+  first_edges: List<Size>,  // the samples at which they begin
+}
 
 // A transition at the start or end of a piece, which may be only part of one.
 type Border { transition: Transition, settled_sample: Wires }
@@ -52,6 +58,7 @@ pub type Track {
   edge_count: Int = 0,
   cycles: Cycles,
   glitches: Glitches = Glitches(),
+  first_edges: List<Size> = [],
 }
 
 pub fn Track.new(look: Look, begins_recording: Bool) -> Track {
@@ -73,9 +80,18 @@ pub fn Track.add(edit self, piece: Piece, stream: Stream, found: Edges, edit scr
   @cycles.add_edges(piece.start, found.rises(), falls, edit scratch)
   if @look.locates {
     @glitches.add_run(found.inner_glitches, stream, piece.start, @look.glitch_limit)
+    @add_first_edges(stream, piece.start, last)
   }
 
   @open = Border.of(last, piece)
+}
+
+fn Track.add_first_edges(edit self, stream: Stream, offset: Size, last: Transition) {
+  var inner = transitions.of(stream, @look.glitch_limit)
+  _ = inner.next()
+  while @first_edges.size < edges_to_look_at and inner.next() is some(next) and next != last {
+    if next.is_edge() { @first_edges.push(offset + next.first) }
+  }
 }
 
 // Adds the track of the stretch that comes next.
@@ -91,6 +107,7 @@ pub fn Track.append(edit self, take later: Track) {
   @edge_count += later.edge_count
   @cycles.append(later.cycles)
   @glitches.append(take later.glitches)
+  @first_edges.extend(later.first_edges.first_items(edges_to_look_at - @first_edges.size))
   @open = later.open
 }
 
@@ -109,7 +126,7 @@ pub fn Track.finish(take self) -> Finding {
     usual_pulse: @cycles.pulses?.median(),
   }
 
-  Finding { look: @look, survey, glitches: Frozen.of(take @glitches) }
+  Finding { look: @look, survey, glitches: Frozen.of(take @glitches), first_edges: @first_edges }
 }
 
 // The next transition is more of the open one, if the pulse between them is brief.
@@ -137,6 +154,7 @@ fn Track.record(edit self, border: Border) {
   if not transition.is_edge() { return }
 
   @edge_count += 1
+  if @look.locates and @first_edges.size < edges_to_look_at { @first_edges.push(transition.first) }
   is_rise = has_wire(border.settled_sample, @look.wire)
   if is_rise { @cycles.add_rise(transition.last) } else { @cycles.add_fall(transition.last) }
 }
