@@ -35,7 +35,7 @@ pub type Piece {
   pub readonly start: Size = 0,  // where its first sample is in the recording
   pub readonly size: Size = 0,
   pub readonly bytes: List<u8> = [],
-  transposed: Wires = 0,
+  pub readonly changing: Wires = 0,  // of the wanted wires
   streams: [Stream; wire_count] = [Stream { blocks: [], size: 0 }; wire_count],
 }
 
@@ -61,14 +61,14 @@ pub fn Piece.fill<E>(
   last = @sample(size - 1)
   for at in size..padded / sample_bytes { @bytes.store_le16(sample_bytes * at, last) }
 
-  @transposed = changing(@bytes[..padded], wanted)
+  @changing = find_changing(@bytes[..padded], wanted)
   for wire, edit stream in @streams {
-    if not has_wire(@transposed, wire) { continue }
+    if not has_wire(@changing, wire) { continue }
     stream.blocks.grow_to(padded / block_bytes, 0)
     stream.size = size
   }
 
-  if @transposed != 0 { transpose(@bytes[..padded], @transposed, edit @streams) }
+  if @changing != 0 { transpose(@bytes[..padded], @changing, edit @streams) }
 }
 
 // Here and in a stream, samples are counted from the start of the piece.
@@ -76,11 +76,11 @@ pub inline fn Piece.sample(self, at: Size) -> Wires { @bytes.load_le16(sample_by
 
 // Returns none for a wire that's still, or that wasn't wanted.
 pub fn Piece.stream(self, wire: Wire) -> read Stream? {
-  if has_wire(@transposed, wire) { @streams[wire] } else { none }
+  if has_wire(@changing, wire) { @streams[wire] } else { none }
 }
 
 // Returns those of the wanted wires that aren't at the same level in every sample.
-simd fn changing(samples: [u8], wanted: Wires) -> Wires {
+simd fn find_changing(samples: [u8], wanted: Wires) -> Wires {
   require samples.size > 0, samples.size % group_bytes == 0
 
   first = samples.load_le16(0)
