@@ -6,8 +6,8 @@ import ./reading_edge
 import ./recording { Recording }
 import ./scan { Findings }
 import ./survey { Survey }
-import ./track { Look }
-import ./words { BitOrder, Edge, Framing, WordSize }
+import ./track { Clocking, Look }
+import ./words { BitOrder, Edge, Framing, WordSize, Words }
 
 // What the user said.
 pub data Choices {
@@ -32,7 +32,7 @@ pub data Analysis {
 }
 
 // How to read the words.
-pub data Bus { clock: Wire, cycle: Size, data: List<Wire>, framing: Framing, order: BitOrder }
+pub data Bus { clock: Wire, cycle: Size, data: List<Wire>, words: Words, order: BitOrder }
 
 fn Choices.watched(self) -> List<Wire> { wires_where(wire => not @ignored.has(wire)) }
 
@@ -41,6 +41,11 @@ fn Choices.clock_candidates(self) -> List<Wire> { @watched().filter(wire => not 
 // What the report needs to know about every wire.
 fn Choices.look_at(self, wire: Wire, glitch_limit: Size) -> Look {
   Look { wire, glitch_limit, times_cycles: true, locates: not @ignored.has(wire) }
+}
+
+fn Choices.clocking(self, wire: Wire, edge: Edge, glitch_limit: Size) -> Look {
+  wires = piece.set_of(if @data.is_empty() { @watched() } else { @data })
+  Look { wire, glitch_limit, clocks: Clocking { edge, wires } }
 }
 
 pub fn of(recording: Recording, choices: Choices) -> Analysis {
@@ -60,7 +65,9 @@ pub fn of(recording: Recording, choices: Choices) -> Analysis {
   watched = choices.watched()
   suggested_clock = clock.suggest(surveys, choices.clock_candidates())
   clock_wire = choices.clock else suggested_clock
-  bus = clock_wire.map(wire => bus_for(recording, choices, surveys, wire, glitch_limit, findings))
+  bus = clock_wire.map(
+    wire => bus_for(recording, choices, surveys, wire, glitch_limit, edit findings)
+  )
   hidden_clocks = find_hidden_clocks(recording, surveys, watched, edit findings)
   Analysis { glitch_limit, surveys, glitches, watched, suggested_clock, hidden_clocks, bus }
 }
@@ -101,7 +108,7 @@ fn bus_for(
   surveys: [Survey],
   clock_wire: Wire,
   glitch_limit: Size,
-  findings: Findings,
+  edit findings: Findings,
 ) -> Bus {
   data = if choices.data.is_empty() {
     wires_where(wire => {
@@ -118,8 +125,12 @@ fn bus_for(
   longest_gap = choices.longest_gap else (cycle + cycle / 2)
   data_edges = data.map(wire => findings.of(choices.look_at(wire, glitch_limit)).first_edges)
   edge = choices.edge else reading_edge.suggest(recording, clock_wire, data_edges, cycle)
-  framing = Framing { edge, word_size: choices.word_size, longest_gap, glitch_limit }
-  Bus { clock: clock_wire, cycle, data, framing, order: choices.order }
+
+  clocking = choices.clocking(clock_wire, edge, glitch_limit)
+  findings.take_looks(recording, [clocking])
+  framing = Framing { edge, word_size: choices.word_size, longest_gap }
+  found = words.of(findings.of(clocking).batches, framing, recording.size)
+  Bus { clock: clock_wire, cycle, data, words: found, order: choices.order }
 }
 
 fn wires_where(is_wanted: fn(Wire) -> Bool) -> List<Wire> {

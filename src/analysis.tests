@@ -34,12 +34,12 @@ test "the data wires are the others that change, unless the user names them" {
 
 test "a pause is more than a cycle and a half, unless the user says otherwise" {
   cable = recording_of([square_wave(5, 5)])
-  expect of(cable, Choices {}).bus?.framing.longest_gap == 15
-  expect of(cable, Choices { longest_gap: 99 }).bus?.framing.longest_gap == 99
+  expect of(cable, Choices {}).bus?.words.framing.longest_gap == 15
+  expect of(cable, Choices { longest_gap: 99 }).bus?.words.framing.longest_gap == 99
 }
 
 test "the edge is suggested, unless the user names it" {
   cable = recording_of(["__--__--__--__--__--", "__----____--------__"])
-  expect of(cable, Choices {}).bus?.framing.edge == :falling
-  expect of(cable, Choices { edge: :rising }).bus?.framing.edge == :rising
+  expect of(cable, Choices {}).bus?.words.framing.edge == :falling
+  expect of(cable, Choices { edge: :rising }).bus?.words.framing.edge == :rising
 }

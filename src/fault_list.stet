@@ -1,7 +1,6 @@
 // Prints each fault, with a waveform around it.
 import ./analysis { Analysis, Bus }
-import ./capture { Capture }
-import ./faults { Fault, IncompleteWord }
+import ./faults { Fault, IncompleteWord, Kept }
 import ./jobs
 import ./output
 import ./piece { Piece, Wire, all_wires }
@@ -19,9 +18,9 @@ const label_width = "  clock 15  ".size
 const faults_per_round = 8192
 const faults_per_job = 64
 
-pub fn write(recording: Recording, capture: Capture, analysis: Analysis) {
+pub fn write(recording: Recording, analysis: Analysis, kept: [Kept]) {
   var round = List<Fault>(), written: Size = 0
-  faults.each_fault(capture, analysis, fault => {
+  faults.each_fault(analysis, kept, fault => {
     round.push(fault)
     if round.size == faults_per_round {
       write_round(round, written, recording, analysis)

@@ -1,10 +1,9 @@
 // Finds a recording's faults, in the order that they began.
 import ./analysis { Analysis }
-import ./capture { Capture }
 import ./piece { Wire }
 import ./glitches { Cursor }
 import ./transitions { Transition }
-import ./words { Cut, Word }
+import ./words { Cut, Place, Word, Words }
 
 pub type Fault = glitch(Wire, Transition) | incomplete(IncompleteWord)
 
@@ -16,16 +15,24 @@ pub data IncompleteWord {
   whole_before: Size,  // the whole words between the last pause and this one
 }
 
+pub fn IncompleteWord.of(word: Word, place: Place) -> IncompleteWord? {
+  (first, last, bits) = (word.first(), word.last(), word.edges.size)
+  IncompleteWord { first, last, bits, cut_by: try word.cut_by, whole_before: place.whole_before }
+}
+
+// The incomplete words that the word table met in a batch, or none if they were too many to keep.
+pub type Kept = List<IncompleteWord>?
+
 // The glitches that are still to come on one wire.
 pub type WireGlitches { pub readonly wire: Wire, cursor: Cursor }
 
-// Leaves out the wires that have no glitches.
-pub fn glitches_on(wires: [Wire], analysis: Analysis) -> List<WireGlitches> {
+// Leaves out the wires that have no glitches at or after `start`.
+pub fn glitches_on(wires: [Wire], analysis: Analysis, start: Size) -> List<WireGlitches> {
   from analysis
 
   var found = List<WireGlitches>()
   for wire in wires {
-    cursor = analysis.glitches[wire].cursor()
+    cursor = analysis.glitches[wire].cursor(start)
     if cursor.upcoming() is not none { found.push(WireGlitches { wire, cursor }) }
   }
 
@@ -38,27 +45,41 @@ pub fn WireGlitches.touch(edit self, word: Word) -> Bool {
   @cursor.upcoming() is some(glitch) and glitch.first <= word.last()
 }
 
-pub fn each_fault<E>(capture: Capture, analysis: Analysis, visit: fn(Fault) fails E) {
-  var glitches = glitches_on(analysis.watched, analysis)
-  if analysis.bus is some(bus) {
-    var whole_before = 0, previous_edge: Size = 0
-    words.each_word(capture.streams[bus.clock], bus.framing, word => {
-      if bus.framing.is_pause(previous_edge, word.first()) { whole_before = 0 }
-      previous_edge = word.last()
-      if word.cut_by is some(cut_by) {
-        visit_glitches_before(word.first(), edit glitches, visit)
-        (first, last, bits) = (word.first(), word.last(), word.edges.size)
-        visit(:incomplete(IncompleteWord { first, last, bits, cut_by, whole_before }))
-      } else {
-        whole_before += 1
-      }
-    })
+// Returns the sample at which the next of these glitches begins.
+pub fn next_glitch_at(wires: [WireGlitches]) -> Int {
+  var earliest = Int.max_value()
+  for on_wire in wires {
+    if on_wire.cursor.upcoming() is some(glitch) { earliest = min(earliest, glitch.first) }
   }
 
-  visit_glitches_before(capture.size, edit glitches, visit)
+  earliest
 }
 
-fn visit_glitches_before<E>(end: Size, edit wires: [WireGlitches], visit: fn(Fault) fails E) {
+// `kept` has an item for each batch of words.
+pub fn each_fault<E>(analysis: Analysis, kept: [Kept], visit: fn(Fault) fails E) {
+  var glitches = glitches_on(analysis.watched, analysis, 0)
+  if analysis.bus is some(bus) {
+    for batch, known in kept {
+      for word in known else incomplete_words(bus.words, batch) {
+        visit_glitches_before(word.first, edit glitches, visit)
+        visit(:incomplete(word))
+      }
+    }
+  }
+
+  visit_glitches_before(Int.max_value(), edit glitches, visit)
+}
+
+fn incomplete_words(all: Words, batch: Size) -> List<IncompleteWord> {
+  var found = List<IncompleteWord>()
+  all.each_in(batch, [], (word, place) => {
+    if IncompleteWord.of(word, place) is some(incomplete) { found.push(incomplete) }
+  })
+
+  found
+}
+
+fn visit_glitches_before<E>(end: Int, edit wires: [WireGlitches], visit: fn(Fault) fails E) {
   loop {
     index = wires.find_min_by(glitches => glitches.cursor.upcoming()?.first else end) else return
     glitch = wires[index].cursor.upcoming() else return

@@ -1,10 +1,11 @@
 import ./analysis { Choices }
-import ./helpers { capture_of, recording_of }
+import ./helpers { recording_of }
 
 fn faults_in(drawings: [Str], choices: Choices) -> List<Text> {
-  capture = capture_of(drawings)
+  analyzed = analysis.of(recording_of(drawings, each(3, 100)), choices)
+  none_kept = List<Kept>.filled(analyzed.bus?.words.batch_count() else 0, none)
   var found = List<Text>()
-  each_fault(capture, analysis.of(recording_of(drawings), choices), fault => {
+  each_fault(analyzed, none_kept, fault => {
     found.push(match fault {
       :glitch(wire, glitch) => "glitch on {wire} at {glitch.first}"
       :incomplete(word) => "{word.cut_by} at {word.first} after {word.whole_before}"

@@ -1,5 +1,4 @@
 // Builds recordings for the tests. A drawing has a `_` for each low sample and a `-` for each high.
-import ./capture { Capture, Transposer }
 import ./piece { largest_piece }
 import ./recording { PieceSize, Recording }
 import ./stream { Stream }
@@ -48,10 +47,4 @@ pub fn bytes_of(drawings: [Str]) -> List<u8> {
 
 pub fn recording_of(drawings: [Str], piece_size: PieceSize = largest_piece) -> Recording {
   recording.of(bytes_of(drawings), piece_size)
-}
-
-pub fn capture_of(drawings: [Str]) -> Capture {
-  var transposer = Transposer()
-  transposer.add(bytes_of(drawings))
-  transposer.finish()
 }

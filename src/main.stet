@@ -2,7 +2,6 @@
 import cli
 import io
 import ./analysis { Choices }
-import ./capture
 import ./piece { Wire }
 import ./recording { Recording, Unreadable }
 import ./report
@@ -49,8 +48,7 @@ fn Options.choices(self) -> Choices {
 
 fn read_and_report(options: Options) -> Recording {
   found = recording.open(options.file?.path())
-  whole = capture.of(found)
-  report.write(found, whole, analysis.of(found, options.choices()))
+  report.write(found, analysis.of(found, options.choices()))
   found
 }
 

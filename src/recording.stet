@@ -58,6 +58,12 @@ pub fn Recording.read(self, start: Size, edit bytes: [u8]) {
   }
 }
 
+pub fn Recording.sample(self, at: Size) -> Wires {
+  var bytes = [u8(0); sample_bytes]
+  @read(at, edit bytes)
+  bytes.load_le16(0)
+}
+
 pub fn Recording.load(self, start: Size, end: Size, wanted: Wires, edit piece: Piece) {
   piece.fill(start, end - start, wanted, (edit bytes) => @read(start, edit bytes))
 }

@@ -1,41 +1,41 @@
 // Puts what was found in a recording into words.
-import io
 import unicode
 import ./analysis { Analysis, Bus }
-import ./capture { Capture }
-import ./piece { Wire }
+import ./faults { Kept }
+import ./piece { Wire, Wires, has_wire }
 import ./fault_list
 import ./output
 import ./recording { Recording }
 import ./survey { Survey }
 import ./word_table
 
-pub fn write(recording: Recording, capture: Capture, analysis: Analysis) {
-  output.write("{samples(capture.size)}\n")
-  if capture.size == 0 { return }
-  output.write("\n{wire_summary(capture, analysis)}")
+pub fn write(recording: Recording, analysis: Analysis) {
+  output.write("{samples(recording.size)}\n")
+  if recording.size == 0 { return }
+  output.write("\n{wire_summary(recording.sample(0), analysis)}")
   output.write("\n{settings(analysis)}")
   for wire in analysis.hidden_clocks {
     output.write("Wire {wire}'s glitches are steady. If it's the clock, add --glitch 0\n")
   }
 
+  var kept = List<Kept>()
   if analysis.bus is some(bus) {
     output.write("\nWORDS\n")
-    io.with_stdout(add => word_table.write(capture, analysis, bus, add))
+    kept = word_table.write(recording.size, analysis, bus)
   }
 
   output.write("\nFAULTS\n")
-  fault_list.write(recording, capture, analysis)
+  fault_list.write(recording, analysis, kept)
 }
 
 // Lists the wires that change in a table, and then those that don't.
-fn wire_summary(capture: Capture, analysis: Analysis) -> Text {
+fn wire_summary(first_sample: Wires, analysis: Analysis) -> Text {
   var rows: List<List<Text>> = [["wire", "changes", "glitches", "cycle", "steady"]]
   var always_low = List<Wire>(), always_high = List<Wire>()
   for wire, survey in analysis.surveys {
     if survey.changes > 0 {
       rows.push(wire_row(wire, survey))
-    } else if capture.streams[wire].is_high(0) {
+    } else if has_wire(first_sample, wire) {
       always_high.push(wire)
     } else {
       always_low.push(wire)
@@ -86,6 +86,7 @@ fn clock_setting(analysis: Analysis) -> Text {
 }
 
 fn bus_settings(bus: Bus) -> Text {
+  framing = bus.words.framing
   data = if bus.data.is_empty() { "no other wire changes" } else { wire_list(bus.data) }
   first_bit = match bus.order {
     :msb_first => "highest"
@@ -94,8 +95,8 @@ fn bus_settings(bus: Bus) -> Text {
 
   """
     Data:    {data}
-    Word:    {bus.framing.word_size.with_noun("bit", "bits")} at {bus.framing.edge} edges, {first_bit} first, shown in hex
-    Pause:   more than {samples(bus.framing.longest_gap)} between those edges
+    Word:    {framing.word_size.with_noun("bit", "bits")} at {framing.edge} edges, {first_bit} first, shown in hex
+    Pause:   more than {samples(framing.longest_gap)} between those edges
 
     """
 }

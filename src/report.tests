@@ -2,7 +2,6 @@
 import random { Rng }
 import system { FakeStdout }
 import ./analysis { Choices }
-import ./capture
 import ./plain
 import ./recording { PieceSize }
 
@@ -10,8 +9,7 @@ with Stdout, Console = FakeStdout.new()
 
 fn expect_plain_report(bytes: [u8], choices: Choices, piece_size: PieceSize) {
   loaded = recording.of(copy bytes, piece_size)
-  whole = capture.of(loaded)
-  write(loaded, whole, analysis.of(loaded, choices))
+  write(loaded, analysis.of(loaded, choices))
   expect Stdout.out.utf8_lossy().lines() == plain.report(bytes, choices).lines()
 }
 

@@ -93,5 +93,6 @@ fn scan_section(recording: Recording, looks: [Look], from: Size, to: Size) -> Li
     }
   })
 
+  for edit track in tracks { track.end_section() }
   tracks
 }

@@ -1,4 +1,5 @@
 // Follows one wire through a stretch of a recording, a piece at a time.
+import ./clocked { Batch, Recorder }
 import ./cycles { Cycles }
 import ./edges { Edges }
 import ./glitches { Glitches }
@@ -8,6 +9,10 @@ import ./reading_edge { edges_to_look_at }
 import ./stream { Stream }
 import ./survey { Survey }
 import ./transitions { Transition }
+import ./words { Edge }
+
+// To read these wires at one kind of edge.
+pub data Clocking { edge: Edge, wires: Wires }
 
 // What to find out about a wire. Its counts always come, and the rest costs time.
 pub data Look {
@@ -16,18 +21,21 @@ pub data Look {
   times_cycles: Bool = false,
   times_pulses: Bool = false,
   locates: Bool = false,  // its glitches and its first edges
+  clocks: Clocking? = none,
 }
 
-pub fn Look.needs_falls(self) -> Bool { @times_pulses }
+pub fn Look.needs_falls(self) -> Bool { @times_pulses or @clocks?.edge == :falling }
 
 // Returns a look that finds all that either does, if they see the same edges.
 pub fn Look.joined(self, other: Look) -> Look? {
   if @wire != other.wire or @glitch_limit != other.glitch_limit { return none }
+  if @clocks is not none and other.clocks is not none and @clocks != other.clocks { return none }
   Look {
     ..self,
     times_cycles: @times_cycles or other.times_cycles,
     times_pulses: @times_pulses or other.times_pulses,
     locates: @locates or other.locates,
+    clocks: @clocks else other.clocks,
   }
 }
 
@@ -36,6 +44,7 @@ pub data Finding {
   survey: Survey,
   glitches: Frozen<Glitches>,
   first_edges: List<Size>,  // the samples at which they begin
+  batches: List<Frozen<Batch>>,
 }
 
 // A transition at the start or end of a piece, which may be only part of one.
@@ -59,10 +68,12 @@ pub type Track {
   cycles: Cycles,
   glitches: Glitches = Glitches(),
   first_edges: List<Size> = [],
+  recorder: Recorder,
 }
 
 pub fn Track.new(look: Look, begins_recording: Bool) -> Track {
-  Track { look, begins_recording, cycles: Cycles(look.times_cycles, look.times_pulses) }
+  cycles = Cycles(look.times_cycles, look.times_pulses)
+  Track { look, begins_recording, cycles, recorder: Recorder(look.clocks?.wires else 0) }
 }
 
 // `found` has the edges of this wire in the piece.
@@ -83,6 +94,10 @@ pub fn Track.add(edit self, piece: Piece, stream: Stream, found: Edges, edit scr
     @add_first_edges(stream, piece.start, last)
   }
 
+  if @look.clocks is some(clocking) {
+    @recorder.add_all(piece, if clocking.edge == :rising { found.rises() } else { found.falls() })
+  }
+
   @open = Border.of(last, piece)
 }
 
@@ -93,6 +108,9 @@ fn Track.add_first_edges(edit self, stream: Stream, offset: Size, last: Transiti
     if next.is_edge() { @first_edges.push(offset + next.first) }
   }
 }
+
+// Frees what was only needed for adding pieces.
+pub fn Track.end_section(edit self) { @recorder.flush() }
 
 // Adds the track of the stretch that comes next.
 pub fn Track.append(edit self, take later: Track) {
@@ -108,6 +126,7 @@ pub fn Track.append(edit self, take later: Track) {
   @cycles.append(later.cycles)
   @glitches.append(take later.glitches)
   @first_edges.extend(later.first_edges.first_items(edges_to_look_at - @first_edges.size))
+  @recorder.append(take later.recorder)
   @open = later.open
 }
 
@@ -126,7 +145,13 @@ pub fn Track.finish(take self) -> Finding {
     usual_pulse: @cycles.pulses?.median(),
   }
 
-  Finding { look: @look, survey, glitches: Frozen.of(take @glitches), first_edges: @first_edges }
+  Finding {
+    look: @look,
+    survey,
+    glitches: Frozen.of(take @glitches),
+    first_edges: @first_edges,
+    batches: (take @recorder).finish(),
+  }
 }
 
 // The next transition is more of the open one, if the pulse between them is brief.
@@ -157,4 +182,7 @@ fn Track.record(edit self, border: Border) {
   if @look.locates and @first_edges.size < edges_to_look_at { @first_edges.push(transition.first) }
   is_rise = has_wire(border.settled_sample, @look.wire)
   if is_rise { @cycles.add_rise(transition.last) } else { @cycles.add_fall(transition.last) }
+  if @look.clocks is some(clocking) and is_rise == (clocking.edge == :rising) {
+    @recorder.add(transition.last, border.settled_sample)
+  }
 }

@@ -1,8 +1,7 @@
 // Groups a clock's edges into words, and reads the data bits at those edges.
-import ./stream { Stream }
-import ./transitions
-
-const edges_per_batch = 1024
+import ./clocked { Batch, Excerpt, Row }
+import ./edge_times { EdgeTimes }
+import ./piece { Wire, wire_count }
 
 pub type Edge = rising | falling
 pub type WordSize = Int where 1 <= it <= 64
@@ -12,7 +11,6 @@ pub data Framing {
   edge: Edge,
   word_size: WordSize,
   longest_gap: Size,  // between two edges of a word. Any longer gap is a pause
-  glitch_limit: Size,
 }
 
 pub fn Framing.is_pause(self, from: Size, to: Size) -> Bool { to - from > @longest_gap }
@@ -25,64 +23,73 @@ pub type Word { pub readonly edges: [Size], pub readonly cut_by: Cut? } where 1 
 pub fn Word.first(self) -> Size { @edges[0] }
 pub fn Word.last(self) -> Size { @edges[@edges.size - 1] }
 
-// An incomplete word has no value, only bits.
-pub inline fn Word.value(self, data: Stream, order: BitOrder) -> u64? {
-  require @last() < data.size
+// Where a word is: in an excerpt's edges, and in its burst.
+pub data Place { excerpt: read Excerpt, index: Size, whole_before: Size }
 
+// Returns the word's value on each wire. An incomplete word has no value, only bits.
+pub inline fn Word.values(self, place: Place, order: BitOrder) -> Row? {
   claim (result is none) == (@cut_by is not none)
 
   if @cut_by is not none { return none }
-  var value = u64(0)
-  for at in @edges { value = (value <<% 1) | data.bit(at) }
-  match order {
-    :msb_first => value
-    :lsb_first => value.reverse_bits() >> (64 - @edges.size)
-  }
-}
-
-// Returns the bits in the order that they came, as in "101".
-pub fn Word.bits(self, data: Stream) -> Text {
-  require @last() < data.size
-
-  @edges.map(at => "{data.bit(at)}").join("")
-}
-
-// Visits the words in order. A glitch on the clock isn't an edge, so it clocks nothing in.
-pub fn each_word<E>(clock: Stream, framing: Framing, visit: fn(Word) fails E) {
-  if clock.size == 0 { return }
-
-  var edges = List<Size>(), is_high = clock.is_high(0)
-  wanted_level = framing.edge == :rising
-  for transition in transitions.of(clock, framing.glitch_limit) {
-    if not transition.is_edge() { continue }
-    is_high = not is_high
-    if is_high != wanted_level { continue }
-
-    edges.push(transition.last)
-    if edges.size == edges_per_batch {
-      visit_words(edit edges, framing.word_size, framing, clock.size, visit)
-    }
+  var values = place.excerpt.bits(place.index, @edges.size)
+  if order == :lsb_first {
+    for k in 0..wire_count { values[k] = values[k].reverse_bits() >> (64 - @edges.size) }
   }
 
-  visit_words(edit edges, 1, framing, clock.size, visit)
+  values
 }
 
-// Takes words from the front of the edges, until fewer than `fewest_edges` are left.
-fn visit_words<E>(
-  edit edges: List<Size>,
-  fewest_edges: WordSize,
-  framing: Framing,
+// Returns each wire's bits in the order that they came, as in "101".
+pub fn Word.bits(self, place: Place) -> List<Text> {
+  place.excerpt.bits(place.index, @edges.size).map(bits => bits.to_radix(2, @edges.size))
+}
+
+// A recording's words, which can be read a batch at a time, in any order.
+pub type Words {
+  pub readonly framing: Framing,
+  batches: List<Frozen<Batch>>,
+  carried: List<Size>,  // how many edges each batch's first burst had in earlier batches
   recording_size: Size,
-  visit: fn(Word) fails E,
-) {
-  var taken: Size = 0
-  while edges.size - taken >= fewest_edges {
-    word = first_word(edges[taken..], framing, recording_size)
-    visit(word)
-    taken += word.edges.size
+}
+
+pub fn of(take batches: List<Frozen<Batch>>, framing: Framing, recording_size: Size) -> Words {
+  var carried = List<Size>(), in_burst: Size = 0, previous_edge: Size = 0
+  for batch in batches {
+    times = batch.times
+    if framing.is_pause(previous_edge, times.first) { in_burst = 0 }
+    carried.push(in_burst)
+    in_burst = times.count_after_pause(framing.longest_gap) else (in_burst + times.size)
+    previous_edge = times.last
   }
 
-  edges.remove_range(0, taken)
+  Words { framing, batches, carried, recording_size }
+}
+
+pub fn Words.batch_count(self) -> Size { @batches.size }
+
+pub fn Words.times_in(self, batch: Size) -> read EdgeTimes { @batches[batch].times }
+
+// Visits in order the words that begin in a batch. The last may end in a later one.
+pub inline fn Words.each_in<E>(self, batch: Size, wires: [Wire], visit: fn(Word, Place) fails E) {
+  framing = @framing
+  own_edges = @batches[batch].times.size
+  excerpt = clocked.excerpt(@batches[batch..], own_edges + framing.word_size - 1, wires)
+  edges = excerpt.edges[..]
+
+  // The first few edges may end a word that began in an earlier batch.
+  var whole_before: Size = @carried[batch].ceil_div(framing.word_size), index: Size = 0
+  missing = whole_before * framing.word_size - @carried[batch]
+  if missing > 0 {
+    index = first_word(edges, Framing { ..framing, word_size: missing }, @recording_size).edges.size
+  }
+
+  while index < own_edges {
+    if index > 0 and framing.is_pause(edges[index - 1], edges[index]) { whole_before = 0 }
+    word = first_word(edges[index..], framing, @recording_size)
+    visit(word, Place { excerpt, index, whole_before })
+    index += word.edges.size
+    whole_before += 1
+  }
 }
 
 // The edges have to be enough for a word, or else all that are left in the recording.

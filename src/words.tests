@@ -1,19 +1,37 @@
-import ./helpers { drawn, levels_of_runs, stream_of }
+import ./helpers { drawing_of, levels_of_runs, recording_of }
+import ./recording { PieceSize }
+import ./scan { Findings }
+import ./track { Clocking, Look }
 
-const nibbles = Framing { edge: :rising, word_size: 4, longest_gap: 6, glitch_limit: 1 }
+const nibbles = Framing { edge: :rising, word_size: 4, longest_gap: 6 }
+
+// The clock is on wire 0 and the data on wire 1. Small pieces make small batches.
+fn each_word(
+  drawings: [Str],
+  framing: Framing,
+  glitch_limit: Size,
+  piece_size: PieceSize,
+  visit: fn(Word, Place),
+) {
+  recording = recording_of(drawings, piece_size)
+  look = Look { wire: 0, glitch_limit, clocks: Clocking { edge: framing.edge, wires: 0b10 } }
+  var findings = Findings()
+  findings.take_looks(recording, [look])
+  all = of(findings.of(look).batches, framing, recording.size)
+  for batch in 0..all.batch_count() { all.each_in(batch, [1], visit) }
+}
 
 fn words_in(
-  clock_drawing: Str,
-  data_drawing: Str,
+  clock: Str,
+  data: Str,
   framing: Framing = nibbles,
   order: BitOrder = :msb_first,
 ) -> List<Text> {
-  data = drawn(data_drawing)
   var found = List<Text>()
-  each_word(drawn(clock_drawing), framing, word => {
+  each_word([clock, data], framing, 1, each(3, 1000), (word, place) => {
     found.push(match word.cut_by {
-      none => (word.value(data, order) else panic("a whole word has a value")).hex(1)
-      some(cut) => "{word.bits(data)} {cut}"
+      none => (word.values(place, order) else panic("a whole word has a value"))[0].hex(1)
+      some(cut) => "{word.bits(place)[0]} {cut}"
     })
   })
 
@@ -59,7 +77,7 @@ test "a word can have 64 bits" {
 }
 
 test "no word is broken at the end of a batch of edges" {
-  clock = "__--".repeat(2 * edges_per_batch + 2)
+  clock = "__--".repeat(2050)
   expect words_in(clock, "-".repeat(clock.size), Framing { ..nibbles, word_size: 5 })
     == List.filled(410, "1f")
 }
@@ -70,8 +88,9 @@ test "the words are the bursts between pauses, each cut into pieces of a word's 
   edge: Edge,
   size: u8,
   gap: u8,
+  cut: u8,
 ) {
-  framing = Framing { edge, word_size: 1 + size % 5, longest_gap: gap % 16, glitch_limit: 0 }
+  framing = Framing { edge, word_size: 1 + size % 5, longest_gap: gap % 16 }
   levels = levels_of_runs(starts_high, runs)
   var bursts = List<List<Size>>(), previous = -100
   for at in 1..levels.size {
@@ -81,16 +100,16 @@ test "the words are the bursts between pauses, each cut into pieces of a word's 
     previous = at
   }
 
-  var expected = List<(List<Size>, Bool)>(), found = List<(List<Size>, Bool)>()
+  var expected = List<(List<Size>, Bool, Size)>(), found = List<(List<Size>, Bool, Size)>()
   for burst in bursts {
-    for piece in burst.chunks(framing.word_size) {
-      expected.push((copy piece, piece.size == framing.word_size))
+    for whole_before, edges in burst.chunks(framing.word_size).list() {
+      expected.push((copy edges, edges.size == framing.word_size, whole_before))
     }
   }
 
-  clock = stream_of(levels)
-  each_word(clock, framing, word => {
-    found.push((copy word.edges, word.value(clock, :msb_first) is not none))
+  each_word([drawing_of(levels)], framing, 0, 2 + Int(cut), (word, place) => {
+    has_value = word.values(place, :msb_first) is not none
+    found.push((copy word.edges, has_value, place.whole_before))
   })
 
   expect found == expected
