@@ -9,6 +9,8 @@ import ./survey { Survey }
 import ./track { Clocking, Look }
 import ./words { BitOrder, Edge, Framing, WordSize, Words }
 
+const few_edges = 100
+
 // What the user said.
 pub data Choices {
   clock: Wire? = none,
@@ -48,14 +50,47 @@ fn Choices.clocking(self, wire: Wire, edge: Edge, glitch_limit: Size) -> Look {
   Look { wire, glitch_limit, clocks: Clocking { edge, wires } }
 }
 
+fn at_first(wire: Wire) -> Look { Look { wire, glitch_limit: 1 } }
+fn at_pulses(wire: Wire) -> Look { Look { ..at_first(wire), times_pulses: true } }
+fn at_every_change(wire: Wire) -> Look { Look { wire, glitch_limit: 0 } }
+
+// Each step of an analysis depends on what the one before found in the whole recording. To read
+// that only once, this rehearses on a miniature, and takes all the looks that it needed in one
+// scan. A wrong guess costs another scan, and never changes an answer.
 pub fn of(recording: Recording, choices: Choices) -> Analysis {
+  var findings = Findings()
+  if recording.miniature() is some(miniature) {
+    var rehearsed = Findings()
+    guess = work_out(miniature, choices, edit rehearsed)
+    findings.take_looks(recording, likely_looks(guess, choices))
+  }
+
+  work_out(recording, choices, edit findings)
+}
+
+fn likely_looks(guess: Analysis, choices: Choices) -> List<Look> {
+  var looks = List.filled_by(wire_count, wire => choices.look_at(wire, guess.glitch_limit))
+  if guess.bus is some(bus) {
+    looks.push(choices.clocking(bus.clock, bus.words.framing.edge, guess.glitch_limit))
+    if choices.glitch_limit is none { looks.push(at_pulses(bus.clock)) }
+  }
+
+  // The miniature shows little of a quiet wire, and another look at one costs little.
+  for wire in guess.watched {
+    survey = guess.surveys[wire]
+    if survey.edges < few_edges or survey.is_mostly_glitches() { looks.push(at_every_change(wire)) }
+  }
+
+  looks
+}
+
+fn work_out(recording: Recording, choices: Choices, edit findings: Findings) -> Analysis {
   // A wire that never changes isn't suggested, and is the clock only if the user named it.
   claim if succeeds and result.suggested_clock is some(wire) { result.surveys[wire].changes > 0 }
   claim if succeeds {
     result.bus?.clock == (choices.clock else result.suggested_clock)
   }
 
-  var findings = Findings()
   glitch_limit = choices.glitch_limit else suggest_glitch_limit(recording, choices, edit findings)
   looks = List.filled_by(wire_count, wire => choices.look_at(wire, glitch_limit))
   findings.take_looks(recording, looks)
@@ -75,15 +110,30 @@ pub fn of(recording: Recording, choices: Choices) -> Analysis {
 // What counts as brief depends on the clock, and finding the clock means looking past glitches. So
 // a first look takes only single samples for glitches, and a slow clock earns a second look.
 fn suggest_glitch_limit(recording: Recording, choices: Choices, edit findings: Findings) -> Size {
-  looks = List.filled_by(wire_count, wire => choices.look_at(wire, 1))
-  findings.take_looks(recording, looks)
-  surveys = looks.map(look => findings.of(look).survey)
-  wire = choices.clock else clock.suggest(surveys, choices.clock_candidates()) else return 1
+  if findings.is_empty() {
+    findings.take_looks(recording, List.filled_by(wire_count, wire => choices.look_at(wire, 1)))
+  }
 
-  at_pulses = Look { wire, glitch_limit: 1, times_pulses: true }
-  findings.take_looks(recording, [at_pulses])
-  pulse = findings.of(at_pulses).survey.usual_pulse else return 1
+  wire = choices.clock else first_suggestion(recording, choices, edit findings) else return 1
+  findings.take_looks(recording, [at_pulses(wire)])
+  pulse = findings.of(at_pulses(wire)).survey.usual_pulse else return 1
   max(pulse / 4, 1)
+}
+
+// Suggests a clock at the first look. A cycle takes two changes, so if the busiest wire is a clock,
+// most others have too few changes to beat it, and needn't be measured.
+fn first_suggestion(recording: Recording, choices: Choices, edit findings: Findings) -> Wire? {
+  candidates = choices.clock_candidates()
+  busiest = try candidates.max_by(wire => findings.changes_on(wire))
+  findings.take_looks(recording, [at_first(busiest)])
+  leader = findings.of(at_first(busiest)).survey
+  to_beat = if clock.looks_like_clock(leader) { leader.steady_cycles } else { 0 }
+
+  rivals = candidates.filter(wire => wire == busiest or findings.changes_on(wire) > 2 * to_beat)
+  findings.take_looks(recording, rivals.map(wire => at_first(wire)))
+  var surveys = List.filled(wire_count, Survey { changes: 0 })
+  for wire in rivals { surveys[wire] = findings.of(at_first(wire)).survey }
+  clock.suggest(surveys, rivals)
 }
 
 // Finds the wires that are mostly glitches, and would look like a clock if those were taken for
@@ -96,10 +146,8 @@ fn find_hidden_clocks(
   edit findings: Findings,
 ) -> List<Wire> {
   suspects = watched.filter(wire => surveys[wire].is_mostly_glitches())
-  findings.take_looks(recording, suspects.map(wire => Look { wire, glitch_limit: 0 }))
-  suspects.filter(
-    wire => clock.looks_like_clock(findings.of(Look { wire, glitch_limit: 0 }).survey)
-  )
+  findings.take_looks(recording, suspects.map(wire => at_every_change(wire)))
+  suspects.filter(wire => clock.looks_like_clock(findings.of(at_every_change(wire)).survey))
 }
 
 fn bus_for(

@@ -43,3 +43,24 @@ test "the edge is suggested, unless the user names it" {
   expect of(cable, Choices {}).bus?.words.framing.edge == :falling
   expect of(cable, Choices { edge: :rising }).bus?.words.framing.edge == :rising
 }
+
+test "a slower wire sets the glitch limit if it's steadier than the busiest" {
+  // The bursts have 2 steady cycles each, and the slower wire has one in every 16 samples.
+  slow = square_wave(8, 8).repeat(10)
+  close_bursts = ("__--".repeat(4) + "_".repeat(4)).repeat(40)
+  spaced_bursts = ("__--".repeat(4) + "_".repeat(24)).repeat(20)
+  expect of(recording_of([close_bursts, slow]), Choices {}).glitch_limit == 1
+  expect of(recording_of([spaced_bursts, slow]), Choices {}).glitch_limit == 2
+}
+
+test "a miniature that misleads changes nothing" {
+  // Pieces of 64 samples make runs of 2, which here fall where wire 1 alone seems to be a clock.
+  clock = square_wave(8, 8).repeat(24)
+  other = ("_".repeat(32) + "-".repeat(32)).repeat(30)
+  misled = recording_of([clock, other], 64)
+  expect of(try misled.miniature(), Choices {}).suggested_clock == 1
+
+  found = of(misled, Choices {})
+  expect found.suggested_clock == 0 and found.glitch_limit == 2
+  expect found.surveys.map(it => it.changes) == [239, 59] + List.filled(14, 0)
+}

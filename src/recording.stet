@@ -5,6 +5,8 @@ import ./piece { Piece, Wires, largest_piece, sample_bytes }
 // A larger file is read again whenever it's needed, instead of being kept in memory.
 const largest_file_kept = 1 << 18
 
+const runs_in_miniature = 120
+
 // This tells a failure to read the recording from a failure to write the report.
 pub data Unreadable { error: io.Error }
 
@@ -88,6 +90,21 @@ pub fn Recording.each_piece<E>(
     if end == to { return }
     start = end - 1
   }
+}
+
+// Joins short runs from all through a recording into a small one, which is likely to be much the
+// same. Returns none if the recording is small already.
+pub fn Recording.miniature(self) -> Recording? {
+  run = @piece_size.ceil_div(32)
+  spacing = @size / runs_in_miniature
+  if spacing < 4 * run { return none }
+
+  var bytes = List.filled(runs_in_miniature * run * sample_bytes, u8(0))
+  for index in 0..runs_in_miniature {
+    @read(index * spacing, edit bytes.chunk(index, run * sample_bytes))
+  }
+
+  of(bytes, @piece_size)
 }
 
 // What's read from a file that was written over wouldn't match what was read from it before. A file

@@ -2,7 +2,7 @@
 import cores
 import ./edges { Edges }
 import ./jobs
-import ./piece { Piece }
+import ./piece { Piece, Wire }
 import ./recording { Recording }
 import ./track { Finding, Look, Track }
 
@@ -12,6 +12,8 @@ const fewest_pieces_per_section = 4
 pub type Findings { all: List<Finding> = [] }
 
 pub fn Findings.new() -> Findings { Findings {} }
+
+pub fn Findings.is_empty(self) -> Bool { @all.is_empty() }
 
 // Scans the recording, unless these looks have all been taken.
 pub fn Findings.take_looks(edit self, recording: Recording, looks: [Look]) {
@@ -32,6 +34,12 @@ pub fn Findings.of(self, look: Look) -> read Finding {
   from self
 
   @find(look) else panic("a look is taken before it's used")
+}
+
+// Any look at a wire counts its changes.
+pub fn Findings.changes_on(self, wire: Wire) -> Int {
+  finding = @all.first_where(it => it.look.wire == wire) else panic("every wire has had a look")
+  finding.survey.changes
 }
 
 fn Findings.find(self, look: Look) -> read Finding? {
