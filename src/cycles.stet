@@ -1,7 +1,8 @@
 // Measures a wire's cycles. A cycle runs from one rising edge to the next, whatever glitches come
 // between them.
+import cpu/simd512
 import ./lengths { Lengths }
-import ./positions { Positions }
+import ./positions { Positions, distance }
 
 // The cycles in a stretch of a recording, and what it takes to join it to the stretches beside it.
 pub type Cycles {
@@ -53,7 +54,7 @@ inline fn are_alike(a: Size, b: Size) -> Bool { 4 * min(a, b) >= 3 * max(a, b) }
 inline fn are_short_ones_alike(a: u16, b: u16) -> Bool {
   claim result == are_alike(a, b)
 
-  max(a, b) - min(a, b) <= max(a, b) / 4
+  distance(a, b) <= max(a, b) / 4
 }
 
 // Adds edges at positions from `offset`. The falls can be left out if there are no pulses to time.
@@ -76,37 +77,35 @@ pub fn Cycles.add_edges(
 
   scratch.grow_to(count, 0)
   edit measured = scratch[..count]
-  measure_cycles(rises, edit measured)
-  if edit @lengths is some(lengths) { lengths.add_all(measured) }
+  rises.measure_gaps(edit measured)
+  steady = count_steady(measured)
+  is_regular = 2 * Int(steady) > count
+  if edit @lengths is some(lengths) { lengths.add_all(measured, is_regular) }
   @compare(measured[0])
   @compared += count - 1
-  @steady += count_steady(measured)
+  @steady += steady
   @last_cycle = measured[count - 1]
 
   if edit @pulses is some(pulses) {
     skipped = Int(has_leading_fall)
     measure_pulses(rises, falls.slice(skipped, skipped + count), edit measured)
-    pulses.add_all(measured)
+    pulses.add_all(measured, is_regular)
   }
-}
-
-simd fn measure_cycles(rises: Positions, edit cycles: [u16]) {
-  require rises.size() == cycles.size + 1
-
-  for i in 0..cycles.size { cycles[i] = rises.at(i + 1) - rises.at(i) }
 }
 
 simd fn measure_pulses(rises: Positions, falls: Positions, edit pulses: [u16]) {
   require rises.size() == pulses.size + 1, falls.size() == pulses.size
 
+  simd512.enable()
   for i in 0..pulses.size {
-    pulses[i] = min(falls.at(i) - rises.at(i), rises.at(i + 1) - falls.at(i))
+    pulses[i] = min(distance(rises.at(i), falls.at(i)), distance(falls.at(i), rises.at(i + 1)))
   }
 }
 
 simd fn count_steady(cycles: [u16]) -> u16 {
   require cycles.size <= 1 << 15
 
+  simd512.enable()
   var count: u16 = 0
   for i in 1..cycles.size { count += u16(are_short_ones_alike(cycles[i - 1], cycles[i])) }
   count

@@ -37,9 +37,10 @@ pub fn Edges.find(edit self, stream: Stream, glitch_limit: Size, with_falls: Boo
   @last = if last == @first { none } else { last }
   @leave_inner_edges()
 
-  @rising.list(@settled[..count], stream.blocks[..count], 0)
+  listed = count.round_up(positions.row_size)
+  @rising.list(@settled[..listed], stream.blocks[..listed], 0)
   if with_falls {
-    @falling.list(@settled[..count], stream.blocks[..count], u64.max_value())
+    @falling.list(@settled[..listed], stream.blocks[..listed], u64.max_value())
   }
 }
 

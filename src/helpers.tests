@@ -5,7 +5,7 @@ import ./stream { Stream }
 
 // Sets the bits past the last sample at will, since nothing may depend on them.
 pub fn stream_of(levels: [Bool], padding: u64 = 0x5555_5555_5555_5555) -> Stream {
-  var blocks = List.filled(levels.size.ceil_div(64), padding)
+  var blocks = List.filled(levels.size.ceil_div(64).round_up(8), padding)
   for at, is_high in levels {
     bit = u64(1) << (at % 64)
     if is_high { blocks[at / 64] |= bit } else { blocks[at / 64] &= ~bit }

@@ -64,7 +64,7 @@ pub fn Piece.fill<E>(
   @changing = find_changing(@bytes[..padded], wanted)
   for wire, edit stream in @streams {
     if not has_wire(@changing, wire) { continue }
-    stream.blocks.grow_to(padded / block_bytes, 0)
+    stream.blocks.grow_to(padded / group_bytes * group_blocks, 0)
     stream.size = size
   }
 

@@ -1,10 +1,18 @@
 // Lists the set bits of many masks, without a branch that depends on how many each one has.
+import arrays
 import cpu/simd512
 
 const position_bytes = 2
 const per_layer = 4  // the positions that fit in a u64
 const layer_bytes = per_layer * position_bytes
 const in_each_field: u64 = 0x0001_0001_0001_0001
+
+pub const row_size = 8                           // masks
+const row_room = row_size * 64 * position_bytes  // for all that a row's masks can write
+
+// Where each mask of the first row starts, in each of its fields.
+const first_starts: [u64; row_size] =
+  arrays.map([0, 1, 2, 3, 4, 5, 6, 7], k => 64 * u64(k) * in_each_field)
 
 // Ascending numbers below 65,536. They're kept as bytes, so that one store can write four.
 pub data Positions { bytes: [u8] }
@@ -16,11 +24,24 @@ pub inline fn Positions.slice(self, from: Size, to: Size) -> Positions {
   Positions { bytes: @bytes[position_bytes * from..position_bytes * to] }
 }
 
+// Writes the distance from each position to the next.
+pub simd fn Positions.measure_gaps(self, edit gaps: [u16]) {
+  require @size() == gaps.size + 1
+
+  simd512.enable()
+  for i in 0..gaps.size { gaps[i] = distance(@at(i), @at(i + 1)) }
+}
+
+pub inline fn distance(a: u16, b: u16) -> u16 { max(a, b) - min(a, b) }
+
+// How much room a mask's positions take.
+type ByteCount = Int where 0 <= it <= 64 * position_bytes
+
 // It's used again and again, so that its memory is allocated only once.
 pub type Lister {
   unlisted: List<u64> = [],
-  byte_counts: List<u64> = [],  // how much room each mask's positions take
-  layers: List<u64> = [],       // each mask's first four positions, then each one's next four…
+  byte_counts: List<ByteCount> = [],
+  layers: List<u64> = [],  // each mask's first four positions, then each one's next four…
   bytes: List<u8> = [],
   used: Size = 0,
 }
@@ -29,87 +50,119 @@ pub fn Lister.new() -> Lister { Lister {} }
 
 pub fn Lister.positions(self) -> Positions { Positions { bytes: @bytes[..@used] } }
 
-// Lists the bits that are set in `masks` and also in `blocks ^ flip`. Bit k of mask i is 64 * i +
+// Lists the bits that are set in `marks` and also in `blocks ^ flip`. Bit k of item i is 64 * i +
 // k.
-pub fn Lister.list(edit self, masks: [u64], blocks: [u64], flip: u64) {
-  require masks.size == blocks.size <= 1024
+pub simd fn Lister.list(edit self, marks: [u64], blocks: [u64], flip: u64) {
+  require marks.size == blocks.size <= 1024, marks.size % row_size == 0
 
-  size = masks.size
+  size = marks.size
   @unlisted.grow_to(size, 0)
   @byte_counts.grow_to(size, 0)
-  (total, most) = select(masks, blocks, flip, edit @unlisted[..size], edit @byte_counts[..size])
+  @layers.grow_to(size, 0)
+  edit unlisted = @unlisted[..size]
+  edit byte_counts = @byte_counts[..size]
 
-  layer_count = most.ceil_div(layer_bytes)
-  @layers.grow_to(layer_count * size, 0)
-  for layer in 0..layer_count {
-    peel(edit @unlisted[..size], edit @layers.chunk(layer, size))
+  var has_more =
+    peel_first(marks, blocks, flip, edit unlisted, edit byte_counts, edit @layers[..size])
+  var layer_count: Size = 1
+  while has_more {
+    @layers.grow_to((layer_count + 1) * size, 0)
+    has_more = peel_again(edit unlisted, edit @layers.chunk(layer_count, size))
+    layer_count += 1
   }
 
-  @used = total
-  @bytes.grow_to(total + layer_count * layer_bytes, 0)
-  match layer_count {
-    0 => {}
-    1 => join(@layers, 1, @byte_counts[..size], edit @bytes)
-    2 => join(@layers, 2, @byte_counts[..size], edit @bytes)
-    else => join(@layers, layer_count, @byte_counts[..size], edit @bytes)
+  @bytes.grow_to(layer_count * size * layer_bytes + row_room, 0)
+  @used = match layer_count {
+    1 => join(@layers, 1, byte_counts, edit @bytes)
+    2 => join(@layers, 2, byte_counts, edit @bytes)
+    else => join(@layers, layer_count, byte_counts, edit @bytes)
   }
 }
 
-// Returns the sum of the byte counts, and the largest.
-simd fn select(
-  masks: [u64],
+// This and peel_again return whether any bits are left.
+inline fn peel_first(
+  marks: [u64],
   blocks: [u64],
   flip: u64,
-  edit selected: [u64],
-  edit byte_counts: [u64],
-) -> (Size, Size) {
-  require masks.size == blocks.size == selected.size == byte_counts.size, masks.size <= 1024
+  edit unlisted: [u64],
+  edit byte_counts: [ByteCount],
+  edit layer: [u64],
+) -> Bool {
+  require marks.size == blocks.size == unlisted.size == byte_counts.size == layer.size
 
-  simd512.enable()
-  var total = 0, most = 0
-  for i in 0..masks.size {
-    mask = masks[i] & (blocks[i] ^ flip)
-    count = position_bytes * mask.count_ones()
-    selected[i] = mask
-    byte_counts[i] = u64(count)
-    total += count
-    most = max(most, count)
+  var starts = first_starts, left = [u64(0); row_size]
+  for index in 0..marks.size / row_size {
+    at = index * row_size
+    var row = [u64(0); row_size]
+    for k in 0..row_size { row[k] = marks[at + k] & (blocks[at + k] ^ flip) }
+    for k in 0..row_size { byte_counts[at + k] = position_bytes * row[k].count_ones() }
+    peel(edit row, edit starts, edit layer[at..at + row_size])
+    for k in 0..row_size { unlisted[at + k] = row[k] }
+    for k in 0..row_size { left[k] |= row[k] }
   }
 
-  (total, most)
+  left.any(mask => mask != 0)
 }
 
-// Moves the lowest four bits of each mask into a layer. If it has fewer, the last fields are junk.
-simd fn peel(edit masks: [u64], edit layer: [u64]) {
-  require masks.size == layer.size <= 1024
+inline fn peel_again(edit unlisted: [u64], edit layer: [u64]) -> Bool {
+  require unlisted.size == layer.size
 
-  simd512.enable()
-  var starts: u64 = 0
-  for i in 0..masks.size {
-    var mask = masks[i], fields = starts
-    for field in 0..per_layer {
-      below = mask -% 1
-      fields = fields +% (u64((below & ~mask).count_ones()) << (16 * field))
-      mask &= below
-    }
-
-    masks[i] = mask
-    layer[i] = fields
-    starts = starts +% 64 * in_each_field
+  var starts = first_starts, left = [u64(0); row_size]
+  for index in 0..unlisted.size / row_size {
+    at = index * row_size
+    var row = [u64(0); row_size]
+    for k in 0..row_size { row[k] = unlisted[at + k] }
+    peel(edit row, edit starts, edit layer[at..at + row_size])
+    for k in 0..row_size { unlisted[at + k] = row[k] }
+    for k in 0..row_size { left[k] |= row[k] }
   }
+
+  left.any(mask => mask != 0)
 }
 
-// Writes all of each mask's fields, and lets the next mask's overwrite those that are junk.
-inline fn join(layers: [u64], layer_count: Size, byte_counts: [u64], edit bytes: [u8]) {
-  require layers.size >= layer_count * byte_counts.size
+// Moves the lowest four bits of each mask into a layer, and `starts` on to the next row. If a mask
+// has fewer, its last fields are junk, which may wrap.
+inline fn peel(edit row: [u64; row_size], edit starts: [u64; row_size], edit layer: [u64]) {
+  require layer.size == row_size
 
-  var at: Size = 0
-  for i, count in byte_counts {
-    edit room = bytes[at..at + layer_count * layer_bytes]
-    for layer in 0..layer_count {
-      room.store_le64(layer * layer_bytes, layers[layer * byte_counts.size + i])
+  var fields = [u64(0); row_size]
+  for _ in 0..per_layer {
+    for k in 0..row_size {
+      below = row[k] -% 1
+      fields[k] = (fields[k] >> 16) | (u64((below & ~row[k]).count_ones()) << 48)
+      row[k] &= below
+    }
+  }
+
+  for k in 0..row_size { layer[k] = fields[k] +% starts[k] }
+  for k in 0..row_size { starts[k] = starts[k] +% 64 * row_size * in_each_field }
+}
+
+// Writes all of each mask's fields, and lets the next mask's overwrite those that are junk. Returns
+// how many bytes the rest take.
+inline fn join(
+  layers: [u64],
+  layer_count: Size,
+  byte_counts: [ByteCount],
+  edit bytes: [u8],
+) -> Size {
+  require layer_count <= 16, layers.size >= layer_count * byte_counts.size
+
+  var used: Size = 0
+  for index in 0..byte_counts.size / row_size {
+    edit room = bytes[used..used + row_room]
+    var at = 0
+    for k in 0..row_size {
+      i = index * row_size + k
+      for layer in 0..layer_count {
+        room.store_le64(at + layer * layer_bytes, layers[layer * byte_counts.size + i])
+      }
+
+      at += byte_counts[i]
     }
 
-    at += Int(count)
+    used += at
   }
+
+  used
 }

@@ -7,7 +7,8 @@ fn expect_same_positions(edit lister: Lister, masks: [u64], blocks: [u64], flip:
     }
   }
 
-  lister.list(masks, blocks, flip)
+  padding = List.filled(masks.size.round_up(row_size) - masks.size, u64(0))
+  lister.list(masks + padding, blocks + padding, flip)
   found = lister.positions()
   expect List.filled_by(found.size(), i => Int(found.at(i))) == expected
 }

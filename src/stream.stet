@@ -5,7 +5,9 @@ import cpu/simd512
 pub const block_size = 64
 
 // Sample n is bit n % 64 of block n / 64. Any bits past the last sample mean nothing.
-pub data Stream { blocks: List<u64>, size: Size } where size <= 64 * blocks.size
+// The blocks come in whole rows of eight, for vector code.
+pub data Stream { blocks: List<u64>, size: Size }
+  where size <= 64 * blocks.size and blocks.size % 8 == 0
 
 pub inline fn Stream.block_count(self) -> Size { (@size + block_size - 1) / block_size }
 
