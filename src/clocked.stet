@@ -2,7 +2,7 @@
 //
 // What counts as a pause isn't known until the whole recording has been seen, so these aren't yet
 // grouped into words.
-import ./edge_times { EdgeTimes }
+import ./edge_times { EdgeTimes, Packer }
 import ./piece { Piece, Wire, Wires, has_wire, sample_bytes, wire_count }
 import ./positions { Positions }
 import ./stream { block_size }
@@ -22,51 +22,53 @@ pub type Batch {
 pub type Recorder {
   wires: Wires,
   batches: List<Frozen<Batch>> = [],
-  waiting: Size = 0,  // how many of the times and samples are in use
-  times: List<Size> = [],
-  samples: List<u8> = [],
+  times: Packer = Packer(),
+  samples: List<u8> = [],  // one for each of those times, and then spare room
   transposed: Piece = Piece(),
 }
 
 pub fn Recorder.new(wires: Wires) -> Recorder { Recorder { wires } }
 
 pub fn Recorder.add(edit self, at: Size, sample: Wires) {
-  index = @make_room(1)
-  @times[index] = at
-  @samples.store_le16(sample_bytes * index, sample)
+  @make_room(1)
+  @samples.store_le16(sample_bytes * @times.size, sample)
+  @times.add(at)
 }
 
 pub fn Recorder.add_all(edit self, source: Piece, edges: Positions) {
-  from = @make_room(edges.size())
-  list_times(source.start, edges, edit @times[from..@waiting])
-  gather(source.bytes, edges, edit @samples[sample_bytes * from..sample_bytes * @waiting])
+  @make_room(edges.size())
+  from = sample_bytes * @times.size
+  gather(source.bytes, edges, edit @samples[from..from + sample_bytes * edges.size()])
+  @times.add_all(source.start, edges)
 }
 
-// Returns where the room begins.
-fn Recorder.make_room(edit self, count: Size) -> Size {
-  if @waiting >= edges_per_batch { @end_batch() }
-  @waiting += count
-  @times.grow_to(@waiting, 0)
-  @samples.grow_to(sample_bytes * @waiting, 0)
-  @waiting - count
-}
-
-simd fn list_times(offset: Size, edges: Positions, edit times: [Size]) {
-  require times.size == edges.size(), offset <= (1 << 56) - (1 << 16)
-
-  for i in 0..times.size { times[i] = offset + edges.at(i) }
+fn Recorder.make_room(edit self, count: Size) {
+  if @times.size >= edges_per_batch { @end_batch() }
+  @samples.grow_to(sample_bytes * (@times.size + count), 0)
 }
 
 fn gather(source: [u8], edges: Positions, edit samples: [u8]) {
   require samples.size == sample_bytes * edges.size()
 
-  for i in 0..edges.size() {
-    samples.store_le16(sample_bytes * i, source.load_le16(sample_bytes * Int(edges.at(i))))
+  // Four samples go in each store.
+  for index in 0..edges.size() / 4 {
+    var four: u64 = 0
+    for k in 0..4 {
+      four |= u64(sample_at(source, edges.at(4 * index + k))) << (16 * k)
+    }
+
+    samples.store_le64(4 * sample_bytes * index, four)
+  }
+
+  for i in edges.size().round_down(4)..edges.size() {
+    samples.store_le16(sample_bytes * i, sample_at(source, edges.at(i)))
   }
 }
 
+inline fn sample_at(source: [u8], at: Size) -> Wires { source.load_le16(sample_bytes * at) }
+
 fn Recorder.end_batch(edit self) {
-  size = replace(edit @waiting, 0)
+  size = @times.size
   if size == 0 { return }
 
   samples = @samples[..sample_bytes * size]
@@ -79,14 +81,14 @@ fn Recorder.end_batch(edit self) {
     blocks.extend(stream.blocks[..stream.block_count()])
   }
 
-  times = edge_times.of(@times[..size])
+  times = @times.pack()
   @batches.push(Frozen.of(Batch { times, first_sample: samples.load_le16(0), changing, blocks }))
 }
 
 // Puts the edges that are waiting in a batch, and frees the room that they took.
 pub fn Recorder.flush(edit self) {
   @end_batch()
-  (@times, @samples, @transposed) = ([], [], Piece())
+  (@times, @samples, @transposed) = (Packer(), [], Piece())
 }
 
 pub fn Recorder.append(edit self, take later: Recorder) {
@@ -108,7 +110,7 @@ pub type Excerpt { pub readonly edges: List<Size> = [], rows: List<Row> = [] }
 // Unpacks `count` edges from the start of the batches, or all that they have.
 pub fn excerpt(batches: [Frozen<Batch>], count: Size, wires: [Wire]) -> Excerpt {
   var excerpt = Excerpt {}
-  excerpt.edges.reserve_exact(count)
+  excerpt.edges.reserve_exact(count + edge_times.run_size)
   excerpt.rows.grow_to(count / block_size + 2, [0; wire_count])
   for batch in batches {
     if excerpt.edges.size == count { break }
@@ -120,21 +122,33 @@ pub fn excerpt(batches: [Frozen<Batch>], count: Size, wires: [Wire]) -> Excerpt 
 
 fn Excerpt.append(edit self, batch: Batch, count: Size, wires: [Wire]) {
   start = @edges.size
-  @edges.grow_by(count, 0)
-  batch.times.unpack(edit @edges[start..])
+  batch.times.unpack(count, edit @edges)
 
   (first_row, shift) = (start / block_size, start % block_size)
+  var blocks = List.filled(count.ceil_div(block_size), u64(0))
+  edit rows = @rows[first_row..first_row + blocks.size + 1]
   for column, wire in wires {
-    blocks = batch.blocks_of(wire)
-    level = if has_wire(batch.first_sample, wire) { u64.max_value() } else { 0 }
-    for index in 0..count.ceil_div(block_size) {
-      unwanted = max((index + 1) * block_size - count, 0)
-      block = if blocks is some(all) { all[index].reverse_bits() } else { level }
-      bits = block & (u64.max_value() <<% unwanted)
-      @rows[first_row + index][column] |= bits >> shift
-      @rows[first_row + index + 1][column] |= (bits <<% 1) <<% (63 - shift)
+    if batch.blocks_of(wire) is some(all) {
+      reverse_each(all[..blocks.size], edit blocks)
+    } else {
+      blocks.fill(if has_wire(batch.first_sample, wire) { u64.max_value() } else { 0 })
     }
+
+    // Each block is split between two rows. What comes after the last bit is junk.
+    var spilled = rows[0][column] & ~(u64.max_value() >> shift)
+    for index, block in blocks {
+      rows[index][column] = spilled | (block >> shift)
+      spilled = (block <<% 1) <<% (63 - shift)
+    }
+
+    rows[blocks.size][column] = spilled
   }
+}
+
+simd fn reverse_each(blocks: [u64], edit reversed: [u64]) {
+  require blocks.size == reversed.size
+
+  for index, block in blocks { reversed[index] = block.reverse_bits() }
 }
 
 fn Batch.blocks_of(self, wire: Wire) -> [u64]? {

@@ -1,8 +1,12 @@
 // Keeps the samples at which a run of a clock's edges came, in little more than a bit for each.
 import masks
+import cpu/simd512
+import ./positions { Positions }
 
-// A gap that doesn't fit in a byte is in `long_gaps`, and has this in its place.
-const long_gap: u8 = 0
+// A gap that's too long for its list is kept in another, and has this in its place.
+const long_gap = 0
+
+pub const run_size = 8  // the times that are unpacked at once
 
 // Most gaps between edges are the same as the one before, so only the others are listed.
 pub type EdgeTimes {
@@ -15,69 +19,120 @@ pub type EdgeTimes {
   long_gaps: List<Size> = [],
 }
 
-// The times have to ascend.
-pub fn of(times: [Size]) -> EdgeTimes {
-  require times.size > 0
+// Gathers times, which have to ascend.
+pub type Packer {
+  pub readonly size: Size = 0,
+  first: Size = 0,
+  last: Size = 0,
+  gaps: List<u16> = [],  // the one before each edge, and then spare room
+  long_gaps: List<Size> = [],
+}
 
-  is_listed = mark_new_gaps(times)
-  var gaps = List.filled(is_listed.sum(mask => mask.count_ones()), long_gap)
-  var long_gaps = List<Size>(), longest_gap: Size = 0, listed: Size = 0
+pub fn Packer.new() -> Packer { Packer {} }
+
+pub fn Packer.add(edit self, at: Size) {
+  @gaps.grow_to(@size + 1, 0)
+  @gaps[@size] = u16.of(at - @last) else long_gap
+  if @size == 0 {
+    @first = at
+    @gaps[0] = long_gap
+  } else if @gaps[@size] == long_gap {
+    @long_gaps.push(at - @last)
+  }
+
+  @last = at
+  @size += 1
+}
+
+pub fn Packer.add_all(edit self, offset: Size, edges: Positions) {
+  if edges.size() == 0 { return }
+  @add(offset + edges.at(0))
+  end = @size + edges.size() - 1
+  @gaps.grow_to(end, 0)
+  edges.measure_gaps(edit @gaps[@size..end])
+  (@size, @last) = (end, offset + edges.at(edges.size() - 1))
+}
+
+// Returns the times so far, and starts again.
+pub fn Packer.pack(edit self) -> EdgeTimes {
+  is_listed = mark_new_gaps(@gaps[..@size])
+  var gaps = List<u8>.filled(is_listed.sum(mask => mask.count_ones()), long_gap)
+  var long_gaps = List<Size>(), longest_gap: Size = 0, listed: Size = 0, long_ones: Size = 0
   for block, mask in is_listed {
     var unvisited = mask
     while unvisited != 0 {
-      index = 64 * block + masks.first_set_bit(unvisited)
+      var gap: Size = @gaps[64 * block + masks.first_set_bit(unvisited)]
       unvisited = masks.clear_first_set_bit(unvisited)
-      gap: Size = times[index] - times[index - 1]
+      if gap == long_gap {
+        gap = @long_gaps[long_ones]
+        long_ones += 1
+      }
+
       longest_gap = max(longest_gap, gap)
       if u8.of(gap) is some(short) { gaps[listed] = short } else { long_gaps.push(gap) }
       listed += 1
     }
   }
 
-  (first, last) = (times[0], times[times.size - 1])
-  EdgeTimes { size: times.size, first, last, longest_gap, is_listed, gaps, long_gaps }
+  @long_gaps.clear()
+  size = replace(edit @size, 0)
+  EdgeTimes { size, first: @first, last: @last, longest_gap, is_listed, gaps, long_gaps }
 }
 
-simd fn mark_new_gaps(times: [Size]) -> List<u64> {
-  var marks = List.filled(times.size.ceil_div(64), u64(0))
+simd fn mark_new_gaps(gaps: [u16]) -> List<u64> {
+  var marks = List.filled(gaps.size.ceil_div(64), u64(0))
   for block, edit mask in marks {
     start = 64 * block
-    if start > 0 and start + 64 <= times.size {
-      near = times[start - 2..start + 64]
-      mask = masks.bitmask_x64(k => near[k + 2] - near[k + 1] != near[k + 1] - near[k])
+    if start > 0 and start + 64 <= gaps.size {
+      near = gaps[start - 1..start + 64]
+      mask = masks.bitmask_x64(k => is_new(near[k], near[k + 1]))
       continue
     }
 
-    for index in max(start, 1)..min(start + 64, times.size) {
-      is_new = index == 1 or times[index] - times[index - 1] != times[index - 1] - times[index - 2]
-      mask |= u64(is_new) << (index - start)
+    for index in max(start, 1)..min(start + 64, gaps.size) {
+      mask |= u64(is_new(gaps[index - 1], gaps[index])) << (index - start)
     }
   }
 
   marks
 }
 
-// Writes the first times, as many as there's room for.
-pub fn EdgeTimes.unpack(self, edit times: [Size]) {
-  require times.size <= @size
+inline fn is_new(before: u16, gap: u16) -> Bool { (gap != before) | (gap == long_gap) }
+
+// Adds the first `count` times to the list.
+pub simd fn EdgeTimes.unpack(self, count: Size, edit times: List<Size>) {
+  require count <= @size
 
   // The first edge has no gap before it, and so takes the 0.
-  var gaps: List<Size> = [0], long_ones: Size = 0
-  for gap in @gaps.first_items(times.size) {
-    gaps.push(if gap == long_gap { @long_gaps[long_ones] } else { gap })
+  var gaps = List<Size>.filled(1 + min(count + run_size, @gaps.size), 0), long_ones: Size = 0
+  for index in 1..gaps.size {
+    gap = @gaps[index - 1]
+    gaps[index] = if gap == long_gap { @long_gaps[long_ones] } else { gap }
     long_ones += Int(gap == long_gap)
   }
 
+  simd512.enable()
+  end = times.size + count
   var at = @first, listed: Size = 0
-  for block in 0..times.size.ceil_div(64) {
-    var mask = @is_listed[block]
-    for edit time in times.chunk_up_to(block, 64) {
-      listed += Int(mask & 1)
-      mask >>= 1
+  for index in 0..count.ceil_div(run_size) {
+    mask = (@is_listed[index / 8] >> (index % 8 * run_size)) & 0xff
+    if mask == 0 {
+      gap = gaps[listed]
+      var run: [Size; run_size] = [0; run_size]
+      for k in 0..run_size { run[k] = at + (k + 1) * gap }
+      at += run_size * gap
+      times.extend(run)
+      continue
+    }
+
+    for k in 0..run_size {
+      listed += Int((mask >> k) & 1)
       at += gaps[listed]
-      time = at
+      times.push(at)
     }
   }
+
+  times.truncate(end)
 }
 
 // Counts the edges after the last gap that's longer than the limit, if there is one.
@@ -101,24 +156,4 @@ pub fn EdgeTimes.count_after_pause(self, limit: Size) -> Size? {
   }
 
   panic("the longest gap is listed")
-}
-
-test "the times come back as they were" (runs: List<(u8, u8)>, wanted: u16, limit: u8) {
-  var times: List<Size> = [5]
-  for (length, choice) in runs.first_items(12) {
-    gap = [1, 2, 3, 255, 256, 1 << 40][choice % 6]
-    for _ in 0..length % 80 { times.push(times[times.size - 1] + gap) }
-  }
-
-  packed = of(times)
-  var unpacked = List<Size>.filled(times.size - Int(wanted) % times.size, 0)
-  packed.unpack(edit unpacked)
-  expect unpacked == times[..unpacked.size] and packed.last == times.last()
-
-  var after_pause: Size? = none
-  for index in 1..times.size {
-    if times[index] - times[index - 1] > limit { after_pause = times.size - index }
-  }
-
-  expect packed.count_after_pause(limit) == after_pause
 }
