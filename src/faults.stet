@@ -3,7 +3,7 @@ import ./analysis { Analysis }
 import ./piece { Wire }
 import ./glitches { Cursor }
 import ./transitions { Transition }
-import ./words { Cut, Place, Word, Words }
+import ./words { Cut, Place, Run, WordSize, Words }
 
 pub type Fault = glitch(Wire, Transition) | incomplete(IncompleteWord)
 
@@ -15,9 +15,14 @@ pub data IncompleteWord {
   whole_before: Size,  // the whole words between the last pause and this one
 }
 
-pub fn IncompleteWord.of(word: Word, place: Place) -> IncompleteWord? {
-  (first, last, bits) = (word.first(), word.last(), word.edges.size)
-  IncompleteWord { first, last, bits, cut_by: try word.cut_by, whole_before: place.whole_before }
+pub fn IncompleteWord.at_end_of(run: Run, place: Place, word_size: WordSize) -> IncompleteWord? {
+  IncompleteWord {
+    first: try run.leftover.first(),
+    last: try run.leftover.last(),
+    bits: run.leftover.size,
+    cut_by: run.cut_by,
+    whole_before: place.whole_before + run.whole.size / word_size,
+  }
 }
 
 // The incomplete words that the word table met in a batch, or none if they were too many to keep.
@@ -40,9 +45,9 @@ pub fn glitches_on(wires: [Wire], analysis: Analysis, start: Size) -> List<WireG
 }
 
 // Whether a glitch touches a word, from its first edge to its last. Ask about words in order.
-pub fn WireGlitches.touch(edit self, word: Word) -> Bool {
-  @cursor.skip_to(word.first())
-  @cursor.upcoming() is some(glitch) and glitch.first <= word.last()
+pub fn WireGlitches.touch(edit self, edges: [Size]) -> Bool {
+  @cursor.skip_to(edges[0])
+  @cursor.upcoming() is some(glitch) and glitch.first <= edges[edges.size - 1]
 }
 
 // Returns the sample at which the next of these glitches begins.
@@ -72,8 +77,10 @@ pub fn each_fault<E>(analysis: Analysis, kept: [Kept], visit: fn(Fault) fails E)
 
 fn incomplete_words(all: Words, batch: Size) -> List<IncompleteWord> {
   var found = List<IncompleteWord>()
-  all.each_in(batch, [], (word, place) => {
-    if IncompleteWord.of(word, place) is some(incomplete) { found.push(incomplete) }
+  all.each_in(batch, [], (run, place) => {
+    if IncompleteWord.at_end_of(run, place, all.framing.word_size) is some(word) {
+      found.push(word)
+    }
   })
 
   found

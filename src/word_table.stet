@@ -1,10 +1,12 @@
 // Prints the words, with a row for each and a column for each data wire.
+import hint
 import ./analysis { Analysis, Bus }
 import ./clocked { Row }
-import ./faults { IncompleteWord, Kept }
+import ./faults { IncompleteWord, Kept, WireGlitches }
 import ./jobs
 import ./output
-import ./words { Place, Word }
+import ./piece { wire_count }
+import ./words { BitOrder, Place, Run, WordSize }
 
 const min_time_width = "sample".size
 const min_value_width = "wire 15".size
@@ -15,15 +17,29 @@ const mid_burst_warning =
 // A batch with more incomplete words is read again for the list of faults, to save memory.
 const most_incomplete_kept = 64
 
-// Spaces are laid down this many at a time, and then the rows' digits are written over them.
-const blank_run = 4096
+const spare_room = 4096  // in a batch's text, for remarks
+const narrow_column = 2 + min_value_width
+const stamp_size = 16
+
+// Writing a row can touch this many bytes, which lets the shortest ones be written with no checks.
+const row_reach = 17 + wire_count * narrow_column + 1
 
 // Each number's two digits, as they lie in memory.
 const decimal_pairs: List<u16> = List.filled_by(100, n => n.zero_pad(2).load_le16(0))
 const hex_pairs: List<u16> = List.filled_by(256, n => n.hex(2).load_le16(0))
 
 // The widths of the table's parts, in characters.
-type Layout { time: Size, column: Size, digits: Size, columns: Size }
+type Layout {
+  time: Int where min_time_width <= it <= 17,
+  column: Int where narrow_column <= it <= 18,
+  digits: Int where 1 <= it <= 16,
+  columns: Int where 0 <= it <= wire_count,
+}
+
+inline fn Layout.row_size(self) -> Size { @time + @columns * @column + 1 }
+
+// All but the last four digits of the times from `base` on, and then spaces. They seldom change.
+type Stamp { base: Size, text: [u8; stamp_size] }
 
 type Tally { whole: Int = 0, incomplete: Int = 0, kept: List<Kept> = [] }
 
@@ -64,61 +80,119 @@ pub fn write(recording_size: Size, analysis: Analysis, bus: Bus) -> List<Kept> {
   take tally.kept
 }
 
-simd fn rows_of(batch: Size, layout: Layout, analysis: Analysis, bus: Bus) -> Rows {
+fn rows_of(batch: Size, layout: Layout, analysis: Analysis, bus: Bus) -> Rows {
   times = bus.words.times_in(batch)
+  size = bus.words.framing.word_size
   var glitches = faults.glitches_on(bus.data + [bus.clock], analysis, times.first)
-  var next_glitch = faults.next_glitch_at(glitches)
-
-  width = layout.time + layout.columns * layout.column
-  var text = List<u8>(), used: Size = 0, whole = 0, incomplete = List<IncompleteWord>()
-  text.reserve(times.size / bus.words.framing.word_size * (width + 1) + 2 * blank_run)
-  bus.words.each_in(batch, bus.data, (word, place) => {
-    if text.size <= used + width { text.grow_by(blank_run, ' ') }
-    put_decimal(edit text[used..used + layout.time], word.first())
-    if word.values(place, bus.order) is some(values) {
-      whole += 1
-      put_values(edit text[used + layout.time..used + width], layout, values)
-      used += width
-    } else {
-      incomplete.push(IncompleteWord.of(word, place) else panic("it has no value"))
-      used = add_remark(edit text, used + layout.time, bits_that_came(bus, word, place))
-    }
-
-    if next_glitch <= word.last() {
-      for edit on_wire in glitches {
-        if not on_wire.touch(word) { continue }
-        used = add_remark(edit text, used, "  (glitch on wire {on_wire.wire})")
+  var next_glitch = faults.next_glitch_at(glitches), stamp = Stamp.of(times.first, layout)
+  var text = List<u8>(), whole = 0, incomplete = List<IncompleteWord>()
+  text.reserve(times.size / size * layout.row_size() + spare_room)
+  bus.words.each_in(batch, bus.data, (run, place) => {
+    whole += run.whole.size / size
+    var done: Size = 0
+    while done < run.whole.size {
+      // The rows go in together, as far as the first word that a glitch may touch.
+      untouched = if run.whole[run.whole.size - 1] < next_glitch {
+        run.whole.size
+      } else {
+        run.whole.partition_point(at => at < next_glitch)
       }
 
-      next_glitch = faults.next_glitch_at(glitches)
+      end = min(max(untouched.round_down(size), done) + size, run.whole.size)
+      add_rows(edit text, layout, edit stamp, run, place, done, end, size, bus.order)
+      if untouched < end {
+        next_glitch = mark_glitches(edit text, edit glitches, run.whole[end - size..end])
+      }
+
+      done = end
     }
 
-    text[used] = '\n'
-    used += 1
+    word = IncompleteWord.at_end_of(run, place, size) else return
+    incomplete.push(word)
+    text.extend("{word.first}".pad_start(layout.time))
+    text.extend("  incomplete: {bits_that_came(bus, run, place)}\n")
+    next_glitch = mark_glitches(edit text, edit glitches, run.leftover)
   })
 
-  text.truncate(used)
   Rows { text, whole, incomplete }
 }
 
-// Returns where the remark ends, and leaves room there for the end of the line.
-fn add_remark(edit text: List<u8>, at: Size, remark: Str) -> Size {
-  end = at + remark.size
-  text.grow_to(end + 1, ' ')
-  text[at..end].copy_from(remark)
-  end
+// Adds to the last row, which is for the word with these edges. Returns where the next glitch is.
+fn mark_glitches(edit text: List<u8>, edit glitches: [WireGlitches], edges: [Size]) -> Int {
+  text.pop()
+  for edit on_wire in glitches {
+    if on_wire.touch(edges) { text.extend("  (glitch on wire {on_wire.wire})") }
+  }
+
+  text.push('\n')
+  faults.next_glitch_at(glitches)
+}
+
+// Adds the words whose edges are `run.whole[from..to]`. A table can have a hundred million cells,
+// so their digits are written in place, over spaces.
+simd fn add_rows(
+  edit text: List<u8>,
+  layout: Layout,
+  edit stamp: Stamp,
+  run: Run,
+  place: Place,
+  from: Size,
+  to: Size,
+  size: WordSize,
+  order: BitOrder,
+) {
+  row_size = layout.row_size()
+  var start = text.size
+  text.grow_by((to - from) / size * row_size + row_reach, ' ')
+  edit bytes = text[..]
+  for at in from..to by size {
+    edit row = bytes[start..start + row_reach]
+    put_time(edit row, layout, edit stamp, run.whole[at])
+    values = run.values(place, at, size, order)
+    if layout.digits == 2 {
+      put_bytes(edit row, layout, values)
+    } else {
+      put_values(edit bytes[start + layout.time..start + row_size], layout, values)
+    }
+
+    start += row_size
+    bytes[start - 1] = '\n'
+  }
+
+  text.truncate(start)
+}
+
+fn Stamp.of(time: Size, layout: Layout) -> Stamp {
+  hint.no_inline()
+  var text = [u8(' '); stamp_size]
+  put_decimal(edit text[..layout.time - 4], time / 10_000)
+  Stamp { base: time.round_down(10_000), text }
+}
+
+inline fn put_time(edit row: [u8], layout: Layout, edit stamp: Stamp, time: Size) {
+  require row.size == row_reach
+
+  if time < 10_000 { return put_decimal(edit row[..layout.time], time) }
+  if not (0 <= time - stamp.base < 10_000) { stamp = Stamp.of(time, layout) }
+  rest = time - stamp.base
+  row[..stamp_size].copy_from(stamp.text)
+  row.store_le16(layout.time - 4, decimal_pairs[rest / 100])
+  row.store_le16(layout.time - 2, decimal_pairs[rest % 100])
+}
+
+// This is put_values for the usual words, of 5 to 8 bits.
+inline fn put_bytes(edit row: [u8], layout: Layout, values: Row) {
+  require row.size == row_reach
+
+  for column in 0..wire_count {
+    if column == layout.columns { return }
+    end = layout.time + (column + 1) * narrow_column
+    row.store_le16(end - 2, hex_pairs[Int(values[column] & 255)])
+  }
 }
 
 // Writes at the right end of each cell, with leading zeros.
 inline fn put_values(edit cells: [u8], layout: Layout, values: Row) {
-  if layout.digits == 2 {
-    for column, value in values[..layout.columns] {
-      cells.store_le16((column + 1) * layout.column - 2, hex_pairs[Int(value & 255)])
-    }
-
-    return
-  }
-
   for column, value in values[..layout.columns] {
     end = (column + 1) * layout.column
     put_hex(edit cells[end - layout.digits..end], value)
@@ -137,7 +211,7 @@ inline fn put_hex(edit cell: [u8], value: u64) {
 }
 
 // Writes at the right end of the cell, and leaves the rest as it is.
-inline fn put_decimal(edit cell: [u8], number: Size) {
+fn put_decimal(edit cell: [u8], number: Size) {
   var rest = number, at = cell.size
   while rest >= 100 {
     at -= 2
@@ -153,9 +227,9 @@ inline fn put_decimal(edit cell: [u8], number: Size) {
 }
 
 // These stay out of the columns, and in binary, so that nobody takes them for a word's value.
-fn bits_that_came(bus: Bus, word: Word, place: Place) -> Text {
-  var text = "  incomplete: {word.edges.size} of {bus.words.framing.word_size} bits"
-  bits = word.bits(place)
+fn bits_that_came(bus: Bus, run: Run, place: Place) -> Text {
+  var text = "{run.leftover.size} of {bus.words.framing.word_size} bits"
+  bits = run.leftover_bits(place)
   for column, wire in bus.data { text.add(", {bits[column]} on wire {wire}") }
   text
 }

@@ -1,4 +1,5 @@
 // Groups a clock's edges into words, and reads the data bits at those edges.
+import cpu/simd512
 import ./clocked { Batch, Excerpt, Row }
 import ./edge_times { EdgeTimes }
 import ./piece { Wire, wire_count }
@@ -17,31 +18,33 @@ pub fn Framing.is_pause(self, from: Size, to: Size) -> Bool { to - from > @longe
 
 pub type Cut = pause | end_of_recording
 
-// A word is the samples at which its bits were clocked in, so it serves for every data wire.
-pub type Word { pub readonly edges: [Size], pub readonly cut_by: Cut? } where 1 <= edges.size <= 64
+// Some words with no pause among them. A word is the samples at which its bits were clocked in, so
+// it serves for every data wire.
+pub type Run {
+  pub readonly whole: [Size],     // the edges of the whole words
+  pub readonly leftover: [Size],  // those of an incomplete word after them, if there is one
+  pub readonly cut_by: Cut,       // what left that word incomplete
+}
 
-pub fn Word.first(self) -> Size { @edges[0] }
-pub fn Word.last(self) -> Size { @edges[@edges.size - 1] }
-
-// Where a word is: in an excerpt's edges, and in its burst.
+// Where a run begins: in an excerpt's edges, and in its burst.
 pub data Place { excerpt: read Excerpt, index: Size, whole_before: Size }
 
-// Returns the word's value on each wire. An incomplete word has no value, only bits.
-pub inline fn Word.values(self, place: Place, order: BitOrder) -> Row? {
-  claim (result is none) == (@cut_by is not none)
+// Returns the value on each wire of the word that begins at `whole[at]`.
+pub inline fn Run.values(self, place: Place, at: Size, size: WordSize, order: BitOrder) -> Row {
+  require at + size <= @whole.size
 
-  if @cut_by is not none { return none }
-  var values = place.excerpt.bits(place.index, @edges.size)
+  var values = place.excerpt.bits(place.index + at, size)
   if order == :lsb_first {
-    for k in 0..wire_count { values[k] = values[k].reverse_bits() >> (64 - @edges.size) }
+    for k in 0..wire_count { values[k] = values[k].reverse_bits() >> (64 - size) }
   }
 
   values
 }
 
-// Returns each wire's bits in the order that they came, as in "101".
-pub fn Word.bits(self, place: Place) -> List<Text> {
-  place.excerpt.bits(place.index, @edges.size).map(bits => bits.to_radix(2, @edges.size))
+// An incomplete word has no value, only bits. Returns each wire's as they came, as in "101".
+pub fn Run.leftover_bits(self, place: Place) -> List<Text> {
+  count = @leftover.size
+  place.excerpt.bits(place.index + @whole.size, count).map(bits => bits.to_radix(2, count))
 }
 
 // A recording's words, which can be read a batch at a time, in any order.
@@ -70,54 +73,62 @@ pub fn Words.batch_count(self) -> Size { @batches.size }
 pub fn Words.times_in(self, batch: Size) -> read EdgeTimes { @batches[batch].times }
 
 // Visits in order the words that begin in a batch. The last may end in a later one.
-pub inline fn Words.each_in<E>(self, batch: Size, wires: [Wire], visit: fn(Word, Place) fails E) {
+pub inline fn Words.each_in<E>(self, batch: Size, wires: [Wire], visit: fn(Run, Place) fails E) {
   framing = @framing
   own_edges = @batches[batch].times.size
   excerpt = clocked.excerpt(@batches[batch..], own_edges + framing.word_size - 1, wires)
   edges = excerpt.edges[..]
 
   // The first few edges may end a word that began in an earlier batch.
-  var whole_before: Size = @carried[batch].ceil_div(framing.word_size), index: Size = 0
+  var whole_before: Size = @carried[batch].ceil_div(framing.word_size)
   missing = whole_before * framing.word_size - @carried[batch]
-  if missing > 0 {
-    index = first_word(edges, Framing { ..framing, word_size: missing }, @recording_size).edges.size
-  }
+  var index = count_before_pause(edges.first_items(missing), framing)
 
   while index < own_edges {
     if index > 0 and framing.is_pause(edges[index - 1], edges[index]) { whole_before = 0 }
-    word = first_word(edges[index..], framing, @recording_size)
-    visit(word, Place { excerpt, index, whole_before })
-    index += word.edges.size
-    whole_before += 1
+    wanted = (own_edges - index).round_up(framing.word_size)
+    run = first_run(edges[index..].first_items(wanted), framing, @recording_size)
+    visit(run, Place { excerpt, index, whole_before })
+    index += run.whole.size + run.leftover.size
   }
 }
 
-// The edges have to be enough for a word, or else all that are left in the recording.
-inline fn first_word(edges: [Size], framing: Framing, recording_size: Size) -> Word {
+// The edges have to be enough for some whole words, or else all that are left in the recording.
+fn first_run(edges: [Size], framing: Framing, recording_size: Size) -> Run {
   require edges.size > 0
 
-  // A word is the next edges in order, and is whole exactly when it has all of its bits.
-  claim result.edges.size <= min(edges.size, framing.word_size)
-  claim result.edges == edges[..result.edges.size]
-  claim (result.cut_by is none) == (result.edges.size == framing.word_size)
+  // A run is the next edges in order. Only whole words go in `whole`, and none is left over.
+  tested claim result.whole + result.leftover == edges[..result.whole.size + result.leftover.size]
+  tested claim result.whole.size % framing.word_size == 0
+  tested claim result.leftover.size < framing.word_size
 
   // No word reaches across a pause.
-  claim every i in 1..result.edges.size { edges[i] - edges[i - 1] <= framing.longest_gap }
-
-  // While there are more edges, only a pause cuts a word short.
-  claim if result.edges.size < min(edges.size, framing.word_size) {
-    result.cut_by == :pause
-      and edges[result.edges.size] - edges[result.edges.size - 1] > framing.longest_gap
+  tested claim every i in 1..result.whole.size + result.leftover.size {
+    edges[i] - edges[i - 1] <= framing.longest_gap
   }
 
-  size = min(edges.size, framing.word_size)
-  for i in 1..size {
-    if framing.is_pause(edges[i - 1], edges[i]) {
-      return Word { edges: edges[..i], cut_by: :pause }
+  // While there are more edges, only a pause ends a run.
+  tested claim every end in 0..edges.size {
+    if end == result.whole.size + result.leftover.size {
+      end > 0 and edges[end] - edges[end - 1] > framing.longest_gap and result.cut_by == :pause
     }
   }
 
-  if size == framing.word_size { return Word { edges: edges[..size], cut_by: none } }
-  is_paused = framing.is_pause(edges[size - 1], recording_size)
-  Word { edges, cut_by: if is_paused { :pause } else { :end_of_recording } }
+  count = count_before_pause(edges, framing)
+  is_paused = count < edges.size or framing.is_pause(edges[count - 1], recording_size)
+  whole = count.round_down(framing.word_size)
+  Run {
+    whole: edges[..whole],
+    leftover: edges[whole..count],
+    cut_by: if is_paused { :pause } else { :end_of_recording },
+  }
+}
+
+simd fn count_before_pause(edges: [Size], framing: Framing) -> Size {
+  simd512.enable()
+  for i in 1..edges.size {
+    if framing.is_pause(edges[i - 1], edges[i]) { return i }
+  }
+
+  edges.size
 }

@@ -6,12 +6,12 @@ import ./track { Clocking, Look }
 const nibbles = Framing { edge: :rising, word_size: 4, longest_gap: 6 }
 
 // The clock is on wire 0 and the data on wire 1. Small pieces make small batches.
-fn each_word(
+fn each_run(
   drawings: [Str],
   framing: Framing,
   glitch_limit: Size,
   piece_size: PieceSize,
-  visit: fn(Word, Place),
+  visit: fn(Run, Place),
 ) {
   recording = recording_of(drawings, piece_size)
   look = Look { wire: 0, glitch_limit, clocks: Clocking { edge: framing.edge, wires: 0b10 } }
@@ -28,11 +28,12 @@ fn words_in(
   order: BitOrder = :msb_first,
 ) -> List<Text> {
   var found = List<Text>()
-  each_word([clock, data], framing, 1, each(3, 1000), (word, place) => {
-    found.push(match word.cut_by {
-      none => (word.values(place, order) else panic("a whole word has a value"))[0].hex(1)
-      some(cut) => "{word.bits(place)[0]} {cut}"
-    })
+  each_run([clock, data], framing, 1, each(3, 1000), (run, place) => {
+    for at in 0..run.whole.size by framing.word_size {
+      found.push(run.values(place, at, framing.word_size, order)[0].hex(1))
+    }
+
+    if not run.leftover.is_empty() { found.push("{run.leftover_bits(place)[0]} {run.cut_by}") }
   })
 
   found
@@ -107,9 +108,12 @@ test "the words are the bursts between pauses, each cut into pieces of a word's 
     }
   }
 
-  each_word([drawing_of(levels)], framing, 0, 2 + Int(cut), (word, place) => {
-    has_value = word.values(place, :msb_first) is not none
-    found.push((copy word.edges, has_value, place.whole_before))
+  each_run([drawing_of(levels)], framing, 0, 2 + Int(cut), (run, place) => {
+    whole = run.whole.chunks(framing.word_size).list()
+    for index, edges in whole { found.push((copy edges, true, place.whole_before + index)) }
+    if not run.leftover.is_empty() {
+      found.push((copy run.leftover, false, place.whole_before + whole.size))
+    }
   })
 
   expect found == expected
