@@ -8,7 +8,7 @@ import ./positions { Positions }
 import ./stream { block_size }
 
 // A piece adds at most half as many edges as it has samples, so a batch still fits in one.
-const edges_per_batch = 1 << 14
+pub const edges_per_batch = 1 << 14
 
 // A run of edges. The samples at those edges are transposed, just as a recording's are.
 pub type Batch {

@@ -1,7 +1,7 @@
 // Prints the words, with a row for each and a column for each data wire.
 import hint
 import ./analysis { Analysis, Bus }
-import ./clocked { Row }
+import ./clocked { Row, edges_per_batch }
 import ./faults { IncompleteWord, Kept, WireGlitches }
 import ./jobs
 import ./output
@@ -17,7 +17,10 @@ const mid_burst_warning =
 // A batch with more incomplete words is read again for the list of faults, to save memory.
 const most_incomplete_kept = 64
 
-const spare_room = 4096  // in a batch's text, for remarks
+// Large writes are faster, but a few pages wait in memory for each core.
+const page_bytes = 600_000
+
+const spare_room = 4096  // for each batch's remarks
 const narrow_column = 2 + min_value_width
 const stamp_size = 16
 
@@ -43,8 +46,8 @@ type Stamp { base: Size, text: [u8; stamp_size] }
 
 type Tally { whole: Int = 0, incomplete: Int = 0, kept: List<Kept> = [] }
 
-// The rows of the words that begin in one batch.
-type Rows { text: List<u8>, whole: Int, incomplete: List<IncompleteWord> }
+// The rows of the words that begin in a few batches.
+type Page { text: List<u8> = [], tally: Tally = Tally {} }
 
 // Returns what it met of each batch's incomplete words.
 pub fn write(recording_size: Size, analysis: Analysis, bus: Bus) -> List<Kept> {
@@ -63,32 +66,62 @@ pub fn write(recording_size: Size, analysis: Analysis, bus: Bus) -> List<Kept> {
     output.write(mid_burst_warning)
   }
 
-  var tally = jobs.fold(
-    all.batch_count(),
-    Tally {},
-    batch => rows_of(batch, layout, analysis, bus),
-    (edit so_far, take rows) => {
-      output.write(rows.text)
-      so_far.whole += rows.whole
-      so_far.incomplete += rows.incomplete.size
-      is_kept = rows.incomplete.size <= most_incomplete_kept
-      so_far.kept.push(if is_kept { take rows.incomplete } else { none })
-    },
-  )
-
+  var tally = write_rows(layout, analysis, bus)
   output.write("{tally.whole} whole, {tally.incomplete} incomplete\n")
   take tally.kept
 }
 
-fn rows_of(batch: Size, layout: Layout, analysis: Analysis, bus: Bus) -> Rows {
+fn write_rows(layout: Layout, analysis: Analysis, bus: Bus) -> Tally {
+  batch_count = bus.words.batch_count()
+  batch_bytes = edges_per_batch / bus.words.framing.word_size * layout.row_size()
+  per_page = max(page_bytes / batch_bytes, 1)
+  jobs.fold(
+    batch_count.ceil_div(per_page),
+    Tally {},
+    page => page_of(
+      page * per_page,
+      min((page + 1) * per_page, batch_count),
+      layout,
+      analysis,
+      bus,
+    ),
+    (edit tally, take page) => {
+      output.write(page.text)
+      tally.whole += page.tally.whole
+      tally.incomplete += page.tally.incomplete
+      tally.kept.append(take page.tally.kept)
+    },
+  )
+}
+
+fn page_of(from: Size, to: Size, layout: Layout, analysis: Analysis, bus: Bus) -> Page {
+  var page = Page {}, edges = 0
+  for batch in from..to { edges += bus.words.times_in(batch).size }
+  page.text.reserve(
+    edges / bus.words.framing.word_size * layout.row_size() + spare_room * (to - from)
+  )
+  for batch in from..to {
+    add_batch(edit page.text, edit page.tally, batch, layout, analysis, bus)
+  }
+
+  page
+}
+
+fn add_batch(
+  edit text: List<u8>,
+  edit tally: Tally,
+  batch: Size,
+  layout: Layout,
+  analysis: Analysis,
+  bus: Bus,
+) {
   times = bus.words.times_in(batch)
   size = bus.words.framing.word_size
   var glitches = faults.glitches_on(bus.data + [bus.clock], analysis, times.first)
   var next_glitch = faults.next_glitch_at(glitches), stamp = Stamp.of(times.first, layout)
-  var text = List<u8>(), whole = 0, incomplete = List<IncompleteWord>()
-  text.reserve(times.size / size * layout.row_size() + spare_room)
+  var incomplete = List<IncompleteWord>()
   bus.words.each_in(batch, bus.data, (run, place) => {
-    whole += run.whole.size / size
+    tally.whole += run.whole.size / size
     var done: Size = 0
     while done < run.whole.size {
       // The rows go in together, as far as the first word that a glitch may touch.
@@ -114,7 +147,8 @@ fn rows_of(batch: Size, layout: Layout, analysis: Analysis, bus: Bus) -> Rows {
     next_glitch = mark_glitches(edit text, edit glitches, run.leftover)
   })
 
-  Rows { text, whole, incomplete }
+  tally.incomplete += incomplete.size
+  tally.kept.push(if incomplete.size <= most_incomplete_kept { incomplete } else { none })
 }
 
 // Adds to the last row, which is for the word with these edges. Returns where the next glitch is.
