@@ -5,6 +5,9 @@ import ./stream { Stream }
 
 const columns = 64
 
+// In wider columns, counting the changes is faster than going through them.
+const widest_column_walked = 16
+
 pub const legend = `_ low, - high, / rises, \ falls, # changes more than once, ^ the fault`
 
 // The samples in start..end, with `step` of them in each column. The last column may have fewer.
@@ -51,18 +54,26 @@ pub fn Window.traces(
   traces
 }
 
-// Skips from one column with a change to the next. The stream begins at the sample `offset`.
+// The stream begins at the sample `offset`.
 fn Window.add_changes(self, edit trace: Trace, stream: Stream, offset: Size) {
+  if @step <= widest_column_walked {
+    for at in stream.changes() { trace.add((offset + at - @start) / @step, 1) }
+    return
+  }
+
   var from: Size = 0
   while stream.changes(from).first() is some(at) {
     column = (offset + at - @start) / @step
     from = min(@start + (column + 1) * @step - offset, stream.size)
-    count = stream.count_changes(at, from)
-    bit = u64(1) << column
-    trace.changes_again |= if count > 1 { bit } else { trace.changes & bit }
-    trace.changes |= bit
-    if count % 2 == 1 { trace.ends_high ^= u64.max_value() <<% column }
+    trace.add(column, stream.count_changes(at, from))
   }
+}
+
+inline fn Trace.add(edit self, column: Size, count: Int) {
+  bit = u64(1) << column
+  @changes_again |= if count > 1 { bit } else { @changes & bit }
+  @changes |= bit
+  if count % 2 == 1 { @ends_high ^= u64.max_value() <<% column }
 }
 
 pub simd fn Window.draw(self, trace: Trace, edit text: List<u8>) {
