@@ -50,11 +50,22 @@ fn Findings.find(self, look: Look) -> read Finding? {
 
 fn scan(recording: Recording, take looks: List<Look>) -> List<Finding> {
   looks.sort_by(look => (look.wire, -look.glitch_limit))
-  bounds = section_bounds(recording, cores.count())
-  var tracks = jobs.fold(
+
+  // Most wires have all of their first edges in the first piece, so no section need look for them.
+  var tracks = looks.map(look => Track(look))
+  first_end = min(recording.piece_size, recording.size)
+  if first_end > 1 { follow(edit tracks, recording, 1, first_end) }
+  blank = tracks.map(track => track.for_section())
+
+  bounds = section_bounds(recording, first_end, cores.count())
+  tracks = jobs.fold(
     bounds.size - 1,
-    looks.map(look => Track(look, begins_recording: true)),
-    section => scan_section(recording, looks, bounds[section], bounds[section + 1]),
+    tracks,
+    section => {
+      var later = copy blank
+      follow(edit later, recording, bounds[section], bounds[section + 1])
+      later
+    },
     (edit whole, take later) => {
       for index, track in take later { whole[index].append(track) }
     },
@@ -66,10 +77,10 @@ fn scan(recording: Recording, take looks: List<Look>) -> List<Finding> {
 }
 
 // A section is one core's job. Each costs a little to set up, so they begin large, and shrink so
-// that the cores finish together. Sample 0 has no change, and so it's in none of them.
-fn section_bounds(recording: Recording, core_count: Int) -> List<Size> {
+// that the cores finish together.
+fn section_bounds(recording: Recording, from: Size, core_count: Int) -> List<Size> {
   stride = recording.piece_size - 1
-  var bounds: List<Size> = [1], end: Size = 1
+  var bounds: List<Size> = [from], end = from
   while end < recording.size {
     pieces = max((recording.size - end) / stride / (2 * core_count), fewest_pieces_per_section)
     end = min(end + pieces * stride, recording.size)
@@ -79,11 +90,11 @@ fn section_bounds(recording: Recording, core_count: Int) -> List<Size> {
   bounds
 }
 
-// The looks are in order of their wires, and then from the highest glitch limit down.
-fn scan_section(recording: Recording, looks: [Look], from: Size, to: Size) -> List<Track> {
+// The tracks are in order of their wires, and then from the highest glitch limit down.
+fn follow(edit tracks: [Track], recording: Recording, from: Size, to: Size) {
+  looks = tracks.map(track => track.look)
   wanted = piece.set_of(looks.map(look => look.wire))
   with_falls = piece.set_of(looks.filter(look => look.needs_falls()).map(look => look.wire))
-  var tracks = looks.map(look => Track(look, begins_recording: false))
   var buffer = Piece(), found = Edges(), scratch = List<u16>()
   recording.each_piece(from, to, wanted, edit buffer, loaded => {
     var found_on: Int? = none
@@ -102,5 +113,4 @@ fn scan_section(recording: Recording, looks: [Look], from: Size, to: Size) -> Li
   })
 
   for edit track in tracks { track.end_section() }
-  tracks
 }

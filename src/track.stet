@@ -68,12 +68,24 @@ pub type Track {
   cycles: Cycles,
   glitches: Glitches = Glitches(),
   first_edges: List<Size> = [],
+  edges_wanted: Size,  // in that list
   recorder: Recorder,
 }
 
-pub fn Track.new(look: Look, begins_recording: Bool) -> Track {
-  cycles = Cycles(look.times_cycles, look.times_pulses)
-  Track { look, begins_recording, cycles, recorder: Recorder(look.clocks?.wires else 0) }
+// Makes the track of a whole recording.
+pub fn Track.new(look: Look) -> Track {
+  Track {
+    look,
+    begins_recording: true,
+    cycles: Cycles(look.times_cycles, look.times_pulses),
+    edges_wanted: if look.locates { edges_to_look_at } else { 0 },
+    recorder: Recorder(look.clocks?.wires else 0),
+  }
+}
+
+// Makes an empty track for some later section.
+pub fn Track.for_section(self) -> Track {
+  Track { ..Track(@look), begins_recording: false, edges_wanted: @edges_wanted - @first_edges.size }
 }
 
 // `found` has the edges of this wire in the piece.
@@ -91,8 +103,9 @@ pub fn Track.add(edit self, piece: Piece, stream: Stream, found: Edges, edit scr
   @cycles.add_edges(piece.start, found.rises(), falls, edit scratch)
   if @look.locates {
     @glitches.add_run(found.inner_glitches, stream, piece.start, @look.glitch_limit)
-    @add_first_edges(stream, piece.start, last)
   }
+
+  if @first_edges.size < @edges_wanted { @add_first_edges(stream, piece.start, last) }
 
   if @look.clocks is some(clocking) {
     @recorder.add_all(piece, if clocking.edge == :rising { found.rises() } else { found.falls() })
@@ -104,7 +117,7 @@ pub fn Track.add(edit self, piece: Piece, stream: Stream, found: Edges, edit scr
 fn Track.add_first_edges(edit self, stream: Stream, offset: Size, last: Transition) {
   var inner = transitions.of(stream, @look.glitch_limit)
   _ = inner.next()
-  while @first_edges.size < edges_to_look_at and inner.next() is some(next) and next != last {
+  while @first_edges.size < @edges_wanted and inner.next() is some(next) and next != last {
     if next.is_edge() { @first_edges.push(offset + next.first) }
   }
 }
@@ -125,7 +138,7 @@ pub fn Track.append(edit self, take later: Track) {
   @edge_count += later.edge_count
   @cycles.append(later.cycles)
   @glitches.append(take later.glitches)
-  @first_edges.extend(later.first_edges.first_items(edges_to_look_at - @first_edges.size))
+  @first_edges.extend(later.first_edges.first_items(@edges_wanted - @first_edges.size))
   @recorder.append(take later.recorder)
   @open = later.open
 }
@@ -179,7 +192,7 @@ fn Track.record(edit self, border: Border) {
   if not transition.is_edge() { return }
 
   @edge_count += 1
-  if @look.locates and @first_edges.size < edges_to_look_at { @first_edges.push(transition.first) }
+  if @first_edges.size < @edges_wanted { @first_edges.push(transition.first) }
   is_rise = has_wire(border.settled_sample, @look.wire)
   if is_rise { @cycles.add_rise(transition.last) } else { @cycles.add_fall(transition.last) }
   if @look.clocks is some(clocking) and is_rise == (clocking.edge == :rising) {
