@@ -18,7 +18,7 @@ const mid_burst_warning =
 const most_incomplete_kept = 64
 
 // Large writes are faster, but a few pages wait in memory for each core.
-const page_bytes = 600_000
+const page_bytes = 300_000
 
 const spare_room = 4096  // for each batch's remarks
 const narrow_column = 2 + min_value_width
