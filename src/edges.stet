@@ -22,7 +22,7 @@ pub type Edges {
 pub fn Edges.new() -> Edges { Edges {} }
 
 pub fn Edges.find(edit self, stream: Stream, glitch_limit: Size, with_falls: Bool) {
-  tested claim @changes == stream.change_count()
+  claim @changes == stream.change_count()
 
   count = stream.block_count()
   padded = count.round_up(row_blocks) + 1

@@ -100,16 +100,59 @@ simd fn find_changing(samples: [u8], wanted: Wires) -> Wires {
   found & wanted
 }
 
+// Whether the first `count` blocks have a wire's bit from each of the samples, in its place.
+spec fn holds_wire(blocks: [u64], samples: [u8], wire: Wire, count: Int) -> Bool {
+  count <= blocks.size and 128 * count <= samples.size and every block in 0..count {
+    every k in 0..64 {
+      has_bit(blocks[block], k) == has_bit(samples[128 * block + 2 * k + wire / 8], wire % 8)
+    }
+  }
+}
+
 // The samples' low and high bytes go in vectors of their own. One instruction then tests a bit in
 // each of 64 bytes, which gives one wire's block.
 simd fn transpose(samples: [u8], wires: Wires, edit streams: [Stream; wire_count]) {
+  claim every wire in 0..wire_count {
+    if has_wire(wires, wire) {
+      holds_wire(streams[wire].blocks, samples, wire, samples.size / group_bytes * group_blocks)
+    }
+  }
+
   for index in 0..samples.size / group_bytes {
+    invariant every wire in 0..wire_count {
+      if has_wire(wires, wire) {
+        holds_wire(streams[wire].blocks, samples, wire, index * group_blocks)
+      }
+    }
+
     group = samples[index * group_bytes..(index + 1) * group_bytes]
     first_block = index * group_blocks
     for half in 0..2 {
+      invariant every wire in 0..wire_count {
+        if has_wire(wires, wire) {
+          holds_wire(
+            streams[wire].blocks,
+            samples,
+            wire,
+            first_block + if wire < 8 * half { 8 } else { 0 },
+          )
+        }
+      }
+
       if (wires >> (8 * half)) & 0xff == 0 { continue }
       rows = halves(group, half)
       for bit in 0..8 {
+        invariant every wire in 0..wire_count {
+          if has_wire(wires, wire) {
+            holds_wire(
+              streams[wire].blocks,
+              samples,
+              wire,
+              first_block + if wire < 8 * half + bit { 8 } else { 0 },
+            )
+          }
+        }
+
         wire = 8 * half + bit
         if not has_wire(wires, wire) { continue }
         collect(rows, bit, edit streams[wire].blocks[first_block..first_block + group_blocks])
@@ -121,6 +164,10 @@ simd fn transpose(samples: [u8], wires: Wires, edit streams: [Stream; wire_count
 // Returns each sample's low byte if `half` is 0, or its high byte if it's 1.
 inline fn halves(group: [u8], half: Int) -> [[u8; block_size]; group_blocks] {
   require group.size == group_bytes, 0 <= half < 2
+
+  claim every row in 0..8 {
+    every k in 0..64 { result[row][k] == group[128 * row + 2 * k + half] }
+  }
 
   var rows = [[u8(0); block_size]; group_blocks]
   for row in 0..group_blocks {
@@ -134,6 +181,10 @@ inline fn halves(group: [u8], half: Int) -> [[u8; block_size]; group_blocks] {
 
 inline fn collect(rows: [[u8; block_size]; group_blocks], bit: Int, edit blocks: [u64]) {
   require 0 <= bit < 8, blocks.size == group_blocks
+
+  claim every row in 0..8 {
+    every k in 0..64 { has_bit(blocks[row], k) == has_bit(rows[row][k], bit) }
+  }
 
   selector = u8(1) << bit
   for row in 0..group_blocks {

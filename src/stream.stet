@@ -51,7 +51,7 @@ inline fn bits_below(count: masks.Lane64) -> u64 { (u64(1) << count) - 1 }
 pub simd fn Stream.mark_changes(self, edit marks: [u64]) -> Int {
   require marks.size == @block_count()
 
-  tested claim result == @change_count()
+  claim result == @change_count()
 
   simd512.enable()
   if marks.is_empty() { return 0 }
@@ -60,15 +60,22 @@ pub simd fn Stream.mark_changes(self, edit marks: [u64]) -> Int {
   last = marks.size - 1
   blocks = @blocks[..marks.size]
   marks[0] = @changes_in_block(0)
+  proof mask_counts_changes(self, 0, marks[0], 64)
   var count = marks[0].count_ones()
   for index in 1..last {
+    invariant count == @changes_before(64 * index)
+
     changes = blocks[index] ^ ((blocks[index] <<% 1) | (blocks[index - 1] >> 63))
+    prove changes == @changes_in_block(index)
+    proof mask_counts_changes(self, index, changes, 64)
     marks[index] = changes
     count += changes.count_ones()
   }
 
+  proof none_after_end(self, 64 * marks.size)
   if last == 0 { return count }
   marks[last] = @changes_in_block(last)
+  proof mask_counts_changes(self, last, marks[last], 64)
   count + marks[last].count_ones()
 }
 
@@ -108,6 +115,13 @@ spec fn ones_below(mask: u64, end: Int) -> Int {
 proof fn one_more_bit(mask: u64, k: Int) {
   require 0 <= k < 64
   claim ones_below(mask, k + 1) == ones_below(mask, k) + Int(has_bit(mask, k))
+}
+
+proof fn none_after_end(stream: Stream, end: Int) {
+  require end >= stream.size
+  claim stream.changes_before(end) == stream.change_count()
+
+  if end > stream.size { none_after_end(stream, end - 1) }
 }
 
 // The ones at the start of a block's mask are the changes at the start of that block.

@@ -11,8 +11,7 @@ const widest_column_walked = 16
 pub const legend = `_ low, - high, / rises, \ falls, # changes more than once, ^ the fault`
 
 // The samples in start..end, with `step` of them in each column. The last column may have fewer.
-pub data Window { start: Size, end: Size, step: Size }
-  where start < end and step > 0 and end - start <= columns * step
+pub data Window { start: Size, end: Size, step: Size } where start < end and step > 0
 
 // Returns the closest view of the samples in from..to, with `context` more on each side as far as
 // the recording has them.
@@ -41,6 +40,8 @@ pub fn Window.traces(
   wires: Wires,
   edit piece: Piece,
 ) -> [Trace; wire_count] {
+  require @end - @start <= columns * @step
+
   var traces = [Trace {}; wire_count], is_first = true
   recording.each_piece(@start, @end, wires, edit piece, loaded => {
     for wire, edit trace in traces {

@@ -98,17 +98,17 @@ fn first_run(edges: [Size], framing: Framing, recording_size: Size) -> Run {
   require edges.size > 0
 
   // A run is the next edges in order. Only whole words go in `whole`, and none is left over.
-  tested claim result.whole + result.leftover == edges[..result.whole.size + result.leftover.size]
-  tested claim result.whole.size % framing.word_size == 0
-  tested claim result.leftover.size < framing.word_size
+  claim result.whole + result.leftover == edges[..result.whole.size + result.leftover.size]
+  claim result.whole.size % framing.word_size == 0
+  claim result.leftover.size < framing.word_size
 
   // No word reaches across a pause.
-  tested claim every i in 1..result.whole.size + result.leftover.size {
+  claim every i in 1..result.whole.size + result.leftover.size {
     edges[i] - edges[i - 1] <= framing.longest_gap
   }
 
   // While there are more edges, only a pause ends a run.
-  tested claim every end in 0..edges.size {
+  claim every end in 0..edges.size {
     if end == result.whole.size + result.leftover.size {
       end > 0 and edges[end] - edges[end - 1] > framing.longest_gap and result.cut_by == :pause
     }
