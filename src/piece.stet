@@ -83,21 +83,53 @@ pub fn Piece.stream(self, wire: Wire) -> read Stream? {
 simd fn find_changing(samples: [u8], wanted: Wires) -> Wires {
   require samples.size > 0, samples.size % group_bytes == 0
 
-  first = samples.load_le16(0)
-  var found: Wires = 0
-  for stretch in samples.chunks(8 * group_bytes) {
-    var differences = [u16(0); 32]
-    for row in 0..stretch.size / 64 {
-      for k in 0..32 {
-        differences[k] |= stretch.load_le16(64 * row + 2 * k) ^ first
-      }
-    }
+  // No wire is taken to be still if it changes.
+  claim every at in 0..samples.size / sample_bytes { differs(samples, at) & wanted & ~result == 0 }
 
-    for k in 0..32 { found |= differences[k] }
+  var found: Wires = 0
+  for index in 0..samples.size / group_bytes {
+    invariant every at in 0..512 * index { differs(samples, at) & ~found == 0 }
+
+    found |= changing_in_group(samples, index)
     if found & wanted == wanted { break }
   }
 
   found & wanted
+}
+
+// The wires that aren't as they were in the first sample.
+inline fn differs(samples: [u8], at: Size) -> Wires {
+  samples.load_le16(sample_bytes * at) ^ samples.load_le16(0)
+}
+
+inline fn changing_in_group(samples: [u8], index: Size) -> Wires {
+  require (index + 1) * group_bytes <= samples.size
+
+  claim every at in 512 * index..512 * index + 512 { differs(samples, at) & ~result == 0 }
+
+  var lanes = [u16(0); 32]
+  for row in 0..16 {
+    invariant every k in 0..32 {
+      every done in 0..row {
+        differs(samples, 512 * index + 32 * done + k) & ~lanes[k] == 0
+      }
+    }
+
+    for k in 0..32 { lanes[k] |= differs(samples, 512 * index + 32 * row + k) }
+  }
+
+  var found: Wires = 0
+  for k in 0..32 {
+    invariant every done in 0..k { lanes[done] & ~found == 0 }
+
+    found |= lanes[k]
+  }
+
+  prove every at in 512 * index..512 * index + 512 {
+    differs(samples, 512 * index + 32 * (at % 512 / 32) + at % 32) & ~lanes[at % 32] == 0
+  }
+
+  found
 }
 
 // Whether the first `count` blocks have a wire's bit from each of the samples, in its place.
