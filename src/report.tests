@@ -2,6 +2,7 @@
 import random { Rng }
 import system { FakeStdout }
 import ./analysis { Choices }
+import ./helpers { bytes_of }
 import ./plain
 import ./recording { PieceSize }
 
@@ -78,4 +79,15 @@ test "a generated cable gets the plain version's report" (seed: u32) {
 test "any bytes get the plain version's report" (bytes: List<u8>, seed: u32) {
   var rng = random.new(seed)
   expect_plain_report(bytes.first_items(40), any_choices(edit rng), any_piece_size(edit rng))
+}
+
+test "a long recording gets the plain version's report, with times of five digits" {
+  var rng = random.new(each(1, 2, 3))
+  expect_plain_report(any_cable(edit rng, 21_000), Choices { clock: 0 }, 3000)
+}
+
+test "so does one with more glitches and incomplete words than are kept in lists" {
+  clock = "__--__--________".repeat(80)
+  loose = "___-".repeat(320)
+  expect_plain_report(bytes_of([clock, loose]), Choices { clock: 0 }, 2000)
 }
