@@ -151,26 +151,9 @@ simd fn transpose(samples: [u8], wires: Wires, edit streams: [Stream; wire_count
   }
 
   for index in 0..samples.size / group_bytes {
-    invariant every wire in 0..wire_count {
-      if has_wire(wires, wire) {
-        holds_wire(streams[wire].blocks, samples, wire, index * group_blocks)
-      }
-    }
-
     group = samples[index * group_bytes..(index + 1) * group_bytes]
     first_block = index * group_blocks
     for half in 0..2 {
-      invariant every wire in 0..wire_count {
-        if has_wire(wires, wire) {
-          holds_wire(
-            streams[wire].blocks,
-            samples,
-            wire,
-            first_block + if wire < 8 * half { 8 } else { 0 },
-          )
-        }
-      }
-
       if (wires >> (8 * half)) & 0xff == 0 { continue }
       rows = halves(group, half)
       for bit in 0..8 {

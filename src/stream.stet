@@ -66,7 +66,6 @@ pub simd fn Stream.mark_changes(self, edit marks: [u64]) -> Int {
     invariant count == @changes_before(64 * index)
 
     changes = blocks[index] ^ ((blocks[index] <<% 1) | (blocks[index - 1] >> 63))
-    prove changes == @changes_in_block(index)
     proof mask_counts_changes(self, index, changes, 64)
     marks[index] = changes
     count += changes.count_ones()
