@@ -35,6 +35,9 @@ SPEC.md is a short brief. These are the answers that the program takes for now.
   shown in the order that they came, even with `--lsb-first`.
 - Words are counted from the start of a burst. Whole words are still shown, with a warning, if their
   burst has bits left over at a pause, or may have begun before the recording did.
+- What's added to a file during a run is left out. Waveforms are read from a large file as they're
+  drawn, so if it has been written over or cut short by then, the report stops with exit code 2.
+  A file that has grown is taken to be still recording, and isn't checked for that.
 - An ignored wire still appears in the table of wires, with its counts.
 - A waveform shows the clock, the data wires and every other wire that changes and isn't ignored. Of
   a long incomplete word, it shows the end.

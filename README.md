@@ -87,26 +87,43 @@ The exit code is 0 for a report, whether or not it has faults. It's 1 if the rec
 sample (the rest is still reported), 2 for a bad option or a file that can't be read, and 3 if the
 report couldn't be written.
 
-The streams take as much memory as the file's size. On four cores, a quiet 500 MB recording takes
-under half a second, and one with all sixteen wires busy takes about 4 seconds.
+## Speed
+
+On four cores, with the report going to a file:
+
+| 500 MB recording | Report | Time | Memory |
+|-|-|-|-|
+| a clock, a select and 2 data wires | 77 MB | 0.09 to 0.15 s | 22 MB |
+| the same with 14 data wires | 298 MB | 0.2 to 0.3 s | 53 MB |
+
+The ranges are how much the machine's own speed varied. Without AVX-512, it takes nearly twice as
+long. `bench/make_load.py` makes these recordings.
+
+A file is scanned in pieces on all cores, usually just once, with settings guessed from samples of it.
+A wrong guess costs another scan. What's kept is about a bit for each clock edge on each busy wire,
+and the waveforms are read from the file again. Input from a pipe can't be read again, so all of it
+is kept in memory.
 
 ## What's proved
 
-- The vector transpose puts each bit of a block of 64 samples in its place in its wire's block.
-  Joining the blocks, and the pieces that the input comes in, is only tested.
-- Each wire's count of changes is exactly the number of samples in its stream that differ from the
-  one before, including those at block boundaries.
-- A wire that never changes is never suggested as the clock. Of the candidates whose measurements
-  look like a clock's, one with the most steady cycles is suggested. Measuring cycles, and judging
-  what looks like a clock, are only tested.
-- Given the clock's edges, no word reaches across a pause, and a word has a value exactly when it has
-  all of its bits. Finding the edges, passing each to just one word, and reading the bits are only
-  tested.
+- The vector transpose puts each bit of a piece in its place in its wire's stream, and a wire that
+  changes in a piece isn't skipped as still. Reading the pieces, and passing them to those two steps,
+  is only tested.
+- A wire's count of changes in a piece is exactly the number of samples in its stream that differ
+  from the one before, including those at block boundaries. Cutting the recording so that each change
+  is in one piece, and adding each piece's count once, is only tested.
+- A wire whose count of changes is zero is never suggested as the clock. Of the candidates whose
+  measurements look like a clock's, one with the most steady cycles is suggested. Measuring cycles,
+  and judging what looks like a clock, are only tested.
+- Given the clock's edges, a run of words never reaches across a pause, and is split into whole words
+  and a remainder that's shorter than a word. Finding the edges, passing each to just one run,
+  reading the bits, and showing the remainder as incomplete are only tested.
 - The span that's chosen for a waveform includes the samples asked for, and fits in 64 columns.
 
 ## What's only tested
 
-Glitches, the grouping into words and the waveforms are compared with plain sample-by-sample versions
-on generated wires. The suggested edge, the order of faults and the report's text have examples.
-test/large.py checks every count, word and fault that the built program reports for a 32 MB
-recording. Indexes and sums that aren't proved safe are checked at run time.
+Whole reports are compared with a plain sample-by-sample version, src/plain.tests, on generated
+recordings with generated options and sizes of piece. Glitches, cycles, the grouping into words and
+the waveforms have tests of their own. test/large.py checks every count, word and fault that the
+built program reports for a 32 MB recording, and test/on_disk.py tries a file that changes during a
+run. Indexes and sums that aren't proved safe are checked at run time.

@@ -1,7 +1,7 @@
 // Works out whatever the user didn't say about a recording.
+import ./clock
 import ./glitches { Glitches }
 import ./piece { Wire, wire_count }
-import ./clock
 import ./reading_edge
 import ./recording { Recording }
 import ./scan { Findings }
