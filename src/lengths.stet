@@ -1,5 +1,4 @@
 // Finds the median of millions of lengths of time, without keeping them all.
-import hint
 import masks
 import cpu/simd512
 
@@ -15,7 +14,6 @@ pub inline fn Lengths.add(edit self, length: Size, times: Size = 1) {
 }
 
 fn Lengths.add_new(edit self, length: Size, times: Size) {
-  hint.no_inline()
   if length < first_long {
     @short_counts.grow_to(length + 1, 0)
     @short_counts[length] = times
@@ -54,7 +52,6 @@ simd fn Lengths.add_by_value(edit self, lengths: [u16]) -> Size {
 
 // Counts four lengths at a time, until it meets one that has no count. Returns how many it added.
 fn count_fours(lengths: [u16], edit counts: [Int]) -> Size {
-  hint.no_inline()
   for index in 0..lengths.size / 4 {
     at = 4 * index
     (a, b, c, d) = (lengths[at], lengths[at + 1], lengths[at + 2], lengths[at + 3])

@@ -1,5 +1,4 @@
 // Lists the set bits of many masks, without a branch that depends on how many each one has.
-import arrays
 import cpu/simd512
 
 const position_bytes = 2
@@ -11,8 +10,13 @@ pub const row_size = 8                           // masks
 const row_room = row_size * 64 * position_bytes  // for all that a row's masks can write
 
 // Where each mask of the first row starts, in each of its fields.
-const first_starts: [u64; row_size] =
-  arrays.map([0, 1, 2, 3, 4, 5, 6, 7], k => 64 * u64(k) * in_each_field)
+const first_starts = starts_of_first_row()
+
+fn starts_of_first_row() -> [u64; row_size] {
+  var starts = [u64(0); row_size]
+  for k in 0..row_size { starts[k] = 64 * u64(k) * in_each_field }
+  starts
+}
 
 // Ascending numbers below 65,536. They're kept as bytes, so that one store can write four.
 pub data Positions { bytes: [u8] }

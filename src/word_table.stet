@@ -1,5 +1,4 @@
 // Prints the words, with a row for each and a column for each data wire.
-import hint
 import ./analysis { Analysis, Bus }
 import ./clocked { Row, edges_per_batch }
 import ./faults { IncompleteWord, Kept, WireGlitches }
@@ -197,7 +196,6 @@ simd fn add_rows(
 }
 
 fn Stamp.of(time: Size, layout: Layout) -> Stamp {
-  hint.no_inline()
   var text = [u8(' '); stamp_size]
   put_decimal(edit text[..layout.time - 4], time / 10_000)
   Stamp { base: time.round_down(10_000), text }
