@@ -16,7 +16,8 @@ SPEC.md is a short brief. These are the answers that the program takes for now.
 4. A word that a pause cuts short is shown as incomplete. It's never padded, and never finished with
    bits from after the pause.
 5. Every bit that is clocked in appears in exactly one word.
-6. Every fault is shown with a waveform, and the waveform never hides a change.
+6. Every fault is shown with a waveform, and the waveform never hides a change. It's drawn from the
+   samples that the fault was found in, even if the file changes during the run.
 
 ## Other rules
 - A cycle is steady if the shorter of it and the one before is at least three quarters of the longer.
@@ -36,8 +37,9 @@ SPEC.md is a short brief. These are the answers that the program takes for now.
 - Words are counted from the start of a burst. Whole words are still shown, with a warning, if their
   burst has bits left over at a pause, or may have begun before the recording did.
 - What's added to a file during a run is left out. Waveforms are read from a large file as they're
-  drawn, so if it has been written over or cut short by then, the report stops with exit code 2.
-  A file that has grown is taken to be still recording, and isn't checked for that.
+  drawn, so if those samples, or ones near them, have been written over or cut off by then, the
+  report stops with exit code 2, whatever the file's size and time are. It isn't begun if the file
+  was written over while it was being scanned.
 - An ignored wire still appears in the table of wires, with its counts.
 - A waveform shows the clock, the data wires and every other wire that changes and isn't ignored. Of
   a long incomplete word, it shows the end.

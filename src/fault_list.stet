@@ -49,7 +49,6 @@ fn write_round(round: [Fault], written: Size, recording: Recording, analysis: An
         add_picture(edit text, round[index], analysis.bus, rows, recording, edit piece)
       }
 
-      recording.fail_if_rewritten()
       text
     },
     (edit _, take text) => output.write(text),

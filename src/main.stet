@@ -48,7 +48,9 @@ fn Options.choices(self) -> Choices {
 
 fn read_and_report(options: Options) -> Recording {
   found = recording.open(options.file?.path())
-  report.write(found, analysis.of(found, options.choices()))
+  analyzed = analysis.of(found, options.choices())
+  found.fail_if_rewritten()
+  report.write(found, analyzed)
   found
 }
 

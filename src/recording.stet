@@ -1,5 +1,6 @@
 // Gives a recording's samples a piece at a time, in any order.
 import io
+import ./fingerprints
 import ./piece { Piece, Wires, largest_piece, sample_bytes }
 
 // A larger file is read again whenever it's needed, instead of being kept in memory.
@@ -28,12 +29,12 @@ pub fn of(take bytes: List<u8>, piece_size: PieceSize = largest_piece) -> Record
 }
 
 // Reads standard input if there's no path. What's added to a file from now on is left out.
-pub fn open(path: Path?) -> Recording {
+pub fn open(path: Path?, largest_kept: Size = largest_file_kept) -> Recording {
   {
     opened = if path is some(named) { io.open(named) } else { io.open_stdin() }
     file = take opened else return of(io.stdin().read_all())
     stat = file.stat()
-    if stat.kind == :file and stat.size > largest_file_kept {
+    if stat.kind == :file and stat.size > largest_kept {
       from_source(:file(file, stat), stat.size, largest_piece)
     } else {
       of(file.into_reader().read_all())
@@ -54,9 +55,23 @@ pub fn Recording.read(self, start: Size, edit bytes: [u8]) {
   match @source {
     :memory(all) => bytes.copy_from(all[at..at + bytes.size])
     :file(file, _) => {
-      count = file.read_at(at, edit bytes) catch error { fail Unreadable { error } }
-      if count < bytes.size { fail Unreadable { error: file.error(:busy) } }
+      end = start + bytes.size / sample_bytes
+      (from, to) = fingerprints.spans_around(start, end, @size)
+      if from == start and to == end { return read_spans(file, from, edit bytes) }
+
+      var spans = List.filled((to - from) * sample_bytes, u8(0))
+      read_spans(file, from, edit spans)
+      skipped = (start - from) * sample_bytes
+      bytes.copy_from(spans[skipped..skipped + bytes.size])
     }
+  }
+}
+
+// Fails rather than give other samples than it did before.
+fn read_spans(file: io.File, start: Size, edit bytes: [u8]) {
+  count = file.read_at(start * sample_bytes, edit bytes) catch error { fail Unreadable { error } }
+  if count < bytes.size or not fingerprints.are_as_first_read(start, bytes) {
+    fail Unreadable { error: file.error(:changed) }
   }
 }
 
@@ -107,12 +122,13 @@ pub fn Recording.miniature(self) -> Recording? {
   of(bytes, @piece_size)
 }
 
-// What's read from a file that was written over wouldn't match what was read from it before. A file
-// that has grown is taken to be still recording.
+// A scan reads each part just once, so if a file is written over meanwhile, it may see some of each
+// recording. If the file has changed at all, this reads it again, which fails if a part differs.
 pub fn Recording.fail_if_rewritten(self) {
   :file(file, when_opened) = @source else return
   now = file.stat() catch error { fail Unreadable { error } }
-  if now.size <= when_opened.size and now.modified != when_opened.modified {
-    fail Unreadable { error: file.error(:changed) }
-  }
+  if now.size == when_opened.size and now.modified == when_opened.modified { return }
+
+  var piece = Piece()
+  @each_piece(0, @size, 0, edit piece, _ => {})
 }

@@ -1,4 +1,9 @@
+import cores
+import system { FakeDisk }
+import ./fingerprints { span_stride }
 import ./piece { all_wires }
+
+with Fs, Disk, FileInfo, FileControl = FakeDisk.new()
 
 test "half a sample is left out" {
   size = each(0, 1, 2, 3, 128, 129)
@@ -22,4 +27,74 @@ test "each change is in one piece, wherever they're cut" (samples: List<u16>, cu
   first = max(from, 1)
   expect pairs
     == List.filled_by(to - first, i => first + i).map(at => { (at, samples[at - 1], samples[at]) })
+}
+
+// Two spans and a few samples, or exactly two.
+fn any_file_size() -> Size { 2 * span_stride + each(1, 2, 5) }
+
+fn numbered_bytes(size: Size) -> List<u8> {
+  List.filled_by(sample_bytes * size, at => u8.wrap(at * at / 5))
+}
+
+fn open_on_disk(bytes: [u8]) -> Recording {
+  io.save("in", bytes)
+  open("in", largest_kept: 0)
+}
+
+fn Recording.bytes_in(self, start: Size, end: Size) -> List<u8> {
+  var bytes = List.filled(sample_bytes * (end - start), u8(0))
+  @read(start, edit bytes)
+  bytes
+}
+
+fn write_at(at: Size, bytes: [u8]) { io.open_to_write("in").write_at(at, bytes) }
+
+test "any part of a file can be read again, though more has been added" {
+  size = any_file_size()
+  bytes = numbered_bytes(size)
+  recording = open_on_disk(bytes)
+  expect recording.bytes_in(0, size) == bytes
+
+  write_at(bytes.size, "more")
+  recording.fail_if_rewritten()
+  places = [0, 1, span_stride, span_stride + 1, 2 * span_stride, size - 1, size]
+  for start in places {
+    for end in places.filter(it => it > start) {
+      expect recording.bytes_in(start, end) == bytes[sample_bytes * start..sample_bytes * end]
+    }
+  }
+}
+
+test "a sample that has changed since it was read is never given" {
+  size = any_file_size()
+  at = each(0, 1, span_stride - 1, span_stride, span_stride + 1, size - 2, size - 1)
+  bytes = numbered_bytes(size)
+  recording = open_on_disk(bytes)
+  _ = recording.bytes_in(0, size)
+
+  write_at(bytes.size, "more")
+  write_at(sample_bytes * at + 1, [bytes[sample_bytes * at + 1] ^ 0x80])
+  expect recording.sample(at) fails Unreadable { error: io.Error { reason: :changed, .. } }
+  expect recording.bytes_in(0, size) fails Unreadable { .. }
+}
+
+test "a scan that saw parts of two recordings is noticed" {
+  recording = open_on_disk(numbered_bytes(3 * span_stride + 1))
+  _ = recording.bytes_in(0, span_stride)
+  write_at(0, List.filled(sample_bytes * recording.size + 2, u8(0)))
+  _ = recording.bytes_in(span_stride, recording.size)
+  expect recording.fail_if_rewritten() fails Unreadable { .. }
+}
+
+test "cores that read a span while it changes never get different samples" {
+  recording = open_on_disk([0, 0, 0, 0])
+  simulate(only: [], () => {
+    seen = cores.map([0, 1, 2, 3], job => {
+      if job == 1 { write_at(0, [1]) }
+      { recording.bytes_in(0, 1) } catch _ { List<u8>() }
+    })
+
+    given = seen.filter(bytes => not bytes.is_empty())
+    expect not given.is_empty() and given.all(bytes => bytes == given[0])
+  })
 }

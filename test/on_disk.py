@@ -39,8 +39,22 @@ assert subprocess.check_output([os.environ["PROGRAM"]], input=RECORDING) == repo
 # What's added to the file is left out.
 assert run(lambda: write("ab", b"\xff" * 1000)) == (report, b"", 0)
 
+
+
+def write_and_put_time_back():
+    write("r+b", bytes(len(RECORDING)))
+    os.utime("recording", (0, 0))
+
+
 # If it's written over or cut short, no waveform is drawn from what's there now.
-for change in (lambda: write("r+b", b"\xff" * len(RECORDING)), lambda: os.truncate("recording", 10)):
+for change in (
+    lambda: write("r+b", b"\xff" * len(RECORDING)),
+    lambda: os.truncate("recording", 10),
+    lambda: write("r+b", bytes(len(RECORDING) + 2)),  # by a longer recording, in place
+    lambda: write("wb", bytes(len(RECORDING) + 2)),  # or after emptying it
+    lambda: write("r+b", RECORDING[:-4] + bytes(6)),  # by one that lacks only the last glitch
+    write_and_put_time_back,
+):
     partial, error, code = run(change)
     assert code == 2 and error.startswith(b'wires: "recording": '), (error, code)
     assert len(partial) < len(report) and report.startswith(partial)
