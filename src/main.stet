@@ -47,6 +47,8 @@ fn Options.choices(self) -> Choices {
 }
 
 fn read_and_report(options: Options) -> Recording {
+  claim before report.write(_, _) { Recording.fail_if_rewritten returned _ }
+
   found = recording.open(options.file?.path())
   analyzed = analysis.of(found, options.choices())
   found.fail_if_rewritten()

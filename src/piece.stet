@@ -2,6 +2,7 @@
 //
 // A sample is two bytes, low byte first. Wire 0 is its lowest bit.
 import masks
+import ./format
 import ./stream { Stream, block_size }
 
 pub const wire_count = 16
@@ -28,7 +29,11 @@ pub fn set_of(wires: [Wire]) -> Wires {
   set
 }
 
-pub inline fn has_wire(set: Wires, wire: Wire) -> Bool { (set >> wire) & 1 == 1 }
+pub inline fn has_wire(set: Wires, wire: Wire) -> Bool {
+  claim result == has_bit(set, wire)
+
+  (set >> wire) & 1 == 1
+}
 
 // It's filled again and again, so that its memory is allocated only once.
 pub type Piece {
@@ -41,6 +46,25 @@ pub type Piece {
 
 pub fn Piece.new() -> Piece { Piece {} }
 
+// Whether a wire's stream has exactly its bits from the sample `start` on, in order.
+pub spec fn has_bits(stream: Stream, recording: [u8], wire: Int, start: Int) -> Bool {
+  every at in 0..stream.size {
+    stream.is_high_at(at) == format.is_high(recording, wire, start + at)
+  }
+}
+
+// Whether this piece is a recording's samples from `start` on. Of the wanted wires, only one that's
+// still has no stream.
+pub spec fn Piece.shows(self, recording: [u8], start: Int, wanted: Wires) -> Bool {
+  every wire in 0..wire_count {
+    if has_bit(@changing, wire) {
+      @streams[wire].size == @size and has_bits(@streams[wire], recording, wire, start)
+    } else {
+      not has_bit(wanted, wire) or format.is_still(recording, wire, start, start + @size)
+    }
+  }
+}
+
 // Has `read` supply the samples, and transposes those of the wanted wires that change in them.
 pub fn Piece.fill<E>(
   edit self,
@@ -52,23 +76,96 @@ pub fn Piece.fill<E>(
   require 1 <= size <= largest_piece
 
   used = size * sample_bytes
-  padded = used.round_up(group_bytes)
-  @bytes.grow_to(padded, 0)
+  @bytes.grow_to(used.round_up(group_bytes), 0)
   read(edit @bytes[..used])
+  @split(start, size, wanted)
+}
+
+fn Piece.split(edit self, start: Size, size: Size, wanted: Wires) {
+  require 1 <= size <= largest_piece, (size * sample_bytes).round_up(group_bytes) <= @bytes.size
+
+  claim @start == start and @size == size
+  claim format.are_from(@bytes[..2 * size], old @bytes, 0)
+  claim @shows(@bytes, 0, wanted)
+
   (@start, @size) = (start, size)
+  padded = (size * sample_bytes).round_up(group_bytes)
+  pad(edit @bytes[..padded], size)
+  samples = @bytes[..padded]
+  @changing = find_changing(samples, wanted)
+  make_room(edit @streams, @changing, size, padded / group_bytes * group_blocks)
+  if @changing != 0 { transpose(samples, @changing, edit @streams) }
 
-  // The padding repeats a sample, so that no wire seems to change because of it.
-  last = @sample(size - 1)
-  for at in size..padded / sample_bytes { @bytes.store_le16(sample_bytes * at, last) }
-
-  @changing = find_changing(@bytes[..padded], wanted)
-  for wire, edit stream in @streams {
-    if not has_wire(@changing, wire) { continue }
-    stream.blocks.grow_to(padded / group_bytes * group_blocks, 0)
-    stream.size = size
+  prove every wire in 0..wire_count {
+    if has_bit(@changing, wire) { has_bits(@streams[wire], @bytes, wire, 0) }
+  } by {
+    blocks_hold_bits(@streams[wire], @bytes, wire, padded)
   }
 
-  if @changing != 0 { transpose(@bytes[..padded], @changing, edit @streams) }
+  prove every wire in 0..wire_count {
+    if has_bit(wanted, wire) and not has_bit(@changing, wire) {
+      format.is_still(@bytes, wire, 0, size)
+    }
+  } by {
+    prove every at in 0..size {
+      format.is_high(samples, wire, at) == format.is_high(samples, wire, 0)
+    } by {
+      sample_has_bits(samples, wire, at)
+      sample_has_bits(samples, wire, 0)
+      prove differs(samples, at) & wanted & ~@changing == 0
+    }
+  }
+}
+
+proof fn blocks_hold_bits(stream: Stream, bytes: [u8], wire: Wire, padded: Int) {
+  require 0 <= 2 * stream.size <= padded <= bytes.size, padded % 1024 == 0
+  require holds_wire(stream.blocks, bytes[..padded], wire, padded / 1024 * 8)
+  claim has_bits(stream, bytes, wire, 0)
+
+  prove every at in 0..stream.size {
+    has_bit(stream.blocks[at / 64], at % 64)
+      == has_bit(bytes[..padded][128 * (at / 64) + 2 * (at % 64) + wire / 8], wire % 8)
+  }
+}
+
+pub proof fn sample_has_bits(bytes: [u8], wire: Wire, at: Size) {
+  require 2 * at + 2 <= bytes.size
+  claim has_bit(bytes.load_le16(2 * at), wire) == format.is_high(bytes, wire, at)
+}
+
+// The padding repeats the last sample, so that no wire seems to change because of it.
+inline fn pad(edit samples: [u8], size: Size) {
+  claim every at in 0..min(2 * size, samples.size) { samples[at] == (old samples)[at] }
+
+  last = samples.load_le16(sample_bytes * (size - 1))
+  for at in size..samples.size / sample_bytes { samples.store_le16(sample_bytes * at, last) }
+}
+
+inline fn make_room(edit streams: [Stream; wire_count], wires: Wires, size: Size, blocks: Size) {
+  claim every wire in 0..wire_count {
+    if has_bit(wires, wire) { streams[wire].size == size }
+  }
+
+  for wire, edit stream in streams {
+    if not has_wire(wires, wire) { continue }
+    stream.blocks.grow_to(blocks, 0)
+    stream.size = size
+  }
+}
+
+// A piece that shows its own bytes shows the recording that they came from.
+pub proof fn Piece.shows_source(self, recording: [u8], start: Size, wanted: Wires) {
+  require 2 * @size <= @bytes.size, format.are_from(@bytes[..2 * @size], recording, start)
+  require @shows(@bytes, 0, wanted)
+  claim @shows(recording, start, wanted)
+
+  prove every wire in 0..wire_count {
+    every at in start..start + @size {
+      format.is_high(recording, wire, at) == format.is_high(@bytes, wire, at - start)
+    }
+  } by {
+    prove recording[2 * at + wire / 8] == @bytes[..2 * @size][2 * (at - start) + wire / 8]
+  }
 }
 
 // Here and in a stream, samples are counted from the start of the piece.
@@ -144,6 +241,7 @@ spec fn holds_wire(blocks: [u64], samples: [u8], wire: Wire, count: Int) -> Bool
 // The samples' low and high bytes go in vectors of their own. One instruction then tests a bit in
 // each of 64 bytes, which gives one wire's block.
 simd fn transpose(samples: [u8], wires: Wires, edit streams: [Stream; wire_count]) {
+  claim every wire in 0..wire_count { streams[wire].size == (old streams)[wire].size }
   claim every wire in 0..wire_count {
     if has_wire(wires, wire) {
       holds_wire(streams[wire].blocks, samples, wire, samples.size / group_bytes * group_blocks)

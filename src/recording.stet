@@ -1,6 +1,7 @@
 // Gives a recording's samples a piece at a time, in any order.
 import io
 import ./fingerprints
+import ./format
 import ./piece { Piece, Wires, largest_piece, sample_bytes }
 
 // A larger file is read again whenever it's needed, instead of being kept in memory.
@@ -22,8 +23,18 @@ pub type Recording {
   pub readonly piece_size: PieceSize,
 }
 
+// Whether these are the recording's bytes. For a file, every read of it has agreed with them.
+pub spec fn Recording.holds(self, contents: [u8]) -> Bool {
+  match @source {
+    :memory(all) => all == contents
+    :file(file, _) => io.holds(file.name, contents)
+  }
+}
+
 // Tests use small pieces, so that a short recording has many.
 pub fn of(take bytes: List<u8>, piece_size: PieceSize = largest_piece) -> Recording {
+  claim result.holds(old bytes) and result.size == (old bytes).size / 2
+
   byte_count = bytes.size
   from_source(:memory(bytes), byte_count, piece_size)
 }
@@ -51,6 +62,12 @@ fn from_source(take source: Source, byte_count: Size, piece_size: PieceSize) -> 
 
 // Fills `bytes` with the samples from `start` on.
 pub fn Recording.read(self, start: Size, edit bytes: [u8]) {
+  require bytes.size > 0, bytes.size % sample_bytes == 0
+
+  claim every contents: List<u8> {
+    if succeeds and @holds(contents) { format.are_from(bytes, contents, start) }
+  }
+
   at = start * sample_bytes
   match @source {
     :memory(all) => bytes.copy_from(all[at..at + bytes.size])
@@ -82,7 +99,17 @@ pub fn Recording.sample(self, at: Size) -> Wires {
 }
 
 pub fn Recording.load(self, start: Size, end: Size, wanted: Wires, edit piece: Piece) {
+  claim if succeeds { piece.start == start and piece.size == end - start }
+  claim every contents: List<u8> {
+    if succeeds and @holds(contents) { piece.shows(contents, start, wanted) }
+  }
+
   piece.fill(start, end - start, wanted, (edit bytes) => @read(start, edit bytes))
+  prove every contents: List<u8> {
+    if @holds(contents) { piece.shows(contents, start, wanted) }
+  } by {
+    piece.shows_source(contents, start, wanted)
+  }
 }
 
 // Visits pieces that hold the changes at the samples in from..to. Each begins with the sample

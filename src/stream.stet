@@ -19,10 +19,13 @@ pub inline fn Stream.bit(self, at: Size) -> u64 {
 
 pub fn Stream.is_high(self, at: Size) -> Bool { @bit(at) == 1 }
 
+pub spec fn Stream.is_high_at(self, at: Int) -> Bool {
+  0 <= at < @size and has_bit(@blocks[at / 64], at % 64)
+}
+
 // A change belongs to the first sample that has the new level.
 pub spec fn Stream.changes_at(self, at: Int) -> Bool {
-  0 < at < @size
-    and has_bit(@blocks[at / 64], at % 64) != has_bit(@blocks[(at - 1) / 64], (at - 1) % 64)
+  0 < at < @size and @is_high_at(at) != @is_high_at(at - 1)
 }
 
 // Counts one sample at a time, knowing nothing of masks or carries.
