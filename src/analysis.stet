@@ -1,5 +1,6 @@
 // Works out whatever the user didn't say about a recording.
 import ./clock
+import ./format
 import ./glitches { Glitches }
 import ./piece { Wire, wire_count }
 import ./reading_edge
@@ -58,6 +59,28 @@ fn at_every_change(wire: Wire) -> Look { Look { wire, glitch_limit: 0 } }
 // that only once, this rehearses on a miniature, and takes all the looks that it needed in one
 // scan. A wrong guess costs another scan, and never changes an answer.
 pub fn of(recording: Recording, choices: Choices) -> Analysis {
+  claim never uses files except [files.read]
+
+  // Every change on every wire is counted once.
+  claim every contents: List<u8> {
+    if succeeds and recording.holds(contents) {
+      are_counted(result.surveys, contents, recording.size)
+    }
+  }
+
+  // A wire that never changes is never suggested, and is the clock only if the user named it.
+  claim every contents: List<u8> {
+    if succeeds and recording.holds(contents) and result.suggested_clock is some(wire) {
+      not format.is_still(contents, wire, 0, recording.size)
+    }
+  } by {
+    if result.suggested_clock is some(wire) { format.none_if_still(contents, wire, recording.size) }
+  }
+
+  claim if succeeds {
+    result.bus?.clock == (choices.clock else result.suggested_clock)
+  }
+
   var findings = Findings()
   if recording.miniature() is some(miniature) {
     var rehearsed = Findings()
@@ -66,6 +89,12 @@ pub fn of(recording: Recording, choices: Choices) -> Analysis {
   }
 
   work_out(recording, choices, edit findings)
+}
+
+spec fn are_counted(surveys: [Survey], contents: [u8], size: Size) -> Bool {
+  surveys.size == wire_count and every wire, survey in surveys {
+    survey.changes == format.changes_before(contents, wire, size)
+  }
 }
 
 fn likely_looks(guess: Analysis, choices: Choices) -> List<Look> {
@@ -85,7 +114,14 @@ fn likely_looks(guess: Analysis, choices: Choices) -> List<Look> {
 }
 
 fn work_out(recording: Recording, choices: Choices, edit findings: Findings) -> Analysis {
-  // A wire that never changes isn't suggested, and is the clock only if the user named it.
+  claim every contents: List<u8> {
+    if succeeds
+        and recording.holds(contents)
+        and (old findings).are_counted(contents, recording.size) {
+      are_counted(result.surveys, contents, recording.size)
+    }
+  }
+
   claim if succeeds and result.suggested_clock is some(wire) { result.surveys[wire].changes > 0 }
   claim if succeeds {
     result.bus?.clock == (choices.clock else result.suggested_clock)
@@ -110,6 +146,14 @@ fn work_out(recording: Recording, choices: Choices, edit findings: Findings) -> 
 // What counts as brief depends on the clock, and finding the clock means looking past glitches. So
 // a first look takes only single samples for glitches, and a slow clock earns a second look.
 fn suggest_glitch_limit(recording: Recording, choices: Choices, edit findings: Findings) -> Size {
+  claim every contents: List<u8> {
+    if succeeds
+        and recording.holds(contents)
+        and (old findings).are_counted(contents, recording.size) {
+      findings.are_counted(contents, recording.size)
+    }
+  }
+
   if findings.is_empty() {
     findings.take_looks(recording, List.filled_by(wire_count, wire => choices.look_at(wire, 1)))
   }

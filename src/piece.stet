@@ -24,8 +24,15 @@ pub type Wires = u16
 pub const all_wires: Wires = 0xffff
 
 pub fn set_of(wires: [Wire]) -> Wires {
+  claim every wire in wires { has_bit(result, wire) }
+
   var set: Wires = 0
-  for wire in wires { set |= u16(1) << wire }
+  for index, wire in wires {
+    invariant every done in 0..index { has_bit(set, wires[done]) }
+
+    set |= u16(1) << wire
+  }
+
   set
 }
 
@@ -45,6 +52,8 @@ pub type Piece {
 }
 
 pub fn Piece.new() -> Piece { Piece {} }
+
+pub fn Piece.end(self) -> Size { @start + @size }
 
 // Whether a wire's stream has exactly its bits from the sample `start` on, in order.
 pub spec fn has_bits(stream: Stream, recording: [u8], wire: Int, start: Int) -> Bool {
@@ -166,6 +175,43 @@ pub proof fn Piece.shows_source(self, recording: [u8], start: Size, wanted: Wire
   } by {
     prove recording[2 * at + wire / 8] == @bytes[..2 * @size][2 * (at - start) + wire / 8]
   }
+}
+
+pub spec fn Piece.change_count(self, wire: Wire) -> Int {
+  if has_bit(@changing, wire) { @streams[wire].change_count() } else { 0 }
+}
+
+// Whether a piece has the recording's changes at all of its samples but the first.
+pub spec fn Piece.has_changes_of(self, recording: [u8], wanted: Wires) -> Bool {
+  every wire in 0..wire_count {
+    if has_bit(wanted, wire) {
+      @change_count(wire) == format.changes_in(recording, wire, @start + 1, @start + @size)
+    }
+  }
+}
+
+pub proof fn Piece.keeps_changes(self, recording: [u8], wanted: Wires) {
+  require @size > 0, @shows(recording, @start, wanted)
+  claim @has_changes_of(recording, wanted)
+
+  prove every wire in 0..wire_count {
+    if has_bit(wanted, wire) {
+      @change_count(wire) == format.changes_in(recording, wire, @start + 1, @start + @size)
+    }
+  } by {
+    if has_bit(@changing, wire) {
+      same_changes(@streams[wire], recording, wire, @start, @size)
+    } else {
+      format.still_has_no_changes(recording, wire, @start, @start + @size)
+    }
+  }
+}
+
+pub proof fn same_changes(stream: Stream, recording: [u8], wire: Wire, start: Size, end: Int) {
+  require 1 <= end <= stream.size, has_bits(stream, recording, wire, start)
+  claim stream.changes_before(end) == format.changes_in(recording, wire, start + 1, start + end)
+
+  if end > 1 { same_changes(stream, recording, wire, start, end - 1) }
 }
 
 // Here and in a stream, samples are counted from the start of the piece.

@@ -47,7 +47,7 @@ type Search { wire: Wire, piece: Piece = Piece(), searched: Size = 1 }
 fn Search.level_before_change(edit self, recording: Recording, from: Int, to: Int) -> Bool? {
   @searched = max(@searched, from)
   while @searched < min(to, recording.size) {
-    if @searched >= @piece.start + @piece.size {
+    if @searched >= @piece.end() {
       size = min(max(to - from, fewest_samples_read), recording.piece_size)
       end = min(@searched - 1 + size, recording.size)
       recording.load(@searched - 1, end, piece.set_of([@wire]), edit @piece)
@@ -59,7 +59,7 @@ fn Search.level_before_change(edit self, recording: Recording, from: Int, to: In
       return if @searched < to { stream.is_high(at - 1) } else { none }
     }
 
-    @searched = @piece.start + @piece.size
+    @searched = @piece.end()
   }
 
   none

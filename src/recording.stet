@@ -112,26 +112,19 @@ pub fn Recording.load(self, start: Size, end: Size, wanted: Wires, edit piece: P
   }
 }
 
-// Visits pieces that hold the changes at the samples in from..to. Each begins with the sample
-// before its first, so that every change is inside exactly one of them.
-pub fn Recording.each_piece<E>(
-  self,
-  from: Size,
-  to: Size,
-  wanted: Wires,
-  edit piece: Piece,
-  visit: fn(Piece) fails E | Unreadable,
-) {
+// Loads a piece with the changes at the samples from `from` on, but none from `to` on. It begins
+// with the sample before, so if the next is loaded from its end, every change is inside exactly
+// one.
+pub fn Recording.load_changes(self, from: Size, to: Size, wanted: Wires, edit piece: Piece) {
   require from < to <= @size
 
-  var start = max(from - 1, 0)
-  loop {
-    end = min(start + @piece_size, to)
-    @load(start, end, wanted, edit piece)
-    visit(piece)
-    if end == to { return }
-    start = end - 1
+  claim if succeeds { piece.start == max(from - 1, 0) and from < piece.end() <= to }
+  claim every contents: List<u8> {
+    if succeeds and @holds(contents) { piece.shows(contents, piece.start, wanted) }
   }
+
+  start = max(from - 1, 0)
+  @load(start, min(start + @piece_size, to), wanted, edit piece)
 }
 
 // Joins short runs from all through a recording into a small one, which is likely to be much the
@@ -157,5 +150,5 @@ pub fn Recording.fail_if_rewritten(self) {
   if now.size == when_opened.size and now.modified == when_opened.modified { return }
 
   var piece = Piece()
-  @each_piece(0, @size, 0, edit piece, _ => {})
+  while piece.end() < @size { @load_changes(piece.end(), @size, 0, edit piece) }
 }

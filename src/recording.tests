@@ -18,11 +18,16 @@ test "each change is in one piece, wherever they're cut" (samples: List<u16>, cu
 
   from = Int(cuts.0) % samples.size
   to = samples.size - Int(cuts.1) % (samples.size - from)
-  of(bytes, 2 + cuts.2 % 9).each_piece(from, to, all_wires, edit piece, loaded => {
-    for at in 1..loaded.size {
-      pairs.push((loaded.start + at, loaded.sample(at - 1), loaded.sample(at)))
+  recording = of(bytes, 2 + cuts.2 % 9)
+  var done: Size = from
+  while done < to {
+    recording.load_changes(done, to, all_wires, edit piece)
+    for at in 1..piece.size {
+      pairs.push((piece.start + at, piece.sample(at - 1), piece.sample(at)))
     }
-  })
+
+    done = piece.end()
+  }
 
   first = max(from, 1)
   expect pairs

@@ -1,8 +1,9 @@
 // Reads a whole recording, on all cores, to take several looks at its wires at once.
 import cores
 import ./edges { Edges }
+import ./format
 import ./jobs
-import ./piece { Piece, Wire }
+import ./piece { Piece, Wire, Wires }
 import ./recording { Recording }
 import ./track { Finding, Look, Track }
 
@@ -11,12 +12,29 @@ const fewest_pieces_per_section = 4
 // What the scans so far have found.
 pub type Findings { all: List<Finding> = [] }
 
+// Whether each finding counts every change on its wire just once.
+spec fn are_counted(findings: [Finding], contents: [u8], size: Size) -> Bool {
+  every finding in findings {
+    finding.survey.changes == format.changes_before(contents, finding.look.wire, size)
+  }
+}
+
+pub spec fn Findings.are_counted(self, contents: [u8], size: Size) -> Bool {
+  are_counted(@all, contents, size)
+}
+
 pub fn Findings.new() -> Findings { Findings {} }
 
 pub fn Findings.is_empty(self) -> Bool { @all.is_empty() }
 
 // Scans the recording, unless these looks have all been taken.
 pub fn Findings.take_looks(edit self, recording: Recording, looks: [Look]) {
+  claim every contents: List<u8> {
+    if succeeds and recording.holds(contents) and (old self).are_counted(contents, recording.size) {
+      @are_counted(contents, recording.size)
+    }
+  }
+
   var missing = List<Look>()
   for look in looks {
     if @find(look) is not none { continue }
@@ -32,6 +50,7 @@ pub fn Findings.take_looks(edit self, recording: Recording, looks: [Look]) {
 
 pub fn Findings.of(self, look: Look) -> read Finding {
   from self
+  claim result.look.wire == look.wire and @all.has(result)
 
   @find(look) else panic("a look is taken before it's used")
 }
@@ -49,36 +68,107 @@ fn Findings.find(self, look: Look) -> read Finding? {
 }
 
 fn scan(recording: Recording, take looks: List<Look>) -> List<Finding> {
+  claim every contents: List<u8> {
+    if succeeds and recording.holds(contents) { are_counted(result, contents, recording.size) }
+  }
+
   looks.sort_by(look => (look.wire, -look.glitch_limit))
 
   // Most wires have all of their first edges in the first piece, so no section need look for them.
-  var tracks = looks.map(look => Track(look))
-  first_end = min(recording.piece_size, recording.size)
-  if first_end > 1 { follow(edit tracks, recording, 1, first_end) }
-  blank = tracks.map(track => track.for_section())
-
-  bounds = section_bounds(recording, first_end, cores.count())
-  tracks = jobs.fold(
-    bounds.size - 1,
-    tracks,
-    section => {
-      var later = copy blank
-      follow(edit later, recording, bounds[section], bounds[section + 1])
-      later
-    },
-    (edit whole, take later) => {
-      for index, track in take later { whole[index].append(track) }
-    },
-  )
+  first =
+    follow(looks.map(look => Track(look)), recording, 0, min(recording.piece_size, recording.size))
+  bounds = section_bounds(recording, first.to, cores.count())
+  var whole = add_sections(first, recording, bounds)
 
   var findings = List<Finding>()
-  for track in take tracks { findings.push(track.finish()) }
+  spec tracks = whole.tracks
+  for index, track in take whole.tracks {
+    invariant findings.size == index and every done in 0..index {
+      findings[done].look == tracks[done].look
+        and findings[done].survey.changes == tracks[done].changes
+    }
+
+    findings.push(track.finish())
+  }
+
   findings
+}
+
+// Each look's track through the samples in from..to.
+type Stretch {
+  tracks: List<Track>,
+  from: Size,
+  to: Size,
+  is_seamless: ProofOnly<Bool> = proof_only(true),  // each part began where the one before ended
+}
+
+spec fn Stretch.is_counted(self, contents: [u8]) -> Bool {
+  opaque
+
+  every track in @tracks {
+    track.changes == format.changes_in(contents, track.look.wire, @from, @to)
+  }
+}
+
+fn Stretch.append(edit self, take later: Stretch) {
+  require have_same_looks(later.tracks, @tracks)
+
+  claim @from == old @from and @to == later.to
+  claim @is_seamless == (old @is_seamless and later.from == old @to)
+  claim every contents: List<u8> {
+    if @is_seamless and (old self).is_counted(contents) and later.is_counted(contents) {
+      @is_counted(contents)
+    }
+  }
+
+  @is_seamless = proof_only(@is_seamless and later.from == @to)
+  @to = later.to
+  for index, track in take later.tracks {
+    invariant have_same_looks(@tracks, old @tracks)
+    invariant every other in 0..@tracks.size {
+      @tracks[other].changes
+        == (old @tracks)[other].changes
+          + if other < index { (old later).tracks[other].changes } else { 0 }
+    }
+
+    @tracks[index].append(track)
+  }
+}
+
+fn add_sections(take first: Stretch, recording: Recording, bounds: [Size]) -> Stretch {
+  require bounds.size > 0, bounds[0] == first.to
+
+  // No sample is left out between two sections, or is in both.
+  claim if succeeds {
+    result.from == first.from and result.to == bounds[bounds.size - 1]
+  }
+
+  claim if succeeds and first.is_seamless { result.is_seamless }
+  claim every contents: List<u8> {
+    if succeeds
+        and recording.holds(contents)
+        and result.is_seamless
+        and first.is_counted(contents) {
+      result.is_counted(contents)
+    }
+  }
+
+  blank = first.tracks.map(track => track.for_section())
+  jobs.fold(
+    bounds.size - 1,
+    first,
+    section => follow(blank, recording, bounds[section], bounds[section + 1]),
+    (edit whole, take later) => whole.append(later),
+  )
 }
 
 // A section is one core's job. Each costs a little to set up, so they begin large, and shrink so
 // that the cores finish together.
 fn section_bounds(recording: Recording, from: Size, core_count: Int) -> List<Size> {
+  require from <= recording.size
+
+  claim result.size > 0 and result[0] == from and result[result.size - 1] == recording.size
+
   stride = recording.piece_size - 1
   var bounds: List<Size> = [from], end = from
   while end < recording.size {
@@ -90,27 +180,85 @@ fn section_bounds(recording: Recording, from: Size, core_count: Int) -> List<Siz
   bounds
 }
 
+fn have_same_looks(tracks: [Track], before: [Track]) -> Bool {
+  tracks.size == before.size
+    and every index in 0..tracks.size { tracks[index].look == before[index].look }
+}
+
 // The tracks are in order of their wires, and then from the highest glitch limit down.
-fn follow(edit tracks: [Track], recording: Recording, from: Size, to: Size) {
+fn follow(take tracks: List<Track>, recording: Recording, from: Size, to: Size) -> Stretch {
+  require from <= to
+  proved require every track in tracks { track.changes == 0 }
+
+  claim if succeeds {
+    result.is_seamless and result.from == from and result.to == to
+  }
+
+  claim every contents: List<u8> {
+    if succeeds and recording.holds(contents) { result.is_counted(contents) }
+  }
+
   looks = tracks.map(track => track.look)
   wanted = piece.set_of(looks.map(look => look.wire))
   with_falls = piece.set_of(looks.filter(look => look.needs_falls()).map(look => look.wire))
-  var buffer = Piece(), found = Edges(), scratch = List<u16>()
-  recording.each_piece(from, to, wanted, edit buffer, loaded => {
-    var found_on: Int? = none
-    for edit track in tracks {
-      wire = track.look.wire
-      stream = loaded.stream(wire) else continue
-
-      // A wire with no glitches has the same edges at any lower limit.
-      if found_on != wire or not found.is_clean() {
-        found.find(stream, track.look.glitch_limit, piece.has_wire(with_falls, wire))
-        found_on = wire
+  var loaded = Piece(), found = Edges(), scratch = List<u16>(), done = from
+  prove every track in tracks { has_bit(wanted, track.look.wire) }
+  while done < to {
+    invariant from <= done <= to and have_same_looks(tracks, old tracks)
+    invariant every contents: List<u8> {
+      if recording.holds(contents) {
+        every track in tracks {
+          track.changes == format.changes_in(contents, track.look.wire, from, done)
+        }
       }
-
-      track.add(loaded, stream, found, edit scratch)
     }
-  })
+
+    recording.load_changes(done, to, wanted, edit loaded)
+    add_piece(edit tracks, loaded, with_falls, edit found, edit scratch)
+    prove every contents: List<u8> {
+      if recording.holds(contents) { loaded.has_changes_of(contents, wanted) }
+    } by {
+      loaded.keeps_changes(contents, wanted)
+    }
+
+    done = loaded.end()
+  }
 
   for edit track in tracks { track.end_section() }
+  Stretch { tracks, from, to }
+}
+
+fn add_piece(
+  edit tracks: [Track],
+  loaded: Piece,
+  with_falls: Wires,
+  edit found: Edges,
+  edit scratch: List<u16>,
+) {
+  claim have_same_looks(tracks, old tracks)
+  claim every index, track in tracks {
+    track.changes == (old tracks)[index].changes + loaded.change_count(track.look.wire)
+  }
+
+  var found_on: Wire? = none
+  for index, edit track in tracks {
+    invariant if found_on is some(wire) { found.changes == loaded.change_count(wire) }
+    invariant have_same_looks(tracks, old tracks)
+    invariant every other in 0..tracks.size {
+      tracks[other].changes
+        == (old tracks)[other].changes
+          + if other < index { loaded.change_count(tracks[other].look.wire) } else { 0 }
+    }
+
+    wire = track.look.wire
+    stream = loaded.stream(wire) else continue
+
+    // A wire with no glitches has the same edges at any lower limit.
+    if found_on != wire or not found.is_clean() {
+      found.find(stream, track.look.glitch_limit, piece.has_wire(with_falls, wire))
+      found_on = wire
+    }
+
+    track.add(loaded, stream, found, edit scratch)
+  }
 }

@@ -145,7 +145,7 @@ pub fn Track.append(edit self, take later: Track) {
 
 // This is for the track of the whole recording.
 pub fn Track.finish(take self) -> Finding {
-  claim result.survey.changes == old @changes
+  claim result.survey.changes == old @changes and result.look == old @look
 
   @close()
   survey = Survey {

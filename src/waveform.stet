@@ -42,15 +42,16 @@ pub fn Window.traces(
 ) -> [Trace; wire_count] {
   require @end - @start <= columns * @step
 
-  var traces = [Trace {}; wire_count], is_first = true
-  recording.each_piece(@start, @end, wires, edit piece, loaded => {
+  var traces = [Trace {}; wire_count], done = @start
+  while done < @end {
+    recording.load_changes(done, @end, wires, edit piece)
     for wire, edit trace in traces {
-      if is_first and has_wire(loaded.sample(0), wire) { trace.ends_high = u64.max_value() }
-      if loaded.stream(wire) is some(stream) { @add_changes(edit trace, stream, loaded.start) }
+      if done == @start and has_wire(piece.sample(0), wire) { trace.ends_high = u64.max_value() }
+      if piece.stream(wire) is some(stream) { @add_changes(edit trace, stream, piece.start) }
     }
 
-    is_first = false
-  })
+    done = piece.end()
+  }
 
   traces
 }
