@@ -1,4 +1,6 @@
 // Keeps the samples at which a run of a clock's edges came, in little more than a bit for each.
+part proofs/edge_times
+
 import masks
 import cpu/simd512
 import ./positions { Positions }
@@ -17,7 +19,16 @@ pub type EdgeTimes {
   is_listed: List<u64>,  // a bit for the gap before each edge
   gaps: List<u8> = [],
   long_gaps: List<Size> = [],
+  pub readonly all: ProofOnly<List<Size>>,  // the times themselves
+  steps: ProofOnly<List<Size>>,
+  listed: ProofOnly<List<Size>>,  // the steps that have a bit
 }
+  claim @all.size == @size > 0 and @first == @all[0] and @last == @all[@size - 1]
+  claim are_steps(@steps, @all)
+  claim marks_new_steps(@is_listed, @steps)
+  claim are_marked_steps(@listed, @is_listed, @steps, @size)
+  claim every gap in @listed { 0 < gap <= @longest_gap }
+  claim are_stored(@listed, @gaps, @long_gaps)
 
 // Gathers times, which have to ascend.
 pub type Packer {
@@ -26,75 +37,202 @@ pub type Packer {
   last: Size = 0,
   gaps: List<u16> = [],  // the one before each edge, and then spare room
   long_gaps: List<Size> = [],
+  pub readonly all: ProofOnly<List<Size>> = proof_only([]),  // the times themselves
+  steps: ProofOnly<List<Size>> = proof_only([]),
+}
+  claim @all.size == @size <= @gaps.size and are_steps(@steps, @all)
+  claim if @size > 0 { @first == @all[0] and @last == @all[@size - 1] }
+  claim every index, step in @steps {
+    @gaps[index] == if step > 0xffff { long_gap } else { step }
+  }
+  claim @long_gaps == over(@steps, 0xffff)
+
+// A time's step is the gap before it. The first one's is 0.
+spec fn are_steps(steps: [Size], times: [Size]) -> Bool {
+  steps.size == times.size and (steps.size == 0 or steps[0] == 0) and every index in 1..times.size {
+    steps[index] > 0 and steps[index] == times[index] - times[index - 1]
+  }
+}
+
+spec fn over(gaps: [Size], limit: Int) -> [Size] { gaps.filter(gap => gap > limit) }
+
+spec fn is_marked(marks: [u64], index: Int) -> Bool {
+  0 <= index < 64 * marks.size and has_bit(marks[index / 64], index % 64)
+}
+
+spec fn marked_before(marks: [u64], end: Int) -> Int {
+  claim 0 <= result <= max(end, 0)
+
+  if end <= 0 {
+    0
+  } else {
+    marked_before(marks, end - 1) + Int(is_marked(marks, end - 1))
+  }
+}
+
+spec fn marks_new_steps(marks: [u64], steps: [Size]) -> Bool {
+  steps.size <= 64 * marks.size
+    and not is_marked(marks, 0)
+    and (every index in steps.size..64 * marks.size { not is_marked(marks, index) })
+    and every index in 1..steps.size {
+      is_marked(marks, index) or steps[index] == steps[index - 1] <= 0xffff
+    }
+}
+
+spec fn are_marked_steps(listed: [Size], marks: [u64], steps: [Size], end: Int) -> Bool {
+  end <= steps.size and listed.size == marked_before(marks, end) and every index in 0..end {
+    if is_marked(marks, index) {
+      marked_before(marks, index) < listed.size
+        and listed[marked_before(marks, index)] == steps[index]
+    }
+  }
+}
+
+spec fn are_stored(listed: [Size], gaps: [u8], long_gaps: [Size]) -> Bool {
+  gaps.size == listed.size and long_gaps == over(listed, 0xff) and every index, gap in listed {
+    gaps[index] == if gap > 0xff { long_gap } else { gap }
+  }
 }
 
 pub fn Packer.new() -> Packer { Packer {} }
 
 pub fn Packer.add(edit self, at: Size) {
-  @gaps.grow_to(@size + 1, 0)
-  @gaps[@size] = u16.of(at - @last) else long_gap
-  if @size == 0 {
-    @first = at
-    @gaps[0] = long_gap
-  } else if @gaps[@size] == long_gap {
-    @long_gaps.push(at - @last)
-  }
+  require @size == 0 or at > @last
 
-  @last = at
-  @size += 1
+  claim @all == old @all + [at]
+
+  step: Size = if @size == 0 { 0 } else { at - @last }
+  @gaps.grow_to(@size + 1, 0)
+  @gaps[@size] = u16.of(step) else long_gap
+  if step > 0xffff { @long_gaps.push(step) }
+  if @size == 0 { @first = at }
+  (@size, @last) = (@size + 1, at)
+  (@all, @steps) = (proof_only(@all + [at]), proof_only(@steps + [step]))
 }
 
 pub fn Packer.add_all(edit self, offset: Size, edges: Positions) {
+  require edges.ascend()
+
+  claim @all.size == (old @all).size + edges.size() and (old @all).is_prefix_of(@all)
+  claim every index in 0..edges.size() { @all[(old @size) + index] == offset + edges.at(index) }
+
   if edges.size() == 0 { return }
   @add(offset + edges.at(0))
   end = @size + edges.size() - 1
   @gaps.grow_to(end, 0)
   edges.measure_gaps(edit @gaps[@size..end])
-  (@size, @last) = (end, offset + edges.at(edges.size() - 1))
+  last: Size = offset + edges.at(edges.size() - 1)
+  spec added = edges.all()[1..].map(at => Size(min(offset + at, last)))
+  spec steps = @gaps[@size..end].map(gap => Size(gap))
+  prove over(steps, 0xffff) == []
+  (@all, @steps) = (proof_only(@all + added), proof_only(@steps + steps))
+  (@size, @last) = (end, last)
 }
 
 // Returns the times so far, and starts again.
 pub fn Packer.pack(edit self) -> EdgeTimes {
+  require @size > 0
+
+  claim result.all == old @all and @size == 0
+
   is_listed = mark_new_gaps(@gaps[..@size])
-  var gaps = List<u8>.filled(is_listed.sum(mask => mask.count_ones()), long_gap)
-  var long_gaps = List<Size>(), longest_gap: Size = 0, listed: Size = 0, long_ones: Size = 0
+  prove marks_new_steps(is_listed, @steps)
+  var gaps = List<u8>(), long_gaps = List<Size>(), longest_gap: Size = 0, long_ones: Size = 0
+  gaps.reserve_exact(is_listed.sum(mask => mask.count_ones()))
+  spec var listed = List<Size>()
+  spec var done = 0
   for block, mask in is_listed {
+    invariant 0 <= done <= 64 * block
+      and every index in done..64 * block { not is_marked(is_listed, index) }
+    invariant are_marked_steps(listed, is_listed, @steps, done)
+      and are_stored(listed, gaps, long_gaps)
+    invariant every gap in listed { 0 < gap <= longest_gap }
+    invariant long_ones == over(@steps[..done], 0xffff).size
+
     var unvisited = mask
     while unvisited != 0 {
-      var gap: Size = @gaps[64 * block + masks.first_set_bit(unvisited)]
+      invariant 0 <= done <= 64 * block + 64
+        and every index in done..64 * block { not is_marked(is_listed, index) }
+      invariant every k in 0..64 {
+        has_bit(unvisited, k) == (64 * block + k >= done and has_bit(mask, k))
+      }
+
+      invariant are_marked_steps(listed, is_listed, @steps, done)
+        and are_stored(listed, gaps, long_gaps)
+      invariant every gap in listed { 0 < gap <= longest_gap }
+      invariant long_ones == over(@steps[..done], 0xffff).size
+
+      index = 64 * block + masks.first_set_bit(unvisited)
       unvisited = masks.clear_first_set_bit(unvisited)
+      prove is_marked(is_listed, index) and done <= index
+      prove every skipped in done..index { not is_marked(is_listed, skipped) }
+      proof none_marked(is_listed, done, index)
+      proof none_long(@steps, 0xffff, done, index)
+      proof next_long(@steps, 0xffff, index)
+      var gap: Size = @gaps[index]
       if gap == long_gap {
         gap = @long_gaps[long_ones]
         long_ones += 1
       }
 
+      prove gap == @steps[index]
       longest_gap = max(longest_gap, gap)
-      if u8.of(gap) is some(short) { gaps[listed] = short } else { long_gaps.push(gap) }
-      listed += 1
+      gaps.push(u8.of(gap) else long_gap)
+      if gap > 0xff { long_gaps.push(gap) }
+      spec listed += [gap]
+      spec done += index + 1 - done
     }
+  }
+
+  proof none_marked(is_listed, done, @size)
+  packed = EdgeTimes {
+    size: @size,
+    first: @first,
+    last: @last,
+    longest_gap,
+    is_listed,
+    gaps,
+    long_gaps,
+    all: @all,
+    steps: @steps,
+    listed: proof_only(listed),
   }
 
   @long_gaps.clear()
-  size = replace(edit @size, 0)
-  EdgeTimes { size, first: @first, last: @last, longest_gap, is_listed, gaps, long_gaps }
+  (@size, @all, @steps) = (0, proof_only([]), proof_only([]))
+  packed
 }
 
 simd fn mark_new_gaps(gaps: [u16]) -> List<u64> {
+  claim result.size == gaps.size.ceil_div(64)
+  claim every index in 0..64 * result.size {
+    is_marked(result, index) == (0 < index < gaps.size and is_new(gaps[index - 1], gaps[index]))
+  }
+
   var marks = List.filled(gaps.size.ceil_div(64), u64(0))
   for block, edit mask in marks {
-    start = 64 * block
-    if start > 0 and start + 64 <= gaps.size {
-      near = gaps[start - 1..start + 64]
-      mask = masks.bitmask_x64(k => is_new(near[k], near[k + 1]))
-      continue
+    invariant every index in 0..64 * block {
+      is_marked(marks, index) == (0 < index < gaps.size and is_new(gaps[index - 1], gaps[index]))
     }
 
-    for index in max(start, 1)..min(start + 64, gaps.size) {
-      mask |= u64(is_new(gaps[index - 1], gaps[index])) << (index - start)
-    }
+    mask = mark_block(gaps, 64 * block)
   }
 
   marks
+}
+
+inline fn mark_block(gaps: [u16], start: Size) -> u64 {
+  claim every k in 0..64 {
+    has_bit(result, k)
+      == (0 < start + k < gaps.size and is_new(gaps[start + k - 1], gaps[start + k]))
+  }
+
+  if start > 0 and start + 64 <= gaps.size {
+    near = gaps[start - 1..start + 64]
+    return masks.bitmask_x64(k => is_new(near[k], near[k + 1]))
+  }
+
+  masks.bitmask_x64(k => 0 < start + k < gaps.size and is_new(gaps[start + k - 1], gaps[start + k]))
 }
 
 inline fn is_new(before: u16, gap: u16) -> Bool { (gap != before) | (gap == long_gap) }

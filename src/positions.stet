@@ -24,13 +24,32 @@ pub data Positions { bytes: [u8] }
 pub inline fn Positions.size(self) -> Size { @bytes.size / position_bytes }
 pub inline fn Positions.at(self, index: Size) -> u16 { @bytes.load_le16(position_bytes * index) }
 
+pub spec fn Positions.all(self) -> [Int] {
+  range_list(0, @bytes.size / 2).map(index => @bytes[2 * index] + 256 * @bytes[2 * index + 1])
+}
+
 pub inline fn Positions.slice(self, from: Size, to: Size) -> Positions {
   Positions { bytes: @bytes[position_bytes * from..position_bytes * to] }
+}
+
+pub simd fn Positions.ascend(self) -> Bool {
+  claim if result {
+    every i in 1..@size() { @at(i - 1) < @at(i) }
+  }
+
+  simd512.enable()
+  for i in 1..@size() {
+    if @at(i - 1) >= @at(i) { return false }
+  }
+
+  true
 }
 
 // Writes the distance from each position to the next.
 pub simd fn Positions.measure_gaps(self, edit gaps: [u16]) {
   require @size() == gaps.size + 1
+
+  claim every i, gap in gaps { gap == distance(@at(i), @at(i + 1)) }
 
   simd512.enable()
   for i in 0..gaps.size { gaps[i] = distance(@at(i), @at(i + 1)) }

@@ -75,10 +75,9 @@ fn scan(recording: Recording, take looks: List<Look>) -> List<Finding> {
   looks.sort_by(look => (look.wire, -look.glitch_limit))
 
   // Most wires have all of their first edges in the first piece, so no section need look for them.
-  first =
-    follow(looks.map(look => Track(look)), recording, 0, min(recording.piece_size, recording.size))
-  bounds = section_bounds(recording, first.to, cores.count())
-  var whole = add_sections(first, recording, bounds)
+  bounds = section_bounds(recording, cores.count())
+  first = follow(looks.map(look => Track(look)), recording, bounds, 0)
+  var whole = add_later_sections(first, recording, bounds)
 
   var findings = List<Finding>()
   spec tracks = whole.tracks
@@ -94,7 +93,7 @@ fn scan(recording: Recording, take looks: List<Look>) -> List<Finding> {
   findings
 }
 
-// Each look's track through the samples in from..to.
+// Each look's track through the sections in from..to.
 type Stretch {
   tracks: List<Track>,
   from: Size,
@@ -102,11 +101,11 @@ type Stretch {
   is_seamless: ProofOnly<Bool> = proof_only(true),  // each part began where the one before ended
 }
 
-spec fn Stretch.is_counted(self, contents: [u8]) -> Bool {
+spec fn Stretch.is_counted(self, contents: [u8], bounds: [Size]) -> Bool {
   opaque
 
-  every track in @tracks {
-    track.changes == format.changes_in(contents, track.look.wire, @from, @to)
+  @from < bounds.size and @to < bounds.size and every track in @tracks {
+    track.changes == format.changes_in(contents, track.look.wire, bounds[@from], bounds[@to])
   }
 }
 
@@ -116,8 +115,12 @@ fn Stretch.append(edit self, take later: Stretch) {
   claim @from == old @from and @to == later.to
   claim @is_seamless == (old @is_seamless and later.from == old @to)
   claim every contents: List<u8> {
-    if @is_seamless and (old self).is_counted(contents) and later.is_counted(contents) {
-      @is_counted(contents)
+    every bounds: List<Size> {
+      if @is_seamless
+          and (old self).is_counted(contents, bounds)
+          and later.is_counted(contents, bounds) {
+        @is_counted(contents, bounds)
+      }
     }
   }
 
@@ -135,42 +138,37 @@ fn Stretch.append(edit self, take later: Stretch) {
   }
 }
 
-fn add_sections(take first: Stretch, recording: Recording, bounds: [Size]) -> Stretch {
-  require bounds.size > 0, bounds[0] == first.to
+fn add_later_sections(take first: Stretch, recording: Recording, bounds: [Size]) -> Stretch {
+  require bounds.size > 1, first.to == 1
 
-  // No sample is left out between two sections, or is in both.
-  claim if succeeds {
-    result.from == first.from and result.to == bounds[bounds.size - 1]
-  }
-
+  // Each section is added just once, and in order.
+  claim if succeeds { result.from == first.from and result.to == bounds.size - 1 }
   claim if succeeds and first.is_seamless { result.is_seamless }
   claim every contents: List<u8> {
     if succeeds
         and recording.holds(contents)
         and result.is_seamless
-        and first.is_counted(contents) {
-      result.is_counted(contents)
+        and first.is_counted(contents, bounds) {
+      result.is_counted(contents, bounds)
     }
   }
 
   blank = first.tracks.map(track => track.for_section())
   jobs.fold(
-    bounds.size - 1,
+    bounds.size - 2,
     first,
-    section => follow(blank, recording, bounds[section], bounds[section + 1]),
+    job => follow(blank, recording, bounds, job + 1),
     (edit whole, take later) => whole.append(later),
   )
 }
 
-// A section is one core's job. Each costs a little to set up, so they begin large, and shrink so
-// that the cores finish together.
-fn section_bounds(recording: Recording, from: Size, core_count: Int) -> List<Size> {
-  require from <= recording.size
-
-  claim result.size > 0 and result[0] == from and result[result.size - 1] == recording.size
+// A section is one core's job. Each costs a little to set up, so after the first, which is one
+// piece, they begin large, and shrink so that the cores finish together.
+fn section_bounds(recording: Recording, core_count: Int) -> List<Size> {
+  claim result.size > 1 and result[0] == 0 and result[result.size - 1] == recording.size
 
   stride = recording.piece_size - 1
-  var bounds: List<Size> = [from], end = from
+  var end = min(recording.piece_size, recording.size), bounds: List<Size> = [0, end]
   while end < recording.size {
     pieces = max((recording.size - end) / stride / (2 * core_count), fewest_pieces_per_section)
     end = min(end + pieces * stride, recording.size)
@@ -186,18 +184,24 @@ fn have_same_looks(tracks: [Track], before: [Track]) -> Bool {
 }
 
 // The tracks are in order of their wires, and then from the highest glitch limit down.
-fn follow(take tracks: List<Track>, recording: Recording, from: Size, to: Size) -> Stretch {
-  require from <= to
+fn follow(
+  take tracks: List<Track>,
+  recording: Recording,
+  bounds: [Size],
+  section: Size,
+) -> Stretch {
+  require section + 1 < bounds.size, bounds[section] <= bounds[section + 1]
   proved require every track in tracks { track.changes == 0 }
 
   claim if succeeds {
-    result.is_seamless and result.from == from and result.to == to
+    result.is_seamless and result.from == section and result.to == section + 1
   }
 
   claim every contents: List<u8> {
-    if succeeds and recording.holds(contents) { result.is_counted(contents) }
+    if succeeds and recording.holds(contents) { result.is_counted(contents, bounds) }
   }
 
+  (from, to) = (bounds[section], bounds[section + 1])
   looks = tracks.map(track => track.look)
   wanted = piece.set_of(looks.map(look => look.wire))
   with_falls = piece.set_of(looks.filter(look => look.needs_falls()).map(look => look.wire))
@@ -225,7 +229,7 @@ fn follow(take tracks: List<Track>, recording: Recording, from: Size, to: Size) 
   }
 
   for edit track in tracks { track.end_section() }
-  Stretch { tracks, from, to }
+  Stretch { tracks, from: section, to: section + 1 }
 }
 
 fn add_piece(
