@@ -241,53 +241,124 @@ inline fn is_new(before: u16, gap: u16) -> Bool { (gap != before) | (gap == long
 pub simd fn EdgeTimes.unpack(self, count: Size, edit times: List<Size>) {
   require count <= @size
 
-  // The first edge has no gap before it, and so takes the 0.
-  var gaps = List<Size>.filled(1 + min(count + run_size, @gaps.size), 0), long_ones: Size = 0
-  for index in 1..gaps.size {
-    gap = @gaps[index - 1]
-    gaps[index] = if gap == long_gap { @long_gaps[long_ones] } else { gap }
-    long_ones += Int(gap == long_gap)
-  }
+  claim times == old times + @all[..count]
 
+  gaps = @widened_gaps(min(count + run_size, @gaps.size))
   simd512.enable()
-  end = times.size + count
+  start = times.size
   var at = @first, listed: Size = 0
   for index in 0..count.ceil_div(run_size) {
+    invariant times.size == start + 8 * index and @has_unpacked(times, old times, at, listed)
+
     mask = (@is_listed[index / 8] >> (index % 8 * run_size)) & 0xff
+    prove every k in 0..8 { has_bit(mask, k) == is_marked(@is_listed, 8 * index + k) } by {
+      byte_of_marks(@is_listed, index, k)
+    }
+
     if mask == 0 {
       gap = gaps[listed]
       var run: [Size; run_size] = [0; run_size]
       for k in 0..run_size { run[k] = at + (k + 1) * gap }
+      proof @repeats_step(8 * index, 8, gaps, at)
+      proof none_marked(@is_listed, 8 * index, 8 * index + 8)
       at += run_size * gap
       times.extend(run)
       continue
     }
 
     for k in 0..run_size {
+      invariant times.size == start + 8 * index + k and @has_unpacked(times, old times, at, listed)
+
       listed += Int((mask >> k) & 1)
+      prove listed == marked_before(@is_listed, 8 * index + k + 1)
+      prove if 8 * index + k < @size {
+        @steps[8 * index + k] == (gaps.get(listed) else @steps[8 * index + k])
+      } by {
+        @step_is_listed(8 * index + k)
+      }
+
       at += gaps[listed]
       times.push(at)
     }
   }
 
-  times.truncate(end)
+  times.truncate(start + count)
+}
+
+// Returns the first `count` listed gaps, after a 0 for the first edge, which has no gap before it.
+inline fn EdgeTimes.widened_gaps(self, count: Size) -> List<Size> {
+  require count <= @gaps.size
+
+  claim @are_widened(result)
+
+  var gaps = List<Size>.filled(1 + count, 0), long_ones: Size = 0
+  for index in 0..count {
+    invariant long_ones == over(@listed[..index], 0xff).size
+    invariant gaps.size == 1 + count
+      and gaps[0] == 0
+      and every done in 1..index + 1 { gaps[done] == @listed[done - 1] }
+
+    proof next_long(@listed, 0xff, index)
+    gap = @gaps[index]
+    gaps[index + 1] = if gap == long_gap { @long_gaps[long_ones] } else { gap }
+    long_ones += Int(gap == long_gap)
+  }
+
+  gaps
 }
 
 // Counts the edges after the last gap that's longer than the limit, if there is one.
 pub fn EdgeTimes.count_after_pause(self, limit: Size) -> Size? {
-  if @longest_gap <= limit { return none }
+  claim if result is some(count) {
+    0 < count < @size and @all[@size - count] - @all[@size - count - 1] > limit
+  }
+
+  claim every index in @size - (result else @size) + 1..@size {
+    @all[index] - @all[index - 1] <= limit
+  }
+
+  if @longest_gap <= limit {
+    prove every index in 0..@size { @steps[index] <= limit } by { @step_is_listed(index) }
+    return none
+  }
 
   var listed = @gaps.size, long_ones = @long_gaps.size, run_end = @size
   for block, mask in reverse @is_listed {
+    invariant 0 < run_end <= @size
+      and every index in 64 * block..run_end { not is_marked(@is_listed, index) }
+    invariant run_end >= min(64 * block, @size)
+    invariant listed == marked_before(@is_listed, run_end)
+      and 0 <= listed <= @listed.size
+      and long_ones == over(@listed[..listed], 0xff).size
+    invariant every index in run_end..@size { @steps[index] <= limit }
+
     var unvisited = mask
     while unvisited != 0 {
+      invariant 0 < run_end <= @size
+        and every index in 64 * block + 64..run_end { not is_marked(@is_listed, index) }
+      invariant run_end >= min(64 * block, @size)
+      invariant every k in 0..64 {
+        has_bit(unvisited, k) == (64 * block + k < run_end and has_bit(mask, k))
+      }
+
+      invariant listed == marked_before(@is_listed, run_end)
+        and 0 <= listed <= @listed.size
+        and long_ones == over(@listed[..listed], 0xff).size
+      invariant every index in run_end..@size { @steps[index] <= limit }
+
+      bit = unvisited.bit_width() - 1
+      proof highest_bit(unvisited)
+      prove is_marked(@is_listed, 64 * block + bit) and 64 * block + bit < run_end
+      prove every index in 64 * block + bit + 1..run_end { not is_marked(@is_listed, index) }
+      proof @run_of_steps(64 * block + bit, run_end)
       listed -= 1
+      proof next_long(@listed, 0xff, listed)
       is_long = @gaps[listed] == long_gap
       long_ones -= Int(is_long)
       gap: Size = if is_long { @long_gaps[long_ones] } else { @gaps[listed] }
+      prove gap == @listed[listed]
       if gap > limit { return @size - run_end + 1 }
 
-      bit = unvisited.bit_width() - 1
       unvisited ^= u64(1) << bit
       run_end = 64 * block + bit
     }

@@ -31,3 +31,90 @@ proof fn none_marked(marks: [u64], from: Size, to: Size) {
 
   if to > from { none_marked(marks, from, to - 1) }
 }
+
+proof fn marked_before_grows(marks: [u64], from: Int, to: Int) {
+  require from <= to
+  claim marked_before(marks, from) <= marked_before(marks, to)
+  decreases to - from
+
+  if to > from { marked_before_grows(marks, from, to - 1) }
+}
+
+// The last listed gap up to an edge is that edge's step.
+proof fn EdgeTimes.step_is_listed(self, index: Size) {
+  require index < @size
+  claim marked_before(@is_listed, index + 1) <= @listed.size
+  claim @steps[index]
+    == if index == 0 {
+      0
+    } else {
+      @listed.get(marked_before(@is_listed, index + 1) - 1) else -1
+    }
+
+  marked_before_grows(@is_listed, index + 1, @size)
+  if index > 0 { @step_is_listed(index - 1) }
+}
+
+// A listed gap is the step of each edge up to the next listed one.
+proof fn EdgeTimes.run_of_steps(self, from: Size, to: Size) {
+  require from < to <= @size, is_marked(@is_listed, from)
+  require every index in from + 1..to { not is_marked(@is_listed, index) }
+  claim marked_before(@is_listed, to) == marked_before(@is_listed, from) + 1
+  claim every index in from..to { @steps[index] == @listed[marked_before(@is_listed, from)] }
+
+  if to > from + 1 { @run_of_steps(from, to - 1) }
+}
+
+spec fn EdgeTimes.are_widened(self, gaps: [Size]) -> Bool {
+  0 < gaps.size <= @listed.size + 1
+    and gaps[0] == 0
+    and every index in 1..gaps.size { gaps[index] == @listed[index - 1] }
+}
+
+// How far `unpack` has got. What it adds after the last edge is junk.
+spec fn EdgeTimes.has_unpacked(self, times: [Size], before: [Size], at: Int, listed: Int) -> Bool {
+  count = times.size - before.size
+  count >= 0
+    and listed == marked_before(@is_listed, count)
+    and (count > @size or at == @all[max(count - 1, 0)])
+    and (every index in 0..before.size { times[index] == before[index] })
+    and every index in before.size..before.size + min(count, @size) {
+      times[index] == @all[index - before.size]
+    }
+}
+
+proof fn EdgeTimes.repeats_step(self, from: Size, count: Size, gaps: [Size], at: Int) {
+  require @are_widened(gaps), marked_before(@is_listed, from) < gaps.size
+  require from < @size, at == @all[max(from - 1, 0)], count == 8
+  require every index in from..from + 8 { not is_marked(@is_listed, index) }
+  claim every k in 0..8 {
+    if from + k < @size {
+      @all[from + k] == at + (k + 1) * gaps[marked_before(@is_listed, from)]
+    }
+  }
+
+  prove every index in from..min(from + 8, @size) {
+    @steps[index] == gaps[marked_before(@is_listed, from)]
+  } by {
+    @step_is_listed(index)
+    none_marked(@is_listed, from, index + 1)
+  }
+}
+
+proof fn byte_of_marks(marks: [u64], index: Size, k: Int) {
+  require index / 8 < marks.size, 0 <= k < 8
+  claim has_bit((marks[index / 8] >> (index % 8 * 8)) & 0xff, k) == is_marked(marks, 8 * index + k)
+}
+
+proof fn highest_bit(mask: u64) {
+  require mask != 0
+  claim has_bit(mask, mask.bit_width() - 1)
+  claim every k in 0..64 {
+    if has_bit(mask, k) { k < mask.bit_width() }
+  }
+
+  claim every k in 0..64 {
+    has_bit(mask ^ (u64(1) << (mask.bit_width() - 1)), k)
+      == (has_bit(mask, k) and k < mask.bit_width() - 1)
+  }
+}
