@@ -18,6 +18,10 @@ pub type Batch {
   blocks: List<u64>,  // one changing wire's after another's
 }
 
+pub spec fn edges_of(batches: [Frozen<Batch>]) -> [Size] {
+  batches.flat_map(batch => batch.times.all)
+}
+
 // Gathers edges into batches.
 pub type Recorder {
   wires: Wires,
@@ -27,15 +31,28 @@ pub type Recorder {
   transposed: Piece = Piece(),
 }
 
-pub fn Recorder.new(wires: Wires) -> Recorder { Recorder { wires } }
+// All the edges that it has been given, in order.
+pub spec fn Recorder.edges(self) -> [Size] { edges_of(@batches) + @times.all }
+
+pub fn Recorder.new(wires: Wires) -> Recorder {
+  claim result.edges() == []
+
+  Recorder { wires }
+}
 
 pub fn Recorder.add(edit self, at: Size, sample: Wires) {
+  claim @edges() == (old self).edges() + [at]
+
   @make_room(1)
   @samples.store_le16(sample_bytes * @times.size, sample)
   @times.add(at)
 }
 
 pub fn Recorder.add_all(edit self, source: Piece, edges: Positions) {
+  spec before = (old self).edges()
+  claim @edges().size == before.size + edges.size() and before.is_prefix_of(@edges())
+  claim every i in 0..edges.size() { @edges()[before.size + i] == source.start + edges.at(i) }
+
   @make_room(edges.size())
   from = sample_bytes * @times.size
   gather(source.bytes, edges, edit @samples[from..from + sample_bytes * edges.size()])
@@ -68,6 +85,8 @@ fn gather(source: [u8], edges: Positions, edit samples: [u8]) {
 inline fn sample_at(source: [u8], at: Size) -> Wires { source.load_le16(sample_bytes * at) }
 
 fn Recorder.end_batch(edit self) {
+  claim @edges() == (old self).edges() and @times.size == 0
+
   size = @times.size
   if size == 0 { return }
 
@@ -87,16 +106,22 @@ fn Recorder.end_batch(edit self) {
 
 // Puts the edges that are waiting in a batch, and frees the room that they took.
 pub fn Recorder.flush(edit self) {
+  claim @edges() == (old self).edges()
+
   @end_batch()
   (@times, @samples, @transposed) = (Packer(), [], Piece())
 }
 
 pub fn Recorder.append(edit self, take later: Recorder) {
+  claim @edges() == (old self).edges() + later.edges()
+
   @end_batch()
   @batches.append(later.finish())
 }
 
 pub fn Recorder.finish(take self) -> List<Frozen<Batch>> {
+  claim edges_of(result) == (old self).edges()
+
   @end_batch()
   take @batches
 }
@@ -109,10 +134,15 @@ pub type Excerpt { pub readonly edges: List<Size> = [], rows: List<Row> = [] }
 
 // Unpacks `count` edges from the start of the batches, or all that they have.
 pub fn excerpt(batches: [Frozen<Batch>], count: Size, wires: [Wire]) -> Excerpt {
+  claim result.edges == edges_of(batches).first_items(count)
+
   var excerpt = Excerpt {}
   excerpt.edges.reserve_exact(count + edge_times.run_size)
   excerpt.rows.grow_to(count / block_size + 2, [0; wire_count])
-  for batch in batches {
+  for index, batch in batches {
+    invariant excerpt.edges == edges_of(batches[..index]).first_items(count)
+
+    proof split_batches(batches, index)
     if excerpt.edges.size == count { break }
     excerpt.append(batch.value, min(batch.times.size, count - excerpt.edges.size), wires)
   }
@@ -120,7 +150,18 @@ pub fn excerpt(batches: [Frozen<Batch>], count: Size, wires: [Wire]) -> Excerpt 
   excerpt
 }
 
+pub proof fn split_batches(batches: [Frozen<Batch>], index: Size) {
+  require index <= batches.size
+  claim edges_of(batches) == edges_of(batches[..index]) + edges_of(batches[index..])
+  claim if index < batches.size {
+    edges_of(batches[..index + 1]) == edges_of(batches[..index]) + batches[index].times.all
+      and edges_of(batches[index..]) == batches[index].times.all + edges_of(batches[index + 1..])
+  }
+}
+
 fn Excerpt.append(edit self, batch: Batch, count: Size, wires: [Wire]) {
+  claim count <= batch.times.size and @edges == old @edges + batch.times.all[..count]
+
   start = @edges.size
   batch.times.unpack(count, edit @edges)
 
