@@ -3,7 +3,7 @@ import ./analysis { Analysis }
 import ./piece { Wire }
 import ./glitches { Cursor }
 import ./transitions { Transition }
-import ./words { Cut, Place, Run, WordSize, Words }
+import ./words { Cut, Run, WordSize, Words }
 
 pub type Fault = glitch(Wire, Transition) | incomplete(IncompleteWord)
 
@@ -15,13 +15,13 @@ pub data IncompleteWord {
   whole_before: Size,  // the whole words between the last pause and this one
 }
 
-pub fn IncompleteWord.at_end_of(run: Run, place: Place, word_size: WordSize) -> IncompleteWord? {
+pub fn IncompleteWord.at_end_of(run: Run, word_size: WordSize) -> IncompleteWord? {
   IncompleteWord {
     first: try run.leftover.first(),
     last: try run.leftover.last(),
     bits: run.leftover.size,
     cut_by: run.cut_by,
-    whole_before: place.whole_before + run.whole.size / word_size,
+    whole_before: run.whole_before + run.whole.size / word_size,
   }
 }
 
@@ -77,10 +77,8 @@ pub fn each_fault<E>(analysis: Analysis, kept: [Kept], visit: fn(Fault) fails E)
 
 fn incomplete_words(all: Words, batch: Size) -> List<IncompleteWord> {
   var found = List<IncompleteWord>()
-  all.each_in(batch, [], (run, place) => {
-    if IncompleteWord.at_end_of(run, place, all.framing.word_size) is some(word) {
-      found.push(word)
-    }
+  all.each_in(batch, [], (run, _) => {
+    if IncompleteWord.at_end_of(run, all.framing.word_size) is some(word) { found.push(word) }
   })
 
   found

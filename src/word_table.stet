@@ -1,11 +1,11 @@
 // Prints the words, with a row for each and a column for each data wire.
 import ./analysis { Analysis, Bus }
-import ./clocked { Row, edges_per_batch }
+import ./clocked { Excerpt, Row, edges_per_batch }
 import ./faults { IncompleteWord, Kept, WireGlitches }
 import ./jobs
 import ./output
 import ./piece { wire_count }
-import ./words { BitOrder, Place, Run, WordSize }
+import ./words { BitOrder, Run, WordSize }
 
 const min_time_width = "sample".size
 const min_value_width = "wire 15".size
@@ -119,7 +119,7 @@ fn add_batch(
   var glitches = faults.glitches_on(bus.data + [bus.clock], analysis, times.first)
   var next_glitch = faults.next_glitch_at(glitches), stamp = Stamp.of(times.first, layout)
   var incomplete = List<IncompleteWord>()
-  bus.words.each_in(batch, bus.data, (run, place) => {
+  bus.words.each_in(batch, bus.data, (run, excerpt) => {
     tally.whole += run.whole.size / size
     var done: Size = 0
     while done < run.whole.size {
@@ -131,7 +131,7 @@ fn add_batch(
       }
 
       end = min(max(untouched.round_down(size), done) + size, run.whole.size)
-      add_rows(edit text, layout, edit stamp, run, place, done, end, size, bus.order)
+      add_rows(edit text, layout, edit stamp, run, excerpt, done, end, size, bus.order)
       if untouched < end {
         next_glitch = mark_glitches(edit text, edit glitches, run.whole[end - size..end])
       }
@@ -139,10 +139,10 @@ fn add_batch(
       done = end
     }
 
-    word = IncompleteWord.at_end_of(run, place, size) else return
+    word = IncompleteWord.at_end_of(run, size) else return
     incomplete.push(word)
     text.extend("{word.first}".pad_start(layout.time))
-    text.extend("  incomplete: {bits_that_came(bus, run, place)}\n")
+    text.extend("  incomplete: {bits_that_came(bus, run, excerpt)}\n")
     next_glitch = mark_glitches(edit text, edit glitches, run.leftover)
   })
 
@@ -168,7 +168,7 @@ simd fn add_rows(
   layout: Layout,
   edit stamp: Stamp,
   run: Run,
-  place: Place,
+  excerpt: Excerpt,
   from: Size,
   to: Size,
   size: WordSize,
@@ -181,7 +181,7 @@ simd fn add_rows(
   for at in from..to by size {
     edit row = bytes[start..start + row_reach]
     put_time(edit row, layout, edit stamp, run.whole[at])
-    values = run.values(place, at, size, order)
+    values = run.values(excerpt, at, size, order)
     if layout.digits == 2 {
       put_bytes(edit row, layout, values)
     } else {
@@ -259,9 +259,9 @@ fn put_decimal(edit cell: [u8], number: Size) {
 }
 
 // These stay out of the columns, and in binary, so that nobody takes them for a word's value.
-fn bits_that_came(bus: Bus, run: Run, place: Place) -> Text {
+fn bits_that_came(bus: Bus, run: Run, excerpt: Excerpt) -> Text {
   var text = "{run.leftover.size} of {bus.words.framing.word_size} bits"
-  bits = run.leftover_bits(place)
+  bits = run.leftover_bits(excerpt)
   for column, wire in bus.data { text.add(", {bits[column]} on wire {wire}") }
   text
 }

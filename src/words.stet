@@ -1,6 +1,8 @@
 // Groups a clock's edges into words, and reads the data bits at those edges.
+part proofs/words
+
 import cpu/simd512
-import ./clocked { Batch, Excerpt, Row }
+import ./clocked { Batch, Excerpt, Row, edges_of }
 import ./edge_times { EdgeTimes }
 import ./piece { Wire, wire_count }
 
@@ -16,24 +18,67 @@ pub data Framing {
 
 pub fn Framing.is_pause(self, from: Size, to: Size) -> Bool { to - from > @longest_gap }
 
+// These define the words for the claims. They go through all of a recording's edges one at a time,
+// knowing nothing of batches or runs.
+
+// Whether a pause, or an end of the recording, comes just before this edge.
+spec fn Framing.is_break(self, edges: [Size], index: Int) -> Bool {
+  index <= 0 or index >= edges.size or edges[index] - edges[index - 1] > @longest_gap
+}
+
+spec fn Framing.is_unbroken(self, edges: [Size], from: Int, to: Int) -> Bool {
+  every index in from + 1..to { not @is_break(edges, index) }
+}
+
+spec fn Framing.place_in_burst(self, edges: [Size], index: Int) -> Int {
+  claim 0 <= result <= max(index, 0)
+
+  if @is_break(edges, index) { 0 } else { @place_in_burst(edges, index - 1) + 1 }
+}
+
+spec fn Framing.starts_word(self, edges: [Size], index: Int) -> Bool {
+  @place_in_burst(edges, index) % @word_size == 0
+}
+
+spec fn Framing.is_cut_short(self, edges: [Size], start: Int) -> Bool {
+  not @is_unbroken(edges, start, start + @word_size)
+}
+
+spec fn Framing.next_word(self, edges: [Size], from: Int) -> Int {
+  decreases edges.size - from
+
+  if from >= edges.size or @starts_word(edges, from) { from } else { @next_word(edges, from + 1) }
+}
+
 pub type Cut = pause | end_of_recording
 
 // Some words with no pause among them. A word is the samples at which its bits were clocked in, so
 // it serves for every data wire.
 pub type Run {
-  pub readonly whole: [Size],     // the edges of the whole words
-  pub readonly leftover: [Size],  // those of an incomplete word after them, if there is one
-  pub readonly cut_by: Cut,       // what left that word incomplete
+  index: Size,                      // where it begins in its excerpt's edges
+  pub readonly whole_before: Size,  // the words before it in its burst
+  pub readonly whole: [Size],       // the edges of the whole words
+  pub readonly leftover: [Size],    // those of an incomplete word after them, if there is one
+  pub readonly cut_by: Cut,         // what left that word incomplete
 }
 
-// Where a run begins: in an excerpt's edges, and in its burst.
-pub data Place { excerpt: read Excerpt, index: Size, whole_before: Size }
+spec fn Run.size(self) -> Int { @whole.size + @leftover.size }
+
+// Whether a word begins at every word's size from the run's start, and is left over, with no value,
+// just if it's cut short.
+spec fn Run.has_words_of(self, edges: [Size], start: Int, framing: Framing) -> Bool {
+  every at in 0..@size() {
+    framing.starts_word(edges, start + at) == (at % framing.word_size == 0)
+      and (at % framing.word_size != 0
+        or framing.is_cut_short(edges, start + at) == (at >= @whole.size))
+  }
+}
 
 // Returns the value on each wire of the word that begins at `whole[at]`.
-pub inline fn Run.values(self, place: Place, at: Size, size: WordSize, order: BitOrder) -> Row {
+pub inline fn Run.values(self, excerpt: Excerpt, at: Size, size: WordSize, order: BitOrder) -> Row {
   require at + size <= @whole.size
 
-  var values = place.excerpt.bits(place.index + at, size)
+  var values = excerpt.bits(@index + at, size)
   if order == :lsb_first {
     for k in 0..wire_count { values[k] = values[k].reverse_bits() >> (64 - size) }
   }
@@ -42,9 +87,9 @@ pub inline fn Run.values(self, place: Place, at: Size, size: WordSize, order: Bi
 }
 
 // An incomplete word has no value, only bits. Returns each wire's as they came, as in "101".
-pub fn Run.leftover_bits(self, place: Place) -> List<Text> {
+pub fn Run.leftover_bits(self, excerpt: Excerpt) -> List<Text> {
   count = @leftover.size
-  place.excerpt.bits(place.index + @whole.size, count).map(bits => bits.to_radix(2, count))
+  excerpt.bits(@index + @whole.size, count).map(bits => bits.to_radix(2, count))
 }
 
 // A recording's words, which can be read a batch at a time, in any order.
@@ -54,14 +99,48 @@ pub type Words {
   carried: List<Size>,  // how many edges each batch's first burst had in earlier batches
   recording_size: Size,
 }
+  claim are_carried(@carried, @batches, @framing) and @carried.size == @batches.size
+
+spec fn edges_before(batches: [Frozen<Batch>], batch: Int) -> Int {
+  if 0 <= batch <= batches.size { edges_of(batches[..batch]).size } else { 0 }
+}
+
+spec fn are_carried(carried: [Size], batches: [Frozen<Batch>], framing: Framing) -> Bool {
+  every batch, count in carried {
+    count == framing.place_in_burst(edges_of(batches), edges_before(batches, batch))
+  }
+}
 
 pub fn of(take batches: List<Frozen<Batch>>, framing: Framing, recording_size: Size) -> Words {
+  claim result.batches == batches
+    and result.framing == framing
+    and result.recording_size == recording_size
+
+  spec edges = edges_of(batches)
   var carried = List<Size>(), in_burst: Size = 0, previous_edge: Size = 0
-  for batch in batches {
+  for index, batch in batches {
+    invariant carried.size == index and are_carried(carried, batches, framing)
+    invariant if index == 0 {
+      in_burst == 0
+    } else {
+      0 < edges_before(batches, index) <= edges.size
+        and previous_edge == edges[edges_before(batches, index) - 1]
+        and in_burst == framing.place_in_burst(edges, edges_before(batches, index) - 1) + 1
+    }
+
     times = batch.times
+    spec start = edges_before(batches, index)
+    spec end = start + times.size
+    proof clocked.split_batches(batches, index)
+    prove end <= edges.size
+      and end == edges_before(batches, index + 1)
+      and every at in start..end { edges[at] == times.all[at - start] }
     if framing.is_pause(previous_edge, times.first) { in_burst = 0 }
+    prove in_burst == framing.place_in_burst(edges, start)
     carried.push(in_burst)
-    in_burst = times.count_after_pause(framing.longest_gap) else (in_burst + times.size)
+    after_pause = times.count_after_pause(framing.longest_gap)
+    proof framing.counts_on(edges, end - (after_pause else times.size), end - 1)
+    in_burst = after_pause else (in_burst + times.size)
     previous_edge = times.last
   }
 
@@ -73,24 +152,151 @@ pub fn Words.batch_count(self) -> Size { @batches.size }
 pub fn Words.times_in(self, batch: Size) -> read EdgeTimes { @batches[batch].times }
 
 // Visits in order the words that begin in a batch. The last may end in a later one.
-pub inline fn Words.each_in<E>(self, batch: Size, wires: [Wire], visit: fn(Run, Place) fails E) {
+pub inline fn Words.each_in<E>(self, batch: Size, wires: [Wire], visit: fn(Run, Excerpt) fails E) {
+  excerpt = @excerpt_for(batch, wires)
+  for run in @runs_in(batch, excerpt.edges) { visit(run, excerpt) }
+}
+
+// Whether these are a batch's edges, and enough of the later ones to finish any word.
+spec fn Words.are_edges_for(self, batch: Size, edges: [Size]) -> Bool {
+  all = edges_of(@batches)
+  start = edges_before(@batches, batch)
+  batch < @batches.size
+    and edges_before(@batches, batch + 1) == start + @batches[batch].times.size <= all.size
+    and edges.size == min(@batches[batch].times.size + @framing.word_size - 1, all.size - start)
+    and edges == all[start..start + edges.size]
+}
+
+fn Words.excerpt_for(self, batch: Size, wires: [Wire]) -> Excerpt {
+  claim @are_edges_for(batch, result.edges)
+
+  count = @batches[batch].times.size + @framing.word_size - 1
+  proof clocked.split_batches(@batches, batch)
+  clocked.excerpt(@batches[batch..], count, wires)
+}
+
+// Where the words that begin in a batch start, among all the edges.
+spec fn Words.first_word_in(self, batch: Int) -> Int {
+  @framing.next_word(edges_of(@batches), edges_before(@batches, batch))
+}
+
+// The first batch's runs begin at the first edge, and the last one's end after the last.
+pub proof fn Words.batches_cover_edges(self) {
+  claim @first_word_in(0) == 0 and @first_word_in(@batches.size) == edges_of(@batches).size
+}
+
+// Whether a run is the recording's words from the edge at `start` on.
+spec fn Words.is_run(self, run: Run, start: Int) -> Bool {
+  opaque
+
+  edges = edges_of(@batches)
+  end = start + run.size()
+  0 <= start < end <= edges.size
+    and run.whole + run.leftover == edges[start..end]
+    and run.has_words_of(edges, start, @framing)
+    and @framing.is_unbroken(edges, start, end)
+    and run.whole.size % @framing.word_size == 0
+    and run.leftover.size < @framing.word_size
+    and run.whole_before * @framing.word_size == @framing.place_in_burst(edges, start)
+    and (run.leftover.size == 0
+      or (run.cut_by is :pause)
+        == (end < edges.size or @recording_size - edges[end - 1] > @framing.longest_gap))
+}
+
+// Whether runs follow one another from `from` to `to`, with no edge left out or in two of them.
+spec fn cover(runs: [Run], from: Int, to: Int) -> Bool {
+  if runs.size == 0 { return from == to }
+  runs[0].index == from
+    and runs[runs.size - 1].index + runs[runs.size - 1].size() == to
+    and every next in 1..runs.size {
+      runs[next].index == runs[next - 1].index + runs[next - 1].size()
+    }
+}
+
+fn Words.runs_in(self, batch: Size, edges: [Size]) -> List<Run> {
+  from edges
+  proved require @are_edges_for(batch, edges)
+
+  // Every edge is in just one run, since the next batch's runs begin where these end.
+  claim cover(
+    result,
+    @first_word_in(batch) - edges_before(@batches, batch),
+    @first_word_in(batch + 1) - edges_before(@batches, batch),
+  )
+
+  // A word has no value just when it's cut short, and none reaches across a pause.
+  claim every run in result { @is_run(run, edges_before(@batches, batch) + run.index) }
+
   framing = @framing
   own_edges = @batches[batch].times.size
-  excerpt = clocked.excerpt(@batches[batch..], own_edges + framing.word_size - 1, wires)
-  edges = excerpt.edges[..]
+  spec all = edges_of(@batches)
+  spec start = edges_before(@batches, batch)
+  prove every at in 1..edges.size {
+    framing.is_break(all, start + at) == (edges[at] - edges[at - 1] > framing.longest_gap)
+  }
 
   // The first few edges may end a word that began in an earlier batch.
   var whole_before: Size = @carried[batch].ceil_div(framing.word_size)
   missing = whole_before * framing.word_size - @carried[batch]
-  var index = count_before_pause(edges.first_items(missing), framing)
+  var index = count_before_pause(edges.first_items(missing), framing), runs = List<Run>()
+  spec first = index
+  proof framing.skips_rest_of_word(all, start, index, missing)
+  proof framing.finds_next_word(all, start, start + index)
 
   while index < own_edges {
+    invariant index <= edges.size and framing.starts_word(all, start + index)
+    invariant every at in start + own_edges..start + index { not framing.starts_word(all, at) }
+    invariant index >= own_edges
+      or (index > 0 and framing.is_break(all, start + index))
+      or whole_before * framing.word_size == framing.place_in_burst(all, start + index)
+    invariant cover(runs, first, index)
+    invariant every run in runs { @is_run(run, start + run.index) }
+
     if index > 0 and framing.is_pause(edges[index - 1], edges[index]) { whole_before = 0 }
-    wanted = (own_edges - index).round_up(framing.word_size)
-    run = first_run(edges[index..].first_items(wanted), framing, @recording_size)
-    visit(run, Place { excerpt, index, whole_before })
+    run = @run_at(batch, edges, index, whole_before)
+    runs.push(run)
     index += run.whole.size + run.leftover.size
   }
+
+  proof framing.finds_next_word(all, start + own_edges, start + index)
+  runs
+}
+
+inline fn Words.run_at(self, batch: Size, edges: [Size], index: Size, whole_before: Size) -> Run {
+  from edges
+  proved require @are_edges_for(batch, edges) and index < @batches[batch].times.size
+  proved require whole_before * @framing.word_size
+    == @framing.place_in_burst(edges_of(@batches), edges_before(@batches, batch) + index)
+
+  claim result.index == index and index < index + result.size() <= edges.size
+  claim @is_run(result, edges_before(@batches, batch) + index)
+  claim @framing.starts_word(
+    edges_of(@batches),
+    edges_before(@batches, batch) + index + result.size(),
+  )
+  claim index + result.size() >= @batches[batch].times.size
+    or @framing.is_break(edges_of(@batches), edges_before(@batches, batch) + index + result.size())
+  claim every at in edges_before(@batches, batch + 1)
+      ..edges_before(@batches, batch) + index + result.size() {
+    not @framing.starts_word(edges_of(@batches), at)
+  }
+
+  own_left = @batches[batch].times.size - index
+  wanted = edges[index..].first_items(own_left.round_up(@framing.word_size))
+  run = Run { ..first_run(wanted, @framing, @recording_size), index, whole_before }
+  spec all = edges_of(@batches)
+  spec start = edges_before(@batches, batch) + index
+  prove wanted == all[start..start + wanted.size]
+  prove wanted.size == own_left.round_up(@framing.word_size) or start + wanted.size == all.size
+  prove every at in start + 1..start + wanted.size {
+    @framing.is_break(all, at)
+      == (wanted[at - start] - wanted[at - start - 1] > @framing.longest_gap)
+  }
+
+  prove run.size() < own_left.round_up(@framing.word_size) or run.leftover.size == 0
+  proof run.splits_words(all, start, @framing)
+  proof run.starts_none_after(all, start, @framing, own_left)
+  run
 }
 
 // The edges have to be enough for some whole words, or else all that are left in the recording.
@@ -114,10 +320,16 @@ fn first_run(edges: [Size], framing: Framing, recording_size: Size) -> Run {
     }
   }
 
+  claim if result.size() == edges.size {
+    (result.cut_by is :pause) == (recording_size - edges[edges.size - 1] > framing.longest_gap)
+  }
+
   count = count_before_pause(edges, framing)
   is_paused = count < edges.size or framing.is_pause(edges[count - 1], recording_size)
   whole = count.round_down(framing.word_size)
   Run {
+    index: 0,
+    whole_before: 0,
     whole: edges[..whole],
     leftover: edges[whole..count],
     cut_by: if is_paused { :pause } else { :end_of_recording },
@@ -125,6 +337,10 @@ fn first_run(edges: [Size], framing: Framing, recording_size: Size) -> Run {
 }
 
 simd fn count_before_pause(edges: [Size], framing: Framing) -> Size {
+  claim min(edges.size, 1) <= result <= edges.size
+  claim every i in 1..result { edges[i] - edges[i - 1] <= framing.longest_gap }
+  claim result == edges.size or edges[result] - edges[result - 1] > framing.longest_gap
+
   simd512.enable()
   for i in 1..edges.size {
     if framing.is_pause(edges[i - 1], edges[i]) { return i }

@@ -11,7 +11,7 @@ fn each_run(
   framing: Framing,
   glitch_limit: Size,
   piece_size: PieceSize,
-  visit: fn(Run, Place),
+  visit: fn(Run, Excerpt),
 ) {
   recording = recording_of(drawings, piece_size)
   look = Look { wire: 0, glitch_limit, clocks: Clocking { edge: framing.edge, wires: 0b10 } }
@@ -28,12 +28,12 @@ fn words_in(
   order: BitOrder = :msb_first,
 ) -> List<Text> {
   var found = List<Text>()
-  each_run([clock, data], framing, 1, each(3, 1000), (run, place) => {
+  each_run([clock, data], framing, 1, each(3, 1000), (run, excerpt) => {
     for at in 0..run.whole.size by framing.word_size {
-      found.push(run.values(place, at, framing.word_size, order)[0].hex(1))
+      found.push(run.values(excerpt, at, framing.word_size, order)[0].hex(1))
     }
 
-    if not run.leftover.is_empty() { found.push("{run.leftover_bits(place)[0]} {run.cut_by}") }
+    if not run.leftover.is_empty() { found.push("{run.leftover_bits(excerpt)[0]} {run.cut_by}") }
   })
 
   found
@@ -108,11 +108,11 @@ test "the words are the bursts between pauses, each cut into pieces of a word's 
     }
   }
 
-  each_run([drawing_of(levels)], framing, 0, 2 + Int(cut), (run, place) => {
+  each_run([drawing_of(levels)], framing, 0, 2 + Int(cut), (run, _) => {
     whole = run.whole.chunks(framing.word_size).list()
-    for index, edges in whole { found.push((copy edges, true, place.whole_before + index)) }
+    for index, edges in whole { found.push((copy edges, true, run.whole_before + index)) }
     if not run.leftover.is_empty() {
-      found.push((copy run.leftover, false, place.whole_before + whole.size))
+      found.push((copy run.leftover, false, run.whole_before + whole.size))
     }
   })
 
