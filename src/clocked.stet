@@ -2,7 +2,10 @@
 //
 // What counts as a pause isn't known until the whole recording has been seen, so these aren't yet
 // grouped into words.
+part proofs/clocked
+
 import ./edge_times { EdgeTimes, Packer }
+import ./format
 import ./piece { Piece, Wire, Wires, has_wire, sample_bytes, wire_count }
 import ./positions { Positions }
 import ./stream { block_size }
@@ -22,6 +25,39 @@ pub spec fn edges_of(batches: [Frozen<Batch>]) -> [Size] {
   batches.flat_map(batch => batch.times.all)
 }
 
+// The level that a wire had at each edge.
+pub spec fn levels_of(batches: [Frozen<Batch>], wire: Wire) -> [Bool] {
+  batches.flat_map(batch => batch.levels(wire))
+}
+
+spec fn Batch.levels(self, wire: Wire) -> [Bool] {
+  opaque
+
+  claim result.size == @times.size
+    and every index, level in result { level == @is_high(wire, index) }
+
+  range_list(0, @times.size).map(index => @is_high(wire, index))
+}
+
+spec fn Batch.is_high(self, wire: Wire, index: Int) -> Bool {
+  if not has_bit(@changing, wire) { return has_bit(@first_sample, wire) }
+  block = wires_below(@changing, wire) * @times.size.ceil_div(64) + index / 64
+  0 <= block < @blocks.size and has_bit(@blocks[block], index % 64)
+}
+
+spec fn wires_below(wires: Wires, end: Int) -> Int {
+  if 0 <= end < 16 { (wires & ((u16(1) << end) - 1)).count_ones() } else { wires.count_ones() }
+}
+
+spec fn levels_in(samples: [u8], wire: Wire, count: Int) -> [Bool] {
+  opaque
+
+  claim result.size == max(count, 0)
+    and every at, level in result { level == format.is_high(samples, wire, at) }
+
+  range_list(0, max(count, 0)).map(at => format.is_high(samples, wire, at))
+}
+
 // Gathers edges into batches.
 pub type Recorder {
   wires: Wires,
@@ -30,90 +66,192 @@ pub type Recorder {
   samples: List<u8> = [],  // one for each of those times, and then spare room
   transposed: Piece = Piece(),
 }
+  claim sample_bytes * @times.size <= @samples.size
 
 // All the edges that it has been given, in order.
 pub spec fn Recorder.edges(self) -> [Size] { edges_of(@batches) + @times.all }
 
+pub spec fn Recorder.levels(self, wire: Wire) -> [Bool] {
+  levels_of(@batches, wire) + levels_in(@samples, wire, @times.size)
+}
+
+// Whether it has the same edges as another, and the same bits on the wires that it's for.
+spec fn Recorder.is_same_as(self, other: Recorder) -> Bool {
+  @wires == other.wires and @edges() == other.edges() and every wire in 0..wire_count {
+    if has_bit(@wires, wire) { @levels(wire) == other.levels(wire) }
+  }
+}
+
 pub fn Recorder.new(wires: Wires) -> Recorder {
-  claim result.edges() == []
+  claim result.wires == wires and result.edges() == []
+  claim every wire in 0..wire_count { result.levels(wire) == [] }
 
   Recorder { wires }
 }
 
 pub fn Recorder.add(edit self, at: Size, sample: Wires) {
-  claim @edges() == (old self).edges() + [at]
+  claim @wires == old @wires and @edges() == (old self).edges() + [at]
+  claim every wire in 0..wire_count {
+    if has_bit(@wires, wire) {
+      @levels(wire) == (old self).levels(wire) + [has_bit(sample, wire)]
+    }
+  }
 
   @make_room(1)
+  spec before = self
   @samples.store_le16(sample_bytes * @times.size, sample)
+  prove every wire in 0..wire_count {
+    levels_in(@samples, wire, @times.size + 1)
+      == levels_in(before.samples, wire, @times.size) + [has_bit(sample, wire)]
+  } by {
+    piece.sample_has_bits(@samples, wire, @times.size)
+  }
+
   @times.add(at)
+}
+
+// A wire's level in a piece at each of some positions.
+spec fn levels_at(source: [u8], edges: Positions, wire: Wire) -> [Bool] {
+  edges.all().map(at => format.is_high(source, wire, at))
 }
 
 pub fn Recorder.add_all(edit self, source: Piece, edges: Positions) {
   spec before = (old self).edges()
-  claim @edges().size == before.size + edges.size() and before.is_prefix_of(@edges())
+  claim @wires == old @wires
+    and @edges().size == before.size + edges.size()
+    and before.is_prefix_of(@edges())
   claim every i in 0..edges.size() { @edges()[before.size + i] == source.start + edges.at(i) }
+  claim every wire in 0..wire_count {
+    if has_bit(@wires, wire) {
+      @levels(wire) == (old self).levels(wire) + levels_at(source.bytes, edges, wire)
+    }
+  }
 
   @make_room(edges.size())
+  spec earlier = @samples
   from = sample_bytes * @times.size
   gather(source.bytes, edges, edit @samples[from..from + sample_bytes * edges.size()])
+  prove every wire in 0..wire_count {
+    levels_in(@samples, wire, @times.size + edges.size())
+      == levels_in(earlier, wire, @times.size) + levels_at(source.bytes, edges, wire)
+  } by {
+    adds_levels(earlier, @samples, @times.size, source.bytes, edges, wire)
+  }
+
   @times.add_all(source.start, edges)
 }
 
 fn Recorder.make_room(edit self, count: Size) {
+  claim @is_same_as(old self) and sample_bytes * (@times.size + count) <= @samples.size
+
   if @times.size >= edges_per_batch { @end_batch() }
+  spec before = @samples
   @samples.grow_to(sample_bytes * (@times.size + count), 0)
+  prove every wire in 0..wire_count {
+    levels_in(@samples, wire, @times.size) == levels_in(before, wire, @times.size)
+  }
 }
 
 fn gather(source: [u8], edges: Positions, edit samples: [u8]) {
   require samples.size == sample_bytes * edges.size()
 
+  claim are_gathered(samples, source, edges, edges.size())
+
   // Four samples go in each store.
   for index in 0..edges.size() / 4 {
+    invariant are_gathered(samples, source, edges, 4 * index)
+
     var four: u64 = 0
     for k in 0..4 {
       four |= u64(sample_at(source, edges.at(4 * index + k))) << (16 * k)
     }
 
     samples.store_le64(4 * sample_bytes * index, four)
+    prove is_gathered(samples, source, edges, 4 * index)
+    prove is_gathered(samples, source, edges, 4 * index + 1)
+    prove is_gathered(samples, source, edges, 4 * index + 2)
+    prove is_gathered(samples, source, edges, 4 * index + 3)
   }
 
   for i in edges.size().round_down(4)..edges.size() {
+    invariant are_gathered(samples, source, edges, i)
+
     samples.store_le16(sample_bytes * i, sample_at(source, edges.at(i)))
+    prove is_gathered(samples, source, edges, i)
   }
 }
 
 inline fn sample_at(source: [u8], at: Size) -> Wires { source.load_le16(sample_bytes * at) }
 
 fn Recorder.end_batch(edit self) {
-  claim @edges() == (old self).edges() and @times.size == 0
+  claim @is_same_as(old self) and @times.size == 0
 
-  size = @times.size
-  if size == 0 { return }
+  if @times.size == 0 { return }
+  batch = Batch.of(@times.pack(), @samples, @wires, edit @transposed)
+  @batches.push(Frozen.of(batch))
+}
 
-  samples = @samples[..sample_bytes * size]
-  @transposed.fill(0, size, @wires, (edit bytes) => bytes.copy_from(samples))
-  changing = @transposed.changing
-  var blocks = List<u64>()
-  blocks.reserve_exact(changing.count_ones() * size.ceil_div(block_size))
-  for wire in 0..wire_count {
-    stream = @transposed.stream(wire) else continue
-    blocks.extend(stream.blocks[..stream.block_count()])
+fn Batch.of(take times: EdgeTimes, samples: [u8], wires: Wires, edit transposed: Piece) -> Batch {
+  require sample_bytes * times.size <= samples.size
+
+  claim result.times.all == times.all
+  claim every wire in 0..wire_count {
+    if has_bit(wires, wire) { result.levels(wire) == levels_in(samples, wire, times.size) }
   }
 
-  times = @times.pack()
-  @batches.push(Frozen.of(Batch { times, first_sample: samples.load_le16(0), changing, blocks }))
+  size = times.size
+  transposed.fill(0, size, wires, (edit bytes) => bytes.copy_from(samples[..sample_bytes * size]))
+  proof transposed.shows_source(samples, 0, wires)
+  changing = transposed.changing
+  count = size.ceil_div(block_size)
+  var blocks = List<u64>()
+  blocks.reserve_exact(changing.count_ones() * count)
+  for wire in 0..wire_count {
+    invariant blocks.size == wires_below(changing, wire) * count
+    invariant every done in 0..wire {
+      if has_bit(changing, done) {
+        has_levels(blocks, wires_below(changing, done) * count, samples, done, size)
+      }
+    }
+
+    proof one_more_wire(changing, wire)
+    stream = transposed.stream(wire) else continue
+    spec before = blocks
+    blocks.extend(stream.blocks[..count])
+    prove every at in 0..size {
+      has_bit(blocks[before.size + at / 64], at % 64) == stream.is_high_at(at)
+    }
+
+    prove has_levels(blocks, before.size, samples, wire, size)
+  }
+
+  batch = Batch { times, first_sample: samples.load_le16(0), changing, blocks }
+  prove every wire in 0..wire_count {
+    if has_bit(wires, wire) {
+      every at in 0..size { batch.is_high(wire, at) == format.is_high(samples, wire, at) }
+    }
+  } by {
+    piece.sample_has_bits(samples, wire, 0)
+  }
+
+  batch
 }
 
 // Puts the edges that are waiting in a batch, and frees the room that they took.
 pub fn Recorder.flush(edit self) {
-  claim @edges() == (old self).edges()
+  claim @is_same_as(old self)
 
   @end_batch()
   (@times, @samples, @transposed) = (Packer(), [], Piece())
 }
 
 pub fn Recorder.append(edit self, take later: Recorder) {
-  claim @edges() == (old self).edges() + later.edges()
+  claim @wires == old @wires and @edges() == (old self).edges() + later.edges()
+  claim every wire in 0..wire_count {
+    if has_bit(@wires & later.wires, wire) {
+      @levels(wire) == (old self).levels(wire) + later.levels(wire)
+    }
+  }
 
   @end_batch()
   @batches.append(later.finish())
@@ -121,6 +259,9 @@ pub fn Recorder.append(edit self, take later: Recorder) {
 
 pub fn Recorder.finish(take self) -> List<Frozen<Batch>> {
   claim edges_of(result) == (old self).edges()
+  claim every wire in 0..wire_count {
+    if has_bit(old @wires, wire) { levels_of(result, wire) == (old self).levels(wire) }
+  }
 
   @end_batch()
   take @batches
@@ -148,15 +289,6 @@ pub fn excerpt(batches: [Frozen<Batch>], count: Size, wires: [Wire]) -> Excerpt 
   }
 
   excerpt
-}
-
-pub proof fn split_batches(batches: [Frozen<Batch>], index: Size) {
-  require index <= batches.size
-  claim edges_of(batches) == edges_of(batches[..index]) + edges_of(batches[index..])
-  claim if index < batches.size {
-    edges_of(batches[..index + 1]) == edges_of(batches[..index]) + batches[index].times.all
-      and edges_of(batches[index..]) == batches[index].times.all + edges_of(batches[index + 1..])
-  }
 }
 
 fn Excerpt.append(edit self, batch: Batch, count: Size, wires: [Wire]) {
