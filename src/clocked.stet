@@ -273,17 +273,42 @@ pub type Row = [u64; wire_count]
 // Edges and their bits, unpacked for reading. It has a spare row at the end.
 pub type Excerpt { pub readonly edges: List<Size> = [], rows: List<Row> = [] }
 
+pub spec fn Excerpt.is_high(self, column: Int, index: Int) -> Bool {
+  bit_in_rows(@rows, column, index)
+}
+
+spec fn bit_in_rows(rows: [Row], column: Int, index: Int) -> Bool {
+  0 <= column < wire_count
+    and 0 <= index < 64 * rows.size
+    and has_bit(rows[index / 64][column], 63 - index % 64)
+}
+
+// Whether each column has its wire's level at each of the edges, from the start of the batches.
+pub spec fn Excerpt.has_bits_of(self, batches: [Frozen<Batch>], wires: [Wire]) -> Bool {
+  every column, wire in wires {
+    @edges.size <= levels_of(batches, wire).size and every index in 0..@edges.size {
+      @is_high(column, index) == levels_of(batches, wire)[index]
+    }
+  }
+}
+
 // Unpacks `count` edges from the start of the batches, or all that they have.
 pub fn excerpt(batches: [Frozen<Batch>], count: Size, wires: [Wire]) -> Excerpt {
   claim result.edges == edges_of(batches).first_items(count)
+  claim result.has_bits_of(batches, wires)
 
   var excerpt = Excerpt {}
   excerpt.edges.reserve_exact(count + edge_times.run_size)
   excerpt.rows.grow_to(count / block_size + 2, [0; wire_count])
   for index, batch in batches {
     invariant excerpt.edges == edges_of(batches[..index]).first_items(count)
+    invariant excerpt.has_bits_of(batches, wires)
 
     proof split_batches(batches, index)
+    prove every wire in wires { has_batch_at(batches, index, wire) } by {
+      finds_batch(batches, index, wire)
+    }
+
     if excerpt.edges.size == count { break }
     excerpt.append(batch.value, min(batch.times.size, count - excerpt.edges.size), wires)
   }
@@ -294,34 +319,124 @@ pub fn excerpt(batches: [Frozen<Batch>], count: Size, wires: [Wire]) -> Excerpt 
 fn Excerpt.append(edit self, batch: Batch, count: Size, wires: [Wire]) {
   claim count <= batch.times.size and @edges == old @edges + batch.times.all[..count]
 
-  start = @edges.size
+  spec start = (old @edges).size
+  claim every column, wire in wires {
+    every index in 0..start + count {
+      @is_high(column, index)
+        == if index < start {
+          (old self).is_high(column, index)
+        } else {
+          batch.levels(wire)[index - start]
+        }
+    }
+  }
+
+  first = @edges.size
   batch.times.unpack(count, edit @edges)
 
-  (first_row, shift) = (start / block_size, start % block_size)
   var blocks = List.filled(count.ceil_div(block_size), u64(0))
-  edit rows = @rows[first_row..first_row + blocks.size + 1]
   for column, wire in wires {
-    if batch.blocks_of(wire) is some(all) {
-      reverse_each(all[..blocks.size], edit blocks)
-    } else {
-      blocks.fill(if has_wire(batch.first_sample, wire) { u64.max_value() } else { 0 })
+    invariant blocks.size == count.ceil_div(64) and @edges == old @edges + batch.times.all[..count]
+    invariant every other in 0..wire_count {
+      every index in 0..first {
+        bit_in_rows(@rows, other, index) == bit_in_rows(old @rows, other, index)
+      }
     }
 
-    // Each block is split between two rows. What comes after the last bit is junk.
-    var spilled = rows[0][column] & ~(u64.max_value() >> shift)
-    for index, block in blocks {
-      rows[index][column] = spilled | (block >> shift)
-      spilled = (block <<% 1) <<% (63 - shift)
+    invariant every done in 0..column {
+      every index in first..first + count {
+        bit_in_rows(@rows, done, index) == batch.is_high(wires[done], index - first)
+      }
     }
 
-    rows[blocks.size][column] = spilled
+    batch.copy_bits(wire, edit blocks)
+    put_column(edit @rows, column, first, blocks)
   }
+}
+
+// Fills the blocks with a wire's first bits, with the earliest highest.
+inline fn Batch.copy_bits(self, wire: Wire, edit blocks: [u64]) {
+  claim every index in 0..64 * blocks.size {
+    has_bit(blocks[index / 64], 63 - index % 64) == @is_high(wire, index)
+  }
+
+  if @blocks_of(wire) is some(all) {
+    reverse_each(all[..blocks.size], edit blocks)
+  } else {
+    blocks.fill(if has_wire(@first_sample, wire) { u64.max_value() } else { 0 })
+  }
+}
+
+// Each block is split between two rows. What comes after the last bit is junk.
+inline fn put_column(edit rows: [Row], column: Size, start: Size, blocks: [u64]) {
+  require column < wire_count, start / block_size + blocks.size < rows.size
+
+  claim every other in 0..wire_count {
+    every index in 0..64 * rows.size {
+      if other != column or index < start {
+        bit_in_rows(rows, other, index) == bit_in_rows(old rows, other, index)
+      }
+    }
+  }
+
+  claim every index in start..start + 64 * blocks.size {
+    bit_in_rows(rows, column, index)
+      == has_bit(blocks[(index - start) / 64], 63 - (index - start) % 64)
+  }
+
+  (first_row, shift) = (start / block_size, start % block_size)
+  var spilled = rows[first_row][column] & ~(u64.max_value() >> shift)
+  for index, block in blocks {
+    invariant every row in 0..rows.size {
+      every other in 0..wire_count {
+        if other != column or row < first_row { rows[row][other] == (old rows)[row][other] }
+      }
+    }
+
+    invariant is_spliced(spilled, (old rows)[first_row][column], blocks, index, shift, shift)
+      and spilled & (u64.max_value() >> shift) == 0
+    invariant every row in first_row..first_row + index {
+      is_spliced(
+        rows[row][column],
+        (old rows)[first_row][column],
+        blocks,
+        row - first_row,
+        shift,
+        64,
+      )
+    }
+
+    proof splices(spilled, block, shift)
+    rows[first_row + index][column] = spilled | (block >> shift)
+    spilled = (block <<% 1) <<% (63 - shift)
+  }
+
+  rows[first_row + blocks.size][column] = spilled
 }
 
 simd fn reverse_each(blocks: [u64], edit reversed: [u64]) {
   require blocks.size == reversed.size
 
-  for index, block in blocks { reversed[index] = block.reverse_bits() }
+  claim every index, block in blocks {
+    every k in 0..64 { has_bit(reversed[index], 63 - k) == has_bit(block, k) }
+  }
+
+  for index, block in blocks {
+    invariant every done in 0..index {
+      every k in 0..64 { has_bit(reversed[done], 63 - k) == has_bit(blocks[done], k) }
+    }
+
+    reversed[index] = mirrored(block, 64)
+  }
+}
+
+// Puts the lowest `count` bits in the other order.
+pub inline fn mirrored(bits: u64, count: Size) -> u64 {
+  require 1 <= count <= 64
+
+  claim every k in 0..64 { has_bit(result, k) == has_bit(bits, count - 1 - k) }
+
+  bits.reverse_bits() >> (64 - count)
 }
 
 fn Batch.blocks_of(self, wire: Wire) -> [u64]? {
@@ -334,12 +449,32 @@ fn Batch.blocks_of(self, wire: Wire) -> [u64]? {
 pub inline fn Excerpt.bits(self, index: Size, count: Size) -> Row {
   require 1 <= count <= 64
 
+  claim every column in 0..wire_count {
+    every k in 0..64 {
+      has_bit(result[column], k) == (k < count and @is_high(column, index + count - 1 - k))
+    }
+  }
+
   (row, shift) = (index / block_size, index % block_size)
   pair = @rows[row..row + 2]
   var bits = [u64(0); wire_count]
-  for k in 0..wire_count {
-    bits[k] = ((pair[0][k] <<% shift) | ((pair[1][k] >> 1) >> (63 - shift))) >> (64 - count)
-  }
+  for k in 0..wire_count { bits[k] = bits_across(pair[0][k], pair[1][k], shift, count) }
 
   bits
+}
+
+inline fn bits_across(first: u64, second: u64, shift: Size, count: Size) -> u64 {
+  require shift < 64, 1 <= count <= 64
+
+  claim every k in 0..64 {
+    has_bit(result, k)
+      == (k < count
+        and if shift + count - k <= 64 {
+          has_bit(first, 64 - shift - count + k)
+        } else {
+          has_bit(second, 128 - shift - count + k)
+        })
+  }
+
+  ((first <<% shift) | ((second >> 1) >> (63 - shift))) >> (64 - count)
 }

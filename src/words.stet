@@ -78,9 +78,21 @@ spec fn Run.has_words_of(self, edges: [Size], start: Int, framing: Framing) -> B
 pub inline fn Run.values(self, excerpt: Excerpt, at: Size, size: WordSize, order: BitOrder) -> Row {
   require at + size <= @whole.size
 
+  // A value has just the word's bits, in the chosen order.
+  claim every column in 0..wire_count {
+    every k in 0..64 {
+      has_bit(result[column], k)
+        == (k < size
+          and excerpt.is_high(
+            column,
+            @index + at + if order is :lsb_first { k } else { size - 1 - k },
+          ))
+    }
+  }
+
   var values = excerpt.bits(@index + at, size)
   if order == :lsb_first {
-    for k in 0..wire_count { values[k] = values[k].reverse_bits() >> (64 - size) }
+    for k in 0..wire_count { values[k] = clocked.mirrored(values[k], size) }
   }
 
   values
@@ -169,6 +181,16 @@ spec fn Words.are_edges_for(self, batch: Size, edges: [Size]) -> Bool {
 
 fn Words.excerpt_for(self, batch: Size, wires: [Wire]) -> Excerpt {
   claim @are_edges_for(batch, result.edges)
+
+  // Each column has its wire's bits at those same edges.
+  claim every column, wire in wires {
+    every index in 0..result.edges.size {
+      clocked.levels_of(@batches, wire).get(edges_before(@batches, batch) + index)
+        == result.is_high(column, index)
+    }
+  } by {
+    clocked.split_levels(@batches, batch, wire)
+  }
 
   count = @batches[batch].times.size + @framing.word_size - 1
   proof clocked.split_batches(@batches, batch)
