@@ -49,3 +49,21 @@ pub proof fn none_if_still(bytes: [u8], wire: Int, size: Size) {
 
   if size > 0 { none_if_still(bytes, wire, size - 1) }
 }
+
+pub proof fn count_grows(bytes: [u8], wire: Int, from: Int, to: Int) {
+  require from <= to
+  claim changes_in(bytes, wire, from, to) >= 0
+  decreases to - from
+
+  if to > from { count_grows(bytes, wire, from, to - 1) }
+}
+
+pub proof fn changes_turn_level(bytes: [u8], wire: Int, from: Int, to: Int) {
+  require from <= to
+  claim changes_in(bytes, wire, from, to) >= 0
+  claim is_high(bytes, wire, max(to - 1, 0))
+    == (is_high(bytes, wire, max(from - 1, 0)) != (changes_in(bytes, wire, from, to) % 2 == 1))
+  decreases to - from
+
+  if to > from { changes_turn_level(bytes, wire, from, to - 1) }
+}

@@ -74,6 +74,10 @@ pub spec fn Piece.shows(self, recording: [u8], start: Int, wanted: Wires) -> Boo
   }
 }
 
+pub spec fn Piece.has_samples_of(self, recording: [u8]) -> Bool {
+  2 * @size <= @bytes.size and format.are_from(@bytes[..2 * @size], recording, @start)
+}
+
 // Has `read` supply the samples, and transposes those of the wanted wires that change in them.
 pub fn Piece.fill<E>(
   edit self,
@@ -215,7 +219,20 @@ pub proof fn same_changes(stream: Stream, recording: [u8], wire: Wire, start: Si
 }
 
 // Here and in a stream, samples are counted from the start of the piece.
-pub inline fn Piece.sample(self, at: Size) -> Wires { @bytes.load_le16(sample_bytes * at) }
+pub inline fn Piece.sample(self, at: Size) -> Wires {
+  claim every recording: List<u8> {
+    every wire in 0..wire_count {
+      if at < @size and @has_samples_of(recording) {
+        has_bit(result, wire) == format.is_high(recording, wire, @start + at)
+      }
+    }
+  } by {
+    sample_has_bits(@bytes, wire, at)
+    prove @bytes[..2 * @size][2 * at + wire / 8] == recording[2 * (@start + at) + wire / 8]
+  }
+
+  @bytes.load_le16(sample_bytes * at)
+}
 
 // Returns none for a wire that's still, or that wasn't wanted.
 pub fn Piece.stream(self, wire: Wire) -> read Stream? {

@@ -101,7 +101,9 @@ pub fn Recording.sample(self, at: Size) -> Wires {
 pub fn Recording.load(self, start: Size, end: Size, wanted: Wires, edit piece: Piece) {
   claim if succeeds { piece.start == start and piece.size == end - start }
   claim every contents: List<u8> {
-    if succeeds and @holds(contents) { piece.shows(contents, start, wanted) }
+    if succeeds and @holds(contents) {
+      piece.has_samples_of(contents) and piece.shows(contents, start, wanted)
+    }
   }
 
   piece.fill(start, end - start, wanted, (edit bytes) => @read(start, edit bytes))
@@ -120,7 +122,9 @@ pub fn Recording.load_changes(self, from: Size, to: Size, wanted: Wires, edit pi
 
   claim if succeeds { piece.start == max(from - 1, 0) and from < piece.end() <= to }
   claim every contents: List<u8> {
-    if succeeds and @holds(contents) { piece.shows(contents, piece.start, wanted) }
+    if succeeds and @holds(contents) {
+      piece.has_samples_of(contents) and piece.shows(contents, piece.start, wanted)
+    }
   }
 
   start = max(from - 1, 0)

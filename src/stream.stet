@@ -28,6 +28,10 @@ pub spec fn Stream.changes_at(self, at: Int) -> Bool {
   0 < at < @size and @is_high_at(at) != @is_high_at(at - 1)
 }
 
+pub spec fn Stream.is_quiet(self, from: Int, to: Int) -> Bool {
+  every at in from..to { not @changes_at(at) }
+}
+
 // Counts one sample at a time, knowing nothing of masks or carries.
 pub spec fn Stream.changes_before(self, end: Int) -> Int {
   if end <= 0 { 0 } else { @changes_before(end - 1) + Int(@changes_at(end - 1)) }
@@ -146,7 +150,25 @@ pub type Changes {
   unvisited: u64,  // the changes that are left in the block before next_block
 }
 
+// Whether the change at this sample is still to come.
+spec fn Changes.has_left(self, at: Int) -> Bool {
+  if at >= 64 * @next_block {
+    @stream.changes_at(at)
+  } else {
+    has_bit(@unvisited, at - 64 * (@next_block - 1))
+  }
+}
+
+// Whether what's still to come is just the stream's changes from this sample on.
+pub spec fn Changes.is_at(self, stream: Stream, from: Int) -> Bool {
+  identical(@stream, stream) and every at in -64..max(64 * @next_block, stream.size) {
+    @has_left(at) == (at >= from and stream.changes_at(at))
+  }
+}
+
 pub fn Stream.changes(self, from: Size = 0) -> Changes {
+  claim result.is_at(self, from)
+
   if from >= @size {
     return Changes { stream: self, next_block: @block_count(), unvisited: 0 }
   }
@@ -158,7 +180,23 @@ pub fn Stream.changes(self, from: Size = 0) -> Changes {
 
 pub Changes is Iterator {
   inline fn next(edit self) -> Size? {
+    claim every from in 0..(old self).stream.size + 1 {
+      if (old self).is_at(@stream, from) {
+        @stream.is_quiet(from, result else @stream.size)
+          and if result is some(at) {
+            from <= at and @stream.changes_at(at) and @is_at(@stream, at + 1)
+          } else {
+            true
+          }
+      }
+    }
+
     while @unvisited == 0 {
+      invariant @next_block >= old @next_block
+        and every at in -64..max(64 * @next_block, @stream.size) {
+          @has_left(at) == (old self).has_left(at)
+        }
+
       if @next_block >= @stream.block_count() { return none }
       @unvisited = @stream.changes_in_block(@next_block)
       @next_block += 1
