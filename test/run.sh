@@ -31,3 +31,9 @@ expect_text err 'no such file or folder'
 
 expect_exit 0 "$PROGRAM" --help
 expect_text out usage
+
+# A report that can't be written isn't taken for a recording that can't be read.
+if [ -w /dev/full ]; then
+  expect_exit 3 sh -c '"$PROGRAM" in > /dev/full'
+  expect_text err 'the report is incomplete'
+fi
