@@ -181,6 +181,12 @@ test "a word is marked if its clock or its data had a glitch" with scenarios {
   })
 }
 
+test "a glitch at the very edge that ends a burst marks its word" with scenarios {
+  with_recording(bytes_of(["________--__--__", "____________-___"]), () => {
+    expect run_command("in -c 0 -b 2 -e rising").stdout.contains("1  (glitch on wire 1)\n")
+  })
+}
+
 test "there's a warning if the recording may have begun in mid-word" with scenarios {
   // A pause is more than 6 samples, and the first edge is at sample 6 or 7.
   cut = each(1, 2)

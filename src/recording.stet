@@ -151,7 +151,7 @@ pub fn Recording.miniature(self) -> Recording? {
 pub fn Recording.fail_if_rewritten(self) {
   :file(file, when_opened) = @source else return
   now = file.stat() catch error { fail Unreadable { error } }
-  if now.size == when_opened.size and now.modified == when_opened.modified { return }
+  if now == when_opened { return }
 
   var piece = Piece()
   while piece.end() < @size { @load_changes(piece.end(), @size, 0, edit piece) }

@@ -86,9 +86,15 @@ test "a sample that has changed since it was read is never given" {
 test "a scan that saw parts of two recordings is noticed" {
   recording = open_on_disk(numbered_bytes(3 * span_stride + 1))
   _ = recording.bytes_in(0, span_stride)
-  write_at(0, List.filled(sample_bytes * recording.size + 2, u8(0)))
+  write_at(0, List.filled(sample_bytes * recording.size + each(0, 2), u8(0)))
   _ = recording.bytes_in(span_stride, recording.size)
   expect recording.fail_if_rewritten() fails Unreadable { .. }
+}
+
+test "a file that's cut short before it's read isn't padded" {
+  recording = open_on_disk(numbered_bytes(10))
+  io.open_to_write("in").resize(each(0, 19))
+  expect recording.bytes_in(0, 10) fails Unreadable { .. }
 }
 
 test "cores that read a span while it changes never get different samples" {

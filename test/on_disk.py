@@ -36,6 +36,15 @@ with open("recording", "rb") as file:
     assert subprocess.check_output([os.environ["PROGRAM"]], stdin=file) == report
 assert subprocess.check_output([os.environ["PROGRAM"]], input=RECORDING) == report
 
+# Half a sample at the end is reported, and changes nothing else.
+write("ab", b"\1")
+half = subprocess.run([os.environ["PROGRAM"], "recording"], capture_output=True)
+assert (half.stdout, half.returncode) == (report, 1) and b"half a sample" in half.stderr
+
+# A list of faults that ends just as a round does isn't said to be empty.
+one_round = subprocess.check_output([os.environ["PROGRAM"]], input=RECORDING[: 40 * 8192 + 2])
+assert b"\n8192. Glitch" in one_round and one_round.endswith(b"^^\n"), one_round[-300:]
+
 # What's added to the file is left out.
 assert run(lambda: write("ab", b"\xff" * 1000)) == (report, b"", 0)
 
