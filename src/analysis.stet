@@ -74,6 +74,7 @@ pub fn of(recording: Recording, choices: Choices) -> Analysis {
       not format.is_still(contents, wire, 0, recording.size)
     }
   } by {
+    // The suggestion goes by the count, which is zero just for a wire that's still.
     if result.suggested_clock is some(wire) { format.none_if_still(contents, wire, recording.size) }
   }
 

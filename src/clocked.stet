@@ -98,14 +98,7 @@ pub fn Recorder.add(edit self, at: Size, sample: Wires) {
   }
 
   @make_room(1)
-  spec before = self
   @samples.store_le16(sample_bytes * @times.size, sample)
-  prove every wire in 0..wire_count {
-    levels_in(@samples, wire, @times.size + 1)
-      == levels_in(before.samples, wire, @times.size) + [has_bit(sample, wire)]
-  } by {
-    piece.sample_has_bits(@samples, wire, @times.size)
-  }
 
   @times.add(at)
 }
@@ -134,8 +127,6 @@ pub fn Recorder.add_all(edit self, source: Piece, edges: Positions) {
   prove every wire in 0..wire_count {
     levels_in(@samples, wire, @times.size + edges.size())
       == levels_in(earlier, wire, @times.size) + levels_at(source.bytes, edges, wire)
-  } by {
-    adds_levels(earlier, @samples, @times.size, source.bytes, edges, wire)
   }
 
   @times.add_all(source.start, edges)
@@ -145,11 +136,7 @@ fn Recorder.make_room(edit self, count: Size) {
   claim @is_same_as(old self) and sample_bytes * (@times.size + count) <= @samples.size
 
   if @times.size >= edges_per_batch { @end_batch() }
-  spec before = @samples
   @samples.grow_to(sample_bytes * (@times.size + count), 0)
-  prove every wire in 0..wire_count {
-    levels_in(@samples, wire, @times.size) == levels_in(before, wire, @times.size)
-  }
 }
 
 fn gather(source: [u8], edges: Positions, edit samples: [u8]) {
@@ -167,17 +154,10 @@ fn gather(source: [u8], edges: Positions, edit samples: [u8]) {
     }
 
     samples.store_le64(4 * sample_bytes * index, four)
-    prove is_gathered(samples, source, edges, 4 * index)
-    prove is_gathered(samples, source, edges, 4 * index + 1)
-    prove is_gathered(samples, source, edges, 4 * index + 2)
-    prove is_gathered(samples, source, edges, 4 * index + 3)
   }
 
   for i in edges.size().round_down(4)..edges.size() {
-    invariant are_gathered(samples, source, edges, i)
-
     samples.store_le16(sample_bytes * i, sample_at(source, edges.at(i)))
-    prove is_gathered(samples, source, edges, i)
   }
 }
 
@@ -302,9 +282,7 @@ pub fn excerpt(batches: [Frozen<Batch>], count: Size, wires: [Wire]) -> Excerpt 
   excerpt.rows.grow_to(count / block_size + 2, [0; wire_count])
   for index, batch in batches {
     invariant excerpt.edges == edges_of(batches[..index]).first_items(count)
-    invariant excerpt.has_bits_of(batches, wires)
 
-    proof split_batches(batches, index)
     prove every wire in wires { has_batch_at(batches, index, wire) } by {
       finds_batch(batches, index, wire)
     }
@@ -336,16 +314,9 @@ fn Excerpt.append(edit self, batch: Batch, count: Size, wires: [Wire]) {
 
   var blocks = List.filled(count.ceil_div(block_size), u64(0))
   for column, wire in wires {
-    invariant blocks.size == count.ceil_div(64) and @edges == old @edges + batch.times.all[..count]
     invariant every other in 0..wire_count {
       every index in 0..first {
         bit_in_rows(@rows, other, index) == bit_in_rows(old @rows, other, index)
-      }
-    }
-
-    invariant every done in 0..column {
-      every index in first..first + count {
-        bit_in_rows(@rows, done, index) == batch.is_high(wires[done], index - first)
       }
     }
 
@@ -421,13 +392,7 @@ simd fn reverse_each(blocks: [u64], edit reversed: [u64]) {
     every k in 0..64 { has_bit(reversed[index], 63 - k) == has_bit(block, k) }
   }
 
-  for index, block in blocks {
-    invariant every done in 0..index {
-      every k in 0..64 { has_bit(reversed[done], 63 - k) == has_bit(blocks[done], k) }
-    }
-
-    reversed[index] = mirrored(block, 64)
-  }
+  for index, block in blocks { reversed[index] = mirrored(block, 64) }
 }
 
 // Puts the lowest `count` bits in the other order.

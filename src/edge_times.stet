@@ -147,7 +147,6 @@ pub fn Packer.pack(edit self) -> EdgeTimes {
     invariant are_marked_steps(listed, is_listed, @steps, done)
       and are_stored(listed, gaps, long_gaps)
     invariant every gap in listed { 0 < gap <= longest_gap }
-    invariant long_ones == over(@steps[..done], 0xffff).size
 
     var unvisited = mask
     while unvisited != 0 {
@@ -159,13 +158,11 @@ pub fn Packer.pack(edit self) -> EdgeTimes {
 
       invariant are_marked_steps(listed, is_listed, @steps, done)
         and are_stored(listed, gaps, long_gaps)
-      invariant every gap in listed { 0 < gap <= longest_gap }
       invariant long_ones == over(@steps[..done], 0xffff).size
 
       index = 64 * block + masks.first_set_bit(unvisited)
       unvisited = masks.clear_first_set_bit(unvisited)
       prove is_marked(is_listed, index) and done <= index
-      prove every skipped in done..index { not is_marked(is_listed, skipped) }
       proof none_marked(is_listed, done, index)
       proof none_long(@steps, 0xffff, done, index)
       proof next_long(@steps, 0xffff, index)
@@ -175,7 +172,6 @@ pub fn Packer.pack(edit self) -> EdgeTimes {
         long_ones += 1
       }
 
-      prove gap == @steps[index]
       longest_gap = max(longest_gap, gap)
       gaps.push(u8.of(gap) else long_gap)
       if gap > 0xff { long_gaps.push(gap) }
@@ -210,13 +206,7 @@ simd fn mark_new_gaps(gaps: [u16]) -> List<u64> {
   }
 
   var marks = List.filled(gaps.size.ceil_div(64), u64(0))
-  for block, edit mask in marks {
-    invariant every index in 0..64 * block {
-      is_marked(marks, index) == (0 < index < gaps.size and is_new(gaps[index - 1], gaps[index]))
-    }
-
-    mask = mark_block(gaps, 64 * block)
-  }
+  for block, edit mask in marks { mask = mark_block(gaps, 64 * block) }
 
   marks
 }
@@ -318,7 +308,7 @@ pub fn EdgeTimes.count_after_pause(self, limit: Size) -> Size? {
   }
 
   if @longest_gap <= limit {
-    prove every index in 0..@size { @steps[index] <= limit } by { @step_is_listed(index) }
+    prove every index in 0..@size { @steps[index] <= limit }
     return none
   }
 
@@ -336,7 +326,6 @@ pub fn EdgeTimes.count_after_pause(self, limit: Size) -> Size? {
     while unvisited != 0 {
       invariant 0 < run_end <= @size
         and every index in 64 * block + 64..run_end { not is_marked(@is_listed, index) }
-      invariant run_end >= min(64 * block, @size)
       invariant every k in 0..64 {
         has_bit(unvisited, k) == (64 * block + k < run_end and has_bit(mask, k))
       }
@@ -344,12 +333,9 @@ pub fn EdgeTimes.count_after_pause(self, limit: Size) -> Size? {
       invariant listed == marked_before(@is_listed, run_end)
         and 0 <= listed <= @listed.size
         and long_ones == over(@listed[..listed], 0xff).size
-      invariant every index in run_end..@size { @steps[index] <= limit }
 
       bit = unvisited.bit_width() - 1
       proof highest_bit(unvisited)
-      prove is_marked(@is_listed, 64 * block + bit) and 64 * block + bit < run_end
-      prove every index in 64 * block + bit + 1..run_end { not is_marked(@is_listed, index) }
       proof @run_of_steps(64 * block + bit, run_end)
       listed -= 1
       proof next_long(@listed, 0xff, listed)

@@ -29,11 +29,7 @@ pub fn set_of(wires: [Wire]) -> Wires {
   claim every wire in wires { has_bit(result, wire) }
 
   var set: Wires = 0
-  for index, wire in wires {
-    invariant every done in 0..index { has_bit(set, wires[done]) }
-
-    set |= u16(1) << wire
-  }
+  for wire in wires { set |= u16(1) << wire }
 
   set
 }
@@ -112,12 +108,6 @@ fn Piece.split(edit self, start: Size, size: Size, wanted: Wires) {
   if @changing != 0 { transpose(samples, @changing, edit @streams) }
 
   prove every wire in 0..wire_count {
-    if has_bit(@changing, wire) { has_bits(@streams[wire], @bytes, wire, 0) }
-  } by {
-    blocks_hold_bits(@streams[wire], @bytes, wire, padded)
-  }
-
-  prove every wire in 0..wire_count {
     if has_bit(wanted, wire) and not has_bit(@changing, wire) {
       format.is_still(@bytes, wire, 0, size)
     }
@@ -173,9 +163,6 @@ pub inline fn Piece.sample(self, at: Size) -> Wires {
         has_bit(result, wire) == format.is_high(recording, wire, @start + at)
       }
     }
-  } by {
-    sample_has_bits(@bytes, wire, at)
-    prove @bytes[..2 * @size][2 * at + wire / 8] == recording[2 * (@start + at) + wire / 8]
   }
 
   @bytes.load_le16(sample_bytes * at)

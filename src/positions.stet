@@ -40,10 +40,6 @@ pub simd fn Positions.ascend(self) -> Bool {
   simd512.enable()
   var smallest_step: u16 = 1
   for i in 0..@size() - 1 {
-    invariant if smallest_step > 0 {
-      every done in 1..i + 1 { @at(done - 1) < @at(done) }
-    }
-
     smallest_step = min(smallest_step, @at(i + 1).saturating_sub(@at(i)))
   }
 

@@ -208,7 +208,6 @@ fn follow(
   var loaded = Piece(), found = Edges(), scratch = List<u16>(), done = from
   prove every track in tracks { has_bit(wanted, track.look.wire) }
   while done < to {
-    invariant from <= done <= to and have_same_looks(tracks, old tracks)
     invariant every contents: List<u8> {
       if recording.holds(contents) {
         every track in tracks {
@@ -247,7 +246,6 @@ fn add_piece(
   var found_on: Wire? = none
   for index, edit track in tracks {
     invariant if found_on is some(wire) { found.changes == loaded.change_count(wire) }
-    invariant have_same_looks(tracks, old tracks)
     invariant every other in 0..tracks.size {
       tracks[other].changes
         == (old tracks)[other].changes

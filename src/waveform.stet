@@ -86,7 +86,6 @@ pub fn Window.traces(
   recording.load_changes(@start, @end, wires, edit piece)
   var traces = @flat_traces(piece), done = @start
   loop {
-    invariant @start <= done < piece.end() <= @end and piece.start == max(done - 1, 0)
     invariant every contents: List<u8> {
       if recording.holds(contents) {
         piece.shows(contents, piece.start, wires) and @shows_all(traces, contents, wires, done)
@@ -116,7 +115,6 @@ inline fn Window.flat_traces(self, piece: Piece) -> [Trace; wire_count] {
     }
   }
 
-  prove every column in 0..columns + 1 { @column_start(column) >= @start }
   traces
 }
 
@@ -136,7 +134,6 @@ fn Window.add_piece(
   }
 
   for wire in 0..wire_count {
-    invariant every later in wire..wire_count { traces[later] == (old traces)[later] }
     invariant every contents: List<u8> {
       if piece.shows(contents, piece.start, wires)
           and @shows_all(old traces, contents, wires, done) {
@@ -187,7 +184,6 @@ fn Window.add_changes(self, edit trace: Trace, stream: Stream, offset: Size) {
       changes = stream.changes(from)
     }
 
-    proof @finds_column(offset + at, column + 1)
     proof @adds(trace, before, old trace, stream, offset, at, from)
   }
 
@@ -238,11 +234,6 @@ pub proof fn Window.hides_no_change(self, contents: [u8], wire: Wire, at: Size) 
   spec column = (at - @start) / @step
   claim column < (@end - @start).ceil_div(@step)
   claim @mark_for(column, contents, wire) is '/' | '\\' | '#'
-
-  @finds_column(at, column)
-  @finds_column(at, column + 1)
-  format.count_grows(contents, wire, @column_start(column), at)
-  format.count_grows(contents, wire, at + 1, min(@column_start(column + 1), @end))
 }
 
 pub simd fn Window.draw(self, trace: Trace, edit text: List<u8>) {

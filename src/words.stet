@@ -144,9 +144,6 @@ pub fn of(take batches: List<Frozen<Batch>>, framing: Framing, recording_size: S
     spec start = edges_before(batches, index)
     spec end = start + times.size
     proof clocked.split_batches(batches, index)
-    prove end <= edges.size
-      and end == edges_before(batches, index + 1)
-      and every at in start..end { edges[at] == times.all[at - start] }
     if framing.is_pause(previous_edge, times.first) { in_burst = 0 }
     prove in_burst == framing.place_in_burst(edges, start)
     carried.push(in_burst)
@@ -253,9 +250,6 @@ fn Words.runs_in(self, batch: Size, edges: [Size]) -> List<Run> {
   own_edges = @batches[batch].times.size
   spec all = edges_of(@batches)
   spec start = edges_before(@batches, batch)
-  prove every at in 1..edges.size {
-    framing.is_break(all, start + at) == (edges[at] - edges[at - 1] > framing.longest_gap)
-  }
 
   // The first few edges may end a word that began in an earlier batch.
   var whole_before: Size = @carried[batch].ceil_div(framing.word_size)
@@ -272,7 +266,6 @@ fn Words.runs_in(self, batch: Size, edges: [Size]) -> List<Run> {
       or (index > 0 and framing.is_break(all, start + index))
       or whole_before * framing.word_size == framing.place_in_burst(all, start + index)
     invariant cover(runs, first, index)
-    invariant every run in runs { @is_run(run, start + run.index) }
 
     if index > 0 and framing.is_pause(edges[index - 1], edges[index]) { whole_before = 0 }
     run = @run_at(batch, edges, index, whole_before)
@@ -280,7 +273,6 @@ fn Words.runs_in(self, batch: Size, edges: [Size]) -> List<Run> {
     index += run.whole.size + run.leftover.size
   }
 
-  proof framing.finds_next_word(all, start + own_edges, start + index)
   runs
 }
 
@@ -308,16 +300,9 @@ inline fn Words.run_at(self, batch: Size, edges: [Size], index: Size, whole_befo
   run = Run { ..first_run(wanted, @framing, @recording_size), index, whole_before }
   spec all = edges_of(@batches)
   spec start = edges_before(@batches, batch) + index
-  prove wanted == all[start..start + wanted.size]
-  prove wanted.size == own_left.round_up(@framing.word_size) or start + wanted.size == all.size
-  prove every at in start + 1..start + wanted.size {
-    @framing.is_break(all, at)
-      == (wanted[at - start] - wanted[at - start - 1] > @framing.longest_gap)
-  }
 
   prove run.size() < own_left.round_up(@framing.word_size) or run.leftover.size == 0
   proof run.splits_words(all, start, @framing)
-  proof run.starts_none_after(all, start, @framing, own_left)
   run
 }
 

@@ -23,34 +23,6 @@ spec fn are_gathered(samples: [u8], source: [u8], edges: Positions, count: Int) 
   every index in 0..count { is_gathered(samples, source, edges, index) }
 }
 
-proof fn adds_levels(
-  before: [u8],
-  after: [u8],
-  count: Size,
-  source: [u8],
-  edges: Positions,
-  wire: Wire,
-) {
-  require 2 * (count + edges.size()) <= before.size == after.size,
-    before[..2 * count] == after[..2 * count]
-  require are_gathered(after[2 * count..2 * (count + edges.size())], source, edges, edges.size())
-  claim levels_in(after, wire, count + edges.size())
-    == levels_in(before, wire, count) + levels_at(source, edges, wire)
-
-  prove every at in 0..count {
-    format.is_high(after, wire, at) == format.is_high(before, wire, at)
-  } by {
-    prove before[..2 * count][2 * at + wire / 8] == after[..2 * count][2 * at + wire / 8]
-  }
-
-  prove every at in count..count + edges.size() {
-    format.is_high(after, wire, at) == format.is_high(source, wire, edges.all()[at - count])
-  } by {
-    prove edges.all()[at - count] == edges.at(at - count)
-    prove is_gathered(after[2 * count..2 * (count + edges.size())], source, edges, at - count)
-  }
-}
-
 pub proof fn split_batches(batches: [Frozen<Batch>], index: Size) {
   require index <= batches.size
   claim edges_of(batches) == edges_of(batches[..index]) + edges_of(batches[index..])
@@ -76,8 +48,6 @@ pub proof fn split_levels(batches: [Frozen<Batch>], index: Size, wire: Wire) {
     == levels_of(batches[..index], wire) + levels_of(batches[index..], wire)
   claim levels_of(batches[..index], wire).size == edges_of(batches[..index]).size
 
-  prove batches == batches[..index] + batches[index..]
-
   as_many_levels(batches[..index], wire)
 }
 
@@ -90,8 +60,6 @@ proof fn finds_batch(batches: [Frozen<Batch>], index: Size, wire: Wire) {
   claim has_batch_at(batches, index, wire)
 
   split_levels(batches, index, wire)
-  prove levels_of(batches[index..], wire)
-    == batches[index].levels(wire) + levels_of(batches[index + 1..], wire)
 }
 
 // Whether a row's first `count` bits are right: `shift` of the first row's, and then the blocks'.

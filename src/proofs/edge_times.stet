@@ -9,20 +9,13 @@ proof fn next_long(gaps: [Size], limit: Int, index: Size) {
   claim if gaps[index] > limit {
     over(gaps, limit).get(over(gaps[..index], limit).size) == gaps[index]
   }
-
-  prove gaps[..index + 1] == gaps[..index] + [gaps[index]]
-  prove gaps == gaps[..index + 1] + gaps[index + 1..]
-  prove over(gaps, limit) == over(gaps[..index + 1], limit) + over(gaps[index + 1..], limit)
 }
 
 proof fn none_long(gaps: [Size], limit: Int, from: Size, to: Size) {
   require from <= to <= gaps.size, every index in from..to { gaps[index] <= limit }
   claim over(gaps[..to], limit).size == over(gaps[..from], limit).size
 
-  if to > from {
-    none_long(gaps, limit, from, to - 1)
-    next_long(gaps, limit, to - 1)
-  }
+  if to > from { none_long(gaps, limit, from, to - 1) }
 }
 
 proof fn none_marked(marks: [u64], from: Size, to: Size) {
@@ -30,14 +23,6 @@ proof fn none_marked(marks: [u64], from: Size, to: Size) {
   claim marked_before(marks, to) == marked_before(marks, from)
 
   if to > from { none_marked(marks, from, to - 1) }
-}
-
-proof fn marked_before_grows(marks: [u64], from: Int, to: Int) {
-  require from <= to
-  claim marked_before(marks, from) <= marked_before(marks, to)
-  decreases to - from
-
-  if to > from { marked_before_grows(marks, from, to - 1) }
 }
 
 // The last listed gap up to an edge is that edge's step.
@@ -51,7 +36,6 @@ proof fn EdgeTimes.step_is_listed(self, index: Size) {
       @listed.get(marked_before(@is_listed, index + 1) - 1) else -1
     }
 
-  marked_before_grows(@is_listed, index + 1, @size)
   if index > 0 { @step_is_listed(index - 1) }
 }
 
@@ -97,7 +81,6 @@ proof fn EdgeTimes.repeats_step(self, from: Size, count: Size, gaps: [Size], at:
     @steps[index] == gaps[marked_before(@is_listed, from)]
   } by {
     @step_is_listed(index)
-    none_marked(@is_listed, from, index + 1)
   }
 }
 

@@ -42,11 +42,6 @@ proof fn Window.finds_column(self, at: Int, other: Int) {
   claim (@column_start(other) <= at) == (other <= (at - @start) / @step)
 }
 
-proof fn Window.columns_ascend(self, column: Int) {
-  require column >= 0
-  claim @start <= @column_start(column) < @column_start(column + 1)
-}
-
 proof fn none_between(stream: Stream, from: Int, to: Int) {
   require from <= to, stream.is_quiet(from, to)
   claim every at in from..to + 1 { stream.changes_before(at) == stream.changes_before(from) }
@@ -78,10 +73,6 @@ proof fn Window.skips(
   claim @has_added(trace, before, stream, offset, to)
 
   none_between(stream, from, to)
-  prove every column in 0..columns + 1 {
-    stream.changes_before(@cut(column, offset, to))
-      == stream.changes_before(@cut(column, offset, from))
-  }
 }
 
 // The samples in from..to are in one column, and the first of them has a change.
@@ -108,12 +99,9 @@ proof fn Window.adds(
   count_grows(stream, from + 1, to)
   count_grows(stream, 0, from)
   prove every column in 0..columns { @has_added_to(column, after, before, stream, offset, to) } by {
-    @finds_column(offset + from, column)
     @finds_column(offset + from, column + 1)
     @finds_column(offset + to - 1, column)
-    @finds_column(offset + to - 1, column + 1)
     @finds_column(offset + to - 1, (offset + from - @start) / @step + 1)
-    prove @has_added_to(column, trace, before, stream, offset, from)
   }
 }
 
@@ -137,7 +125,6 @@ proof fn Window.carries_on(
   prove every column in 0..columns {
     @shows_column(column, trace, contents, wire, offset + stream.size)
   } by {
-    @columns_ascend(column)
     counts_on(stream, contents, wire, done, @column_start(column))
     counts_on(stream, contents, wire, done, @column_start(column + 1))
     format.count_grows(
@@ -146,7 +133,6 @@ proof fn Window.carries_on(
       min(@column_start(column), done),
       min(@column_start(column + 1), done),
     )
-    prove @shows_column(column, before, contents, wire, done)
     prove @has_added_to(column, trace, before, stream, offset, stream.size)
   }
 }
@@ -174,21 +160,4 @@ proof fn Window.stays(self, trace: Trace, contents: [u8], wire: Wire, done: Size
     format.is_still(contents, wire, max(done - 1, 0), end),
     @shows(trace, contents, wire, done)
   claim @shows(trace, contents, wire, end)
-
-  prove every column in 0..columns + 1 {
-    format.changes_in(
-      contents,
-      wire,
-      min(@column_start(column), done),
-      min(@column_start(column), end),
-    ) == 0
-  } by {
-    if @column_start(column) > done {
-      format.still_has_no_changes(contents, wire, max(done - 1, 0), min(@column_start(column), end))
-    }
-  }
-
-  prove every column in 0..columns { @shows_column(column, trace, contents, wire, end) } by {
-    prove @shows_column(column, trace, contents, wire, done)
-  }
 }

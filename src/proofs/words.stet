@@ -34,18 +34,7 @@ proof fn Framing.skips_rest_of_word(self, edges: [Size], start: Int, count: Size
   if not @is_break(edges, start + count) { @counts_on(edges, start, start + count) }
   prove every index in start..start + count { not @starts_word(edges, index) } by {
     @counts_on(edges, start, index)
-    below_multiple(@place_in_burst(edges, start) + missing, start + missing - index, @word_size)
   }
-}
-
-proof fn below_multiple(multiple: Int, less: Int, size: WordSize) {
-  require multiple % size == 0, 0 < less < size, less <= multiple
-  claim (multiple - less) % size != 0
-}
-
-proof fn multiples_are_apart(a: Int, b: Int, size: WordSize) {
-  require 0 <= a < b, a % size == 0, b % size == 0
-  claim a + size <= b
 }
 
 proof fn adds_multiple(multiple: Int, more: Int, size: WordSize) {
@@ -69,28 +58,7 @@ proof fn Run.splits_words(self, edges: [Size], start: Int, framing: Framing) {
     adds_multiple(place, at, size)
   }
 
-  prove every at in 0..@size() {
-    if at % size == 0 {
-      framing.is_cut_short(edges, start + at) == (at >= @whole.size)
-    }
-  } by {
-    if at < @whole.size { multiples_are_apart(at, @whole.size, size) }
-  }
-
   if not framing.is_break(edges, start + @size()) {
     framing.counts_on(edges, start, start + @size())
-    adds_multiple(place, @size(), size)
-  }
-}
-
-// A run that's no longer than the words that cover `own` edges starts none after them.
-proof fn Run.starts_none_after(self, edges: [Size], start: Int, framing: Framing, own: Size) {
-  require @has_words_of(edges, start, framing), @size() <= own.round_up(framing.word_size)
-  claim every index in start + own..start + @size() { not framing.starts_word(edges, index) }
-
-  prove every index in start + own..start + @size() { not framing.starts_word(edges, index) } by {
-    if (index - start) % framing.word_size == 0 {
-      multiples_are_apart(index - start, own.round_up(framing.word_size), framing.word_size)
-    }
   }
 }
