@@ -38,8 +38,8 @@ SPEC.md is a short brief. These are the answers that the program takes for now.
   burst has bits left over at a pause, or may have begun before the recording did.
 - What's added to a file during a run is left out. Waveforms are read from a large file as they're
   drawn, so if those samples, or ones near them, have been written over or cut off by then, the
-  report stops with exit code 2, whatever the file's size and time are. It isn't begun if the file
-  was written over while it was being scanned.
+  report stops with exit code 2, whatever the file's size and time are. It isn't begun if a part
+  that had been scanned was written over before the scan ended.
 - An ignored wire still appears in the table of wires, with its counts.
 - A waveform shows the clock, the data wires and every other wire that changes and isn't ignored. Of
   a long incomplete word, it shows the end.

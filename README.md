@@ -84,8 +84,8 @@ Ignore a wire that wasn't connected, or its noise will fill the list of faults. 
 are only one sample long, add `--glitch 0`.
 
 The exit code is 0 for a report, whether or not it has faults. It's 1 if the recording ends in half a
-sample (the rest is still reported), 2 for a bad option or a file that can't be read, and 3 if the
-report couldn't be written.
+sample (the rest is still reported), 2 for a bad option or a file that can't be read or was written
+over, and 3 if the report couldn't be written.
 
 ## Speed
 
@@ -93,7 +93,7 @@ On four cores, with the report going to a file:
 
 | 500 MB recording | Report | Time | Memory |
 |-|-|-|-|
-| a clock, a select and 2 data wires | 77 MB | 0.09 to 0.15 s | 22 MB |
+| a clock, a select and 2 data wires | 77 MB | 0.09 to 0.15 s | 23 MB |
 | the same with 14 data wires | 298 MB | 0.2 to 0.3 s | 53 MB |
 
 The ranges are how much the machine's own speed varied. Without AVX-512, it takes nearly twice as
@@ -101,29 +101,56 @@ long. `bench/make_load.py` makes these recordings.
 
 A file is scanned in pieces on all cores, usually just once, with settings guessed from samples of it.
 A wrong guess costs another scan. What's kept is about a bit for each clock edge on each busy wire,
-and the waveforms are read from the file again. Input from a pipe can't be read again, so all of it
-is kept in memory.
+and a checksum for each 2.5 KB, since the waveforms are read from the file again. Input from a pipe
+can't be read again, so all of it is kept in memory.
 
 ## What's proved
 
-- The vector transpose puts each bit of a piece in its place in its wire's stream, and a wire that
-  changes in a piece isn't skipped as still. Reading the pieces, and passing them to those two steps,
-  is only tested.
-- A wire's count of changes in a piece is exactly the number of samples in its stream that differ
-  from the one before, including those at block boundaries. Cutting the recording so that each change
-  is in one piece, and adding each piece's count once, is only tested.
-- A wire whose count of changes is zero is never suggested as the clock. Of the candidates whose
-  measurements look like a clock's, one with the most steady cycles is suggested. Measuring cycles,
-  and judging what looks like a clock, are only tested.
-- Given the clock's edges, a run of words never reaches across a pause, and is split into whole words
-  and a remainder that's shorter than a word. Finding the edges, passing each to just one run,
-  reading the bits, and showing the remainder as incomplete are only tested.
-- The span that's chosen for a waveform includes the samples asked for, and fits in 64 columns.
+The rules are numbered as in NOTES.md. The claims compare the program with src/format.stet, which
+reads a recording one sample at a time. For a large file, they hold as long as every read of it
+agrees with the others. They're about runs that finish, and take it that work on several cores has a
+plain loop's result.
+
+- **Streams (rule 1).** Each piece that's loaded has, for each wire that was asked for, exactly the
+  bits that were recorded there, in order. Only a wire that's still in that piece has no stream.
+- **Counts (rule 2).** Each wire's count of changes is exactly the number of samples in the whole
+  recording that differ from the one before, wherever the blocks, pieces and sections are cut.
+  Finding a large file's size, and printing the counts, are only tested.
+- **The clock (rule 3).** A wire that never changes in the recording is never suggested, and is the
+  clock only if you name it. Of the candidates whose measurements look like a clock's, one with the
+  most steady cycles is suggested. Measuring cycles, and judging what looks like a clock, are only
+  tested.
+- **Words (rules 4 and 5).** These proofs begin with the clock's edges, once they're found.
+  - Batches keep every edge that they're given, in order, and the bit of each wire that was asked for.
+  - Across all the batches, every edge is in just one word, and no word reaches across a pause.
+  - A word has no value just when a pause or the end of the recording cuts it short, and which of
+    those it was is right.
+  - A whole word's value is its wire's bits at its edges, in the chosen order, and nothing else.
+
+  Finding the edges, telling them from glitches, giving each to the batches once with its sample, and
+  printing each word in its row are only tested.
+- **Waveforms (rule 6).** The span that's chosen includes the samples asked for, and fits in 64
+  columns. Each column of a wire's line has the mark that the legend gives for the recording's own
+  samples, so no change is hidden or made up. Finding the faults, listing each one, and choosing its
+  wires and its `^` marks are only tested.
+
+## What's checked as it runs
+
+- Every read of a large file is compared with a 64-bit checksum of what was first read there, and the
+  run stops with exit code 2 if they differ. That misses about one accidental change in four billion,
+  and isn't meant to stop a deliberate one. If the file's size or time has changed by the end of the
+  scan, all of it is compared before the report begins. That this check comes first is proved, and
+  that it works is only tested.
+- A clock's edges have to ascend, and a section has to have the same wires as the one that it's
+  added to. Those, and the indexes and sums that aren't proved safe, would stop the program.
 
 ## What's only tested
 
 Whole reports are compared with a plain sample-by-sample version, src/plain.tests, on generated
 recordings with generated options and sizes of piece. Glitches, cycles, the grouping into words and
-the waveforms have tests of their own. test/large.py checks every count, word and fault that the
-built program reports for a 32 MB recording, and test/on_disk.py tries a file that changes during a
-run. Indexes and sums that aren't proved safe are checked at run time.
+the waveforms have tests of their own. Three scripts try the built program on large files:
+
+- test/large.py checks every count, word and fault of a 32 MB recording.
+- test/rules.py checks every count, word, fault and waveform against the samples, with glitches where
+  the pieces meet, on one to eight cores.
+- test/on_disk.py adds to a file during a run, cuts it short, and writes over it in several ways.
