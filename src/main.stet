@@ -47,6 +47,8 @@ fn Options.choices(self) -> Choices {
 }
 
 fn read_and_report(options: Options) -> Recording {
+  // A file is checked for a rewrite after all of its scans, and before any of the report.
+  claim before Recording.fail_if_rewritten(_) { analysis.of returned _ }
   claim before report.write(_, _) { Recording.fail_if_rewritten returned _ }
 
   found = recording.open(options.file?.path())
