@@ -109,3 +109,15 @@ test "cores that read a span while it changes never get different samples" {
     expect not given.is_empty() and given.all(bytes => bytes == given[0])
   })
 }
+
+test "a small file that's written over as it's read isn't a mix of two recordings" {
+  (before, after) = (List.filled(5000, u8(0)), List.filled(5002, u8(1)))
+  io.save("in", before)
+  simulate(only: [], () => {
+    _ = cores.map([0, 1, 2], job => {
+      if job == 1 { return write_at(0, after) }
+      recording = open("in")
+      expect recording.sample(0) == recording.sample(recording.size - 1)
+    })
+  })
+}
