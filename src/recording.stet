@@ -48,7 +48,7 @@ pub fn open(path: Path?, largest_kept: Size = largest_file_kept) -> Recording {
     if stat.kind == :file and stat.size > largest_kept {
       from_source(:file(file, stat), stat.size, largest_piece)
     } else {
-      of(file.into_reader().read_all())
+      of(file.read_all())
     }
   } catch error {
     fail Unreadable { error }
