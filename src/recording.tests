@@ -1,4 +1,5 @@
 import cores
+import file_details
 import system { FakeDisk }
 import ./fingerprints { span_stride }
 import ./piece { all_wires }
@@ -87,6 +88,21 @@ test "a scan that saw parts of two recordings is noticed" {
   recording = open_on_disk(numbered_bytes(3 * span_stride + 1))
   _ = recording.bytes_in(0, span_stride)
   write_at(0, List.filled(sample_bytes * recording.size + each(0, 2), u8(0)))
+  _ = recording.bytes_in(span_stride, recording.size)
+  expect recording.fail_if_rewritten() fails Unreadable { .. }
+}
+
+// As `cp -p` does, if the two recordings have the same time.
+fn keeping_time<E>(change: fn() fails E) {
+  before = file_details.metadata_of(io.open("in"))
+  change()
+  file_details.set_times("in", before.modified, before.accessed)
+}
+
+test "it's noticed even if the file's size and time are as they were" {
+  recording = open_on_disk(numbered_bytes(3 * span_stride + 1))
+  _ = recording.bytes_in(0, span_stride)
+  keeping_time(() => write_at(0, List.filled(sample_bytes * recording.size, u8(0))))
   _ = recording.bytes_in(span_stride, recording.size)
   expect recording.fail_if_rewritten() fails Unreadable { .. }
 }
