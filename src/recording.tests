@@ -107,6 +107,44 @@ test "it's noticed even if the file's size and time are as they were" {
   expect recording.fail_if_rewritten() fails Unreadable { .. }
 }
 
+test "a scan passes just if it saw what the file holds now, however that was written" (
+  places: (u16, u16),
+  flipped: u8,
+  grows: Bool,
+  is_emptied: Bool,
+  keeps_time: Bool,
+) {
+  size = 2 * span_stride + 5
+  var bytes = numbered_bytes(size)
+  recording = open_on_disk(bytes)
+  scanned = 1 + places.0 % (size - 1)
+  var seen = recording.bytes_in(0, scanned)
+
+  bytes[places.1 % bytes.size] ^= flipped
+  saved = if grows { concat([bytes, "more"]) } else { bytes }
+  if keeps_time {
+    keeping_time(() => save_over(saved, is_emptied))
+  } else {
+    save_over(saved, is_emptied)
+  }
+
+  seen.extend(recording.bytes_in(scanned, size) catch _ {
+    expect flipped != 0
+    return
+  })
+
+  if seen == bytes {
+    recording.fail_if_rewritten()
+  } else {
+    expect recording.fail_if_rewritten() fails Unreadable { .. }
+  }
+}
+
+fn save_over(bytes: [u8], is_emptied: Bool) {
+  if is_emptied { io.open_to_write("in").resize(0) }
+  write_at(0, bytes)
+}
+
 test "a file that's cut short before it's read isn't padded" {
   recording = open_on_disk(numbered_bytes(10))
   io.open_to_write("in").resize(each(0, 19))
