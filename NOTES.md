@@ -8,6 +8,10 @@ SPEC.md is a short brief. These are the answers that the program takes for now.
   carries words of its own, one bit at each clock edge.
 - **What starts a word?** A pause, or the end of the word before. No select wire is used.
 - **What is a fault?** A glitch, or an incomplete word.
+- **Should a large file always be read twice?** No, only if the system shows that it changed during
+  the scan. A recorder that writes over it through a memory mapping may not show, and the report can
+  then mix old samples with new. A second read would catch that, but takes about 30% longer for a
+  file that's cached, and doubles the reading for one that's too large to be.
 
 ## Rules that must always hold
 1. Each wire's stream has exactly the bits that were recorded on that wire, in order.
@@ -39,7 +43,8 @@ SPEC.md is a short brief. These are the answers that the program takes for now.
 - What's added to a file during a run is left out. Waveforms are read from a large file as they're
   drawn, so if those samples, or ones near them, have been written over or cut off by then, the
   report stops with exit code 2, whatever the file's size and time are. It isn't begun if a part
-  that had been scanned was written over before the scan ended.
+  that had been scanned was written over before the scan ended, as far as the system shows. A file of
+  up to 256 KB is read again if it's written over as it's read.
 - An ignored wire still appears in the table of wires, with its counts.
 - A waveform shows the clock, the data wires and every other wire that changes and isn't ignored. Of
   a long incomplete word, it shows the end.

@@ -138,9 +138,10 @@ plain loop's result.
 
 - Every read of a large file is compared with a 64-bit checksum of what was first read there, and the
   run stops with exit code 2 if they differ. That misses about one accidental change in four billion,
-  and isn't meant to stop a deliberate one. If the file's size or time has changed by the end of the
-  scan, all of it is compared before the report begins. That this check comes between the two is
-  proved, and that it works is only tested.
+  and isn't meant to stop a deliberate one. If the system shows that the file has changed by the end
+  of the scan, even with its size and time put back, all of it is compared before the report begins.
+  That this check comes between the two is proved, and that it works is only tested. A write through
+  a memory mapping may not show.
 - A clock's edges have to ascend, and a section has to have the same wires as the one that it's
   added to. Those, and the indexes and sums that aren't proved safe, would stop the program.
 

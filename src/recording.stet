@@ -1,5 +1,7 @@
 // Gives a recording's samples a piece at a time, in any order.
+import file_details
 import io
+import system { FileTime }
 import ./fingerprints
 import ./format
 import ./piece { Piece, Wires, largest_piece, sample_bytes }
@@ -12,7 +14,15 @@ const runs_in_miniature = 120
 // This tells a failure to read the recording from a failure to write the report.
 pub data Unreadable { error: io.Error }
 
-type Source = memory(List<u8>) | file(io.File, when_opened: io.Stat)
+type Source = memory(List<u8>) | file(io.File, when_opened: Version)
+
+// A copy can put `size` and `modified` back as they were, but only the system sets `changed`.
+type Version { size: Int, modified: FileTime, changed: FileTime }
+
+fn Version.of(file: io.File) -> Version {
+  details = file_details.metadata_of(file)
+  Version { size: details.size, modified: details.modified, changed: details.changed }
+}
 
 pub type PieceSize = Int where 2 <= it <= largest_piece
 
@@ -46,7 +56,8 @@ pub fn open(path: Path?, largest_kept: Size = largest_file_kept) -> Recording {
     file = take opened else return of(io.stdin().read_all())
     stat = file.stat()
     if stat.kind == :file and stat.size > largest_kept {
-      from_source(:file(file, stat), stat.size, largest_piece)
+      version = Version.of(file)
+      from_source(:file(file, version), stat.size, largest_piece)
     } else {
       of(file.read_all())
     }
@@ -150,7 +161,7 @@ pub fn Recording.miniature(self) -> Recording? {
 // recording. If the file has changed at all, this reads it again, which fails if a part differs.
 pub fn Recording.fail_if_rewritten(self) {
   :file(file, when_opened) = @source else return
-  now = file.stat() catch error { fail Unreadable { error } }
+  now = Version.of(file) catch error { fail Unreadable { error } }
   if now == when_opened { return }
 
   var piece = Piece()
