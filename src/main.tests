@@ -123,6 +123,22 @@ test "the words are listed, and an incomplete one has no value" with scenarios {
   })
 }
 
+test "a pause cuts a word short, though a slower instrument uses the clock more" with scenarios {
+  slow = ("_".repeat(7) + "-".repeat(7)).repeat(8)
+  (idle, pause) = ("_".repeat(30), "_".repeat(16))
+  clock = idle + slow + idle + "__--__--" + pause + "__--__--" + idle
+  with_recording(bytes_of([clock, "-".repeat(clock.size)]), () => {
+    expect run_command("in --bits 4 --data 1").stdout.contains("""
+      sample   wire 1
+          37        f
+          93        f
+         174  incomplete: 2 of 4 bits, 11 on wire 1
+         198  incomplete: 2 of 4 bits, 11 on wire 1
+      2 whole, 2 incomplete
+      """)
+  })
+}
+
 test "the options change how words are read" with scenarios {
   with_recording(bytes_of([clock_drawing, data_drawing]), () => {
     expect run_command("in -b 4 --lsb-first").stdout.contains("\n     8        d\n")
