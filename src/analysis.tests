@@ -1,3 +1,4 @@
+import random
 import ./helpers { recording_of }
 
 fn square_wave(low: Size, high: Size) -> Text { ("_".repeat(low) + "-".repeat(high)).repeat(5) }
@@ -63,4 +64,45 @@ test "a miniature that misleads changes nothing" {
   found = of(misled, Choices {})
   expect found.suggested_clock == 0 and found.glitch_limit == 2
   expect found.surveys.map(it => it.changes) == [239, 59] + List.filled(14, 0)
+}
+
+type SentWord { at: Size, value: u64, cycle: Size }
+
+// What's expected comes from the senders, and not from any rule about what a pause is.
+test "only the words that were sent whole have values, at any mix of speeds" (seed: u32) {
+  var rng = random.new(seed), clock = "", data = "", sent = List<SentWord>()
+  word_size = WordSize(2 + rng.below(7))
+  for _ in 0..=rng.below(6) {
+    half = 1 + rng.below([3, 12][rng.below(2)])
+    var word = SentWord { at: 0, value: 0, cycle: 2 * half }
+    for index in 0..2 + rng.below(3 * word_size) {
+      if index % word_size == 0 { (word.at, word.value) = (clock.size + half, 0) }
+      bit = rng.below(2)
+      clock.add("_".repeat(half) + "-".repeat(half))
+      data.add(["_", "-"][bit].repeat(word.cycle))
+      word.value = 2 * word.value + u64(bit)
+      if (index + 1) % word_size == 0 { sent.push(word) }
+    }
+
+    // The sender stops for a few of its own cycles, often in mid-word.
+    idle = "_".repeat((3 + rng.below(4)) * word.cycle)
+    clock.add(idle)
+    data.add(idle)
+  }
+
+  choices = Choices { clock: 0, data: [1], edge: :rising, word_size, glitch_limit: 0 }
+  bus = try of(recording_of([clock, data], 2 + rng.below(300)), choices).bus
+  var shown = List<(Size, u64)>()
+  for batch in 0..bus.words.batch_count() {
+    bus.words.each_in(batch, bus.data, (run, excerpt) => {
+      for at in 0..run.whole.size by word_size {
+        shown.push((run.whole[at], run.values(excerpt, at, word_size, bus.order)[0]))
+      }
+    })
+  }
+
+  for word in shown { expect sent.map(it => (it.at, it.value)).has(word) }
+
+  // And none is lost, unless it's slower than the clock usually is.
+  for word in sent.filter(it => it.cycle <= bus.cycle) { expect shown.has((word.at, word.value)) }
 }
