@@ -7,6 +7,12 @@ SPEC.md is a short brief. These are the answers that the program takes for now.
 - **Are the words serial or parallel?** Serial, since a pause can cut one short. Each data wire
   carries words of its own, one bit at each clock edge.
 - **What starts a word?** A pause, or the end of the word before. No select wire is used.
+- **What is a pause, if the clock has several speeds?** A gap of more than one and a half of its usual
+  cycles, or more than three times the gap before or after. With `--pause`, only that length counts.
+  So a fast instrument can still lose one or two pulses with no pause seen, and lone pulses pass for a
+  slow clock. A much slower instrument than the usual one has only incomplete words, and a slow word
+  is cut if a fast one follows within a third of its cycle. Framing by a select wire would need no
+  such guesses.
 - **What is a fault?** A glitch, or an incomplete word.
 - **Should a large file always be read twice?** No, only if the system shows that it changed during
   the scan. A recorder that writes over it through a memory mapping may not show, and the report can
@@ -28,6 +34,7 @@ SPEC.md is a short brief. These are the answers that the program takes for now.
   A wire looks like a clock if at least two fifths of its cycles are steady, and at least one is.
 - Of the wires that look like a clock, the one with the most steady cycles is suggested, or the
   lowest in a tie. A wire given to `--data` or `--ignore` is never suggested.
+- The report's `Pause` line mentions the gaps before and after only if they showed a pause.
 - With no clock, the report has no words, but still has the glitches.
 - The suggested edge is the falling one if the data mostly changes while the running clock is high,
   and otherwise the rising one. It goes by each data wire's first 1,000 edges.

@@ -77,7 +77,7 @@ In the first table, `cycle` is the usual number of samples from one rising edge 
 | `-e`, `--edge rising` or `falling` | when to read the data | the edge at which the data is still |
 | `-b`, `--bits N` | a word's size, from 1 to 64 | 8 |
 | `--lsb-first` | that a word's first bit is its lowest | its highest |
-| `-p`, `--pause SAMPLES` | the longest gap between a word's edges | a cycle and a half |
+| `-p`, `--pause SAMPLES` | the longest gap between a word's edges | a cycle and a half, or three times the gap before or after if that's less |
 | `-g`, `--glitch SAMPLES` | the longest pulse that is a glitch | a quarter of the clock's shorter pulse, and at least 1 |
 
 Ignore a wire that wasn't connected, or its noise will fill the list of faults. If the clock's pulses
@@ -127,8 +127,9 @@ plain loop's result.
     those it was is right.
   - A whole word's value is its wire's bits at its edges, in the chosen order, and nothing else.
 
-  Finding the edges, telling them from glitches, giving each to the batches once with its sample, and
-  printing each word in its row are only tested.
+  These hold for whatever is taken to be a pause. Choosing the longest gap, and finding the shorter
+  pauses of a fast instrument, are only tested. So are finding the edges, telling them from glitches,
+  giving each to the batches once with its sample, and printing each word in its row.
 - **Waveforms (rule 6).** The span that's chosen includes the samples asked for, and fits in 64
   columns. Each column of a wire's line has the mark that the legend gives for the recording's own
   samples, so no change is hidden or made up. Finding the faults, listing each one, and choosing its
@@ -149,7 +150,8 @@ plain loop's result.
 
 Whole reports are compared with a plain sample-by-sample version, src/plain.tests, on generated
 recordings with generated options and sizes of piece. Glitches, cycles, the grouping into words and
-the waveforms have tests of their own. Three scripts try the built program on large files:
+the waveforms have tests of their own, and one compares the words with what instruments of several
+speeds sent. Three scripts try the built program on large files:
 
 - test/large.py checks every count, word and fault of a 32 MB recording.
 - test/rules.py checks every count, word, fault and waveform against the samples, with glitches where

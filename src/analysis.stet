@@ -6,6 +6,7 @@ import ./piece { Wire, wire_count }
 import ./reading_edge
 import ./recording { Recording }
 import ./scan { Findings }
+import ./short_pauses
 import ./survey { Survey }
 import ./track { Clocking, Look }
 import ./words { BitOrder, Edge, Framing, WordSize, Words }
@@ -221,8 +222,13 @@ fn bus_for(
 
   clocking = choices.clocking(clock_wire, edge, glitch_limit)
   findings.take_looks(recording, [clocking])
-  framing = Framing { edge, word_size: choices.word_size, longest_gap }
-  found = words.of(findings.of(clocking).batches, framing, recording.size)
+  batches = findings.of(clocking).batches
+  var framing = Framing { edge, word_size: choices.word_size, longest_gap }
+  if choices.longest_gap is none {
+    framing.short_pauses = short_pauses.find(batches, longest_gap, recording.size)
+  }
+
+  found = words.of(batches, framing, recording.size)
   Bus { clock: clock_wire, cycle, data, words: found, order: choices.order }
 }
 

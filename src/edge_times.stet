@@ -15,6 +15,7 @@ pub type EdgeTimes {
   pub readonly size: Size,
   pub readonly first: Size,
   pub readonly last: Size,
+  pub readonly shortest_gap: Size?,
   longest_gap: Size = 0,
   is_listed: List<u64>,  // a bit for the gap before each edge
   gaps: List<u8> = [],
@@ -138,6 +139,7 @@ pub fn Packer.pack(edit self) -> EdgeTimes {
   is_listed = mark_new_gaps(@gaps[..@size])
   prove marks_new_steps(is_listed, @steps)
   var gaps = List<u8>(), long_gaps = List<Size>(), longest_gap: Size = 0, long_ones: Size = 0
+  var shortest_gap: Size? = none
   gaps.reserve_exact(is_listed.sum(mask => mask.count_ones()))
   spec var listed = List<Size>()
   spec var done = 0
@@ -172,6 +174,7 @@ pub fn Packer.pack(edit self) -> EdgeTimes {
         long_ones += 1
       }
 
+      shortest_gap = min(shortest_gap else gap, gap)
       longest_gap = max(longest_gap, gap)
       gaps.push(u8.of(gap) else long_gap)
       if gap > 0xff { long_gaps.push(gap) }
@@ -185,6 +188,7 @@ pub fn Packer.pack(edit self) -> EdgeTimes {
     size: @size,
     first: @first,
     last: @last,
+    shortest_gap,
     longest_gap,
     is_listed,
     gaps,
@@ -298,7 +302,7 @@ inline fn EdgeTimes.widened_gaps(self, count: Size) -> List<Size> {
 }
 
 // Counts the edges after the last gap that's longer than the limit, if there is one.
-pub fn EdgeTimes.count_after_pause(self, limit: Size) -> Size? {
+pub fn EdgeTimes.count_after_gap(self, limit: Size) -> Size? {
   claim if result is some(count) {
     0 < count < @size and @all[@size - count] - @all[@size - count - 1] > limit
   }

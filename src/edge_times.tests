@@ -29,5 +29,5 @@ test "the times come back as they were" (runs: List<(u8, u8)>, wanted: u16, limi
     if times[index] - times[index - 1] > limit { after_pause = times.size - index }
   }
 
-  expect packed.count_after_pause(limit) == after_pause
+  expect packed.count_after_gap(limit) == after_pause
 }

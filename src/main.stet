@@ -16,7 +16,7 @@ data Options {
   edge: Edge?,            // when to read the data (default: suggested)
   bits: WordSize = 8,     // the size of a word
   lsb_first: Bool,        // a word's first bit is its lowest
-  pause: Size?,           // a longer gap between edges is a pause (default: 1.5 cycles)
+  pause: Size?,           // a longer gap between edges is a pause (default: from the clock)
   glitch: Size?,          // the longest pulse that is a glitch (default: from the clock)
 }
   where not (data + ignore).any(wire => clock == wire) and not data.any(wire => ignore.has(wire)),

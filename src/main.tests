@@ -136,6 +136,10 @@ test "a pause cuts a word short, though a slower instrument uses the clock more"
          198  incomplete: 2 of 4 bits, 11 on wire 1
       2 whole, 2 incomplete
       """)
+    expect run_command("in").stdout.contains("edges, or than 3 times the gap before or after\n")
+
+    // A gap that the user allows is never a pause.
+    expect run_command("in --bits 4 --pause 21").stdout.contains("\n3 whole, 0 incomplete\n")
   })
 }
 

@@ -6,7 +6,16 @@ import ./piece { Wire }
 
 type Transition { first: Int, last: Int, changes: Int }
 type Word { edges: List<Int>, is_paused: Bool, whole_before: Int }
-type Bus { clock: Int, cycle: Int, gap: Int, data: List<Int>, rising: Bool, words: List<Word> }
+
+type Bus {
+  clock: Int,
+  cycle: Int,
+  gap: Int,
+  has_short_pause: Bool,
+  data: List<Int>,
+  rising: Bool,
+  words: List<Word>,
+}
 
 type Survey {
   changes: Int,
@@ -102,21 +111,24 @@ fn find_bus(wires: [List<Bool>], surveys: [Survey], choices: Choices) -> Bus? {
   lead = data.sum(wire => lead_of_high(surveys[wire], levels, cycle))
   rising = if choices.edge is some(edge) { edge == :rising } else { lead <= 0 }
 
-  var bursts = List<List<Int>>(), words = List<Word>(), previous = 0
-  for at in surveys[clock].edges.map(edge => edge.last).filter(at => levels[at] == rising) {
-    if bursts.is_empty() or at - previous > gap { bursts.push([]) }
-    bursts[bursts.size - 1].push(at)
-    previous = at
-  }
+  times = surveys[clock].edges.map(edge => edge.last).filter(at => levels[at] == rising)
+  var burst = List<Int>(), words = List<Word>(), has_short_pause = false
+  for index, at in times {
+    burst.push(at)
+    wait = (times.get(index + 1) else levels.size) - at
+    beside = [index - 1, index + 1].filter_map(it => (try times.get(it + 1)) - (try times.get(it)))
+    is_paused = wait > gap or (choices.longest_gap is none and beside.any(it => wait > 3 * it))
+    if is_paused and wait <= gap { has_short_pause = true }
+    if not is_paused and index + 1 < times.size { continue }
 
-  for burst in bursts {
-    is_paused = levels.size - burst[burst.size - 1] > gap
     for whole_before, edges in burst.chunks(choices.word_size).list() {
       words.push(Word { edges, is_paused, whole_before })
     }
+
+    burst.clear()
   }
 
-  Bus { clock, cycle, gap, data, rising, words }
+  Bus { clock, cycle, gap, has_short_pause, data, rising, words }
 }
 
 fn samples(count: Int) -> Text { count.with_noun("sample", "samples") }
@@ -159,7 +171,8 @@ fn settings(bus: Bus, suggested: Int?, choices: Choices) -> Text {
   "Clock:   wire {bus.clock} ({remark})\n"
     + "Data:    {if bus.data.is_empty() { "no other wire changes" } else { wire_list(bus.data) }}\n"
     + "Word:    {choices.word_size.with_noun("bit", "bits")} at {edge} edges, {first} first, "
-    + "shown in hex\nPause:   more than {samples(bus.gap)} between those edges\n"
+    + "shown in hex\nPause:   more than {samples(bus.gap)} between those edges"
+    + if bus.has_short_pause { ", or than 3 times the gap before or after\n" } else { "\n" }
 }
 
 fn word_table(wires: [List<Bool>], surveys: [Survey], bus: Bus, choices: Choices) -> Text {

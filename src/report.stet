@@ -6,6 +6,7 @@ import ./piece { Wire, Wires, has_wire }
 import ./fault_list
 import ./output
 import ./recording { Recording }
+import ./short_pauses
 import ./survey { Survey }
 import ./word_table
 
@@ -93,10 +94,16 @@ fn bus_settings(bus: Bus) -> Text {
     :lsb_first => "lowest"
   }
 
+  other_pauses = if framing.short_pauses.is_empty() {
+    ""
+  } else {
+    ", or than {short_pauses.ratio} times the gap before or after"
+  }
+
   """
     Data:    {data}
     Word:    {framing.word_size.with_noun("bit", "bits")} at {framing.edge} edges, {first_bit} first, shown in hex
-    Pause:   more than {samples(framing.longest_gap)} between those edges
+    Pause:   more than {samples(framing.longest_gap)} between those edges{other_pauses}
 
     """
 }

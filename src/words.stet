@@ -13,17 +13,24 @@ pub type BitOrder = msb_first | lsb_first
 pub data Framing {
   edge: Edge,
   word_size: WordSize,
-  longest_gap: Size,  // between two edges of a word. Any longer gap is a pause
+  longest_gap: Size,                // between two edges of a word. Any longer gap is a pause
+  short_pauses: Set<Size> = Set(),  // the samples that end the other pauses
 }
 
-pub fn Framing.is_pause(self, from: Size, to: Size) -> Bool { to - from > @longest_gap }
+pub fn Framing.is_pause(self, from: Size, to: Size) -> Bool {
+  to - from > @longest_gap or @short_pauses.has(to)
+}
 
 // These define the words for the claims. They go through all of a recording's edges one at a time,
 // knowing nothing of batches or runs.
 
+spec fn Framing.stops_between(self, from: Size, to: Size) -> Bool {
+  to - from > @longest_gap or @short_pauses.has(to)
+}
+
 // Whether a pause, or an end of the recording, comes just before this edge.
 spec fn Framing.is_break(self, edges: [Size], index: Int) -> Bool {
-  index <= 0 or index >= edges.size or edges[index] - edges[index - 1] > @longest_gap
+  index <= 0 or index >= edges.size or @stops_between(edges[index - 1], edges[index])
 }
 
 spec fn Framing.is_unbroken(self, edges: [Size], from: Int, to: Int) -> Bool {
@@ -125,7 +132,7 @@ spec fn are_carried(carried: [Size], batches: [Frozen<Batch>], framing: Framing)
 
 pub fn of(take batches: List<Frozen<Batch>>, framing: Framing, recording_size: Size) -> Words {
   claim result.batches == batches
-    and result.framing == framing
+    and identical(result.framing, framing)
     and result.recording_size == recording_size
 
   spec edges = edges_of(batches)
@@ -147,7 +154,7 @@ pub fn of(take batches: List<Frozen<Batch>>, framing: Framing, recording_size: S
     if framing.is_pause(previous_edge, times.first) { in_burst = 0 }
     prove in_burst == framing.place_in_burst(edges, start)
     carried.push(in_burst)
-    after_pause = times.count_after_pause(framing.longest_gap)
+    after_pause = count_after_pause(times, framing)
     proof framing.counts_on(edges, end - (after_pause else times.size), end - 1)
     in_burst = after_pause else (in_burst + times.size)
     previous_edge = times.last
@@ -219,7 +226,7 @@ spec fn Words.is_run(self, run: Run, start: Int) -> Bool {
     and run.whole_before * @framing.word_size == @framing.place_in_burst(edges, start)
     and (run.leftover.size == 0
       or (run.cut_by is :pause)
-        == (end < edges.size or @recording_size - edges[end - 1] > @framing.longest_gap))
+        == (end < edges.size or @framing.stops_between(edges[end - 1], @recording_size)))
 }
 
 // Whether runs follow one another from `from` to `to`, with no edge left out or in two of them.
@@ -308,6 +315,7 @@ inline fn Words.run_at(self, batch: Size, edges: [Size], index: Size, whole_befo
 
 // The edges have to be enough for some whole words, or else all that are left in the recording.
 fn first_run(edges: [Size], framing: Framing, recording_size: Size) -> Run {
+  from edges
   require edges.size > 0
 
   // A run is the next edges in order. Only whole words go in `whole`, and none is left over.
@@ -317,18 +325,18 @@ fn first_run(edges: [Size], framing: Framing, recording_size: Size) -> Run {
 
   // No word reaches across a pause.
   claim every i in 1..result.whole.size + result.leftover.size {
-    edges[i] - edges[i - 1] <= framing.longest_gap
+    not framing.stops_between(edges[i - 1], edges[i])
   }
 
   // While there are more edges, only a pause ends a run.
   claim every end in 0..edges.size {
     if end == result.whole.size + result.leftover.size {
-      end > 0 and edges[end] - edges[end - 1] > framing.longest_gap and result.cut_by == :pause
+      end > 0 and framing.stops_between(edges[end - 1], edges[end]) and result.cut_by == :pause
     }
   }
 
   claim if result.size() == edges.size {
-    (result.cut_by is :pause) == (recording_size - edges[edges.size - 1] > framing.longest_gap)
+    (result.cut_by is :pause) == framing.stops_between(edges[edges.size - 1], recording_size)
   }
 
   count = count_before_pause(edges, framing)
@@ -345,13 +353,41 @@ fn first_run(edges: [Size], framing: Framing, recording_size: Size) -> Run {
 
 simd fn count_before_pause(edges: [Size], framing: Framing) -> Size {
   claim min(edges.size, 1) <= result <= edges.size
-  claim every i in 1..result { edges[i] - edges[i - 1] <= framing.longest_gap }
-  claim result == edges.size or edges[result] - edges[result - 1] > framing.longest_gap
+  claim every i in 1..result { not framing.stops_between(edges[i - 1], edges[i]) }
+  claim result == edges.size or framing.stops_between(edges[result - 1], edges[result])
 
   simd512.enable()
-  for i in 1..edges.size {
-    if framing.is_pause(edges[i - 1], edges[i]) { return i }
+  if framing.short_pauses.is_empty() {
+    // With nothing to look up, the loop runs in vectors.
+    for i in 1..edges.size {
+      if edges[i] - edges[i - 1] > framing.longest_gap { return i }
+    }
+  } else {
+    for i in 1..edges.size {
+      if framing.is_pause(edges[i - 1], edges[i]) { return i }
+    }
   }
 
   edges.size
+}
+
+// Counts the edges after the last pause among them, if there is one.
+fn count_after_pause(times: EdgeTimes, framing: Framing) -> Size? {
+  claim if result is some(count) {
+    0 < count < times.size and framing.is_break(times.all, times.size - count)
+  }
+
+  claim framing.is_unbroken(times.all, times.size - (result else times.size), times.size)
+
+  // A long gap can be found without unpacking the times.
+  if framing.short_pauses.is_empty() { return times.count_after_gap(framing.longest_gap) }
+
+  var edges = List<Size>()
+  times.unpack(times.size, edit edges)
+  for count in 1..edges.size {
+    at = edges.size - count
+    if framing.is_pause(edges[at - 1], edges[at]) { return count }
+  }
+
+  none
 }

@@ -10,14 +10,16 @@ import random
 import re
 import subprocess
 from bisect import bisect_left
+from itertools import cycle
 
 SIZE, PIECE_STRIDE = 1_100_000, 65_535
 CLOCK, DATA, LOOSE, ALWAYS_HIGH = 8, (0, 7, 15), 3, 12
 
 
-def record(rng, half_cycle):
-    samples = array.array("H")
+def record(rng, half_cycles):
+    samples, speeds = array.array("H"), cycle(half_cycles)
     while len(samples) < SIZE:
+        half_cycle = next(speeds)
         # Some pauses are longer than a piece, and some bursts are longer than a batch.
         pause = rng.choices([0, 1, 40, 300, 70_000], [30, 30, 30, 30, 1])[0]
         samples.extend([0] * pause)
@@ -51,12 +53,23 @@ def split(times, longest_gap):
     return groups
 
 
-def check(seed, half_cycle, glitch, edge, bits, pause, order, cores):
-    samples = record(random.Random(seed), half_cycle)
+def split_at_default_pauses(edges, longest_gap):
+    gaps = [later - earlier for earlier, later in zip(edges, edges[1:])]
+    bursts = [edges[:1]]
+    for i, gap in enumerate(gaps):
+        if gap > longest_gap or gap > 3 * min(gaps[max(i - 1, 0) : i + 2]):
+            bursts.append([])
+        bursts[-1].append(edges[i + 1])
+    return bursts
+
+
+def check(seed, half_cycles, glitch, edge, bits, pause, order, cores):
+    samples = record(random.Random(seed), half_cycles)
     with open("recording", "wb") as file:
         file.write(samples.tobytes())
 
-    options = f"-c {CLOCK} -g {glitch} -e {edge} -b {bits} -p {pause} {order}".split()
+    options = f"-c {CLOCK} -g {glitch} -e {edge} -b {bits} {order}".split()
+    options += [f"--pause={pause}"] if pause else []
     options += [f"--data={wire}" for wire in DATA]
     command = [os.environ["PROGRAM"], "recording", *options]
     report = subprocess.check_output(command, env={**os.environ, "STET_CORES": cores}, text=True)
@@ -76,7 +89,12 @@ def check(seed, half_cycle, glitch, edge, bits, pause, order, cores):
     # Every clocked bit is in one word, which has a value unless it's cut short.
     settled = [it[-1] for it in transitions[CLOCK] if len(it) % 2 == 1]
     edges = [at for at in settled if level(CLOCK, at) == (edge == "rising")]
-    bursts = split(edges, pause)
+    if pause:
+        bursts = split(edges, pause)
+    else:
+        longest_gap = int(re.search(r"^Pause: +more than (\d+)", summary, re.M)[1])
+        bursts = split_at_default_pauses(edges, longest_gap)
+        assert len(bursts) > len(split(edges, longest_gap)), "the recording has no short pause"
     words = [burst[i : i + bits] for burst in bursts for i in range(0, len(burst), bits)]
     rows = re.findall(r"^ *(\d+  .*)$", table, re.M)
     assert len(rows) == len(words), (len(rows), len(words))
@@ -116,7 +134,8 @@ def check(seed, half_cycle, glitch, edge, bits, pause, order, cores):
             assert line == marks, (entry, wire, marks)
 
 
-check(1, half_cycle=1, glitch=0, edge="rising", bits=13, pause=3, order="", cores="4")
-check(2, half_cycle=2, glitch=1, edge="falling", bits=64, pause=5, order="--lsb-first", cores="3")
-check(3, half_cycle=5, glitch=2, edge="rising", bits=8, pause=15, order="", cores="1")
-check(4, half_cycle=3, glitch=1, edge="falling", bits=3, pause=70_003, order="", cores="8")
+check(1, half_cycles=[1], glitch=0, edge="rising", bits=13, pause=3, order="", cores="4")
+check(2, half_cycles=[2], glitch=1, edge="falling", bits=64, pause=5, order="--lsb-first", cores="3")
+check(3, half_cycles=[5], glitch=2, edge="rising", bits=8, pause=15, order="", cores="1")
+check(4, half_cycles=[3], glitch=1, edge="falling", bits=3, pause=70_003, order="", cores="8")
+check(5, half_cycles=[30, 30, 2], glitch=1, edge="rising", bits=8, pause=None, order="", cores="4")
