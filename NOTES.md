@@ -6,14 +6,23 @@ SPEC.md is a short brief. These are the answers that the program takes for now.
   lowest bit and no header. It has no sample rate, so times are sample numbers, counted from 0.
 - **Are the words serial or parallel?** Serial, since a pause can cut one short. Each data wire
   carries words of its own, one bit at each clock edge.
-- **What starts a word?** A pause, or the end of the word before. No select wire is used.
+- **What starts a word?** A pause, or the end of the word before. No select wire is used. So if an
+  instrument stalls in mid-word and then carries on, the words after that are shown out of step. The
+  list of faults warns of them only if bits are left over at the next pause, and their rows aren't
+  marked. The alternative is to mark every word in the burst after an incomplete one.
 - **What is a pause, if the clock has several speeds?** A gap of more than one and a half of its usual
   cycles, or more than three times the gap before or after. With `--pause`, only that length counts.
   So a fast instrument can still lose one or two pulses with no pause seen, and lone pulses pass for a
   slow clock. A much slower instrument than the usual one has only incomplete words, and a slow word
   is cut if a fast one follows within a third of its cycle. Framing by a select wire would need no
   such guesses.
-- **What is a fault?** A glitch, or an incomplete word.
+- **What is a fault?** A glitch, or an incomplete word. Each is drawn, with no limit, so 4 MB of noise
+  makes a report of over 5 GB. The alternative is to draw the first few, and count the rest.
+- **How hard should it look for a damaged clock?** It goes by steady cycles. A clock may be missed
+  if it runs in bursts of three, has fewer than four samples in an uneven cycle, or bounces for two
+  samples at every edge. A select or data wire may then be suggested, and sets the glitch limit, so
+  the user has to give `--clock` or `--glitch`. Trying several glitch limits would find more, at a
+  scan for each.
 - **Should a large file always be read twice?** No, only if the system shows that it changed during
   the scan. A recorder that writes over it through a memory mapping may not show, and the report can
   then mix old samples with new. A second read would catch that, but takes about 30% longer for a

@@ -81,11 +81,13 @@ In the first table, `cycle` is the usual number of samples from one rising edge 
 | `-g`, `--glitch SAMPLES` | the longest pulse that is a glitch | a quarter of the clock's shorter pulse, and at least 1 |
 
 Ignore a wire that wasn't connected, or its noise will fill the list of faults. If the clock's pulses
-are only one sample long, add `--glitch 0`.
+are ever only one sample long, name it with `--clock`, and add `--glitch 0`. If its edges ring for
+longer than a sample at a time, give that length to `--glitch`. Otherwise another wire may be
+suggested.
 
 The exit code is 0 for a report, whether or not it has faults. It's 1 if the recording ends in half a
 sample (the rest is still reported), 2 for a bad option or a file that can't be read or was written
-over, and 3 if the report couldn't be written.
+over, and 3 if the report couldn't be written. A closed pipe, as after `| head`, ends it with 141.
 
 ## Speed
 
@@ -101,8 +103,9 @@ long. `bench/make_load.py` makes these recordings.
 
 A file is scanned in pieces on all cores, usually just once, with settings guessed from samples of it.
 A wrong guess costs another scan. What's kept is about a bit for each clock edge on each busy wire,
-and a checksum for each 2.5 KB, since the waveforms are read from the file again. Input from a pipe
-can't be read again, so all of it is kept in memory.
+and a checksum for each 2.5 KB, since the waveforms are read from the file again. A wire that's full
+of glitches takes up to a bit for each sample, unless it's ignored. Input from a pipe can't be read
+again, so all of it is kept in memory.
 
 ## What's proved
 
@@ -119,7 +122,7 @@ plain loop's result.
 - **The clock (rule 3).** A wire that never changes in the recording is never suggested, and is the
   clock only if you name it. Of the candidates whose measurements look like a clock's, one with the
   most steady cycles is suggested. Measuring cycles, and judging what looks like a clock, are only
-  tested.
+  tested. That the suggested wire really is the clock is a guess.
 - **Words (rules 4 and 5).** These proofs begin with the clock's edges, once they're found.
   - Batches keep every edge that they're given, in order, and the bit of each wire that was asked for.
   - Across all the batches, every edge is in just one word, and no word reaches across a pause.
@@ -129,7 +132,8 @@ plain loop's result.
 
   These hold for whatever is taken to be a pause. Choosing the longest gap, and finding the shorter
   pauses of a fast instrument, are only tested. So are finding the edges, telling them from glitches,
-  giving each to the batches once with its sample, and printing each word in its row.
+  giving each to the batches once with its sample, and asking for the right wires, word size and
+  order. So is printing: each word's row, and the bits of an incomplete word.
 - **Waveforms (rule 6).** The span that's chosen includes the samples asked for, and fits in 64
   columns. Each column of a wire's line has the mark that the legend gives for the recording's own
   samples, so no change is hidden or made up. Finding the faults, listing each one, and choosing its
