@@ -186,6 +186,36 @@ test "bits left over at a pause cast doubt on the words before them" with scenar
   })
 }
 
+// Returns the samples that send these bits on wire 1, with the clock on wire 0.
+fn sent(bits: Str, half_cycle: Size = 2) -> List<u8> {
+  cycle = "_".repeat(half_cycle) + "-".repeat(half_cycle)
+  data = bits.replace("0", "_".repeat(cycle.size)).replace("1", "-".repeat(cycle.size))
+  bytes_of([cycle.repeat(bits.size), data])
+}
+
+fn quiet(samples: Size = 12) -> List<u8> { bytes_of(["_".repeat(samples)]) }
+
+fn bursts(all: [Str]) -> List<u8> { all.flat_map(bits => quiet() + sent(bits)) }
+
+// Returns the lines below the headings of the table of words.
+fn word_rows(recording: [u8], options: Str = "") -> List<Text> {
+  var report = ""
+  with_recording(recording, () => { report = run_command("in {options}").stdout })
+  (_, some(rest)) = report.cut_text("WORDS\n") else panic("there's no clock")
+  rest.cut_text("\n\n").0.lines()[1..].map(row => copy row)
+}
+
+test "the words on both sides of a stall are marked" with scenarios {
+  // The instrument sent 50, d6 and 11, and stalled after three bits of d6.
+  expect word_rows(bursts(["01010000110", "1011000010001001"])) == [
+    "    14       50  (may be out of step)",
+    "    46  incomplete: 3 of 8 bits, 110 on wire 1",
+    "    70       b0  (may be out of step)",
+    "   102       89  (may be out of step)",
+    "3 whole, 1 incomplete",
+  ]
+}
+
 test "a word is marked if its clock or its data had a glitch" with scenarios {
   clock = "__________---___---________---___-_---_______---___---________---___---___"
   data = "---------------------------------------------_----------_-----------------"
