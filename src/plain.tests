@@ -5,7 +5,7 @@ import ./analysis { Choices }
 import ./piece { Wire }
 
 type Transition { first: Int, last: Int, changes: Int }
-type Word { edges: List<Int>, is_paused: Bool, whole_before: Int }
+type Word { edges: List<Int>, is_paused: Bool, whole_before: Int, is_marked: Bool }
 
 type Bus {
   clock: Int,
@@ -121,8 +121,11 @@ fn find_bus(wires: [List<Bool>], surveys: [Survey], choices: Choices) -> Bus? {
     if is_paused and wait <= gap { has_short_pause = true }
     if not is_paused and index + 1 < times.size { continue }
 
+    follows_incomplete = words.last() is some(word) and word.edges.size < choices.word_size
+    is_cut_by_pause = is_paused and burst.size % choices.word_size != 0
     for whole_before, edges in burst.chunks(choices.word_size).list() {
-      words.push(Word { edges, is_paused, whole_before })
+      is_marked = edges.size == choices.word_size and (follows_incomplete or is_cut_by_pause)
+      words.push(Word { edges, is_paused, whole_before, is_marked })
     }
 
     burst.clear()
@@ -185,7 +188,7 @@ fn word_table(wires: [List<Bool>], surveys: [Survey], bus: Bus, choices: Choices
     text.add("so words before the first pause may be out of step.)\n")
   }
 
-  for Word { edges, .. } in bus.words {
+  for Word { edges, is_marked, .. } in bus.words {
     text.add("{edges[0]}".pad_start(time))
     is_whole = edges.size == choices.word_size
     if not is_whole {
@@ -207,6 +210,7 @@ fn word_table(wires: [List<Bool>], surveys: [Survey], bus: Bus, choices: Choices
       }
     }
 
+    if is_marked { text.add("  (may be out of step)") }
     text.add("\n")
   }
 

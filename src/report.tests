@@ -1,10 +1,11 @@
-// These tests compare whole reports with the plain version's.
+// These tests compare whole reports with the plain version's, and their words with what was sent.
 import random { Rng }
 import system { FakeStdout }
 import ./analysis { Choices }
 import ./helpers { bytes_of }
 import ./plain
 import ./recording { PieceSize }
+import ./words { WordSize }
 
 with Stdout, Console = FakeStdout.new()
 
@@ -90,4 +91,48 @@ test "so does one with more glitches and incomplete words than are kept in lists
   clock = "__--__--________".repeat(80)
   loose = "___-".repeat(320)
   expect_plain_report(bytes_of([clock, loose]), Choices { clock: 0 }, 2000)
+}
+
+fn is_time_and_value(line: Str) -> Bool {
+  line.words().count() == 2 and line.words().all(cell => cell.parse_digits(16) is not none)
+}
+
+// What's expected comes from the sender, and not from the rule for marking a word.
+test "a stall puts no word in the table that wasn't sent, unless it's marked" (seed: u32) {
+  var rng = random.new(seed), clock = "", data = "", has_stalled = false
+  var sent = List<Text>(), far_from_stalls = List<Text>()
+  word_size = WordSize(2 + rng.below(3))
+  for _ in 0..=rng.below(8) {
+    // A message is some whole words, and may stall once.
+    bits = word_size * (1 + rng.below([3, 40][rng.below(2)]))
+    stall = rng.below(2 * bits)
+    var start = 0, value = 0
+    for index in 0..bits {
+      if index == 0 or index == stall {
+        clock.add("____")
+        data.add("____")
+      }
+
+      if index % word_size == 0 { (start, value) = (clock.size + 1, 0) }
+      bit = rng.below(2)
+      clock.add("_-")
+      data.add(["__", "--"][bit])
+      value = 2 * value + bit
+      if (index + 1) % word_size != 0 { continue }
+
+      row = "{start}".pad_start(6) + value.hex(1).pad_start(9)
+      sent.push(row)
+      if stall >= bits and not has_stalled { far_from_stalls.push(row) }
+    }
+
+    has_stalled = stall < bits
+  }
+
+  loaded = recording.of(bytes_of([clock, data]), any_piece_size(edit rng))
+  choices = Choices { clock: 0, data: [1], edge: :rising, longest_gap: 3, glitch_limit: 0 }
+  write(loaded, analysis.of(loaded, Choices { ..choices, word_size }))
+  report = Stdout.out.utf8_lossy()
+  unmarked = report.lines().filter(line => is_time_and_value(line))
+  for row in unmarked { expect sent.has(row) }
+  for row in far_from_stalls { expect unmarked.has(row) }
 }

@@ -21,11 +21,13 @@ rows = []  # each word's first edge, and the cells that follow it
 glitches = []  # each one's sample and wire
 
 
-def send_word(bits):
+def send_word(bits, is_marked=False):
     """Adds a random word on every data wire, which change as the clock falls."""
     values = {wire: rng.getrandbits(bits) for wire in DATA}
     if bits == 8:
         cells = [f"{values[wire]:02x}" for wire in DATA]
+        if is_marked:
+            cells += "(may be out of step)".split()
     else:
         seen = "".join(f", {values[wire]:0{bits}b} on wire {wire}" for wire in DATA)
         cells = f"incomplete: {bits} of 8 bits{seen}".split()
@@ -47,7 +49,7 @@ def pause(glitch_on=None):
 for burst in range(400):
     pause(glitch_on=burst // 25 if burst % 25 == 0 else None)
     for _ in range(rng.randint(1, 8)):
-        send_word(8)
+        send_word(8, is_marked=burst % 50 in (0, 1))
     if burst % 50 == 0:
         send_word(rng.randint(1, 7))
 pause()

@@ -63,6 +63,16 @@ def split_at_default_pauses(edges, longest_gap):
     return bursts
 
 
+def out_of_step(bursts, bits, ends_in_pause):
+    """Returns the edges of the bursts whose whole words should be marked."""
+    edges = set()
+    for before, burst in zip([[], *bursts], bursts):
+        is_paused = burst is not bursts[-1] or ends_in_pause
+        if len(before) % bits or (len(burst) % bits and is_paused):
+            edges.update(burst)
+    return edges
+
+
 def check(seed, half_cycles, glitch, edge, bits, pause, order, cores):
     samples = record(random.Random(seed), half_cycles)
     with open("recording", "wb") as file:
@@ -91,11 +101,14 @@ def check(seed, half_cycles, glitch, edge, bits, pause, order, cores):
     edges = [at for at in settled if level(CLOCK, at) == (edge == "rising")]
     if pause:
         bursts = split(edges, pause)
+        ends_in_pause = SIZE - edges[-1] > pause
     else:
         longest_gap = int(re.search(r"^Pause: +more than (\d+)", summary, re.M)[1])
         bursts = split_at_default_pauses(edges, longest_gap)
+        ends_in_pause = SIZE - edges[-1] > min(longest_gap, 3 * (edges[-1] - edges[-2]))
         assert len(bursts) > len(split(edges, longest_gap)), "the recording has no short pause"
     words = [burst[i : i + bits] for burst in bursts for i in range(0, len(burst), bits)]
+    marked = out_of_step(bursts, bits, ends_in_pause)
     rows = re.findall(r"^ *(\d+  .*)$", table, re.M)
     assert len(rows) == len(words), (len(rows), len(words))
     for row, word in zip(rows, words):
@@ -109,6 +122,8 @@ def check(seed, half_cycles, glitch, edge, bits, pause, order, cores):
         for wire in (*DATA, CLOCK):
             if any(it[0] <= word[-1] and it[-1] >= word[0] for it in glitches[wire]):
                 cells += f" (glitch on wire {wire})"
+        if len(word) == bits and word[0] in marked:
+            cells += " (may be out of step)"
         assert row.split() == f"{word[0]} {cells}".split(), (row, word[0], cells)
 
     incomplete = [word for word in words if len(word) < bits]
