@@ -301,15 +301,47 @@ inline fn EdgeTimes.widened_gaps(self, count: Size) -> List<Size> {
   gaps
 }
 
-// Counts the edges after the last gap that's longer than the limit, if there is one.
-pub fn EdgeTimes.count_after_gap(self, limit: Size) -> Size? {
-  claim if result is some(count) {
-    0 < count < @size and @all[@size - count] - @all[@size - count - 1] > limit
+// Whether no gap among the edges `from..to` is longer than the limit.
+pub spec fn EdgeTimes.has_no_gap_over(self, limit: Int, from: Int, to: Int) -> Bool {
+  0 <= from
+    and to <= @size
+    and every index in from + 1..to { @all[index] - @all[index - 1] <= limit }
+}
+
+// Finds the first edge that follows a gap longer than the limit.
+pub fn EdgeTimes.find_gap(self, limit: Size) -> Size? {
+  claim if result is some(index) { 0 < index < @size and @all[index] - @all[index - 1] > limit }
+  claim @has_no_gap_over(limit, 0, result else @size)
+
+  var listed: Size = 0, long_ones: Size = 0
+  for block, mask in @is_listed {
+    if are_64_short(@gaps[listed..].first_items(64), limit) {
+      listed += mask.count_ones()
+      continue
+    }
+
+    var unvisited = mask
+    while unvisited != 0 {
+      index = 64 * block + masks.first_set_bit(unvisited)
+      is_long = @gaps[listed] == long_gap
+      gap: Size = if is_long { @long_gaps[long_ones] } else { @gaps[listed] }
+      if gap > limit { return index }
+
+      unvisited = masks.clear_first_set_bit(unvisited)
+      listed += 1
+      long_ones += Int(is_long)
+    }
   }
 
-  claim every index in @size - (result else @size) + 1..@size {
-    @all[index] - @all[index - 1] <= limit
-  }
+  none
+}
+
+// Finds the last edge before `end` that follows a gap longer than the limit.
+pub fn EdgeTimes.find_last_gap(self, limit: Size, end: Size) -> Size? {
+  require end <= @size
+
+  claim if result is some(index) { 0 < index < end and @all[index] - @all[index - 1] > limit }
+  claim @has_no_gap_over(limit, result else 0, end)
 
   if @longest_gap <= limit {
     prove every index in 0..@size { @steps[index] <= limit }
@@ -324,7 +356,13 @@ pub fn EdgeTimes.count_after_gap(self, limit: Size) -> Size? {
     invariant listed == marked_before(@is_listed, run_end)
       and 0 <= listed <= @listed.size
       and long_ones == over(@listed[..listed], 0xff).size
-    invariant every index in run_end..@size { @steps[index] <= limit }
+    invariant every index in run_end..end { @steps[index] <= limit }
+
+    if mask != 0 and are_64_short(@gaps[..listed].last_items(64), limit) {
+      listed -= mask.count_ones()
+      run_end = 64 * block + masks.first_set_bit(mask)
+      continue
+    }
 
     var unvisited = mask
     while unvisited != 0 {
@@ -347,12 +385,22 @@ pub fn EdgeTimes.count_after_gap(self, limit: Size) -> Size? {
       long_ones -= Int(is_long)
       gap: Size = if is_long { @long_gaps[long_ones] } else { @gaps[listed] }
       prove gap == @listed[listed]
-      if gap > limit { return @size - run_end + 1 }
+      if gap > limit and 64 * block + bit < end { return min(run_end, end) - 1 }
 
       unvisited ^= u64(1) << bit
       run_end = 64 * block + bit
     }
   }
 
-  panic("the longest gap is listed")
+  none
+}
+
+// A clock that wavers has many listed gaps. This lets a search pass over a block's all at once.
+inline fn are_64_short(gaps: [u8], limit: Size) -> Bool {
+  claim if result {
+    gaps.size == 64 and every gap in gaps { gap != long_gap and gap <= limit }
+  }
+
+  longest = u8(min(limit, 0xff))
+  gaps.size == 64 and masks.bitmask_x64(k => (gaps[k] == long_gap) | (gaps[k] > longest)) == 0
 }

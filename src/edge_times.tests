@@ -24,10 +24,25 @@ test "the times come back as they were" (runs: List<(u8, u8)>, wanted: u16, limi
   packed.unpack(count, edit unpacked)
   expect unpacked == times[..count] and packed.last == times.last()
 
-  var after_pause: Size? = none
+  var after_gaps = List<Size>()
   for index in 1..times.size {
-    if times[index] - times[index - 1] > limit { after_pause = times.size - index }
+    if times[index] - times[index - 1] > limit { after_gaps.push(index) }
   }
 
-  expect packed.count_after_gap(limit) == after_pause
+  expect packed.find_gap(limit) == after_gaps.first()
+  expect packed.find_last_gap(limit, times.size) == after_gaps.last()
+  expect packed.find_last_gap(limit, count) == after_gaps.filter(index => index < count).last()
+}
+
+test "a long gap is found wherever it lies among wavering ones" {
+  (place, (gap, limit)) = (each(1..200), each((4, 3), (300, 299)))
+  var packer = Packer(), at = 0
+  for index in 0..200 {
+    at += if index == place { gap } else { 2 + index % 3 % 2 }
+    packer.add(at)
+  }
+
+  packed = packer.pack()
+  expect packed.find_gap(limit) == place and packed.find_last_gap(limit, 200) == place
+  expect packed.find_last_gap(limit, place) == none and packed.find_gap(gap) == none
 }

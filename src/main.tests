@@ -117,7 +117,7 @@ test "the words are listed, and an incomplete one has no value" with scenarios {
       sample   wire 1
            8        b
           30  incomplete: 2 of 4 bits, 10 on wire 1
-          44        2
+          44        2  (may be out of step)
       2 whole, 1 incomplete
       """)
   })

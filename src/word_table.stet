@@ -13,6 +13,8 @@ const min_value_width = "wire 15".size
 const mid_burst_warning =
   "(The recording may begin in mid-word, so words before the first pause may be out of step.)\n"
 
+const marked_ending = "  (may be out of step)\n"
+
 // A batch with more incomplete words is read again for the list of faults, to save memory.
 const most_incomplete_kept = 64
 
@@ -133,7 +135,8 @@ fn add_batch(
       end = min(max(untouched.round_down(size), done) + size, run.whole.size)
       add_rows(edit text, layout, edit stamp, run, excerpt, done, end, size, bus.order)
       if untouched < end {
-        next_glitch = mark_glitches(edit text, edit glitches, run.whole[end - size..end])
+        ending = if run.may_be_out_of_step { marked_ending } else { "\n" }
+        next_glitch = mark_glitches(edit text, edit glitches, run.whole[end - size..end], ending)
       }
 
       done = end
@@ -143,21 +146,27 @@ fn add_batch(
     incomplete.push(word)
     text.extend("{word.first}".pad_start(layout.time))
     text.extend("  incomplete: {bits_that_came(bus, run, excerpt)}\n")
-    next_glitch = mark_glitches(edit text, edit glitches, run.leftover)
+    next_glitch = mark_glitches(edit text, edit glitches, run.leftover, "\n")
   })
 
   tally.incomplete += incomplete.size
   tally.kept.push(if incomplete.size <= most_incomplete_kept { incomplete } else { none })
 }
 
-// Adds to the last row, which is for the word with these edges. Returns where the next glitch is.
-fn mark_glitches(edit text: List<u8>, edit glitches: [WireGlitches], edges: [Size]) -> Int {
-  text.pop()
+// Adds to the last row, which is for the word with these edges, and keeps its ending last. Returns
+// where the next glitch is.
+fn mark_glitches(
+  edit text: List<u8>,
+  edit glitches: [WireGlitches],
+  edges: [Size],
+  ending: Str,
+) -> Int {
+  text.truncate(text.size - ending.size)
   for edit on_wire in glitches {
     if on_wire.touch(edges) { text.extend("  (glitch on wire {on_wire.wire})") }
   }
 
-  text.push('\n')
+  text.extend(ending)
   faults.next_glitch_at(glitches)
 }
 
@@ -174,7 +183,8 @@ simd fn add_rows(
   size: WordSize,
   order: BitOrder,
 ) {
-  row_size = layout.row_size()
+  cells_end = layout.row_size() - 1
+  row_size = cells_end + if run.may_be_out_of_step { marked_ending.size } else { 1 }
   var start = text.size
   text.grow_by((to - from) / size * row_size + row_reach, ' ')
   edit bytes = text[..]
@@ -185,11 +195,15 @@ simd fn add_rows(
     if layout.digits == 2 {
       put_bytes(edit row, layout, values)
     } else {
-      put_values(edit bytes[start + layout.time..start + row_size], layout, values)
+      put_values(edit bytes[start + layout.time..start + cells_end], layout, values)
     }
 
     start += row_size
-    bytes[start - 1] = '\n'
+    if run.may_be_out_of_step {
+      bytes[start - marked_ending.size..start].copy_from(marked_ending)
+    } else {
+      bytes[start - 1] = '\n'
+    }
   }
 
   text.truncate(start)

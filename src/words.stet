@@ -1,6 +1,7 @@
 // Groups a clock's edges into words, and reads the data bits at those edges.
 part proofs/words
 
+import parallel
 import cpu/simd512
 import ./clocked { Batch, Excerpt, Row, edges_of }
 import ./edge_times { EdgeTimes }
@@ -20,6 +21,9 @@ pub data Framing {
 pub fn Framing.is_pause(self, from: Size, to: Size) -> Bool {
   to - from > @longest_gap or @short_pauses.has(to)
 }
+
+// Whether a burst of this many edges ends in an incomplete word.
+fn Framing.leaves_bits(self, burst_size: Size) -> Bool { burst_size % @word_size != 0 }
 
 // These define the words for the claims. They go through all of a recording's edges one at a time,
 // knowing nothing of batches or runs.
@@ -67,6 +71,9 @@ pub type Run {
   pub readonly whole: [Size],       // the edges of the whole words
   pub readonly leftover: [Size],    // those of an incomplete word after them, if there is one
   pub readonly cut_by: Cut,         // what left that word incomplete
+
+  // Whether its burst follows an incomplete word, or ends in one that a pause cuts short.
+  pub readonly may_be_out_of_step: Bool,
 }
 
 spec fn Run.size(self) -> Int { @whole.size + @leftover.size }
@@ -115,8 +122,12 @@ pub fn Run.leftover_bits(self, excerpt: Excerpt) -> List<Text> {
 pub type Words {
   pub readonly framing: Framing,
   batches: List<Frozen<Batch>>,
-  carried: List<Size>,  // how many edges each batch's first burst had in earlier batches
   recording_size: Size,
+
+  // These have what each batch can't tell from its own edges.
+  carried: List<Size>,             // how many edges its first burst had in earlier batches
+  follows_incomplete: List<Bool>,  // whether its first burst follows an incomplete word
+  ends_cut: List<Bool>,            // whether its last burst ends in a word that a pause cuts short
 }
   claim are_carried(@carried, @batches, @framing) and @carried.size == @batches.size
 
@@ -135,32 +146,37 @@ pub fn of(take batches: List<Frozen<Batch>>, framing: Framing, recording_size: S
     and identical(result.framing, framing)
     and result.recording_size == recording_size
 
-  spec edges = edges_of(batches)
-  var carried = List<Size>(), in_burst: Size = 0, previous_edge: Size = 0
+  inner_pauses = parallel.map(batches, batch => Pauses.among(batch.times, framing))
+  var carried = List<Size>(), follows_incomplete = List<Bool>(), ends_cut = List<Bool>()
+  var in_burst: Size = 0, was_incomplete = false, previous_edge: Size = 0
   for index, batch in batches {
-    invariant carried.size == index and are_carried(carried, batches, framing)
-    invariant if index == 0 {
-      in_burst == 0
-    } else {
-      0 < edges_before(batches, index) <= edges.size
-        and previous_edge == edges[edges_before(batches, index) - 1]
-        and in_burst == framing.place_in_burst(edges, edges_before(batches, index) - 1) + 1
+    // A burst's end settles `ends_cut` for all the earlier batches that ended in it.
+    times = batch.times
+    if framing.is_pause(previous_edge, times.first) {
+      (was_incomplete, in_burst) = (framing.leaves_bits(in_burst), 0)
+      ends_cut.grow_to(index, was_incomplete)
     }
 
-    times = batch.times
-    spec start = edges_before(batches, index)
-    spec end = start + times.size
-    proof clocked.split_batches(batches, index)
-    if framing.is_pause(previous_edge, times.first) { in_burst = 0 }
-    prove in_burst == framing.place_in_burst(edges, start)
     carried.push(in_burst)
-    after_pause = count_after_pause(times, framing)
-    proof framing.counts_on(edges, end - (after_pause else times.size), end - 1)
-    in_burst = after_pause else (in_burst + times.size)
+    follows_incomplete.push(was_incomplete)
+    if inner_pauses[index] is some(pauses) {
+      was_incomplete = framing.leaves_bits(in_burst + pauses.first)
+      ends_cut.grow_to(index, was_incomplete)
+      if pauses.next_to_last is some(from) {
+        was_incomplete = framing.leaves_bits(pauses.last - from)
+      }
+
+      in_burst = times.size - pauses.last
+    } else {
+      in_burst += times.size
+    }
+
     previous_edge = times.last
   }
 
-  Words { framing, batches, carried, recording_size }
+  ends_in_pause = framing.is_pause(previous_edge, recording_size)
+  ends_cut.grow_to(batches.size, ends_in_pause and framing.leaves_bits(in_burst))
+  Words { framing, batches, recording_size, carried, follows_incomplete, ends_cut }
 }
 
 pub fn Words.batch_count(self) -> Size { @batches.size }
@@ -262,6 +278,7 @@ fn Words.runs_in(self, batch: Size, edges: [Size]) -> List<Run> {
   var whole_before: Size = @carried[batch].ceil_div(framing.word_size)
   missing = whole_before * framing.word_size - @carried[batch]
   var index = count_before_pause(edges.first_items(missing), framing), runs = List<Run>()
+  var follows_incomplete = @follows_incomplete[batch], was_incomplete = index < missing
   spec first = index
   proof framing.skips_rest_of_word(all, start, index, missing)
   proof framing.finds_next_word(all, start, start + index)
@@ -274,16 +291,27 @@ fn Words.runs_in(self, batch: Size, edges: [Size]) -> List<Run> {
       or whole_before * framing.word_size == framing.place_in_burst(all, start + index)
     invariant cover(runs, first, index)
 
-    if index > 0 and framing.is_pause(edges[index - 1], edges[index]) { whole_before = 0 }
-    run = @run_at(batch, edges, index, whole_before)
+    if index > 0 and framing.is_pause(edges[index - 1], edges[index]) {
+      (whole_before, follows_incomplete) = (0, was_incomplete)
+    }
+
+    run = @run_at(batch, edges, index, whole_before, follows_incomplete)
     runs.push(run)
+    was_incomplete = not run.leftover.is_empty()
     index += run.whole.size + run.leftover.size
   }
 
   runs
 }
 
-inline fn Words.run_at(self, batch: Size, edges: [Size], index: Size, whole_before: Size) -> Run {
+inline fn Words.run_at(
+  self,
+  batch: Size,
+  edges: [Size],
+  index: Size,
+  whole_before: Size,
+  follows_incomplete: Bool,
+) -> Run {
   from edges
   proved require @are_edges_for(batch, edges) and index < @batches[batch].times.size
   proved require whole_before * @framing.word_size
@@ -304,7 +332,10 @@ inline fn Words.run_at(self, batch: Size, edges: [Size], index: Size, whole_befo
 
   own_left = @batches[batch].times.size - index
   wanted = edges[index..].first_items(own_left.round_up(@framing.word_size))
-  run = Run { ..first_run(wanted, @framing, @recording_size), index, whole_before }
+  found = first_run(wanted, @framing, @recording_size)
+  is_last = found.whole.size + found.leftover.size >= own_left
+  ends_cut = if is_last { @ends_cut[batch] } else { not found.leftover.is_empty() }
+  run = Run { ..found, index, whole_before, may_be_out_of_step: follows_incomplete or ends_cut }
   spec all = edges_of(@batches)
   spec start = edges_before(@batches, batch) + index
 
@@ -348,6 +379,7 @@ fn first_run(edges: [Size], framing: Framing, recording_size: Size) -> Run {
     whole: edges[..whole],
     leftover: edges[whole..count],
     cut_by: if is_paused { :pause } else { :end_of_recording },
+    may_be_out_of_step: false,
   }
 }
 
@@ -371,22 +403,29 @@ simd fn count_before_pause(edges: [Size], framing: Framing) -> Size {
   edges.size
 }
 
-// Counts the edges after the last pause among them, if there is one.
-fn count_after_pause(times: EdgeTimes, framing: Framing) -> Size? {
-  claim if result is some(count) {
-    0 < count < times.size and framing.is_break(times.all, times.size - count)
-  }
+// The pauses in a batch that bear on other batches' words, each as the index of the edge after it.
+type Pauses { first: Size, next_to_last: Size?, last: Size }
 
-  claim framing.is_unbroken(times.all, times.size - (result else times.size), times.size)
-
+fn Pauses.among(times: EdgeTimes, framing: Framing) -> Pauses? {
   // A long gap can be found without unpacking the times.
-  if framing.short_pauses.is_empty() { return times.count_after_gap(framing.longest_gap) }
+  if framing.short_pauses.is_empty() {
+    last = try times.find_last_gap(framing.longest_gap, times.size)
+    next_to_last = times.find_last_gap(framing.longest_gap, last)
+    first = if next_to_last is none { last } else { try times.find_gap(framing.longest_gap) }
+    return Pauses { first, next_to_last, last }
+  }
 
   var edges = List<Size>()
   times.unpack(times.size, edit edges)
-  for count in 1..edges.size {
-    at = edges.size - count
-    if framing.is_pause(edges[at - 1], edges[at]) { return count }
+  last = try find_last_pause(edges, framing)
+  next_to_last = find_last_pause(edges[..last], framing)
+  first = if next_to_last is none { last } else { count_before_pause(edges, framing) }
+  Pauses { first, next_to_last, last }
+}
+
+fn find_last_pause(edges: [Size], framing: Framing) -> Size? {
+  for index in reverse 1..edges.size {
+    if framing.is_pause(edges[index - 1], edges[index]) { return index }
   }
 
   none

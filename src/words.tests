@@ -1,3 +1,4 @@
+import random
 import ./helpers { drawing_of, levels_of_runs, recording_of }
 import ./recording { PieceSize }
 import ./scan { Findings }
@@ -81,6 +82,40 @@ test "no word is broken at the end of a batch of edges" {
   clock = "__--".repeat(2050)
   expect words_in(clock, "-".repeat(clock.size), Framing { ..nibbles, word_size: 5 })
     == List.filled(410, "1f")
+}
+
+test "a burst is marked by how it and the one before end, wherever the batches are cut" (
+  seed: u32,
+) {
+  var rng = random.new(seed), recorder = clocked.Recorder(0), at = 0
+  var framing = Framing { ..nibbles, word_size: 1 + rng.below(5) }
+  var expected = List<(Size, Bool)>(), was_incomplete = false
+  (batch_size, has_short_pauses) = (1 + rng.below(30), rng.below(2) == 0)
+  for to_come in reverse 0..rng.below(10) {
+    count = 1 + rng.below([4, 30][rng.below(2)])
+    is_paused = to_come > 0 or rng.below(2) == 0
+    is_incomplete = count % framing.word_size != 0
+    for _ in 0..count {
+      recorder.add(at, 0)
+      if rng.below(batch_size) == 0 { recorder.flush() }
+      expected.push((at, was_incomplete or (is_incomplete and is_paused)))
+      at += 1
+    }
+
+    was_incomplete = is_incomplete
+    if not is_paused { break }
+    if has_short_pauses and rng.below(2) == 0 { framing.short_pauses.add(at) } else { at += 6 }
+  }
+
+  all = of(recorder.finish(), framing, at)
+  var found = List<(Size, Bool)>()
+  for batch in 0..all.batch_count() {
+    all.each_in(batch, [], (run, _) => {
+      for edge in run.whole + run.leftover { found.push((edge, run.may_be_out_of_step)) }
+    })
+  }
+
+  expect found == expected
 }
 
 test "the words are the bursts between pauses, each cut into pieces of a word's size" (
