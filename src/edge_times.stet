@@ -4,6 +4,7 @@ part proofs/edge_times
 import masks
 import cpu/simd512
 import ./positions { Positions }
+import ./stream
 
 // A gap that's too long for its list is kept in another, and has this in its place.
 const long_gap = 0
@@ -315,14 +316,28 @@ pub fn EdgeTimes.find_gap(self, limit: Size) -> Size? {
 
   var listed: Size = 0, long_ones: Size = 0
   for block, mask in @is_listed {
+    invariant @has_passed(64 * block, listed, long_ones, limit)
+
     if are_64_short(@gaps[listed..].first_items(64), limit) {
+      proof counts_marks(@is_listed, block, 64)
+      proof none_long(@listed, 0xff, listed, listed + mask.count_ones())
       listed += mask.count_ones()
       continue
     }
 
     var unvisited = mask
+    proof none_marked(@is_listed, 64 * block, 64 * block + masks.first_set_bit(mask))
     while unvisited != 0 {
+      invariant every k in 0..64 {
+        has_bit(unvisited, k) == (k >= masks.first_set_bit(unvisited) and has_bit(mask, k))
+      }
+
+      invariant @has_passed(64 * block + masks.first_set_bit(unvisited), listed, long_ones, limit)
+
       index = 64 * block + masks.first_set_bit(unvisited)
+      prove is_marked(@is_listed, index)
+      proof next_long(@listed, 0xff, listed)
+      proof @steps_within(limit, 0, index)
       is_long = @gaps[listed] == long_gap
       gap: Size = if is_long { @long_gaps[long_ones] } else { @gaps[listed] }
       if gap > limit { return index }
@@ -330,9 +345,12 @@ pub fn EdgeTimes.find_gap(self, limit: Size) -> Size? {
       unvisited = masks.clear_first_set_bit(unvisited)
       listed += 1
       long_ones += Int(is_long)
+      proof none_marked(@is_listed, index + 1, 64 * block + masks.first_set_bit(unvisited))
     }
   }
 
+  proof none_marked(@is_listed, @size, 64 * @is_listed.size)
+  proof @steps_within(limit, 0, @size)
   none
 }
 
@@ -359,6 +377,9 @@ pub fn EdgeTimes.find_last_gap(self, limit: Size, end: Size) -> Size? {
     invariant every index in run_end..end { @steps[index] <= limit }
 
     if mask != 0 and are_64_short(@gaps[..listed].last_items(64), limit) {
+      proof @block_before(block, run_end)
+      proof none_long(@listed, 0xff, listed - mask.count_ones(), listed)
+      proof @steps_within(limit, 64 * block + masks.first_set_bit(mask), run_end)
       listed -= mask.count_ones()
       run_end = 64 * block + masks.first_set_bit(mask)
       continue

@@ -114,11 +114,11 @@ inline fn Stream.changes_before_in_block(self, at: Size) -> Int {
   (changes & bits_below(at % block_size)).count_ones()
 }
 
-spec fn ones_below(mask: u64, end: Int) -> Int {
+pub spec fn ones_below(mask: u64, end: Int) -> Int {
   if 0 <= end < 64 { (mask & ((u64(1) << end) - 1)).count_ones() } else { mask.count_ones() }
 }
 
-proof fn one_more_bit(mask: u64, k: Int) {
+pub proof fn one_more_bit(mask: u64, k: Int) {
   require 0 <= k < 64
   claim ones_below(mask, k + 1) == ones_below(mask, k) + Int(has_bit(mask, k))
 }

@@ -49,6 +49,57 @@ proof fn EdgeTimes.run_of_steps(self, from: Size, to: Size) {
   if to > from + 1 { @run_of_steps(from, to - 1) }
 }
 
+// A limit on some listed gaps holds for all the steps that they stand for.
+proof fn EdgeTimes.steps_within(self, limit: Size, from: Size, to: Size) {
+  require from <= to <= @size, from == 0 or is_marked(@is_listed, from)
+  require marked_before(@is_listed, to) <= @listed.size
+  require every nth in marked_before(@is_listed, from)..marked_before(@is_listed, to) {
+    @listed[nth] <= limit
+  }
+
+  claim every index in from..to { @steps[index] <= limit }
+  claim marked_before(@is_listed, to) >= marked_before(@is_listed, from) + Int(0 < from < to)
+
+  if to > from {
+    @steps_within(limit, from, to - 1)
+    @step_is_listed(to - 1)
+  }
+}
+
+proof fn counts_marks(marks: [u64], block: Size, end: Size) {
+  require block < marks.size, end <= 64
+  claim marked_before(marks, 64 * block + end)
+    == marked_before(marks, 64 * block) + stream.ones_below(marks[block], end)
+
+  if end > 0 {
+    counts_marks(marks, block, end - 1)
+    stream.one_more_bit(marks[block], end - 1)
+  }
+}
+
+// Going back from `end` to a block's first mark passes that block's listed gaps.
+proof fn EdgeTimes.block_before(self, block: Size, end: Size) {
+  require block < @is_listed.size, @is_listed[block] != 0, min(64 * block + 64, @size) <= end
+  require every index in 64 * block + 64..end { not is_marked(@is_listed, index) }
+
+  spec first = 64 * block + masks.first_set_bit(@is_listed[block])
+  claim is_marked(@is_listed, first) and 0 < first < end
+  claim marked_before(@is_listed, end)
+    == marked_before(@is_listed, first) + @is_listed[block].count_ones()
+
+  counts_marks(@is_listed, block, 64)
+  none_marked(@is_listed, 64 * block, first)
+  none_marked(@is_listed, min(64 * block + 64, end), max(64 * block + 64, end))
+}
+
+// How far `find_gap` has got.
+spec fn EdgeTimes.has_passed(self, index: Int, listed: Int, long_ones: Int, limit: Int) -> Bool {
+  listed == marked_before(@is_listed, index)
+    and listed <= @listed.size
+    and long_ones == over(@listed[..listed], 0xff).size
+    and every nth in 0..listed { @listed[nth] <= limit }
+}
+
 spec fn EdgeTimes.are_widened(self, gaps: [Size]) -> Bool {
   0 < gaps.size <= @listed.size + 1
     and gaps[0] == 0
