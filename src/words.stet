@@ -61,6 +61,29 @@ spec fn Framing.next_word(self, edges: [Size], from: Int) -> Int {
   if from >= edges.size or @starts_word(edges, from) { from } else { @next_word(edges, from + 1) }
 }
 
+spec fn Framing.burst_end(self, edges: [Size], index: Int) -> Int {
+  decreases edges.size - index
+
+  if @is_break(edges, index + 1) { index + 1 } else { @burst_end(edges, index + 1) }
+}
+
+// Whether the edges before `end` leave a word unfinished.
+spec fn Framing.is_mid_word(self, edges: [Size], end: Int) -> Bool {
+  end > 0 and (@place_in_burst(edges, end - 1) + 1) % @word_size != 0
+}
+
+// Whether the burst before this edge's ends in an incomplete word.
+spec fn Framing.follows_incomplete(self, edges: [Size], index: Int) -> Bool {
+  @is_mid_word(edges, index - @place_in_burst(edges, index))
+}
+
+// Whether this edge's burst ends in a word that a pause cuts short.
+spec fn Framing.ends_cut(self, edges: [Size], index: Int, recording_size: Size) -> Bool {
+  end = @burst_end(edges, index)
+  @is_mid_word(edges, end)
+    and (end < edges.size or (edges.last() is some(last) and @stops_between(last, recording_size)))
+}
+
 pub type Cut = pause | end_of_recording
 
 // Some words with no pause among them. A word is the samples at which its bits were clocked in, so
@@ -130,6 +153,9 @@ pub type Words {
   ends_cut: List<Bool>,            // whether its last burst ends in a word that a pause cuts short
 }
   claim are_carried(@carried, @batches, @framing) and @carried.size == @batches.size
+  claim @follows_incomplete.size == @ends_cut.size == @batches.size
+  claim fit_first_bursts(@follows_incomplete, @batches, @framing)
+  claim fit_last_bursts(@ends_cut, @batches, @framing, @recording_size)
 
 spec fn edges_before(batches: [Frozen<Batch>], batch: Int) -> Int {
   if 0 <= batch <= batches.size { edges_of(batches[..batch]).size } else { 0 }
@@ -141,22 +167,70 @@ spec fn are_carried(carried: [Size], batches: [Frozen<Batch>], framing: Framing)
   }
 }
 
+spec fn fit_first_bursts(
+  follows_incomplete: [Bool],
+  batches: [Frozen<Batch>],
+  framing: Framing,
+) -> Bool {
+  every batch, follows in follows_incomplete {
+    follows == framing.follows_incomplete(edges_of(batches), edges_before(batches, batch))
+  }
+}
+
+spec fn fit_last_bursts(
+  ends_cut: [Bool],
+  batches: [Frozen<Batch>],
+  framing: Framing,
+  recording_size: Size,
+) -> Bool {
+  every batch, is_cut in ends_cut {
+    is_cut
+      == framing.ends_cut(edges_of(batches), edges_before(batches, batch + 1) - 1, recording_size)
+  }
+}
+
 pub fn of(take batches: List<Frozen<Batch>>, framing: Framing, recording_size: Size) -> Words {
   claim result.batches == batches
     and identical(result.framing, framing)
     and result.recording_size == recording_size
 
+  spec edges = edges_of(batches)
   inner_pauses = parallel.map(batches, batch => Pauses.among(batch.times, framing))
   var carried = List<Size>(), follows_incomplete = List<Bool>(), ends_cut = List<Bool>()
   var in_burst: Size = 0, was_incomplete = false, previous_edge: Size = 0
   for index, batch in batches {
+    invariant carried.size == index and are_carried(carried, batches, framing)
+    invariant follows_incomplete.size == index
+      and fit_first_bursts(follows_incomplete, batches, framing)
+    invariant ends_cut.size <= index and fit_last_bursts(ends_cut, batches, framing, recording_size)
+    invariant every unsettled in ends_cut.size..index {
+      framing.ends_cut(edges, edges_before(batches, unsettled + 1) - 1, recording_size)
+        == framing.ends_cut(edges, edges_before(batches, index) - 1, recording_size)
+    }
+
+    invariant if index == 0 {
+      in_burst == 0 and not was_incomplete
+    } else {
+      0 < edges_before(batches, index) <= edges.size
+        and previous_edge == edges[edges_before(batches, index) - 1]
+        and in_burst == framing.place_in_burst(edges, edges_before(batches, index) - 1) + 1
+        and was_incomplete == framing.follows_incomplete(edges, edges_before(batches, index) - 1)
+    }
+
     // A burst's end settles `ends_cut` for all the earlier batches that ended in it.
     times = batch.times
+    spec start = edges_before(batches, index)
+    proof clocked.split_batches(batches, index)
+    proof framing.crosses_gap(edges, start, recording_size)
+    prove framing.are_pauses(inner_pauses[index], times.all)
+    proof framing.crosses_batch(edges, start, times.all, inner_pauses[index], recording_size)
     if framing.is_pause(previous_edge, times.first) {
       (was_incomplete, in_burst) = (framing.leaves_bits(in_burst), 0)
       ends_cut.grow_to(index, was_incomplete)
     }
 
+    prove in_burst == framing.place_in_burst(edges, start)
+    prove was_incomplete == framing.follows_incomplete(edges, start)
     carried.push(in_burst)
     follows_incomplete.push(was_incomplete)
     if inner_pauses[index] is some(pauses) {
@@ -245,6 +319,18 @@ spec fn Words.is_run(self, run: Run, start: Int) -> Bool {
         == (end < edges.size or @framing.stops_between(edges[end - 1], @recording_size)))
 }
 
+spec fn Words.may_be_out_of_step(self, index: Int) -> Bool {
+  edges = edges_of(@batches)
+  @framing.follows_incomplete(edges, index) or @framing.ends_cut(edges, index, @recording_size)
+}
+
+// Whether a run's mark is right for each of its edges.
+spec fn Words.has_right_mark(self, run: Run, start: Int) -> Bool {
+  opaque
+
+  every index in start..start + run.size() { run.may_be_out_of_step == @may_be_out_of_step(index) }
+}
+
 // Whether runs follow one another from `from` to `to`, with no edge left out or in two of them.
 spec fn cover(runs: [Run], from: Int, to: Int) -> Bool {
   if runs.size == 0 { return from == to }
@@ -269,6 +355,12 @@ fn Words.runs_in(self, batch: Size, edges: [Size]) -> List<Run> {
   // A word has no value just when it's cut short, and none reaches across a pause.
   claim every run in result { @is_run(run, edges_before(@batches, batch) + run.index) }
 
+  // A word is marked just when its burst follows an incomplete word, or ends in one that a pause
+  // cuts short, however many batches away those are.
+  claim every run in result {
+    @has_right_mark(run, edges_before(@batches, batch) + run.index)
+  }
+
   framing = @framing
   own_edges = @batches[batch].times.size
   spec all = edges_of(@batches)
@@ -290,6 +382,13 @@ fn Words.runs_in(self, batch: Size, edges: [Size]) -> List<Run> {
       or (index > 0 and framing.is_break(all, start + index))
       or whole_before * framing.word_size == framing.place_in_burst(all, start + index)
     invariant cover(runs, first, index)
+    invariant index >= own_edges
+      or framing.follows_incomplete(all, start + index)
+        == if index > 0 and framing.is_break(all, start + index) {
+          was_incomplete
+        } else {
+          follows_incomplete
+        }
 
     if index > 0 and framing.is_pause(edges[index - 1], edges[index]) {
       (whole_before, follows_incomplete) = (0, was_incomplete)
@@ -316,9 +415,16 @@ inline fn Words.run_at(
   proved require @are_edges_for(batch, edges) and index < @batches[batch].times.size
   proved require whole_before * @framing.word_size
     == @framing.place_in_burst(edges_of(@batches), edges_before(@batches, batch) + index)
+  proved require follows_incomplete
+    == @framing.follows_incomplete(edges_of(@batches), edges_before(@batches, batch) + index)
 
   claim result.index == index and index < index + result.size() <= edges.size
   claim @is_run(result, edges_before(@batches, batch) + index)
+  claim @has_right_mark(result, edges_before(@batches, batch) + index)
+  claim (result.leftover.size > 0) == @framing.is_mid_word(
+    edges_of(@batches),
+    edges_before(@batches, batch) + index + result.size(),
+  )
   claim @framing.starts_word(
     edges_of(@batches),
     edges_before(@batches, batch) + index + result.size(),
@@ -341,6 +447,14 @@ inline fn Words.run_at(
 
   prove run.size() < own_left.round_up(@framing.word_size) or run.leftover.size == 0
   proof run.splits_words(all, start, @framing)
+  proof @framing.counts_on(all, start, start + min(run.size(), own_left) - 1)
+  prove run.may_be_out_of_step == @may_be_out_of_step(start)
+  prove every at in start..start + run.size() {
+    @may_be_out_of_step(at) == @may_be_out_of_step(start)
+  } by {
+    @framing.counts_on(all, start, at)
+  }
+
   run
 }
 
@@ -406,7 +520,24 @@ simd fn count_before_pause(edges: [Size], framing: Framing) -> Size {
 // The pauses in a batch that bear on other batches' words, each as the index of the edge after it.
 type Pauses { first: Size, next_to_last: Size?, last: Size }
 
+spec fn Framing.are_pauses(self, pauses: Pauses?, edges: [Size]) -> Bool {
+  Pauses { first, next_to_last, last } = pauses else return @is_unbroken(edges, 0, edges.size)
+  @is_burst(edges, 0, first)
+    and @is_burst(edges, next_to_last else 0, last)
+    and @is_burst(edges, last, edges.size)
+    and (next_to_last is none) == (first == last)
+}
+
+spec fn Framing.is_burst(self, edges: [Size], from: Int, to: Int) -> Bool {
+  0 <= from < to <= edges.size
+    and @is_break(edges, from)
+    and @is_unbroken(edges, from, to)
+    and @is_break(edges, to)
+}
+
 fn Pauses.among(times: EdgeTimes, framing: Framing) -> Pauses? {
+  claim framing.are_pauses(result, times.all)
+
   // A long gap can be found without unpacking the times.
   if framing.short_pauses.is_empty() {
     last = try times.find_last_gap(framing.longest_gap, times.size)
@@ -424,6 +555,9 @@ fn Pauses.among(times: EdgeTimes, framing: Framing) -> Pauses? {
 }
 
 fn find_last_pause(edges: [Size], framing: Framing) -> Size? {
+  claim if result is some(index) { 0 < index < edges.size and framing.is_break(edges, index) }
+  claim framing.is_unbroken(edges, result else 0, edges.size)
+
   for index in reverse 1..edges.size {
     if framing.is_pause(edges[index - 1], edges[index]) { return index }
   }
