@@ -326,7 +326,6 @@ pub fn EdgeTimes.find_gap(self, limit: Size) -> Size? {
     }
 
     var unvisited = mask
-    proof none_marked(@is_listed, 64 * block, 64 * block + masks.first_set_bit(mask))
     while unvisited != 0 {
       invariant every k in 0..64 {
         has_bit(unvisited, k) == (k >= masks.first_set_bit(unvisited) and has_bit(mask, k))
@@ -349,7 +348,6 @@ pub fn EdgeTimes.find_gap(self, limit: Size) -> Size? {
     }
   }
 
-  proof none_marked(@is_listed, @size, 64 * @is_listed.size)
   proof @steps_within(limit, 0, @size)
   none
 }
@@ -370,7 +368,6 @@ pub fn EdgeTimes.find_last_gap(self, limit: Size, end: Size) -> Size? {
   for block, mask in reverse @is_listed {
     invariant 0 < run_end <= @size
       and every index in 64 * block..run_end { not is_marked(@is_listed, index) }
-    invariant run_end >= min(64 * block, @size)
     invariant listed == marked_before(@is_listed, run_end)
       and 0 <= listed <= @listed.size
       and long_ones == over(@listed[..listed], 0xff).size

@@ -448,6 +448,8 @@ inline fn Words.run_at(
   prove run.size() < own_left.round_up(@framing.word_size) or run.leftover.size == 0
   proof run.splits_words(all, start, @framing)
   proof @framing.counts_on(all, start, start + min(run.size(), own_left) - 1)
+
+  // The mark is right for the first edge, and the others are in the same burst.
   prove run.may_be_out_of_step == @may_be_out_of_step(start)
   prove every at in start..start + run.size() {
     @may_be_out_of_step(at) == @may_be_out_of_step(start)

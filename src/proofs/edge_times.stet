@@ -60,10 +60,7 @@ proof fn EdgeTimes.steps_within(self, limit: Size, from: Size, to: Size) {
   claim every index in from..to { @steps[index] <= limit }
   claim marked_before(@is_listed, to) >= marked_before(@is_listed, from) + Int(0 < from < to)
 
-  if to > from {
-    @steps_within(limit, from, to - 1)
-    @step_is_listed(to - 1)
-  }
+  if to > from { @steps_within(limit, from, to - 1) }
 }
 
 proof fn counts_marks(marks: [u64], block: Size, end: Size) {

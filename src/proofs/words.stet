@@ -58,7 +58,6 @@ proof fn Framing.crosses_batch(
       and @follows_incomplete(edges, last_edge) == @follows_incomplete(edges, start)
   }
 
-  prove every at in start + 1..=last_edge { @is_break(edges, at) == @is_break(own, at - start) }
   if pauses is some(Pauses { first, next_to_last, last }) {
     @counts_on(edges, start, start + first - 1)
     @counts_on(edges, start + (next_to_last else 0), start + last - 1)
@@ -96,7 +95,6 @@ proof fn Framing.skips_rest_of_word(self, edges: [Size], start: Int, count: Size
     }
 
   if count > 0 { @counts_on(edges, start, start + count - 1) }
-  if not @is_break(edges, start + count) { @counts_on(edges, start, start + count) }
   prove every index in start..start + count { not @starts_word(edges, index) } by {
     @counts_on(edges, start, index)
   }
@@ -121,13 +119,9 @@ proof fn Run.splits_words(self, edges: [Size], start: Int, framing: Framing) {
   place = framing.place_in_burst(edges, start)
   prove every at in 0..@size() { framing.starts_word(edges, start + at) == (at % size == 0) } by {
     framing.counts_on(edges, start, start + at)
-    adds_multiple(place, at, size)
   }
 
   framing.counts_on(edges, start, start + @size() - 1)
   adds_multiple(place, @size(), size)
   adds_multiple(@whole.size, @leftover.size, size)
-  if not framing.is_break(edges, start + @size()) {
-    framing.counts_on(edges, start, start + @size())
-  }
 }
