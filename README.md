@@ -36,10 +36,10 @@ another:
        176       00       c7
        404       50       00
        532       00       d6  (glitch on wire 2)
-       760       50       00
+       760       50       00  (may be out of step)
        888  incomplete: 5 of 8 bits, 00000 on wire 1, 11000 on wire 2
-      1068       50       00
-      1196       00       c5
+      1068       50       00  (may be out of step)
+      1196       00       c5  (may be out of step)
     7 whole, 1 incomplete
 
     FAULTS
@@ -65,6 +65,20 @@ another:
 In the first table, `cycle` is the usual number of samples from one rising edge to the next, and
 `steady` is the share of cycles that were about as long as the one before.
 
+## Words that may be out of step
+
+A burst is the clock's edges from one pause to the next, and words are counted from its start. A
+recording can't tell an instrument that stalled in mid-word from one that lost pulses, so the words
+near an incomplete one may be made of the wrong bits. Every whole word of a burst is marked
+`(may be out of step)` if the burst before it ends in an incomplete word, or if it ends in a word
+that a pause cuts short. A word that only the end of the recording cuts short marks nothing.
+
+A marked word may well be right, as all three above are. If the instrument only stalled, a `--pause`
+that's longer than the stall reads through it.
+
+The marks reach just one burst past an incomplete word. If an instrument stalls again at the same
+place in a word, no bits are left over there, so the next burst can be out of step with no mark.
+
 ## Options
 
 `wires [OPTIONS] [FILE]` reads standard input if there's no FILE. Wires are numbered 0 to 15.
@@ -89,14 +103,27 @@ The exit code is 0 for a report, whether or not it has faults. It's 1 if the rec
 sample (the rest is still reported), 2 for a bad option or a file that can't be read or was written
 over, and 3 if the report couldn't be written. A closed pipe, as after `| head`, ends it with 141.
 
+## Where the guesses go wrong
+
+- **Pauses,** if the clock has several speeds. A fast instrument can lose one or two pulses with no
+  pause seen, and lone pulses pass for a slow clock. An instrument that's much slower than the usual
+  one has only incomplete words, and a slow word is cut if a fast one follows within a third of its
+  cycle. With `--pause`, only the length that you give counts.
+- **The clock** may be missed if it runs in bursts of three, has fewer than four samples in an uneven
+  cycle, or bounces for two samples at every edge. A select or data wire may then be suggested, and
+  set the glitch limit. Give `--clock` or `--glitch`.
+- **The glitch limit.** Where instruments of different speeds share a clock, the slower can set a
+  limit that turns the faster one's pulses into glitches, so that its words are lost. Give a
+  `--glitch` that's shorter than those pulses.
+
 ## Speed
 
 On four cores, with the report going to a file:
 
 | 500 MB recording | Report | Time | Memory |
 |-|-|-|-|
-| a clock, a select and 2 data wires | 77 MB | 0.09 to 0.15 s | 23 MB |
-| the same with 14 data wires | 298 MB | 0.2 to 0.3 s | 53 MB |
+| a clock, a select and 2 data wires | 78 MB | 0.09 to 0.15 s | 23 MB |
+| the same with 14 data wires | 299 MB | 0.2 to 0.3 s | 53 MB |
 
 The ranges are how much the machine's own speed varied. Without AVX-512, it takes nearly twice as
 long. `bench/make_load.py` makes these recordings.
@@ -123,17 +150,19 @@ plain loop's result.
   clock only if you name it. Of the candidates whose measurements look like a clock's, one with the
   most steady cycles is suggested. Measuring cycles, and judging what looks like a clock, are only
   tested. That the suggested wire really is the clock is a guess.
-- **Words (rules 4 and 5).** These proofs begin with the clock's edges, once they're found.
+- **Words (rules 4, 5 and 7).** These proofs begin with the clock's edges, once they're found.
   - Batches keep every edge that they're given, in order, and the bit of each wire that was asked for.
   - Across all the batches, every edge is in just one word, and no word reaches across a pause.
   - A word has no value just when a pause or the end of the recording cuts it short, and which of
     those it was is right.
   - A whole word's value is its wire's bits at its edges, in the chosen order, and nothing else.
+  - A whole word is chosen for the mark `(may be out of step)` just when its burst follows an
+    incomplete word, or ends in one that a pause cuts short, however long the bursts are.
 
   These hold for whatever is taken to be a pause. Choosing the longest gap, and finding the shorter
   pauses of a fast instrument, are only tested. So are finding the edges, telling them from glitches,
   giving each to the batches once with its sample, and asking for the right wires, word size and
-  order. So is printing: each word's row, and the bits of an incomplete word.
+  order. So is printing: each word's row and marks (rule 8), and the bits of an incomplete word.
 - **Waveforms (rule 6).** The span that's chosen includes the samples asked for, and fits in 64
   columns. Each column of a wire's line has the mark that the legend gives for the recording's own
   samples, so no change is hidden or made up. Finding the faults, listing each one, and choosing its
@@ -154,10 +183,11 @@ plain loop's result.
 
 Whole reports are compared with a plain sample-by-sample version, src/plain.tests, on generated
 recordings with generated options and sizes of piece. Glitches, cycles, the grouping into words and
-the waveforms have tests of their own, and one compares the words with what instruments of several
-speeds sent. Three scripts try the built program on large files:
+the waveforms have tests of their own, and two compare the words with what was sent, by instruments
+of several speeds and by ones that stall. Four scripts try the built program on large files:
 
 - test/large.py checks every count, word and fault of a 32 MB recording.
 - test/rules.py checks every count, word, fault and waveform against the samples, with glitches where
   the pieces meet, on one to eight cores.
+- test/long_bursts.py checks the marks on bursts of two million words.
 - test/on_disk.py adds to a file during a run, cuts it short, and writes over it in several ways.
