@@ -1,32 +1,40 @@
 # Notes
 
 ## Open questions
-None.
+- Should the select wire get the hint `Wire 2's glitches are steady. If it's the clock, …`? It doesn't,
+  since it's never to be suggested as the clock, though a wire given to `--data` does.
+- Should an empty frame's length have commas? It does, as a glitch's does: `no bits in 1,200 samples`.
+  The ticket rules them out only in the frames' rows and the line that counts them.
 
 ## Rules that must always hold
 1. Each wire's stream has exactly the bits that were recorded on that wire, in order.
 2. Every change on every wire is counted once, including changes at block boundaries.
 3. A wire that never changes is never suggested as the clock.
-4. A word that a pause cuts short is shown as incomplete. It's never padded, and never finished with
-   bits from after the pause.
-5. Every bit that is clocked in appears in exactly one word.
+4. A word that a pause or its frame's end cuts short is shown as incomplete. It's never padded, and
+   never finished with later bits.
+5. Every bit that is clocked in appears in exactly one word, or with `--select` is counted as outside
+   the frames. No word has bits from two frames, in a recording of any size.
 6. Every fault is shown with a waveform, and the waveform never hides a change. It's drawn from the
    samples that the fault was found in, even if the file changes during the run.
-7. A whole word is marked `(may be out of step)` just when its burst follows an incomplete word, or
-   ends in one that a pause cuts short, wherever it lies in a recording of any size. No other row is.
+7. Without `--select`, a whole word is marked `(may be out of step)` just when its burst follows an
+   incomplete word, or ends in one that a pause cuts short. With it, that's just when its own frame
+   starts at sample 0, or has a word that a pause or the frame's end cuts short. Both hold wherever
+   the word lies in a recording of any size. No other row is marked.
 8. That mark changes nothing else in a report: no value, total, warning or fault.
+9. The select wire is never suggested as the clock, or taken as data.
+10. Without `--select`, frames change nothing in a report, and cost no time.
 
 ## Other rules
 - A recording has two bytes for each sample, low byte first, with wire 0 in the lowest bit and no
   header. It has no sample rate, so times are sample numbers, counted from 0.
 - Words are serial. Each data wire carries words of its own, one bit at each clock edge.
-- A word starts after a pause, or at the end of the word before. No select wire is used, and the bits
-  around a stall are never regrouped.
+- A word starts at a frame's start, after a pause, or at the end of the word before. A select wire is
+  never guessed, and the bits around a stall are never regrouped.
 - A pause is a gap of more than one and a half of the clock's usual cycles, or more than three times
   the gap before or after. With `--pause`, only that length counts. The gap from the last edge to the
-  end of the recording can be one too.
-- A fault is a glitch, or an incomplete word. Each is drawn, however many there are, so 4 MB of noise
-  makes a report of over 5 GB.
+  end of the recording can be one too. With `--select`, there are no pauses unless `--pause` is given.
+- A fault is a glitch, an incomplete word or an empty frame. Each is drawn, however many there are, so
+  4 MB of noise makes a report of over 5 GB.
 - A clock is suggested by its steady cycles, with no search through glitch limits for a damaged one.
   If it's missed, the user gives `--clock` or `--glitch`.
 - A cycle is steady if the shorter of it and the one before is at least three quarters of the longer.
@@ -41,11 +49,13 @@ None.
   isn't a glitch, since its length is unknown.
 - A glitch on the clock clocks nothing in, and an edge that bounces counts once, where it settles.
 - Data is read as it was recorded, glitch or not, at the first sample of the clock's new level. A
-  word has a glitch mark if the clock or a data wire has one between its first edge and its last.
+  word has a glitch mark if a data wire, the clock or the select wire has one between its first edge
+  and its last, and the marks come in that order.
 - A word that the end of the recording cuts short is incomplete too. An incomplete word's bits are
   shown in the order that they came, even with `--lsb-first`.
 - The mark `(may be out of step)` comes once, after two spaces, at the very end of its row.
-- A burst that may have begun before the recording did gets one line of warning above its words.
+- A burst that may have begun before the recording did gets one line of warning above its words,
+  but not with `--select`.
 - A large file is read a second time only if the system shows that it changed during the scan. A
   write through a memory mapping may not show, and the report can then mix old samples with new.
 - What's added to a file during a run is left out. Waveforms are read from a large file as they're
@@ -54,5 +64,16 @@ None.
   that had been scanned was written over before the scan ended, as far as the system shows. A file of
   up to 256 KB is read again if it's written over as it's read.
 - An ignored wire still appears in the table of wires, with its counts.
-- A waveform shows the clock, the data wires and every other wire that changes and isn't ignored. Of
-  a long incomplete word, it shows the end.
+- A waveform shows the clock, the select wire, the data wires and every other wire that changes and
+  isn't ignored. Of a long incomplete word, it shows the end.
+- `--select-high` needs `--select`, whose wire can't also be given to `--clock`, `--data` or `--ignore`.
+- With `--select`, the guesses still go by the whole recording, and glitches are listed in frames and
+  out. With no clock, the report has its `Select` line, but no frames.
+- A frame runs from the sample where the select wire becomes active, or 0 if it starts so, through the
+  last before it becomes inactive or the recording ends. A glitch on it makes no edge, and an edge
+  that bounces counts where it settles. A bit belongs to the frame that holds its edge's sample.
+- Bits that are left over when the select wire becomes inactive end with `the frame ends`, however
+  long the wait was. In a frame that reaches the recording's end, they end with `the recording ends`,
+  or `a pause` if that last wait exceeds `--pause`.
+- A frame with no bits has a row, and is a fault unless it touches either end of the recording. It's
+  drawn as a glitch of that place and length would be, and listed before a glitch at the same sample.
