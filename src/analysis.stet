@@ -1,6 +1,7 @@
 // Works out whatever the user didn't say about a recording.
 import ./clock
 import ./format
+import ./frames { Select }
 import ./glitches { Glitches }
 import ./piece { Wire, wire_count }
 import ./reading_edge
@@ -16,6 +17,7 @@ const few_edges = 100
 // What the user said.
 pub data Choices {
   clock: Wire? = none,
+  select: Select? = none,
   data: List<Wire> = [],
   ignored: List<Wire> = [],
   edge: Edge? = none,
@@ -32,6 +34,7 @@ pub data Analysis {
   watched: List<Wire>,               // the wires that aren't ignored
   suggested_clock: Wire?,
   hidden_clocks: List<Wire>,
+  select: Select?,
   bus: Bus?,  // none if there's no clock
 }
 
@@ -40,7 +43,10 @@ pub data Bus { clock: Wire, cycle: Size, data: List<Wire>, words: Words, order: 
 
 fn Choices.watched(self) -> List<Wire> { wires_where(wire => not @ignored.has(wire)) }
 
-fn Choices.clock_candidates(self) -> List<Wire> { @watched().filter(wire => not @data.has(wire)) }
+// The wires that may be the clock or carry data.
+fn Choices.bus_wires(self) -> List<Wire> { @watched().filter(wire => @select?.wire != wire) }
+
+fn Choices.clock_candidates(self) -> List<Wire> { @bus_wires().filter(wire => not @data.has(wire)) }
 
 // What the report needs to know about every wire.
 fn Choices.look_at(self, wire: Wire, glitch_limit: Size) -> Look {
@@ -48,7 +54,7 @@ fn Choices.look_at(self, wire: Wire, glitch_limit: Size) -> Look {
 }
 
 fn Choices.clocking(self, wire: Wire, edge: Edge, glitch_limit: Size) -> Look {
-  wires = piece.set_of(if @data.is_empty() { @watched() } else { @data })
+  wires = piece.set_of(if @data.is_empty() { @bus_wires() } else { @data })
   Look { wire, glitch_limit, clocks: Clocking { edge, wires } }
 }
 
@@ -141,8 +147,17 @@ fn work_out(recording: Recording, choices: Choices, edit findings: Findings) -> 
   bus = clock_wire.map(
     wire => bus_for(recording, choices, surveys, wire, glitch_limit, edit findings)
   )
-  hidden_clocks = find_hidden_clocks(recording, surveys, watched, edit findings)
-  Analysis { glitch_limit, surveys, glitches, watched, suggested_clock, hidden_clocks, bus }
+  hidden_clocks = find_hidden_clocks(recording, surveys, choices.bus_wires(), edit findings)
+  Analysis {
+    glitch_limit,
+    surveys,
+    glitches,
+    watched,
+    suggested_clock,
+    hidden_clocks,
+    select: choices.select,
+    bus,
+  }
 }
 
 // What counts as brief depends on the clock, and finding the clock means looking past glitches. So
@@ -188,10 +203,10 @@ fn first_suggestion(recording: Recording, choices: Choices, edit findings: Findi
 fn find_hidden_clocks(
   recording: Recording,
   surveys: [Survey],
-  watched: [Wire],
+  wires: [Wire],
   edit findings: Findings,
 ) -> List<Wire> {
-  suspects = watched.filter(wire => surveys[wire].is_mostly_glitches())
+  suspects = wires.filter(wire => surveys[wire].is_mostly_glitches())
   findings.take_looks(recording, suspects.map(wire => at_every_change(wire)))
   suspects.filter(wire => clock.looks_like_clock(findings.of(at_every_change(wire)).survey))
 }
@@ -205,9 +220,7 @@ fn bus_for(
   edit findings: Findings,
 ) -> Bus {
   data = if choices.data.is_empty() {
-    wires_where(wire => {
-      wire != clock_wire and surveys[wire].changes > 0 and not choices.ignored.has(wire)
-    })
+    choices.bus_wires().filter(wire => wire != clock_wire and surveys[wire].changes > 0)
   } else {
     wires_where(wire => choices.data.has(wire))
   }

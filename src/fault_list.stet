@@ -84,6 +84,8 @@ fn rows_to_draw(analysis: Analysis) -> List<Row> {
   analysis.watched.filter_map(wire => {
     role = if analysis.bus?.clock == wire {
       "clock"
+    } else if analysis.select?.wire == wire {
+      "select"
     } else if analysis.bus is some(bus) and bus.data.has(wire) {
       "data"
     } else if analysis.surveys[wire].changes > 0 {

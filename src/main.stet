@@ -2,6 +2,7 @@
 import cli
 import io
 import ./analysis { Choices }
+import ./frames { Select }
 import ./piece { Wire }
 import ./recording { Recording, Unreadable }
 import ./report
@@ -11,6 +12,8 @@ import ./words { Edge, WordSize }
 data Options {
   file: cli.FileOrDash?,  // the recording: two bytes a sample, low byte first
   clock: Wire?,           // the clock's wire, in place of the suggested one
+  select: Wire?,          // a wire that's low during each message, to read words by
+  select_high: Bool,      // that wire is high during each message
   data: List<Wire>,       // a data wire (default: the others that change)
   ignore: List<Wire>,     // a wire to leave out, such as a loose one
   edge: Edge?,            // when to read the data (default: suggested)
@@ -20,11 +23,15 @@ data Options {
   glitch: Size?,          // the longest pulse that is a glitch (default: from the clock)
 }
   where not (data + ignore).any(wire => clock == wire) and not data.any(wire => ignore.has(wire)),
-    "a wire can have only one of --clock, --data and --ignore"
+    "a wire can have only one of --clock, --data and --ignore",
+    select is not none or not select_high, "--select-high needs --select",
+    not (select is some(wire) and (clock == wire or data.has(wire) or ignore.has(wire))),
+    "the wire for --select can't also have --clock, --data or --ignore"
 
 Options is cli.Cli {
   file as "FILE",
   clock as "-c --clock WIRE",
+  select as "-s --select WIRE",
   data as "-d --data WIRE",
   ignore as "-i --ignore WIRE",
   edge as "-e --edge",
@@ -36,6 +43,7 @@ Options is cli.Cli {
 fn Options.choices(self) -> Choices {
   Choices {
     clock: @clock,
+    select: @select.map(wire => Select { wire, active: if @select_high { :high } else { :low } }),
     data: @data,
     ignored: @ignore,
     edge: @edge,

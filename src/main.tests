@@ -100,6 +100,32 @@ test "options that make no sense are refused" with scenarios {
   })
 }
 
+test "the select wire has no other role, and --select-high needs one" with scenarios {
+  arguments = each("--select 2 --data 2", "-s 2 -c 2", "-s 2 -i 2", "--select-high", "--select 16")
+  with_recording("", () => {
+    outcome = run_command("in {arguments}")
+    expect outcome.exit_code == 2 and outcome.stdout == "" and outcome.stderr.contains("--select")
+  })
+}
+
+test "the select wire is never the clock, and is named even if there's none" with scenarios {
+  with_recording(bytes_of([each("__--", "_-").repeat(17)]), () => {
+    expect run_command("in -s 0 --select-high").stdout.contains("""
+      Clock:   no wire looks like one. To read words, name it with --clock
+      Select:  wire 0, active high
+      Glitch:  a pulse of up to 1 sample
+
+      FAULTS
+      """)
+  })
+}
+
+test "a waveform shows the select wire, even if it never changes" with scenarios {
+  with_recording(bytes_of(["__-__"]), () => {
+    expect run_command("in -s 15").stdout.contains("\n  select 15 _____\n")
+  })
+}
+
 // Two nibbles, each with a pause after it, and between them one that stops after two bits.
 const clock_drawing = "________--__--__--__--________--__--________--__--__--__--________"
 const data_drawing = "______----____--------______----__________________----____________"
@@ -305,6 +331,16 @@ test "a word is marked if its clock or its data had a glitch" with scenarios {
           45        1  (glitch on wire 1)
           62        3
       """)
+  })
+}
+
+test "the select wire isn't data, and its glitch's mark comes after the clock's" with scenarios {
+  select = "--________-_________"
+  clock = "______---_---___---_"
+  data = "____________-_______"
+  with_recording(bytes_of([select, clock, data]), () => {
+    expect run_command("in -s 0 -c 1 -b 2 -e rising").stdout
+      .contains("\n     6        0  (glitch on wire 2)  (glitch on wire 1)  (glitch on wire 0)\n")
   })
 }
 

@@ -66,6 +66,10 @@ fn wire_row(wire: Wire, survey: Survey) -> List<Text> {
 
 fn settings(analysis: Analysis) -> Text {
   var text = "Clock:   {clock_setting(analysis)}\n"
+  if analysis.select is some(select) {
+    text.add("Select:  wire {select.wire}, active {select.active}\n")
+  }
+
   if analysis.bus is some(bus) { text.add(bus_settings(bus)) }
   if analysis.glitch_limit == 0 {
     text.add("Glitch:  not looked for\n")

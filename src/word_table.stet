@@ -118,7 +118,9 @@ fn add_batch(
 ) {
   times = bus.words.times_in(batch)
   size = bus.words.framing.word_size
-  var glitches = faults.glitches_on(bus.data + [bus.clock], analysis, times.first)
+  var marking = bus.data + [bus.clock]
+  if analysis.select is some(select) { marking.push(select.wire) }
+  var glitches = faults.glitches_on(marking, analysis, times.first)
   var next_glitch = faults.next_glitch_at(glitches), stamp = Stamp.of(times.first, layout)
   var incomplete = List<IncompleteWord>()
   bus.words.each_in(batch, bus.data, (run, excerpt) => {
