@@ -1,7 +1,7 @@
 // Works out whatever the user didn't say about a recording.
 import ./clock
 import ./format
-import ./frames { Select }
+import ./frames { Frames, Select }
 import ./glitches { Glitches }
 import ./piece { Wire, wire_count }
 import ./reading_edge
@@ -9,10 +9,15 @@ import ./recording { Recording }
 import ./scan { Findings }
 import ./short_pauses
 import ./survey { Survey }
+import ./timeline
 import ./track { Clocking, Look }
 import ./words { BitOrder, Edge, Framing, WordSize, Words }
 
 const few_edges = 100
+
+// Each batch of words unpacks the select wire's edges that are near it, so those come in small
+// ones.
+const select_edges_per_batch = 256
 
 // What the user said.
 pub data Choices {
@@ -62,6 +67,11 @@ fn at_first(wire: Wire) -> Look { Look { wire, glitch_limit: 1 } }
 fn at_pulses(wire: Wire) -> Look { Look { ..at_first(wire), times_pulses: true } }
 fn at_every_change(wire: Wire) -> Look { Look { wire, glitch_limit: 0 } }
 
+fn at_select(select: Select, edge: Edge, glitch_limit: Size) -> Look {
+  clocks = Clocking { edge, wires: 0, batch_size: select_edges_per_batch }
+  Look { wire: select.wire, glitch_limit, clocks }
+}
+
 // Each step of an analysis depends on what the one before found in the whole recording. To read
 // that only once, this rehearses on a miniature, and takes all the looks that it needed in one
 // scan. A wrong guess costs another scan, and never changes an answer.
@@ -110,6 +120,9 @@ fn likely_looks(guess: Analysis, choices: Choices) -> List<Look> {
   if guess.bus is some(bus) {
     looks.push(choices.clocking(bus.clock, bus.words.framing.edge, guess.glitch_limit))
     if choices.glitch_limit is none { looks.push(at_pulses(bus.clock)) }
+    if choices.select is some(select) {
+      for edge in Edge.all { looks.push(at_select(select, edge, guess.glitch_limit)) }
+    }
   }
 
   // The miniature shows little of a quiet wire, and another look at one costs little.
@@ -237,12 +250,28 @@ fn bus_for(
   findings.take_looks(recording, [clocking])
   batches = findings.of(clocking).batches
   var framing = Framing { edge, word_size: choices.word_size, longest_gap }
-  if choices.longest_gap is none {
+  if choices.select is some(select) and recording.size > 0 {
+    framing.frames = find_frames(recording, select, glitch_limit, edit findings)
+  } else if choices.longest_gap is none {
     framing.short_pauses = short_pauses.find(batches, longest_gap, recording.size)
   }
 
   found = words.of(batches, framing, recording.size)
   Bus { clock: clock_wire, cycle, data, words: found, order: choices.order }
+}
+
+fn find_frames(
+  recording: Recording,
+  select: Select,
+  glitch_limit: Size,
+  edit findings: Findings,
+) -> Frames {
+  rising = at_select(select, :rising, glitch_limit)
+  falling = at_select(select, :falling, glitch_limit)
+  findings.take_looks(recording, [rising, falling])
+  rises = timeline.of(findings.of(rising).batches, recording.size)
+  falls = timeline.of(findings.of(falling).batches, recording.size)
+  frames.of(select, recording.sample(0), rises, falls)
 }
 
 fn wires_where(is_wanted: fn(Wire) -> Bool) -> List<Wire> {

@@ -61,6 +61,7 @@ spec fn levels_in(samples: [u8], wire: Wire, count: Int) -> [Bool] {
 // Gathers edges into batches.
 pub type Recorder {
   wires: Wires,
+  batch_size: Size,  // a batch ends once it has this many edges
   batches: List<Frozen<Batch>> = [],
   times: Packer = Packer(),
   samples: List<u8> = [],  // one for each of those times, and then spare room
@@ -82,11 +83,11 @@ spec fn Recorder.is_same_as(self, other: Recorder) -> Bool {
   }
 }
 
-pub fn Recorder.new(wires: Wires) -> Recorder {
+pub fn Recorder.new(wires: Wires, batch_size: Size = edges_per_batch) -> Recorder {
   claim result.wires == wires and result.edges() == []
   claim every wire in 0..wire_count { result.levels(wire) == [] }
 
-  Recorder { wires }
+  Recorder { wires, batch_size }
 }
 
 pub fn Recorder.add(edit self, at: Size, sample: Wires) {
@@ -135,7 +136,7 @@ pub fn Recorder.add_all(edit self, source: Piece, edges: Positions) {
 fn Recorder.make_room(edit self, count: Size) {
   claim @is_same_as(old self) and sample_bytes * (@times.size + count) <= @samples.size
 
-  if @times.size >= edges_per_batch { @end_batch() }
+  if @times.size >= @batch_size { @end_batch() }
   @samples.grow_to(sample_bytes * (@times.size + count), 0)
 }
 

@@ -1,5 +1,41 @@
 // Finds the frames, which are the spans of a recording in which the select wire is active.
-import ./piece { Wire }
+import ./piece { Wire, Wires, has_wire }
+import ./timeline { Span, Timeline }
 
 pub type Level = low | high
 pub data Select { wire: Wire, active: Level = :low }
+
+// There can be a frame for every word, so they stay packed. Their starts and their ends are kept
+// apart, since edges that come at a steady rate take only a bit each.
+pub type Frames { starts: Timeline, ends: Timeline, begins_active: Bool }
+
+pub fn of(
+  select: Select,
+  first_sample: Wires,
+  take rises: Timeline,
+  take falls: Timeline,
+) -> Frames {
+  begins_high = has_wire(first_sample, select.wire)
+  match select.active {
+    :low => Frames { starts: falls, ends: rises, begins_active: not begins_high }
+    :high => Frames { starts: rises, ends: falls, begins_active: begins_high }
+  }
+}
+
+pub fn Frames.count(self) -> Size { @starts.edge_count() + Int(@begins_active) }
+
+// It can be asked in any order, but is fastest going forward.
+pub type Cursor { starts: timeline.Cursor, ends: timeline.Cursor, begins_active: Bool }
+
+pub fn Frames.cursor(self) -> Cursor {
+  Cursor { starts: @starts.cursor(), ends: @ends.cursor(), begins_active: @begins_active }
+}
+
+pub inline fn Cursor.frame(edit self, index: Size) -> Span {
+  Span { start: @starts.span(index + Int(not @begins_active)).start, end: @ends.span(index).end }
+}
+
+// Counts the frames that start at or before a sample.
+pub fn Cursor.count_begun(edit self, sample: Size) -> Size {
+  @starts.find(sample) + Int(@begins_active)
+}

@@ -1,5 +1,5 @@
 // Follows one wire through a stretch of a recording, a piece at a time.
-import ./clocked { Batch, Recorder }
+import ./clocked { Batch, Recorder, edges_per_batch }
 import ./cycles { Cycles }
 import ./edges { Edges }
 import ./glitches { Glitches }
@@ -12,7 +12,7 @@ import ./transitions { Transition }
 import ./words { Edge }
 
 // To read these wires at one kind of edge.
-pub data Clocking { edge: Edge, wires: Wires }
+pub data Clocking { edge: Edge, wires: Wires, batch_size: Size = edges_per_batch }
 
 // What to find out about a wire. Its counts always come, and the rest costs time.
 pub data Look {
@@ -79,7 +79,7 @@ pub fn Track.new(look: Look) -> Track {
     begins_recording: true,
     cycles: Cycles(look.times_cycles, look.times_pulses),
     edges_wanted: if look.locates { edges_to_look_at } else { 0 },
-    recorder: Recorder(look.clocks?.wires else 0),
+    recorder: Recorder(look.clocks?.wires else 0, look.clocks?.batch_size else edges_per_batch),
   }
 }
 

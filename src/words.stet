@@ -5,6 +5,7 @@ import parallel
 import cpu/simd512
 import ./clocked { Batch, Excerpt, Row, edges_of }
 import ./edge_times { EdgeTimes }
+import ./frames { Frames }
 import ./piece { Wire, wire_count }
 
 pub type Edge = rising | falling
@@ -16,6 +17,7 @@ pub data Framing {
   word_size: WordSize,
   longest_gap: Size,                // between two edges of a word. Any longer gap is a pause
   short_pauses: Set<Size> = Set(),  // the samples that end the other pauses
+  frames: Frames? = none,           // if there's a select wire
 }
 
 pub fn Framing.is_pause(self, from: Size, to: Size) -> Bool {
