@@ -44,7 +44,14 @@ pub data Analysis {
 }
 
 // How to read the words.
-pub data Bus { clock: Wire, cycle: Size, data: List<Wire>, words: Words, order: BitOrder }
+pub data Bus {
+  clock: Wire,
+  cycle: Size,
+  data: List<Wire>,
+  words: Words,
+  order: BitOrder,
+  looks_for_pauses: Bool,
+}
 
 fn Choices.watched(self) -> List<Wire> { wires_where(wire => not @ignored.has(wire)) }
 
@@ -241,8 +248,15 @@ fn bus_for(
   // If the clock never completes a cycle, no gap in the recording counts as a pause.
   cycle = surveys[clock_wire].usual_cycle else recording.size
 
-  // At a cycle and a half, even one missing clock pulse is a pause.
-  longest_gap = choices.longest_gap else (cycle + cycle / 2)
+  // At a cycle and a half, even one missing clock pulse is a pause. With a select wire, no gap is
+  // one unless the user says so.
+  looks_for_pauses = choices.select is none or choices.longest_gap is not none
+  longest_gap = if looks_for_pauses {
+    choices.longest_gap else (cycle + cycle / 2)
+  } else {
+    recording.size
+  }
+
   data_edges = data.map(wire => findings.of(choices.look_at(wire, glitch_limit)).first_edges)
   edge = choices.edge else reading_edge.suggest(recording, clock_wire, data_edges, cycle)
 
@@ -257,7 +271,7 @@ fn bus_for(
   }
 
   found = words.of(batches, framing, recording.size)
-  Bus { clock: clock_wire, cycle, data, words: found, order: choices.order }
+  Bus { clock: clock_wire, cycle, data, words: found, order: choices.order, looks_for_pauses }
 }
 
 fn find_frames(

@@ -135,14 +135,15 @@ fn describe_glitch(wire: Wire, glitch: Transition) -> Text {
 fn describe_incomplete(word: IncompleteWord) -> Text {
   ending = match word.cut_by {
     :pause => "a pause"
+    :end_of_frame => "the frame ends"
     :end_of_recording => "the recording ends"
   }
 
   bits = word.bits.with_noun("bit", "bits")
   var text = "Incomplete word at sample {word.first}: {bits}, and then {ending}"
 
-  // Bits that are left over at a pause could have been lost or gained anywhere since the last one.
-  if word.cut_by == :pause and word.whole_before > 0 {
+  // Bits that are left over could have been lost or gained anywhere in their burst.
+  if word.cut_by != :end_of_recording and word.whole_before > 0 {
     earlier = word.whole_before.with_noun("whole word", "whole words")
     text.add("\n  It follows {earlier} in the same burst, which may be out of step.")
   }

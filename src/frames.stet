@@ -24,6 +24,11 @@ pub fn of(
 
 pub fn Frames.count(self) -> Size { @starts.edge_count() + Int(@begins_active) }
 
+// Whether a frame starts or ends between two samples.
+pub spec fn Frames.separate(self, one: Int, other: Int) -> Bool {
+  @starts.separates(one, other) or @ends.separates(one, other)
+}
+
 // It can be asked in any order, but is fastest going forward.
 pub type Cursor { starts: timeline.Cursor, ends: timeline.Cursor, begins_active: Bool }
 
@@ -38,4 +43,10 @@ pub inline fn Cursor.frame(edit self, index: Size) -> Span {
 // Counts the frames that start at or before a sample.
 pub fn Cursor.count_begun(edit self, sample: Size) -> Size {
   @starts.find(sample) + Int(@begins_active)
+}
+
+// Returns the frame that has a sample, or the time between frames that does.
+pub inline fn Cursor.span_at(edit self, sample: Size) -> Span {
+  (one, other) = (@starts.span_at(sample), @ends.span_at(sample))
+  Span { start: max(one.start, other.start), end: min(one.end, other.end) }
 }

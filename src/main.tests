@@ -225,8 +225,7 @@ fn bursts(all: [Str]) -> List<u8> { all.flat_map(bits => quiet() + sent(bits)) }
 
 // Returns the lines below the headings of the table of words.
 fn word_rows(recording: [u8], options: Str = "") -> List<Text> {
-  var report = ""
-  with_recording(recording, () => { report = run_command("in {options}").stdout })
+  report = report_on(recording, options)
   (_, some(rest)) = report.cut_text("WORDS\n") else panic("there's no clock")
   rest.cut_text("\n\n").0.lines()[1..].map(row => copy row)
 }
@@ -366,6 +365,49 @@ test "a clock whose pulses pass for glitches is pointed out" with scenarios {
     retried = run_command("in --glitch 0").stdout
     expect retried.contains("wire 0 (suggested)") and not retried.contains(hint)
   })
+}
+
+// In these, the select wire is wire 2. It's low in what `sent` and `quiet` return.
+fn with_select_high(samples: [u8]) -> List<u8> {
+  List.filled_by(samples.size, at => if at % 2 == 0 { samples[at] | 0b100 } else { samples[at] })
+}
+
+fn idle(samples: Size = 12) -> List<u8> { with_select_high(quiet(samples)) }
+
+fn report_on(recording: [u8], options: Str) -> Text {
+  var report = ""
+  with_recording(recording, () => { report = run_command("in {options}").stdout })
+  report
+}
+
+test "with a select wire, there are pauses only if --pause is given" with scenarios {
+  with_recording(idle() + sent("0101") + quiet() + sent("0000") + idle(), () => {
+    expect run_command("in --select 2").stdout.contains("""
+      Clock:   wire 0 (suggested)
+      Select:  wire 2, active low
+      Data:    wire 1
+      Word:    8 bits at rising edges, highest first, shown in hex
+      Pause:   none within a frame
+      Glitch:  a pulse of up to 1 sample
+      """)
+    expect run_command("in -s 2").stdout.contains("\n1 whole, 0 incomplete\n")
+
+    paused = run_command("in -s 2 --pause 6").stdout
+    expect paused.contains("\nPause:   more than 6 samples between those edges\n")
+    expect paused.contains("\n0 whole, 2 incomplete\n")
+  })
+}
+
+test "a frame's end cuts a word however long the wait, unless it's the recording's" with scenarios {
+  (rest, ending) = each(
+    (idle(1), "the frame ends"),
+    (quiet() + idle(), "the frame ends"),
+    (quiet() + idle() + sent("1"), "the frame ends"),
+    (quiet(4), "the recording ends"),
+    (quiet(5), "a pause"),
+  )
+  report = report_on(idle() + sent("010") + rest, "-c 0 -s 2 --pause 6")
+  expect report.contains("1. Incomplete word at sample 14: 3 bits, and then {ending}\n")
 }
 
 test "any recording gets a report, whatever the options" (

@@ -104,10 +104,16 @@ fn bus_settings(bus: Bus) -> Text {
     ", or than {short_pauses.ratio} times the gap before or after"
   }
 
+  pause = if bus.looks_for_pauses {
+    "more than {samples(framing.longest_gap)} between those edges{other_pauses}"
+  } else {
+    "none within a frame"
+  }
+
   """
     Data:    {data}
     Word:    {framing.word_size.with_noun("bit", "bits")} at {framing.edge} edges, {first_bit} first, shown in hex
-    Pause:   more than {samples(framing.longest_gap)} between those edges{other_pauses}
+    Pause:   {pause}
 
     """
 }

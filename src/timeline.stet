@@ -1,5 +1,5 @@
 // Looks up a wire's edges of one kind, and unpacks only a batch of them at a time.
-import ./clocked { Batch }
+import ./clocked { Batch, edges_of }
 
 // The samples in start..end.
 pub data Span { start: Size, end: Size }
@@ -21,6 +21,11 @@ pub fn of(take batches: List<Frozen<Batch>>, recording_size: Size) -> Timeline {
 }
 
 pub fn Timeline.edge_count(self) -> Size { @edges_before[@batches.size] }
+
+// Whether one of these samples is before some edge, and the other isn't.
+pub spec fn Timeline.separates(self, one: Int, other: Int) -> Bool {
+  any edge in edges_of(@batches) { (one < edge) != (other < edge) }
+}
 
 // It can be asked in any order, but is fastest going forward.
 pub type Cursor {

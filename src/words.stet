@@ -30,11 +30,19 @@ fn Framing.leaves_bits(self, burst_size: Size) -> Bool { burst_size % @word_size
 // These define the words for the claims. They go through all of a recording's edges one at a time,
 // knowing nothing of batches or runs.
 
-spec fn Framing.stops_between(self, from: Size, to: Size) -> Bool {
+spec fn Framing.pauses_between(self, from: Size, to: Size) -> Bool {
   to - from > @longest_gap or @short_pauses.has(to)
 }
 
-// Whether a pause, or an end of the recording, comes just before this edge.
+spec fn Framing.select_changes_between(self, from: Int, to: Int) -> Bool {
+  @frames is some(all) and all.separate(from, to)
+}
+
+spec fn Framing.stops_between(self, from: Size, to: Size) -> Bool {
+  @pauses_between(from, to) or @select_changes_between(from, to)
+}
+
+// Whether a pause, or an end of a frame or of the recording, comes just before this edge.
 spec fn Framing.is_break(self, edges: [Size], index: Int) -> Bool {
   index <= 0 or index >= edges.size or @stops_between(edges[index - 1], edges[index])
 }
@@ -83,12 +91,24 @@ spec fn Framing.follows_incomplete(self, edges: [Size], index: Int) -> Bool {
 spec fn Framing.ends_cut(self, edges: [Size], index: Int, recording_size: Size) -> Bool {
   end = @burst_end(edges, index)
   @is_mid_word(edges, end)
-    and (end < edges.size or (edges.last() is some(last) and @stops_between(last, recording_size)))
+    and (end < edges.size or (edges.last() is some(last) and @pauses_between(last, recording_size)))
 }
 
-pub type Cut = pause | end_of_recording
+pub type Cut = pause | end_of_frame | end_of_recording
 
-// Some words with no pause among them. A word is the samples at which its bits were clocked in, so
+// What ends the burst whose last edge is the one before `end`.
+spec fn Framing.cut_at(self, edges: [Size], end: Int, recording_size: Size) -> Cut {
+  last = edges.get(end - 1) else return :end_of_recording
+  if @select_changes_between(last, if end < edges.size { edges[end] } else { recording_size - 1 }) {
+    :end_of_frame
+  } else if end < edges.size or @pauses_between(last, recording_size) {
+    :pause
+  } else {
+    :end_of_recording
+  }
+}
+
+// Some words with no break among them. A word is the samples at which its bits were clocked in, so
 // it serves for every data wire.
 pub type Run {
   index: Size,                      // where it begins in its excerpt's edges
@@ -97,7 +117,8 @@ pub type Run {
   pub readonly leftover: [Size],    // those of an incomplete word after them, if there is one
   pub readonly cut_by: Cut,         // what left that word incomplete
 
-  // Whether its burst follows an incomplete word, or ends in one that a pause cuts short.
+  // Whether its burst follows an incomplete word, or ends in one that a pause cuts short. With a
+  // select wire, a word's mark goes by its frame instead.
   pub readonly may_be_out_of_step: Bool,
 }
 
@@ -198,6 +219,7 @@ pub fn of(take batches: List<Frozen<Batch>>, framing: Framing, recording_size: S
 
   spec edges = edges_of(batches)
   inner_pauses = parallel.map(batches, batch => Pauses.among(batch.times, framing))
+  var breaks = Breaks(framing)
   var carried = List<Size>(), follows_incomplete = List<Bool>(), ends_cut = List<Bool>()
   var in_burst: Size = 0, was_incomplete = false, previous_edge: Size = 0
   for index, batch in batches {
@@ -226,7 +248,7 @@ pub fn of(take batches: List<Frozen<Batch>>, framing: Framing, recording_size: S
     proof framing.crosses_gap(edges, start, recording_size)
     prove framing.are_pauses(inner_pauses[index], times.all)
     proof framing.crosses_batch(edges, start, times.all, inner_pauses[index], recording_size)
-    if framing.is_pause(previous_edge, times.first) {
+    if breaks.has_between(previous_edge, times.first) {
       (was_incomplete, in_burst) = (framing.leaves_bits(in_burst), 0)
       ends_cut.grow_to(index, was_incomplete)
     }
@@ -316,9 +338,7 @@ spec fn Words.is_run(self, run: Run, start: Int) -> Bool {
     and run.whole.size % @framing.word_size == 0
     and run.leftover.size < @framing.word_size
     and run.whole_before * @framing.word_size == @framing.place_in_burst(edges, start)
-    and (run.leftover.size == 0
-      or (run.cut_by is :pause)
-        == (end < edges.size or @framing.stops_between(edges[end - 1], @recording_size)))
+    and (run.leftover.size == 0 or run.cut_by == @framing.cut_at(edges, end, @recording_size))
 }
 
 spec fn Words.may_be_out_of_step(self, index: Int) -> Bool {
@@ -354,7 +374,8 @@ fn Words.runs_in(self, batch: Size, edges: [Size]) -> List<Run> {
     @first_word_in(batch + 1) - edges_before(@batches, batch),
   )
 
-  // A word has no value just when it's cut short, and none reaches across a pause.
+  // A word has no value just when it's cut short, and none reaches across a pause or the start or
+  // end of a frame.
   claim every run in result { @is_run(run, edges_before(@batches, batch) + run.index) }
 
   // A word is marked just when its burst follows an incomplete word, or ends in one that a pause
@@ -371,7 +392,8 @@ fn Words.runs_in(self, batch: Size, edges: [Size]) -> List<Run> {
   // The first few edges may end a word that began in an earlier batch.
   var whole_before: Size = @carried[batch].ceil_div(framing.word_size)
   missing = whole_before * framing.word_size - @carried[batch]
-  var index = count_before_pause(edges.first_items(missing), framing), runs = List<Run>()
+  var breaks = Breaks(framing)
+  var index = breaks.count_before_first(edges.first_items(missing)), runs = List<Run>()
   var follows_incomplete = @follows_incomplete[batch], was_incomplete = index < missing
   spec first = index
   proof framing.skips_rest_of_word(all, start, index, missing)
@@ -392,11 +414,11 @@ fn Words.runs_in(self, batch: Size, edges: [Size]) -> List<Run> {
           follows_incomplete
         }
 
-    if index > 0 and framing.is_pause(edges[index - 1], edges[index]) {
+    if index > 0 and breaks.has_between(edges[index - 1], edges[index]) {
       (whole_before, follows_incomplete) = (0, was_incomplete)
     }
 
-    run = @run_at(batch, edges, index, whole_before, follows_incomplete)
+    run = @run_at(batch, edges, index, whole_before, follows_incomplete, edit breaks)
     runs.push(run)
     was_incomplete = not run.leftover.is_empty()
     index += run.whole.size + run.leftover.size
@@ -412,6 +434,7 @@ inline fn Words.run_at(
   index: Size,
   whole_before: Size,
   follows_incomplete: Bool,
+  edit breaks: Breaks,
 ) -> Run {
   from edges
   proved require @are_edges_for(batch, edges) and index < @batches[batch].times.size
@@ -440,7 +463,7 @@ inline fn Words.run_at(
 
   own_left = @batches[batch].times.size - index
   wanted = edges[index..].first_items(own_left.round_up(@framing.word_size))
-  found = first_run(wanted, @framing, @recording_size)
+  found = first_run(wanted, edit breaks, @recording_size)
   is_last = found.whole.size + found.leftover.size >= own_left
   ends_cut = if is_last { @ends_cut[batch] } else { not found.leftover.is_empty() }
   run = Run { ..found, index, whole_before, may_be_out_of_step: follows_incomplete or ends_cut }
@@ -463,58 +486,86 @@ inline fn Words.run_at(
 }
 
 // The edges have to be enough for some whole words, or else all that are left in the recording.
-fn first_run(edges: [Size], framing: Framing, recording_size: Size) -> Run {
+fn first_run(edges: [Size], edit breaks: Breaks, recording_size: Size) -> Run {
   from edges
   require edges.size > 0
+
+  spec framing = (old breaks).framing
 
   // A run is the next edges in order. Only whole words go in `whole`, and none is left over.
   claim result.whole + result.leftover == edges[..result.whole.size + result.leftover.size]
   claim result.whole.size % framing.word_size == 0
   claim result.leftover.size < framing.word_size
 
-  // No word reaches across a pause.
+  // No word reaches across a break.
   claim every i in 1..result.whole.size + result.leftover.size {
     not framing.stops_between(edges[i - 1], edges[i])
   }
 
-  // While there are more edges, only a pause ends a run.
+  // While there are more edges, only a break ends a run.
   claim every end in 0..edges.size {
     if end == result.whole.size + result.leftover.size {
-      end > 0 and framing.stops_between(edges[end - 1], edges[end]) and result.cut_by == :pause
+      end > 0 and framing.stops_between(edges[end - 1], edges[end])
     }
   }
 
-  claim if result.size() == edges.size {
-    (result.cut_by is :pause) == framing.stops_between(edges[edges.size - 1], recording_size)
+  claim result.cut_by == framing.cut_at(edges, result.size(), recording_size)
+
+  count = breaks.count_before_first(edges)
+  last = edges[count - 1]
+  cut_by: Cut = if breaks.select_changes(last, edges.get(count) else (recording_size - 1)) {
+    :end_of_frame
+  } else if count < edges.size or breaks.framing.is_pause(last, recording_size) {
+    :pause
+  } else {
+    :end_of_recording
   }
 
-  count = count_before_pause(edges, framing)
-  is_paused = count < edges.size or framing.is_pause(edges[count - 1], recording_size)
-  whole = count.round_down(framing.word_size)
+  whole = count.round_down(breaks.framing.word_size)
   Run {
     index: 0,
     whole_before: 0,
     whole: edges[..whole],
     leftover: edges[whole..count],
-    cut_by: if is_paused { :pause } else { :end_of_recording },
+    cut_by,
     may_be_out_of_step: false,
   }
 }
 
-simd fn count_before_pause(edges: [Size], framing: Framing) -> Size {
+// Finds where bursts end, which is at a pause or at an edge of the select wire.
+type Breaks { framing: read Framing, select: frames.Cursor? }
+
+fn Breaks.new(framing: Framing) -> Breaks { Breaks { framing, select: framing.frames?.cursor() } }
+
+inline fn Breaks.select_changes(edit self, from: Size, to: Size) -> Bool {
+  edit cursor = @select else return false
+  not cursor.span_at(from).has(to)
+}
+
+inline fn Breaks.has_between(edit self, from: Size, to: Size) -> Bool {
+  @framing.is_pause(from, to) or @select_changes(from, to)
+}
+
+simd fn Breaks.count_before_first(edit self, edges: [Size]) -> Size {
   claim min(edges.size, 1) <= result <= edges.size
-  claim every i in 1..result { not framing.stops_between(edges[i - 1], edges[i]) }
-  claim result == edges.size or framing.stops_between(edges[result - 1], edges[result])
+  claim every i in 1..result { not @framing.stops_between(edges[i - 1], edges[i]) }
+  claim result == edges.size or @framing.stops_between(edges[result - 1], edges[result])
 
   simd512.enable()
-  if framing.short_pauses.is_empty() {
-    // With nothing to look up, the loop runs in vectors.
+  longest_gap = @framing.longest_gap
+  if not @framing.short_pauses.is_empty() {
     for i in 1..edges.size {
-      if edges[i] - edges[i - 1] > framing.longest_gap { return i }
+      if @has_between(edges[i - 1], edges[i]) { return i }
+    }
+  } else if edit @select is some(cursor) {
+    // With nothing to look up, this loop and the next run in vectors.
+    span = cursor.span_at(edges.first() else return 0)
+    for i in 1..edges.size {
+      if (edges[i] - edges[i - 1] > longest_gap) | (not span.has(edges[i])) { return i }
     }
   } else {
     for i in 1..edges.size {
-      if framing.is_pause(edges[i - 1], edges[i]) { return i }
+      if edges[i] - edges[i - 1] > longest_gap { return i }
     }
   }
 
@@ -522,6 +573,7 @@ simd fn count_before_pause(edges: [Size], framing: Framing) -> Size {
 }
 
 // The pauses in a batch that bear on other batches' words, each as the index of the edge after it.
+// An edge of the select wire counts as one here.
 type Pauses { first: Size, next_to_last: Size?, last: Size }
 
 spec fn Framing.are_pauses(self, pauses: Pauses?, edges: [Size]) -> Bool {
@@ -543,27 +595,27 @@ fn Pauses.among(times: EdgeTimes, framing: Framing) -> Pauses? {
   claim framing.are_pauses(result, times.all)
 
   // A long gap can be found without unpacking the times.
-  if framing.short_pauses.is_empty() {
+  if framing.short_pauses.is_empty() and framing.frames is none {
     last = try times.find_last_gap(framing.longest_gap, times.size)
     next_to_last = times.find_last_gap(framing.longest_gap, last)
     first = if next_to_last is none { last } else { try times.find_gap(framing.longest_gap) }
     return Pauses { first, next_to_last, last }
   }
 
-  var edges = List<Size>()
+  var edges = List<Size>(), breaks = Breaks(framing)
   times.unpack(times.size, edit edges)
-  last = try find_last_pause(edges, framing)
-  next_to_last = find_last_pause(edges[..last], framing)
-  first = if next_to_last is none { last } else { count_before_pause(edges, framing) }
+  last = try breaks.find_last(edges)
+  next_to_last = breaks.find_last(edges[..last])
+  first = if next_to_last is none { last } else { breaks.count_before_first(edges) }
   Pauses { first, next_to_last, last }
 }
 
-fn find_last_pause(edges: [Size], framing: Framing) -> Size? {
-  claim if result is some(index) { 0 < index < edges.size and framing.is_break(edges, index) }
-  claim framing.is_unbroken(edges, result else 0, edges.size)
+fn Breaks.find_last(edit self, edges: [Size]) -> Size? {
+  claim if result is some(index) { 0 < index < edges.size and @framing.is_break(edges, index) }
+  claim @framing.is_unbroken(edges, result else 0, edges.size)
 
   for index in reverse 1..edges.size {
-    if framing.is_pause(edges[index - 1], edges[index]) { return index }
+    if @has_between(edges[index - 1], edges[index]) { return index }
   }
 
   none
