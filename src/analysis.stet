@@ -3,6 +3,7 @@ import ./clock
 import ./format
 import ./frames { Frames, Select }
 import ./glitches { Glitches }
+import ./messages { Entry, Messages }
 import ./piece { Wire, wire_count }
 import ./reading_edge
 import ./recording { Recording }
@@ -51,6 +52,14 @@ pub data Bus {
   words: Words,
   order: BitOrder,
   looks_for_pauses: Bool,
+  messages: Messages?,  // none if there's no select wire
+}
+
+// This is `Messages.each_in`, for any bus. Without a select wire, every run is visited.
+pub inline fn Bus.each_in<E>(self, batch: Size, wires: [Wire], visit: fn(Entry) fails E) -> Size {
+  if @messages is some(all) { return all.each_in(@words, batch, wires, visit) }
+  @words.each_in(batch, wires, (run, excerpt) => visit(:run(run, excerpt, run.may_be_out_of_step)))
+  0
 }
 
 fn Choices.watched(self) -> List<Wire> { wires_where(wire => not @ignored.has(wire)) }
@@ -271,7 +280,16 @@ fn bus_for(
   }
 
   found = words.of(batches, framing, recording.size)
-  Bus { clock: clock_wire, cycle, data, words: found, order: choices.order, looks_for_pauses }
+  framed = messages.of(found)
+  Bus {
+    clock: clock_wire,
+    cycle,
+    data,
+    words: found,
+    order: choices.order,
+    looks_for_pauses,
+    messages: framed,
+  }
 }
 
 fn find_frames(

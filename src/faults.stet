@@ -1,9 +1,9 @@
 // Finds a recording's faults, in the order that they began.
-import ./analysis { Analysis }
+import ./analysis { Analysis, Bus }
 import ./piece { Wire }
 import ./glitches { Cursor }
 import ./transitions { Transition }
-import ./words { Cut, Run, WordSize, Words }
+import ./words { Cut, Run, WordSize }
 
 pub type Fault = glitch(Wire, Transition) | incomplete(IncompleteWord)
 
@@ -65,7 +65,7 @@ pub fn each_fault<E>(analysis: Analysis, kept: [Kept], visit: fn(Fault) fails E)
   var glitches = glitches_on(analysis.watched, analysis, 0)
   if analysis.bus is some(bus) {
     for batch, known in kept {
-      for word in known else incomplete_words(bus.words, batch) {
+      for word in known else incomplete_words(bus, batch) {
         visit_glitches_before(word.first, edit glitches, visit)
         visit(:incomplete(word))
       }
@@ -75,10 +75,11 @@ pub fn each_fault<E>(analysis: Analysis, kept: [Kept], visit: fn(Fault) fails E)
   visit_glitches_before(Int.max_value(), edit glitches, visit)
 }
 
-fn incomplete_words(all: Words, batch: Size) -> List<IncompleteWord> {
+fn incomplete_words(bus: Bus, batch: Size) -> List<IncompleteWord> {
   var found = List<IncompleteWord>()
-  all.each_in(batch, [], (run, _) => {
-    if IncompleteWord.at_end_of(run, all.framing.word_size) is some(word) { found.push(word) }
+  _ = bus.each_in(batch, [], entry => {
+    :run(run, _, _) = entry else return
+    if IncompleteWord.at_end_of(run, bus.words.framing.word_size) is some(word) { found.push(word) }
   })
 
   found

@@ -410,6 +410,33 @@ test "a frame's end cuts a word however long the wait, unless it's the recording
   expect report.contains("1. Incomplete word at sample 14: 3 bits, and then {ending}\n")
 }
 
+test "a frame reads through a stall, and another instrument's bits make no words" with scenarios {
+  frame = sent("01010000110") + quiet() + sent("1011000010001") + quiet(2)
+  cable = idle() + frame + idle() + with_select_high(sent("11111111")) + idle()
+  expect word_rows(cable, "--select 2") == [
+    "    12  frame 1: 24 bits, to sample 121",
+    "    14       50",
+    "    46       d6",
+    "    90       11",
+    "3 whole, 0 incomplete",
+    "1 frame, 8 bits outside",
+  ]
+}
+
+test "a short message marks its own words, and doesn't spoil one close behind it" with scenarios {
+  cable = idle() + sent("0101000011000") + idle(2) + sent("0101000011000111") + idle()
+  expect word_rows(cable, "-s 2") == [
+    "    12  frame 1: 13 bits, to sample 63",
+    "    14       50  (may be out of step)",
+    "    46  incomplete: 5 of 8 bits, 11000 on wire 1",
+    "    66  frame 2: 16 bits, to sample 129",
+    "    68       50",
+    "   100       c7",
+    "3 whole, 1 incomplete",
+    "2 frames, 0 bits outside",
+  ]
+}
+
 test "any recording gets a report, whatever the options" (
   bytes: List<u8>,
   stretch: u8,

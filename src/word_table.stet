@@ -3,6 +3,7 @@ import ./analysis { Analysis, Bus }
 import ./clocked { Excerpt, Row, edges_per_batch }
 import ./faults { IncompleteWord, Kept, WireGlitches }
 import ./jobs
+import ./messages { Message, Messages }
 import ./output
 import ./piece { wire_count }
 import ./words { BitOrder, Run, WordSize }
@@ -45,7 +46,7 @@ inline fn Layout.row_size(self) -> Size { @time + @columns * @column + 1 }
 // All but the last four digits of the times from `base` on, and then spaces. They seldom change.
 type Stamp { base: Size, text: [u8; stamp_size] }
 
-type Tally { whole: Int = 0, incomplete: Int = 0, kept: List<Kept> = [] }
+type Tally { whole: Int = 0, incomplete: Int = 0, bits_outside: Int = 0, kept: List<Kept> = [] }
 
 // The rows of the words that begin in a few batches.
 type Page { text: List<u8> = [], tally: Tally = Tally {} }
@@ -63,13 +64,33 @@ pub fn write(recording_size: Size, analysis: Analysis, bus: Bus) -> List<Kept> {
 
   headings = bus.data.map(wire => "wire {wire}".pad_start(layout.column)).join("")
   output.write("{"sample".pad_start(layout.time)}{headings}\n")
-  if all.batch_count() > 0 and not framing.is_pause(0, all.times_in(0).first) {
+  if bus.messages is none
+      and all.batch_count() > 0
+      and not framing.is_pause(0, all.times_in(0).first) {
     output.write(mid_burst_warning)
   }
 
   var tally = write_rows(layout, analysis, bus)
+  if bus.messages is some(framed) { write_last_frames(layout, framed) }
   output.write("{tally.whole} whole, {tally.incomplete} incomplete\n")
+  if bus.messages is some(framed) {
+    output.write(
+      "{counted(framed.count(), "frame")}, {counted(tally.bits_outside, "bit")} outside\n"
+    )
+  }
+
   take tally.kept
+}
+
+// The table's numbers have no commas.
+fn counted(count: Int, noun: Str) -> Text {
+  if count == 1 { "1 {noun}" } else { "{count} {noun}s" }
+}
+
+fn write_last_frames(layout: Layout, framed: Messages) {
+  var text = List<u8>()
+  framed.each_after_words(message => add_frame_row(edit text, layout, message))
+  output.write(text)
 }
 
 fn write_rows(layout: Layout, analysis: Analysis, bus: Bus) -> Tally {
@@ -90,6 +111,7 @@ fn write_rows(layout: Layout, analysis: Analysis, bus: Bus) -> Tally {
       output.write(page.text)
       tally.whole += page.tally.whole
       tally.incomplete += page.tally.incomplete
+      tally.bits_outside += page.tally.bits_outside
       tally.kept.append(take page.tally.kept)
     },
   )
@@ -123,7 +145,9 @@ fn add_batch(
   var glitches = faults.glitches_on(marking, analysis, times.first)
   var next_glitch = faults.next_glitch_at(glitches), stamp = Stamp.of(times.first, layout)
   var incomplete = List<IncompleteWord>()
-  bus.words.each_in(batch, bus.data, (run, excerpt) => {
+  bits_outside = bus.each_in(batch, bus.data, entry => {
+    if entry is :message(message) { add_frame_row(edit text, layout, message) }
+    :run(run, excerpt, is_marked) = entry else return
     tally.whole += run.whole.size / size
     var done: Size = 0
     while done < run.whole.size {
@@ -135,9 +159,9 @@ fn add_batch(
       }
 
       end = min(max(untouched.round_down(size), done) + size, run.whole.size)
-      add_rows(edit text, layout, edit stamp, run, excerpt, done, end, size, bus.order)
+      add_rows(edit text, layout, edit stamp, run, excerpt, done, end, size, bus.order, is_marked)
       if untouched < end {
-        ending = if run.may_be_out_of_step { marked_ending } else { "\n" }
+        ending = if is_marked { marked_ending } else { "\n" }
         next_glitch = mark_glitches(edit text, edit glitches, run.whole[end - size..end], ending)
       }
 
@@ -151,8 +175,15 @@ fn add_batch(
     next_glitch = mark_glitches(edit text, edit glitches, run.leftover, "\n")
   })
 
+  tally.bits_outside += bits_outside
   tally.incomplete += incomplete.size
   tally.kept.push(if incomplete.size <= most_incomplete_kept { incomplete } else { none })
+}
+
+fn add_frame_row(edit text: List<u8>, layout: Layout, message: Message) {
+  text.extend("{message.frame.start}".pad_start(layout.time))
+  text.extend("  frame {message.number}: {counted(message.bits, "bit")}")
+  text.extend(", to sample {message.frame.end - 1}\n")
 }
 
 // Adds to the last row, which is for the word with these edges, and keeps its ending last. Returns
@@ -184,9 +215,10 @@ simd fn add_rows(
   to: Size,
   size: WordSize,
   order: BitOrder,
+  is_marked: Bool,
 ) {
   cells_end = layout.row_size() - 1
-  row_size = cells_end + if run.may_be_out_of_step { marked_ending.size } else { 1 }
+  row_size = cells_end + if is_marked { marked_ending.size } else { 1 }
   var start = text.size
   text.grow_by((to - from) / size * row_size + row_reach, ' ')
   edit bytes = text[..]
@@ -201,7 +233,7 @@ simd fn add_rows(
     }
 
     start += row_size
-    if run.may_be_out_of_step {
+    if is_marked {
       bytes[start - marked_ending.size..start].copy_from(marked_ending)
     } else {
       bytes[start - 1] = '\n'

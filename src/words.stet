@@ -124,6 +124,8 @@ pub type Run {
 
 spec fn Run.size(self) -> Int { @whole.size + @leftover.size }
 
+pub inline fn Run.first_edge(self) -> Size { @whole.first() else @leftover[0] }
+
 // Whether a word begins at every word's size from the run's start, and is left over, with no value,
 // just if it's cut short.
 spec fn Run.has_words_of(self, edges: [Size], start: Int, framing: Framing) -> Bool {
@@ -283,8 +285,19 @@ pub fn Words.times_in(self, batch: Size) -> read EdgeTimes { @batches[batch].tim
 
 // Visits in order the words that begin in a batch. The last may end in a later one.
 pub inline fn Words.each_in<E>(self, batch: Size, wires: [Wire], visit: fn(Run, Excerpt) fails E) {
+  @with_runs_in(batch, wires, (runs, excerpt) => {
+    for run in runs { visit(run, excerpt) }
+  })
+}
+
+pub inline fn Words.with_runs_in<E>(
+  self,
+  batch: Size,
+  wires: [Wire],
+  visit: fn([Run], Excerpt) fails E,
+) {
   excerpt = @excerpt_for(batch, wires)
-  for run in @runs_in(batch, excerpt.edges) { visit(run, excerpt) }
+  visit(@runs_in(batch, excerpt.edges), excerpt)
 }
 
 // Whether these are a batch's edges, and enough of the later ones to finish any word.

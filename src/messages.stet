@@ -1,0 +1,136 @@
+// Sorts a recording's words into messages. A message is what was clocked in during one frame.
+import ./clocked { Excerpt }
+import ./frames { Frames }
+import ./jobs
+import ./piece { Wire }
+import ./timeline { Span }
+import ./words { Run, Words }
+
+pub data Message { number: Size, frame: Span, bits: Size }
+
+// What the table of words lists. A run is marked if its words may be out of step.
+pub type Entry = message(Message) | run(run: read Run, excerpt: read Excerpt, is_marked: Bool)
+
+// A word that only the end of the recording cuts short doesn't count as cut.
+type Contents { bits: Size = 0, has_cut_word: Bool = false }
+
+fn Contents.of(runs: [Run]) -> Contents {
+  Contents {
+    bits: runs.sum(run => run.whole.size + run.leftover.size),
+    has_cut_word: runs.any(run => not run.leftover.is_empty() and run.cut_by != :end_of_recording),
+  }
+}
+
+fn Contents.add(edit self, more: Contents) {
+  @bits += more.bits
+  @has_cut_word = @has_cut_word or more.has_cut_word
+}
+
+// Like the words, these can be read a batch at a time, in any order. A frame goes with the batch
+// that has the clock's first edge at or after its start.
+pub type Messages {
+  frames: Frames,
+  frames_before: List<Size>,  // for each batch, and then the total for all of them
+
+  // All that's in each batch's last frame, by the frame's index, since it may go on in later ones.
+  unfinished: Map<Size, Contents>,
+}
+
+// Returns none if there's no select wire.
+pub fn of(words: Words) -> Messages? {
+  frames = try words.framing.frames
+  var cursor = frames.cursor(), frames_before: List<Size> = [0]
+  for batch in 0..words.batch_count() {
+    frames_before.push(cursor.count_begun(words.times_in(batch).last))
+  }
+
+  unfinished = jobs.fold(
+    words.batch_count(),
+    Map<Size, Contents>(),
+    batch => shared_parts(words, frames, frames_before, batch),
+    (edit all, take parts) => {
+      for (index, part) in parts { all.get_or_insert(index, Contents {}).add(part) }
+    },
+  )
+  Messages { frames, frames_before, unfinished }
+}
+
+// Returns what a batch has of the last frame before its own, and of the last of its own.
+fn shared_parts(
+  words: Words,
+  frames: Frames,
+  frames_before: [Size],
+  batch: Size,
+) -> List<(Size, Contents)> {
+  var cursor = frames.cursor(), parts = List<(Size, Contents)>(), indexes = List<Size>()
+  for count in frames_before[batch..batch + 2] {
+    if count > 0 { indexes.push_unique(count - 1) }
+  }
+
+  words.with_runs_in(batch, [], (runs, _) => {
+    for index in indexes {
+      (_, inside, _) = split(runs, cursor.frame(index))
+      parts.push((index, Contents.of(inside)))
+    }
+  })
+
+  parts
+}
+
+// Returns the runs before a frame, those in it and those after it.
+inline fn split(runs: [Run], frame: Span) -> ([Run], [Run], [Run]) {
+  start = runs.find_where(run => run.first_edge() >= frame.start) else runs.size
+  rest = runs[start..]
+  count = rest.find_where(run => run.first_edge() >= frame.end) else rest.size
+  (runs[..start], rest[..count], rest[count..])
+}
+
+// Visits a batch's messages in order, each before its runs of words. Returns how many bits are in
+// the batch's other runs, outside the frames.
+pub inline fn Messages.each_in<E>(
+  self,
+  words: Words,
+  batch: Size,
+  wires: [Wire],
+  visit: fn(Entry) fails E,
+) -> Size {
+  (from, to) = (@frames_before[batch], @frames_before[batch + 1])
+  var cursor = @frames.cursor(), outside: Size = 0
+  words.with_runs_in(batch, wires, (runs, excerpt) => {
+    var rest = runs
+    for index in max(from - 1, 0)..to {
+      frame = cursor.frame(index)
+      (before, inside, after) = split(rest, frame)
+      outside += Contents.of(before).bits
+      rest = after
+
+      contents = if index == from - 1 or index == to - 1 {
+        @unfinished.get(index) else panic("each batch's last frame is kept")
+      } else {
+        Contents.of(inside)
+      }
+
+      if index >= from {
+        visit(:message(Message { number: index + 1, frame, bits: contents.bits }))
+      }
+
+      for run in inside {
+        visit(:run(run, excerpt, frame.start == 0 or contents.has_cut_word))
+      }
+    }
+
+    outside += Contents.of(rest).bits
+  })
+
+  outside
+}
+
+// Visits the messages that go with no batch, since they start after the clock's last edge.
+pub fn Messages.each_after_words<E>(self, visit: fn(Message) fails E) {
+  var cursor = @frames.cursor()
+  for index in @frames_before[@frames_before.size - 1]..@frames.count() {
+    visit(Message { number: index + 1, frame: cursor.frame(index), bits: 0 })
+  }
+}
+
+pub fn Messages.count(self) -> Size { @frames.count() }
