@@ -5,6 +5,7 @@ import ./jobs
 import ./output
 import ./piece { Piece, Wire, all_wires }
 import ./recording { Recording }
+import ./timeline { Span }
 import ./transitions { Transition }
 import ./waveform { Window }
 
@@ -102,6 +103,7 @@ fn rows_to_draw(analysis: Analysis) -> List<Row> {
 fn extent(fault: Fault, bus: Bus?) -> (Size, Size, Size) {
   match fault {
     :glitch(_, glitch) => (glitch.first, glitch.last + 1, 2 * (glitch.last - glitch.first))
+    :empty_frame(frame) => (frame.start, frame.end + 1, 2 * (frame.end - frame.start))
     :incomplete(word) => {
       cycle = bus?.cycle else panic("only a bus has words")
       to = word.last + 1
@@ -118,6 +120,7 @@ fn describe(fault: Fault) -> Text {
   match fault {
     :glitch(wire, glitch) => describe_glitch(wire, glitch)
     :incomplete(word) => describe_incomplete(word)
+    :empty_frame(frame) => describe_empty(frame)
   }
 }
 
@@ -149,4 +152,9 @@ fn describe_incomplete(word: IncompleteWord) -> Text {
   }
 
   text
+}
+
+fn describe_empty(frame: Span) -> Text {
+  length = (frame.end - frame.start).with_noun("sample", "samples")
+  "Empty frame at sample {frame.start}: no bits in {length}"
 }

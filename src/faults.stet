@@ -2,20 +2,41 @@
 import ./analysis { Analysis, Bus }
 import ./piece { Wire }
 import ./glitches { Cursor }
+import ./messages { Entry, Message }
+import ./timeline { Span }
 import ./transitions { Transition }
-import ./words { Cut, Run, WordSize }
+import ./words { Cut, Run, WordSize, Words }
 
-pub type Fault = glitch(Wire, Transition) | incomplete(IncompleteWord)
+pub type Fault = glitch(Wire, Transition) | incomplete(IncompleteWord) | empty_frame(Span)
+
+pub inline fn Fault.of(entry: Entry, all: Words) -> Fault? {
+  match entry {
+    :run(run, _, _) => :incomplete(try IncompleteWord.at_end_of(run, all.framing.word_size))
+
+    // A frame at either end of the recording may have had bits that weren't recorded.
+    :message(Message { frame, bits: 0, .. })
+      if frame.start > 0 and frame.end < all.recording_size => :empty_frame(frame)
+    :message(_) => none
+  }
+}
+
+fn Fault.start(self) -> Size {
+  match self {
+    :glitch(_, glitch) => glitch.first
+    :incomplete(word) => word.first
+    :empty_frame(frame) => frame.start
+  }
+}
 
 pub data IncompleteWord {
   first: Size,  // the sample of its first edge
   last: Size,
   bits: Size,
   cut_by: Cut,
-  whole_before: Size,  // the whole words between the last pause and this one
+  whole_before: Size,  // the whole words before it in its burst
 }
 
-pub fn IncompleteWord.at_end_of(run: Run, word_size: WordSize) -> IncompleteWord? {
+fn IncompleteWord.at_end_of(run: Run, word_size: WordSize) -> IncompleteWord? {
   IncompleteWord {
     first: try run.leftover.first(),
     last: try run.leftover.last(),
@@ -25,8 +46,8 @@ pub fn IncompleteWord.at_end_of(run: Run, word_size: WordSize) -> IncompleteWord
   }
 }
 
-// The incomplete words that the word table met in a batch, or none if they were too many to keep.
-pub type Kept = List<IncompleteWord>?
+// The faults that the word table met in a batch, or none if they were too many to keep.
+pub type Kept = List<Fault>?
 
 // The glitches that are still to come on one wire.
 pub type WireGlitches { pub readonly wire: Wire, cursor: Cursor }
@@ -64,25 +85,31 @@ pub fn next_glitch_at(wires: [WireGlitches]) -> Int {
 pub fn each_fault<E>(analysis: Analysis, kept: [Kept], visit: fn(Fault) fails E) {
   var glitches = glitches_on(analysis.watched, analysis, 0)
   if analysis.bus is some(bus) {
-    for batch, known in kept {
-      for word in known else incomplete_words(bus, batch) {
-        visit_glitches_before(word.first, edit glitches, visit)
-        visit(:incomplete(word))
-      }
-    }
+    each_on_bus(bus, kept, fault => {
+      visit_glitches_before(fault.start(), edit glitches, visit)
+      visit(fault)
+    })
   }
 
   visit_glitches_before(Int.max_value(), edit glitches, visit)
 }
 
-fn incomplete_words(bus: Bus, batch: Size) -> List<IncompleteWord> {
-  var found = List<IncompleteWord>()
-  _ = bus.each_in(batch, [], entry => {
-    :run(run, _, _) = entry else return
-    if IncompleteWord.at_end_of(run, bus.words.framing.word_size) is some(word) { found.push(word) }
-  })
+// Visits the faults other than glitches.
+fn each_on_bus<E>(bus: Bus, kept: [Kept], visit: fn(Fault) fails E) {
+  for batch, known in kept {
+    if known is some(faults) {
+      for fault in faults { visit(fault) }
+    } else {
+      _ = bus.each_in(batch, [], entry => {
+        if Fault.of(entry, bus.words) is some(fault) { visit(fault) }
+      })
+    }
+  }
 
-  found
+  framed = bus.messages else return
+  framed.each_after_words(message => {
+    if Fault.of(:message(message), bus.words) is some(fault) { visit(fault) }
+  })
 }
 
 fn visit_glitches_before<E>(end: Int, edit wires: [WireGlitches], visit: fn(Fault) fails E) {

@@ -1,4 +1,5 @@
 import ./analysis { Choices }
+import ./frames { Select }
 import ./helpers { recording_of }
 
 fn faults_in(drawings: [Str], choices: Choices) -> List<Text> {
@@ -9,6 +10,7 @@ fn faults_in(drawings: [Str], choices: Choices) -> List<Text> {
     found.push(match fault {
       :glitch(wire, glitch) => "glitch on {wire} at {glitch.first}"
       :incomplete(word) => "{word.cut_by} at {word.first} after {word.whole_before}"
+      :empty_frame(frame) => "empty from {frame.start} to {frame.end}"
     })
   })
 
@@ -37,4 +39,24 @@ test "faults of both kinds come in order, from every wire that isn't ignored" {
 
 test "glitches are found without a clock" {
   expect faults_in(["__-__", "--_--"], Choices {}) == ["glitch on 0 at 2", "glitch on 1 at 2"]
+}
+
+test "an empty frame is a fault unless it touches an end, and comes before a glitch at its start" {
+  drawings: List<Str> = [
+    "_____________--_____________",
+    "__---___---_____---___---___",
+    "_____-______________-_______",
+  ]
+
+  expect faults_in(drawings, Choices { clock: 0, select: Select { wire: 1 }, edge: :rising }) == [
+    "empty from 5 to 8",
+    "glitch on 2 at 5",
+    "end_of_frame at 13 after 0",
+    "empty from 19 to 22",
+    "glitch on 2 at 20",
+  ]
+
+  // This clock has no edges at all.
+  expect faults_in(drawings, Choices { clock: 3, select: Select { wire: 1 }, ignored: [2] })
+    == ["empty from 5 to 8", "empty from 11 to 16", "empty from 19 to 22"]
 }

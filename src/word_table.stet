@@ -1,7 +1,7 @@
 // Prints the words, with a row for each and a column for each data wire.
 import ./analysis { Analysis, Bus }
 import ./clocked { Excerpt, Row, edges_per_batch }
-import ./faults { IncompleteWord, Kept, WireGlitches }
+import ./faults { Fault, Kept, WireGlitches }
 import ./jobs
 import ./messages { Message, Messages }
 import ./output
@@ -16,8 +16,8 @@ const mid_burst_warning =
 
 const marked_ending = "  (may be out of step)\n"
 
-// A batch with more incomplete words is read again for the list of faults, to save memory.
-const most_incomplete_kept = 64
+// A batch with more faults is read again for their list, to save memory.
+const most_faults_kept = 64
 
 // Large writes are faster, but a few pages wait in memory for each core.
 const page_bytes = 300_000
@@ -144,8 +144,12 @@ fn add_batch(
   if analysis.select is some(select) { marking.push(select.wire) }
   var glitches = faults.glitches_on(marking, analysis, times.first)
   var next_glitch = faults.next_glitch_at(glitches), stamp = Stamp.of(times.first, layout)
-  var incomplete = List<IncompleteWord>()
+  var met = List<Fault>()
   bits_outside = bus.each_in(batch, bus.data, entry => {
+    if met.size <= most_faults_kept and Fault.of(entry, bus.words) is some(fault) {
+      met.push(fault)
+    }
+
     if entry is :message(message) { add_frame_row(edit text, layout, message) }
     :run(run, excerpt, is_marked) = entry else return
     tally.whole += run.whole.size / size
@@ -168,16 +172,15 @@ fn add_batch(
       done = end
     }
 
-    word = IncompleteWord.at_end_of(run, size) else return
-    incomplete.push(word)
-    text.extend("{word.first}".pad_start(layout.time))
+    first = run.leftover.first() else return
+    tally.incomplete += 1
+    text.extend("{first}".pad_start(layout.time))
     text.extend("  incomplete: {bits_that_came(bus, run, excerpt)}\n")
     next_glitch = mark_glitches(edit text, edit glitches, run.leftover, "\n")
   })
 
   tally.bits_outside += bits_outside
-  tally.incomplete += incomplete.size
-  tally.kept.push(if incomplete.size <= most_incomplete_kept { incomplete } else { none })
+  tally.kept.push(if met.size <= most_faults_kept { met } else { none })
 }
 
 fn add_frame_row(edit text: List<u8>, layout: Layout, message: Message) {

@@ -170,7 +170,7 @@ pub fn Run.leftover_bits(self, excerpt: Excerpt) -> List<Text> {
 pub type Words {
   pub readonly framing: Framing,
   batches: List<Frozen<Batch>>,
-  recording_size: Size,
+  pub readonly recording_size: Size,
 
   // These have what each batch can't tell from its own edges.
   carried: List<Size>,             // how many edges its first burst had in earlier batches
