@@ -380,6 +380,13 @@ fn report_on(recording: [u8], options: Str) -> Text {
   report
 }
 
+// Returns the lines below the legend in the list of faults.
+fn fault_lines(recording: [u8], options: Str) -> List<Text> {
+  report = report_on(recording, options)
+  (_, some(rest)) = report.cut_text("^ the fault\n\n") else panic("there are no faults")
+  rest.lines().map(line => copy line)
+}
+
 test "with a select wire, there are pauses only if --pause is given" with scenarios {
   with_recording(idle() + sent("0101") + quiet() + sent("0000") + idle(), () => {
     expect run_command("in --select 2").stdout.contains("""
@@ -435,6 +442,136 @@ test "a short message marks its own words, and doesn't spoil one close behind it
     "3 whole, 1 incomplete",
     "2 frames, 0 bits outside",
   ]
+
+  expect fault_lines(cable, "-s 2") == [
+    `1. Incomplete word at sample 46: 5 bits, and then the frame ends`,
+    `  It follows 1 whole word in the same burst, which may be out of step.`,
+    `  samples 23 to 86, 1 to a column`,
+    `  clock 0   -\_/-\_/-\_/-\_/-\_/-\_/-\_/-\_/-\_/-\_/-\___/-\_/-\_/-\_/-\_/-\`,
+    `  data 1    _/---\_______________/-------\_________________/---\___/---\____`,
+    `  select 2  _________________________________________/-\____________________`,
+    `                                   ^^^^^^^^^^^^^^^^^`,
+  ]
+}
+
+test "a frame at sample 0 is marked, one at the end isn't, and an empty one is drawn"
+    with scenarios {
+  cable = with_select_high(sent("1010"))
+    + quiet()
+    + idle(6)
+    + quiet()
+    + with_select_high(sent("01011"))
+    + idle(20)
+  expect word_rows(cable, "--select 2 --select-high --bits 4") == [
+    "     0  frame 1: 4 bits, to sample 15",
+    "     2        a  (may be out of step)",
+    "    28  frame 2: 0 bits, to sample 33",
+    "    46  frame 3: 5 bits, to sample 85",
+    "    48        5",
+    "    64  incomplete: 1 of 4 bits, 1 on wire 1",
+    "2 whole, 1 incomplete",
+    "3 frames, 0 bits outside",
+  ]
+
+  expect fault_lines(cable, "--select 2 --select-high --bits 4") == [
+    `1. Empty frame at sample 28: no bits in 6 samples`,
+    `  samples 0 to 63, 1 to a column`,
+    `  clock 0   __/-\_/-\_/-\_/-\_______________________________/-\_/-\_/-\_/-\_`,
+    `  data 1    ----\___/---\_____________________________________/---\___/-----`,
+    `  select 2  ----------------\___________/-----\___________/-----------------`,
+    `                                        ^^^^^^^`,
+    "",
+    `2. Incomplete word at sample 64: 1 bit, and then the recording ends`,
+    `  samples 22 to 85, 1 to a column`,
+    `  clock 0   __________________________/-\_/-\_/-\_/-\_/-\___________________`,
+    `  data 1    ____________________________/---\___/-------\___________________`,
+    `  select 2  ______/-----\___________/---------------------------------------`,
+    `                                                      ^`,
+  ]
+}
+
+test "--pause cuts a word within a frame, and marks that frame alone" with scenarios {
+  frame = sent("01010000110") + quiet() + sent("1011000010001") + quiet(2)
+  cable = idle() + frame + idle() + sent("11000101") + idle()
+  expect word_rows(cable, "--select 2 --pause 6") == [
+    "    12  frame 1: 24 bits, to sample 121",
+    "    14       50  (may be out of step)",
+    "    46  incomplete: 3 of 8 bits, 110 on wire 1",
+    "    70       b0  (may be out of step)",
+    "   102  incomplete: 5 of 8 bits, 10001 on wire 1",
+    "   134  frame 2: 8 bits, to sample 165",
+    "   136       c5",
+    "3 whole, 2 incomplete",
+    "2 frames, 0 bits outside",
+  ]
+
+  expect fault_lines(cable, "--select 2 --pause 6") == [
+    `1. Incomplete word at sample 46: 3 bits, and then a pause`,
+    `  It follows 1 whole word in the same burst, which may be out of step.`,
+    `  samples 19 to 82, 1 to a column`,
+    `  clock 0   -\_/-\_/-\_/-\_/-\_/-\_/-\_/-\_/-\_/-\_____________/-\_/-\_/-\_/`,
+    `  data 1    -\___/---\_______________/-------\_______________/---\___/------`,
+    `  select 2  ________________________________________________________________`,
+    `                                       ^^^^^^^^^`,
+    "",
+    `2. Incomplete word at sample 102: 5 bits, and then the frame ends`,
+    `  It follows 1 whole word in the same burst, which may be out of step.`,
+    `  samples 79 to 142, 1 to a column`,
+    `  clock 0   -\_/-\_/-\_/-\_/-\_/-\_/-\_/-\_/-\_/-\_/-\_______________/-\_/-\`,
+    `  data 1    -----\_______________/---\___________/---\_____________/-------\`,
+    `  select 2  ___________________________________________/-----------\________`,
+    `                                   ^^^^^^^^^^^^^^^^^`,
+  ]
+}
+
+test "a glitch on the select wire marks a word, and doesn't end its frame" with scenarios {
+  var cable = idle() + sent("11000010", 4) + idle()
+  cable.store_le16(2 * 54, 0b100)
+  expect word_rows(cable, "--select 2 --bits 4 --lsb-first") == [
+    "    12  frame 1: 8 bits, to sample 75",
+    "    16        3",
+    "    48        4  (glitch on wire 2)",
+    "2 whole, 0 incomplete",
+    "1 frame, 0 bits outside",
+  ]
+
+  expect fault_lines(cable, "--select 2 --bits 4 --lsb-first") == [
+    `1. Glitch on wire 2 at sample 54: a pulse of 1 sample`,
+    `  samples 23 to 86, 1 to a column`,
+    `  clock 0   _/---\___/---\___/---\___/---\___/---\___/---\___/---\__________`,
+    `  data 1    -----\_______________________________/-------\__________________`,
+    `  select 2  _______________________________/\____________________/----------`,
+    `                                           ^^`,
+  ]
+}
+
+test "an edge at the sample where a frame starts is in it, and one where it ends isn't"
+    with scenarios {
+  running = sent("11110010110111")
+  cable = with_select_high(running[..2 * 14])
+    + running[2 * 14..2 * 46]
+    + with_select_high(running[2 * 46..])
+  expect word_rows(cable, "--select 2 --bits 4") == [
+    "    14  frame 1: 8 bits, to sample 45",
+    "    14        9",
+    "    30        6",
+    "2 whole, 0 incomplete",
+    "1 frame, 6 bits outside",
+  ]
+}
+
+test "if the select wire is never active, every bit is outside" with scenarios {
+  cable = quiet() + sent("01010000") + quiet()
+  expect word_rows(cable, "--select 3 --select-high")
+    == ["0 whole, 0 incomplete", "0 frames, 8 bits outside"]
+}
+
+test "a frame's numbers have no commas, and one bit is singular" with scenarios {
+  cable = with_select_high(sent("1")) + sent("1") + idle() + sent("1".repeat(1000))
+  rows = word_rows(cable, "-s 2 -b 1")
+  expect rows[0] == "     4  frame 1: 1 bit, to sample 7"
+  expect rows[2] == "    20  frame 2: 1000 bits, to sample 4019"
+  expect rows.last() == "2 frames, 1 bit outside"
 }
 
 test "any recording gets a report, whatever the options" (
@@ -442,12 +579,14 @@ test "any recording gets a report, whatever the options" (
   stretch: u8,
   bits: WordSize,
   limits: (Size?, Size?),
+  has_select: Bool,
 ) with scenarios {
   var input = List<u8>(), arguments = "in --clock 0 --bits {bits}"
   for byte in bytes.first_items(40) {
     for _ in 0..=stretch % 9 { input.put_le16(byte % 8) }
   }
 
+  if has_select { arguments.add(" --select 2") }
   if limits.0 is some(pause) { arguments.add(" --pause {pause}") }
   if limits.1 is some(glitch) { arguments.add(" --glitch {glitch}") }
   with_recording(input, () => {
