@@ -2,10 +2,12 @@
 // and shares nothing with the program but the user's choices.
 import unicode
 import ./analysis { Choices }
+import ./frames { Select }
 import ./piece { Wire }
 
 type Transition { first: Int, last: Int, changes: Int }
-type Word { edges: List<Int>, is_paused: Bool, whole_before: Int, is_marked: Bool }
+type Word { edges: List<Int>, is_paused: Bool, whole_before: Int, is_marked: Bool, ends_frame: Bool = false }
+type Frame { first: Int, last: Int, edges: List<Int> = [] }
 
 type Bus {
   clock: Int,
@@ -15,6 +17,8 @@ type Bus {
   data: List<Int>,
   rising: Bool,
   words: List<Word>,
+  frames: List<Frame> = [],
+  outside: Int = 0,
 }
 
 type Survey {
@@ -71,10 +75,12 @@ fn median(lengths: [Int]) -> Int? { lengths.sorted().get((lengths.size - 1).floo
 
 fn all_wires() -> List<Int> { List.filled_by(16, wire => wire) }
 fn is_named(wires: [Wire], wire: Int) -> Bool { wires.any(it => it == wire) }
+fn is_select(choices: Choices, wire: Int) -> Bool { choices.select is some(it) and it.wire == wire }
 
 fn suggested_clock(surveys: [Survey], choices: Choices) -> Int? {
   all_wires()
     .filter(wire => not is_named(choices.ignored + choices.data, wire) and surveys[wire].is_clock())
+    .filter(wire => not is_select(choices, wire))
     .max_by(wire => surveys[wire].steady())
 }
 
@@ -98,11 +104,50 @@ fn lead_of_high(data: Survey, clock: [Bool], cycle: Int) -> Int {
   if max(high, low) >= 4 * min(high, low) { high - low } else { 0 }
 }
 
+fn find_frames(levels: [Bool], found: Survey, select: Select, times: [Int]) -> List<Frame> {
+  (turns, clocked) = (Set.of(found.edges.map(edge => edge.last)), Set.of(times))
+  var all = List<Frame>(), is_active = levels[0] == (select.active == :high)
+  for at in 0..levels.size {
+    if turns.has(at) { is_active = not is_active }
+    if not is_active { continue }
+    if at == 0 or turns.has(at) { all.push(Frame { first: at, last: at }) }
+    edit frame = all[all.size - 1]
+    frame.last = at
+    if clocked.has(at) { frame.edges.push(at) }
+  }
+
+  all
+}
+
+fn words_in(frame: Frame, size: Int, choices: Choices) -> List<Word> {
+  var burst = List<Int>(), words = List<Word>()
+  for index, at in frame.edges {
+    burst.push(at)
+    next = frame.edges.get(index + 1)
+    ends_frame = next is none and frame.last < size - 1
+    is_paused = not ends_frame and choices.longest_gap is some(gap) and (next else size) - at > gap
+    if next is not none and not is_paused { continue }
+    for whole_before, edges in burst.chunks(choices.word_size).list() {
+      words.push(Word { edges, is_paused, whole_before, is_marked: false, ends_frame })
+    }
+
+    burst.clear()
+  }
+
+  has_cut = words.any(it => it.edges.size < choices.word_size and (it.is_paused or it.ends_frame))
+  for edit word in words {
+    word.is_marked = word.edges.size == choices.word_size and (frame.first == 0 or has_cut)
+  }
+
+  words
+}
+
 fn find_bus(wires: [List<Bool>], surveys: [Survey], choices: Choices) -> Bus? {
   clock = try clock_wire(surveys, choices)
   levels = wires[clock]
   data = all_wires().filter(wire => {
     if not choices.data.is_empty() { return is_named(choices.data, wire) }
+    if is_select(choices, wire) { return false }
     wire != clock and surveys[wire].changes > 0 and not is_named(choices.ignored, wire)
   })
 
@@ -112,6 +157,13 @@ fn find_bus(wires: [List<Bool>], surveys: [Survey], choices: Choices) -> Bus? {
   rising = if choices.edge is some(edge) { edge == :rising } else { lead <= 0 }
 
   times = surveys[clock].edges.map(edge => edge.last).filter(at => levels[at] == rising)
+  if choices.select is some(select) {
+    frames = find_frames(wires[select.wire], surveys[select.wire], select, times)
+    words = frames.flat_map(frame => words_in(frame, levels.size, choices))
+    outside = times.size - frames.sum(frame => frame.edges.size)
+    return Bus { clock, cycle, gap, has_short_pause: false, data, rising, words, frames, outside }
+  }
+
   var burst = List<Int>(), words = List<Word>(), has_short_pause = false
   for index, at in times {
     burst.push(at)
@@ -162,6 +214,11 @@ fn summary(wires: [List<Bool>], surveys: [Survey]) -> Text {
   text
 }
 
+fn select_line(choices: Choices) -> Text {
+  select = choices.select else return ""
+  "Select:  wire {select.wire}, active {if select.active == :high { "high" } else { "low" }}\n"
+}
+
 fn settings(bus: Bus, suggested: Int?, choices: Choices) -> Text {
   remark = match suggested {
     some(wire) if wire == bus.clock => "suggested"
@@ -171,51 +228,69 @@ fn settings(bus: Bus, suggested: Int?, choices: Choices) -> Text {
 
   edge = if bus.rising { "rising" } else { "falling" }
   first = if choices.order == :msb_first { "highest" } else { "lowest" }
+  pause = if choices.select is not none and choices.longest_gap is none {
+    "none within a frame"
+  } else {
+    "more than {samples(bus.gap)} between those edges"
+  }
+
   "Clock:   wire {bus.clock} ({remark})\n"
+    + select_line(choices)
     + "Data:    {if bus.data.is_empty() { "no other wire changes" } else { wire_list(bus.data) }}\n"
     + "Word:    {choices.word_size.with_noun("bit", "bits")} at {edge} edges, {first} first, "
-    + "shown in hex\nPause:   more than {samples(bus.gap)} between those edges"
+    + "shown in hex\nPause:   {pause}"
     + if bus.has_short_pause { ", or than 3 times the gap before or after\n" } else { "\n" }
 }
+
+fn counted(count: Int, noun: Str) -> Text { count.with_noun(noun).replace(",", "") }
 
 fn word_table(wires: [List<Bool>], surveys: [Survey], bus: Bus, choices: Choices) -> Text {
   digits = choices.word_size.ceil_div(4)
   (time, column) = (max(6, "{wires[0].size}".size), 2 + max(7, digits))
   headings = bus.data.map(wire => "wire {wire}".pad_start(column)).join("")
   var text = "{"sample".pad_start(time)}{headings}\n"
-  if bus.words.first() is some(word) and word.edges[0] <= bus.gap {
+  if choices.select is none and bus.words.first() is some(word) and word.edges[0] <= bus.gap {
     text.add("(The recording may begin in mid-word, ")
     text.add("so words before the first pause may be out of step.)\n")
   }
 
+  var rows = List<(Int, Text)>()
+  for index, frame in bus.frames {
+    title = "frame {index + 1}: {counted(frame.edges.size, "bit")}, to sample {frame.last}"
+    rows.push((frame.first, "{"{frame.first}".pad_start(time)}  {title}"))
+  }
+
   for Word { edges, is_marked, .. } in bus.words {
-    text.add("{edges[0]}".pad_start(time))
+    var row = "{edges[0]}".pad_start(time)
     is_whole = edges.size == choices.word_size
     if not is_whole {
-      text.add("  incomplete: {edges.size} of {choices.word_size} bits")
+      row.add("  incomplete: {edges.size} of {choices.word_size} bits")
     }
 
     for wire in bus.data {
       bits = edges.map(at => "{Int(wires[wire][at])}")
       ordered = (if choices.order == :msb_first { bits } else { bits.reversed() }).join("")
       hex = (ordered.parse_digits_u64(2) else panic("it's binary")).hex(digits)
-      text.add(if is_whole { hex.pad_start(column) } else { ", {bits.join("")} on wire {wire}" })
+      row.add(if is_whole { hex.pad_start(column) } else { ", {bits.join("")} on wire {wire}" })
     }
 
-    for wire in bus.data + [bus.clock] {
+    for wire in bus.data + [bus.clock] + all_wires().filter(it => is_select(choices, it)) {
       if surveys[wire].glitches.any(
         it => it.last >= edges[0] and it.first <= edges[edges.size - 1]
       ) {
-        text.add("  (glitch on wire {wire})")
+        row.add("  (glitch on wire {wire})")
       }
     }
 
-    if is_marked { text.add("  (may be out of step)") }
-    text.add("\n")
+    if is_marked { row.add("  (may be out of step)") }
+    rows.push((edges[0], row))
   }
 
+  for (_, row) in rows.sorted_by(it => it.0) { text.add("{row}\n") }
   whole = bus.words.count(word => word.edges.size == choices.word_size)
-  text + "{whole} whole, {bus.words.size - whole} incomplete\n"
+  text.add("{whole} whole, {bus.words.size - whole} incomplete\n")
+  if choices.select is none { return text }
+  text + "{counted(bus.frames.size, "frame")}, {counted(bus.outside, "bit")} outside\n"
 }
 
 // `from..to` is what to point at, and `context` is how much more to show on each side.
@@ -228,12 +303,18 @@ fn glitch_fault(wire: Int, glitch: Transition) -> Fault {
   Fault { at, title, from: at, to: glitch.last + 1, context: 2 * length }
 }
 
+fn frame_fault(frame: Frame) -> Fault {
+  like = glitch_fault(0, Transition { first: frame.first, last: frame.last + 1, changes: 2 })
+  length = samples(frame.last + 1 - frame.first)
+  Fault { ..like, title: "Empty frame at sample {frame.first}: no bits in {length}" }
+}
+
 fn word_fault(word: Word, cycle: Int) -> Fault {
   (at, to) = (word.edges[0], word.edges[word.edges.size - 1] + 1)
   var title =
     "Incomplete word at sample {at}: {word.edges.size.with_noun("bit", "bits")}, and then "
-  title.add(if word.is_paused { "a pause" } else { "the recording ends" })
-  if word.is_paused and word.whole_before > 0 {
+  title.add(if word.ends_frame { "the frame ends" } else if word.is_paused { "a pause" } else { "the recording ends" })
+  if (word.is_paused or word.ends_frame) and word.whole_before > 0 {
     title.add("\n  It follows {word.whole_before.with_noun("whole word", "whole words")}")
     title.add(" in the same burst, which may be out of step.")
   }
@@ -270,12 +351,19 @@ fn fault_list(wires: [List<Bool>], surveys: [Survey], found: Bus?, choices: Choi
     for word in bus.words {
       if word.edges.size < choices.word_size { faults.push(word_fault(word, bus.cycle)) }
     }
+
+    for frame in bus.frames {
+      touches_end = frame.first == 0 or frame.last == wires[0].size - 1
+      if frame.edges.is_empty() and not touches_end { faults.push(frame_fault(frame)) }
+    }
   }
 
   for wire in all_wires().filter(wire => not is_named(choices.ignored, wire)) {
     for glitch in surveys[wire].glitches { faults.push(glitch_fault(wire, glitch)) }
     if found?.clock == wire {
       rows.push((wire, "clock"))
+    } else if is_select(choices, wire) {
+      rows.push((wire, "select"))
     } else if found is some(bus) and bus.data.has(wire) {
       rows.push((wire, "data"))
     } else if surveys[wire].changes > 0 {
@@ -308,7 +396,7 @@ pub fn report(bytes: [u8], choices: Choices) -> Text {
   text.add("\n{summary(wires, surveys)}\n")
   text.add(match found {
     some(bus) => settings(bus, suggested_clock(surveys, choices), choices)
-    none => "Clock:   no wire looks like one. To read words, name it with --clock\n"
+    none => "Clock:   no wire looks like one. To read words, name it with --clock\n" + select_line(choices)
   })
 
   text.add(
@@ -321,7 +409,7 @@ pub fn report(bytes: [u8], choices: Choices) -> Text {
 
   for wire, it in surveys {
     if is_named(choices.ignored, wire) or 2 * it.edges.size >= it.changes { continue }
-    if survey(wires[wire], 0).is_clock() {
+    if not is_select(choices, wire) and survey(wires[wire], 0).is_clock() {
       text.add("Wire {wire}'s glitches are steady. If it's the clock, add --glitch 0\n")
     }
   }

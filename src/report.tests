@@ -2,6 +2,7 @@
 import random { Rng }
 import system { FakeStdout }
 import ./analysis { Choices }
+import ./frames { Select }
 import ./helpers { bytes_of }
 import ./plain
 import ./recording { PieceSize }
@@ -93,6 +94,38 @@ test "so does one with more glitches and incomplete words than are kept in lists
   expect_plain_report(bytes_of([clock, loose]), Choices { clock: 0 }, 2000)
 }
 
+// Turns a wire over now and then, with no regard for the clock, and makes it the select wire.
+fn add_any_select(edit rng: Rng, edit bytes: [u8], edit choices: Choices) {
+  var wire = any_wire(edit rng)
+  while choices.clock == wire or (choices.data + choices.ignored).has(wire) {
+    wire = any_wire(edit rng)
+  }
+
+  choices.select = Select { wire, active: if rng.below(2) == 0 { :low } else { :high } }
+
+  usual_length = [6, 40, 400][rng.below(3)]
+  var flip = u8(0)
+  for at in 0..bytes.size / 2 {
+    if rng.below(usual_length) == 0 { flip ^= u8(1) << (wire % 8) }
+    bytes[2 * at + wire / 8] ^= flip
+  }
+}
+
+test "a generated cable with a select wire gets the plain version's report" (seed: u32) {
+  var rng = random.new(seed)
+  var bytes = any_cable(edit rng, rng.below([20, 300, 1200][rng.below(3)]))
+  var choices = any_choices(edit rng)
+  if rng.below(3) == 0 { choices.longest_gap = rng.below(30) }
+  add_any_select(edit rng, edit bytes, edit choices)
+  expect_plain_report(bytes, choices, any_piece_size(edit rng))
+}
+
+test "so does one with more empty frames and incomplete words than are kept in lists" {
+  clock = "______________--____".repeat(300)
+  select = "---___-----_______--".repeat(300)
+  expect_plain_report(bytes_of([clock, select]), Choices { select: Select { wire: 1 } }, 2000)
+}
+
 fn is_time_and_value(line: Str) -> Bool {
   line.words().count() == 2 and line.words().all(cell => cell.parse_digits(16) is not none)
 }
@@ -135,4 +168,43 @@ test "a stall puts no word in the table that wasn't sent, unless it's marked" (s
   unmarked = report.lines().filter(line => is_time_and_value(line))
   for row in unmarked { expect sent.has(row) }
   for row in far_from_stalls { expect unmarked.has(row) }
+}
+
+// What's expected comes from the senders, and not from the rules for frames.
+test "a select wire gives the words that were sent, despite stalls and other messages" (seed: u32) {
+  var rng = random.new(seed), clock = "", data = "", select = "", sent = List<Text>()
+  word_size = WordSize(2 + rng.below(3))
+  for _ in 0..=rng.below(8) {
+    // A message may be another instrument's, or have lost some bits, and the next is close behind.
+    is_ours = rng.below(3) > 0
+    lost = if rng.below(3) == 0 { rng.below(word_size) } else { 0 }
+    clock.add("_")
+    data.add("_")
+    select.add("-")
+    var start = 0, value = 0
+    for index in lost..word_size * (1 + rng.below([3, 40][rng.below(2)])) {
+      (bit, wait) = (rng.below(2), if rng.below(10) == 0 { 20 } else { 1 })
+      if index % word_size == 0 { (start, value) = (clock.size + wait, 0) }
+      clock.add("_".repeat(wait) + "-")
+      data.add(["_", "-"][bit].repeat(wait + 1))
+      select.add(["-", "_"][Int(is_ours)].repeat(wait + 1))
+      value = 2 * value + bit
+      if is_ours and lost == 0 and (index + 1) % word_size == 0 {
+        sent.push("{start}".pad_start(6) + value.hex(1).pad_start(9))
+      }
+    }
+  }
+
+  loaded = recording.of(bytes_of([clock + "_", data + "_", select + "-"]), any_piece_size(edit rng))
+  choices = Choices {
+    clock: 0,
+    data: [1],
+    select: Select { wire: 2 },
+    edge: :rising,
+    glitch_limit: 0,
+  }
+
+  write(loaded, analysis.of(loaded, Choices { ..choices, word_size }))
+  report = Stdout.out.utf8_lossy()
+  expect report.lines().filter(line => is_time_and_value(line)).map(row => copy row) == sent
 }
