@@ -62,6 +62,12 @@ pub inline fn Bus.each_in<E>(self, batch: Size, wires: [Wire], visit: fn(Entry) 
   0
 }
 
+// Counts the frames that go with the batches in from..to.
+pub fn Bus.frames_in(self, from: Size, to: Size) -> Size {
+  all = @messages else return 0
+  all.frames_before[to] - all.frames_before[from]
+}
+
 fn Choices.watched(self) -> List<Wire> { wires_where(wire => not @ignored.has(wire)) }
 
 // The wires that may be the clock or carry data.

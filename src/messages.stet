@@ -30,7 +30,7 @@ fn Contents.add(edit self, more: Contents) {
 // that has the clock's first edge at or after its start.
 pub type Messages {
   frames: Frames,
-  frames_before: List<Size>,  // for each batch, and then the total for all of them
+  pub readonly frames_before: List<Size>,  // for each batch, and then the total for all of them
 
   // All that's in each batch's last frame, by the frame's index, since it may go on in later ones.
   unfinished: Map<Size, Contents>,

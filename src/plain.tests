@@ -6,7 +6,15 @@ import ./frames { Select }
 import ./piece { Wire }
 
 type Transition { first: Int, last: Int, changes: Int }
-type Word { edges: List<Int>, is_paused: Bool, whole_before: Int, is_marked: Bool, ends_frame: Bool = false }
+
+type Word {
+  edges: List<Int>,
+  is_paused: Bool,
+  whole_before: Int,
+  is_marked: Bool,
+  ends_frame: Bool = false,
+}
+
 type Frame { first: Int, last: Int, edges: List<Int> = [] }
 
 type Bus {
@@ -313,7 +321,15 @@ fn word_fault(word: Word, cycle: Int) -> Fault {
   (at, to) = (word.edges[0], word.edges[word.edges.size - 1] + 1)
   var title =
     "Incomplete word at sample {at}: {word.edges.size.with_noun("bit", "bits")}, and then "
-  title.add(if word.ends_frame { "the frame ends" } else if word.is_paused { "a pause" } else { "the recording ends" })
+  title.add(
+    if word.ends_frame {
+      "the frame ends"
+    } else if word.is_paused {
+      "a pause"
+    } else {
+      "the recording ends"
+    }
+  )
   if (word.is_paused or word.ends_frame) and word.whole_before > 0 {
     title.add("\n  It follows {word.whole_before.with_noun("whole word", "whole words")}")
     title.add(" in the same burst, which may be out of step.")
@@ -396,7 +412,8 @@ pub fn report(bytes: [u8], choices: Choices) -> Text {
   text.add("\n{summary(wires, surveys)}\n")
   text.add(match found {
     some(bus) => settings(bus, suggested_clock(surveys, choices), choices)
-    none => "Clock:   no wire looks like one. To read words, name it with --clock\n" + select_line(choices)
+    none => "Clock:   no wire looks like one. To read words, name it with --clock\n"
+      + select_line(choices)
   })
 
   text.add(

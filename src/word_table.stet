@@ -23,6 +23,7 @@ const most_faults_kept = 64
 const page_bytes = 300_000
 
 const spare_room = 4096  // for each batch's remarks
+const frame_row_room = 64
 const narrow_column = 2 + min_value_width
 const stamp_size = 16
 
@@ -33,6 +34,8 @@ const row_reach = 17 + wire_count * narrow_column + 1
 const decimal_pairs: List<u16> = List.filled_by(100, n => n.zero_pad(2).load_le16(0))
 const hex_pairs: List<u16> = List.filled_by(256, n => n.hex(2).load_le16(0))
 
+const powers_of_ten: List<Int> = List.filled_by(17, n => 10.pow(n + 1))
+
 // The widths of the table's parts, in characters.
 type Layout {
   time: Int where min_time_width <= it <= 17,
@@ -42,6 +45,10 @@ type Layout {
 }
 
 inline fn Layout.row_size(self) -> Size { @time + @columns * @column + 1 }
+
+fn Layout.room_for(self, word_count: Size, frame_count: Size) -> Size {
+  word_count * @row_size() + frame_count * frame_row_room
+}
 
 // All but the last four digits of the times from `base` on, and then spaces. They seldom change.
 type Stamp { base: Size, text: [u8; stamp_size] }
@@ -88,14 +95,15 @@ fn counted(count: Int, noun: Str) -> Text {
 }
 
 fn write_last_frames(layout: Layout, framed: Messages) {
-  var text = List<u8>()
-  framed.each_after_words(message => add_frame_row(edit text, layout, message))
+  var text = List<u8>(), stamp = Stamp.of(0, layout)
+  framed.each_after_words(message => add_frame_row(edit text, layout, edit stamp, message))
   output.write(text)
 }
 
 fn write_rows(layout: Layout, analysis: Analysis, bus: Bus) -> Tally {
   batch_count = bus.words.batch_count()
-  batch_bytes = edges_per_batch / bus.words.framing.word_size * layout.row_size()
+  frames_per_batch = bus.frames_in(0, batch_count) / max(batch_count, 1)
+  batch_bytes = layout.room_for(edges_per_batch / bus.words.framing.word_size, frames_per_batch)
   per_page = max(page_bytes / batch_bytes, 1)
   jobs.fold(
     batch_count.ceil_div(per_page),
@@ -120,9 +128,8 @@ fn write_rows(layout: Layout, analysis: Analysis, bus: Bus) -> Tally {
 fn page_of(from: Size, to: Size, layout: Layout, analysis: Analysis, bus: Bus) -> Page {
   var page = Page {}, edges = 0
   for batch in from..to { edges += bus.words.times_in(batch).size }
-  page.text.reserve(
-    edges / bus.words.framing.word_size * layout.row_size() + spare_room * (to - from)
-  )
+  room = layout.room_for(edges / bus.words.framing.word_size, bus.frames_in(from, to))
+  page.text.reserve(room + spare_room * (to - from))
   for batch in from..to {
     add_batch(edit page.text, edit page.tally, batch, layout, analysis, bus)
   }
@@ -150,7 +157,7 @@ fn add_batch(
       met.push(fault)
     }
 
-    if entry is :message(message) { add_frame_row(edit text, layout, message) }
+    if entry is :message(message) { add_frame_row(edit text, layout, edit stamp, message) }
     :run(run, excerpt, is_marked) = entry else return
     tally.whole += run.whole.size / size
     var done: Size = 0
@@ -183,10 +190,36 @@ fn add_batch(
   tally.kept.push(if met.size <= most_faults_kept { met } else { none })
 }
 
-fn add_frame_row(edit text: List<u8>, layout: Layout, message: Message) {
-  text.extend("{message.frame.start}".pad_start(layout.time))
-  text.extend("  frame {message.number}: {counted(message.bits, "bit")}")
-  text.extend(", to sample {message.frame.end - 1}\n")
+// There can be a frame for every word, so its row is written in place too.
+fn add_frame_row(edit text: List<u8>, layout: Layout, edit stamp: Stamp, message: Message) {
+  start = text.size
+  text.grow_by(row_reach, ' ')
+  edit row = text[start..start + row_reach]
+  put_time(edit row, layout, edit stamp, message.frame.start)
+
+  var end: Size = layout.time
+  put_text(edit row, edit end, "  frame ")
+  put_number(edit row, edit end, message.number)
+  put_text(edit row, edit end, ": ")
+  put_number(edit row, edit end, message.bits)
+  put_text(edit row, edit end, " bit")
+  if message.bits != 1 { put_text(edit row, edit end, "s") }
+  put_text(edit row, edit end, ", to sample ")
+  put_number(edit row, edit end, message.frame.end - 1)
+  put_text(edit row, edit end, "\n")
+  text.truncate(start + end)
+}
+
+// This and put_number write at `end`, and move it on.
+inline fn put_text(edit row: [u8], edit end: Size, text: Str) {
+  row[end..end + text.size].copy_from(text)
+  end += text.size
+}
+
+inline fn put_number(edit row: [u8], edit end: Size, number: Size) {
+  digits = powers_of_ten.find_where(power => number < power) else panic("a Size has 17 digits")
+  put_decimal(edit row[end..end + digits + 1], number)
+  end += digits + 1
 }
 
 // Adds to the last row, which is for the word with these edges, and keeps its ending last. Returns

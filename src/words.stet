@@ -627,8 +627,15 @@ fn Breaks.find_last(edit self, edges: [Size]) -> Size? {
   claim if result is some(index) { 0 < index < edges.size and @framing.is_break(edges, index) }
   claim @framing.is_unbroken(edges, result else 0, edges.size)
 
-  for index in reverse 1..edges.size {
-    if @has_between(edges[index - 1], edges[index]) { return index }
+  if @framing.short_pauses.is_empty() and edit @select is some(cursor) {
+    (span, longest_gap) = (cursor.span_at(try edges.last()), @framing.longest_gap)
+    for i in reverse 1..edges.size {
+      if (edges[i] - edges[i - 1] > longest_gap) | (not span.has(edges[i - 1])) { return i }
+    }
+  } else {
+    for i in reverse 1..edges.size {
+      if @has_between(edges[i - 1], edges[i]) { return i }
+    }
   }
 
   none
