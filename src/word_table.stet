@@ -22,6 +22,10 @@ const most_faults_kept = 64
 // Large writes are faster, but a few pages wait in memory for each core.
 const page_bytes = 300_000
 
+// Any number of empty frames can come between two of the clock's edges. A page with more frames
+// than this waits for its turn, and is then written as it's made.
+const most_frames_held = 1 << 15
+
 const spare_room = 4096  // for each batch's remarks
 const frame_row_room = 64
 const narrow_column = 2 + min_value_width
@@ -58,7 +62,9 @@ type Tally { whole: Int = 0, incomplete: Int = 0, bits_outside: Int = 0, kept: L
 // The rows of the words that begin in a few batches.
 type Page { text: List<u8> = [], tally: Tally = Tally {} }
 
-// Returns what it met of each batch's incomplete words.
+type Job = done(Page) | too_long(from: Size, to: Size)
+
+// Returns what it met of each batch's faults.
 pub fn write(recording_size: Size, analysis: Analysis, bus: Bus) -> List<Kept> {
   (all, framing) = (bus.words, bus.words.framing)
   digits = framing.word_size.ceil_div(4)
@@ -96,8 +102,18 @@ fn counted(count: Int, noun: Str) -> Text {
 
 fn write_last_frames(layout: Layout, framed: Messages) {
   var text = List<u8>(), stamp = Stamp.of(0, layout)
-  framed.each_after_words(message => add_frame_row(edit text, layout, edit stamp, message))
+  framed.each_after_words(message => {
+    add_frame_row(edit text, layout, edit stamp, message)
+    write_if_full(edit text)
+  })
+
   output.write(text)
+}
+
+fn write_if_full(edit text: List<u8>) {
+  if text.size < page_bytes { return }
+  output.write(text)
+  text.clear()
 }
 
 fn write_rows(layout: Layout, analysis: Analysis, bus: Bus) -> Tally {
@@ -108,14 +124,17 @@ fn write_rows(layout: Layout, analysis: Analysis, bus: Bus) -> Tally {
   jobs.fold(
     batch_count.ceil_div(per_page),
     Tally {},
-    page => page_of(
-      page * per_page,
-      min((page + 1) * per_page, batch_count),
-      layout,
-      analysis,
-      bus,
-    ),
-    (edit tally, take page) => {
+    index => {
+      (from, to) = (index * per_page, min((index + 1) * per_page, batch_count))
+      if bus.frames_in(from, to) > most_frames_held { return Job.too_long(from, to) }
+      Job.done(page_of(from, to, layout, analysis, bus, writes_early: false))
+    },
+    (edit tally, take job) => {
+      var page = match take job {
+        :done(ready) => ready
+        :too_long(from, to) => page_of(from, to, layout, analysis, bus, writes_early: true)
+      }
+
       output.write(page.text)
       tally.whole += page.tally.whole
       tally.incomplete += page.tally.incomplete
@@ -125,13 +144,20 @@ fn write_rows(layout: Layout, analysis: Analysis, bus: Bus) -> Tally {
   )
 }
 
-fn page_of(from: Size, to: Size, layout: Layout, analysis: Analysis, bus: Bus) -> Page {
+fn page_of(
+  from: Size,
+  to: Size,
+  layout: Layout,
+  analysis: Analysis,
+  bus: Bus,
+  writes_early: Bool,
+) -> Page {
   var page = Page {}, edges = 0
   for batch in from..to { edges += bus.words.times_in(batch).size }
   room = layout.room_for(edges / bus.words.framing.word_size, bus.frames_in(from, to))
-  page.text.reserve(room + spare_room * (to - from))
+  if not writes_early { page.text.reserve(room + spare_room * (to - from)) }
   for batch in from..to {
-    add_batch(edit page.text, edit page.tally, batch, layout, analysis, bus)
+    add_batch(edit page.text, edit page.tally, batch, layout, analysis, bus, writes_early)
   }
 
   page
@@ -144,6 +170,7 @@ fn add_batch(
   layout: Layout,
   analysis: Analysis,
   bus: Bus,
+  writes_early: Bool,
 ) {
   times = bus.words.times_in(batch)
   size = bus.words.framing.word_size
@@ -157,7 +184,11 @@ fn add_batch(
       met.push(fault)
     }
 
-    if entry is :message(message) { add_frame_row(edit text, layout, edit stamp, message) }
+    if entry is :message(message) {
+      add_frame_row(edit text, layout, edit stamp, message)
+      if writes_early { write_if_full(edit text) }
+    }
+
     :run(run, excerpt, is_marked) = entry else return
     tally.whole += run.whole.size / size
     var done: Size = 0
