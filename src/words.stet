@@ -18,7 +18,7 @@ pub data Framing {
   longest_gap: Size,                // between two edges of a word. Any longer gap is a pause
   short_pauses: Set<Size> = Set(),  // the samples that end the other pauses
   frames: Frames? = none,           // if there's a select wire
-}
+} where frames is none or short_pauses.is_empty()
 
 pub fn Framing.is_pause(self, from: Size, to: Size) -> Bool {
   to - from > @longest_gap or @short_pauses.has(to)
@@ -565,20 +565,20 @@ simd fn Breaks.count_before_first(edit self, edges: [Size]) -> Size {
   claim result == edges.size or @framing.stops_between(edges[result - 1], edges[result])
 
   simd512.enable()
-  longest_gap = @framing.longest_gap
-  if not @framing.short_pauses.is_empty() {
-    for i in 1..edges.size {
-      if @has_between(edges[i - 1], edges[i]) { return i }
-    }
-  } else if edit @select is some(cursor) {
+  framing = @framing
+  if edit @select is some(cursor) {
     // With nothing to look up, this loop and the next run in vectors.
     span = cursor.span_at(edges.first() else return 0)
     for i in 1..edges.size {
-      if (edges[i] - edges[i - 1] > longest_gap) | (not span.has(edges[i])) { return i }
+      if (edges[i] - edges[i - 1] > framing.longest_gap) | (not span.has(edges[i])) { return i }
+    }
+  } else if framing.short_pauses.is_empty() {
+    for i in 1..edges.size {
+      if edges[i] - edges[i - 1] > framing.longest_gap { return i }
     }
   } else {
     for i in 1..edges.size {
-      if edges[i] - edges[i - 1] > longest_gap { return i }
+      if framing.is_pause(edges[i - 1], edges[i]) { return i }
     }
   }
 
@@ -627,14 +627,14 @@ fn Breaks.find_last(edit self, edges: [Size]) -> Size? {
   claim if result is some(index) { 0 < index < edges.size and @framing.is_break(edges, index) }
   claim @framing.is_unbroken(edges, result else 0, edges.size)
 
-  if @framing.short_pauses.is_empty() and edit @select is some(cursor) {
+  if edit @select is some(cursor) {
     (span, longest_gap) = (cursor.span_at(try edges.last()), @framing.longest_gap)
     for i in reverse 1..edges.size {
       if (edges[i] - edges[i - 1] > longest_gap) | (not span.has(edges[i - 1])) { return i }
     }
   } else {
     for i in reverse 1..edges.size {
-      if @has_between(edges[i - 1], edges[i]) { return i }
+      if @framing.is_pause(edges[i - 1], edges[i]) { return i }
     }
   }
 
