@@ -26,13 +26,32 @@ pub fn Frames.count(self) -> Size { @starts.edge_count() + Int(@begins_active) }
 
 // Whether a frame starts or ends between two samples.
 pub spec fn Frames.separate(self, one: Int, other: Int) -> Bool {
+  opaque
+
   @starts.separates(one, other) or @ends.separates(one, other)
+}
+
+// Whether a span's samples are separated from all others, and not from one another.
+pub spec fn Frames.has_span(self, span: Span) -> Bool {
+  every one: Size {
+    every other: Size {
+      if span.has(one) or span.has(other) {
+        @separate(one, other) == (span.has(one) != span.has(other))
+      }
+    }
+  }
 }
 
 // It can be asked in any order, but is fastest going forward.
 pub type Cursor { starts: timeline.Cursor, ends: timeline.Cursor, begins_active: Bool }
 
+pub spec fn Cursor.is_for(self, frames: Frames) -> Bool {
+  identical(@starts.timeline, frames.starts) and identical(@ends.timeline, frames.ends)
+}
+
 pub fn Frames.cursor(self) -> Cursor {
+  claim result.is_for(self)
+
   Cursor { starts: @starts.cursor(), ends: @ends.cursor(), begins_active: @begins_active }
 }
 
@@ -47,6 +66,11 @@ pub fn Cursor.count_begun(edit self, sample: Size) -> Size {
 
 // Returns the frame that has a sample, or the time between frames that does.
 pub inline fn Cursor.span_at(edit self, sample: Size) -> Span {
+  claim result.has(sample)
+  claim every frames: Frames {
+    if (old self).is_for(frames) { @is_for(frames) and frames.has_span(result) }
+  }
+
   (one, other) = (@starts.span_at(sample), @ends.span_at(sample))
   Span { start: max(one.start, other.start), end: min(one.end, other.end) }
 }

@@ -225,6 +225,7 @@ pub fn of(take batches: List<Frozen<Batch>>, framing: Framing, recording_size: S
   var carried = List<Size>(), follows_incomplete = List<Bool>(), ends_cut = List<Bool>()
   var in_burst: Size = 0, was_incomplete = false, previous_edge: Size = 0
   for index, batch in batches {
+    invariant identical(breaks.framing, framing)
     invariant carried.size == index and are_carried(carried, batches, framing)
     invariant follows_incomplete.size == index
       and fit_first_bursts(follows_incomplete, batches, framing)
@@ -418,7 +419,7 @@ fn Words.runs_in(self, batch: Size, edges: [Size]) -> List<Run> {
     invariant index >= own_edges
       or (index > 0 and framing.is_break(all, start + index))
       or whole_before * framing.word_size == framing.place_in_burst(all, start + index)
-    invariant cover(runs, first, index)
+    invariant cover(runs, first, index) and identical(breaks.framing, framing)
     invariant index >= own_edges
       or framing.follows_incomplete(all, start + index)
         == if index > 0 and framing.is_break(all, start + index) {
@@ -455,7 +456,9 @@ inline fn Words.run_at(
     == @framing.place_in_burst(edges_of(@batches), edges_before(@batches, batch) + index)
   proved require follows_incomplete
     == @framing.follows_incomplete(edges_of(@batches), edges_before(@batches, batch) + index)
+  proved require identical(breaks.framing, @framing)
 
+  claim identical(breaks.framing, @framing)
   claim result.index == index and index < index + result.size() <= edges.size
   claim @is_run(result, edges_before(@batches, batch) + index)
   claim @has_right_mark(result, edges_before(@batches, batch) + index)
@@ -504,6 +507,7 @@ fn first_run(edges: [Size], edit breaks: Breaks, recording_size: Size) -> Run {
   require edges.size > 0
 
   spec framing = (old breaks).framing
+  claim identical(breaks.framing, framing)
 
   // A run is the next edges in order. Only whole words go in `whole`, and none is left over.
   claim result.whole + result.leftover == edges[..result.whole.size + result.leftover.size]
@@ -547,19 +551,35 @@ fn first_run(edges: [Size], edit breaks: Breaks, recording_size: Size) -> Run {
 
 // Finds where bursts end, which is at a pause or at an edge of the select wire.
 type Breaks { framing: read Framing, select: frames.Cursor? }
+  claim if @framing.frames is some(all) {
+    @select is some(cursor) and cursor.is_for(all)
+  } else {
+    @select is none
+  }
 
-fn Breaks.new(framing: Framing) -> Breaks { Breaks { framing, select: framing.frames?.cursor() } }
+fn Breaks.new(framing: Framing) -> Breaks {
+  claim identical(result.framing, framing)
+
+  Breaks { framing, select: framing.frames?.cursor() }
+}
 
 inline fn Breaks.select_changes(edit self, from: Size, to: Size) -> Bool {
+  claim identical(@framing, old @framing)
+  claim result == @framing.select_changes_between(from, to)
+
   edit cursor = @select else return false
   not cursor.span_at(from).has(to)
 }
 
 inline fn Breaks.has_between(edit self, from: Size, to: Size) -> Bool {
+  claim identical(@framing, old @framing)
+  claim result == @framing.stops_between(from, to)
+
   @framing.is_pause(from, to) or @select_changes(from, to)
 }
 
 simd fn Breaks.count_before_first(edit self, edges: [Size]) -> Size {
+  claim identical(@framing, old @framing)
   claim min(edges.size, 1) <= result <= edges.size
   claim every i in 1..result { not @framing.stops_between(edges[i - 1], edges[i]) }
   claim result == edges.size or @framing.stops_between(edges[result - 1], edges[result])
@@ -624,6 +644,7 @@ fn Pauses.among(times: EdgeTimes, framing: Framing) -> Pauses? {
 }
 
 fn Breaks.find_last(edit self, edges: [Size]) -> Size? {
+  claim identical(@framing, old @framing)
   claim if result is some(index) { 0 < index < edges.size and @framing.is_break(edges, index) }
   claim @framing.is_unbroken(edges, result else 0, edges.size)
 
