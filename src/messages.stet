@@ -1,4 +1,6 @@
 // Sorts a recording's words into messages. A message is what was clocked in during one frame.
+part proofs/messages
+
 import ./clocked { Excerpt }
 import ./frames { Frames }
 import ./jobs
@@ -14,7 +16,12 @@ pub type Entry = message(Message) | run(run: read Run, excerpt: read Excerpt, is
 // A word that only the end of the recording cuts short doesn't count as cut.
 type Contents { bits: Size = 0, has_cut_word: Bool = false }
 
+spec fn bits_in(runs: [Run]) -> Int { runs.sum(run => run.whole.size + run.leftover.size) }
+spec fn start_of(run: Run) -> Int { (run.whole + run.leftover).first() else 0 }
+
 fn Contents.of(runs: [Run]) -> Contents {
+  claim result.bits == bits_in(runs)
+
   Contents {
     bits: runs.sum(run => run.whole.size + run.leftover.size),
     has_cut_word: runs.any(run => not run.leftover.is_empty() and run.cut_by != :end_of_recording),
@@ -68,21 +75,47 @@ fn shared_parts(
   }
 
   words.with_runs_in(batch, [], (runs, _) => {
+    var dealer = Dealer { rest: runs }
     for index in indexes {
-      (_, inside, _) = split(runs, cursor.frame(index))
-      parts.push((index, Contents.of(inside)))
+      parts.push((index, Contents.of(dealer.deal(cursor.frame(index)))))
     }
   })
 
   parts
 }
 
-// Returns the runs before a frame, those in it and those after it.
-inline fn split(runs: [Run], frame: Span) -> ([Run], [Run], [Run]) {
-  start = runs.find_where(run => run.first_edge() >= frame.start) else runs.size
-  rest = runs[start..]
-  count = rest.find_where(run => run.first_edge() >= frame.end) else rest.size
-  (runs[..start], rest[..count], rest[count..])
+// Deals a batch's runs out to frames, which have to come in order.
+type Dealer { rest: [Run], bits_passed: Size = 0 }
+
+// Passes over the runs before a frame, and returns those in it.
+inline fn Dealer.deal(edit self, frame: Span) -> [Run] {
+  // No bit is lost, or both dealt and counted as outside.
+  claim @bits_passed + bits_in(result) + bits_in(@rest) == old @bits_passed + bits_in(old @rest)
+
+  // The frame gets just the runs that begin in it, and only later ones are left.
+  claim if are_in_order(old @rest) and frame.start <= frame.end {
+    result == (old @rest).filter(run => frame.start <= start_of(run) < frame.end)
+      and @rest == (old @rest).filter(run => start_of(run) >= frame.end)
+  }
+
+  start = @rest.find_where(run => run.first_edge() >= frame.start) else @rest.size
+  @bits_passed += Contents.of(@rest[..start]).bits
+  later = @rest[start..]
+  count = later.find_where(run => run.first_edge() >= frame.end) else later.size
+  proof splits_runs(@rest, frame, start, start + count)
+  @rest = later[count..]
+  later[..count]
+}
+
+// Counts the bits that no frame got.
+fn Dealer.bits_outside(self) -> Size {
+  claim result == @bits_passed + bits_in(@rest)
+
+  @bits_passed + Contents.of(@rest).bits
+}
+
+spec fn are_in_order(runs: [Run]) -> Bool {
+  every index in 1..runs.size { start_of(runs[index - 1]) <= start_of(runs[index]) }
 }
 
 // Visits a batch's messages in order, each before its runs of words. Returns how many bits are in
@@ -97,13 +130,10 @@ pub inline fn Messages.each_in<E>(
   (from, to) = (@frames_before[batch], @frames_before[batch + 1])
   var cursor = @frames.cursor(), outside: Size = 0
   words.with_runs_in(batch, wires, (runs, excerpt) => {
-    var rest = runs
+    var dealer = Dealer { rest: runs }
     for index in max(from - 1, 0)..to {
       frame = cursor.frame(index)
-      (before, inside, after) = split(rest, frame)
-      outside += Contents.of(before).bits
-      rest = after
-
+      inside = dealer.deal(frame)
       contents = if index == from - 1 or index == to - 1 {
         @unfinished.get(index) else panic("each batch's last frame is kept")
       } else {
@@ -119,7 +149,7 @@ pub inline fn Messages.each_in<E>(
       }
     }
 
-    outside += Contents.of(rest).bits
+    outside = dealer.bits_outside()
   })
 
   outside
