@@ -33,7 +33,6 @@ pub fn of(take batches: List<Frozen<Batch>>, recording_size: Size) -> Timeline {
     invariant ascend(edges_of(batches[..index]))
       and last == (edges_of(batches[..index]).last() else 0)
 
-    proof clocked.split_batches(batches, index)
     if batch.times.first < last { panic("the batches are in order") }
     edges_before.push(edges_before[index] + batch.times.size)
     last = batch.times.last
@@ -120,8 +119,6 @@ fn Cursor.open(edit self, batch: Size) {
     and @bounds[0] == if batch == 0 { 0 } else { @timeline.batches[batch - 1].times.last }
 
   batches = @timeline.batches
-  proof clocked.split_batches(batches, batch)
-  proof clocked.split_batches(batches, max(batch - 1, 0))
   @bounds.clear()
   @bounds.push(if batch == 0 { 0 } else { batches[batch - 1].times.last })
   if batch < batches.size {

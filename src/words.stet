@@ -225,7 +225,6 @@ pub fn of(take batches: List<Frozen<Batch>>, framing: Framing, recording_size: S
   var carried = List<Size>(), follows_incomplete = List<Bool>(), ends_cut = List<Bool>()
   var in_burst: Size = 0, was_incomplete = false, previous_edge: Size = 0
   for index, batch in batches {
-    invariant identical(breaks.framing, framing)
     invariant carried.size == index and are_carried(carried, batches, framing)
     invariant follows_incomplete.size == index
       and fit_first_bursts(follows_incomplete, batches, framing)

@@ -13,9 +13,6 @@ proof fn splits_runs(runs: [Run], frame: Span, from: Size, to: Size) {
   }
 
   if are_in_order(runs) and frame.start <= frame.end {
-    prove every index in from..runs.size { start_of(runs[index]) >= frame.start }
-    prove every index in to..runs.size { start_of(runs[index]) >= frame.end }
-    prove runs == runs[..from] + runs[from..to] + runs[to..]
     filters_parts(runs[..from], runs[from..to], runs[to..], frame)
   }
 }
