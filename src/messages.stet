@@ -69,19 +69,16 @@ fn shared_parts(
   frames_before: [Size],
   batch: Size,
 ) -> List<(Size, Contents)> {
-  var cursor = frames.cursor(), parts = List<(Size, Contents)>(), indexes = List<Size>()
+  var cursor = frames.cursor(), indexes = List<Size>()
   for count in frames_before[batch..batch + 2] {
     if count > 0 { indexes.push_unique(count - 1) }
   }
 
-  words.with_runs_in(batch, [], (runs, _) => {
-    var dealer = Dealer { rest: runs }
-    for index in indexes {
-      parts.push((index, Contents.of(dealer.deal(cursor.frame(index)))))
-    }
+  edges = words.edges_and_next(batch)
+  indexes.map(index => {
+    (bits, has_cut_word) = words.measure(batch, edges, cursor.frame(index))
+    (index, Contents { bits, has_cut_word })
   })
-
-  parts
 }
 
 // Deals a batch's runs out to frames, which have to come in order.

@@ -7,6 +7,7 @@ import ./clocked { Batch, Excerpt, Row, edges_of }
 import ./edge_times { EdgeTimes }
 import ./frames { Frames }
 import ./piece { Wire, wire_count }
+import ./timeline { Span }
 
 pub type Edge = rising | falling
 pub type WordSize = Int where 1 <= it <= 64
@@ -300,6 +301,36 @@ pub inline fn Words.with_runs_in<E>(
   visit(@runs_in(batch, excerpt.edges), excerpt)
 }
 
+// Returns a batch's edges, and the one after them if there is one.
+pub fn Words.edges_and_next(self, batch: Size) -> List<Size> {
+  var edges = List<Size>()
+  @batches[batch].times.unpack(@batches[batch].times.size, edit edges)
+  if @batches.get(batch + 1) is some(next) { edges.push(next.times.first) }
+  edges
+}
+
+// Returns how many of a batch's edges are in a frame, and whether a pause or the frame's end cuts a
+// word short after one of them. It takes `edges_and_next`, and skips the other frames' words.
+pub fn Words.measure(self, batch: Size, edges: [Size], frame: Span) -> (Size, Bool) {
+  own = edges[..@batches[batch].times.size]
+  from = own.partition_point(at => at < frame.start)
+  to = own.partition_point(at => at < frame.end)
+  var breaks = Breaks(@framing), index = from
+  while index < to {
+    run = first_run(edges[index..], edit breaks, @recording_size)
+    count = run.whole.size + run.leftover.size
+    burst_size = if index == 0 { @carried[batch] + count } else { count }
+    index += count
+
+    // A burst that goes on in the next batch is left to that one.
+    if index <= to and run.cut_by != :end_of_recording and @framing.leaves_bits(burst_size) {
+      return (to - from, true)
+    }
+  }
+
+  (to - from, false)
+}
+
 // Whether these are a batch's edges, and enough of the later ones to finish any word.
 spec fn Words.are_edges_for(self, batch: Size, edges: [Size]) -> Bool {
   all = edges_of(@batches)
@@ -501,7 +532,7 @@ inline fn Words.run_at(
 }
 
 // The edges have to be enough for some whole words, or else all that are left in the recording.
-fn first_run(edges: [Size], edit breaks: Breaks, recording_size: Size) -> Run {
+inline fn first_run(edges: [Size], edit breaks: Breaks, recording_size: Size) -> Run {
   from edges
   require edges.size > 0
 
