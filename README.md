@@ -65,7 +65,41 @@ another:
 In the first table, `cycle` is the usual number of samples from one rising edge to the next, and
 `steady` is the share of cycles that were about as long as the one before.
 
+## Reading by a select wire
+
+Most instruments have a select wire that says when a message begins and ends. The thermometer's is
+wire 0, and is low during a message:
+
+    python3 demo/make_recording.py | out/wires --select 0
+
+The table of words is then:
+
+    sample   wire 1   wire 2
+        40  frame 1: 16 bits, to sample 295
+        48       50       00
+       176       00       c7
+       396  frame 2: 16 bits, to sample 651
+       404       50       00
+       532       00       d6  (glitch on wire 2)
+       752  frame 3: 13 bits, to sample 959
+       760       50       00  (may be out of step)
+       888  incomplete: 5 of 8 bits, 00000 on wire 1, 11000 on wire 2
+      1060  frame 4: 16 bits, to sample 1315
+      1068       50       00
+      1196       00       c5
+    7 whole, 1 incomplete
+    4 frames, 0 bits outside
+
+A frame lasts while the wire is active, and words are counted from its start. So a short message
+doesn't spoil the next, and a stall cuts no word unless it's longer than a `--pause` that you give.
+Bits outside the frames, such as another instrument's on the same clock, are only counted. A frame
+with no bits is a fault, unless it touches either end of the recording.
+
 ## Words that may be out of step
+
+With `--select`, every whole word of a frame is marked `(may be out of step)` if the frame starts at
+sample 0, or has a word that a pause or the frame's end cuts short. The rest of this section is about
+reading without it.
 
 A burst is the clock's edges from one pause to the next, and words are counted from its start. A
 recording can't tell an instrument that stalled in mid-word from one that lost pulses, so the words
@@ -86,12 +120,14 @@ place in a word, no bits are left over there, so the next burst can be out of st
 | Option | Sets | By default |
 |-|-|-|
 | `-c`, `--clock WIRE` | the clock | the suggested one |
+| `-s`, `--select WIRE` | the select wire, which is never the clock or data | none |
+| `--select-high` | that the select wire is active when high | when low |
 | `-d`, `--data WIRE` | a data wire, and can be repeated | every other wire that changes |
 | `-i`, `--ignore WIRE` | a wire to leave out of the words and faults, and can be repeated | none |
 | `-e`, `--edge rising` or `falling` | when to read the data | the edge at which the data is still |
 | `-b`, `--bits N` | a word's size, from 1 to 64 | 8 |
 | `--lsb-first` | that a word's first bit is its lowest | its highest |
-| `-p`, `--pause SAMPLES` | the longest gap between a word's edges | a cycle and a half, or three times the gap before or after if that's less |
+| `-p`, `--pause SAMPLES` | the longest gap between a word's edges | a cycle and a half, or three times the gap before or after if that's less. With `--select`, no limit |
 | `-g`, `--glitch SAMPLES` | the longest pulse that is a glitch | a quarter of the clock's shorter pulse, and at least 1 |
 
 Ignore a wire that wasn't connected, or its noise will fill the list of faults. If the clock's pulses
@@ -114,7 +150,8 @@ over, and 3 if the report couldn't be written. A closed pipe, as after `| head`,
   set the glitch limit. Give `--clock` or `--glitch`.
 - **The glitch limit.** Where instruments of different speeds share a clock, the slower can set a
   limit that turns the faster one's pulses into glitches, so that its words are lost. Give a
-  `--glitch` that's shorter than those pulses.
+  `--glitch` that's shorter than those pulses. Do the same if the select wire's gaps between messages
+  are within the limit, since those are glitches too, and end no frame.
 
 ## Speed
 
@@ -128,11 +165,14 @@ On four cores, with the report going to a file:
 The ranges are how much the machine's own speed varied. Without AVX-512, it takes nearly twice as
 long. `bench/make_load.py` makes these recordings.
 
+With `--select 1` they take 5 to 20% longer, and about a tenth more memory. A frame for every word or
+two takes up to twice as long as without, since the frames' rows can double the report.
+
 A file is scanned in pieces on all cores, usually just once, with settings guessed from samples of it.
 A wrong guess costs another scan. What's kept is about a bit for each clock edge on each busy wire,
-and a checksum for each 2.5 KB, since the waveforms are read from the file again. A wire that's full
-of glitches takes up to a bit for each sample, unless it's ignored. Input from a pipe can't be read
-again, so all of it is kept in memory.
+up to about 20 bytes for each frame, and a checksum for each 2.5 KB, since the waveforms are read
+from the file again. A wire that's full of glitches takes up to a bit for each sample, unless it's
+ignored. Input from a pipe can't be read again, so all of it is kept in memory.
 
 ## What's proved
 
@@ -150,19 +190,27 @@ plain loop's result.
   clock only if you name it. Of the candidates whose measurements look like a clock's, one with the
   most steady cycles is suggested. Measuring cycles, and judging what looks like a clock, are only
   tested. That the suggested wire really is the clock is a guess.
-- **Words (rules 4, 5 and 7).** These proofs begin with the clock's edges, once they're found.
+- **Words (rules 4, 5 and 7).** These proofs begin with the edges of the clock and any select wire,
+  once they're found.
   - Batches keep every edge that they're given, in order, and the bit of each wire that was asked for.
-  - Across all the batches, every edge is in just one word, and no word reaches across a pause.
-  - A word has no value just when a pause or the end of the recording cuts it short, and which of
-    those it was is right.
+  - Across all the batches, every edge of the clock is in just one word, and no word reaches across
+    a pause or an edge of the select wire. So none has bits from two frames. Bits outside the frames
+    are still in words at this stage.
+  - A word has no value just when a pause, the select wire or the end of the recording cuts it short,
+    and which of those it was is right.
+  - Given a batch's words in order, a frame takes just those that begin in it. Each other bit is
+    counted as outside or left for a later frame, and none is lost or counted twice.
   - A whole word's value is its wire's bits at its edges, in the chosen order, and nothing else.
-  - A whole word is chosen for the mark `(may be out of step)` just when its burst follows an
-    incomplete word, or ends in one that a pause cuts short, however long the bursts are.
+  - Without `--select`, a whole word is chosen for the mark `(may be out of step)` just when its
+    burst follows an incomplete word, or ends in one that a pause cuts short, however long the bursts
+    are.
 
   These hold for whatever is taken to be a pause. Choosing the longest gap, and finding the shorter
   pauses of a fast instrument, are only tested. So are finding the edges, telling them from glitches,
   giving each to the batches once with its sample, and asking for the right wires, word size and
   order. So is printing: each word's row and marks (rule 8), and the bits of an incomplete word.
+  With `--select`, pairing that wire's edges into frames, offering each batch's words to the right
+  frames, each frame's count of bits and which words get the mark are only tested too.
 - **Waveforms (rule 6).** The span that's chosen includes the samples asked for, and fits in 64
   columns. Each column of a wire's line has the mark that the legend gives for the recording's own
   samples, so no change is hidden or made up. Finding the faults, listing each one, and choosing its
@@ -176,18 +224,22 @@ plain loop's result.
   of the scan, even with its size and time put back, all of it is compared before the report begins.
   That this check comes between the two is proved, and that it works is only tested. A write through
   a memory mapping may not show.
-- A clock's edges have to ascend, and a section has to have the same wires as the one that it's
-  added to. Those, and the indexes and sums that aren't proved safe, would stop the program.
+- The edges of a clock or a select wire have to ascend, and a section has to have the same wires as
+  the one that it's added to. Those, and the indexes and sums that aren't proved safe, would stop the
+  program.
 
 ## What's only tested
 
 Whole reports are compared with a plain sample-by-sample version, src/plain.tests, on generated
 recordings with generated options and sizes of piece. Glitches, cycles, the grouping into words and
-the waveforms have tests of their own, and two compare the words with what was sent, by instruments
-of several speeds and by ones that stall. Four scripts try the built program on large files:
+the waveforms have tests of their own, and three compare the words with what was sent, by instruments
+of several speeds, by ones that stall and by ones with a select wire. Rule 9 and the reports of
+rule 10 are only tested, and its speed was measured by hand. Five scripts try the built program on
+large files:
 
 - test/large.py checks every count, word and fault of a 32 MB recording.
 - test/rules.py checks every count, word, fault and waveform against the samples, with glitches where
   the pieces meet, on one to eight cores.
 - test/long_bursts.py checks the marks on bursts of two million words.
+- test/frames.py checks every row and fault with `--select`, on very long, short and empty frames.
 - test/on_disk.py adds to a file during a run, cuts it short, and writes over it in several ways.
