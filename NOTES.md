@@ -1,10 +1,9 @@
 # Notes
 
 ## Open questions
-- Should the select wire get the hint `Wire 2's glitches are steady. If it's the clock, …`? It doesn't,
-  since it's never to be suggested as the clock, though a wire given to `--data` does.
-- Should an empty frame's length have commas? It does, as a glitch's does: `no bits in 1,200 samples`.
-  The ticket rules them out only in the frames' rows and the line that counts them.
+- Should `--fold` join a word that's marked `(may be out of step)` to an equal one that isn't? The
+  ticket doesn't mention the mark. It doesn't join them, since one row for both would break rule 7.
+  Marked words do fold with each other: `ff  (4 times, last at 110)  (may be out of step)`.
 
 ## Rules that must always hold
 1. Each wire's stream has exactly the bits that were recorded on that wire, in order.
@@ -19,10 +18,15 @@
 7. Without `--select`, a whole word is marked `(may be out of step)` just when its burst follows an
    incomplete word, or ends in one that a pause cuts short. With it, that's just when its own frame
    starts at sample 0, or has a word that a pause or the frame's end cuts short. Both hold wherever
-   the word lies in a recording of any size. No other row is marked.
-8. That mark changes nothing else in a report: no value, total, warning or fault.
+   the word lies in a recording of any size. No other row is marked. With `--fold`, a row's mark is
+   right for every word in it.
+8. That mark changes nothing else in a report: no value, total, warning or fault. With `--fold`, it
+   only keeps marked and unmarked words in separate rows.
 9. The select wire is never suggested as the clock, or taken as data.
 10. Without `--select`, frames change nothing in a report, and cost no time.
+11. Folding never loses or makes up a word: the rows account for just the words in the totals, in a
+    recording of any size.
+12. Without `--fold`, folding changes nothing in a report, and costs no time.
 
 ## Other rules
 - A recording has two bytes for each sample, low byte first, with wire 0 in the lowest bit and no
@@ -77,3 +81,11 @@
   or `a pause` if that last wait exceeds `--pause`.
 - A frame with no bits has a row, and is a fault unless it touches either end of the recording. It's
   drawn as a glitch of that place and length would be, and listed before a glitch at the same sample.
+- The select wire gets no hint about being the clock, even if its glitches are steady.
+- An empty frame's length has commas, as a glitch's does: `no bits in 1,200 samples`.
+- With `--fold`, two or more whole words share a row if their rows would follow one another, with the
+  same value on every data wire, or with no data wire. No wait keeps them apart, but a frame's row or
+  an incomplete word's does. A word with a glitch mark keeps its own row, and a glitch that marks no
+  word keeps none apart.
+- A folded row has its first word's sample and values, and then two spaces and `(4 times, last at 110)`,
+  with no commas in the numbers. The count includes the first word, and 110 is the last word's sample.
