@@ -31,6 +31,7 @@ pub data Choices {
   order: BitOrder = :msb_first,
   longest_gap: Size? = none,
   glitch_limit: Size? = none,
+  folds: Bool = false,
 }
 
 pub data Analysis {
@@ -52,6 +53,7 @@ pub data Bus {
   words: Words,
   order: BitOrder,
   looks_for_pauses: Bool,
+  folds: Bool,          // whether words that repeat share a row
   messages: Messages?,  // none if there's no select wire
 }
 
@@ -294,6 +296,7 @@ fn bus_for(
     words: found,
     order: choices.order,
     looks_for_pauses,
+    folds: choices.folds,
     messages: framed,
   }
 }

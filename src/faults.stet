@@ -71,6 +71,14 @@ pub fn WireGlitches.touch(edit self, edges: [Size]) -> Bool {
   @cursor.upcoming() is some(glitch) and glitch.first <= edges[edges.size - 1]
 }
 
+pub fn any_touch(edit wires: [WireGlitches], edges: [Size]) -> Bool {
+  for edit on_wire in wires {
+    if on_wire.touch(edges) { return true }
+  }
+
+  false
+}
+
 // Returns the sample at which the next of these glitches begins.
 pub fn next_glitch_at(wires: [WireGlitches]) -> Int {
   var earliest = Int.max_value()

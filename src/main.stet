@@ -21,6 +21,7 @@ data Options {
   lsb_first: Bool,        // a word's first bit is its lowest
   pause: Size?,           // a longer gap between edges is a pause (default: from the clock)
   glitch: Size?,          // the longest pulse that is a glitch (default: from the clock)
+  fold: Bool,             // show a word that repeats in one row
 }
   where not (data + ignore).any(wire => clock == wire) and not data.any(wire => ignore.has(wire)),
     "a wire can have only one of --clock, --data and --ignore",
@@ -51,6 +52,7 @@ fn Options.choices(self) -> Choices {
     order: if @lsb_first { :lsb_first } else { :msb_first },
     longest_gap: @pause,
     glitch_limit: @glitch,
+    folds: @fold,
   }
 }
 

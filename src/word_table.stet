@@ -1,4 +1,4 @@
-// Prints the words, with a row for each and a column for each data wire.
+// Prints the words, with a row for each word or repeat, and a column for each data wire.
 import ./analysis { Analysis, Bus }
 import ./clocked { Excerpt, Row, edges_per_batch }
 import ./faults { Fault, Kept, WireGlitches }
@@ -6,6 +6,7 @@ import ./jobs
 import ./messages { Message, Messages }
 import ./output
 import ./piece { wire_count }
+import ./repeats { Folder, Repeat, Word }
 import ./words { BitOrder, Run, WordSize }
 
 const min_time_width = "sample".size
@@ -59,8 +60,12 @@ type Stamp { base: Size, text: [u8; stamp_size] }
 
 type Tally { whole: Int = 0, incomplete: Int = 0, bits_outside: Int = 0, kept: List<Kept> = [] }
 
-// The rows of the words that begin in a few batches.
-type Page { text: List<u8> = [], tally: Tally = Tally {} }
+// The rows of the words that begin in a few batches. With --fold, the first and the last may still
+// be in the folder.
+type Page { folder: Folder, text: List<u8> = [], tally: Tally = Tally {} }
+
+// What's left of the pages that have been written.
+type Table { folder: Folder = Folder.for_table(), tally: Tally = Tally {} }
 
 type Job = done(Page) | too_long(from: Size, to: Size)
 
@@ -121,27 +126,46 @@ fn write_rows(layout: Layout, analysis: Analysis, bus: Bus) -> Tally {
   frames_per_batch = bus.frames_in(0, batch_count) / max(batch_count, 1)
   batch_bytes = layout.room_for(edges_per_batch / bus.words.framing.word_size, frames_per_batch)
   per_page = max(page_bytes / batch_bytes, 1)
-  jobs.fold(
+  var written = jobs.fold(
     batch_count.ceil_div(per_page),
-    Tally {},
+    Table {},
     index => {
       (from, to) = (index * per_page, min((index + 1) * per_page, batch_count))
       if bus.frames_in(from, to) > most_frames_held { return Job.too_long(from, to) }
-      Job.done(page_of(from, to, layout, analysis, bus, writes_early: false))
+      Job.done(page_of(from, to, layout, analysis, bus, Folder.for_page(), writes_early: false))
     },
-    (edit tally, take job) => {
-      var page = match take job {
+    (edit so_far, take job) => {
+      page = match take job {
         :done(ready) => ready
-        :too_long(from, to) => page_of(from, to, layout, analysis, bus, writes_early: true)
+        :too_long(from, to) => {
+          // No row can go above this page later, so it carries on from the table's last.
+          folder = replace(edit so_far.folder, Folder.for_table())
+          page_of(from, to, layout, analysis, bus, folder, writes_early: true)
+        }
       }
 
-      output.write(page.text)
-      tally.whole += page.tally.whole
-      tally.incomplete += page.tally.incomplete
-      tally.bits_outside += page.tally.bits_outside
-      tally.kept.append(take page.tally.kept)
+      so_far.write_page(layout, page)
     },
   )
+
+  if written.folder.end_row() is some(last) { write_repeats(layout, [last]) }
+  take written.tally
+}
+
+fn Table.write_page(edit self, layout: Layout, take page: Page) {
+  write_repeats(layout, @folder.append(page.folder))
+  output.write(page.text)
+  @tally.whole += page.tally.whole
+  @tally.incomplete += page.tally.incomplete
+  @tally.bits_outside += page.tally.bits_outside
+  @tally.kept.append(take page.tally.kept)
+}
+
+fn write_repeats(layout: Layout, rows: [Repeat]) {
+  if rows.is_empty() { return }
+  var text = List<u8>(), stamp = Stamp.of(0, layout)
+  for repeat in rows { add_repeat_row(edit text, layout, edit stamp, repeat) }
+  output.write(text)
 }
 
 fn page_of(
@@ -150,22 +174,19 @@ fn page_of(
   layout: Layout,
   analysis: Analysis,
   bus: Bus,
+  folder: Folder,
   writes_early: Bool,
 ) -> Page {
-  var page = Page {}, edges = 0
+  var page = Page { folder }, edges = 0
   for batch in from..to { edges += bus.words.times_in(batch).size }
   room = layout.room_for(edges / bus.words.framing.word_size, bus.frames_in(from, to))
   if not writes_early { page.text.reserve(room + spare_room * (to - from)) }
-  for batch in from..to {
-    add_batch(edit page.text, edit page.tally, batch, layout, analysis, bus, writes_early)
-  }
-
+  for batch in from..to { page.add_batch(batch, layout, analysis, bus, writes_early) }
   page
 }
 
-fn add_batch(
-  edit text: List<u8>,
-  edit tally: Tally,
+fn Page.add_batch(
+  edit self,
   batch: Size,
   layout: Layout,
   analysis: Analysis,
@@ -173,7 +194,7 @@ fn add_batch(
   writes_early: Bool,
 ) {
   times = bus.words.times_in(batch)
-  size = bus.words.framing.word_size
+  (size, order) = (bus.words.framing.word_size, bus.order)
   var marking = bus.data + [bus.clock]
   if analysis.select is some(select) { marking.push(select.wire) }
   var glitches = faults.glitches_on(marking, analysis, times.first)
@@ -185,12 +206,13 @@ fn add_batch(
     }
 
     if entry is :message(message) {
-      add_frame_row(edit text, layout, edit stamp, message)
-      if writes_early { write_if_full(edit text) }
+      @end_repeat(layout, edit stamp)
+      add_frame_row(edit @text, layout, edit stamp, message)
+      if writes_early { write_if_full(edit @text) }
     }
 
     :run(run, excerpt, is_marked) = entry else return
-    tally.whole += run.whole.size / size
+    @tally.whole += run.whole.size / size
     var done: Size = 0
     while done < run.whole.size {
       // The rows go in together, as far as the first word that a glitch may touch.
@@ -201,24 +223,83 @@ fn add_batch(
       }
 
       end = min(max(untouched.round_down(size), done) + size, run.whole.size)
-      add_rows(edit text, layout, edit stamp, run, excerpt, done, end, size, bus.order, is_marked)
-      if untouched < end {
-        ending = if is_marked { marked_ending } else { "\n" }
-        next_glitch = mark_glitches(edit text, edit glitches, run.whole[end - size..end], ending)
+      last_word = run.whole[end - size..end]
+      has_glitch = untouched < end and faults.any_touch(edit glitches, last_word)
+      if bus.folds {
+        to = if has_glitch { end - size } else { end }
+        @fold_words(layout, edit stamp, run, excerpt, done, to, size, order, is_marked)
+        done = to
       }
 
+      if done < end {
+        @end_repeat(layout, edit stamp)
+        add_rows(edit @text, layout, edit stamp, run, excerpt, done, end, size, order, is_marked)
+      }
+
+      if has_glitch {
+        ending = if is_marked { marked_ending } else { "\n" }
+        mark_glitches(edit @text, edit glitches, last_word, ending)
+      }
+
+      if untouched < end { next_glitch = faults.next_glitch_at(glitches) }
       done = end
     }
 
     first = run.leftover.first() else return
-    tally.incomplete += 1
-    text.extend("{first}".pad_start(layout.time))
-    text.extend("  incomplete: {bits_that_came(bus, run, excerpt)}\n")
-    next_glitch = mark_glitches(edit text, edit glitches, run.leftover, "\n")
+    @tally.incomplete += 1
+    @end_repeat(layout, edit stamp)
+    @text.extend("{first}".pad_start(layout.time))
+    @text.extend("  incomplete: {bits_that_came(bus, run, excerpt)}\n")
+    mark_glitches(edit @text, edit glitches, run.leftover, "\n")
+    next_glitch = faults.next_glitch_at(glitches)
   })
 
-  tally.bits_outside += bits_outside
-  tally.kept.push(if met.size <= most_faults_kept { met } else { none })
+  @tally.bits_outside += bits_outside
+  @tally.kept.push(if met.size <= most_faults_kept { met } else { none })
+}
+
+// This is add_rows for --fold, and takes only words with no glitch.
+simd fn Page.fold_words(
+  edit self,
+  layout: Layout,
+  edit stamp: Stamp,
+  run: Run,
+  excerpt: Excerpt,
+  from: Size,
+  to: Size,
+  size: WordSize,
+  order: BitOrder,
+  is_marked: Bool,
+) {
+  for at in from..to by size {
+    word = Word { at: run.whole[at], values: run.values(excerpt, at, size, order), is_marked }
+    ended = @folder.add(Repeat.of(word)) else continue
+    add_repeat_row(edit @text, layout, edit stamp, ended)
+  }
+}
+
+// This has to come before any row that doesn't go through the folder.
+inline fn Page.end_repeat(edit self, layout: Layout, edit stamp: Stamp) {
+  if @folder.end_row() is some(ended) { add_repeat_row(edit @text, layout, edit stamp, ended) }
+}
+
+inline fn add_repeat_row(edit text: List<u8>, layout: Layout, edit stamp: Stamp, repeat: Repeat) {
+  start = text.size
+  var end: Size = layout.row_size() - 1
+  text.grow_by(end + row_reach, ' ')
+  edit row = text[start..]
+  put_time(edit row[..row_reach], layout, edit stamp, repeat.first.at)
+  put_values(edit row[layout.time..end], layout, repeat.first.values)
+  if repeat.count > 1 {
+    put_text(edit row, edit end, "  (")
+    put_number(edit row, edit end, repeat.count)
+    put_text(edit row, edit end, " times, last at ")
+    put_number(edit row, edit end, repeat.last_at)
+    put_text(edit row, edit end, ")")
+  }
+
+  put_text(edit row, edit end, if repeat.first.is_marked { marked_ending } else { "\n" })
+  text.truncate(start + end)
 }
 
 // There can be a frame for every word, so its row is written in place too.
@@ -253,21 +334,14 @@ inline fn put_number(edit row: [u8], edit end: Size, number: Size) {
   end += digits + 1
 }
 
-// Adds to the last row, which is for the word with these edges, and keeps its ending last. Returns
-// where the next glitch is.
-fn mark_glitches(
-  edit text: List<u8>,
-  edit glitches: [WireGlitches],
-  edges: [Size],
-  ending: Str,
-) -> Int {
+// Adds to the last row, which is for the word with these edges, and keeps its ending last.
+fn mark_glitches(edit text: List<u8>, edit glitches: [WireGlitches], edges: [Size], ending: Str) {
   text.truncate(text.size - ending.size)
   for edit on_wire in glitches {
     if on_wire.touch(edges) { text.extend("  (glitch on wire {on_wire.wire})") }
   }
 
   text.extend(ending)
-  faults.next_glitch_at(glitches)
 }
 
 // Adds the words whose edges are `run.whole[from..to]`. A table can have a hundred million cells,

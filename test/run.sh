@@ -31,6 +31,7 @@ expect_text err 'no such file or folder'
 
 expect_exit 0 "$PROGRAM" --help
 expect_text out usage
+expect_text out --fold
 
 # A report that can't be written isn't taken for a recording that can't be read.
 if [ -w /dev/full ]; then
