@@ -252,6 +252,25 @@ fn settings(bus: Bus, suggested: Int?, choices: Choices) -> Text {
 
 fn counted(count: Int, noun: Str) -> Text { count.with_noun(noun).replace(",", "") }
 
+// A row's text is what comes between its sample and any count or mark.
+type Row { at: Int, text: Text, can_fold: Bool = false, is_marked: Bool = false }
+
+fn table_lines(rows: [Row], time_width: Int) -> Text {
+  var text = ""
+  for same in rows.chunks_by(row => (row.text, row.is_marked, row.can_fold)) {
+    for group in same.chunks(if same[0].can_fold { same.size } else { 1 }) {
+      text.add("{group[0].at}".pad_start(time_width) + group[0].text)
+      if group.size > 1 {
+        text.add("  ({group.size} times, last at {group[group.size - 1].at})")
+      }
+
+      text.add(if group[0].is_marked { "  (may be out of step)\n" } else { "\n" })
+    }
+  }
+
+  text
+}
+
 fn word_table(wires: [List<Bool>], surveys: [Survey], bus: Bus, choices: Choices) -> Text {
   digits = choices.word_size.ceil_div(4)
   (time, column) = (max(6, "{wires[0].size}".size), 2 + max(7, digits))
@@ -262,14 +281,14 @@ fn word_table(wires: [List<Bool>], surveys: [Survey], bus: Bus, choices: Choices
     text.add("so words before the first pause may be out of step.)\n")
   }
 
-  var rows = List<(Int, Text)>()
+  var rows = List<Row>()
   for index, frame in bus.frames {
     title = "frame {index + 1}: {counted(frame.edges.size, "bit")}, to sample {frame.last}"
-    rows.push((frame.first, "{"{frame.first}".pad_start(time)}  {title}"))
+    rows.push(Row { at: frame.first, text: "  {title}" })
   }
 
   for Word { edges, is_marked, .. } in bus.words {
-    var row = "{edges[0]}".pad_start(time)
+    var row = ""
     is_whole = edges.size == choices.word_size
     if not is_whole {
       row.add("  incomplete: {edges.size} of {choices.word_size} bits")
@@ -290,11 +309,11 @@ fn word_table(wires: [List<Bool>], surveys: [Survey], bus: Bus, choices: Choices
       }
     }
 
-    if is_marked { row.add("  (may be out of step)") }
-    rows.push((edges[0], row))
+    can_fold = choices.folds and is_whole and not row.contains("glitch")
+    rows.push(Row { at: edges[0], text: row, can_fold, is_marked })
   }
 
-  for (_, row) in rows.sorted_by(it => it.0) { text.add("{row}\n") }
+  text.add(table_lines(rows.sorted_by(row => row.at), time))
   whole = bus.words.count(word => word.edges.size == choices.word_size)
   text.add("{whole} whole, {bus.words.size - whole} incomplete\n")
   if choices.select is none { return text }

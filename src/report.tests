@@ -208,3 +208,39 @@ test "a select wire gives the words that were sent, despite stalls and other mes
   report = Stdout.out.utf8_lossy()
   expect report.lines().filter(line => is_time_and_value(line)).map(row => copy row) == sent
 }
+
+// Short words often repeat by chance, and the shortest have a page for each batch.
+fn any_folded_cable(edit rng: Rng) -> (List<u8>, Choices) {
+  var bytes = any_cable(edit rng, rng.below([300, 1200][rng.below(2)]))
+  var choices = Choices { ..any_choices(edit rng), folds: true }
+  if rng.below(4) > 0 { choices.word_size = 1 + rng.below(3) }
+  if rng.below(3) == 0 { add_any_select(edit rng, edit bytes, edit choices) }
+  (bytes, choices)
+}
+
+test "a generated cable gets the plain version's report with --fold" (seed: u32) {
+  var rng = random.new(seed)
+  (bytes, choices) = any_folded_cable(edit rng)
+  expect_plain_report(bytes, choices, any_piece_size(edit rng))
+}
+
+fn whole_words_in(row: Str) -> Int {
+  if row.starts_with("(") or row.contains("frame") or row.contains("incomplete") { return 0 }
+  (before, some(_)) = row.cut_text(" times") else return 1
+  before.cut('(').1?.to_int() else panic("a folded row has a count")
+}
+
+// This reads only the report, and knows no rule for folding.
+test "folded rows account for just the words in the totals" (seed: u32) {
+  var rng = random.new(seed)
+  (bytes, choices) = any_folded_cable(edit rng)
+  loaded = recording.of(bytes, any_piece_size(edit rng))
+  write(loaded, analysis.of(loaded, choices))
+  report = Stdout.out.utf8_lossy()
+  (_, some(table)) = report.cut_text("\nWORDS\n") else return
+  lines = table.lines()
+  totals = lines.find_where(line => line.contains(" whole, ")) else panic("a table has totals")
+  rows = lines[1..totals]
+  incomplete = rows.count(row => row.contains("incomplete"))
+  expect lines[totals] == "{rows.sum(row => whole_words_in(row))} whole, {incomplete} incomplete"
+}
