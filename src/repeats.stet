@@ -40,9 +40,10 @@ pub inline fn Folder.add(edit self, next: Repeat) -> Repeat? {
 
 // Call this before a row of another kind, and at the end of the table.
 pub inline fn Folder.end_row(edit self) -> Repeat? {
-  if not @is_at_page_top { return @open.take() }
-  (@held, @is_at_page_top) = (@open.take(), false)
-  none
+  if @is_at_page_top { (@held, @is_at_page_top) = (@open.take(), false) }
+
+  // Without --fold there's never a row, and `take` would still copy its bytes.
+  if @open is none { none } else { @open.take() }
 }
 
 // Takes over what the next page's folder still has. Returns the rows that go above those that it

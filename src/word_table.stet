@@ -216,32 +216,30 @@ fn Page.add_batch(
     var done: Size = 0
     while done < run.whole.size {
       // The rows go in together, as far as the first word that a glitch may touch.
-      untouched = if run.whole[run.whole.size - 1] < next_glitch {
-        run.whole.size
-      } else {
-        run.whole.partition_point(at => at < next_glitch)
+      var end: Size = run.whole.size, has_glitch = false
+      if run.whole[end - 1] >= next_glitch {
+        untouched = run.whole.partition_point(at => at < next_glitch)
+        end = max(untouched.round_down(size), done) + size
+        has_glitch = faults.any_touch(edit glitches, run.whole[end - size..end])
+        next_glitch = faults.next_glitch_at(glitches)
       }
 
-      end = min(max(untouched.round_down(size), done) + size, run.whole.size)
-      last_word = run.whole[end - size..end]
-      has_glitch = untouched < end and faults.any_touch(edit glitches, last_word)
       if bus.folds {
         to = if has_glitch { end - size } else { end }
         @fold_words(layout, edit stamp, run, excerpt, done, to, size, order, is_marked)
+        if has_glitch { @end_repeat(layout, edit stamp) }
         done = to
       }
 
       if done < end {
-        @end_repeat(layout, edit stamp)
         add_rows(edit @text, layout, edit stamp, run, excerpt, done, end, size, order, is_marked)
       }
 
       if has_glitch {
         ending = if is_marked { marked_ending } else { "\n" }
-        mark_glitches(edit @text, edit glitches, last_word, ending)
+        mark_glitches(edit @text, edit glitches, run.whole[end - size..end], ending)
       }
 
-      if untouched < end { next_glitch = faults.next_glitch_at(glitches) }
       done = end
     }
 
@@ -289,7 +287,12 @@ inline fn add_repeat_row(edit text: List<u8>, layout: Layout, edit stamp: Stamp,
   text.grow_by(end + row_reach, ' ')
   edit row = text[start..]
   put_time(edit row[..row_reach], layout, edit stamp, repeat.first.at)
-  put_values(edit row[layout.time..end], layout, repeat.first.values)
+  if layout.digits == 2 {
+    put_bytes(edit row[..row_reach], layout, repeat.first.values)
+  } else {
+    put_values(edit row[layout.time..end], layout, repeat.first.values)
+  }
+
   if repeat.count > 1 {
     put_text(edit row, edit end, "  (")
     put_number(edit row, edit end, repeat.count)
@@ -298,7 +301,12 @@ inline fn add_repeat_row(edit text: List<u8>, layout: Layout, edit stamp: Stamp,
     put_text(edit row, edit end, ")")
   }
 
-  put_text(edit row, edit end, if repeat.first.is_marked { marked_ending } else { "\n" })
+  if repeat.first.is_marked {
+    put_text(edit row, edit end, marked_ending)
+  } else {
+    put_text(edit row, edit end, "\n")
+  }
+
   text.truncate(start + end)
 }
 
