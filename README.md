@@ -113,6 +113,23 @@ that's longer than the stall reads through it.
 The marks reach just one burst past an incomplete word. If an instrument stalls again at the same
 place in a word, no bits are left over there, so the next burst can be out of step with no mark.
 
+## Showing a repeated word once
+
+A stuck or idle instrument sends the same word over and over. `--fold` shows the repeats in one row,
+with how many words there were, and the sample of the last:
+
+    sample   wire 1
+        14       ff  (4 times, last at 110)
+       142       50
+       174       ff  (2 times, last at 206)
+    7 whole, 0 incomplete
+
+Whole words fold if their rows follow one another and they have the same value on every data wire,
+however long the wait between them. A frame's row keeps them apart, and a word with a glitch keeps its
+own row. Words that are marked `(may be out of step)` fold only with each other, and the mark comes
+after their count. Longer patterns, such as 50 c7 50 c7, aren't folded. The totals still count every
+word.
+
 ## Options
 
 `wires [OPTIONS] [FILE]` reads standard input if there's no FILE. Wires are numbered 0 to 15.
@@ -129,6 +146,7 @@ place in a word, no bits are left over there, so the next burst can be out of st
 | `--lsb-first` | that a word's first bit is its lowest | its highest |
 | `-p`, `--pause SAMPLES` | the longest gap between a word's edges | a cycle and a half, or three times the gap before or after if that's less. With `--select`, no limit |
 | `-g`, `--glitch SAMPLES` | the longest pulse that is a glitch | a quarter of the clock's shorter pulse, and at least 1 |
+| `--fold` | that a word that repeats is shown in one row | a row for each word |
 
 Ignore a wire that wasn't connected, or its noise will fill the list of faults. If the clock's pulses
 are ever only one sample long, name it with `--clock`, and add `--glitch 0`. If its edges ring for
@@ -167,6 +185,10 @@ long. `bench/make_load.py` makes these recordings.
 
 With `--select 1` they take 5 to 20% longer, and about a tenth more memory. A frame for every word or
 two takes up to twice as long as without, since the frames' rows can double the report.
+
+With `--fold` they take about 5% longer, and the same memory. A stuck instrument's recording takes a
+tenth less time than without. Very many short repeats take longer: a fifth if every word comes twice,
+and nearly half for random words of one bit.
 
 A file is scanned in pieces on all cores, usually just once, with settings guessed from samples of it.
 A wrong guess costs another scan. What's kept is about a bit for each clock edge on each busy wire,
@@ -211,6 +233,11 @@ plain loop's result.
   order. So is printing: each word's row and marks (rule 8), and the bits of an incomplete word.
   With `--select`, pairing that wire's edges into frames, offering each batch's words to the right
   frames, each frame's count of bits and which words get the mark are only tested too.
+- **Folding (rule 11).** No step of folding loses, makes up or moves a word, whether it adds one, ends
+  a row or joins two pages of the table. Each row's count, first and last samples, values and mark are
+  right for the words in it. A word joins a row that's still open just when their values and marks are
+  the same. Giving each word to those steps once, ending a row at a glitch, a frame or an incomplete
+  word, and printing each row and the totals are only tested.
 - **Waveforms (rule 6).** The span that's chosen includes the samples asked for, and fits in 64
   columns. Each column of a wire's line has the mark that the legend gives for the recording's own
   samples, so no change is hidden or made up. Finding the faults, listing each one, and choosing its
@@ -234,12 +261,13 @@ Whole reports are compared with a plain sample-by-sample version, src/plain.test
 recordings with generated options and sizes of piece. Glitches, cycles, the grouping into words and
 the waveforms have tests of their own, and three compare the words with what was sent, by instruments
 of several speeds, by ones that stall and by ones with a select wire. Rule 9 and the reports of
-rule 10 are only tested, and its speed was measured by hand. Five scripts try the built program on
-large files:
+rules 10 and 12 are only tested, and their speed was measured by hand. Six scripts try the built
+program on large files:
 
 - test/large.py checks every count, word and fault of a 32 MB recording.
 - test/rules.py checks every count, word, fault and waveform against the samples, with glitches where
   the pieces meet, on one to eight cores.
 - test/long_bursts.py checks the marks on bursts of two million words.
 - test/frames.py checks every row and fault with `--select`, on very long, short and empty frames.
+- test/fold.py checks the report with `--fold` against the one without, on repeats that span many pages.
 - test/on_disk.py adds to a file during a run, cuts it short, and writes over it in several ways.
