@@ -198,50 +198,45 @@ ignored. Input from a pipe can't be read again, so all of it is kept in memory.
 
 ## What's proved
 
-The rules are numbered as in NOTES.md. The claims compare the program with src/format.stet, which
-reads a recording one sample at a time. For a large file, they hold as long as every read of it
-agrees with the others. They're about runs that finish, and take it that work on several cores has a
-plain loop's result.
+The rules are numbered as in NOTES.md. The program works on a recording in parts, and the proofs hold
+wherever those are cut. They compare it with src/format.stet, which reads one sample at a time. They
+assume that the run finishes, that a large file's samples are the same each time they're read, and
+that several cores give the same result as one.
 
-- **Streams (rule 1).** Each piece that's loaded has, for each wire that was asked for, exactly the
-  bits that were recorded there, in order. Only a wire that's still in that piece has no stream.
-- **Counts (rule 2).** Each wire's count of changes is exactly the number of samples in the whole
-  recording that differ from the one before, wherever the blocks, pieces and sections are cut.
-  Finding a large file's size, and printing the counts, are only tested.
-- **The clock (rule 3).** A wire that never changes in the recording is never suggested, and is the
-  clock only if you name it. Of the candidates whose measurements look like a clock's, one with the
-  most steady cycles is suggested. Measuring cycles, and judging what looks like a clock, are only
-  tested. That the suggested wire really is the clock is a guess.
-- **Words (rules 4, 5 and 7).** These proofs begin with the edges of the clock and any select wire,
-  once they're found.
-  - Batches keep every edge that they're given, in order, and the bit of each wire that was asked for.
-  - Across all the batches, every edge of the clock is in just one word, and no word reaches across
-    a pause or an edge of the select wire. So none has bits from two frames. Bits outside the frames
-    are still in words at this stage.
-  - A word has no value just when a pause, the select wire or the end of the recording cuts it short,
-    and which of those it was is right.
-  - Given a batch's words in order, a frame takes just those that begin in it. Each other bit is
-    counted as outside or left for a later frame, and none is lost or counted twice.
-  - A whole word's value is its wire's bits at its edges, in the chosen order, and nothing else.
-  - Without `--select`, a whole word is chosen for the mark `(may be out of step)` just when its
-    burst follows an incomplete word, or ends in one that a pause cuts short, however long the bursts
-    are.
+Opening the input, finding its size, applying the options and printing the report are only tested. So
+what follows is proved of what the program works out, before that's printed.
 
-  These hold for whatever is taken to be a pause. Choosing the longest gap, and finding the shorter
-  pauses of a fast instrument, are only tested. So are finding the edges, telling them from glitches,
-  giving each to the batches once with its sample, and asking for the right wires, word size and
-  order. So is printing: each word's row and marks (rule 8), and the bits of an incomplete word.
-  With `--select`, pairing that wire's edges into frames, offering each batch's words to the right
-  frames, each frame's count of bits and which words get the mark are only tested too.
-- **Folding (rule 11).** No step of folding loses, makes up or moves a word, whether it adds one, ends
-  a row or joins two pages of the table. Each row's count, first and last samples, values and mark are
-  right for the words in it. A word joins a row that's still open just when their values and marks are
-  the same. Giving each word to those steps once, ending a row at a glitch, a frame or an incomplete
-  word, and printing each row and the totals are only tested.
-- **Waveforms (rule 6).** The span that's chosen includes the samples asked for, and fits in 64
-  columns. Each column of a wire's line has the mark that the legend gives for the recording's own
-  samples, so no change is hidden or made up. Finding the faults, listing each one, and choosing its
-  wires and its `^` marks are only tested.
+- **Streams (rule 1).** Each wire's stream has exactly the bits that were recorded on it, in order. A
+  wire that's needed is skipped only where it doesn't change.
+- **Counts (rule 2).** Every change on every wire is counted just once.
+- **The clock (rule 3).** A wire that never changes is never suggested, and is the clock only if you
+  name it. Of the wires that look like a clock and that your options allow, one with the most steady
+  cycles is suggested. Measuring cycles, and judging what looks like a clock, are only tested. That
+  the suggested wire really is the clock is a guess.
+- **Words (rules 4, 5 and 7).** Finding the edges of the clock and the select wire, telling them from
+  glitches, passing each on once with its sample, and deciding which gaps are pauses are only tested.
+  From there on, these are proved:
+  - No clock edge, or data bit at one, is lost or moved, and each edge is in just one word.
+  - No word reaches across a pause or an edge of the select wire, so none has bits from two frames.
+  - A word is incomplete just when a pause, the select wire or the end of the recording cuts it short,
+    and the reason that's given is the right one.
+  - A whole word's value is its wire's bits at its edges, in the chosen order. The bits that are shown
+    for an incomplete word are only tested.
+  - Without `--select`, a whole word gets the mark `(may be out of step)` just when its burst follows
+    an incomplete word, or ends in one that a pause cuts short. Glitch marks are only tested.
+- **Frames (rule 5).** Of the words that it's offered in order, a frame takes just those that begin in
+  it. Each other bit is counted as outside or left for a later frame, and none is lost or counted
+  twice. Pairing the select wire's edges into frames, offering each the right words, its count of bits
+  and which of its words get the mark are only tested.
+- **Folding (rule 11).** No single step of folding loses, makes up or moves a word. A row's words all
+  have its values and its mark, and its count and its first and last samples are right. Putting each
+  word through those steps once is only tested, so it isn't proved that the rows add up to the totals.
+  It's also only tested that a long repeat stays in one row, and that a row ends at a glitch, a frame
+  or an incomplete word.
+- **Waveforms (rule 6).** A waveform covers the samples that it was asked to show, in at most 64
+  columns. Each column has the legend's mark for what the wire did there, so no change is hidden or
+  made up. Finding the faults, listing each one, and choosing its samples, its wires and its `^` marks
+  are only tested.
 
 ## What's checked as it runs
 
@@ -249,8 +244,8 @@ plain loop's result.
   run stops with exit code 2 if they differ. That misses about one accidental change in four billion,
   and isn't meant to stop a deliberate one. If the system shows that the file has changed by the end
   of the scan, even with its size and time put back, all of it is compared before the report begins.
-  That this check comes between the two is proved, and that it works is only tested. A write through
-  a memory mapping may not show.
+  It's proved that this check comes after the scan and before the report, and only tested that it
+  works. A write through a memory mapping may not show.
 - The edges of a clock or a select wire have to ascend, and a section has to have the same wires as
   the one that it's added to. Those, and the indexes and sums that aren't proved safe, would stop the
   program.
@@ -260,8 +255,8 @@ plain loop's result.
 Whole reports are compared with a plain sample-by-sample version, src/plain.tests, on generated
 recordings with generated options and sizes of piece. Glitches, cycles, the grouping into words and
 the waveforms have tests of their own, and three compare the words with what was sent, by instruments
-of several speeds, by ones that stall and by ones with a select wire. Rule 9 and the reports of
-rules 10 and 12 are only tested, and their speed was measured by hand. Six scripts try the built
+of several speeds, by ones that stall and by ones with a select wire. Rules 8, 9, 10 and 12 are only
+tested, and the speed that the last two ask for was measured by hand. Six scripts try the built
 program on large files:
 
 - test/large.py checks every count, word and fault of a 32 MB recording.
