@@ -1,9 +1,7 @@
 # Notes
 
 ## Open questions
-- Should `--fold` join a word that's marked `(may be out of step)` to an equal one that isn't? The
-  ticket doesn't mention the mark. It doesn't join them, since one row for both would break rule 7.
-  Marked words do fold with each other: `ff  (4 times, last at 110)  (may be out of step)`.
+None.
 
 ## Rules that must always hold
 1. Each wire's stream has exactly the bits that were recorded on that wire, in order.
@@ -86,6 +84,6 @@
 - With `--fold`, two or more whole words share a row if their rows would follow one another, with the
   same value on every data wire, or with no data wire. No wait keeps them apart, but a frame's row or
   an incomplete word's does. A word with a glitch mark keeps its own row, and a glitch that marks no
-  word keeps none apart.
+  word keeps none apart. A word that's marked `(may be out of step)` never folds with one that isn't.
 - A folded row has its first word's sample and values, and then two spaces and `(4 times, last at 110)`,
   with no commas in the numbers. The count includes the first word, and 110 is the last word's sample.
