@@ -669,6 +669,43 @@ test "a folded row's numbers have no commas" with scenarios {
     == ["    14        1  (1000 times, last at 4010)", "1000 whole, 0 incomplete"]
 }
 
+// Each digit has the levels of wires 0 to 3, and lasts this many samples. The samples are text, so
+// wires 4, 5 and 13 are always high.
+fn held(digits: Str, samples: Size) -> List<u8> {
+  digits.bytes.flat_map(digit => [digit, ' '].repeat(samples))
+}
+
+test "data that sometimes changes a sample before the rising edge is read at the falling one"
+    with scenarios {
+  early = held("2", 7) + held("0", 1)
+  message = held("103", 8) + early + held("103210101010323", 8) + early + held("101010323232", 8)
+  cable = (held("1", 40) + message).repeat(2) + held("1", 40)
+  expect report_on(cable, "").contains("8 bits at falling edges")
+  expect word_rows(cable) == [
+    "    48       50",
+    "   176       c7",
+    "   344       50",
+    "   472       c7",
+    "4 whole, 0 incomplete",
+  ]
+}
+
+test "data that mostly changes a sample before the falling edge is read at the rising one"
+    with scenarios {
+  (rise, fall) = (held("1", 7) + held("3", 1), held("3", 7) + held("1", 1))
+  first = [held("0", 8), rise, held("2", 8), fall, held("012", 8), fall, held("0101010", 8)]
+  second = [rise, held("232", 8), fall, held("01010", 8), rise, held("23232", 8), fall]
+  cable = (held("0", 40) + first.join([]) + second.join([])).repeat(2) + held("0", 40)
+  expect report_on(cable, "").contains("8 bits at rising edges")
+  expect word_rows(cable) == [
+    "    48       50",
+    "   176       c7",
+    "   344       50",
+    "   472       c7",
+    "4 whole, 0 incomplete",
+  ]
+}
+
 test "any recording gets a report, whatever the options" (
   bytes: List<u8>,
   stretch: u8,
