@@ -1,5 +1,5 @@
 import random
-import ./helpers { recording_of }
+import ./helpers { recording_of, whole_words }
 
 fn square_wave(low: Size, high: Size) -> Text { ("_".repeat(low) + "-".repeat(high)).repeat(5) }
 
@@ -92,15 +92,7 @@ test "only the words that were sent whole have values, at any mix of speeds" (se
 
   choices = Choices { clock: 0, data: [1], edge: :rising, word_size, glitch_limit: 0 }
   bus = try of(recording_of([clock, data], 2 + rng.below(300)), choices).bus
-  var shown = List<(Size, u64)>()
-  for batch in 0..bus.words.batch_count() {
-    bus.words.each_in(batch, bus.data, (run, excerpt) => {
-      for at in 0..run.whole.size by word_size {
-        shown.push((run.whole[at], run.values(excerpt, at, word_size, bus.order)[0]))
-      }
-    })
-  }
-
+  shown = whole_words(bus)
   for word in shown { expect sent.map(it => (it.at, it.value)).has(word) }
 
   // And none is lost, unless it's slower than the clock usually is.

@@ -1,4 +1,5 @@
 // Builds recordings for the tests. A drawing has a `_` for each low sample and a `-` for each high.
+import ./analysis { Bus }
 import ./piece { largest_piece }
 import ./recording { PieceSize, Recording }
 import ./stream { Stream }
@@ -47,4 +48,20 @@ pub fn bytes_of(drawings: [Str]) -> List<u8> {
 
 pub fn recording_of(drawings: [Str], piece_size: PieceSize = largest_piece) -> Recording {
   recording.of(bytes_of(drawings), piece_size)
+}
+
+// Returns each whole word's first edge, and its value on the first data wire.
+pub fn whole_words(bus: Bus) -> List<(Size, u64)> {
+  size = bus.words.framing.word_size
+  var found = List<(Size, u64)>()
+  for batch in 0..bus.words.batch_count() {
+    _ = bus.each_in(batch, bus.data, entry => {
+      :run(run, excerpt, _) = entry else return
+      for at in 0..run.whole.size by size {
+        found.push((run.whole[at], run.values(excerpt, at, size, bus.order)[0]))
+      }
+    })
+  }
+
+  found
 }

@@ -1,4 +1,6 @@
-import ./helpers { drawn, recording_of }
+import random { Rng }
+import ./analysis { Choices }
+import ./helpers { drawing_of, drawn, recording_of, whole_words }
 
 const rests_low = "________---___---___---___---___________"
 const rests_high = "--------___---___---___---___-----------"
@@ -28,3 +30,70 @@ test "a select wire has no say, and nor has a wire that doesn't follow the clock
 }
 
 test "with nothing to go by, it's the rising edge" { expect suggested([rests_high]) == :rising }
+
+// The tests from here on know what an instrument sent, and no rule for choosing an edge.
+
+// Each change of its data comes from `earliest` to `latest` samples after it's due.
+type Sender { rests_high: Bool, reads_at: Edge, cycle: Size, earliest: Int, latest: Int }
+
+// Its data is up to a sixth of a cycle early, or a quarter late.
+fn any_sender(edit rng: Rng) -> Sender {
+  cycle = 4 + rng.below([6, 30][rng.below(2)])
+  earliest = rng.below(cycle / 6 + cycle / 4 + 1) - cycle / 6
+  latest = earliest + rng.below(cycle / 4 - earliest + 1)
+  Sender {
+    rests_high: rng.below(2) == 0,
+    reads_at: Edge.all[rng.below(2)],
+    cycle,
+    earliest,
+    latest,
+  }
+}
+
+type Cable {
+  data_rests_high: Bool,
+  clock: List<Bool> = [],
+  data: List<Bool> = [],
+  words: List<(Size, u64)> = [],  // each one's first edge, and its value
+}
+
+fn Cable.send(edit self, sender: Sender, values: [u64], edit rng: Rng) {
+  @clock.grow_by(sender.cycle + rng.below(sender.cycle), sender.rests_high)
+  var level = @data_rests_high
+  for value in values {
+    @words.push((@clock.size + sender.cycle / 2, value))
+    for bit in reverse 0..8 {
+      @hold_data(level, sender, edit rng)
+      level = (value >> bit) & 1 == 1
+      @clock.grow_by(sender.cycle / 2, sender.reads_at == :falling)
+      @clock.grow_by(sender.cycle.ceil_div(2), sender.reads_at == :rising)
+    }
+  }
+
+  @hold_data(level, sender, edit rng)
+  @clock.grow_by(sender.cycle, sender.rests_high)
+  @data.grow_to(@clock.size, @data_rests_high)
+}
+
+// Keeps the data at a level until about where the clock has got to.
+fn Cable.hold_data(edit self, level: Bool, sender: Sender, edit rng: Rng) {
+  skew = sender.earliest + rng.below(sender.latest - sender.earliest + 1)
+  @data.grow_to(@clock.size + skew, level)
+}
+
+fn Cable.expect_read_rightly(self, edit rng: Rng) {
+  recorded = recording_of([drawing_of(@clock), drawing_of(@data)], 2 + rng.below(300))
+  bus = analysis.of(recorded, Choices { clock: 0, data: [1] }).bus else panic("it has a clock")
+  expect whole_words(bus) == @words
+}
+
+test "words are read as they were sent, in any mode, though the data is early or late" (seed: u32) {
+  var rng = random.new(seed), cable = Cable { data_rests_high: rng.below(2) == 0 }
+  sender = any_sender(edit rng)
+  for _ in 0..=rng.below(3) {
+    values = List.filled_by(1 + rng.below(2), _ => u64(1 + rng.below(254)))
+    cable.send(sender, values, edit rng)
+  }
+
+  cable.expect_read_rightly(edit rng)
+}
