@@ -45,8 +45,15 @@ None.
   lowest in a tie. A wire given to `--data` or `--ignore` is never suggested.
 - The report's `Pause` line mentions the gaps before and after only if they showed a pause.
 - With no clock, the report has no words, but still has the glitches.
-- The suggested edge is the falling one if the data mostly changes while the running clock is high,
-  and otherwise the rising one. It goes by each data wire's first 1,000 edges.
+- The edge is chosen by a vote of each data wire's first 1,000 edges, each at the sample where it
+  begins. A cycle here is the clock's usual one, and a sixth of it is rounded down.
+  - A data edge within a sixth of a cycle of a change of the clock, before or after it, votes for the
+    opposite edge to that change, or to the first if there are several. Any other votes for the clock's
+    next change.
+  - It has a vote only if the clock changed less than a cycle before it or at the same sample, and
+    changes again within a cycle.
+  - A wire has a say only if at least four fifths of its votes agree. The votes of those wires are
+    added up, and a tie gives the rising edge.
 - Brief pulses that follow one another are one glitch. A short run at either end of the recording
   isn't a glitch, since its length is unknown.
 - A glitch on the clock clocks nothing in, and an edge that bounces counts once, where it settles.

@@ -103,13 +103,22 @@ fn glitch_limit(wires: [List<Bool>], choices: Choices) -> Int {
   max((median(surveys[clock].pulses) else 0) / 4, 1)
 }
 
-fn lead_of_high(data: Survey, clock: [Bool], cycle: Int) -> Int {
+fn votes_for_falling(at: Int, clock: [Bool], cycle: Int) -> Bool {
+  for near in at - cycle / 6..=at + cycle / 6 {
+    if changes_in(clock, near, near + 1) > 0 { return clock[near] }
+  }
+
+  clock[at]
+}
+
+fn lead_of_falling(data: Survey, clock: [Bool], cycle: Int) -> Int {
   running = data.edges.first_items(1000).map(edge => edge.first).filter(at => {
     changes_in(clock, at + 1 - cycle, at + 1) > 0 and changes_in(clock, at + 1, at + 1 + cycle) > 0
   })
 
-  (high, low) = (running.count(at => clock[at]), running.count(at => not clock[at]))
-  if max(high, low) >= 4 * min(high, low) { high - low } else { 0 }
+  falling = running.count(at => votes_for_falling(at, clock, cycle))
+  rising = running.size - falling
+  if 5 * max(falling, rising) >= 4 * running.size { falling - rising } else { 0 }
 }
 
 fn find_frames(levels: [Bool], found: Survey, select: Select, times: [Int]) -> List<Frame> {
@@ -161,7 +170,7 @@ fn find_bus(wires: [List<Bool>], surveys: [Survey], choices: Choices) -> Bus? {
 
   cycle = median(surveys[clock].cycles) else levels.size
   gap: Int = choices.longest_gap else (cycle + cycle / 2)
-  lead = data.sum(wire => lead_of_high(surveys[wire], levels, cycle))
+  lead = data.sum(wire => lead_of_falling(surveys[wire], levels, cycle))
   rising = if choices.edge is some(edge) { edge == :rising } else { lead <= 0 }
 
   times = surveys[clock].edges.map(edge => edge.last).filter(at => levels[at] == rising)

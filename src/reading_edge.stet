@@ -1,7 +1,7 @@
 // Suggests at which of the clock's edges to read the data.
 //
-// A sender changes its data just after one edge, so that it's still at the other. Data that changes
-// while the clock is high is therefore read at falling edges.
+// A sender changes its data at one edge, so that it's still at the other. The change may be
+// recorded a little before that edge, or some way after it.
 import ./piece { Piece, Wire }
 import ./recording { Recording }
 import ./words { Edge }
@@ -21,30 +21,46 @@ pub fn suggest(recording: Recording, clock: Wire, data_edges: [List<Size>], cycl
 
   // Edges in a pause, such as a select wire's, would only show the level that the clock rests at.
   // So one counts if the clock changed in the cycle up to it, and changes again in the next.
-  var high = List.filled(data_edges.size, 0), low = List.filled(data_edges.size, 0)
-  var behind = Search { wire: clock }, ahead = Search { wire: clock }
+  var votes = List.filled(data_edges.size, Votes {})
+  var behind = Search { wire: clock }, beside = Search { wire: clock }
+  var ahead = Search { wire: clock }
+  skew = longest_skew(cycle)
   for (at, index) in in_order {
-    next = at + 1
-    if behind.level_before_change(recording, next - cycle, next) is none { continue }
-    is_high = ahead.level_before_change(recording, next, next + cycle) else continue
-    if is_high { high[index] += 1 } else { low[index] += 1 }
+    if behind.first_change(recording, at + 1 - cycle, at + 1) is none { continue }
+    next = ahead.first_change(recording, at + 1, at + 1 + cycle) else continue
+    cause = beside.first_change(recording, at - skew, at + 1 + skew)
+    votes[index].add(cause.map(edge => opposite(edge)) else next)
   }
 
-  var lead_of_high = 0
-  for index in 0..data_edges.size {
-    // A wire that changes at both levels isn't following this clock, so it has no say.
-    is_following = max(high[index], low[index]) >= 4 * min(high[index], low[index])
-    if is_following { lead_of_high += high[index] - low[index] }
-  }
+  if votes.sum(wire => wire.lead_of_falling()) > 0 { :falling } else { :rising }
+}
 
-  if lead_of_high > 0 { :falling } else { :rising }
+// How far data can lead the clock. It's well short of a quarter of a cycle, where data that's early
+// for one edge would look like data that's late for the other.
+fn longest_skew(cycle: Size) -> Size { cycle / 6 }
+
+table opposite(edge: Edge) -> Edge {
+  :rising  => :falling
+  :falling => :rising
+}
+
+// How many of a wire's changes call for reading it at each edge.
+type Votes { rising: Int = 0, falling: Int = 0 }
+
+fn Votes.add(edit self, edge: Edge) {
+  if edge == :rising { @rising += 1 } else { @falling += 1 }
+}
+
+// A wire whose votes are split isn't following this clock, so it has no say.
+fn Votes.lead_of_falling(self) -> Int {
+  if max(@rising, @falling) >= 4 * min(@rising, @falling) { @falling - @rising } else { 0 }
 }
 
 // Looks for a wire's changes further and further on, and never searches a sample twice.
 type Search { wire: Wire, piece: Piece = Piece(), searched: Size = 1 }
 
-// Returns whether the wire is high just before its first change in from..to, if it has one.
-fn Search.level_before_change(edit self, recording: Recording, from: Int, to: Int) -> Bool? {
+// Returns which way the wire first changes in from..to, if it does.
+fn Search.first_change(edit self, recording: Recording, from: Int, to: Int) -> Edge? {
   @searched = max(@searched, from)
   while @searched < min(to, recording.size) {
     if @searched >= @piece.end() {
@@ -56,7 +72,8 @@ fn Search.level_before_change(edit self, recording: Recording, from: Int, to: In
     if @piece.stream(@wire) is some(stream)
         and stream.changes(from: @searched - @piece.start).first() is some(at) {
       @searched = @piece.start + at
-      return if @searched < to { stream.is_high(at - 1) } else { none }
+      if @searched >= to { return none }
+      return if stream.is_high(at) { :rising } else { :falling }
     }
 
     @searched = @piece.end()

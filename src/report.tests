@@ -78,6 +78,16 @@ test "a generated cable gets the plain version's report" (seed: u32) {
   expect_plain_report(bytes, any_choices(edit rng), any_piece_size(edit rng))
 }
 
+test "so does one whose clock is recorded late, by any part of a cycle" (seed: u32) {
+  var rng = random.new(seed), bytes = any_cable(edit rng, rng.below([100, 600][rng.below(2)]))
+  delay = 1 + rng.below([3, 24][rng.below(2)])
+  for at in reverse delay..bytes.size / 2 {
+    bytes[2 * at] = (bytes[2 * at] & ~1) | (bytes[2 * (at - delay)] & 1)
+  }
+
+  expect_plain_report(bytes, Choices { clock: 0 }, any_piece_size(edit rng))
+}
+
 test "any bytes get the plain version's report" (bytes: List<u8>, seed: u32) {
   var rng = random.new(seed)
   expect_plain_report(bytes.first_items(40), any_choices(edit rng), any_piece_size(edit rng))
