@@ -706,6 +706,14 @@ test "data that mostly changes a sample before the falling edge is read at the r
   ]
 }
 
+test "a stuck instrument is read where its data is still, and not where it lets go" with scenarios {
+  (resting, cycle, value) = each(("1", "32", "ff"), ("3", "10", "00"))
+  cable = (held(resting, 40) + held(cycle.repeat(8), 8)).repeat(4) + held(resting, 40)
+  expect report_on(cable, "--fold").contains("8 bits at falling edges")
+  expect word_rows(cable, "--fold")
+    == ["    48       {value}  (4 times, last at 552)", "4 whole, 0 incomplete"]
+}
+
 test "any recording gets a report, whatever the options" (
   bytes: List<u8>,
   stretch: u8,
