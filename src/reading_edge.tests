@@ -57,6 +57,10 @@ type Cable {
   words: List<(Size, u64)> = [],  // each one's first edge, and its value
 }
 
+fn Cable.stuck_value(self) -> u64 {
+  if @data_rests_high { 0 } else { 0xff }
+}
+
 fn Cable.send(edit self, sender: Sender, values: [u64], edit rng: Rng) {
   @clock.grow_by(sender.cycle + rng.below(sender.cycle), sender.rests_high)
   var level = @data_rests_high
@@ -81,10 +85,10 @@ fn Cable.hold_data(edit self, level: Bool, sender: Sender, edit rng: Rng) {
   @data.grow_to(@clock.size + skew, level)
 }
 
-fn Cable.expect_read_rightly(self, edit rng: Rng) {
+fn Cable.words_read(self, edit rng: Rng) -> List<(Size, u64)> {
   recorded = recording_of([drawing_of(@clock), drawing_of(@data)], 2 + rng.below(300))
   bus = analysis.of(recorded, Choices { clock: 0, data: [1] }).bus else panic("it has a clock")
-  expect whole_words(bus) == @words
+  whole_words(bus)
 }
 
 test "words are read as they were sent, in any mode, though the data is early or late" (seed: u32) {
@@ -95,5 +99,15 @@ test "words are read as they were sent, in any mode, though the data is early or
     cable.send(sender, values, edit rng)
   }
 
-  cable.expect_read_rightly(edit rng)
+  expect cable.words_read(edit rng) == cable.words
+}
+
+test "so are a stuck instrument's, whose data changes only at the ends of a burst" (seed: u32) {
+  var rng = random.new(seed), cable = Cable { data_rests_high: rng.below(2) == 0 }
+  sender = any_sender(edit rng)
+  for _ in 0..=rng.below(3) {
+    cable.send(sender, List.filled(1 + rng.below(2), cable.stuck_value()), edit rng)
+  }
+
+  expect cable.words_read(edit rng) == cable.words
 }
