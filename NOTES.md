@@ -47,13 +47,14 @@ None.
 - With no clock, the report has no words, but still has the glitches.
 - The edge is chosen by a vote of each data wire's first 1,000 edges, each at the sample where it
   begins. A cycle here is the clock's usual one, and a sixth of it is rounded down.
-  - A data edge within a sixth of a cycle of a change of the clock, before or after it, votes for the
-    opposite edge to that change, or to the first if there are several. Any other votes for the clock's
-    next change.
-  - It has a vote only if the clock changed less than a cycle before it or at the same sample, and
-    changes again within a cycle.
-  - A wire has a say only if at least four fifths of its votes agree. The votes of those wires are
-    added up, and a tie gives the rising edge.
+  - A data edge has a vote if the clock changes at its sample, or up to a cycle later.
+  - If the clock changes within a sixth of a cycle of it, on either side, it votes for the opposite
+    edge to the first such change. Otherwise it votes for the clock's next change.
+  - Its vote is in a burst if the clock changed at its sample, or less than a cycle earlier. A wire has
+    a say if it has such votes, and at least four fifths of them agree. Those wires' votes in bursts
+    are added up.
+  - If no wire has a say, the wires with no votes in bursts are heard in the same way, by their others.
+  - A tie gives the rising edge, and so does having nothing to go by.
 - Brief pulses that follow one another are one glitch. A short run at either end of the recording
   isn't a glitch, since its length is unknown.
 - A glitch on the clock clocks nothing in, and an edge that bounces counts once, where it settles.

@@ -111,14 +111,27 @@ fn votes_for_falling(at: Int, clock: [Bool], cycle: Int) -> Bool {
   clock[at]
 }
 
-fn lead_of_falling(data: Survey, clock: [Bool], cycle: Int) -> Int {
-  running = data.edges.first_items(1000).map(edge => edge.first).filter(at => {
-    changes_in(clock, at + 1 - cycle, at + 1) > 0 and changes_in(clock, at + 1, at + 1 + cycle) > 0
-  })
+// Returns how far the falling edge leads by, or none if the wire has no say.
+fn say_of(data_edges: [Int], clock: [Bool], cycle: Int, is_second_round: Bool) -> Int? {
+  voters = data_edges.filter(at => changes_in(clock, at, at + 1 + cycle) > 0)
+  in_bursts = voters.filter(at => changes_in(clock, at + 1 - cycle, at + 1) > 0)
+  heard = if is_second_round and in_bursts.is_empty() { voters } else { in_bursts }
+  falling = heard.count(at => votes_for_falling(at, clock, cycle))
+  rising = heard.size - falling
+  if heard.size > 0 and 5 * max(falling, rising) >= 4 * heard.size {
+    falling - rising
+  } else {
+    none
+  }
+}
 
-  falling = running.count(at => votes_for_falling(at, clock, cycle))
-  rising = running.size - falling
-  if 5 * max(falling, rising) >= 4 * running.size { falling - rising } else { 0 }
+fn is_read_rising(data_edges: [List<Int>], clock: [Bool], cycle: Int) -> Bool {
+  for is_second_round in [false, true] {
+    leads = data_edges.filter_map(edges => say_of(edges, clock, cycle, is_second_round))
+    if not leads.is_empty() { return leads.sum() <= 0 }
+  }
+
+  true
 }
 
 fn find_frames(levels: [Bool], found: Survey, select: Select, times: [Int]) -> List<Frame> {
@@ -170,8 +183,8 @@ fn find_bus(wires: [List<Bool>], surveys: [Survey], choices: Choices) -> Bus? {
 
   cycle = median(surveys[clock].cycles) else levels.size
   gap: Int = choices.longest_gap else (cycle + cycle / 2)
-  lead = data.sum(wire => lead_of_falling(surveys[wire], levels, cycle))
-  rising = if choices.edge is some(edge) { edge == :rising } else { lead <= 0 }
+  data_edges = data.map(wire => surveys[wire].edges.first_items(1000).map(edge => edge.first))
+  rising = choices.edge.map(edge => edge == :rising) else is_read_rising(data_edges, levels, cycle)
 
   times = surveys[clock].edges.map(edge => edge.last).filter(at => levels[at] == rising)
   if choices.select is some(select) {

@@ -19,20 +19,28 @@ pub fn suggest(recording: Recording, clock: Wire, data_edges: [List<Size>], cycl
 
   in_order.sort_by_int(edge => edge.0)
 
-  // Edges in a pause, such as a select wire's, would only show the level that the clock rests at.
-  // So one counts if the clock changed in the cycle up to it, and changes again in the next.
-  var votes = List.filled(data_edges.size, Votes {})
+  var in_bursts = List.filled(data_edges.size, Votes {})
+  var before_bursts = List.filled(data_edges.size, Votes {})
   var behind = Search { wire: clock }, beside = Search { wire: clock }
   var ahead = Search { wire: clock }
   skew = longest_skew(cycle)
   for (at, index) in in_order {
-    if behind.first_change(recording, at + 1 - cycle, at + 1) is none { continue }
-    next = ahead.first_change(recording, at + 1, at + 1 + cycle) else continue
+    // An edge in a pause would only show the level that the clock rests at.
+    next = ahead.first_change(recording, at, at + 1 + cycle) else continue
     cause = beside.first_change(recording, at - skew, at + 1 + skew)
-    votes[index].add(cause.map(edge => opposite(edge)) else next)
+    vote = cause.map(edge => opposite(edge)) else next
+    is_in_burst = behind.first_change(recording, at + 1 - cycle, at + 1) is not none
+    if is_in_burst { in_bursts[index].add(vote) } else { before_bursts[index].add(vote) }
   }
 
-  if votes.sum(wire => wire.lead_of_falling()) > 0 { :falling } else { :rising }
+  // A wire that changes only before bursts may be a stuck instrument's data. But a select wire does
+  // the same whichever edge is right, so such wires come last.
+  var stuck = List<Votes>()
+  for index, votes in before_bursts {
+    if in_bursts[index].total() == 0 { stuck.push(votes) }
+  }
+
+  winner(in_bursts) else winner(stuck) else :rising
 }
 
 // How far data can lead the clock. It's well short of a quarter of a cycle, where data that's early
@@ -51,9 +59,18 @@ fn Votes.add(edit self, edge: Edge) {
   if edge == :rising { @rising += 1 } else { @falling += 1 }
 }
 
-// A wire whose votes are split isn't following this clock, so it has no say.
-fn Votes.lead_of_falling(self) -> Int {
-  if max(@rising, @falling) >= 4 * min(@rising, @falling) { @falling - @rising } else { 0 }
+fn Votes.total(self) -> Int { @rising + @falling }
+
+// A wire whose votes are split isn't following this clock.
+fn Votes.has_say(self) -> Bool {
+  @total() > 0 and max(@rising, @falling) >= 4 * min(@rising, @falling)
+}
+
+// Returns none if no wire has a say.
+fn winner(wires: [Votes]) -> Edge? {
+  heard = wires.filter(wire => wire.has_say())
+  if heard.is_empty() { return none }
+  if heard.sum(wire => wire.falling - wire.rising) > 0 { :falling } else { :rising }
 }
 
 // Looks for a wire's changes further and further on, and never searches a sample twice.

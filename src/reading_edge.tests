@@ -24,12 +24,32 @@ test "data is read at the edge that it doesn't change after, in each of SPI's fo
 test "a select wire has no say, and nor has a wire that doesn't follow the clock" {
   data = "______________--------------------------"
   select = "-----___________________________--------"
-  unrelated = "________---______------______-----------"
+  unrelated = "________---______------_______----------"
   expect suggested([rests_low, data, select]) == :falling
   expect suggested([rests_low, data, unrelated]) == :falling
 }
 
 test "with nothing to go by, it's the rising edge" { expect suggested([rests_high]) == :rising }
+
+test "a tie gives the rising edge, within a wire or between two" {
+  at_rises = "___________------_______________________"
+  at_falls = "______________------____________________"
+  at_both = "_____------___--------------------------"
+  select = "_____---------------------------________"
+  expect suggested([rests_high, at_rises]) == :falling
+  expect suggested([rests_high, at_rises, at_falls, select]) == :rising
+  expect suggested([rests_high, at_both]) == :rising
+}
+
+test "a stray change doesn't outvote a stuck instrument that lets go at each burst's last edge" {
+  stuck = "_____------------------------___________"
+  stray = "_".repeat(14) + "-".repeat(66)
+  expect suggested([rests_high.repeat(2), stuck.repeat(2), stray]) == :falling
+}
+
+test "data that's let go just after a burst's last bit is read has no say in that" {
+  expect suggested([rests_low, "_________---------------------__________"]) == :falling
+}
 
 // The tests from here on know what an instrument sent, and no rule for choosing an edge.
 
