@@ -714,6 +714,19 @@ test "a stuck instrument is read where its data is still, and not where it lets 
     == ["    48       {value}  (4 times, last at 552)", "4 whole, 0 incomplete"]
 }
 
+test "another instrument's data doesn't choose the selected one's edge" with scenarios {
+  other_words = each(4, 5)
+  other = held("5476".repeat(4 * other_words), 2)
+  cable = held("4", 12) + held("012301230101010123230101012323230", 2) + held("4", 12) + other
+  expect word_rows(cable + held("4", 12), "--select 2") == [
+    "    12  frame 1: 16 bits, to sample 77",
+    "    14       50",
+    "    46       c7",
+    "2 whole, 0 incomplete",
+    "1 frame, {8 * other_words} bits outside",
+  ]
+}
+
 test "any recording gets a report, whatever the options" (
   bytes: List<u8>,
   stretch: u8,
