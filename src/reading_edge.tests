@@ -1,5 +1,6 @@
 import random { Rng }
-import ./analysis { Choices }
+import ./analysis { Bus, Choices }
+import ./frames { Select }
 import ./helpers { drawing_of, drawn, recording_of, whole_words }
 
 const rests_low = "________---___---___---___---___________"
@@ -105,10 +106,14 @@ fn Cable.hold_data(edit self, level: Bool, sender: Sender, edit rng: Rng) {
   @data.grow_to(@clock.size + skew, level)
 }
 
+fn bus_of(wires: [List<Bool>], choices: Choices, edit rng: Rng) -> Bus {
+  drawings = wires.map(levels => drawing_of(levels))
+  recorded = recording_of(drawings.map(drawing => drawing[..]), 2 + rng.below(300))
+  analysis.of(recorded, choices).bus else panic("the clock is named")
+}
+
 fn Cable.words_read(self, edit rng: Rng) -> List<(Size, u64)> {
-  recorded = recording_of([drawing_of(@clock), drawing_of(@data)], 2 + rng.below(300))
-  bus = analysis.of(recorded, Choices { clock: 0, data: [1] }).bus else panic("it has a clock")
-  whole_words(bus)
+  whole_words(bus_of([@clock, @data], Choices { clock: 0, data: [1] }, edit rng))
 }
 
 test "words are read as they were sent, in any mode, though the data is early or late" (seed: u32) {
@@ -130,4 +135,49 @@ test "so are a stuck instrument's, whose data changes only at the ends of a burs
   }
 
   expect cable.words_read(edit rng) == cable.words
+}
+
+const by_select = Choices { clock: 0, data: [1], select: Select { wire: 2 }, glitch_limit: 1 }
+
+test "so are a selected instrument's, whatever another sends outside its frames" (seed: u32) {
+  var rng = random.new(seed), cable = Cable { data_rests_high: rng.below(2) == 0 }
+  var select = List<Bool>(), sent = List<(Size, u64)>()
+  ours = any_sender(edit rng)
+  other = Sender { ..any_sender(edit rng), rests_high: ours.rests_high }
+  is_stuck = rng.below(3) == 0
+  for _ in 0..=rng.below(2) {
+    cable.send(other, List.filled(1 + rng.below(4), u64(0x55)), edit rng)
+    select.grow_to(cable.clock.size, true)
+    value = if is_stuck { cable.stuck_value() } else { u64(1 + rng.below(254)) }
+    cable.send(ours, [value], edit rng)
+    select.grow_to(cable.clock.size, false)
+    sent.extend(cable.words.last_items(1))
+  }
+
+  expect whole_words(bus_of([cable.clock, cable.data, select], by_select, edit rng)) == sent
+}
+
+test "with a select wire, no data change outside the frames alters the edge" (seed: u32) {
+  var rng = random.new(seed), select = List<Bool>(), is_framed = List<Bool>()
+  for turn in rng.below(2)..2 + rng.below(4) {
+    // The select wire may have a spike in the middle of each turn, and bounce at its end.
+    (is_active, size) = (turn % 2 == 1, 12 + rng.below(30))
+    select.grow_by(size, not is_active)
+    is_framed.grow_by(size, is_active)
+    for back in [2, size / 2] {
+      if rng.below(2) == 0 { select[select.size - back] = is_active }
+    }
+  }
+
+  var quiet: List<Bool> = [false], busy: List<Bool> = [false]
+  rarity = 2 + rng.below(6)
+  for at in 1..select.size {
+    changes = rng.below(if is_framed[at] { 12 } else { rarity }) == 0
+    quiet.push(quiet[at - 1] != (changes and is_framed[at]))
+    busy.push(busy[at - 1] != changes)
+  }
+
+  clock = List.filled_by(select.size, at => at % 6 < 3)
+  expect bus_of([clock, busy, select], by_select, edit rng).words.framing.edge
+    == bus_of([clock, quiet, select], by_select, edit rng).words.framing.edge
 }
