@@ -25,6 +25,7 @@ None.
 11. Folding never loses or makes up a word: the rows account for just the words in the totals, in a
     recording of any size.
 12. Without `--fold`, folding changes nothing in a report, and costs no time.
+13. With `--select`, data changes outside the frames never choose the edge, in a recording of any size.
 
 ## Other rules
 - A recording has two bytes for each sample, low byte first, with wire 0 in the lowest bit and no
@@ -55,6 +56,8 @@ None.
     are added up.
   - If no wire has a say, the wires with no votes in bursts are heard in the same way, by their others.
   - A tie gives the rising edge, and so does having nothing to go by.
+  - With `--select`, a wire's first 1,000 edges are found as if it never changed outside the frames. A
+    cycle is then the median time from each such edge of the clock to the next but one, if it has three.
 - Brief pulses that follow one another are one glitch. A short run at either end of the recording
   isn't a glitch, since its length is unknown.
 - A glitch on the clock clocks nothing in, and an edge that bounces counts once, where it settles.
@@ -77,8 +80,8 @@ None.
 - A waveform shows the clock, the select wire, the data wires and every other wire that changes and
   isn't ignored. Of a long incomplete word, it shows the end.
 - `--select-high` needs `--select`, whose wire can't also be given to `--clock`, `--data` or `--ignore`.
-- With `--select`, the guesses still go by the whole recording, and glitches are listed in frames and
-  out. With no clock, the report has its `Select` line, but no frames.
+- With `--select`, the guesses other than the edge go by the whole recording, and glitches are listed
+  in frames and out. With no clock, the report has its `Select` line, but no frames.
 - A frame runs from the sample where the select wire becomes active, or 0 if it starts so, through the
   last before it becomes inactive or the recording ends. A glitch on it makes no edge, and an edge
   that bounces counts where it settles. A bit belongs to the frame that holds its edge's sample.

@@ -1,6 +1,7 @@
 // Works out whatever the user didn't say about a recording.
 import ./clock
 import ./format
+import ./framed_edges
 import ./frames { Frames, Select }
 import ./glitches { Glitches }
 import ./messages { Entry, Messages }
@@ -79,7 +80,8 @@ fn Choices.clock_candidates(self) -> List<Wire> { @bus_wires().filter(wire => no
 
 // What the report needs to know about every wire.
 fn Choices.look_at(self, wire: Wire, glitch_limit: Size) -> Look {
-  Look { wire, glitch_limit, times_cycles: true, locates: not @ignored.has(wire) }
+  select = if @bus_wires().has(wire) { @select } else { none }
+  Look { wire, glitch_limit, times_cycles: true, locates: not @ignored.has(wire), select }
 }
 
 fn Choices.clocking(self, wire: Wire, edge: Edge, glitch_limit: Size) -> Look {
@@ -274,16 +276,19 @@ fn bus_for(
     recording.size
   }
 
-  data_edges = data.map(wire => findings.of(choices.look_at(wire, glitch_limit)).first_edges)
-  edge = choices.edge else reading_edge.suggest(recording, clock_wire, data_edges, cycle)
+  var selected: Frames? = none
+  if choices.select is some(select) and recording.size > 0 {
+    selected = find_frames(recording, select, glitch_limit, edit findings)
+  }
+
+  looks = ([clock_wire] + data).map(wire => choices.look_at(wire, glitch_limit))
+  edge = choices.edge else suggest_edge(recording, findings, looks, selected, cycle)
 
   clocking = choices.clocking(clock_wire, edge, glitch_limit)
   findings.take_looks(recording, [clocking])
   batches = findings.of(clocking).batches
-  var framing = Framing { edge, word_size: choices.word_size, longest_gap }
-  if choices.select is some(select) and recording.size > 0 {
-    framing.frames = find_frames(recording, select, glitch_limit, edit findings)
-  } else if choices.longest_gap is none {
+  var framing = Framing { edge, word_size: choices.word_size, longest_gap, frames: selected }
+  if framing.frames is none and choices.longest_gap is none {
     framing.short_pauses = short_pauses.find(batches, longest_gap, recording.size)
   }
 
@@ -299,6 +304,25 @@ fn bus_for(
     folds: choices.folds,
     messages: framed,
   }
+}
+
+// The looks are at the clock, and then at each data wire.
+fn suggest_edge(
+  recording: Recording,
+  findings: Findings,
+  looks: [Look],
+  selected: Frames?,
+  usual_cycle: Size,
+) -> Edge {
+  all = selected else {
+    data_edges = looks[1..].map(look => findings.of(look).first_edges)
+    return reading_edge.suggest(recording, looks[0].wire, data_edges, usual_cycle)
+  }
+
+  // The clock may run at another speed outside the frames.
+  edges = framed_edges.of(recording, findings, looks, all)
+  cycle = reading_edge.cycle_among(edges[0]) else usual_cycle
+  reading_edge.suggest(recording, looks[0].wire, edges[1..], cycle)
 }
 
 fn find_frames(

@@ -64,6 +64,10 @@ pub fn Cursor.count_begun(edit self, sample: Size) -> Size {
   @starts.find(sample) + Int(@begins_active)
 }
 
+pub fn Cursor.is_in_frame(edit self, sample: Size) -> Bool {
+  @count_begun(sample) > @ends.find(sample)
+}
+
 // Returns the frame that has a sample, or the time between frames that does.
 pub inline fn Cursor.span_at(edit self, sample: Size) -> Span {
   claim result.has(sample)

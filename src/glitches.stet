@@ -1,5 +1,6 @@
 // Keeps where one wire's glitches are.
 import ./stream { Stream }
+import ./timeline { Span }
 import ./transitions { Transition }
 
 // With more than this many in a piece, as on a loose wire, its stream is smaller than their list.
@@ -52,6 +53,11 @@ pub fn Glitches.add_run(
 }
 
 pub fn Glitches.append(edit self, take later: Glitches) { @groups.append(take later.groups) }
+
+// Returns spans that have all of the glitches between them.
+pub fn Glitches.spans(self) -> List<Span> {
+  @groups.map(group => Span { start: group.first, end: group.last + 1 })
+}
 
 // Goes through a wire's glitches in order.
 pub type Cursor { unopened: [Group], opened: List<Transition> = [], at: Size = 0 }

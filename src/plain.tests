@@ -79,6 +79,8 @@ fn Survey.steady(self) -> Int {
 
 fn Survey.is_clock(self) -> Bool { @steady() > 0 and 5 * @steady() >= 2 * (@cycles.size - 1) }
 
+fn Survey.first_edges(self) -> List<Int> { @edges.first_items(1000).map(edge => edge.first) }
+
 fn median(lengths: [Int]) -> Int? { lengths.sorted().get((lengths.size - 1).floor_div(2)) }
 
 fn all_wires() -> List<Int> { List.filled_by(16, wire => wire) }
@@ -149,6 +151,20 @@ fn find_frames(levels: [Bool], found: Survey, select: Select, times: [Int]) -> L
   all
 }
 
+// Returns a wire that changes just where this one does in a frame.
+fn still_outside(frames: [Frame], levels: [Bool]) -> List<Bool> {
+  var kept = List<Bool>(), level = false
+  for frame in frames {
+    kept.grow_to(frame.first, level)
+    for at in frame.first..=frame.last {
+      if changes_in(levels, at, at + 1) > 0 { level = not level }
+      kept.push(level)
+    }
+  }
+
+  kept
+}
+
 fn words_in(frame: Frame, size: Int, choices: Choices) -> List<Word> {
   var burst = List<Int>(), words = List<Word>()
   for index, at in frame.edges {
@@ -172,7 +188,7 @@ fn words_in(frame: Frame, size: Int, choices: Choices) -> List<Word> {
   words
 }
 
-fn find_bus(wires: [List<Bool>], surveys: [Survey], choices: Choices) -> Bus? {
+fn find_bus(wires: [List<Bool>], surveys: [Survey], limit: Int, choices: Choices) -> Bus? {
   clock = try clock_wire(surveys, choices)
   levels = wires[clock]
   data = all_wires().filter(wire => {
@@ -183,8 +199,20 @@ fn find_bus(wires: [List<Bool>], surveys: [Survey], choices: Choices) -> Bus? {
 
   cycle = median(surveys[clock].cycles) else levels.size
   gap: Int = choices.longest_gap else (cycle + cycle / 2)
-  data_edges = data.map(wire => surveys[wire].edges.first_items(1000).map(edge => edge.first))
-  rising = choices.edge.map(edge => edge == :rising) else is_read_rising(data_edges, levels, cycle)
+  var first_edges = surveys.map(it => it.first_edges()), voting_cycle = cycle
+  if choices.select is some(select) {
+    frames = find_frames(wires[select.wire], surveys[select.wire], select, [])
+    for wire in data + [clock] {
+      first_edges[wire] = survey(still_outside(frames, wires[wire]), limit).first_edges()
+    }
+
+    ticks = first_edges[clock]
+    voting_cycle =
+      median(List.filled_by(max(ticks.size - 2, 0), i => ticks[i + 2] - ticks[i])) else cycle
+  }
+
+  rising = choices.edge.map(edge => edge == :rising)
+    else is_read_rising(data.map(wire => first_edges[wire]), levels, voting_cycle)
 
   times = surveys[clock].edges.map(edge => edge.last).filter(at => levels[at] == rising)
   if choices.select is some(select) {
@@ -449,7 +477,7 @@ pub fn report(bytes: [u8], choices: Choices) -> Text {
 
   limit = glitch_limit(wires, choices)
   surveys = wires.map(levels => survey(levels, limit))
-  found = find_bus(wires, surveys, choices)
+  found = find_bus(wires, surveys, limit, choices)
   text.add("\n{summary(wires, surveys)}\n")
   text.add(match found {
     some(bus) => settings(bus, suggested_clock(surveys, choices), choices)

@@ -2,6 +2,7 @@
 //
 // A sender changes its data at one edge, so that it's still at the other. The change may be
 // recorded a little before that edge, or some way after it.
+import ./lengths { Lengths }
 import ./piece { Piece, Wire }
 import ./recording { Recording }
 import ./words { Edge }
@@ -41,6 +42,13 @@ pub fn suggest(recording: Recording, clock: Wire, data_edges: [List<Size>], cycl
   }
 
   winner(in_bursts) else winner(stuck) else :rising
+}
+
+// Returns the median time from each of a clock's edges to the next but one.
+pub fn cycle_among(edges: [Size]) -> Size? {
+  var cycles = Lengths()
+  for index in 2..edges.size { cycles.add(edges[index] - edges[index - 2]) }
+  cycles.median()
 }
 
 // How far data can lead the clock. It's well short of a quarter of a cycle, where data that's early

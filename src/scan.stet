@@ -203,7 +203,8 @@ fn follow(
 
   (from, to) = (bounds[section], bounds[section + 1])
   looks = tracks.map(track => track.look)
-  wanted = piece.set_of(looks.map(look => look.wire))
+  selects = piece.set_of(looks.filter_map(look => look.select?.wire))
+  wanted = piece.set_of(looks.map(look => look.wire)) | selects
   with_falls = piece.set_of(looks.filter(look => look.needs_falls()).map(look => look.wire))
   var loaded = Piece(), found = Edges(), scratch = List<u16>(), done = from
   prove every track in tracks { has_bit(wanted, track.look.wire) }

@@ -2,12 +2,15 @@
 import ./clocked { Batch, Recorder, edges_per_batch }
 import ./cycles { Cycles }
 import ./edges { Edges }
+import ./framed_edges
+import ./frames { Select }
 import ./glitches { Glitches }
 import ./piece { Piece, Wire, Wires, has_wire }
 import ./positions { Positions }
 import ./reading_edge { edges_to_look_at }
 import ./stream { Stream }
 import ./survey { Survey }
+import ./timeline { Span }
 import ./transitions { Transition }
 import ./words { Edge }
 
@@ -20,7 +23,8 @@ pub data Look {
   glitch_limit: Size,
   times_cycles: Bool = false,
   times_pulses: Bool = false,
-  locates: Bool = false,  // its glitches and its first edges
+  locates: Bool = false,   // its glitches and its first edges
+  select: Select? = none,  // to note where it changes while this is active
   clocks: Clocking? = none,
 }
 
@@ -30,11 +34,13 @@ pub fn Look.needs_falls(self) -> Bool { @times_pulses or @clocks?.edge == :falli
 pub fn Look.joined(self, other: Look) -> Look? {
   if @wire != other.wire or @glitch_limit != other.glitch_limit { return none }
   if @clocks is not none and other.clocks is not none and @clocks != other.clocks { return none }
+  if @select is not none and other.select is not none and @select != other.select { return none }
   Look {
     ..self,
     times_cycles: @times_cycles or other.times_cycles,
     times_pulses: @times_pulses or other.times_pulses,
     locates: @locates or other.locates,
+    select: @select else other.select,
     clocks: @clocks else other.clocks,
   }
 }
@@ -43,7 +49,8 @@ pub data Finding {
   look: Look,
   survey: Survey,
   glitches: Frozen<Glitches>,
-  first_edges: List<Size>,  // the samples at which they begin
+  first_edges: List<Size>,     // the samples at which they begin
+  selected_spans: List<Span>,  // these have all its changes while the select wire is active
   batches: List<Frozen<Batch>>,
 }
 
@@ -69,6 +76,7 @@ pub type Track {
   glitches: Glitches = Glitches(),
   first_edges: List<Size> = [],
   edges_wanted: Size,  // in that list
+  selected_spans: List<Span> = [],
   recorder: Recorder,
 }
 
@@ -93,6 +101,11 @@ pub fn Track.add(edit self, piece: Piece, stream: Stream, found: Edges, edit scr
   claim @changes == old @changes + found.changes
 
   @changes += found.changes
+  if @look.select is some(select)
+      and framed_edges.selected_span(piece, stream, select) is some(span) {
+    @selected_spans.push(span)
+  }
+
   @meet(Border.of(found.first else return, piece))
   last = found.last else return
 
@@ -130,6 +143,7 @@ pub fn Track.append(edit self, take later: Track) {
   claim @changes == old @changes + later.changes
 
   @changes += later.changes
+  @selected_spans.extend(later.selected_spans)
   @meet(later.head else later.open else return)
   if later.head is none { return }
 
@@ -163,6 +177,7 @@ pub fn Track.finish(take self) -> Finding {
     survey,
     glitches: Frozen.of(take @glitches),
     first_edges: @first_edges,
+    selected_spans: take @selected_spans,
     batches: (take @recorder).finish(),
   }
 }
