@@ -45,3 +45,8 @@ with open("recording", "wb") as recording:
 
 check(0xFFFE, "--fold")
 check(0xFFFE, "")
+
+# The noise may as well be on the clock or the select wire, as glitches or as edges.
+check(0x0001, "--fold")
+check(0x0002, "--fold --select 1")
+check(0x0002, "--fold --select 1 --glitch 0")
