@@ -8,8 +8,8 @@ const most_listed = 256
 
 type Members = listed(List<Transition>) | crowded(stream: Stream, offset: Size, glitch_limit: Size)
 
-// The glitches that begin at `first` or later, and have ended by `last`.
-type Group { first: Size, last: Size, members: Members }
+// The glitches from `earliest` on that have ended by the sample `last`.
+type Group { earliest: Transition, last: Size, members: Members }
 
 fn Group.list(self) -> List<Transition> {
   match @members {
@@ -17,7 +17,7 @@ fn Group.list(self) -> List<Transition> {
     :crowded(stream, offset, glitch_limit) => {
       transitions.of(stream, glitch_limit)
         .map(transition => transition.shifted(offset))
-        .filter(it => it.is_glitch() and @first <= it.first and it.last <= @last)
+        .filter(it => it.is_glitch() and @earliest.first <= it.first and it.last <= @last)
     }
   }
 }
@@ -27,7 +27,7 @@ pub type Glitches { groups: List<Group> = [] }
 pub fn Glitches.new() -> Glitches { Glitches {} }
 
 pub fn Glitches.add(edit self, glitch: Transition) {
-  @groups.push(Group { first: glitch.first, last: glitch.last, members: :listed([glitch]) })
+  @groups.push(Group { earliest: glitch, last: glitch.last, members: :listed([glitch]) })
 }
 
 // Adds a run of the glitches in a stream, which begins at the sample `offset`.
@@ -46,7 +46,7 @@ pub fn Glitches.add_run(
   }
 
   @groups.push(Group {
-    first: offset + run[0].first,
+    earliest: run[0].shifted(offset),
     last: offset + run[run.size - 1].last,
     members,
   })
@@ -56,25 +56,25 @@ pub fn Glitches.append(edit self, take later: Glitches) { @groups.append(take la
 
 // Returns spans that have all of the glitches between them.
 pub fn Glitches.spans(self) -> List<Span> {
-  @groups.map(group => Span { start: group.first, end: group.last + 1 })
+  @groups.map(group => Span { start: group.earliest.first, end: group.last + 1 })
 }
 
-// Goes through a wire's glitches in order.
+// Goes through a wire's glitches in order. Every batch of words makes one, however far off the next
+// glitch is, so a group isn't listed until its first glitch has been passed.
 pub type Cursor { unopened: [Group], opened: List<Transition> = [], at: Size = 0 }
 
 // Begins at the first glitch that hasn't ended before `from`.
 pub fn Glitches.cursor(self, from: Size = 0) -> Cursor {
   var cursor = Cursor { unopened: @groups[@groups.partition_point(group => group.last < from)..] }
-  cursor.open_next()
   cursor.skip_to(from)
   cursor
 }
 
-pub fn Cursor.upcoming(self) -> Transition? { @opened.get(@at) }
+pub fn Cursor.upcoming(self) -> Transition? { @opened.get(@at) else @unopened.first()?.earliest }
 
 pub fn Cursor.advance(edit self) {
-  @at += 1
   if @at >= @opened.size { @open_next() }
+  @at += 1
 }
 
 pub fn Cursor.skip_to(edit self, from: Size) {

@@ -121,7 +121,11 @@ pub fn Track.add(edit self, piece: Piece, stream: Stream, found: Edges, edit scr
   if @first_edges.size < @edges_wanted { @add_first_edges(stream, piece.start, last) }
 
   if @look.clocks is some(clocking) {
-    @recorder.add_all(piece, if clocking.edge == :rising { found.rises() } else { found.falls() })
+    // What's added at once goes in one batch, and a noisy piece has edges enough for many.
+    all = if clocking.edge == :rising { found.rises() } else { found.falls() }
+    for from in 0..all.size() by clocking.batch_size {
+      @recorder.add_all(piece, all.slice(from, min(from + clocking.batch_size, all.size())))
+    }
   }
 
   @open = Border.of(last, piece)
