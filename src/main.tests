@@ -727,6 +727,34 @@ test "another instrument's data doesn't choose the selected one's edge" with sce
   ]
 }
 
+// This sends 50 c7 four times, with the clock on wire 0 and the select wire on wire 2.
+fn four_messages() -> List<u8> {
+  (held("4", 40) + held("01230123010101012323010101232323", 2)).repeat(4) + held("4", 40)
+}
+
+test "a select wire that's named as the clock isn't called suggested" with scenarios {
+  report = report_on(four_messages(), "--clock 2 --ignore 1 --edge rising --bits 4 --data 3")
+  expect report.contains("""
+    Clock:   wire 2 (though wire 0 looks more like one)
+    Data:    wire 3
+    Word:    4 bits at rising edges, highest first, shown in hex
+    Pause:   more than 156 samples between those edges
+    Glitch:  a pulse of up to 10 samples
+    Wire 0's glitches are steady. If it's the clock, add --glitch 0
+    """)
+}
+
+test "the report says if the only wires like a clock have other roles" with scenarios {
+  expect report_on(four_messages(), each("--select 2 --data 0", "-i 0 -i 2")).contains(
+    "\nClock:   no wire that's left looks like one. To read words, name it with --clock\n"
+  )
+}
+
+test "the second of two identical clocks gets no remark" with scenarios {
+  cable = held("0", 12) + held("092;092;090909092;2;0909092;2;2;", 2) + held("0", 12)
+  expect report_on(cable, "--clock 3 --data 1").contains("\nClock:   wire 3\n")
+}
+
 test "any recording gets a report, whatever the options" (
   bytes: List<u8>,
   stretch: u8,
