@@ -136,6 +136,38 @@ test "so does one with more empty frames and incomplete words than are kept in l
   expect_plain_report(bytes_of([clock, select]), Choices { select: Select { wire: 1 } }, 2000)
 }
 
+fn clock_line(loaded: Recording, choices: Choices) -> Text {
+  clock_setting(analysis.of(loaded, choices))
+}
+
+// This compares runs with one another, and knows no rule for choosing a clock.
+test "the Clock line backs only the wire that's chosen without --clock" (seed: u32) {
+  var rng = random.new(seed), bytes = any_cable(edit rng, 400)
+
+  // Wire 1 is a clock of another speed, and wire 2 is a copy of wire 0.
+  half_cycle = 1 + rng.below(40)
+  for at in 0..bytes.size / 2 {
+    others = (u8(at / half_cycle % 2) << 1) | ((bytes[2 * at] & 1) << 2)
+    bytes[2 * at] = (bytes[2 * at] & ~0b110) | others
+  }
+
+  loaded = recording.of(bytes)
+  choices = Choices { ..any_choices(edit rng), clock: none, data: [] }
+  chosen = analysis.of(loaded, choices).bus?.clock
+  for named in 0..3 {
+    line = clock_line(loaded, Choices { ..choices, clock: named })
+    expect line.contains("(suggested)") == (chosen == named)
+    for other in 0..16 {
+      is_twin = named == 2 and other == 0
+      if line.contains("wire {other} looks more") { expect chosen == other and not is_twin }
+    }
+  }
+
+  // A wire that's given another role still looks like a clock.
+  all_ignored = Choices { ..choices, ignored: List.filled_by(16, wire => Wire(wire)) }
+  expect clock_line(loaded, all_ignored).contains("that's left") or chosen is none
+}
+
 fn is_time_and_value(line: Str) -> Bool {
   line.words().count() == 2 and line.words().all(cell => cell.parse_digits(16) is not none)
 }
