@@ -26,6 +26,7 @@ None.
     recording of any size.
 12. Without `--fold`, folding changes nothing in a report, and costs no time.
 13. With `--select`, data changes outside the frames never choose the edge, in a recording of any size.
+14. The `Clock` line calls a wire suggested only if it would be the clock without `--clock`.
 
 ## Other rules
 - A recording has two bytes for each sample, low byte first, with wire 0 in the lowest bit and no
@@ -44,6 +45,13 @@ None.
   A wire looks like a clock if at least two fifths of its cycles are steady, and at least one is.
 - Of the wires that look like a clock, the one with the most steady cycles is suggested, or the
   lowest in a tie. A wire given to `--data` or `--ignore` is never suggested.
+- `(suggested)` is for the wire that the same command would choose without `--clock`. That wire "looks
+  more like one" than a named clock if, at the glitch limit of that run, it has more steady cycles or
+  the named one doesn't look like a clock. Failing both, a named clock "doesn't look like one" if
+  that's so in the report's own table, and otherwise gets no remark.
+- With no clock, the line says `no wire that's left looks like one` if a wire that was given to
+  `--select`, `--data` or `--ignore` looks like a clock in the table.
+- A run takes about as long wherever in the recording its noise lies.
 - The report's `Pause` line mentions the gaps before and after only if they showed a pause.
 - With no clock, the report has no words, but still has the glitches.
 - The edge is chosen by a vote of each data wire's first 1,000 edges, each at the sample where it

@@ -39,8 +39,10 @@ pub data Analysis {
   glitch_limit: Size,
   surveys: List<Survey>,
   glitches: List<Frozen<Glitches>>,  // each wire's, unless it's ignored
-  watched: List<Wire>,               // the wires that aren't ignored
-  suggested_clock: Wire?,
+  watched: List<Wire>,  // the wires that aren't ignored
+  suggested_clock: Wire?,  // the wire that would be the clock if the user had named none
+  suggestion_limit: Size,  // the glitch limit that there would be then
+  likelier_clock: Wire?,  // the suggested one, if it looks more like a clock than the user's
   hidden_clocks: List<Wire>,
   select: Select?,
   bus: Bus?,  // none if there's no clock
@@ -93,6 +95,10 @@ fn at_first(wire: Wire) -> Look { Look { wire, glitch_limit: 1 } }
 fn at_pulses(wire: Wire) -> Look { Look { ..at_first(wire), times_pulses: true } }
 fn at_every_change(wire: Wire) -> Look { Look { wire, glitch_limit: 0 } }
 
+fn at_each_wire(glitch_limit: Size) -> List<Look> {
+  List.filled_by(wire_count, wire => Look { wire, glitch_limit })
+}
+
 fn at_select(select: Select, edge: Edge, glitch_limit: Size) -> Look {
   clocks = Clocking { edge, wires: 0, batch_size: select_edges_per_batch }
   Look { wire: select.wire, glitch_limit, clocks }
@@ -129,7 +135,7 @@ pub fn of(recording: Recording, choices: Choices) -> Analysis {
   if recording.miniature() is some(miniature) {
     var rehearsed = Findings()
     guess = work_out(miniature, choices, edit rehearsed)
-    findings.take_looks(recording, likely_looks(guess, choices))
+    findings.take_looks(recording, likely_looks(guess, rehearsed, choices))
   }
 
   work_out(recording, choices, edit findings)
@@ -141,7 +147,7 @@ spec fn are_counted(surveys: [Survey], contents: [u8], size: Size) -> Bool {
   }
 }
 
-fn likely_looks(guess: Analysis, choices: Choices) -> List<Look> {
+fn likely_looks(guess: Analysis, rehearsed: Findings, choices: Choices) -> List<Look> {
   var looks = List.filled_by(wire_count, wire => choices.look_at(wire, guess.glitch_limit))
   if guess.bus is some(bus) {
     looks.push(choices.clocking(bus.clock, bus.words.framing.edge, guess.glitch_limit))
@@ -149,6 +155,11 @@ fn likely_looks(guess: Analysis, choices: Choices) -> List<Look> {
     if choices.select is some(select) {
       for edge in Edge.all { looks.push(at_select(select, edge, guess.glitch_limit)) }
     }
+  }
+
+  if choices.clock is not none and choices.glitch_limit is none {
+    looks.extend(rivals_for_clock(choices, rehearsed).map(wire => at_pulses(wire)))
+    looks.extend(at_each_wire(guess.suggestion_limit))
   }
 
   // The miniature shows little of a quiet wire, and another look at one costs little.
@@ -169,7 +180,15 @@ fn work_out(recording: Recording, choices: Choices, edit findings: Findings) -> 
     }
   }
 
-  claim if succeeds and result.suggested_clock is some(wire) { result.surveys[wire].changes > 0 }
+  claim every contents: List<u8> {
+    if succeeds
+        and recording.holds(contents)
+        and (old findings).are_counted(contents, recording.size)
+        and result.suggested_clock is some(wire) {
+      format.changes_before(contents, wire, recording.size) > 0
+    }
+  }
+
   claim if succeeds {
     result.bus?.clock == (choices.clock else result.suggested_clock)
   }
@@ -180,8 +199,16 @@ fn work_out(recording: Recording, choices: Choices, edit findings: Findings) -> 
   surveys = looks.map(look => findings.of(look).survey)
   glitches = looks.map(look => findings.of(look).glitches)
 
+  // A named clock sets the glitch limit, which could hide a better one.
+  unaided = Choices { ..choices, clock: none }
+  suggestion_limit =
+    choices.glitch_limit else suggest_glitch_limit(recording, unaided, edit findings)
+  findings.take_looks(recording, at_each_wire(suggestion_limit))
+  compared = at_each_wire(suggestion_limit).map(look => findings.of(look).survey)
+  suggested_clock = clock.suggest(compared, choices.clock_candidates())
+  likelier_clock = clock.likelier(compared, suggested_clock, choices.clock)
+
   watched = choices.watched()
-  suggested_clock = clock.suggest(surveys, choices.clock_candidates())
   clock_wire = choices.clock else suggested_clock
   bus = clock_wire.map(
     wire => bus_for(recording, choices, surveys, wire, glitch_limit, edit findings)
@@ -193,6 +220,8 @@ fn work_out(recording: Recording, choices: Choices, edit findings: Findings) -> 
     glitches,
     watched,
     suggested_clock,
+    suggestion_limit,
+    likelier_clock,
     hidden_clocks,
     select: choices.select,
     bus,
@@ -220,20 +249,28 @@ fn suggest_glitch_limit(recording: Recording, choices: Choices, edit findings: F
   max(pulse / 4, 1)
 }
 
-// Suggests a clock at the first look. A cycle takes two changes, so if the busiest wire is a clock,
-// most others have too few changes to beat it, and needn't be measured.
+// Suggests a clock at the first look.
 fn first_suggestion(recording: Recording, choices: Choices, edit findings: Findings) -> Wire? {
-  candidates = choices.clock_candidates()
-  busiest = try candidates.max_by(wire => findings.changes_on(wire))
-  findings.take_looks(recording, [at_first(busiest)])
-  leader = findings.of(at_first(busiest)).survey
-  to_beat = if clock.looks_like_clock(leader) { leader.steady_cycles } else { 0 }
-
-  rivals = candidates.filter(wire => wire == busiest or findings.changes_on(wire) > 2 * to_beat)
+  findings.take_looks(recording, [at_first(try busiest_candidate(choices, findings))])
+  rivals = rivals_for_clock(choices, findings)
   findings.take_looks(recording, rivals.map(wire => at_first(wire)))
   var surveys = List.filled(wire_count, Survey { changes: 0 })
   for wire in rivals { surveys[wire] = findings.of(at_first(wire)).survey }
   clock.suggest(surveys, rivals)
+}
+
+fn busiest_candidate(choices: Choices, findings: Findings) -> Wire? {
+  choices.clock_candidates().max_by(wire => findings.changes_on(wire))
+}
+
+// A cycle takes two changes, so if the busiest wire is a clock, most others have too few changes to
+// beat it, and needn't be measured.
+fn rivals_for_clock(choices: Choices, findings: Findings) -> List<Wire> {
+  busiest = busiest_candidate(choices, findings) else return []
+  leader = findings.of(at_first(busiest)).survey
+  to_beat = if clock.looks_like_clock(leader) { leader.steady_cycles } else { 0 }
+  choices.clock_candidates()
+    .filter(wire => wire == busiest or findings.changes_on(wire) > 2 * to_beat)
 }
 
 // Finds the wires that are mostly glitches, and would look like a clock if those were taken for

@@ -30,3 +30,11 @@ pub fn suggest(surveys: [Survey], candidates: [Wire]) -> Wire? {
     .filter(wire => looks_like_clock(surveys[wire]))
     .max_by(wire => surveys[wire].steady_cycles)
 }
+
+// Returns the suggested wire if it looks more like a clock than the named one, and didn't just win
+// a tie.
+pub fn likelier(surveys: [Survey], suggested: Wire?, named: Wire?) -> Wire? {
+  (best, other) = (surveys[try suggested], surveys[try named])
+  is_as_good = looks_like_clock(other) and other.steady_cycles >= best.steady_cycles
+  if is_as_good { none } else { suggested }
+}

@@ -77,7 +77,7 @@ test "the report says how the clock was chosen" with scenarios {
     expect run_command("in").stdout.contains("   1        7         0      4    100%\n")
     expect run_command("in").stdout.contains("wire 1 (suggested)")
     expect run_command("in --clock 0").stdout.contains("wire 0 (though wire 1 looks more like one)")
-    expect run_command("in --ignore 1").stdout.contains("no wire looks like one")
+    expect run_command("in --ignore 1").stdout.contains("no wire that's left looks like one")
     expect run_command("in --ignore 1 --clock 0").stdout.contains("it doesn't look like one")
   })
 }
@@ -109,9 +109,10 @@ test "the select wire has no other role, and --select-high needs one" with scena
 }
 
 test "the select wire is never the clock, and is named even if there's none" with scenarios {
-  with_recording(bytes_of([each("__--", "_-").repeat(17)]), () => {
+  (cycle, no_wire) = each(("__--", "no wire that's left"), ("_-", "no wire"))
+  with_recording(bytes_of([cycle.repeat(17)]), () => {
     expect run_command("in -s 0 --select-high").stdout.contains("""
-      Clock:   no wire looks like one. To read words, name it with --clock
+      Clock:   {no_wire} looks like one. To read words, name it with --clock
       Select:  wire 0, active high
       Glitch:  a pulse of up to 1 sample
 
@@ -753,6 +754,14 @@ test "the report says if the only wires like a clock have other roles" with scen
 test "the second of two identical clocks gets no remark" with scenarios {
   cable = held("0", 12) + held("092;092;090909092;2;0909092;2;2;", 2) + held("0", 12)
   expect report_on(cable, "--clock 3 --data 1").contains("\nClock:   wire 3\n")
+}
+
+test "nor does a clock that's steady only at the glitch limit that naming it gives" with scenarios {
+  clean = "_".repeat(24) + "-".repeat(24)
+  spiked = "_".repeat(8) + "--" + clean[10..]
+  cable = bytes_of([(clean + clean + spiked).repeat(6) + clean + clean])
+  expect report_on(cable, "").contains("\nClock:   no wire looks like one.")
+  expect report_on(cable, "--clock 0").contains("\nClock:   wire 0\n")
 }
 
 test "any recording gets a report, whatever the options" (

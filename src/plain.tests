@@ -277,13 +277,22 @@ fn select_line(choices: Choices) -> Text {
   "Select:  wire {select.wire}, active {if select.active == :high { "high" } else { "low" }}\n"
 }
 
-fn settings(bus: Bus, suggested: Int?, choices: Choices) -> Text {
-  remark = match suggested {
-    some(wire) if wire == bus.clock => "suggested"
-    some(wire) => "though wire {wire} looks more like one"
-    none => "though it doesn't look like one"
+fn clock_remark(clock: Int, wires: [List<Bool>], surveys: [Survey], choices: Choices) -> Text {
+  if choices.clock is none { return " (suggested)" }
+  unnamed = Choices { ..choices, clock: none }
+  limit = glitch_limit(wires, unnamed)
+  seen = wires.map(levels => survey(levels, limit))
+  if clock_wire(seen, unnamed) is some(wire) {
+    if wire == clock { return " (suggested)" }
+    if not seen[clock].is_clock() or seen[wire].steady() > seen[clock].steady() {
+      return " (though wire {wire} looks more like one)"
+    }
   }
 
+  if surveys[clock].is_clock() { "" } else { " (though it doesn't look like one)" }
+}
+
+fn settings(bus: Bus, remark: Str, choices: Choices) -> Text {
   edge = if bus.rising { "rising" } else { "falling" }
   first = if choices.order == :msb_first { "highest" } else { "lowest" }
   pause = if choices.select is not none and choices.longest_gap is none {
@@ -292,7 +301,7 @@ fn settings(bus: Bus, suggested: Int?, choices: Choices) -> Text {
     "more than {samples(bus.gap)} between those edges"
   }
 
-  "Clock:   wire {bus.clock} ({remark})\n"
+  "Clock:   wire {bus.clock}{remark}\n"
     + select_line(choices)
     + "Data:    {if bus.data.is_empty() { "no other wire changes" } else { wire_list(bus.data) }}\n"
     + "Word:    {choices.word_size.with_noun("bit", "bits")} at {edge} edges, {first} first, "
@@ -479,9 +488,10 @@ pub fn report(bytes: [u8], choices: Choices) -> Text {
   surveys = wires.map(levels => survey(levels, limit))
   found = find_bus(wires, surveys, limit, choices)
   text.add("\n{summary(wires, surveys)}\n")
+  no_wire = if surveys.any(it => it.is_clock()) { "no wire that's left" } else { "no wire" }
   text.add(match found {
-    some(bus) => settings(bus, suggested_clock(surveys, choices), choices)
-    none => "Clock:   no wire looks like one. To read words, name it with --clock\n"
+    some(bus) => settings(bus, clock_remark(bus.clock, wires, surveys, choices), choices)
+    none => "Clock:   {no_wire} looks like one. To read words, name it with --clock\n"
       + select_line(choices)
   })
 

@@ -1,6 +1,7 @@
 // Puts what was found in a recording into words.
 import unicode
 import ./analysis { Analysis, Bus }
+import ./clock { looks_like_clock }
 import ./faults { Kept }
 import ./piece { Wire, Wires, has_wire }
 import ./fault_list
@@ -81,12 +82,24 @@ fn settings(analysis: Analysis) -> Text {
 }
 
 fn clock_setting(analysis: Analysis) -> Text {
-  wire =
-    analysis.bus?.clock else return "no wire looks like one. To read words, name it with --clock"
-  match analysis.suggested_clock {
-    some(suggested) if suggested == wire => "wire {wire} (suggested)"
-    some(suggested) => "wire {wire} (though wire {suggested} looks more like one)"
-    none => "wire {wire} (though it doesn't look like one)"
+  wire = analysis.bus?.clock else {
+    left = if analysis.surveys.any(survey => looks_like_clock(survey)) {
+      " that's left"
+    } else {
+      ""
+    }
+
+    return "no wire{left} looks like one. To read words, name it with --clock"
+  }
+
+  if analysis.suggested_clock == wire {
+    "wire {wire} (suggested)"
+  } else if analysis.likelier_clock is some(likelier) {
+    "wire {wire} (though wire {likelier} looks more like one)"
+  } else if not looks_like_clock(analysis.surveys[wire]) {
+    "wire {wire} (though it doesn't look like one)"
+  } else {
+    "wire {wire}"
   }
 }
 
