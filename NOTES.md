@@ -57,8 +57,9 @@ None.
 - The edge is chosen by a vote of each data wire's first 1,000 edges, each at the sample where it
   begins. A cycle here is the clock's usual one, and a sixth of it is rounded down.
   - A data edge has a vote if the clock changes at its sample, or up to a cycle later.
-  - If the clock changes within a sixth of a cycle of it, on either side, it votes for the opposite
-    edge to the first such change. Otherwise it votes for the clock's next change.
+  - It votes for the falling edge if the clock is high at that sample, and for the rising edge if it's
+    low. But it's taken to be early, and votes the other way, if the clock changes up to a sixth of a
+    cycle later, and didn't change at that sample or up to a sixth of a cycle earlier.
   - Its vote is in a burst if the clock changed at its sample, or less than a cycle earlier. A wire has
     a say if it has such votes, and at least four fifths of them agree. Those wires' votes in bursts
     are added up.

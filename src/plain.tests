@@ -106,11 +106,9 @@ fn glitch_limit(wires: [List<Bool>], choices: Choices) -> Int {
 }
 
 fn votes_for_falling(at: Int, clock: [Bool], cycle: Int) -> Bool {
-  for near in at - cycle / 6..=at + cycle / 6 {
-    if changes_in(clock, near, near + 1) > 0 { return clock[near] }
-  }
-
-  clock[at]
+  is_early = changes_in(clock, at + 1, at + 1 + cycle / 6) > 0
+    and changes_in(clock, at - cycle / 6, at + 1) == 0
+  clock[at] != is_early
 }
 
 // Returns how far the falling edge leads by, or none if the wire has no say.

@@ -22,14 +22,15 @@ pub fn suggest(recording: Recording, clock: Wire, data_edges: [List<Size>], cycl
 
   var in_bursts = List.filled(data_edges.size, Votes {})
   var before_bursts = List.filled(data_edges.size, Votes {})
-  var behind = Search { wire: clock }, beside = Search { wire: clock }
+  var behind = Search { wire: clock }, just_behind = Search { wire: clock }
   var ahead = Search { wire: clock }
   skew = longest_skew(cycle)
   for (at, index) in in_order {
     // An edge in a pause would only show the level that the clock rests at.
     next = ahead.first_change(recording, at, at + 1 + cycle) else continue
-    cause = beside.first_change(recording, at - skew, at + 1 + skew)
-    vote = cause.map(edge => opposite(edge)) else next
+    is_at_next = next.at == at
+      or (next.at - at <= skew and just_behind.first_change(recording, at - skew, at) is none)
+    vote = if is_at_next { opposite(next.edge) } else { next.edge }
     is_in_burst = behind.first_change(recording, at + 1 - cycle, at + 1) is not none
     if is_in_burst { in_bursts[index].add(vote) } else { before_bursts[index].add(vote) }
   }
@@ -84,8 +85,10 @@ fn winner(wires: [Votes]) -> Edge? {
 // Looks for a wire's changes further and further on, and never searches a sample twice.
 type Search { wire: Wire, piece: Piece = Piece(), searched: Size = 1 }
 
-// Returns which way the wire first changes in from..to, if it does.
-fn Search.first_change(edit self, recording: Recording, from: Int, to: Int) -> Edge? {
+type Change { at: Size, edge: Edge }
+
+// Returns the wire's first change in from..to, if it has one.
+fn Search.first_change(edit self, recording: Recording, from: Int, to: Int) -> Change? {
   @searched = max(@searched, from)
   while @searched < min(to, recording.size) {
     if @searched >= @piece.end() {
@@ -98,7 +101,7 @@ fn Search.first_change(edit self, recording: Recording, from: Int, to: Int) -> E
         and stream.changes(from: @searched - @piece.start).first() is some(at) {
       @searched = @piece.start + at
       if @searched >= to { return none }
-      return if stream.is_high(at) { :rising } else { :falling }
+      return Change { at: @searched, edge: if stream.is_high(at) { :rising } else { :falling } }
     }
 
     @searched = @piece.end()

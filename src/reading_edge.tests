@@ -32,6 +32,13 @@ test "a select wire has no say, and nor has a wire that doesn't follow the clock
 
 test "with nothing to go by, it's the rising edge" { expect suggested([rests_high]) == :rising }
 
+test "data that changes as a narrow clock pulse ends isn't taken to change as it begins" {
+  clock = "______________--".repeat(3) + "___"
+  data = "_".repeat(each(16, 17)) + "-".repeat(16)
+  edges = drawn(data.pad_end(clock.size, '_')).changes().list()
+  expect suggest(recording_of([clock]), 0, [edges], cycle: 16) == :rising
+}
+
 test "a tie gives the rising edge, within a wire or between two" {
   at_rises = "___________------_______________________"
   at_falls = "______________------____________________"
