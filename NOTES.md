@@ -60,10 +60,9 @@ None.
   - It votes for the falling edge if the clock is high at that sample, and for the rising edge if it's
     low. But it's taken to be early, and votes the other way, if the clock changes up to a sixth of a
     cycle later, and didn't change at that sample or up to a sixth of a cycle earlier.
-  - Its vote is in a burst if the clock changed at its sample, or less than a cycle earlier. A wire has
-    a say if it has such votes, and at least four fifths of them agree. Those wires' votes in bursts
-    are added up.
-  - If no wire has a say, the wires with no votes in bursts are heard in the same way, by their others.
+  - Its vote is in a burst if the clock changed at its sample, or less than a cycle earlier. If any
+    wire has a vote in a burst, only such votes count.
+  - A wire's votes are added to the totals only if at least four fifths of them agree.
   - A tie gives the rising edge, and so does having nothing to go by.
   - With `--select`, a wire's first 1,000 edges are found as if it never changed outside the frames. A
     cycle is then the median time from each such edge of the clock to the next but one, if it has three.

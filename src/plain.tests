@@ -111,27 +111,17 @@ fn votes_for_falling(at: Int, clock: [Bool], cycle: Int) -> Bool {
   clock[at] != is_early
 }
 
-// Returns how far the falling edge leads by, or none if the wire has no say.
-fn say_of(data_edges: [Int], clock: [Bool], cycle: Int, is_second_round: Bool) -> Int? {
-  voters = data_edges.filter(at => changes_in(clock, at, at + 1 + cycle) > 0)
-  in_bursts = voters.filter(at => changes_in(clock, at + 1 - cycle, at + 1) > 0)
-  heard = if is_second_round and in_bursts.is_empty() { voters } else { in_bursts }
-  falling = heard.count(at => votes_for_falling(at, clock, cycle))
-  rising = heard.size - falling
-  if heard.size > 0 and 5 * max(falling, rising) >= 4 * heard.size {
-    falling - rising
-  } else {
-    none
-  }
+fn lead_of_falling(voters: [Int], clock: [Bool], cycle: Int) -> Int {
+  falling = voters.count(at => votes_for_falling(at, clock, cycle))
+  rising = voters.size - falling
+  if 5 * max(falling, rising) >= 4 * voters.size { falling - rising } else { 0 }
 }
 
 fn is_read_rising(data_edges: [List<Int>], clock: [Bool], cycle: Int) -> Bool {
-  for is_second_round in [false, true] {
-    leads = data_edges.filter_map(edges => say_of(edges, clock, cycle, is_second_round))
-    if not leads.is_empty() { return leads.sum() <= 0 }
-  }
-
-  true
+  voters = data_edges.map(wire => wire.filter(at => changes_in(clock, at, at + 1 + cycle) > 0))
+  in_bursts = voters.map(wire => wire.filter(at => changes_in(clock, at + 1 - cycle, at + 1) > 0))
+  heard = if in_bursts.all(wire => wire.is_empty()) { voters } else { in_bursts }
+  heard.sum(wire => lead_of_falling(wire, clock, cycle)) <= 0
 }
 
 fn find_frames(levels: [Bool], found: Survey, select: Select, times: [Int]) -> List<Frame> {

@@ -28,6 +28,8 @@ pub fn suggest(recording: Recording, clock: Wire, data_edges: [List<Size>], cycl
   for (at, index) in in_order {
     // An edge in a pause would only show the level that the clock rests at.
     next = ahead.first_change(recording, at, at + 1 + cycle) else continue
+
+    // Data that changes along with that edge of the clock is read at the other.
     is_at_next = next.at == at
       or (next.at - at <= skew and just_behind.first_change(recording, at - skew, at) is none)
     vote = if is_at_next { opposite(next.edge) } else { next.edge }
@@ -35,14 +37,10 @@ pub fn suggest(recording: Recording, clock: Wire, data_edges: [List<Size>], cycl
     if is_in_burst { in_bursts[index].add(vote) } else { before_bursts[index].add(vote) }
   }
 
-  // A wire that changes only before bursts may be a stuck instrument's data. But a select wire does
-  // the same whichever edge is right, so such wires come last.
-  var stuck = List<Votes>()
-  for index, votes in before_bursts {
-    if in_bursts[index].total() == 0 { stuck.push(votes) }
-  }
-
-  winner(in_bursts) else winner(stuck) else :rising
+  // A stuck instrument's data may change only before bursts. But a select wire does that whichever
+  // edge is right, so those votes are a last resort.
+  votes = if in_bursts.any(wire => wire != Votes {}) { in_bursts } else { before_bursts }
+  if votes.sum(wire => wire.lead_of_falling()) > 0 { :falling } else { :rising }
 }
 
 // Returns the median time from each of a clock's edges to the next but one.
@@ -68,18 +66,9 @@ fn Votes.add(edit self, edge: Edge) {
   if edge == :rising { @rising += 1 } else { @falling += 1 }
 }
 
-fn Votes.total(self) -> Int { @rising + @falling }
-
-// A wire whose votes are split isn't following this clock.
-fn Votes.has_say(self) -> Bool {
-  @total() > 0 and max(@rising, @falling) >= 4 * min(@rising, @falling)
-}
-
-// Returns none if no wire has a say.
-fn winner(wires: [Votes]) -> Edge? {
-  heard = wires.filter(wire => wire.has_say())
-  if heard.is_empty() { return none }
-  if heard.sum(wire => wire.falling - wire.rising) > 0 { :falling } else { :rising }
+// A wire whose votes are split isn't following this clock, so it has no say.
+fn Votes.lead_of_falling(self) -> Int {
+  if max(@rising, @falling) >= 4 * min(@rising, @falling) { @falling - @rising } else { 0 }
 }
 
 // Looks for a wire's changes further and further on, and never searches a sample twice.

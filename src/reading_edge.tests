@@ -47,6 +47,7 @@ test "a tie gives the rising edge, within a wire or between two" {
   expect suggested([rests_high, at_rises]) == :falling
   expect suggested([rests_high, at_rises, at_falls, select]) == :rising
   expect suggested([rests_high, at_both]) == :rising
+  expect suggested([rests_high, at_both, select]) == :rising
 }
 
 test "a stray change doesn't outvote a stuck instrument that lets go at each burst's last edge" {
