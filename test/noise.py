@@ -7,6 +7,7 @@ time, tries the places by turns, and keeps each one's best run.
 import os
 import random
 import subprocess
+import sys
 
 CLOCK, STRETCHES = b"\0\0\0\0\1\0\1\0" * 131_070, 500
 NOISE_SAMPLES = 60_000
@@ -46,7 +47,9 @@ with open("recording", "wb") as recording:
 check(0xFFFE, "--fold")
 check(0xFFFE, "")
 
-# The noise may as well be on the clock or the select wire, as glitches or as edges.
-check(0x0001, "--fold")
-check(0x0002, "--fold --select 1")
-check(0x0002, "--fold --select 1 --glitch 0")
+# The noise may as well be on the clock or the select wire, as glitches or as edges. A build for
+# tests scans too slowly for one wire's cost to show, so slow/noise.sh runs these.
+if "--every-role" in sys.argv:
+    check(0x0001, "--fold")
+    check(0x0002, "--fold --select 1")
+    check(0x0002, "--fold --select 1 --glitch 0")
