@@ -92,8 +92,9 @@ The table of words is then:
 
 A frame lasts while the wire is active, and words are counted from its start. So a short message
 doesn't spoil the next, and a stall cuts no word unless it's longer than a `--pause` that you give.
-Bits outside the frames, such as another instrument's on the same clock, are only counted. A frame
-with no bits is a fault, unless it touches either end of the recording.
+Bits outside the frames, such as another instrument's on the same clock, are only counted, and
+data changes there have no say in the edge. A frame with no bits is a fault, unless it touches
+either end of the recording.
 
 ## Words that may be out of step
 
@@ -141,7 +142,7 @@ word.
 | `--select-high` | that the select wire is active when high | when low |
 | `-d`, `--data WIRE` | a data wire, and can be repeated | every other wire that changes |
 | `-i`, `--ignore WIRE` | a wire to leave out of the words and faults, and can be repeated | none |
-| `-e`, `--edge rising` or `falling` | when to read the data | the edge at which the data is still |
+| `-e`, `--edge rising` or `falling` | when to read the data | a guess at the edge where the data is still |
 | `-b`, `--bits N` | a word's size, from 1 to 64 | 8 |
 | `--lsb-first` | that a word's first bit is its lowest | its highest |
 | `-p`, `--pause SAMPLES` | the longest gap between a word's edges | a cycle and a half, or three times the gap before or after if that's less. With `--select`, no limit |
@@ -153,12 +154,24 @@ are ever only one sample long, name it with `--clock`, and add `--glitch 0`. If 
 longer than a sample at a time, give that length to `--glitch`. Otherwise another wire may be
 suggested.
 
+The `Clock` line says `(suggested)` just for the wire that the same command would choose without
+`--clock`. If you name another, it may say that the suggested one looks more like a clock, or that
+yours doesn't look like one. A wire that looks as good gets no remark.
+
 The exit code is 0 for a report, whether or not it has faults. It's 1 if the recording ends in half a
 sample (the rest is still reported), 2 for a bad option or a file that can't be read or was written
 over, and 3 if the report couldn't be written. A closed pipe, as after `| head`, ends it with 141.
 
 ## Where the guesses go wrong
 
+- **The edge** is a guess, from when the data changes, and NOTES.md has the rule. If it's wrong, the
+  words are a bit out of step, with no mark or fault: 50 c7 may be shown as a1 8e. `--edge` settles it.
+  With an evenly timed clock, the data may change up to a quarter of a cycle after its edge, or a
+  sixth before, so a sample early needs six in a cycle. The guess can go wrong if:
+  - the data is later or earlier than that, or is late and the clock's pulses are uneven;
+  - the clock has several speeds, or instruments that use different edges share it. `--select` helps;
+  - a wire that isn't data follows the clock and outvotes the data. Leave it out with `--ignore`;
+  - the data hardly changes, changes in pauses of a cycle or less, or is noise for its first 1,000 edges.
 - **Pauses,** if the clock has several speeds. A fast instrument can lose one or two pulses with no
   pause seen, and lone pulses pass for a slow clock. An instrument that's much slower than the usual
   one has only incomplete words, and a slow word is cut if a fast one follows within a third of its
@@ -191,10 +204,11 @@ tenth less time than without. Very many short repeats take longer: a fifth if ev
 and nearly half for random words of one bit.
 
 A file is scanned in pieces on all cores, usually just once, with settings guessed from samples of it.
-A wrong guess costs another scan. What's kept is about a bit for each clock edge on each busy wire,
-up to about 20 bytes for each frame, and a checksum for each 2.5 KB, since the waveforms are read
-from the file again. A wire that's full of glitches takes up to a bit for each sample, unless it's
-ignored. Input from a pipe can't be read again, so all of it is kept in memory.
+A wrong guess costs another scan, as can happen for the edge if the frames are too rare to be in those
+samples. What's kept is about a bit for each clock edge on each busy wire, up to about 20 bytes for
+each frame, and a checksum for each 2.5 KB, since the waveforms are read from the file again. A wire
+that's full of glitches takes up to a bit for each sample, unless it's ignored. Input from a pipe can't
+be read again, so all of it is kept in memory.
 
 ## What's proved
 
@@ -211,8 +225,8 @@ what follows is proved of what the program works out, before that's printed.
 - **Counts (rule 2).** Every change on every wire is counted just once.
 - **The clock (rule 3).** A wire that never changes is never suggested, and is the clock only if you
   name it. Of the wires that look like a clock and that your options allow, one with the most steady
-  cycles is suggested. Measuring cycles, and judging what looks like a clock, are only tested. That
-  the suggested wire really is the clock is a guess.
+  cycles is suggested. Measuring cycles, the glitch limit that they're measured at, and judging what
+  looks like a clock are only tested. That the suggested wire really is the clock is a guess.
 - **Words (rules 4, 5 and 7).** Finding the edges of the clock and the select wire, telling them from
   glitches, passing each on once with its sample, and deciding which gaps are pauses are only tested.
   From there on, these are proved:
@@ -253,11 +267,12 @@ what follows is proved of what the program works out, before that's printed.
 ## What's only tested
 
 Whole reports are compared with a plain sample-by-sample version, src/plain.tests, on generated
-recordings with generated options and sizes of piece. Glitches, cycles, the grouping into words and
-the waveforms have tests of their own, and three compare the words with what was sent, by instruments
-of several speeds, by ones that stall and by ones with a select wire. Rules 8, 9, 10 and 12 are only
-tested, and the speed that the last two ask for was measured by hand. Six scripts try the built
-program on large files:
+recordings with generated options and sizes of piece. Glitches, cycles, the grouping into words and the
+waveforms have tests of their own, and three compare the words with what was sent, by instruments of
+several speeds, by ones that stall and by ones with a select wire. Three more do so with the edge left
+to the guess, for skewed, stuck and selected instruments in each of SPI's modes. Rules 8, 9, 10, 12, 13
+and 14 are only tested, and the speed that 10 and 12 ask for was measured by hand. Eight scripts try
+the built program on large files:
 
 - test/large.py checks every count, word and fault of a 32 MB recording.
 - test/rules.py checks every count, word, fault and waveform against the samples, with glitches where
@@ -266,3 +281,6 @@ program on large files:
 - test/frames.py checks every row and fault with `--select`, on very long, short and empty frames.
 - test/fold.py checks the report with `--fold` against the one without, on repeats that span many pages.
 - test/on_disk.py adds to a file during a run, cuts it short, and writes over it in several ways.
+- test/edge.py checks the edge of one frame that comes after a million of another instrument's bits.
+- test/noise.py checks that noise takes about as long at the end of a recording as at its start.
+  slow/noise.sh, which is run by hand, tries more kinds of noise on an optimized build.
