@@ -242,7 +242,7 @@ what follows is proved of what the program works out, before that's printed.
   it. Each other bit is counted as outside or left for a later frame, and none is lost or counted
   twice. Pairing the select wire's edges into frames, offering each the right words, its count of bits
   and which of its words get the mark are only tested.
-- **Folding (rule 11).** No single step of folding loses, makes up or moves a word. A row's words all
+- **Folding (rule 9).** No single step of folding loses, makes up or moves a word. A row's words all
   have its values and its mark, and its count and its first and last samples are right. Putting each
   word through those steps once is only tested, so it isn't proved that the rows add up to the totals.
   It's also only tested that a long repeat stays in one row, and that a row ends at a glitch, a frame
@@ -270,8 +270,8 @@ Whole reports are compared with a plain sample-by-sample version, src/plain.test
 recordings with generated options and sizes of piece. Glitches, cycles, the grouping into words and the
 waveforms have tests of their own, and three compare the words with what was sent, by instruments of
 several speeds, by ones that stall and by ones with a select wire. Three more do so with the edge left
-to the guess, for skewed, stuck and selected instruments in each of SPI's modes. Rules 8, 9, 10, 12, 13
-and 14 are only tested, and the speed that 10 and 12 ask for was measured by hand. Eight scripts try
+to the guess, for skewed, stuck and selected instruments in each of SPI's modes. Rules 8, 10 and 11
+are only tested, and so is rule 7's promise that a mark changes nothing else. Eight scripts try
 the built program on large files:
 
 - test/large.py checks every count, word and fault of a 32 MB recording.
