@@ -3,9 +3,9 @@
 
 Wire 0 is the clock, 1 the data and 2 the select wire.
 """
-import os
 import re
-import subprocess
+
+from harness import report_on
 
 CLOCK_LEVELS = {"rising": (0, 0, 1, 1), "falling": (1, 1, 0, 0)}
 ACTIVE, INACTIVE, SPIKED = (0, 0, 0, 0), (4, 4, 4, 4), (0, 4, 4, 4)
@@ -19,14 +19,10 @@ def sent(bits, edge, select):
 
 # The other instrument's data changes a million times before the only frame, and again after it.
 # Each change may leak into the select wire as a spike, which starts no frame.
-for ours, theirs, cores in (("rising", "falling", "4"), ("falling", "rising", "1")):
+for ours, theirs, cores in (("rising", "falling", 4), ("falling", "rising", 1)):
     for outside in (sent("01", theirs, INACTIVE) * 500_000, sent("01", theirs, SPIKED) * 10_000):
         frame = sent(f"{0x50C7:016b}", ours, ACTIVE)
-        with open("recording", "wb") as file:
-            file.write(IDLE + outside + IDLE + frame + IDLE + outside + IDLE)
-
-        command = [os.environ["PROGRAM"], "recording", "--select", "2"]
-        report = subprocess.check_output(command, env={**os.environ, "STET_CORES": cores}, text=True)
-        settings, table, _ = re.split(r"\nWORDS\n|\nFAULTS\n", report)
+        recording = IDLE + outside + IDLE + frame + IDLE + outside + IDLE
+        settings, table, _ = report_on(recording, "--select 2", cores)
         assert f"at {ours} edges" in settings, settings
         assert re.findall(r"^ *\d+ +(\w\w)$", table, re.M) == ["50", "c7"], table

@@ -3,11 +3,11 @@
 
 Wire 0 is the clock, 1 the data and 2 the select wire.
 """
-import os
 import random
 import re
-import subprocess
 from itertools import groupby
+
+from harness import report_on
 
 LOW, HIGH, GLITCHED = b"\0\0\0\0\1\0\1\0", b"\2\0\2\0\3\0\3\0", b"\2\0\0\0\3\0\3\0"  # one bit each
 PAUSE, INACTIVE = b"\0\0" * 8, b"\4\0" * 2
@@ -26,22 +26,14 @@ def folded(rows):
             yield from same
 
 
-def report(options, cores):
-    """Returns what's above the table of words, its lines, and what's below it."""
-    command = [os.environ["PROGRAM"], *f"recording -c 0 -d 1 -g 1 -e rising -b 2 {options}".split()]
-    text = subprocess.check_output(command, env={**os.environ, "STET_CORES": cores}, text=True)
-    above, table, below = re.split(r"\nWORDS\n|\nFAULTS\n", text)
-    return above, table.splitlines(), below
-
-
-def check(recording, options=""):
-    with open("recording", "wb") as file:
-        file.write(recording)
-
-    above, rows, below = report(options, "4")
-    expected = list(folded(rows))
-    for cores in "14":
-        assert report(f"{options} --fold", cores) == (above, expected, below), (options, cores)
+def check(recording, more_options=""):
+    options = f"-c 0 -d 1 -g 1 -e rising -b 2 {more_options}"
+    usual = report_on(recording, options, cores=4)
+    expected = list(folded(usual.table.splitlines()))
+    for cores in (1, 4):
+        summary, table, faults = report_on(recording, f"{options} --fold", cores)
+        assert table.splitlines() == expected, (options, cores)
+        assert (summary, faults) == (usual.summary, usual.faults), (options, cores)
     return expected
 
 

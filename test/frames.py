@@ -3,10 +3,10 @@
 
 What's expected comes from what was sent. Wire 0 is the clock, 1 the data and 2 the select wire.
 """
-import os
 import random
 import re
-import subprocess
+
+from harness import report_on
 
 BITS, PAUSE, INACTIVE = 4, 9, 4
 MARK = "  (may be out of step)"
@@ -59,13 +59,8 @@ class Cable:
     def check(self, cores):
         recording = bytearray(2 * len(self.samples))
         recording[::2] = self.samples
-        with open("recording", "wb") as file:
-            file.write(recording)
-
-        options = f"-c 0 -d 1 -s 2 -g 0 -e rising -b {BITS} -p {PAUSE}".split()
-        command = [os.environ["PROGRAM"], "recording", *options]
-        report = subprocess.check_output(command, env={**os.environ, "STET_CORES": cores}, text=True)
-        _, table, fault_list = re.split(r"\nWORDS\n|\nFAULTS\n", report)
+        options = f"-c 0 -d 1 -s 2 -g 0 -e rising -b {BITS} -p {PAUSE}"
+        _, table, fault_list = report_on(recording, options, cores)
         *rows, words, frames = table.splitlines()[1:]
         assert words == f"{self.whole} whole, {self.incomplete} incomplete", words
         assert frames == f"{self.frames} frames, {self.outside} bits outside", frames
@@ -81,7 +76,7 @@ def expect_same(found, expected):
 
 # A cut anywhere in a frame of many batches marks all of it, and neither of those beside it.
 LONG = 120_000
-for ending, cores in (("the recording ends", "4"), ("a pause", "1")):
+for ending, cores in (("the recording ends", 4), ("a pause", 1)):
     cable = Cable()
     for bursts in ([LONG], [LONG, LONG], [LONG + 1], [LONG], [1, LONG], [LONG + 2, LONG], [LONG]):
         cable.frame(*bursts)
@@ -98,4 +93,4 @@ for has_bits in (False, True, False, True, False):
         [bursts] = rng.choices([[4], [16], [4, 8], [0], [9], [6, 6]], [99, 99, 9, 1, 1, 1])
         cable.frame(*(bursts if has_bits else [0]))
 cable.between()
-cable.check("3")
+cable.check(cores=3)

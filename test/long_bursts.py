@@ -1,24 +1,21 @@
 #!/usr/bin/env python3
 """Checks that the built program, $PROGRAM, marks all of a burst or none, however long it is."""
-import os
 import re
-import subprocess
 from itertools import groupby
+
+from harness import report_on
 
 CYCLE, PAUSE = b"\0\0\1\0", b"\0\0" * 5
 MANY = 2_000_000  # words, of two bits each
-PLAIN, MARKED, INCOMPLETE = b"", b"  (may be out of step)", b"  incomplete: 1 of 2 bits"
+PLAIN, MARKED, INCOMPLETE = "", "  (may be out of step)", "  incomplete: 1 of 2 bits"
 
 
 def rows_for(bursts, ending):
     """Takes each burst's number of bits. Returns each kind of row, with how many came together."""
-    with open("recording", "wb") as file:
-        file.write(b"".join(PAUSE + CYCLE * bits for bits in bursts) + ending)
-
-    options = "--clock 0 --glitch 0 --edge rising --bits 2".split()
-    report = subprocess.check_output([os.environ["PROGRAM"], "recording", *options])
-    rows = re.split(rb"\nWORDS\n|\nFAULTS\n", report)[1].splitlines()[1:-1]
-    kinds = (row.lstrip().lstrip(b"0123456789") for row in rows)
+    recording = b"".join(PAUSE + CYCLE * bits for bits in bursts) + ending
+    report = report_on(recording, "--clock 0 --glitch 0 --edge rising --bits 2")
+    rows = report.table.splitlines()[1:-1]
+    kinds = (row.lstrip().lstrip("0123456789") for row in rows)
     return [(kind, len(list(same))) for kind, same in groupby(kinds)]
 
 

@@ -5,12 +5,12 @@ The tests in src/ use small pieces, in memory. Here the pieces, batches and sect
 size, and the faults are put where those meet. What's expected is worked out from the samples alone.
 """
 import array
-import os
 import random
 import re
-import subprocess
 from bisect import bisect_left
 from itertools import cycle
+
+from harness import report_on
 
 SIZE, PIECE_STRIDE = 1_100_000, 65_535
 CLOCK, DATA, LOOSE, ALWAYS_HIGH = 8, (0, 7, 15), 3, 12
@@ -75,15 +75,10 @@ def out_of_step(bursts, bits, ends_in_pause):
 
 def check(seed, half_cycles, glitch, edge, bits, pause, order, cores):
     samples = record(random.Random(seed), half_cycles)
-    with open("recording", "wb") as file:
-        file.write(samples.tobytes())
-
-    options = f"-c {CLOCK} -g {glitch} -e {edge} -b {bits} {order}".split()
-    options += [f"--pause={pause}"] if pause else []
-    options += [f"--data={wire}" for wire in DATA]
-    command = [os.environ["PROGRAM"], "recording", *options]
-    report = subprocess.check_output(command, env={**os.environ, "STET_CORES": cores}, text=True)
-    summary, table, fault_list = re.split(r"\nWORDS\n|\nFAULTS\n", report)
+    options = f"-c {CLOCK} -g {glitch} -e {edge} -b {bits} {order}"
+    options += f" --pause={pause}" if pause else ""
+    options += "".join(f" --data={wire}" for wire in DATA)
+    summary, table, fault_list = report_on(samples.tobytes(), options, cores)
 
     def level(wire, at):
         return samples[at] >> wire & 1
@@ -149,8 +144,8 @@ def check(seed, half_cycles, glitch, edge, bits, pause, order, cores):
             assert line == marks, (entry, wire, marks)
 
 
-check(1, half_cycles=[1], glitch=0, edge="rising", bits=13, pause=3, order="", cores="4")
-check(2, half_cycles=[2], glitch=1, edge="falling", bits=64, pause=5, order="--lsb-first", cores="3")
-check(3, half_cycles=[5], glitch=2, edge="rising", bits=8, pause=15, order="", cores="1")
-check(4, half_cycles=[3], glitch=1, edge="falling", bits=3, pause=70_003, order="", cores="8")
-check(5, half_cycles=[30, 30, 2], glitch=1, edge="rising", bits=8, pause=None, order="", cores="4")
+check(1, half_cycles=[1], glitch=0, edge="rising", bits=13, pause=3, order="", cores=4)
+check(2, half_cycles=[2], glitch=1, edge="falling", bits=64, pause=5, order="--lsb-first", cores=3)
+check(3, half_cycles=[5], glitch=2, edge="rising", bits=8, pause=15, order="", cores=1)
+check(4, half_cycles=[3], glitch=1, edge="falling", bits=3, pause=70_003, order="", cores=8)
+check(5, half_cycles=[30, 30, 2], glitch=1, edge="rising", bits=8, pause=None, order="", cores=4)
