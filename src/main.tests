@@ -1,5 +1,6 @@
 // These tests run the real main on a simulated machine.
 import server/scenarios { CommandResult, run_command, start_command, write_file }
+import ./cables { bursts, idle, quiet, sent, with_select_high }
 import ./helpers { bytes_of }
 
 // Runs a test's commands on a machine where the file "in" holds the recording.
@@ -8,6 +9,26 @@ fn with_recording(recording: [u8], scene: fn()) {
     write_file("in", recording)
     scene()
   })
+}
+
+fn report_on(recording: [u8], options: Str) -> Text {
+  var report = ""
+  with_recording(recording, () => { report = run_command("in {options}").stdout })
+  report
+}
+
+// Returns the lines below the headings of the table of words.
+fn word_rows(recording: [u8], options: Str = "") -> List<Text> {
+  report = report_on(recording, options)
+  (_, some(rest)) = report.cut_text("WORDS\n") else panic("there's no clock")
+  rest.cut_text("\n\n").0.lines()[1..].map(row => copy row)
+}
+
+// Returns the lines below the legend in the list of faults.
+fn fault_lines(recording: [u8], options: Str) -> List<Text> {
+  report = report_on(recording, options)
+  (_, some(rest)) = report.cut_text("^ the fault\n\n") else panic("there are no faults")
+  rest.lines().map(line => copy line)
 }
 
 test "a recording comes from a file or from standard input" with scenarios {
@@ -213,24 +234,6 @@ test "bits left over at a pause cast doubt on the words before them" with scenar
   })
 }
 
-// Returns the samples that send these bits on wire 1, with the clock on wire 0.
-fn sent(bits: Str, half_cycle: Size = 2) -> List<u8> {
-  cycle = "_".repeat(half_cycle) + "-".repeat(half_cycle)
-  data = bits.replace("0", "_".repeat(cycle.size)).replace("1", "-".repeat(cycle.size))
-  bytes_of([cycle.repeat(bits.size), data])
-}
-
-fn quiet(samples: Size = 12) -> List<u8> { bytes_of(["_".repeat(samples)]) }
-
-fn bursts(all: [Str]) -> List<u8> { all.flat_map(bits => quiet() + sent(bits)) }
-
-// Returns the lines below the headings of the table of words.
-fn word_rows(recording: [u8], options: Str = "") -> List<Text> {
-  report = report_on(recording, options)
-  (_, some(rest)) = report.cut_text("WORDS\n") else panic("there's no clock")
-  rest.cut_text("\n\n").0.lines()[1..].map(row => copy row)
-}
-
 test "the words on both sides of a stall are marked" with scenarios {
   // The instrument sent 50, d6 and 11, and stalled after three bits of d6.
   expect word_rows(bursts(["01010000110", "1011000010001001"])) == [
@@ -366,26 +369,6 @@ test "a clock whose pulses pass for glitches is pointed out" with scenarios {
     retried = run_command("in --glitch 0").stdout
     expect retried.contains("wire 0 (suggested)") and not retried.contains(hint)
   })
-}
-
-// In these, the select wire is wire 2. It's low in what `sent` and `quiet` return.
-fn with_select_high(samples: [u8]) -> List<u8> {
-  List.filled_by(samples.size, at => if at % 2 == 0 { samples[at] | 0b100 } else { samples[at] })
-}
-
-fn idle(samples: Size = 12) -> List<u8> { with_select_high(quiet(samples)) }
-
-fn report_on(recording: [u8], options: Str) -> Text {
-  var report = ""
-  with_recording(recording, () => { report = run_command("in {options}").stdout })
-  report
-}
-
-// Returns the lines below the legend in the list of faults.
-fn fault_lines(recording: [u8], options: Str) -> List<Text> {
-  report = report_on(recording, options)
-  (_, some(rest)) = report.cut_text("^ the fault\n\n") else panic("there are no faults")
-  rest.lines().map(line => copy line)
 }
 
 test "with a select wire, there are pauses only if --pause is given" with scenarios {
