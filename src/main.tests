@@ -1,6 +1,9 @@
 // These tests run the real main on a simulated machine.
 import server/scenarios { CommandResult, run_command, start_command, write_file }
-import ./cables { bursts, idle, quiet, sent, with_select_high }
+import ./cables {
+  as_text, bursts, clock_wire, data_wire, flipped, idle, inverted, quiet, select_wire, sent,
+  three_nibbles, with_clock_copied, with_select_high,
+}
 import ./helpers { bytes_of }
 
 // Runs a test's commands on a machine where the file "in" holds the recording.
@@ -148,12 +151,8 @@ test "a waveform shows the select wire, even if it never changes" with scenarios
   })
 }
 
-// Two nibbles, each with a pause after it, and between them one that stops after two bits.
-const clock_drawing = "________--__--__--__--________--__--________--__--__--__--________"
-const data_drawing = "______----____--------______----__________________----____________"
-
 test "the words are listed, and an incomplete one has no value" with scenarios {
-  with_recording(bytes_of([clock_drawing, data_drawing]), () => {
+  with_recording(three_nibbles(), () => {
     expect run_command("in --bits 4").stdout.contains("""
       Clock:   wire 0 (suggested)
       Data:    wire 1
@@ -172,10 +171,9 @@ test "the words are listed, and an incomplete one has no value" with scenarios {
 }
 
 test "a pause cuts a word short, though a slower instrument uses the clock more" with scenarios {
-  slow = ("_".repeat(7) + "-".repeat(7)).repeat(8)
-  (idle, pause) = ("_".repeat(30), "_".repeat(16))
-  clock = idle + slow + idle + "__--__--" + pause + "__--__--" + idle
-  with_recording(bytes_of([clock, "-".repeat(clock.size)]), () => {
+  (slow, fast) = (sent("00000000", 7), sent("00") + quiet(16) + sent("00"))
+  cable = inverted(quiet(30) + slow + quiet(30) + fast + quiet(30), data_wire)
+  with_recording(cable, () => {
     expect run_command("in --bits 4 --data 1").stdout.contains("""
       sample   wire 1
           37        f
@@ -192,7 +190,7 @@ test "a pause cuts a word short, though a slower instrument uses the clock more"
 }
 
 test "the options change how words are read" with scenarios {
-  with_recording(bytes_of([clock_drawing, data_drawing]), () => {
+  with_recording(three_nibbles(), () => {
     expect run_command("in -b 4 --lsb-first").stdout.contains("\n     8        d\n")
     expect run_command("in -b 4 --edge falling").stdout.contains("\n    10        6\n")
     expect run_command("in -b 10 --pause 10").stdout.contains("\n     8      2e2\n")
@@ -201,8 +199,8 @@ test "the options change how words are read" with scenarios {
 }
 
 test "each fault has a waveform" with scenarios {
-  spike = "-".repeat(60) + "_-----"
-  with_recording(bytes_of([clock_drawing, data_drawing, spike]), () => {
+  cable = flipped(with_select_high(three_nibbles()), select_wire, [60])
+  with_recording(cable, () => {
     (_, faults) = run_command("in --bits 4 --data 1").stdout.cut_text("FAULTS\n")
     expect (try faults).lines() == [
       `In a waveform: _ low, - high, / rises, \ falls, # changes more than once, ^ the fault`,
@@ -225,7 +223,7 @@ test "each fault has a waveform" with scenarios {
 }
 
 test "bits left over at a pause cast doubt on the words before them" with scenarios {
-  with_recording(bytes_of([clock_drawing, data_drawing]), () => {
+  with_recording(three_nibbles(), () => {
     expect run_command("in --bits 3").stdout.contains("""
       1. Incomplete word at sample 20: 1 bit, and then a pause
         It follows 1 whole word in the same burst, which may be out of step.
@@ -283,8 +281,7 @@ test "the recording's beginning or ending in mid-burst marks nothing" with scena
 }
 
 test "the mark comes after a glitch's" with scenarios {
-  var cable = quiet(20) + sent("110000101", 4) + quiet(20) + sent("100001", 4)
-  cable.store_le16(2 * 62, 0b10)
+  cable = flipped(quiet(20) + sent("110000101", 4) + quiet(20) + sent("100001", 4), data_wire, [62])
   expect word_rows(cable, "--bits 4 --lsb-first") == [
     "    24        3  (may be out of step)",
     "    56        4  (glitch on wire 1)  (may be out of step)",
@@ -356,7 +353,7 @@ test "a glitch at the very edge that ends a burst marks its word" with scenarios
 test "there's a warning if the recording may have begun in mid-word" with scenarios {
   // A pause is more than 6 samples, and the first edge is at sample 6 or 7.
   cut = each(1, 2)
-  with_recording(bytes_of([clock_drawing[cut..], data_drawing[cut..]]), () => {
+  with_recording(three_nibbles()[2 * cut..], () => {
     expect run_command("in").stdout.contains("may begin in mid-word") == (cut == 2)
   })
 }
@@ -509,8 +506,7 @@ test "--pause cuts a word within a frame, and marks that frame alone" with scena
 }
 
 test "a glitch on the select wire marks a word, and doesn't end its frame" with scenarios {
-  var cable = idle() + sent("11000010", 4) + idle()
-  cable.store_le16(2 * 54, 0b100)
+  cable = flipped(idle() + sent("11000010", 4) + idle(), select_wire, [54])
   expect word_rows(cable, "--select 2 --bits 4 --lsb-first") == [
     "    12  frame 1: 8 bits, to sample 75",
     "    16        3",
@@ -616,8 +612,7 @@ test "a frame's row keeps words from folding" with scenarios {
 }
 
 test "a word with a glitch isn't folded, and its fault is as before" with scenarios {
-  var cable = quiet(16) + sent("1100".repeat(5), 4) + quiet(16)
-  cable.store_le16(2 * 90, 0)
+  cable = flipped(quiet(16) + sent("1100".repeat(5), 4) + quiet(16), data_wire, [90])
   expect word_rows(cable, "--fold --bits 4") == [
     "    20        c  (2 times, last at 52)",
     "    84        c  (glitch on wire 1)",
@@ -629,8 +624,7 @@ test "a word with a glitch isn't folded, and its fault is as before" with scenar
 }
 
 test "a glitch between two words doesn't keep them apart" with scenarios {
-  var cable = quiet(16) + sent("0000".repeat(3), 4) + quiet(16)
-  cable.store_le16(2 * 49, 0b10)
+  cable = flipped(quiet(16) + sent("0000".repeat(3), 4) + quiet(16), data_wire, [49])
   expect word_rows(cable, "--fold --bits 4")
     == ["    20        0  (3 times, last at 84)", "3 whole, 0 incomplete"]
 }
@@ -653,17 +647,11 @@ test "a folded row's numbers have no commas" with scenarios {
     == ["    14        1  (1000 times, last at 4010)", "1000 whole, 0 incomplete"]
 }
 
-// Each digit has the levels of wires 0 to 3, and lasts this many samples. The samples are text, so
-// wires 4, 5 and 13 are always high.
-fn held(digits: Str, samples: Size) -> List<u8> {
-  digits.bytes.flat_map(digit => [digit, ' '].repeat(samples))
-}
-
 test "data that sometimes changes a sample before the rising edge is read at the falling one"
     with scenarios {
-  early = held("2", 7) + held("0", 1)
-  message = held("103", 8) + early + held("103210101010323", 8) + early + held("101010323232", 8)
-  cable = (held("1", 40) + message).repeat(2) + held("1", 40)
+  // The data falls a sample early after bits 2 and 10.
+  message = flipped(sent("0101000011000111", 8), data_wire, [2, 10].map(bit => Size(16 * bit - 1)))
+  cable = as_text(inverted((quiet(40) + message).repeat(2) + quiet(40), clock_wire))
   expect report_on(cable, "").contains("8 bits at falling edges")
   expect word_rows(cable) == [
     "    48       50",
@@ -676,10 +664,10 @@ test "data that sometimes changes a sample before the rising edge is read at the
 
 test "data that mostly changes a sample before the falling edge is read at the rising one"
     with scenarios {
-  (rise, fall) = (held("1", 7) + held("3", 1), held("3", 7) + held("1", 1))
-  first = [held("0", 8), rise, held("2", 8), fall, held("012", 8), fall, held("0101010", 8)]
-  second = [rise, held("232", 8), fall, held("01010", 8), rise, held("23232", 8), fall]
-  cable = (held("0", 40) + first.join([]) + second.join([])).repeat(2) + held("0", 40)
+  // Only the change after bit 3 is on time.
+  early = [1, 2, 4, 8, 10, 13, 16].map(bit => Size(16 * bit - 1))
+  message = flipped(sent("0101000011000111", 8), data_wire, early)
+  cable = as_text((quiet(40) + message).repeat(2) + quiet(40))
   expect report_on(cable, "").contains("8 bits at rising edges")
   expect word_rows(cable) == [
     "    48       50",
@@ -691,8 +679,8 @@ test "data that mostly changes a sample before the falling edge is read at the r
 }
 
 test "a stuck instrument is read where its data is still, and not where it lets go" with scenarios {
-  (resting, cycle, value) = each(("1", "32", "ff"), ("3", "10", "00"))
-  cable = (held(resting, 40) + held(cycle.repeat(8), 8)).repeat(4) + held(resting, 40)
+  ones = as_text(inverted((quiet(40) + sent("11111111", 8)).repeat(4) + quiet(40), clock_wire))
+  (cable, value) = each((ones, "ff"), (inverted(ones, data_wire), "00"))
   expect report_on(cable, "--fold").contains("8 bits at falling edges")
   expect word_rows(cable, "--fold")
     == ["    48       {value}  (4 times, last at 552)", "4 whole, 0 incomplete"]
@@ -700,9 +688,9 @@ test "a stuck instrument is read where its data is still, and not where it lets 
 
 test "another instrument's data doesn't choose the selected one's edge" with scenarios {
   other_words = each(4, 5)
-  other = held("5476".repeat(4 * other_words), 2)
-  cable = held("4", 12) + held("012301230101010123230101012323230", 2) + held("4", 12) + other
-  expect word_rows(cable + held("4", 12), "--select 2") == [
+  other = with_select_high(inverted(sent("01010101".repeat(other_words)), clock_wire))
+  cable = as_text(idle() + sent("0101000011000111") + quiet(2) + idle() + other + idle())
+  expect word_rows(cable, "--select 2") == [
     "    12  frame 1: 16 bits, to sample 77",
     "    14       50",
     "    46       c7",
@@ -711,9 +699,9 @@ test "another instrument's data doesn't choose the selected one's edge" with sce
   ]
 }
 
-// This sends 50 c7 four times, with the clock on wire 0 and the select wire on wire 2.
+// Each is a frame with 50 c7.
 fn four_messages() -> List<u8> {
-  (held("4", 40) + held("01230123010101012323010101232323", 2)).repeat(4) + held("4", 40)
+  as_text((idle(40) + sent("0101000011000111")).repeat(4) + idle(40))
 }
 
 test "a select wire that's named as the clock isn't called suggested" with scenarios {
@@ -735,7 +723,7 @@ test "the report says if the only wires like a clock have other roles" with scen
 }
 
 test "the second of two identical clocks gets no remark" with scenarios {
-  cable = held("0", 12) + held("092;092;090909092;2;0909092;2;2;", 2) + held("0", 12)
+  cable = as_text(with_clock_copied(quiet() + sent("0101000011000111") + quiet(), to: 3))
   expect report_on(cable, "--clock 3 --data 1").contains("\nClock:   wire 3\n")
 }
 
