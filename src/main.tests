@@ -1,34 +1,34 @@
 // These tests run the real main on a simulated machine.
 import server/scenarios { CommandResult, run_command, start_command, write_file }
-import ./cables {
+import ./command/cables {
   as_text, bursts, clock_wire, data_wire, flipped, idle, inverted, quiet, select_wire, sent,
   three_nibbles, with_clock_copied, with_select_high,
 }
 import ./helpers { bytes_of }
 
 // Runs a test's commands on a machine where the file "in" holds the recording.
-fn with_recording(recording: [u8], scene: fn()) {
+pub fn with_recording(recording: [u8], scene: fn()) {
   scenarios.run(main, autostart: false, () => {
     write_file("in", recording)
     scene()
   })
 }
 
-fn report_on(recording: [u8], options: Str) -> Text {
+pub fn report_on(recording: [u8], options: Str) -> Text {
   var report = ""
   with_recording(recording, () => { report = run_command("in {options}").stdout })
   report
 }
 
 // Returns the lines below the headings of the table of words.
-fn word_rows(recording: [u8], options: Str = "") -> List<Text> {
+pub fn word_rows(recording: [u8], options: Str = "") -> List<Text> {
   report = report_on(recording, options)
   (_, some(rest)) = report.cut_text("WORDS\n") else panic("there's no clock")
   rest.cut_text("\n\n").0.lines()[1..].map(row => copy row)
 }
 
 // Returns the lines below the legend in the list of faults.
-fn fault_lines(recording: [u8], options: Str) -> List<Text> {
+pub fn fault_lines(recording: [u8], options: Str) -> List<Text> {
   report = report_on(recording, options)
   (_, some(rest)) = report.cut_text("^ the fault\n\n") else panic("there are no faults")
   rest.lines().map(line => copy line)
@@ -96,16 +96,6 @@ test "--glitch sets how long a glitch can be" with scenarios {
   })
 }
 
-test "the report says how the clock was chosen" with scenarios {
-  with_recording(bytes_of(["________________", "__--__--__--__--"]), () => {
-    expect run_command("in").stdout.contains("   1        7         0      4    100%\n")
-    expect run_command("in").stdout.contains("wire 1 (suggested)")
-    expect run_command("in --clock 0").stdout.contains("wire 0 (though wire 1 looks more like one)")
-    expect run_command("in --ignore 1").stdout.contains("no wire that's left looks like one")
-    expect run_command("in --ignore 1 --clock 0").stdout.contains("it doesn't look like one")
-  })
-}
-
 test "options that make no sense are refused" with scenarios {
   arguments = each(
     "--clock 16",
@@ -129,19 +119,6 @@ test "the select wire has no other role, and --select-high needs one" with scena
   with_recording("", () => {
     outcome = run_command("in {arguments}")
     expect outcome.exit_code == 2 and outcome.stdout == "" and outcome.stderr.contains("--select")
-  })
-}
-
-test "the select wire is never the clock, and is named even if there's none" with scenarios {
-  (cycle, no_wire) = each(("__--", "no wire that's left"), ("_-", "no wire"))
-  with_recording(bytes_of([cycle.repeat(17)]), () => {
-    expect run_command("in -s 0 --select-high").stdout.contains("""
-      Clock:   {no_wire} looks like one. To read words, name it with --clock
-      Select:  wire 0, active high
-      Glitch:  a pulse of up to 1 sample
-
-      FAULTS
-      """)
   })
 }
 
@@ -355,16 +332,6 @@ test "there's a warning if the recording may have begun in mid-word" with scenar
   cut = each(1, 2)
   with_recording(three_nibbles()[2 * cut..], () => {
     expect run_command("in").stdout.contains("may begin in mid-word") == (cut == 2)
-  })
-}
-
-test "a clock whose pulses pass for glitches is pointed out" with scenarios {
-  with_recording(bytes_of([each("_-", "__-", "_______-").repeat(17)]), () => {
-    hint = "Wire 0's glitches are steady. If it's the clock, add --glitch 0\n"
-    expect run_command("in").stdout.contains(hint)
-
-    retried = run_command("in --glitch 0").stdout
-    expect retried.contains("wire 0 (suggested)") and not retried.contains(hint)
   })
 }
 
@@ -645,94 +612,6 @@ test "marked words fold only with each other, and incomplete ones never do" with
 test "a folded row's numbers have no commas" with scenarios {
   expect word_rows(bursts(["1".repeat(1000)]), "--fold --bits 1")
     == ["    14        1  (1000 times, last at 4010)", "1000 whole, 0 incomplete"]
-}
-
-test "data that sometimes changes a sample before the rising edge is read at the falling one"
-    with scenarios {
-  // The data falls a sample early after bits 2 and 10.
-  message = flipped(sent("0101000011000111", 8), data_wire, [2, 10].map(bit => Size(16 * bit - 1)))
-  cable = as_text(inverted((quiet(40) + message).repeat(2) + quiet(40), clock_wire))
-  expect report_on(cable, "").contains("8 bits at falling edges")
-  expect word_rows(cable) == [
-    "    48       50",
-    "   176       c7",
-    "   344       50",
-    "   472       c7",
-    "4 whole, 0 incomplete",
-  ]
-}
-
-test "data that mostly changes a sample before the falling edge is read at the rising one"
-    with scenarios {
-  // Only the change after bit 3 is on time.
-  early = [1, 2, 4, 8, 10, 13, 16].map(bit => Size(16 * bit - 1))
-  message = flipped(sent("0101000011000111", 8), data_wire, early)
-  cable = as_text((quiet(40) + message).repeat(2) + quiet(40))
-  expect report_on(cable, "").contains("8 bits at rising edges")
-  expect word_rows(cable) == [
-    "    48       50",
-    "   176       c7",
-    "   344       50",
-    "   472       c7",
-    "4 whole, 0 incomplete",
-  ]
-}
-
-test "a stuck instrument is read where its data is still, and not where it lets go" with scenarios {
-  ones = as_text(inverted((quiet(40) + sent("11111111", 8)).repeat(4) + quiet(40), clock_wire))
-  (cable, value) = each((ones, "ff"), (inverted(ones, data_wire), "00"))
-  expect report_on(cable, "--fold").contains("8 bits at falling edges")
-  expect word_rows(cable, "--fold")
-    == ["    48       {value}  (4 times, last at 552)", "4 whole, 0 incomplete"]
-}
-
-test "another instrument's data doesn't choose the selected one's edge" with scenarios {
-  other_words = each(4, 5)
-  other = with_select_high(inverted(sent("01010101".repeat(other_words)), clock_wire))
-  cable = as_text(idle() + sent("0101000011000111") + quiet(2) + idle() + other + idle())
-  expect word_rows(cable, "--select 2") == [
-    "    12  frame 1: 16 bits, to sample 77",
-    "    14       50",
-    "    46       c7",
-    "2 whole, 0 incomplete",
-    "1 frame, {8 * other_words} bits outside",
-  ]
-}
-
-// Each is a frame with 50 c7.
-fn four_messages() -> List<u8> {
-  as_text((idle(40) + sent("0101000011000111")).repeat(4) + idle(40))
-}
-
-test "a select wire that's named as the clock isn't called suggested" with scenarios {
-  report = report_on(four_messages(), "--clock 2 --ignore 1 --edge rising --bits 4 --data 3")
-  expect report.contains("""
-    Clock:   wire 2 (though wire 0 looks more like one)
-    Data:    wire 3
-    Word:    4 bits at rising edges, highest first, shown in hex
-    Pause:   more than 156 samples between those edges
-    Glitch:  a pulse of up to 10 samples
-    Wire 0's glitches are steady. If it's the clock, add --glitch 0
-    """)
-}
-
-test "the report says if the only wires like a clock have other roles" with scenarios {
-  expect report_on(four_messages(), each("--select 2 --data 0", "-i 0 -i 2")).contains(
-    "\nClock:   no wire that's left looks like one. To read words, name it with --clock\n"
-  )
-}
-
-test "the second of two identical clocks gets no remark" with scenarios {
-  cable = as_text(with_clock_copied(quiet() + sent("0101000011000111") + quiet(), to: 3))
-  expect report_on(cable, "--clock 3 --data 1").contains("\nClock:   wire 3\n")
-}
-
-test "nor does a clock that's steady only at the glitch limit that naming it gives" with scenarios {
-  clean = "_".repeat(24) + "-".repeat(24)
-  spiked = "_".repeat(8) + "--" + clean[10..]
-  cable = bytes_of([(clean + clean + spiked).repeat(6) + clean + clean])
-  expect report_on(cable, "").contains("\nClock:   no wire looks like one.")
-  expect report_on(cable, "--clock 0").contains("\nClock:   wire 0\n")
 }
 
 test "any recording gets a report, whatever the options" (

@@ -1,7 +1,7 @@
 // Builds the recordings for tests of the command. Each is made of drawings that are joined with
 // `+`, and `sent` and `quiet` draw the usual ones. A wire that isn't drawn is low.
-import ./helpers { bytes_of }
-import ./piece { Wire }
+import /src/helpers { bytes_of }
+import /src/piece { Wire }
 
 pub const clock_wire: Wire = 0
 pub const data_wire: Wire = 1
