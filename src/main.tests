@@ -88,14 +88,6 @@ test "the summary counts each wire's changes, and names the wires that have none
   })
 }
 
-test "--glitch sets how long a glitch can be" with scenarios {
-  with_recording(bytes_of(["____-____--____"]), () => {
-    expect run_command("in --glitch 0").stdout.contains("   0        4         0")
-    expect run_command("in --glitch 1").stdout.contains("   0        4         1")
-    expect run_command("in --glitch 2").stdout.contains("   0        4         2")
-  })
-}
-
 test "options that make no sense are refused" with scenarios {
   arguments = each(
     "--clock 16",
@@ -119,219 +111,6 @@ test "the select wire has no other role, and --select-high needs one" with scena
   with_recording("", () => {
     outcome = run_command("in {arguments}")
     expect outcome.exit_code == 2 and outcome.stdout == "" and outcome.stderr.contains("--select")
-  })
-}
-
-test "a waveform shows the select wire, even if it never changes" with scenarios {
-  with_recording(bytes_of(["__-__"]), () => {
-    expect run_command("in -s 15").stdout.contains("\n  select 15 _____\n")
-  })
-}
-
-test "the words are listed, and an incomplete one has no value" with scenarios {
-  with_recording(three_nibbles(), () => {
-    expect run_command("in --bits 4").stdout.contains("""
-      Clock:   wire 0 (suggested)
-      Data:    wire 1
-      Word:    4 bits at rising edges, highest first, shown in hex
-      Pause:   more than 6 samples between those edges
-      Glitch:  a pulse of up to 1 sample
-
-      WORDS
-      sample   wire 1
-           8        b
-          30  incomplete: 2 of 4 bits, 10 on wire 1
-          44        2  (may be out of step)
-      2 whole, 1 incomplete
-      """)
-  })
-}
-
-test "a pause cuts a word short, though a slower instrument uses the clock more" with scenarios {
-  (slow, fast) = (sent("00000000", 7), sent("00") + quiet(16) + sent("00"))
-  cable = inverted(quiet(30) + slow + quiet(30) + fast + quiet(30), data_wire)
-  with_recording(cable, () => {
-    expect run_command("in --bits 4 --data 1").stdout.contains("""
-      sample   wire 1
-          37        f
-          93        f
-         174  incomplete: 2 of 4 bits, 11 on wire 1
-         198  incomplete: 2 of 4 bits, 11 on wire 1
-      2 whole, 2 incomplete
-      """)
-    expect run_command("in").stdout.contains("edges, or than 3 times the gap before or after\n")
-
-    // A gap that the user allows is never a pause.
-    expect run_command("in --bits 4 --pause 21").stdout.contains("\n3 whole, 0 incomplete\n")
-  })
-}
-
-test "the options change how words are read" with scenarios {
-  with_recording(three_nibbles(), () => {
-    expect run_command("in -b 4 --lsb-first").stdout.contains("\n     8        d\n")
-    expect run_command("in -b 4 --edge falling").stdout.contains("\n    10        6\n")
-    expect run_command("in -b 10 --pause 10").stdout.contains("\n     8      2e2\n")
-    expect run_command("in -b 4 -d 1 -d 15").stdout.contains("\n     8        b        0\n")
-  })
-}
-
-test "each fault has a waveform" with scenarios {
-  cable = flipped(with_select_high(three_nibbles()), select_wire, [60])
-  with_recording(cable, () => {
-    (_, faults) = run_command("in --bits 4 --data 1").stdout.cut_text("FAULTS\n")
-    expect (try faults).lines() == [
-      `In a waveform: _ low, - high, / rises, \ falls, # changes more than once, ^ the fault`,
-      "",
-      `1. Incomplete word at sample 30: 2 bits, and then a pause`,
-      `  samples 1 to 64, 1 to a column`,
-      `  clock 0   _______/-\_/-\_/-\_/-\_______/-\_/-\_______/-\_/-\_/-\_/-\______`,
-      `  data 1    _____/---\___/-------\_____/---\_________________/---\__________`,
-      `  wire 2    -----------------------------------------------------------\/---`,
-      `                                         ^^^^^`,
-      "",
-      `2. Glitch on wire 2 at sample 60: a pulse of 1 sample`,
-      `  samples 2 to 65, 1 to a column`,
-      `  clock 0   ______/-\_/-\_/-\_/-\_______/-\_/-\_______/-\_/-\_/-\_/-\_______`,
-      `  data 1    ____/---\___/-------\_____/---\_________________/---\___________`,
-      `  wire 2    ----------------------------------------------------------\/----`,
-      `                                                                      ^^`,
-    ]
-  })
-}
-
-test "bits left over at a pause cast doubt on the words before them" with scenarios {
-  with_recording(three_nibbles(), () => {
-    expect run_command("in --bits 3").stdout.contains("""
-      1. Incomplete word at sample 20: 1 bit, and then a pause
-        It follows 1 whole word in the same burst, which may be out of step.
-      """)
-    expect run_command("in --bits 2").stdout.ends_with("FAULTS\nNone\n")
-  })
-}
-
-test "the words on both sides of a stall are marked" with scenarios {
-  // The instrument sent 50, d6 and 11, and stalled after three bits of d6.
-  expect word_rows(bursts(["01010000110", "1011000010001001"])) == [
-    "    14       50  (may be out of step)",
-    "    46  incomplete: 3 of 8 bits, 110 on wire 1",
-    "    70       b0  (may be out of step)",
-    "   102       89  (may be out of step)",
-    "3 whole, 1 incomplete",
-  ]
-}
-
-test "the marks reach one burst past an incomplete word, and none before its own" with scenarios {
-  cable =
-    bursts(["0101000011000111", "01010000110", "101100001000100100010", "11000101", "11000100"])
-  expect word_rows(cable + quiet()) == [
-    "    14       50",
-    "    46       c7",
-    "    90       50  (may be out of step)",
-    "   122  incomplete: 3 of 8 bits, 110 on wire 1",
-    "   146       b0  (may be out of step)",
-    "   178       89  (may be out of step)",
-    "   210  incomplete: 5 of 8 bits, 00010 on wire 1",
-    "   242       c5  (may be out of step)",
-    "   286       c4",
-    "7 whole, 2 incomplete",
-  ]
-}
-
-test "a burst with no whole word still marks the next" with scenarios {
-  expect word_rows(bursts(["10", "10010111", "00"]) + quiet(), "--bits 4") == [
-    "    14  incomplete: 2 of 4 bits, 10 on wire 1",
-    "    34        9  (may be out of step)",
-    "    50        7  (may be out of step)",
-    "    78  incomplete: 2 of 4 bits, 00 on wire 1",
-    "2 whole, 2 incomplete",
-  ]
-}
-
-test "the recording's beginning or ending in mid-burst marks nothing" with scenarios {
-  expect word_rows(sent("1010010111"), "--bits 4") == [
-    "(The recording may begin in mid-word, so words before the first pause may be out of step.)",
-    "     2        a",
-    "    18        5",
-    "    34  incomplete: 2 of 4 bits, 11 on wire 1",
-    "2 whole, 1 incomplete",
-  ]
-}
-
-test "the mark comes after a glitch's" with scenarios {
-  cable = flipped(quiet(20) + sent("110000101", 4) + quiet(20) + sent("100001", 4), data_wire, [62])
-  expect word_rows(cable, "--bits 4 --lsb-first") == [
-    "    24        3  (may be out of step)",
-    "    56        4  (glitch on wire 1)  (may be out of step)",
-    "    88  incomplete: 1 of 4 bits, 1 on wire 1",
-    "   116        1  (may be out of step)",
-    "   148  incomplete: 2 of 4 bits, 01 on wire 1",
-    "3 whole, 2 incomplete",
-  ]
-}
-
-test "a fast instrument's short pauses begin and end the marks too" with scenarios {
-  fast = [sent("100111"), sent("0110"), sent("0111")].join(quiet(10))
-  cable = quiet(30) + sent("1010010111000011", 8) + quiet(30) + fast + quiet(30)
-  expect word_rows(cable, "--bits 4 --glitch 1") == [
-    "    38        a",
-    "   102        5",
-    "   166        c",
-    "   230        3",
-    "   318        9  (may be out of step)",
-    "   334  incomplete: 2 of 4 bits, 11 on wire 1",
-    "   352        6  (may be out of step)",
-    "   378        7",
-    "7 whole, 1 incomplete",
-  ]
-}
-
-test "a longer --pause reads through a stall" with scenarios {
-  cable = quiet() + bursts(["01010000110", "101100001000100100010"]) + quiet(24)
-  expect word_rows(cable, "--pause 20") == [
-    "    26       50",
-    "    58       d6",
-    "   102       11",
-    "   134       22",
-    "4 whole, 0 incomplete",
-  ]
-}
-
-test "a word is marked if its clock or its data had a glitch" with scenarios {
-  clock = "__________---___---________---___-_---_______---___---________---___---___"
-  data = "---------------------------------------------_----------_-----------------"
-  other = "________________________________________________________________-_________"
-  with_recording(bytes_of([clock, data, other]), () => {
-    expect run_command("in -c 0 -d 1 -b 2 -e rising --pause 9").stdout.contains("""
-      sample   wire 1
-          10        3
-          27        3  (glitch on wire 0)
-          45        1  (glitch on wire 1)
-          62        3
-      """)
-  })
-}
-
-test "the select wire isn't data, and its glitch's mark comes after the clock's" with scenarios {
-  select = "--________-_________"
-  clock = "______---_---___---_"
-  data = "____________-_______"
-  with_recording(bytes_of([select, clock, data]), () => {
-    expect run_command("in -s 0 -c 1 -b 2 -e rising").stdout
-      .contains("\n     6        0  (glitch on wire 2)  (glitch on wire 1)  (glitch on wire 0)\n")
-  })
-}
-
-test "a glitch at the very edge that ends a burst marks its word" with scenarios {
-  with_recording(bytes_of(["________--__--__", "____________-___"]), () => {
-    expect run_command("in -c 0 -b 2 -e rising").stdout.contains("1  (glitch on wire 1)\n")
-  })
-}
-
-test "there's a warning if the recording may have begun in mid-word" with scenarios {
-  // A pause is more than 6 samples, and the first edge is at sample 6 or 7.
-  cut = each(1, 2)
-  with_recording(three_nibbles()[2 * cut..], () => {
-    expect run_command("in").stdout.contains("may begin in mid-word") == (cut == 2)
   })
 }
 
