@@ -17,7 +17,7 @@ fn faults_in(drawings: [Str], choices: Choices) -> List<Text> {
   found
 }
 
-test "faults of both kinds come in order, from every wire that isn't ignored" {
+test "glitches and incomplete words come in order, from every wire that isn't ignored" {
   drawings: List<Str> = [
     "__--__--______--__--__--__--__--______--__",
     "____-_____________________________-_______",

@@ -135,7 +135,7 @@ test "words are read as they were sent, in any mode, though the data is early or
   expect cable.words_read(edit rng) == cable.words
 }
 
-test "so are a stuck instrument's, whose data changes only at the ends of a burst" (seed: u32) {
+test "words are read as sent, though stuck data changes only at a burst's ends" (seed: u32) {
   var rng = random.new(seed), cable = Cable { data_rests_high: rng.below(2) == 0 }
   sender = any_sender(edit rng)
   for _ in 0..=rng.below(3) {
@@ -147,7 +147,7 @@ test "so are a stuck instrument's, whose data changes only at the ends of a burs
 
 const by_select = Choices { clock: 0, data: [1], select: Select { wire: 2 }, glitch_limit: 1 }
 
-test "so are a selected instrument's, whatever another sends outside its frames" (seed: u32) {
+test "a frame's words are read as sent, whatever another instrument sends outside" (seed: u32) {
   var rng = random.new(seed), cable = Cable { data_rests_high: rng.below(2) == 0 }
   var select = List<Bool>(), sent = List<(Size, u64)>()
   ours = any_sender(edit rng)

@@ -99,7 +99,7 @@ fn keeping_time<E>(change: fn() fails E) {
   file_details.set_times("in", before.modified, before.accessed)
 }
 
-test "it's noticed even if the file's size and time are as they were" {
+test "a rewrite during a scan is noticed even if the file's size and time are as they were" {
   recording = open_on_disk(numbered_bytes(3 * span_stride + 1))
   _ = recording.bytes_in(0, span_stride)
   keeping_time(() => write_at(0, List.filled(sample_bytes * recording.size, u8(0))))

@@ -78,7 +78,7 @@ test "a generated cable gets the plain version's report" (seed: u32) {
   expect_plain_report(bytes, any_choices(edit rng), any_piece_size(edit rng))
 }
 
-test "so does one whose clock is recorded late, by any part of a cycle" (seed: u32) {
+test "a clock that's late by any part of a cycle gets the plain version's report" (seed: u32) {
   var rng = random.new(seed), bytes = any_cable(edit rng, rng.below([100, 600][rng.below(2)]))
   delay = 1 + rng.below([3, 24][rng.below(2)])
   for at in reverse delay..bytes.size / 2 {
@@ -98,7 +98,7 @@ test "a long recording gets the plain version's report, with times of five digit
   expect_plain_report(any_cable(edit rng, 21_000), Choices { clock: 0 }, 3000)
 }
 
-test "so does one with more glitches and incomplete words than are kept in lists" {
+test "more glitches and incomplete words than are kept in lists get the plain version's report" {
   clock = "__--__--________".repeat(80)
   loose = "___-".repeat(320)
   expect_plain_report(bytes_of([clock, loose]), Choices { clock: 0 }, 2000)
@@ -130,7 +130,7 @@ test "a generated cable with a select wire gets the plain version's report" (see
   expect_plain_report(bytes, choices, any_piece_size(edit rng))
 }
 
-test "so does one with more empty frames and incomplete words than are kept in lists" {
+test "more empty frames and cut words than are kept in lists get the plain version's report" {
   clock = "______________--____".repeat(300)
   select = "---___-----_______--".repeat(300)
   expect_plain_report(bytes_of([clock, select]), Choices { select: Select { wire: 1 } }, 2000)

@@ -55,7 +55,7 @@ test "the second of two identical clocks gets no remark" with scenarios {
   expect report_on(cable, "--clock 3 --data 1").contains("\nClock:   wire 3\n")
 }
 
-test "nor does a clock that's steady only at the glitch limit that naming it gives" with scenarios {
+test "a named clock that's steady only at its own glitch limit gets no remark" with scenarios {
   clean = "_".repeat(24) + "-".repeat(24)
   spiked = "_".repeat(8) + "--" + clean[10..]
   cable = bytes_of([(clean + clean + spiked).repeat(6) + clean + clean])

@@ -60,7 +60,7 @@ test "a frame's row keeps words from folding" with scenarios {
   ]
 }
 
-test "a word with a glitch isn't folded, and its fault is as before" with scenarios {
+test "a word with a glitch isn't folded, and --fold doesn't change its fault" with scenarios {
   cable = flipped(quiet(16) + sent("1100".repeat(5), 4) + quiet(16), data_wire, [90])
   expect word_rows(cable, "--fold --bits 4") == [
     "    20        c  (2 times, last at 52)",

@@ -51,7 +51,7 @@ test "the recording's beginning or ending in mid-burst marks nothing" with scena
   ]
 }
 
-test "the mark comes after a glitch's" with scenarios {
+test "the out-of-step mark comes after a glitch's" with scenarios {
   cable = flipped(quiet(20) + sent("110000101", 4) + quiet(20) + sent("100001", 4), data_wire, [62])
   expect word_rows(cable, "--bits 4 --lsb-first") == [
     "    24        3  (may be out of step)",
@@ -63,7 +63,7 @@ test "the mark comes after a glitch's" with scenarios {
   ]
 }
 
-test "a fast instrument's short pauses begin and end the marks too" with scenarios {
+test "a fast instrument's short pauses begin and end the out-of-step marks" with scenarios {
   fast = [sent("100111"), sent("0110"), sent("0111")].join(quiet(10))
   cable = quiet(30) + sent("1010010111000011", 8) + quiet(30) + fast + quiet(30)
   expect word_rows(cable, "--bits 4 --glitch 1") == [
