@@ -72,3 +72,73 @@ test "a clock whose pulses pass for glitches is pointed out" with scenarios {
     expect retried.contains("wire 0 (suggested)") and not retried.contains(hint)
   })
 }
+
+test "a clock with pulses of one sample is missed, but gets a hint" with scenarios {
+  cable = as_text(quiet() + sent("0101000011000111", 1) + quiet())
+  expect report_on(cable, "").lines() == [
+    `56 samples`,
+    "",
+    `wire  changes  glitches  cycle  steady`,
+    `   0       32         1      -       -`,
+    `   1        8         0     10     50%`,
+    `Always low: wires 2, 3, 6, 7, 8, 9, 10, 11, 12, 14, 15`,
+    `Always high: wires 4, 5, 13`,
+    "",
+    `Clock:   wire 1 (suggested)`,
+    `Data:    wire 0`,
+    `Word:    8 bits at rising edges, highest first, shown in hex`,
+    `Pause:   more than 15 samples between those edges`,
+    `Glitch:  a pulse of up to 1 sample`,
+    `Wire 0's glitches are steady. If it's the clock, add --glitch 0`,
+    "",
+    `WORDS`,
+    `sample   wire 0`,
+    `(The recording may begin in mid-word, so words before the first pause may be out of step.)`,
+    `    14  incomplete: 4 of 8 bits, 0000 on wire 0  (glitch on wire 0)`,
+    `0 whole, 1 incomplete`,
+    "",
+    `FAULTS`,
+    `In a waveform: _ low, - high, / rises, \ falls, # changes more than once, ^ the fault`,
+    "",
+    `1. Glitch on wire 0 at sample 13: 32 changes within 31 samples`,
+    `  samples 0 to 55, 1 to a column`,
+    `  data 0    _____________/\/\/\/\/\/\/\/\/\/\/\/\/\/\/\/\___________`,
+    `  clock 1   ______________/-\_/-\_______/---\_____/-----\___________`,
+    `                         ^^^^^^^^^^^^^^^^^^^^^^^^^^^^^^^^`,
+    "",
+    `2. Incomplete word at sample 14: 4 bits, and then a pause`,
+    `  samples 0 to 55, 1 to a column`,
+    `  data 0    _____________/\/\/\/\/\/\/\/\/\/\/\/\/\/\/\/\___________`,
+    `  clock 1   ______________/-\_/-\_______/---\_____/-----\___________`,
+    `                          ^^^^^^^^^^^^^^^^^^^^^^^^^`,
+  ]
+}
+
+test "a clock with pulses of one sample is read with --glitch 0" with scenarios {
+  cable = as_text(quiet() + sent("0101000011000111", 1) + quiet())
+  expect report_on(cable, "--glitch 0") == """
+    56 samples
+
+    wire  changes  glitches  cycle  steady
+       0       32         0      2    100%
+       1        8         0     10     50%
+    Always low: wires 2, 3, 6, 7, 8, 9, 10, 11, 12, 14, 15
+    Always high: wires 4, 5, 13
+
+    Clock:   wire 0 (suggested)
+    Data:    wire 1
+    Word:    8 bits at rising edges, highest first, shown in hex
+    Pause:   more than 3 samples between those edges
+    Glitch:  not looked for
+
+    WORDS
+    sample   wire 1
+        13       50
+        29       c7
+    2 whole, 0 incomplete
+
+    FAULTS
+    None
+
+    """
+}

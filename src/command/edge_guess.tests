@@ -56,3 +56,32 @@ test "another instrument's data doesn't choose the selected one's edge" with sce
     "1 frame, {8 * other_words} bits outside",
   ]
 }
+
+test "a single data change before a burst chooses the edge" with scenarios {
+  stays_high = sent("11111111", 8) + inverted(quiet(40), data_wire)
+  cable = as_text(inverted(quiet(40) + stays_high, clock_wire))
+  expect report_on(cable, "") == """
+    208 samples
+
+    wire  changes  glitches  cycle  steady
+       0       16         0     16    100%
+       1        1         0      -       -
+    Always low: wires 2, 3, 6, 7, 8, 9, 10, 11, 12, 14, 15
+    Always high: wires 4, 5, 13
+
+    Clock:   wire 0 (suggested)
+    Data:    wire 1
+    Word:    8 bits at falling edges, highest first, shown in hex
+    Pause:   more than 24 samples between those edges
+    Glitch:  a pulse of up to 2 samples
+
+    WORDS
+    sample   wire 1
+        48       ff
+    1 whole, 0 incomplete
+
+    FAULTS
+    None
+
+    """
+}

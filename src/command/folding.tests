@@ -1,7 +1,7 @@
 // Tests --fold.
 import server/scenarios
-import /src/main { fault_lines, word_rows }
-import ./cables { bursts, data_wire, flipped, idle, quiet, sent, with_select_high }
+import /src/main { fault_lines, report_on, word_rows }
+import ./cables { as_text, bursts, data_wire, flipped, idle, quiet, sent, with_select_high }
 
 test "--fold shows a word that repeats in one row" with scenarios {
   cable = bursts(["1".repeat(32) + "01010000" + "1".repeat(16)]) + quiet()
@@ -94,4 +94,41 @@ test "marked words fold only with each other, and incomplete ones never do" with
 test "a folded row's numbers have no commas" with scenarios {
   expect word_rows(bursts(["1".repeat(1000)]), "--fold --bits 1")
     == ["    14        1  (1000 times, last at 4010)", "1000 whole, 0 incomplete"]
+}
+
+test "words of three digits fold, with the mark after their count" with scenarios {
+  twice = "101010111100".repeat(2)
+  cable = as_text(bursts([twice, twice + "1"]) + quiet())
+  expect report_on(cable, "--fold --bits 12").lines() == [
+    `232 samples`,
+    "",
+    `wire  changes  glitches  cycle  steady`,
+    `   0       98         0      4     95%`,
+    `   1       34         0      8     53%`,
+    `Always low: wires 2, 3, 6, 7, 8, 9, 10, 11, 12, 14, 15`,
+    `Always high: wires 4, 5, 13`,
+    "",
+    `Clock:   wire 0 (suggested)`,
+    `Data:    wire 1`,
+    `Word:    12 bits at rising edges, highest first, shown in hex`,
+    `Pause:   more than 6 samples between those edges`,
+    `Glitch:  a pulse of up to 1 sample`,
+    "",
+    `WORDS`,
+    `sample   wire 1`,
+    `    14      abc  (2 times, last at 62)`,
+    `   122      abc  (2 times, last at 170)  (may be out of step)`,
+    `   218  incomplete: 1 of 12 bits, 1 on wire 1`,
+    `4 whole, 1 incomplete`,
+    "",
+    `FAULTS`,
+    `In a waveform: _ low, - high, / rises, \ falls, # changes more than once, ^ the fault`,
+    "",
+    `1. Incomplete word at sample 218: 1 bit, and then a pause`,
+    `  It follows 2 whole words in the same burst, which may be out of step.`,
+    `  samples 168 to 231, 1 to a column`,
+    `  clock 0   \_/-\_/-\_/-\_/-\_/-\_/-\_/-\_/-\_/-\_/-\_/-\_/-\_/-\___________`,
+    `  data 1    /---\___/---\___/---\___/---------------\_______/---\___________`,
+    `                                                              ^`,
+  ]
 }

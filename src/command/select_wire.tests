@@ -1,7 +1,7 @@
 // Tests reading words by a select wire.
 import server/scenarios { run_command }
 import /src/main { fault_lines, report_on, with_recording, word_rows }
-import ./cables { flipped, idle, quiet, select_wire, sent, with_select_high }
+import ./cables { as_text, flipped, idle, quiet, select_wire, sent, with_select_high }
 
 test "with a select wire, there are pauses only if --pause is given" with scenarios {
   with_recording(idle() + sent("0101") + quiet() + sent("0000") + idle(), () => {
@@ -187,4 +187,44 @@ test "a frame's numbers have no commas, and one bit is singular" with scenarios 
   expect rows[0] == "     4  frame 1: 1 bit, to sample 7"
   expect rows[2] == "    20  frame 2: 1000 bits, to sample 4019"
   expect rows.last() == "2 frames, 1 bit outside"
+}
+
+test "an empty frame's length has commas, and one at the end is no fault" with scenarios {
+  cable = as_text(idle() + sent("01010000") + idle() + quiet(1200) + idle() + quiet())
+  expect report_on(cable, "--select 2").lines() == [
+    `1,280 samples`,
+    "",
+    `wire  changes  glitches  cycle  steady`,
+    `   0       16         0      4    100%`,
+    `   1        4         0      8       -`,
+    `   2        5         0   1212       -`,
+    `Always low: wires 3, 6, 7, 8, 9, 10, 11, 12, 14, 15`,
+    `Always high: wires 4, 5, 13`,
+    "",
+    `Clock:   wire 0 (suggested)`,
+    `Select:  wire 2, active low`,
+    `Data:    wire 1`,
+    `Word:    8 bits at rising edges, highest first, shown in hex`,
+    `Pause:   none within a frame`,
+    `Glitch:  a pulse of up to 1 sample`,
+    "",
+    `WORDS`,
+    `sample   wire 1`,
+    `    12  frame 1: 8 bits, to sample 43`,
+    `    14       50`,
+    `    56  frame 2: 0 bits, to sample 1255`,
+    `  1268  frame 3: 0 bits, to sample 1279`,
+    `1 whole, 0 incomplete`,
+    `3 frames, 0 bits outside`,
+    "",
+    `FAULTS`,
+    `In a waveform: _ low, - high, / rises, \ falls, # changes more than once, ^ the fault`,
+    "",
+    `1. Empty frame at sample 56: no bits in 1,200 samples`,
+    `  samples 0 to 1279, 20 to a column`,
+    `  clock 0   ###_____________________________________________________________`,
+    `  data 1    /#______________________________________________________________`,
+    `  select 2  \_#___________________________________________________________/\`,
+    `              ^^^^^^^^^^^^^^^^^^^^^^^^^^^^^^^^^^^^^^^^^^^^^^^^^^^^^^^^^^^^^`,
+  ]
 }

@@ -1,7 +1,7 @@
 // Tests the words that the command shows, and where pauses cut them.
 import server/scenarios { run_command }
-import /src/main { with_recording, word_rows }
-import ./cables { bursts, data_wire, inverted, quiet, sent, three_nibbles }
+import /src/main { report_on, with_recording, word_rows }
+import ./cables { as_text, bursts, data_wire, flipped, inverted, quiet, sent, three_nibbles }
 
 test "the words are listed, and an incomplete one has no value" with scenarios {
   with_recording(three_nibbles(), () => {
@@ -67,4 +67,64 @@ test "there's a warning if the recording may have begun in mid-word" with scenar
   with_recording(three_nibbles()[2 * cut..], () => {
     expect run_command("in").stdout.contains("may begin in mid-word") == (cut == 2)
   })
+}
+
+test "a recording that ends in half a sample still has its words" with scenarios {
+  cable = as_text(quiet() + sent("0101000011000111") + quiet()) + ['0']
+  expect report_on(cable, "") == """
+    88 samples
+
+    wire  changes  glitches  cycle  steady
+       0       32         0      4    100%
+       1        8         0     20     50%
+    Always low: wires 2, 3, 6, 7, 8, 9, 10, 11, 12, 14, 15
+    Always high: wires 4, 5, 13
+
+    Clock:   wire 0 (suggested)
+    Data:    wire 1
+    Word:    8 bits at rising edges, highest first, shown in hex
+    Pause:   more than 6 samples between those edges
+    Glitch:  a pulse of up to 1 sample
+
+    WORDS
+    sample   wire 1
+        14       50
+        46       c7
+    2 whole, 0 incomplete
+
+    FAULTS
+    None
+
+    """
+}
+
+test "words of 64 bits get wider columns" with scenarios {
+  message = sent(u64(0x0123_4567_89ab_cdef).to_radix(2, 64))
+  first_and_last_bits: List<Size> = [0, 1, 2, 3, 252, 253, 254, 255]
+  cable = as_text(quiet() + flipped(message, 3, first_and_last_bits) + quiet())
+  expect report_on(cable, "--bits 64") == """
+    280 samples
+
+    wire  changes  glitches  cycle  steady
+       0      128         0      4    100%
+       1       32         0     12     42%
+       3        4         0    252       -
+    Always low: wires 2, 6, 7, 8, 9, 10, 11, 12, 14, 15
+    Always high: wires 4, 5, 13
+
+    Clock:   wire 0 (suggested)
+    Data:    wires 1, 3
+    Word:    64 bits at rising edges, highest first, shown in hex
+    Pause:   more than 6 samples between those edges
+    Glitch:  a pulse of up to 1 sample
+
+    WORDS
+    sample            wire 1            wire 3
+        14  0123456789abcdef  8000000000000001
+    1 whole, 0 incomplete
+
+    FAULTS
+    None
+
+    """
 }
