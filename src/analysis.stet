@@ -63,7 +63,7 @@ pub data Bus {
 // This is `Messages.each_in`, for any bus. Without a select wire, every run is visited.
 pub inline fn Bus.each_in<E>(self, batch: Size, wires: [Wire], visit: fn(Entry) fails E) -> Size {
   if @messages is some(all) { return all.each_in(@words, batch, wires, visit) }
-  @words.each_in(batch, wires, (run, excerpt) => visit(:run(run, excerpt, run.may_be_out_of_step)))
+  @words.each_in(batch, wires, (run, excerpt, is_marked) => visit(:run(run, excerpt, is_marked)))
   0
 }
 

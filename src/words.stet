@@ -1,4 +1,6 @@
 // Groups a clock's edges into words, and reads the data bits at those edges.
+//
+// A break is a pause, or an edge of the select wire. A burst is the edges between two breaks.
 part proofs/words
 
 import parallel
@@ -88,7 +90,7 @@ spec fn Framing.follows_incomplete(self, edges: [Size], index: Int) -> Bool {
   @is_mid_word(edges, index - @place_in_burst(edges, index))
 }
 
-// Whether this edge's burst ends in a word that a pause cuts short.
+// Whether this edge's burst ends in a word that a break cuts short.
 spec fn Framing.ends_cut(self, edges: [Size], index: Int, recording_size: Size) -> Bool {
   end = @burst_end(edges, index)
   @is_mid_word(edges, end)
@@ -118,9 +120,8 @@ pub type Run {
   pub readonly leftover: [Size],    // those of an incomplete word after them, if there is one
   pub readonly cut_by: Cut,         // what left that word incomplete
 
-  // Whether its burst follows an incomplete word, or ends in one that a pause cuts short. With a
-  // select wire, a word's mark goes by its frame instead.
-  pub readonly may_be_out_of_step: Bool,
+  // Whether its burst follows an incomplete word, or ends in one that a break cuts short.
+  is_near_cut_word: Bool,
 }
 
 spec fn Run.size(self) -> Int { @whole.size + @leftover.size }
@@ -176,7 +177,7 @@ pub type Words {
   // These have what each batch can't tell from its own edges.
   carried: List<Size>,             // how many edges its first burst had in earlier batches
   follows_incomplete: List<Bool>,  // whether its first burst follows an incomplete word
-  ends_cut: List<Bool>,            // whether its last burst ends in a word that a pause cuts short
+  ends_cut: List<Bool>,            // whether its last burst ends in a word that a break cuts short
 }
   claim are_carried(@carried, @batches, @framing) and @carried.size == @batches.size
   claim @follows_incomplete.size == @ends_cut.size == @batches.size
@@ -221,7 +222,7 @@ pub fn of(take batches: List<Frozen<Batch>>, framing: Framing, recording_size: S
     and result.recording_size == recording_size
 
   spec edges = edges_of(batches)
-  inner_pauses = parallel.map(batches, batch => Pauses.among(batch.times, framing))
+  inner_breaks = parallel.map(batches, batch => InnerBreaks.among(batch.times, framing))
   var breaks = Breaks(framing)
   var carried = List<Size>(), follows_incomplete = List<Bool>(), ends_cut = List<Bool>()
   var in_burst: Size = 0, was_incomplete = false, previous_edge: Size = 0
@@ -249,8 +250,8 @@ pub fn of(take batches: List<Frozen<Batch>>, framing: Framing, recording_size: S
     spec start = edges_before(batches, index)
     proof clocked.split_batches(batches, index)
     proof framing.crosses_gap(edges, start, recording_size)
-    prove framing.are_pauses(inner_pauses[index], times.all)
-    proof framing.crosses_batch(edges, start, times.all, inner_pauses[index], recording_size)
+    prove framing.are_inner_breaks(inner_breaks[index], times.all)
+    proof framing.crosses_batch(edges, start, times.all, inner_breaks[index], recording_size)
     if breaks.has_between(previous_edge, times.first) {
       (was_incomplete, in_burst) = (framing.leaves_bits(in_burst), 0)
       ends_cut.grow_to(index, was_incomplete)
@@ -260,14 +261,14 @@ pub fn of(take batches: List<Frozen<Batch>>, framing: Framing, recording_size: S
     prove was_incomplete == framing.follows_incomplete(edges, start)
     carried.push(in_burst)
     follows_incomplete.push(was_incomplete)
-    if inner_pauses[index] is some(pauses) {
-      was_incomplete = framing.leaves_bits(in_burst + pauses.first)
+    if inner_breaks[index] is some(inner) {
+      was_incomplete = framing.leaves_bits(in_burst + inner.first)
       ends_cut.grow_to(index, was_incomplete)
-      if pauses.next_to_last is some(from) {
-        was_incomplete = framing.leaves_bits(pauses.last - from)
+      if inner.next_to_last is some(from) {
+        was_incomplete = framing.leaves_bits(inner.last - from)
       }
 
-      in_burst = times.size - pauses.last
+      in_burst = times.size - inner.last
     } else {
       in_burst += times.size
     }
@@ -284,10 +285,16 @@ pub fn Words.batch_count(self) -> Size { @batches.size }
 
 pub fn Words.times_in(self, batch: Size) -> read EdgeTimes { @batches[batch].times }
 
-// Visits in order the words that begin in a batch. The last may end in a later one.
-pub inline fn Words.each_in<E>(self, batch: Size, wires: [Wire], visit: fn(Run, Excerpt) fails E) {
+// Visits in order the words that begin in a batch. The last may end in a later one. Each run comes
+// with whether it's marked, by the rule for a bus that has no select wire.
+pub inline fn Words.each_in<E>(
+  self,
+  batch: Size,
+  wires: [Wire],
+  visit: fn(Run, Excerpt, Bool) fails E,
+) {
   @with_runs_in(batch, wires, (runs, excerpt) => {
-    for run in runs { visit(run, excerpt) }
+    for run in runs { visit(run, excerpt, run.is_near_cut_word) }
   })
 }
 
@@ -385,16 +392,16 @@ spec fn Words.is_run(self, run: Run, start: Int) -> Bool {
     and (run.leftover.size == 0 or run.cut_by == @framing.cut_at(edges, end, @recording_size))
 }
 
-spec fn Words.may_be_out_of_step(self, index: Int) -> Bool {
+spec fn Words.is_near_cut_word(self, index: Int) -> Bool {
   edges = edges_of(@batches)
   @framing.follows_incomplete(edges, index) or @framing.ends_cut(edges, index, @recording_size)
 }
 
-// Whether a run's mark is right for each of its edges.
-spec fn Words.has_right_mark(self, run: Run, start: Int) -> Bool {
+// Whether a run's `is_near_cut_word` is right for each of its edges.
+spec fn Words.knows_cut_words(self, run: Run, start: Int) -> Bool {
   opaque
 
-  every index in start..start + run.size() { run.may_be_out_of_step == @may_be_out_of_step(index) }
+  every index in start..start + run.size() { run.is_near_cut_word == @is_near_cut_word(index) }
 }
 
 // Whether runs follow one another from `from` to `to`, with no edge left out or in two of them.
@@ -422,10 +429,10 @@ fn Words.runs_in(self, batch: Size, edges: [Size]) -> List<Run> {
   // end of a frame.
   claim every run in result { @is_run(run, edges_before(@batches, batch) + run.index) }
 
-  // A word is marked just when its burst follows an incomplete word, or ends in one that a pause
+  // Each run knows whether its burst follows an incomplete word, or ends in one that a break
   // cuts short, however many batches away those are.
   claim every run in result {
-    @has_right_mark(run, edges_before(@batches, batch) + run.index)
+    @knows_cut_words(run, edges_before(@batches, batch) + run.index)
   }
 
   framing = @framing
@@ -491,7 +498,7 @@ inline fn Words.run_at(
   claim identical(breaks.framing, @framing)
   claim result.index == index and index < index + result.size() <= edges.size
   claim @is_run(result, edges_before(@batches, batch) + index)
-  claim @has_right_mark(result, edges_before(@batches, batch) + index)
+  claim @knows_cut_words(result, edges_before(@batches, batch) + index)
   claim (result.leftover.size > 0) == @framing.is_mid_word(
     edges_of(@batches),
     edges_before(@batches, batch) + index + result.size(),
@@ -512,7 +519,7 @@ inline fn Words.run_at(
   found = first_run(wanted, edit breaks, @recording_size)
   is_last = found.whole.size + found.leftover.size >= own_left
   ends_cut = if is_last { @ends_cut[batch] } else { not found.leftover.is_empty() }
-  run = Run { ..found, index, whole_before, may_be_out_of_step: follows_incomplete or ends_cut }
+  run = Run { ..found, index, whole_before, is_near_cut_word: follows_incomplete or ends_cut }
   spec all = edges_of(@batches)
   spec start = edges_before(@batches, batch) + index
 
@@ -520,10 +527,10 @@ inline fn Words.run_at(
   proof run.splits_words(all, start, @framing)
   proof @framing.counts_on(all, start, start + min(run.size(), own_left) - 1)
 
-  // The mark is right for the first edge, and the others are in the same burst.
-  prove run.may_be_out_of_step == @may_be_out_of_step(start)
+  // This is right for the first edge, and the others are in the same burst.
+  prove run.is_near_cut_word == @is_near_cut_word(start)
   prove every at in start..start + run.size() {
-    @may_be_out_of_step(at) == @may_be_out_of_step(start)
+    @is_near_cut_word(at) == @is_near_cut_word(start)
   } by {
     @framing.counts_on(all, start, at)
   }
@@ -575,11 +582,11 @@ inline fn first_run(edges: [Size], edit breaks: Breaks, recording_size: Size) ->
     whole: edges[..whole],
     leftover: edges[whole..count],
     cut_by,
-    may_be_out_of_step: false,
+    is_near_cut_word: false,
   }
 }
 
-// Finds where bursts end, which is at a pause or at an edge of the select wire.
+// Finds where bursts end.
 type Breaks { framing: read Framing, select: frames.Cursor? }
   claim if @framing.frames is some(all) {
     @select is some(cursor) and cursor.is_for(all)
@@ -635,12 +642,11 @@ simd fn Breaks.count_before_first(edit self, edges: [Size]) -> Size {
   edges.size
 }
 
-// The pauses in a batch that bear on other batches' words, each as the index of the edge after it.
-// An edge of the select wire counts as one here.
-type Pauses { first: Size, next_to_last: Size?, last: Size }
+// The breaks in a batch that bear on other batches' words, each as the index of the edge after it.
+type InnerBreaks { first: Size, next_to_last: Size?, last: Size }
 
-spec fn Framing.are_pauses(self, pauses: Pauses?, edges: [Size]) -> Bool {
-  Pauses { first, next_to_last, last } = pauses else return @is_unbroken(edges, 0, edges.size)
+spec fn Framing.are_inner_breaks(self, inner: InnerBreaks?, edges: [Size]) -> Bool {
+  InnerBreaks { first, next_to_last, last } = inner else return @is_unbroken(edges, 0, edges.size)
   @is_burst(edges, 0, first)
     and @is_burst(edges, next_to_last else 0, last)
     and @is_burst(edges, last, edges.size)
@@ -654,15 +660,15 @@ spec fn Framing.is_burst(self, edges: [Size], from: Int, to: Int) -> Bool {
     and @is_break(edges, to)
 }
 
-fn Pauses.among(times: EdgeTimes, framing: Framing) -> Pauses? {
-  claim framing.are_pauses(result, times.all)
+fn InnerBreaks.among(times: EdgeTimes, framing: Framing) -> InnerBreaks? {
+  claim framing.are_inner_breaks(result, times.all)
 
   // A long gap can be found without unpacking the times.
   if framing.short_pauses.is_empty() and framing.frames is none {
     last = try times.find_last_gap(framing.longest_gap, times.size)
     next_to_last = times.find_last_gap(framing.longest_gap, last)
     first = if next_to_last is none { last } else { try times.find_gap(framing.longest_gap) }
-    return Pauses { first, next_to_last, last }
+    return InnerBreaks { first, next_to_last, last }
   }
 
   var edges = List<Size>(), breaks = Breaks(framing)
@@ -670,7 +676,7 @@ fn Pauses.among(times: EdgeTimes, framing: Framing) -> Pauses? {
   last = try breaks.find_last(edges)
   next_to_last = breaks.find_last(edges[..last])
   first = if next_to_last is none { last } else { breaks.count_before_first(edges) }
-  Pauses { first, next_to_last, last }
+  InnerBreaks { first, next_to_last, last }
 }
 
 fn Breaks.find_last(edit self, edges: [Size]) -> Size? {

@@ -19,7 +19,9 @@ fn each_run(
   var findings = Findings()
   findings.take_looks(recording, [look])
   all = of(findings.of(look).batches, framing, recording.size)
-  for batch in 0..all.batch_count() { all.each_in(batch, [1], visit) }
+  for batch in 0..all.batch_count() {
+    all.each_in(batch, [1], (run, excerpt, _) => visit(run, excerpt))
+  }
 }
 
 fn words_in(
@@ -110,8 +112,8 @@ test "a burst is marked by how it and the one before end, wherever the batches a
   all = of(recorder.finish(), framing, at)
   var found = List<(Size, Bool)>()
   for batch in 0..all.batch_count() {
-    all.each_in(batch, [], (run, _) => {
-      for edge in run.whole + run.leftover { found.push((edge, run.may_be_out_of_step)) }
+    all.each_in(batch, [], (run, _, is_marked) => {
+      for edge in run.whole + run.leftover { found.push((edge, is_marked)) }
     })
   }
 

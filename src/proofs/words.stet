@@ -29,21 +29,21 @@ proof fn Framing.crosses_gap(self, edges: [Size], index: Int, recording_size: Si
     }
 }
 
-// What the pauses among a batch's own edges show of its first burst and its last.
+// What the breaks among a batch's own edges show of its first burst and its last.
 proof fn Framing.crosses_batch(
   self,
   edges: [Size],
   start: Int,
   own: [Size],
-  pauses: Pauses?,
+  inner: InnerBreaks?,
   recording_size: Size,
 ) {
   require 0 <= start < start + own.size <= edges.size, own == edges[start..start + own.size]
-  require @are_pauses(pauses, own)
+  require @are_inner_breaks(inner, own)
 
   spec last_edge = start + own.size - 1
   spec carried = @place_in_burst(edges, start)
-  claim if pauses is some(Pauses { first, next_to_last, last }) {
+  claim if inner is some(InnerBreaks { first, next_to_last, last }) {
     @ends_cut(edges, start, recording_size) == ((carried + first) % @word_size != 0)
       and @place_in_burst(edges, last_edge) + 1 == own.size - last
       and @follows_incomplete(edges, last_edge)
@@ -58,7 +58,7 @@ proof fn Framing.crosses_batch(
       and @follows_incomplete(edges, last_edge) == @follows_incomplete(edges, start)
   }
 
-  if pauses is some(Pauses { first, next_to_last, last }) {
+  if inner is some(InnerBreaks { first, next_to_last, last }) {
     @counts_on(edges, start, start + first - 1)
     @counts_on(edges, start + (next_to_last else 0), start + last - 1)
     @counts_on(edges, start + last, last_edge)
