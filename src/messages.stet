@@ -6,31 +6,23 @@ import ./frames { Frames }
 import ./jobs
 import ./piece { Wire }
 import ./timeline { Span }
-import ./words { Run, Words }
+import ./words { Contents, Run, Words }
 
 pub data Message { number: Size, frame: Span, bits: Size }
 
 // What the table of words lists. A run is marked if its words may be out of step.
 pub type Entry = message(Message) | run(run: read Run, excerpt: read Excerpt, is_marked: Bool)
 
-// A word that only the end of the recording cuts short doesn't count as cut.
-type Contents { bits: Size = 0, has_cut_word: Bool = false }
-
 spec fn bits_in(runs: [Run]) -> Int { runs.sum(run => run.whole.size + run.leftover.size) }
 spec fn start_of(run: Run) -> Int { (run.whole + run.leftover).first() else 0 }
 
-fn Contents.of(runs: [Run]) -> Contents {
+fn contents_of(runs: [Run]) -> Contents {
   claim result.bits == bits_in(runs)
 
   Contents {
     bits: runs.sum(run => run.whole.size + run.leftover.size),
     has_cut_word: runs.any(run => not run.leftover.is_empty() and run.cut_by != :end_of_recording),
   }
-}
-
-fn Contents.add(edit self, more: Contents) {
-  @bits += more.bits
-  @has_cut_word = @has_cut_word or more.has_cut_word
 }
 
 // Like the words, these can be read a batch at a time, in any order. A frame goes with the batch
@@ -75,10 +67,7 @@ fn shared_parts(
   }
 
   edges = words.edges_and_next(batch)
-  indexes.map(index => {
-    (bits, has_cut_word) = words.measure(batch, edges, cursor.frame(index))
-    (index, Contents { bits, has_cut_word })
-  })
+  indexes.map(index => (index, words.part_of_frame(batch, edges, cursor.frame(index))))
 }
 
 // Deals a batch's runs out to frames, which have to come in order.
@@ -96,7 +85,7 @@ inline fn Dealer.deal(edit self, frame: Span) -> [Run] {
   }
 
   start = @rest.find_where(run => run.first_edge() >= frame.start) else @rest.size
-  @bits_passed += Contents.of(@rest[..start]).bits
+  @bits_passed += contents_of(@rest[..start]).bits
   later = @rest[start..]
   count = later.find_where(run => run.first_edge() >= frame.end) else later.size
   proof splits_runs(@rest, frame, start, start + count)
@@ -108,7 +97,7 @@ inline fn Dealer.deal(edit self, frame: Span) -> [Run] {
 fn Dealer.bits_outside(self) -> Size {
   claim result == @bits_passed + bits_in(@rest)
 
-  @bits_passed + Contents.of(@rest).bits
+  @bits_passed + contents_of(@rest).bits
 }
 
 spec fn are_in_order(runs: [Run]) -> Bool {
@@ -134,7 +123,7 @@ pub inline fn Messages.each_in<E>(
       contents = if index == from - 1 or index == to - 1 {
         @unfinished.get(index) else panic("each batch's last frame is kept")
       } else {
-        Contents.of(inside)
+        contents_of(inside)
       }
 
       if index >= from {

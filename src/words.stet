@@ -316,26 +316,34 @@ pub fn Words.edges_and_next(self, batch: Size) -> List<Size> {
   edges
 }
 
-// Returns how many of a batch's edges are in a frame, and whether a pause or the frame's end cuts a
-// word short after one of them. It takes `edges_and_next`, and skips the other frames' words.
-pub fn Words.measure(self, batch: Size, edges: [Size], frame: Span) -> (Size, Bool) {
+// What's in a frame, or in part of one. A word that only the end of the recording cuts short
+// doesn't count as cut.
+pub data Contents { bits: Size = 0, has_cut_word: Bool = false }
+
+pub fn Contents.add(edit self, more: Contents) {
+  @bits += more.bits
+  @has_cut_word = @has_cut_word or more.has_cut_word
+}
+
+// Returns what a batch has of a frame. It takes `edges_and_next`, and skips other frames' words.
+pub fn Words.part_of_frame(self, batch: Size, edges: [Size], frame: Span) -> Contents {
   own = edges[..@batches[batch].times.size]
   from = own.partition_point(at => at < frame.start)
   to = own.partition_point(at => at < frame.end)
   var breaks = Breaks(@framing), index = from
   while index < to {
-    run = first_run(edges[index..], edit breaks, @recording_size)
-    count = run.whole.size + run.leftover.size
+    burst = first_burst(edges[index..], edit breaks, @recording_size)
+    count = burst.whole.size + burst.leftover.size
     burst_size = if index == 0 { @carried[batch] + count } else { count }
     index += count
 
     // A burst that goes on in the next batch is left to that one.
-    if index <= to and run.cut_by != :end_of_recording and @framing.leaves_bits(burst_size) {
-      return (to - from, true)
+    if index <= to and burst.cut_by != :end_of_recording and @framing.leaves_bits(burst_size) {
+      return Contents { bits: to - from, has_cut_word: true }
     }
   }
 
-  (to - from, false)
+  Contents { bits: to - from }
 }
 
 // Whether these are a batch's edges, and enough of the later ones to finish any word.
@@ -516,10 +524,11 @@ inline fn Words.run_at(
 
   own_left = @batches[batch].times.size - index
   wanted = edges[index..].first_items(own_left.round_up(@framing.word_size))
-  found = first_run(wanted, edit breaks, @recording_size)
-  is_last = found.whole.size + found.leftover.size >= own_left
-  ends_cut = if is_last { @ends_cut[batch] } else { not found.leftover.is_empty() }
-  run = Run { ..found, index, whole_before, is_near_cut_word: follows_incomplete or ends_cut }
+  Burst { whole, leftover, cut_by } = first_burst(wanted, edit breaks, @recording_size)
+  is_last = whole.size + leftover.size >= own_left
+  ends_cut = if is_last { @ends_cut[batch] } else { not leftover.is_empty() }
+  is_near_cut_word = follows_incomplete or ends_cut
+  run = Run { index, whole_before, whole, leftover, cut_by, is_near_cut_word }
   spec all = edges_of(@batches)
   spec start = edges_before(@batches, batch) + index
 
@@ -538,15 +547,20 @@ inline fn Words.run_at(
   run
 }
 
+// Some edges with no break among them, as whole words and what's left over.
+type Burst { whole: [Size], leftover: [Size], cut_by: Cut }
+
+spec fn Burst.size(self) -> Int { @whole.size + @leftover.size }
+
 // The edges have to be enough for some whole words, or else all that are left in the recording.
-inline fn first_run(edges: [Size], edit breaks: Breaks, recording_size: Size) -> Run {
+inline fn first_burst(edges: [Size], edit breaks: Breaks, recording_size: Size) -> Burst {
   from edges
   require edges.size > 0
 
   spec framing = (old breaks).framing
   claim identical(breaks.framing, framing)
 
-  // A run is the next edges in order. Only whole words go in `whole`, and none is left over.
+  // A burst is the next edges in order. Only whole words go in `whole`, and none is left over.
   claim result.whole + result.leftover == edges[..result.whole.size + result.leftover.size]
   claim result.whole.size % framing.word_size == 0
   claim result.leftover.size < framing.word_size
@@ -556,7 +570,7 @@ inline fn first_run(edges: [Size], edit breaks: Breaks, recording_size: Size) ->
     not framing.stops_between(edges[i - 1], edges[i])
   }
 
-  // While there are more edges, only a break ends a run.
+  // While there are more edges, only a break ends a burst.
   claim every end in 0..edges.size {
     if end == result.whole.size + result.leftover.size {
       end > 0 and framing.stops_between(edges[end - 1], edges[end])
@@ -576,14 +590,7 @@ inline fn first_run(edges: [Size], edit breaks: Breaks, recording_size: Size) ->
   }
 
   whole = count.round_down(breaks.framing.word_size)
-  Run {
-    index: 0,
-    whole_before: 0,
-    whole: edges[..whole],
-    leftover: edges[whole..count],
-    cut_by,
-    is_near_cut_word: false,
-  }
+  Burst { whole: edges[..whole], leftover: edges[whole..count], cut_by }
 }
 
 // Finds where bursts end.
