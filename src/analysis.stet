@@ -319,7 +319,7 @@ fn bus_for(
   }
 
   looks = ([clock_wire] + data).map(wire => choices.look_at(wire, glitch_limit))
-  edge = choices.edge else suggest_edge(recording, findings, looks, selected, cycle)
+  edge = choices.edge else suggest_edge(recording, choices, findings, looks, selected, cycle)
 
   clocking = choices.clocking(clock_wire, edge, glitch_limit)
   findings.take_looks(recording, [clocking])
@@ -346,18 +346,20 @@ fn bus_for(
 // The looks are at the clock, and then at each data wire.
 fn suggest_edge(
   recording: Recording,
+  choices: Choices,
   findings: Findings,
   looks: [Look],
   selected: Frames?,
   usual_cycle: Size,
 ) -> Edge {
-  all = selected else {
+  (some(select), some(all)) = (choices.select, selected) else {
     data_edges = looks[1..].map(look => findings.of(look).first_edges)
     return reading_edge.suggest(recording, looks[0].wire, data_edges, usual_cycle)
   }
 
   // The clock may run at another speed outside the frames.
-  edges = framed_edges.of(recording, findings, looks, all)
+  select_glitches = findings.of(choices.look_at(select.wire, looks[0].glitch_limit)).glitches
+  edges = framed_edges.of(recording, findings, looks, all, select_glitches.value)
   cycle = reading_edge.cycle_among(edges[0]) else usual_cycle
   reading_edge.suggest(recording, looks[0].wire, edges[1..], cycle)
 }

@@ -3,42 +3,16 @@
 // The frames aren't known until the scan is over, and any number of edges can come before the
 // first. So the scan notes where each wire changes while the select wire is active, and only those
 // parts are read again.
-import ./frames { Frames, Select }
+import ./frames { Frames }
+import ./glitches { Glitches }
 import ./jobs
-import ./piece { Piece, has_wire }
+import ./piece { Piece }
 import ./reading_edge { edges_to_look_at }
 import ./recording { Recording }
 import ./scan { Findings }
-import ./stream { Stream, block_size }
-import ./timeline { Span }
-import ./track { Look }
+import ./stream { Stream }
+import ./track { Finding, Look }
 import ./transitions { Transition }
-
-// Returns a span that has all the changes in a piece's stream while the select wire is active.
-pub fn selected_span(source: Piece, stream: Stream, select: Select) -> Span? {
-  is_active_high = select.active == :high
-  levels = source.stream(select.wire)
-  if levels is none and has_wire(source.sample(0), select.wire) != is_active_high { return none }
-
-  flip = if is_active_high { 0 } else { u64.max_value() }
-  var first = 0, last = stream.block_count() - 1
-  while not has_change(stream, levels, flip, first) {
-    if first == last { return none }
-    first += 1
-  }
-
-  while not has_change(stream, levels, flip, last) { last -= 1 }
-  Span {
-    start: source.start + first * block_size,
-    end: min(source.start + (last + 1) * block_size, source.end()),
-  }
-}
-
-// Whether a block has a change where `levels ^ flip` is set, or anywhere if there are no levels.
-inline fn has_change(stream: Stream, levels: read Stream?, flip: u64, block: Size) -> Bool {
-  active = if levels is some(select) { select.blocks[block] ^ flip } else { u64.max_value() }
-  stream.changes_in_block(block) & active != 0
-}
 
 // Returns the samples at which they begin, for each look's wire.
 pub fn of(
@@ -46,21 +20,26 @@ pub fn of(
   findings: Findings,
   looks: [Look],
   all: Frames,
+  select_glitches: Glitches,
 ) -> List<List<Size>> {
   jobs.fold(
     looks.size,
     List<List<Size>>(),
-    job => on_wire(recording, findings, looks[job], all),
+    job => on_wire(recording, findings.of(looks[job]), all, select_glitches),
     (edit lists, take edges) => lists.push(edges),
   )
 }
 
-fn on_wire(recording: Recording, findings: Findings, look: Look, all: Frames) -> List<Size> {
+fn on_wire(
+  recording: Recording,
+  finding: Finding,
+  all: Frames,
+  select_glitches: Glitches,
+) -> List<Size> {
   // During a glitch, the select wire can be inactive within a frame.
-  select = look.select else panic("there are frames only with a select wire")
-  glitches = findings.of(Look { ..look, wire: select.wire, select: none }).glitches
-  spans = (findings.of(look).selected_spans + glitches.spans()).sorted_by(span => span.start)
+  spans = (finding.selected_spans + select_glitches.spans()).sorted_by(span => span.start)
 
+  look = finding.look
   var found = Gatherer { glitch_limit: look.glitch_limit }
   var cursor = all.cursor(), loaded = Piece()
   for span in spans {

@@ -4,15 +4,16 @@ import ./helpers { recording_of }
 // Wire 1 is the select wire.
 fn first_edges(data: Str, select: Str, active: frames.Level) -> List<Size> {
   recorded = recording_of([data, select], each(2, 7, 100, 10_000))
-  chosen = Select { wire: 1, active }
+  chosen = frames.Select { wire: 1, active }
   choices = analysis.Choices { clock: 2, select: chosen, edge: :rising, glitch_limit: 1 }
   all = analysis.of(recorded, choices).bus?.words.framing.frames else panic("there's a select wire")
 
   look = Look { wire: 0, glitch_limit: 1, locates: true, select: chosen }
+  at_select = Look { wire: 1, glitch_limit: 1, locates: true }
   var findings = Findings()
   findings.take_looks(recorded, [look])
-  findings.take_looks(recorded, [Look { wire: 1, glitch_limit: 1, locates: true }])
-  on_wire(recorded, findings, look, all)
+  findings.take_looks(recorded, [at_select])
+  on_wire(recorded, findings.of(look), all, findings.of(at_select).glitches.value)
 }
 
 test "a change where a frame starts is in it, and one where it ends isn't" {

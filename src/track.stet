@@ -2,13 +2,12 @@
 import ./clocked { Batch, Recorder, edges_per_batch }
 import ./cycles { Cycles }
 import ./edges { Edges }
-import ./framed_edges
 import ./frames { Select }
 import ./glitches { Glitches }
 import ./piece { Piece, Wire, Wires, has_wire }
 import ./positions { Positions }
 import ./reading_edge { edges_to_look_at }
-import ./stream { Stream }
+import ./stream { Stream, block_size }
 import ./survey { Survey }
 import ./timeline { Span }
 import ./transitions { Transition }
@@ -101,8 +100,7 @@ pub fn Track.add(edit self, piece: Piece, stream: Stream, found: Edges, edit scr
   claim @changes == old @changes + found.changes
 
   @changes += found.changes
-  if @look.select is some(select)
-      and framed_edges.selected_span(piece, stream, select) is some(span) {
+  if @look.select is some(select) and selected_span(piece, stream, select) is some(span) {
     @selected_spans.push(span)
   }
 
@@ -217,4 +215,30 @@ fn Track.record(edit self, border: Border) {
   if @look.clocks is some(clocking) and is_rise == (clocking.edge == :rising) {
     @recorder.add(transition.last, border.settled_sample)
   }
+}
+
+// Returns a span that has all the changes in a piece's stream while the select wire is active.
+fn selected_span(source: Piece, stream: Stream, select: Select) -> Span? {
+  is_active_high = select.active == :high
+  levels = source.stream(select.wire)
+  if levels is none and has_wire(source.sample(0), select.wire) != is_active_high { return none }
+
+  flip = if is_active_high { 0 } else { u64.max_value() }
+  var first = 0, last = stream.block_count() - 1
+  while not has_change(stream, levels, flip, first) {
+    if first == last { return none }
+    first += 1
+  }
+
+  while not has_change(stream, levels, flip, last) { last -= 1 }
+  Span {
+    start: source.start + first * block_size,
+    end: min(source.start + (last + 1) * block_size, source.end()),
+  }
+}
+
+// Whether a block has a change where `levels ^ flip` is set, or anywhere if there are no levels.
+inline fn has_change(stream: Stream, levels: read Stream?, flip: u64, block: Size) -> Bool {
+  active = if levels is some(select) { select.blocks[block] ^ flip } else { u64.max_value() }
+  stream.changes_in_block(block) & active != 0
 }
