@@ -2,6 +2,7 @@
 import ./clocked { Batch, Recorder, edges_per_batch }
 import ./cycles { Cycles }
 import ./edges { Edges }
+import ./first_edges { FirstEdges }
 import ./frames { Select }
 import ./glitches { Glitches }
 import ./piece { Piece, Wire, Wires, has_wire }
@@ -10,7 +11,7 @@ import ./reading_edge { edges_to_look_at }
 import ./stream { Stream, block_size }
 import ./survey { Survey }
 import ./timeline { Span }
-import ./transitions { Transition }
+import ./transitions { Joiner, Transition }
 import ./words { Edge }
 
 // To read these wires at one kind of edge.
@@ -67,14 +68,14 @@ pub type Track {
   pub readonly look: Look,
   pub readonly changes: Int = 0,
   begins_recording: Bool,
-  head: Border? = none,  // the first transition, left for the track of what came before to record
-  open: Border? = none,  // the latest one, which isn't recorded until it's known to be over
+  head: Border? = none,  // the first transition, left for the earlier track to record
+  joiner: Joiner,  // has the latest one, which isn't recorded until it's known to be over
+  settled_sample: Wires = 0,  // where that one has settled so far
   glitch_count: Int = 0,
   edge_count: Int = 0,
   cycles: Cycles,
   glitches: Glitches = Glitches(),
-  first_edges: List<Size> = [],
-  edges_wanted: Size,  // in that list
+  first_edges: FirstEdges,
   selected_spans: List<Span> = [],
   recorder: Recorder,
 }
@@ -84,15 +85,16 @@ pub fn Track.new(look: Look) -> Track {
   Track {
     look,
     begins_recording: true,
+    joiner: Joiner(look.glitch_limit),
     cycles: Cycles(look.times_cycles, look.times_pulses),
-    edges_wanted: if look.locates { edges_to_look_at } else { 0 },
+    first_edges: FirstEdges(if look.locates { edges_to_look_at } else { 0 }),
     recorder: Recorder(look.clocks?.wires else 0, look.clocks?.batch_size else edges_per_batch),
   }
 }
 
 // Makes an empty track for some later section.
 pub fn Track.for_section(self) -> Track {
-  Track { ..Track(@look), begins_recording: false, edges_wanted: @edges_wanted - @first_edges.size }
+  Track { ..Track(@look), begins_recording: false, first_edges: FirstEdges(@first_edges.missing()) }
 }
 
 // `found` has the edges of this wire in the piece.
@@ -116,7 +118,7 @@ pub fn Track.add(edit self, piece: Piece, stream: Stream, found: Edges, edit scr
     @glitches.add_run(found.inner_glitches, stream, piece.start, @look.glitch_limit)
   }
 
-  if @first_edges.size < @edges_wanted { @add_first_edges(stream, piece.start, last) }
+  if not @first_edges.is_full() { @add_first_edges(stream, piece.start, last) }
 
   if @look.clocks is some(clocking) {
     // What's added at once goes in one batch, and a noisy piece has edges enough for many.
@@ -126,14 +128,14 @@ pub fn Track.add(edit self, piece: Piece, stream: Stream, found: Edges, edit scr
     }
   }
 
-  @open = Border.of(last, piece)
+  @meet(Border.of(last, piece))
 }
 
 fn Track.add_first_edges(edit self, stream: Stream, offset: Size, last: Transition) {
   var inner = transitions.of(stream, @look.glitch_limit)
   _ = inner.next()
-  while @first_edges.size < @edges_wanted and inner.next() is some(next) and next != last {
-    if next.is_edge() { @first_edges.push(offset + next.first) }
+  while not @first_edges.is_full() and inner.next() is some(next) and next != last {
+    @first_edges.add(next.shifted(offset))
   }
 }
 
@@ -146,7 +148,7 @@ pub fn Track.append(edit self, take later: Track) {
 
   @changes += later.changes
   @selected_spans.extend(later.selected_spans)
-  @meet(later.head else later.open else return)
+  @meet(later.head else later.open() else return)
   if later.head is none { return }
 
   @close()
@@ -154,9 +156,9 @@ pub fn Track.append(edit self, take later: Track) {
   @edge_count += later.edge_count
   @cycles.append(later.cycles)
   @glitches.append(take later.glitches)
-  @first_edges.extend(later.first_edges.first_items(@edges_wanted - @first_edges.size))
+  @first_edges.append(later.first_edges)
   @recorder.append(take later.recorder)
-  @open = later.open
+  (@joiner, @settled_sample) = (later.joiner, later.settled_sample)
 }
 
 // This is for the track of the whole recording.
@@ -178,25 +180,28 @@ pub fn Track.finish(take self) -> Finding {
     look: @look,
     survey,
     glitches: Frozen.of(take @glitches),
-    first_edges: @first_edges,
+    first_edges: @first_edges.samples,
     selected_spans: take @selected_spans,
     batches: (take @recorder).finish(),
   }
 }
 
-// The next transition is more of the open one, if the pulse between them is brief.
+fn Track.open(self) -> Border? {
+  Border { transition: try @joiner.open, settled_sample: @settled_sample }
+}
+
 fn Track.meet(edit self, next: Border) {
-  if @open is some(open) and next.transition.first - open.transition.last <= @look.glitch_limit {
-    @open = Border { ..next, transition: open.transition.followed_by(next.transition) }
-  } else {
-    @close()
-    @open = next
-  }
+  if @joiner.add(next.transition) is some(ended) { @keep(ended) }
+  @settled_sample = next.settled_sample
 }
 
 fn Track.close(edit self) {
-  closed = @open.take() else return
-  if @head is none and not @begins_recording { @head = closed } else { @record(closed) }
+  if @joiner.close() is some(ended) { @keep(ended) }
+}
+
+fn Track.keep(edit self, ended: Transition) {
+  border = Border { transition: ended, settled_sample: @settled_sample }
+  if @head is none and not @begins_recording { @head = border } else { @record(border) }
 }
 
 fn Track.record(edit self, border: Border) {
@@ -209,7 +214,7 @@ fn Track.record(edit self, border: Border) {
   if not transition.is_edge() { return }
 
   @edge_count += 1
-  if @first_edges.size < @edges_wanted { @first_edges.push(transition.first) }
+  @first_edges.add(transition)
   is_rise = has_wire(border.settled_sample, @look.wire)
   if is_rise { @cycles.add_rise(transition.last) } else { @cycles.add_fall(transition.last) }
   if @look.clocks is some(clocking) and is_rise == (clocking.edge == :rising) {

@@ -21,9 +21,30 @@ pub fn Transition.shifted(self, offset: Size) -> Transition {
   Transition { first: offset + @first, last: offset + @last, changes: @changes }
 }
 
-pub fn Transition.followed_by(self, next: Transition) -> Transition {
+fn Transition.followed_by(self, next: Transition) -> Transition {
   Transition { first: @first, last: next.last, changes: @changes + next.changes }
 }
+
+// Puts together the transitions that come in parts, as they do from several streams.
+pub type Joiner {
+  glitch_limit: Size,
+  pub readonly open: Transition? = none,  // the latest one, which may not be over
+}
+
+pub fn Joiner.new(glitch_limit: Size) -> Joiner { Joiner { glitch_limit } }
+
+// The part is more of the open transition if the pulse between them is brief. Otherwise that one is
+// over, and is returned.
+pub inline fn Joiner.add(edit self, part: Transition) -> Transition? {
+  if @open is some(open) and part.first - open.last <= @glitch_limit {
+    @open = open.followed_by(part)
+    return none
+  }
+
+  replace(edit @open, part)
+}
+
+pub fn Joiner.close(edit self) -> Transition? { @open.take() }
 
 pub type Transitions {
   changes: Changes,
