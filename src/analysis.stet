@@ -1,9 +1,13 @@
 // Works out whatever the user didn't say about a recording.
+import ./choices { Choices }
 import ./clock
 import ./format
 import ./framed_edges
 import ./frames { Frames, Select }
 import ./glitches { Glitches }
+import ./looks {
+  at_clock, at_each_wire, at_every_change, at_first, at_pulses, at_select, for_report,
+}
 import ./messages { Entry, Messages }
 import ./piece { Wire, wire_count }
 import ./reading_edge
@@ -16,24 +20,6 @@ import ./track { Clocking, Look }
 import ./words { BitOrder, Edge, Framing, WordSize, Words }
 
 const few_edges = 100
-
-// Each batch of words unpacks the select wire's edges that are near it, so those come in small
-// ones.
-const select_edges_per_batch = 256
-
-// What the user said.
-pub data Choices {
-  clock: Wire? = none,
-  select: Select? = none,
-  data: List<Wire> = [],
-  ignored: List<Wire> = [],
-  edge: Edge? = none,
-  word_size: WordSize = 8,
-  order: BitOrder = :msb_first,
-  longest_gap: Size? = none,
-  glitch_limit: Size? = none,
-  folds: Bool = false,
-}
 
 pub data Analysis {
   glitch_limit: Size,
@@ -71,37 +57,6 @@ pub inline fn Bus.each_in<E>(self, batch: Size, wires: [Wire], visit: fn(Entry) 
 pub fn Bus.frames_in(self, from: Size, to: Size) -> Size {
   all = @messages else return 0
   all.frames_before[to] - all.frames_before[from]
-}
-
-fn Choices.watched(self) -> List<Wire> { wires_where(wire => not @ignored.has(wire)) }
-
-// The wires that may be the clock or carry data.
-fn Choices.bus_wires(self) -> List<Wire> { @watched().filter(wire => @select?.wire != wire) }
-
-fn Choices.clock_candidates(self) -> List<Wire> { @bus_wires().filter(wire => not @data.has(wire)) }
-
-// What the report needs to know about every wire.
-fn Choices.look_at(self, wire: Wire, glitch_limit: Size) -> Look {
-  select = if @bus_wires().has(wire) { @select } else { none }
-  Look { wire, glitch_limit, times_cycles: true, locates: not @ignored.has(wire), select }
-}
-
-fn Choices.clocking(self, wire: Wire, edge: Edge, glitch_limit: Size) -> Look {
-  wires = piece.set_of(if @data.is_empty() { @bus_wires() } else { @data })
-  Look { wire, glitch_limit, clocks: Clocking { edge, wires } }
-}
-
-fn at_first(wire: Wire) -> Look { Look { wire, glitch_limit: 1 } }
-fn at_pulses(wire: Wire) -> Look { Look { ..at_first(wire), times_pulses: true } }
-fn at_every_change(wire: Wire) -> Look { Look { wire, glitch_limit: 0 } }
-
-fn at_each_wire(glitch_limit: Size) -> List<Look> {
-  List.filled_by(wire_count, wire => Look { wire, glitch_limit })
-}
-
-fn at_select(select: Select, edge: Edge, glitch_limit: Size) -> Look {
-  clocks = Clocking { edge, wires: 0, batch_size: select_edges_per_batch }
-  Look { wire: select.wire, glitch_limit, clocks }
 }
 
 // Each step of an analysis depends on what the one before found in the whole recording. To read
@@ -148,9 +103,9 @@ spec fn are_counted(surveys: [Survey], contents: [u8], size: Size) -> Bool {
 }
 
 fn likely_looks(guess: Analysis, rehearsed: Findings, choices: Choices) -> List<Look> {
-  var looks = List.filled_by(wire_count, wire => choices.look_at(wire, guess.glitch_limit))
+  var looks = List.filled_by(wire_count, wire => for_report(choices, wire, guess.glitch_limit))
   if guess.bus is some(bus) {
-    looks.push(choices.clocking(bus.clock, bus.words.framing.edge, guess.glitch_limit))
+    looks.push(at_clock(choices, bus.clock, bus.words.framing.edge, guess.glitch_limit))
     if choices.glitch_limit is none { looks.push(at_pulses(bus.clock)) }
     if choices.select is some(select) {
       for edge in Edge.all { looks.push(at_select(select, edge, guess.glitch_limit)) }
@@ -194,7 +149,7 @@ fn work_out(recording: Recording, choices: Choices, edit findings: Findings) -> 
   }
 
   glitch_limit = choices.glitch_limit else suggest_glitch_limit(recording, choices, edit findings)
-  looks = List.filled_by(wire_count, wire => choices.look_at(wire, glitch_limit))
+  looks = List.filled_by(wire_count, wire => for_report(choices, wire, glitch_limit))
   findings.take_looks(recording, looks)
   surveys = looks.map(look => findings.of(look).survey)
   glitches = looks.map(look => findings.of(look).glitches)
@@ -240,7 +195,7 @@ fn suggest_glitch_limit(recording: Recording, choices: Choices, edit findings: F
   }
 
   if findings.is_empty() {
-    findings.take_looks(recording, List.filled_by(wire_count, wire => choices.look_at(wire, 1)))
+    findings.take_looks(recording, List.filled_by(wire_count, wire => for_report(choices, wire, 1)))
   }
 
   wire = choices.clock else first_suggestion(recording, choices, edit findings) else return 1
@@ -295,11 +250,7 @@ fn bus_for(
   glitch_limit: Size,
   edit findings: Findings,
 ) -> Bus {
-  data = if choices.data.is_empty() {
-    choices.bus_wires().filter(wire => wire != clock_wire and surveys[wire].changes > 0)
-  } else {
-    wires_where(wire => choices.data.has(wire))
-  }
+  data = choices.data_wires(clock_wire, surveys)
 
   // If the clock never completes a cycle, no gap in the recording counts as a pause.
   cycle = surveys[clock_wire].usual_cycle else recording.size
@@ -318,10 +269,10 @@ fn bus_for(
     selected = find_frames(recording, select, glitch_limit, edit findings)
   }
 
-  looks = ([clock_wire] + data).map(wire => choices.look_at(wire, glitch_limit))
+  looks = ([clock_wire] + data).map(wire => for_report(choices, wire, glitch_limit))
   edge = choices.edge else suggest_edge(recording, choices, findings, looks, selected, cycle)
 
-  clocking = choices.clocking(clock_wire, edge, glitch_limit)
+  clocking = at_clock(choices, clock_wire, edge, glitch_limit)
   findings.take_looks(recording, [clocking])
   batches = findings.of(clocking).batches
   var framing = Framing { edge, word_size: choices.word_size, longest_gap, frames: selected }
@@ -358,7 +309,7 @@ fn suggest_edge(
   }
 
   // The clock may run at another speed outside the frames.
-  select_glitches = findings.of(choices.look_at(select.wire, looks[0].glitch_limit)).glitches
+  select_glitches = findings.of(for_report(choices, select.wire, looks[0].glitch_limit)).glitches
   edges = framed_edges.of(recording, findings, looks, all, select_glitches.value)
   cycle = reading_edge.cycle_among(edges[0]) else usual_cycle
   reading_edge.suggest(recording, looks[0].wire, edges[1..], cycle)
@@ -376,13 +327,4 @@ fn find_frames(
   rises = timeline.of(findings.of(rising).batches, recording.size)
   falls = timeline.of(findings.of(falling).batches, recording.size)
   frames.of(select, recording.sample(0), rises, falls)
-}
-
-fn wires_where(is_wanted: fn(Wire) -> Bool) -> List<Wire> {
-  var wires = List<Wire>()
-  for wire in 0..wire_count {
-    if is_wanted(wire) { wires.push(wire) }
-  }
-
-  wires
 }

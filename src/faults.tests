@@ -1,4 +1,5 @@
-import ./analysis { Choices }
+import ./analysis
+import ./choices { Choices }
 import ./frames { Select }
 import ./helpers { recording_of }
 

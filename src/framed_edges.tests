@@ -1,11 +1,13 @@
 import ./analysis
+import ./choices { Choices }
+import ./frames { Select }
 import ./helpers { recording_of }
 
 // Wire 1 is the select wire.
 fn first_edges(data: Str, select: Str, active: frames.Level) -> List<Size> {
   recorded = recording_of([data, select], each(2, 7, 100, 10_000))
-  chosen = frames.Select { wire: 1, active }
-  choices = analysis.Choices { clock: 2, select: chosen, edge: :rising, glitch_limit: 1 }
+  chosen = Select { wire: 1, active }
+  choices = Choices { clock: 2, select: chosen, edge: :rising, glitch_limit: 1 }
   all = analysis.of(recorded, choices).bus?.words.framing.frames else panic("there's a select wire")
 
   look = Look { wire: 0, glitch_limit: 1, locates: true, select: chosen }

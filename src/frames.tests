@@ -1,4 +1,5 @@
-import ./analysis { Choices }
+import ./analysis
+import ./choices { Choices }
 import ./helpers { recording_of }
 
 // Returns each frame's first sample and its last.

@@ -1,7 +1,8 @@
 // wires [OPTIONS] [FILE]
 import cli
 import io
-import ./analysis { Choices }
+import ./analysis
+import ./choices { Choices }
 import ./frames { Select }
 import ./piece { Wire }
 import ./recording { Recording, Unreadable }

@@ -1,7 +1,7 @@
 // A plain version of the whole report, to compare the real one with. It goes one sample at a time,
 // and shares nothing with the program but the user's choices.
 import unicode
-import ./analysis { Choices }
+import ./choices { Choices }
 import ./frames { Select }
 import ./piece { Wire }
 

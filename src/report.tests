@@ -1,7 +1,8 @@
 // These tests compare whole reports with the plain version's, and their words with what was sent.
 import random { Rng }
 import system { FakeStdout }
-import ./analysis { Choices }
+import ./analysis
+import ./choices { Choices }
 import ./frames { Select }
 import ./helpers { bytes_of }
 import ./plain
