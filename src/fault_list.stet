@@ -1,5 +1,6 @@
 // Prints each fault, with a waveform around it.
-import ./analysis { Analysis, Bus }
+import ./analysis { Analysis }
+import ./bus { Bus }
 import ./faults { Fault, IncompleteWord, Kept }
 import ./jobs
 import ./output

@@ -1,5 +1,6 @@
 // Finds a recording's faults, in the order that they began.
-import ./analysis { Analysis, Bus }
+import ./analysis { Analysis }
+import ./bus { Bus }
 import ./piece { Wire }
 import ./glitches { Cursor }
 import ./messages { Entry, Message }

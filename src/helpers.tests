@@ -1,5 +1,5 @@
 // Builds recordings for the tests. A drawing has a `_` for each low sample and a `-` for each high.
-import ./analysis { Bus }
+import ./bus { Bus }
 import ./piece { largest_piece }
 import ./recording { PieceSize, Recording }
 import ./stream { Stream }

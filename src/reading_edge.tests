@@ -1,5 +1,6 @@
 import random { Rng }
-import ./analysis { Bus }
+import ./analysis
+import ./bus { Bus }
 import ./choices { Choices }
 import ./frames { Select }
 import ./helpers { drawing_of, drawn, recording_of, whole_words }

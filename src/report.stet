@@ -1,6 +1,7 @@
 // Puts what was found in a recording into words.
 import unicode
-import ./analysis { Analysis, Bus }
+import ./analysis { Analysis }
+import ./bus { Bus }
 import ./clock { looks_like_clock }
 import ./faults { Kept }
 import ./piece { Wire, Wires, has_wire }

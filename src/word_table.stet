@@ -1,5 +1,6 @@
 // Prints the words, with a row for each word or repeat, and a column for each data wire.
-import ./analysis { Analysis, Bus }
+import ./analysis { Analysis }
+import ./bus { Bus }
 import ./clocked { Excerpt, Row, edges_per_batch }
 import ./faults { Fault, Kept, WireGlitches }
 import ./jobs

@@ -1,0 +1,126 @@
+// Works out how to read the words, once the clock is known.
+import ./choices { Choices }
+import ./framed_edges
+import ./frames { Frames, Select }
+import ./looks { at_clock, at_select, for_report }
+import ./messages { Entry, Messages }
+import ./piece { Wire }
+import ./reading_edge
+import ./recording { Recording }
+import ./scan { Findings }
+import ./short_pauses
+import ./survey { Survey }
+import ./timeline
+import ./track { Look }
+import ./words { BitOrder, Edge, Framing, Words }
+
+pub data Bus {
+  clock: Wire,
+  cycle: Size,
+  data: List<Wire>,
+  words: Words,
+  order: BitOrder,
+  looks_for_pauses: Bool,
+  folds: Bool,          // whether words that repeat share a row
+  messages: Messages?,  // none if there's no select wire
+}
+
+// This is `Messages.each_in`, for any bus. Without a select wire, every run is visited.
+pub inline fn Bus.each_in<E>(self, batch: Size, wires: [Wire], visit: fn(Entry) fails E) -> Size {
+  if @messages is some(all) { return all.each_in(@words, batch, wires, visit) }
+  @words.each_in(batch, wires, (run, excerpt, is_marked) => visit(:run(run, excerpt, is_marked)))
+  0
+}
+
+// Counts the frames that go with the batches in from..to.
+pub fn Bus.frames_in(self, from: Size, to: Size) -> Size {
+  all = @messages else return 0
+  all.frames_before[to] - all.frames_before[from]
+}
+
+pub fn bus_for(
+  recording: Recording,
+  choices: Choices,
+  surveys: [Survey],
+  clock_wire: Wire,
+  glitch_limit: Size,
+  edit findings: Findings,
+) -> Bus {
+  data = choices.data_wires(clock_wire, surveys)
+
+  // If the clock never completes a cycle, no gap in the recording counts as a pause.
+  cycle = surveys[clock_wire].usual_cycle else recording.size
+
+  // At a cycle and a half, even one missing clock pulse is a pause. With a select wire, no gap is
+  // one unless the user says so.
+  looks_for_pauses = choices.select is none or choices.longest_gap is not none
+  longest_gap = if looks_for_pauses {
+    choices.longest_gap else (cycle + cycle / 2)
+  } else {
+    recording.size
+  }
+
+  var selected: Frames? = none
+  if choices.select is some(select) and recording.size > 0 {
+    selected = find_frames(recording, select, glitch_limit, edit findings)
+  }
+
+  looks = ([clock_wire] + data).map(wire => for_report(choices, wire, glitch_limit))
+  edge = choices.edge else suggest_edge(recording, choices, findings, looks, selected, cycle)
+
+  clocking = at_clock(choices, clock_wire, edge, glitch_limit)
+  findings.take_looks(recording, [clocking])
+  batches = findings.of(clocking).batches
+  var framing = Framing { edge, word_size: choices.word_size, longest_gap, frames: selected }
+  if framing.frames is none and choices.longest_gap is none {
+    framing.short_pauses = short_pauses.find(batches, longest_gap, recording.size)
+  }
+
+  found = words.of(batches, framing, recording.size)
+  framed = messages.of(found)
+  Bus {
+    clock: clock_wire,
+    cycle,
+    data,
+    words: found,
+    order: choices.order,
+    looks_for_pauses,
+    folds: choices.folds,
+    messages: framed,
+  }
+}
+
+// The looks are at the clock, and then at each data wire.
+fn suggest_edge(
+  recording: Recording,
+  choices: Choices,
+  findings: Findings,
+  looks: [Look],
+  selected: Frames?,
+  usual_cycle: Size,
+) -> Edge {
+  (some(select), some(all)) = (choices.select, selected) else {
+    data_edges = looks[1..].map(look => findings.of(look).first_edges)
+    return reading_edge.suggest(recording, looks[0].wire, data_edges, usual_cycle)
+  }
+
+  // The clock may run at another speed outside the frames.
+  select_glitches = findings.of(for_report(choices, select.wire, looks[0].glitch_limit)).glitches
+  edges = framed_edges.of(recording, findings, looks, all, select_glitches.value)
+  cycle = reading_edge.cycle_among(edges[0]) else usual_cycle
+  reading_edge.suggest(recording, looks[0].wire, edges[1..], cycle)
+}
+
+fn find_frames(
+  recording: Recording,
+  select: Select,
+  glitch_limit: Size,
+  edit findings: Findings,
+) -> Frames {
+  rising = at_select(select, :rising, glitch_limit)
+  falling = at_select(select, :falling, glitch_limit)
+  findings.take_looks(recording, [rising, falling])
+  rises = timeline.of(findings.of(rising).batches, recording.size)
+  falls = timeline.of(findings.of(falling).batches, recording.size)
+  frames.of(select, recording.sample(0), rises, falls)
+}
