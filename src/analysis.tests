@@ -1,5 +1,6 @@
 import random
 import ./helpers { recording_of, whole_words }
+import ./words { WordSize }
 
 fn square_wave(low: Size, high: Size) -> Text { ("_".repeat(low) + "-".repeat(high)).repeat(5) }
 

@@ -1,5 +1,8 @@
 // Suggests which wire is the clock.
+import ./looks { at_every_change }
 import ./piece { Wire, wire_count }
+import ./recording { Recording }
+import ./scan { Findings }
 import ./survey { Survey }
 
 // A clock that pauses after every four bits has half of its cycles steady. Random data and noise
@@ -37,4 +40,18 @@ pub fn likelier(surveys: [Survey], suggested: Wire?, named: Wire?) -> Wire? {
   (best, other) = (surveys[try suggested], surveys[try named])
   is_as_good = looks_like_clock(other) and other.steady_cycles >= best.steady_cycles
   if is_as_good { none } else { suggested }
+}
+
+// Finds the wires that are mostly glitches, and would look like a clock if those were taken for
+// edges. One may be a clock that was sampled too slowly, or else interference, so the user has to
+// decide.
+pub fn find_hidden(
+  recording: Recording,
+  surveys: [Survey],
+  wires: [Wire],
+  edit findings: Findings,
+) -> List<Wire> {
+  suspects = wires.filter(wire => surveys[wire].is_mostly_glitches())
+  findings.take_looks(recording, suspects.map(wire => at_every_change(wire)))
+  suspects.filter(wire => looks_like_clock(findings.of(at_every_change(wire)).survey))
 }
