@@ -21,9 +21,9 @@ pub data Analysis {
   glitch_limit: Size,
   surveys: List<Survey>,
   glitches: List<Frozen<Glitches>>,  // each wire's, unless it's ignored
-  watched: List<Wire>,  // the wires that aren't ignored
-  suggested_clock: Wire?,  // the wire that would be the clock if the user had named none
-  likelier_clock: Wire?,  // the suggested one, if it looks more like a clock than the user's
+  watched: List<Wire>,               // the wires that aren't ignored
+  suggested_clock: Wire?,            // the wire that would be the clock if the user had named none
+  clock_verdict: clock.Verdict,
   hidden_clocks: List<Wire>,
   select: Select?,
   bus: Bus?,  // none if there's no clock
@@ -132,7 +132,7 @@ fn work_out(recording: Recording, choices: Choices, edit findings: Findings) -> 
   }
 
   suggested_clock = clock.suggest(compared, choices.clock_candidates())
-  likelier_clock = clock.likelier(compared, suggested_clock, choices.clock)
+  clock_verdict = clock.judge(choices.clock, suggested_clock, surveys, compared)
 
   watched = choices.watched()
   clock_wire = choices.clock else suggested_clock
@@ -146,7 +146,7 @@ fn work_out(recording: Recording, choices: Choices, edit findings: Findings) -> 
     glitches,
     watched,
     suggested_clock,
-    likelier_clock,
+    clock_verdict,
     hidden_clocks,
     select: choices.select,
     bus,

@@ -1,4 +1,4 @@
-// Suggests which wire is the clock.
+// Suggests which wire is the clock, and judges the one that the user named.
 import ./looks { at_every_change }
 import ./piece { Wire, wire_count }
 import ./recording { Recording }
@@ -34,12 +34,37 @@ pub fn suggest(surveys: [Survey], candidates: [Wire]) -> Wire? {
     .max_by(wire => surveys[wire].steady_cycles)
 }
 
-// Returns the suggested wire if it looks more like a clock than the named one, and didn't just win
-// a tie.
-pub fn likelier(surveys: [Survey], suggested: Wire?, named: Wire?) -> Wire? {
-  (best, other) = (surveys[try suggested], surveys[try named])
-  is_as_good = looks_like_clock(other) and other.steady_cycles >= best.steady_cycles
-  if is_as_good { none } else { suggested }
+// What the report says about the clock.
+pub type Verdict =
+  | no_wire
+  | no_wire_left  // those that look like a clock have other roles
+  | suggested(Wire)
+  | named(Wire)  // and there's nothing to say against it
+  | outdone(named: Wire, likelier: Wire)
+  | unlike_a_clock(Wire)
+
+// `shown` are the surveys in the report's table, and `compared` those that the suggestion went by.
+pub fn judge(named: Wire?, suggested: Wire?, shown: [Survey], compared: [Survey]) -> Verdict {
+  claim if result is :suggested(wire) { suggested == wire }
+
+  wire = named else suggested else {
+    return if shown.any(survey => looks_like_clock(survey)) { :no_wire_left } else { :no_wire }
+  }
+
+  if suggested == wire {
+    :suggested(wire)
+  } else if suggested is some(best) and not is_as_good(compared[wire], compared[best]) {
+    :outdone(wire, best)
+  } else if looks_like_clock(shown[wire]) {
+    :named(wire)
+  } else {
+    :unlike_a_clock(wire)
+  }
+}
+
+// The suggested wire may only have won a tie.
+fn is_as_good(named: Survey, suggested: Survey) -> Bool {
+  looks_like_clock(named) and named.steady_cycles >= suggested.steady_cycles
 }
 
 // Finds the wires that are mostly glitches, and would look like a clock if those were taken for

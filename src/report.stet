@@ -2,7 +2,7 @@
 import unicode
 import ./analysis { Analysis }
 import ./bus { Bus }
-import ./clock { looks_like_clock }
+import ./clock { Verdict }
 import ./faults { Kept }
 import ./piece { Wire, Wires, has_wire }
 import ./fault_list
@@ -67,7 +67,7 @@ fn wire_row(wire: Wire, survey: Survey) -> List<Text> {
 }
 
 fn settings(analysis: Analysis) -> Text {
-  var text = "Clock:   {clock_setting(analysis)}\n"
+  var text = "Clock:   {clock_setting(analysis.clock_verdict)}\n"
   if analysis.select is some(select) {
     text.add("Select:  wire {select.wire}, active {select.active}\n")
   }
@@ -82,25 +82,15 @@ fn settings(analysis: Analysis) -> Text {
   text
 }
 
-fn clock_setting(analysis: Analysis) -> Text {
-  wire = analysis.bus?.clock else {
-    left = if analysis.surveys.any(survey => looks_like_clock(survey)) {
-      " that's left"
-    } else {
-      ""
-    }
-
-    return "no wire{left} looks like one. To read words, name it with --clock"
-  }
-
-  if analysis.suggested_clock == wire {
-    "wire {wire} (suggested)"
-  } else if analysis.likelier_clock is some(likelier) {
-    "wire {wire} (though wire {likelier} looks more like one)"
-  } else if not looks_like_clock(analysis.surveys[wire]) {
-    "wire {wire} (though it doesn't look like one)"
-  } else {
-    "wire {wire}"
+fn clock_setting(verdict: Verdict) -> Text {
+  advice = "To read words, name it with --clock"
+  match verdict {
+    :no_wire => "no wire looks like one. {advice}"
+    :no_wire_left => "no wire that's left looks like one. {advice}"
+    :suggested(wire) => "wire {wire} (suggested)"
+    :named(wire) => "wire {wire}"
+    :outdone(wire, likelier) => "wire {wire} (though wire {likelier} looks more like one)"
+    :unlike_a_clock(wire) => "wire {wire} (though it doesn't look like one)"
   }
 }
 

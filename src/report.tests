@@ -138,7 +138,7 @@ test "more empty frames and cut words than are kept in lists get the plain versi
 }
 
 fn clock_line(loaded: Recording, choices: Choices) -> Text {
-  clock_setting(analysis.of(loaded, choices))
+  clock_setting(analysis.of(loaded, choices).clock_verdict)
 }
 
 // This compares runs with one another, and knows no rule for choosing a clock.
