@@ -20,7 +20,6 @@ pub data Bus {
   data: List<Wire>,
   words: Words,
   order: BitOrder,
-  looks_for_pauses: Bool,
   folds: Bool,          // whether words that repeat share a row
   messages: Messages?,  // none if there's no select wire
 }
@@ -51,15 +50,6 @@ pub fn bus_for(
   // If the clock never completes a cycle, no gap in the recording counts as a pause.
   cycle = surveys[clock_wire].usual_cycle else recording.size
 
-  // At a cycle and a half, even one missing clock pulse is a pause. With a select wire, no gap is
-  // one unless the user says so.
-  looks_for_pauses = choices.select is none or choices.longest_gap is not none
-  longest_gap = if looks_for_pauses {
-    choices.longest_gap else (cycle + cycle / 2)
-  } else {
-    recording.size
-  }
-
   var selected: Frames? = none
   if choices.select is some(select) and recording.size > 0 {
     selected = find_frames(recording, select, glitch_limit, edit findings)
@@ -71,8 +61,18 @@ pub fn bus_for(
   clocking = at_clock(choices, clock_wire, edge, glitch_limit)
   findings.take_looks(recording, [clocking])
   batches = findings.of(clocking).batches
-  var framing = Framing { edge, word_size: choices.word_size, longest_gap, frames: selected }
-  if framing.frames is none and choices.longest_gap is none {
+  var framing = Framing {
+    edge,
+    word_size: choices.word_size,
+    longest_gap: choices.longest_gap,
+    frames: selected,
+  }
+
+  // With a select wire, no gap is a pause unless the user says so.
+  if choices.select is none and choices.longest_gap is none {
+    // At a cycle and a half, even one missing clock pulse is a pause.
+    longest_gap = cycle + cycle / 2
+    framing.longest_gap = longest_gap
     framing.short_pauses = short_pauses.find(batches, longest_gap, recording.size)
   }
 
@@ -84,7 +84,6 @@ pub fn bus_for(
     data,
     words: found,
     order: choices.order,
-    looks_for_pauses,
     folds: choices.folds,
     messages: framed,
   }

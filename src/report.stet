@@ -108,8 +108,8 @@ fn bus_settings(bus: Bus) -> Text {
     ", or than {short_pauses.ratio} times the gap before or after"
   }
 
-  pause = if bus.looks_for_pauses {
-    "more than {samples(framing.longest_gap)} between those edges{other_pauses}"
+  pause = if framing.longest_gap is some(longest_gap) {
+    "more than {samples(longest_gap)} between those edges{other_pauses}"
   } else {
     "none within a frame"
   }

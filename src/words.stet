@@ -18,13 +18,16 @@ pub type BitOrder = msb_first | lsb_first
 pub data Framing {
   edge: Edge,
   word_size: WordSize,
-  longest_gap: Size,                // between two edges of a word. Any longer gap is a pause
+  longest_gap: Size?,               // any longer gap is a pause. It's none if there's no limit
   short_pauses: Set<Size> = Set(),  // the samples that end the other pauses
   frames: Frames? = none,           // if there's a select wire
 } where frames is none or short_pauses.is_empty()
 
+// The vector loops compare each gap with a number, so with no limit this is one that none exceeds.
+inline fn Framing.gap_limit(self) -> Size { @longest_gap else Size.largest() }
+
 pub fn Framing.is_pause(self, from: Size, to: Size) -> Bool {
-  to - from > @longest_gap or @short_pauses.has(to)
+  to - from > @gap_limit() or @short_pauses.has(to)
 }
 
 // Whether a burst of this many edges ends in an incomplete word.
@@ -34,7 +37,7 @@ fn Framing.leaves_bits(self, burst_size: Size) -> Bool { burst_size % @word_size
 // knowing nothing of batches or runs.
 
 spec fn Framing.pauses_between(self, from: Size, to: Size) -> Bool {
-  to - from > @longest_gap or @short_pauses.has(to)
+  (@longest_gap is some(longest) and to - from > longest) or @short_pauses.has(to)
 }
 
 spec fn Framing.select_changes_between(self, from: Int, to: Int) -> Bool {
@@ -630,15 +633,16 @@ simd fn Breaks.count_before_first(edit self, edges: [Size]) -> Size {
 
   simd512.enable()
   framing = @framing
+  longest_gap = framing.gap_limit()
   if edit @select is some(cursor) {
     // With nothing to look up, this loop and the next run in vectors.
     span = cursor.span_at(edges.first() else return 0)
     for i in 1..edges.size {
-      if (edges[i] - edges[i - 1] > framing.longest_gap) | (not span.has(edges[i])) { return i }
+      if (edges[i] - edges[i - 1] > longest_gap) | (not span.has(edges[i])) { return i }
     }
   } else if framing.short_pauses.is_empty() {
     for i in 1..edges.size {
-      if edges[i] - edges[i - 1] > framing.longest_gap { return i }
+      if edges[i] - edges[i - 1] > longest_gap { return i }
     }
   } else {
     for i in 1..edges.size {
@@ -672,9 +676,9 @@ fn InnerBreaks.among(times: EdgeTimes, framing: Framing) -> InnerBreaks? {
 
   // A long gap can be found without unpacking the times.
   if framing.short_pauses.is_empty() and framing.frames is none {
-    last = try times.find_last_gap(framing.longest_gap, times.size)
-    next_to_last = times.find_last_gap(framing.longest_gap, last)
-    first = if next_to_last is none { last } else { try times.find_gap(framing.longest_gap) }
+    last = try times.find_last_gap(framing.gap_limit(), times.size)
+    next_to_last = times.find_last_gap(framing.gap_limit(), last)
+    first = if next_to_last is none { last } else { try times.find_gap(framing.gap_limit()) }
     return InnerBreaks { first, next_to_last, last }
   }
 
@@ -692,7 +696,7 @@ fn Breaks.find_last(edit self, edges: [Size]) -> Size? {
   claim @framing.is_unbroken(edges, result else 0, edges.size)
 
   if edit @select is some(cursor) {
-    (span, longest_gap) = (cursor.span_at(try edges.last()), @framing.longest_gap)
+    (span, longest_gap) = (cursor.span_at(try edges.last()), @framing.gap_limit())
     for i in reverse 1..edges.size {
       if (edges[i] - edges[i - 1] > longest_gap) | (not span.has(edges[i - 1])) { return i }
     }

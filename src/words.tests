@@ -128,12 +128,13 @@ test "the words are the bursts between pauses, each cut into pieces of a word's 
   gap: u8,
   cut: u8,
 ) {
-  framing = Framing { edge, word_size: 1 + size % 5, longest_gap: gap % 16 }
+  longest_gap: Size = gap % 16
+  framing = Framing { edge, word_size: 1 + size % 5, longest_gap }
   levels = levels_of_runs(starts_high, runs)
   var bursts = List<List<Size>>(), previous = -100
   for at in 1..levels.size {
     if levels[at] == levels[at - 1] or levels[at] != (edge == :rising) { continue }
-    if at - previous > framing.longest_gap { bursts.push([]) }
+    if at - previous > longest_gap { bursts.push([]) }
     bursts[bursts.size - 1].push(at)
     previous = at
   }
