@@ -11,7 +11,6 @@ import ./scan { Findings }
 import ./short_pauses
 import ./survey { Survey }
 import ./timeline
-import ./track { Look }
 import ./words { BitOrder, Edge, Framing, Words }
 
 pub data Bus {
@@ -55,8 +54,8 @@ pub fn bus_for(
     selected = find_frames(recording, select, glitch_limit, edit findings)
   }
 
-  looks = ([clock_wire] + data).map(wire => for_report(choices, wire, glitch_limit))
-  edge = choices.edge else suggest_edge(recording, choices, findings, looks, selected, cycle)
+  edge = choices.edge
+    else suggest_edge(recording, choices, findings, glitch_limit, clock_wire, cycle, data, selected)
 
   clocking = at_clock(choices, clock_wire, edge, glitch_limit)
   findings.take_looks(recording, [clocking])
@@ -89,25 +88,28 @@ pub fn bus_for(
   }
 }
 
-// The looks are at the clock, and then at each data wire.
 fn suggest_edge(
   recording: Recording,
   choices: Choices,
   findings: Findings,
-  looks: [Look],
-  selected: Frames?,
+  glitch_limit: Size,
+  clock_wire: Wire,
   usual_cycle: Size,
+  data: [Wire],
+  selected: Frames?,
 ) -> Edge {
   (some(select), some(all)) = (choices.select, selected) else {
-    data_edges = looks[1..].map(look => findings.of(look).first_edges)
-    return reading_edge.suggest(recording, looks[0].wire, data_edges, usual_cycle)
+    data_edges = data.map(wire => findings.of(for_report(choices, wire, glitch_limit)).first_edges)
+    return reading_edge.suggest(recording, clock_wire, data_edges, usual_cycle)
   }
 
-  // The clock may run at another speed outside the frames.
-  select_glitches = findings.of(for_report(choices, select.wire, looks[0].glitch_limit)).glitches
+  looks = ([clock_wire] + data).map(wire => for_report(choices, wire, glitch_limit))
+  select_glitches = findings.of(for_report(choices, select.wire, glitch_limit)).glitches
   edges = framed_edges.of(recording, findings, looks, all, select_glitches.value)
-  cycle = reading_edge.cycle_among(edges[0]) else usual_cycle
-  reading_edge.suggest(recording, looks[0].wire, edges[1..], cycle)
+
+  // The clock may run at another speed outside the frames.
+  cycle = reading_edge.cycle_among(edges[clock_wire]) else usual_cycle
+  reading_edge.suggest(recording, clock_wire, data.map(wire => edges[wire]), cycle)
 }
 
 fn find_frames(

@@ -7,7 +7,7 @@ import ./first_edges { FirstEdges }
 import ./frames { Frames }
 import ./glitches { Glitches }
 import ./jobs
-import ./piece { Piece }
+import ./piece { Piece, wire_count }
 import ./reading_edge { edges_to_look_at }
 import ./recording { Recording }
 import ./scan { Findings }
@@ -15,7 +15,7 @@ import ./stream { Stream }
 import ./track { Finding, Look }
 import ./transitions { Joiner, Transition }
 
-// Returns the samples at which they begin, for each look's wire.
+// Returns the samples at which they begin, by wire. The list is empty for a wire with no look.
 pub fn of(
   recording: Recording,
   findings: Findings,
@@ -25,9 +25,12 @@ pub fn of(
 ) -> List<List<Size>> {
   jobs.fold(
     looks.size,
-    List<List<Size>>(),
-    job => on_wire(recording, findings.of(looks[job]), all, select_glitches),
-    (edit lists, take edges) => lists.push(edges),
+    List.filled(wire_count, List<Size>()),
+    job => (looks[job].wire, on_wire(recording, findings.of(looks[job]), all, select_glitches)),
+    (edit by_wire, take found) => {
+      (wire, edges) = found
+      by_wire[wire] = edges
+    },
   )
 }
 
