@@ -2,12 +2,14 @@
 import ./analysis { Analysis }
 import ./bus { Bus }
 import ./clocked { Excerpt, Row, edges_per_batch }
-import ./faults { Fault, Kept, WireGlitches }
+import ./digits { decimal_pairs, hex_pairs, put_decimal, put_hex, put_number, put_text }
+import ./faults { Kept, WireGlitches }
 import ./jobs
 import ./messages { Message, Messages }
 import ./output
 import ./piece { wire_count }
 import ./repeats { Folder, Repeat, Word }
+import ./tally { Tally }
 import ./words { BitOrder, Run, WordSize }
 
 const min_time_width = "sample".size
@@ -17,9 +19,6 @@ const mid_burst_warning =
   "(The recording may begin in mid-word, so words before the first pause may be out of step.)\n"
 
 const marked_ending = "  (may be out of step)\n"
-
-// A batch with more faults is read again for their list, to save memory.
-const most_faults_kept = 64
 
 // Large writes are faster, but a few pages wait in memory for each core.
 const page_bytes = 300_000
@@ -35,12 +34,6 @@ const stamp_size = 16
 
 // Writing a row can touch this many bytes, which lets the shortest ones be written with no checks.
 const row_reach = 17 + wire_count * narrow_column + 1
-
-// Each number's two digits, as they lie in memory.
-const decimal_pairs: List<u16> = List.filled_by(100, n => n.zero_pad(2).load_le16(0))
-const hex_pairs: List<u16> = List.filled_by(256, n => n.hex(2).load_le16(0))
-
-const powers_of_ten: List<Int> = List.filled_by(17, n => 10.pow(n + 1))
 
 // The widths of the table's parts, in characters.
 type Layout {
@@ -59,14 +52,12 @@ fn Layout.room_for(self, word_count: Size, frame_count: Size) -> Size {
 // All but the last four digits of the times from `base` on, and then spaces. They seldom change.
 type Stamp { base: Size, text: [u8; stamp_size] }
 
-type Tally { whole: Int = 0, incomplete: Int = 0, bits_outside: Int = 0, kept: List<Kept> = [] }
-
 // The rows of the words that begin in a few batches. With --fold, the first and the last may still
 // be in the folder.
-type Page { folder: Folder, text: List<u8> = [], tally: Tally = Tally {} }
+type Page { folder: Folder, text: List<u8> = [], tally: Tally = Tally() }
 
 // What's left of the pages that have been written.
-type Table { folder: Folder = Folder.for_table(), tally: Tally = Tally {} }
+type Table { folder: Folder = Folder.for_table(), tally: Tally = Tally() }
 
 type Job = done(Page) | too_long(from: Size, to: Size)
 
@@ -89,7 +80,7 @@ pub fn write(recording_size: Size, analysis: Analysis, bus: Bus) -> List<Kept> {
     output.write(mid_burst_warning)
   }
 
-  var tally = write_rows(layout, analysis, bus)
+  tally = write_rows(layout, analysis, bus)
   if bus.messages is some(framed) { write_last_frames(layout, framed) }
   output.write("{tally.whole} whole, {tally.incomplete} incomplete\n")
   if bus.messages is some(framed) {
@@ -98,7 +89,7 @@ pub fn write(recording_size: Size, analysis: Analysis, bus: Bus) -> List<Kept> {
     )
   }
 
-  take tally.kept
+  tally.into_faults()
 }
 
 // The table's numbers have no commas.
@@ -156,10 +147,7 @@ fn write_rows(layout: Layout, analysis: Analysis, bus: Bus) -> Tally {
 fn Table.write_page(edit self, layout: Layout, take page: Page) {
   write_repeats(layout, @folder.append(page.folder))
   output.write(page.text)
-  @tally.whole += page.tally.whole
-  @tally.incomplete += page.tally.incomplete
-  @tally.bits_outside += page.tally.bits_outside
-  @tally.kept.append(take page.tally.kept)
+  @tally.append(take page.tally)
 }
 
 fn write_repeats(layout: Layout, rows: [Repeat]) {
@@ -200,12 +188,8 @@ fn Page.add_batch(
   if analysis.select is some(select) { marking.push(select.wire) }
   var glitches = faults.glitches_on(marking, analysis, times.first)
   var next_glitch = faults.next_glitch_at(glitches), stamp = Stamp.of(times.first, layout)
-  var met = List<Fault>()
   bits_outside = bus.each_in(batch, bus.data, entry => {
-    if met.size <= most_faults_kept and Fault.of(entry, bus.words) is some(fault) {
-      met.push(fault)
-    }
-
+    @tally.add(entry, bus.words)
     if entry is :message(message) {
       @end_repeat(layout, edit stamp)
       add_frame_row(edit @text, layout, edit stamp, message)
@@ -213,7 +197,6 @@ fn Page.add_batch(
     }
 
     :run(run, excerpt, is_marked) = entry else return
-    @tally.whole += run.whole.size / size
     var done: Size = 0
     while done < run.whole.size {
       // The rows go in together, as far as the first word that a glitch may touch.
@@ -245,7 +228,6 @@ fn Page.add_batch(
     }
 
     first = run.leftover.first() else return
-    @tally.incomplete += 1
     @end_repeat(layout, edit stamp)
     @text.extend("{first}".pad_start(layout.time))
     @text.extend("  incomplete: {bits_that_came(bus, run, excerpt)}\n")
@@ -253,8 +235,7 @@ fn Page.add_batch(
     next_glitch = faults.next_glitch_at(glitches)
   })
 
-  @tally.bits_outside += bits_outside
-  @tally.kept.push(if met.size <= most_faults_kept { met } else { none })
+  @tally.end_batch(bits_outside)
 }
 
 // This is add_rows for --fold, and takes only words with no glitch.
@@ -329,18 +310,6 @@ fn add_frame_row(edit text: List<u8>, layout: Layout, edit stamp: Stamp, message
   put_number(edit row, edit end, message.frame.end - 1)
   put_text(edit row, edit end, "\n")
   text.truncate(start + end)
-}
-
-// This and put_number write at `end`, and move it on.
-inline fn put_text(edit row: [u8], edit end: Size, text: Str) {
-  row[end..end + text.size].copy_from(text)
-  end += text.size
-}
-
-inline fn put_number(edit row: [u8], edit end: Size, number: Size) {
-  digits = powers_of_ten.find_where(power => number < power) else panic("a Size has 17 digits")
-  put_decimal(edit row[end..end + digits + 1], number)
-  end += digits + 1
 }
 
 // Adds to the last row, which is for the word with these edges, and keeps its ending last.
@@ -426,33 +395,6 @@ inline fn put_values(edit cells: [u8], layout: Layout, values: Row) {
   for column, value in values[..layout.columns] {
     end = (column + 1) * layout.column
     put_hex(edit cells[end - layout.digits..end], value)
-  }
-}
-
-inline fn put_hex(edit cell: [u8], value: u64) {
-  var rest = value, at = cell.size
-  while at >= 2 {
-    at -= 2
-    cell.store_le16(at, hex_pairs[Int(rest & 255)])
-    rest >>= 8
-  }
-
-  if at == 1 { cell[0] = "0123456789abcdef"[Int(rest & 15)] }
-}
-
-// Writes at the right end of the cell, and leaves the rest as it is.
-fn put_decimal(edit cell: [u8], number: Size) {
-  var rest = number, at = cell.size
-  while rest >= 100 {
-    at -= 2
-    cell.store_le16(at, decimal_pairs[rest % 100])
-    rest /= 100
-  }
-
-  if rest >= 10 {
-    cell.store_le16(at - 2, decimal_pairs[rest])
-  } else {
-    cell[at - 1] = '0' + u8(rest)
   }
 }
 
