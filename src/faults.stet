@@ -66,28 +66,10 @@ pub fn glitches_on(wires: [Wire], analysis: Analysis, start: Size) -> List<WireG
   found
 }
 
-// Whether a glitch touches a word, from its first edge to its last. Ask about words in order.
-pub fn WireGlitches.touch(edit self, edges: [Size]) -> Bool {
-  @cursor.skip_to(edges[0])
-  @cursor.upcoming() is some(glitch) and glitch.first <= edges[edges.size - 1]
-}
-
-pub fn any_touch(edit wires: [WireGlitches], edges: [Size]) -> Bool {
-  for edit on_wire in wires {
-    if on_wire.touch(edges) { return true }
-  }
-
-  false
-}
-
-// Returns the sample at which the next of these glitches begins.
-pub fn next_glitch_at(wires: [WireGlitches]) -> Int {
-  var earliest = Int.max_value()
-  for on_wire in wires {
-    if on_wire.cursor.upcoming() is some(glitch) { earliest = min(earliest, glitch.first) }
-  }
-
-  earliest
+// Passes over the glitches that ended before a sample, and returns the next.
+pub fn WireGlitches.first_from(edit self, sample: Size) -> Transition? {
+  @cursor.skip_to(sample)
+  @cursor.upcoming()
 }
 
 // `kept` has an item for each batch of words.

@@ -3,11 +3,12 @@ import ./analysis { Analysis }
 import ./bus { Bus }
 import ./clocked { Excerpt, Row, edges_per_batch }
 import ./digits { decimal_pairs, hex_pairs, put_decimal, put_hex, put_number, put_text }
-import ./faults { Kept, WireGlitches }
+import ./faults { Kept }
+import ./glitch_marks { GlitchMarks }
 import ./jobs
 import ./messages { Message, Messages }
 import ./output
-import ./piece { wire_count }
+import ./piece { Wire, wire_count }
 import ./repeats { Folder, Repeat, Word }
 import ./tally { Tally }
 import ./words { BitOrder, Run, WordSize }
@@ -184,10 +185,7 @@ fn Page.add_batch(
 ) {
   times = bus.words.times_in(batch)
   (size, order) = (bus.words.framing.word_size, bus.order)
-  var marking = bus.data + [bus.clock]
-  if analysis.select is some(select) { marking.push(select.wire) }
-  var glitches = faults.glitches_on(marking, analysis, times.first)
-  var next_glitch = faults.next_glitch_at(glitches), stamp = Stamp.of(times.first, layout)
+  var marks = GlitchMarks(analysis, bus, times.first), stamp = Stamp.of(times.first, layout)
   bits_outside = bus.each_in(batch, bus.data, entry => {
     @tally.add(entry, bus.words)
     if entry is :message(message) {
@@ -199,15 +197,10 @@ fn Page.add_batch(
     :run(run, excerpt, is_marked) = entry else return
     var done: Size = 0
     while done < run.whole.size {
-      // The rows go in together, as far as the first word that a glitch may touch.
-      var end: Size = run.whole.size, has_glitch = false
-      if run.whole[end - 1] >= next_glitch {
-        untouched = run.whole.partition_point(at => at < next_glitch)
-        end = max(untouched.round_down(size), done) + size
-        has_glitch = faults.any_touch(edit glitches, run.whole[end - size..end])
-        next_glitch = faults.next_glitch_at(glitches)
-      }
-
+      // The rows go in together, as far as the first word with a glitch.
+      glitched = marks.find(run.whole, size, done)
+      has_glitch = glitched is not none
+      end: Size = if glitched is some(at) { at + size } else { run.whole.size }
       if bus.folds {
         to = if has_glitch { end - size } else { end }
         @fold_words(layout, edit stamp, run, excerpt, done, to, size, order, is_marked)
@@ -221,7 +214,7 @@ fn Page.add_batch(
 
       if has_glitch {
         ending = if is_marked { marked_ending } else { "\n" }
-        mark_glitches(edit @text, edit glitches, run.whole[end - size..end], ending)
+        mark_glitches(edit @text, marks.on(run.whole[end - size..end]), ending)
       }
 
       done = end
@@ -231,8 +224,7 @@ fn Page.add_batch(
     @end_repeat(layout, edit stamp)
     @text.extend("{first}".pad_start(layout.time))
     @text.extend("  incomplete: {bits_that_came(bus, run, excerpt)}\n")
-    mark_glitches(edit @text, edit glitches, run.leftover, "\n")
-    next_glitch = faults.next_glitch_at(glitches)
+    mark_glitches(edit @text, marks.on(run.leftover), "\n")
   })
 
   @tally.end_batch(bits_outside)
@@ -312,13 +304,10 @@ fn add_frame_row(edit text: List<u8>, layout: Layout, edit stamp: Stamp, message
   text.truncate(start + end)
 }
 
-// Adds to the last row, which is for the word with these edges, and keeps its ending last.
-fn mark_glitches(edit text: List<u8>, edit glitches: [WireGlitches], edges: [Size], ending: Str) {
+// Adds to the last row, and keeps its ending last.
+fn mark_glitches(edit text: List<u8>, wires: [Wire], ending: Str) {
   text.truncate(text.size - ending.size)
-  for edit on_wire in glitches {
-    if on_wire.touch(edges) { text.extend("  (glitch on wire {on_wire.wire})") }
-  }
-
+  for wire in wires { text.extend("  (glitch on wire {wire})") }
   text.extend(ending)
 }
 
