@@ -2,7 +2,7 @@
 // repeat can run through any number of them.
 import ./clocked { Row }
 
-// A whole word with no glitch on it. It's marked if it may be out of step.
+// A whole word. It's marked if it may be out of step.
 pub data Word { at: Size, values: Row, is_marked: Bool }
 
 // The words of one row, which may be just one.
