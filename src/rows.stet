@@ -105,10 +105,11 @@ inline fn Rows.add_remarked(
   remark_room: Size,
   put_remark: fn(edit [u8], edit Size),
 ) {
-  var end: Size = @text.size
-  @text.grow_by(max(@layout.row_size() + remark_room + out_of_step_mark.size, row_reach), ' ')
-  put_word_row(edit @text[..], edit end, @layout, edit @stamp, word, put_remark)
-  @text.truncate(end)
+  (start, layout) = (@text.size, @layout)
+  @text.grow_by(max(layout.row_size() + remark_room + out_of_step_mark.size, row_reach), ' ')
+  var end: Size = 0
+  put_word_row(edit @text[start..], edit end, layout, edit @stamp, word, put_remark)
+  @text.truncate(start + end)
 }
 
 // `bits` says what came. It stays out of the columns, so that nobody takes it for a word's value.
