@@ -1,12 +1,15 @@
 # wires
 
-Reads a recording of sixteen wires, and reports which is the clock, the words that passed, and each
-fault, with a waveform around it.
+`wires` helps you find out what's wrong with an instrument, from a recording of up to sixteen wires
+of its cable. It suggests which wire is the clock, and reads a bit from each data wire at each clock
+pulse. It then lists the words that those bits make, and draws a waveform around each fault.
 
 A recording has two bytes for each sample, low byte first, with wire 0 in the lowest bit and no
-header. Times are sample numbers, counted from 0.
+header. It has no sample rate, so times are sample numbers, counted from 0.
 
 ## Try it
+
+Run these commands in the project's top folder:
 
     stet build -o out/wires
     python3 demo/make_recording.py | out/wires --data 1 --data 2
@@ -63,73 +66,38 @@ another:
                                      ^^^^^^^^^^^^^^^^^^^^^^
 
 In the first table, `cycle` is the usual number of samples from one rising edge to the next, and
-`steady` is the share of cycles that were about as long as the one before.
+`steady` is the share of cycles that were about as long as the one before. A glitch is a pulse that's
+too brief to be real. A word is incomplete if a pause, or the end of its frame or of the recording,
+cuts it short.
 
-## Reading by a select wire
+### Words that may be out of step
 
-Most instruments have a select wire that says when a message begins and ends. The thermometer's is
-wire 0, and is low during a message:
+A burst is the clock's pulses from one pause to the next. A recording can't tell an instrument that
+stalled in mid-word from one that lost pulses, so the words near an incomplete one may be made of the
+wrong bits. When a pause cuts a word short, the whole words of that burst and the next are marked
+`(may be out of step)`. They may well be right, as all three above are. If the instrument only
+stalled, a `--pause` that's longer than the stall reads through it.
+
+### Reading by a select wire
+
+Most instruments have a select wire that's active during each message, or frame. It's never guessed,
+so you have to name it. The thermometer's is wire 0:
 
     python3 demo/make_recording.py | out/wires --select 0
 
-The table of words is then:
+Each frame then gets a row, such as `40  frame 1: 16 bits, to sample 295`, and words are counted from
+its start, so a short message doesn't spoil the next. A frame's words are marked only if it has a word
+that a pause or its own end cuts short, or if it starts at sample 0. Bits outside the frames, such as
+another instrument's, are only counted. A frame with no bits is a fault, unless it touches either end
+of the recording.
 
-    sample   wire 1   wire 2
-        40  frame 1: 16 bits, to sample 295
-        48       50       00
-       176       00       c7
-       396  frame 2: 16 bits, to sample 651
-       404       50       00
-       532       00       d6  (glitch on wire 2)
-       752  frame 3: 13 bits, to sample 959
-       760       50       00  (may be out of step)
-       888  incomplete: 5 of 8 bits, 00000 on wire 1, 11000 on wire 2
-      1060  frame 4: 16 bits, to sample 1315
-      1068       50       00
-      1196       00       c5
-    7 whole, 1 incomplete
-    4 frames, 0 bits outside
-
-A frame lasts while the wire is active, and words are counted from its start. So a short message
-doesn't spoil the next, and a stall cuts no word unless it's longer than a `--pause` that you give.
-Bits outside the frames, such as another instrument's on the same clock, are only counted, and
-data changes there have no say in the edge. A frame with no bits is a fault, unless it touches
-either end of the recording.
-
-## Words that may be out of step
-
-With `--select`, every whole word of a frame is marked `(may be out of step)` if the frame starts at
-sample 0, or has a word that a pause or the frame's end cuts short. The rest of this section is about
-reading without it.
-
-A burst is the clock's edges from one pause to the next, and words are counted from its start. A
-recording can't tell an instrument that stalled in mid-word from one that lost pulses, so the words
-near an incomplete one may be made of the wrong bits. Every whole word of a burst is marked
-`(may be out of step)` if the burst before it ends in an incomplete word, or if it ends in a word
-that a pause cuts short. A word that only the end of the recording cuts short marks nothing.
-
-A marked word may well be right, as all three above are. If the instrument only stalled, a `--pause`
-that's longer than the stall reads through it.
-
-The marks reach just one burst past an incomplete word. If an instrument stalls again at the same
-place in a word, no bits are left over there, so the next burst can be out of step with no mark.
-
-## Showing a repeated word once
+### Showing a repeated word once
 
 A stuck or idle instrument sends the same word over and over. `--fold` shows the repeats in one row,
-with how many words there were, and the sample of the last:
-
-    sample   wire 1
-        14       ff  (4 times, last at 110)
-       142       50
-       174       ff  (2 times, last at 206)
-    7 whole, 0 incomplete
-
-Whole words fold if their rows follow one another and they have the same value on every data wire,
-however long the wait between them. A frame's row keeps them apart, and a word with a glitch keeps its
-own row. Words that are marked `(may be out of step)` fold only with each other, and the mark comes
-after their count. Longer patterns, such as 50 c7 50 c7, aren't folded. The totals still count every
-word.
+such as `14  ff  (4 times, last at 110)` for four words at samples 14 to 110. Whole words fold if their
+rows follow one another with the same value on every data wire, however long the wait between them. A
+word with a glitch keeps its own row, and marked words fold only with each other. Longer patterns,
+such as 50 c7 50 c7, aren't folded. The totals still count every word.
 
 ## Options
 
@@ -149,20 +117,13 @@ word.
 | `-g`, `--glitch SAMPLES` | the longest pulse that is a glitch | a quarter of the clock's shorter pulse, and at least 1 |
 | `--fold` | that a word that repeats is shown in one row | a row for each word |
 
-Ignore a wire that wasn't connected, or its noise will fill the list of faults. If the clock's pulses
-are ever only one sample long, name it with `--clock`, and add `--glitch 0`. If its edges ring for
-longer than a sample at a time, give that length to `--glitch`. Otherwise another wire may be
-suggested.
-
-The `Clock` line says `(suggested)` just for the wire that the same command would choose without
-`--clock`. If you name another, it may say that the suggested one looks more like a clock, or that
-yours doesn't look like one. A wire that looks as good gets no remark.
+Ignore a wire that wasn't connected, or its noise will fill the list of faults.
 
 The exit code is 0 for a report, whether or not it has faults. It's 1 if the recording ends in half a
 sample (the rest is still reported), 2 for a bad option or a file that can't be read or was written
 over, and 3 if the report couldn't be written. A closed pipe, as after `| head`, ends it with 141.
 
-## Where the guesses go wrong
+## Limits
 
 - **The edge** is a guess, from when the data changes, and NOTES.md has the rule. If it's wrong, the
   words are a bit out of step, with no mark or fault: 50 c7 may be shown as a1 8e. `--edge` settles it.
@@ -172,115 +133,92 @@ over, and 3 if the report couldn't be written. A closed pipe, as after `| head`,
   - the clock has several speeds, or instruments that use different edges share it. `--select` helps;
   - a wire that isn't data follows the clock and outvotes the data. Leave it out with `--ignore`;
   - the data hardly changes, changes in pauses of a cycle or less, or is noise for its first 1,000 edges.
-- **Pauses,** if the clock has several speeds. A fast instrument can lose one or two pulses with no
-  pause seen, and lone pulses pass for a slow clock. An instrument that's much slower than the usual
-  one has only incomplete words, and a slow word is cut if a fast one follows within a third of its
-  cycle. With `--pause`, only the length that you give counts.
+- **Pauses** can be misjudged if the clock has several speeds. A fast instrument can lose one or two
+  pulses with no pause seen, and lone pulses pass for a slow clock. An instrument that's much slower
+  than the usual one has only incomplete words, and a slow word is cut if a fast one follows within a
+  third of its cycle. With `--pause`, only the length that you give counts.
 - **The clock** may be missed if it runs in bursts of three, has fewer than four samples in an uneven
-  cycle, or bounces for two samples at every edge. A select or data wire may then be suggested, and
-  set the glitch limit. Give `--clock` or `--glitch`.
-- **The glitch limit.** Where instruments of different speeds share a clock, the slower can set a
-  limit that turns the faster one's pulses into glitches, so that its words are lost. Give a
-  `--glitch` that's shorter than those pulses. Do the same if the select wire's gaps between messages
-  are within the limit, since those are glitches too, and end no frame.
+  cycle, or bounces for two samples or more at every edge. A select or data wire may then be suggested,
+  and set the glitch limit. Name the clock with `--clock`, or give a bounce's length to `--glitch`. If
+  its pulses are ever only one sample long, name it and add `--glitch 0`.
+- **The glitch limit** can be set by the slower of two instruments that share a clock. The faster one's
+  pulses may then pass for glitches, so that its words are lost. Give a `--glitch` that's shorter than
+  those pulses. Do the same if the select wire's gaps between messages are within the limit, since
+  those are glitches too, and end no frame.
+- **The marks** reach just one burst past an incomplete word. If an instrument stalls again at the same
+  place in a word, no bits are left over there, so the next burst can be out of step with no mark.
+- **A frame** that loses just a word's worth of clock pulses can show a word that was never sent, with
+  no mark or fault, if you give `--select` and no `--pause`. For example, 50 c7 12 without bits 5 to 12
+  is shown as `57` and `12`. `--pause` reveals it.
+- **`Data:    no other wire changes`** is also printed when the other wires that change are all ignored.
+- **A large file** is read more than once, so it mustn't be written over during a run. Each read is
+  compared with a checksum of the first, and the run stops with exit code 2 if they differ. That misses
+  about one accidental change in four billion, and isn't meant to stop a deliberate one. A write through
+  a memory mapping may go unnoticed.
 
-## Speed
+## Speed and memory
 
-On four cores, with the report going to a file:
+These were measured on four cores, with the report going to a file. `bench/make_load.py` makes the
+recordings.
 
 | 500 MB recording | Report | Time | Memory |
 |-|-|-|-|
 | a clock, a select and 2 data wires | 78 MB | 0.09 to 0.15 s | 23 MB |
 | the same with 14 data wires | 299 MB | 0.2 to 0.3 s | 53 MB |
 
-The ranges are how much the machine's own speed varied. Without AVX-512, it takes nearly twice as
-long. `bench/make_load.py` makes these recordings.
+Without AVX-512, a run takes nearly twice as long. `--select` adds 5 to 20% to the time and a tenth to
+the memory, and can double the time if there's a frame for every word or two. `--fold` adds about 5%,
+or up to a half for very many short repeats. A file is usually scanned once, with settings guessed from
+small parts of it, but a wrong guess costs another scan, as can happen if frames are very rare. Noise
+takes about as long wherever in the recording it lies.
 
-With `--select 1` they take 5 to 20% longer, and about a tenth more memory. A frame for every word or
-two takes up to twice as long as without, since the frames' rows can double the report.
+With an even clock, the program keeps about a bit for each clock edge on each busy wire. An uneven clock
+needs more: 500 MB recordings took 20 MB with an even clock, 52 MB with cycles of 4 or 5 samples at
+random, and 103 MB with two speeds taking turns. It also keeps up to about 20 bytes for each frame, a
+checksum for each 2.5 KB, and up to a bit for each sample of a wire that's full of glitches and isn't
+ignored. Input from a pipe can't be read again, so all of it is kept in memory.
 
-With `--fold` they take about 5% longer, and the same memory. A stuck instrument's recording takes a
-tenth less time than without. Very many short repeats take longer: a fifth if every word comes twice,
-and nearly half for random words of one bit.
+## What's proved, and what's only tested
 
-A file is scanned in pieces on all cores, usually just once, with settings guessed from samples of it.
-A wrong guess costs another scan, as can happen for the edge if the frames are too rare to be in those
-samples. What's kept is about a bit for each clock edge on each busy wire, up to about 20 bytes for
-each frame, and a checksum for each 2.5 KB, since the waveforms are read from the file again. A wire
-that's full of glitches takes up to a bit for each sample, unless it's ignored. Input from a pipe can't
-be read again, so all of it is kept in memory.
+The compiler proves the statements below for every recording. The rules are numbered as in NOTES.md.
+The proofs assume that the run finishes, that a large file is the same each time it's read, and that
+several cores give the same result as one. They're about what the program works out. Opening the
+input, finding its size, applying the options and printing the report are only tested.
 
-## What's proved
-
-The rules are numbered as in NOTES.md. The program works on a recording in parts, and the proofs hold
-wherever those are cut. They compare it with src/format.stet, which reads one sample at a time. They
-assume that the run finishes, that a large file's samples are the same each time they're read, and
-that several cores give the same result as one.
-
-Opening the input, finding its size, applying the options and printing the report are only tested. So
-what follows is proved of what the program works out, before that's printed.
-
-- **Streams (rule 1).** Each wire's stream has exactly the bits that were recorded on it, in order. A
-  wire that's needed is skipped only where it doesn't change.
-- **Counts (rule 2).** Every change on every wire is counted just once.
-- **The clock (rule 3).** A wire that never changes is never suggested, and is the clock only if you
+- **Each wire's bits are read exactly as they were recorded, and every change is counted just once**
+  (rules 1 and 2).
+- **A wire that never changes is never suggested as the clock** (rule 3), and is the clock only if you
   name it. Of the wires that look like a clock and that your options allow, one with the most steady
-  cycles is suggested. Measuring cycles, the glitch limit that they're measured at, and judging what
-  looks like a clock are only tested. That the suggested wire really is the clock is a guess.
-- **Words (rules 4, 5 and 7).** Finding the edges of the clock and the select wire, telling them from
-  glitches, passing each on once with its sample, and deciding which gaps are pauses are only tested.
-  From there on, these are proved:
-  - No clock edge, or data bit at one, is lost or moved, and each edge is in just one word.
-  - No word reaches across a pause or an edge of the select wire, so none has bits from two frames.
-  - A word is incomplete just when a pause, the select wire or the end of the recording cuts it short,
-    and the reason that's given is the right one.
-  - A whole word's value is its wire's bits at its edges, in the chosen order. The bits that are shown
-    for an incomplete word are only tested.
-  - Without `--select`, a whole word gets the mark `(may be out of step)` just when its burst follows
-    an incomplete word, or ends in one that a pause cuts short. Glitch marks are only tested.
-- **Frames (rule 5).** Of the words that it's offered in order, a frame takes just those that begin in
-  it. Each other bit is counted as outside or left for a later frame, and none is lost or counted
-  twice. Pairing the select wire's edges into frames, offering each the right words, its count of bits
-  and which of its words get the mark are only tested.
-- **Folding (rule 9).** No single step of folding loses, makes up or moves a word. A row's words all
-  have its values and its mark, and its count and its first and last samples are right. Putting each
-  word through those steps once is only tested, so it isn't proved that the rows add up to the totals.
-  It's also only tested that a long repeat stays in one row, and that a row ends at a glitch, a frame
-  or an incomplete word.
-- **Waveforms (rule 6).** A waveform covers the samples that it was asked to show, in at most 64
-  columns. Each column has the legend's mark for what the wire did there, so no change is hidden or
-  made up. Finding the faults, listing each one, and choosing its samples, its wires and its `^` marks
+  cycles is suggested. Choosing the glitch limit, measuring cycles and judging what looks like a clock
   are only tested.
+- **Each clocked bit is in just one word, and no word reaches across a pause or has bits from two
+  frames** (rules 4 and 5). A word is incomplete just when it's cut short, and the reason that's given
+  is the right one. A whole word's value is its wire's bits, in the chosen order. Finding the edges of
+  the clock and the select wire, collecting each once with its sample, and deciding which gaps are
+  pauses are only tested. So are glitch marks, and the bits that are shown for an incomplete word.
+- **Without `--select`, just the right words are marked `(may be out of step)`** (rule 7). With it,
+  the marks are only tested, and so is the promise that a mark changes nothing else.
+- **When a frame's words are picked from a list that's in order, it gets just those that begin in it,
+  and no bit is lost or counted twice** (rule 5). Finding where each frame starts and ends, making that
+  list and counting the frame's bits are only tested.
+- **A folded row is true of all its words, and no single step of folding loses, makes up or moves a
+  word** (rule 9). It's only tested that the rows add up to the totals, that a long repeat stays in one
+  row, and that a row ends at a glitch, a frame or an incomplete word.
+- **A waveform hides no change in the samples that it's asked to show, and makes none up** (rule 6).
+  It has at most 64 columns. Finding the faults, listing each one, and choosing its samples, its wires
+  and its `^` marks are only tested.
 
-## What's checked as it runs
+Rules 8, 10 and 11 are only tested. It's proved that a file is checked for a rewrite between the scan
+and the report, and only tested that the check works. The program also checks as it runs that edges
+come in order, that the parts of a scan fit together, and that no index or sum is out of range, and
+stops if one of those fails.
 
-- Every read of a large file is compared with a 64-bit checksum of what was first read there, and the
-  run stops with exit code 2 if they differ. That misses about one accidental change in four billion,
-  and isn't meant to stop a deliberate one. If the system shows that the file has changed by the end
-  of the scan, even with its size and time put back, all of it is compared before the report begins.
-  It's proved that this check comes after the scan and before the report, and only tested that it
-  works. A write through a memory mapping may not show.
-- The edges of a clock or a select wire have to ascend, and a section has to have the same wires as
-  the one that it's added to. Those, and the indexes and sums that aren't proved safe, would stop the
-  program.
+The tests compare whole reports with those of a plain, slow version, src/plain.tests, on generated
+recordings and options. Others compare the words with what simulated instruments sent. The tests in
+src/command/ run the command on small recordings, and the scripts in test/ run the built program on
+large files, and on ones that change during a run. These commands run everything, the last of them
+being a timing of more kinds of noise on an optimized build:
 
-## What's only tested
-
-Whole reports are compared with a plain sample-by-sample version, src/plain.tests, on generated
-recordings with generated options and sizes of piece. Glitches, cycles, the grouping into words and the
-waveforms have tests of their own, and three compare the words with what was sent, by instruments of
-several speeds, by ones that stall and by ones with a select wire. Three more do so with the edge left
-to the guess, for skewed, stuck and selected instruments in each of SPI's modes. Rules 8, 10 and 11
-are only tested, and so is rule 7's promise that a mark changes nothing else. Eight scripts try
-the built program on large files:
-
-- test/large.py checks every count, word and fault of a 32 MB recording.
-- test/rules.py checks every count, word, fault and waveform against the samples, with glitches where
-  the pieces meet, on one to eight cores.
-- test/long_bursts.py checks the marks on bursts of two million words.
-- test/frames.py checks every row and fault with `--select`, on very long, short and empty frames.
-- test/fold.py checks the report with `--fold` against the one without, on repeats that span many pages.
-- test/on_disk.py adds to a file during a run, cuts it short, and writes over it in several ways.
-- test/edge.py checks the edge of one frame that comes after a million of another instrument's bits.
-- test/noise.py checks that noise takes about as long at the end of a recording as at its start.
-  slow/noise.sh, which is run by hand, tries more kinds of noise on an optimized build.
+    stet prove --thorough
+    stet test --thorough --scripts
+    slow/noise.sh
