@@ -56,6 +56,8 @@ pub fn of(recording: Recording, choices: Choices) -> Analysis {
     result.bus?.clock == (choices.clock else result.suggested_clock)
   }
 
+  claim if succeeds and result.clock_verdict is :suggested(wire) { result.suggested_clock == wire }
+
   var findings = Findings()
   if recording.miniature() is some(miniature) {
     findings.take_looks(recording, likely_looks(miniature, choices))
@@ -117,6 +119,8 @@ fn work_out(recording: Recording, choices: Choices, edit findings: Findings) -> 
   claim if succeeds {
     result.bus?.clock == (choices.clock else result.suggested_clock)
   }
+
+  claim if succeeds and result.clock_verdict is :suggested(wire) { result.suggested_clock == wire }
 
   glitch_limit = glitch_limit_for(recording, choices, edit findings)
   looks = List.filled_by(wire_count, wire => for_report(choices, wire, glitch_limit))
