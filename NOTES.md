@@ -1,5 +1,11 @@
 # Notes
 
+## Open questions
+- With `--select`, should a clock edge outside a frame give a data change inside it a vote for the edge?
+  Today it does, if it comes within a cycle. So when a stuck instrument's late data lets go just before
+  another instrument starts, its `00` can be shown as `80`, with no mark or fault. `--edge` reads it
+  right. Changing that would change some answers, so it's left as it was.
+
 ## Rules that must always hold
 1. Each wire's stream has exactly the bits that were recorded on that wire, in order.
 2. Every change on every wire is counted once, including changes at block boundaries.

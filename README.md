@@ -132,6 +132,7 @@ over, and 3 if the report couldn't be written. A closed pipe, as after `| head`,
   - the data is later or earlier than that, or is late and the clock's pulses are uneven;
   - the clock has several speeds, or instruments that use different edges share it. `--select` helps;
   - a wire that isn't data follows the clock and outvotes the data. Leave it out with `--ignore`;
+  - the data changes after a burst, and the next begins within a cycle of that, even outside the frame;
   - the data hardly changes, changes in pauses of a cycle or less, or is noise for its first 1,000 edges.
 - **Pauses** can be misjudged if the clock has several speeds. A fast instrument can lose one or two
   pulses with no pause seen, and lone pulses pass for a slow clock. An instrument that's much slower

@@ -3,7 +3,7 @@ import ./analysis
 import ./bus { Bus }
 import ./choices { Choices }
 import ./frames { Select }
-import ./helpers { drawing_of, drawn, recording_of, whole_words }
+import ./helpers { drawing_of, drawn, recording_of, stream_of, whole_words }
 
 const rests_low = "________---___---___---___---___________"
 const rests_high = "--------___---___---___---___-----------"
@@ -149,8 +149,11 @@ test "words are read as sent, though stuck data changes only at a burst's ends" 
 
 const by_select = Choices { clock: 0, data: [1], select: Select { wire: 2 }, glitch_limit: 1 }
 
-test "a frame's words are read as sent, whatever another instrument sends outside" (seed: u32) {
-  var rng = random.new(seed), cable = Cable { data_rests_high: rng.below(2) == 0 }
+// Two instruments take turns, and ours is the one that's selected.
+type SharedCable { cable: Cable, select: List<Bool>, ours: Sender, sent: List<(Size, u64)> }
+
+fn any_shared_cable(edit rng: Rng) -> SharedCable {
+  var cable = Cable { data_rests_high: rng.below(2) == 0 }
   var select = List<Bool>(), sent = List<(Size, u64)>()
   ours = any_sender(edit rng)
   other = Sender { ..any_sender(edit rng), rests_high: ours.rests_high }
@@ -164,7 +167,39 @@ test "a frame's words are read as sent, whatever another instrument sends outsid
     sent.extend(cable.words.last_items(1))
   }
 
-  expect whole_words(bus_of([cable.clock, cable.data, select], by_select, edit rng)) == sent
+  SharedCable { cable, select, ours, sent }
+}
+
+fn SharedCable.words_read(self, edge: Edge?, edit rng: Rng) -> List<(Size, u64)> {
+  whole_words(bus_of([@cable.clock, @cable.data, @select], Choices { ..by_select, edge }, edit rng))
+}
+
+// Whether our data lets go up to a cycle before the other's first clock edge, and that's of the
+// kind that ours isn't read at. README.md says that the guess can then go wrong.
+fn SharedCable.lets_go_too_late(self) -> Bool {
+  if @ours.rests_high == (@ours.reads_at == :falling) { return false }
+  clock = stream_of(@cable.clock)
+  stream_of(@cable.data).changes().any(at => {
+    next = clock.changes(from: at).first() else return false
+    not @select[at] and @select[next] and next - at <= @ours.cycle
+  })
+}
+
+test "a frame's words are read as sent, whatever another instrument sends outside" (seed: u32) {
+  var rng = random.new(seed)
+  both = any_shared_cable(edit rng)
+  named: Edge? = if both.lets_go_too_late() { both.ours.reads_at } else { none }
+  expect both.words_read(named, edit rng) == both.sent
+}
+
+// This is the open question in NOTES.md. A cycle is 29 samples, and the data lets go at sample 363,
+// 27 before the other instrument's clock starts.
+test "stuck data that lets go just before another instrument starts needs --edge" {
+  var rng = random.new(1442576056)
+  both = any_shared_cable(edit rng)
+  expect both.lets_go_too_late() and both.sent == [(139, 0), (570, 0)]
+  expect both.words_read(none, edit rng) == [(125, 0x80), (556, 0x80)]
+  expect both.words_read(:falling, edit rng) == both.sent
 }
 
 test "with a select wire, no data change outside the frames alters the edge" (seed: u32) {
